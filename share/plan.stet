@@ -9,19 +9,114 @@ pub type Note = Text where it.char_count() <= 300, "Keep the note to 300 charact
 pub type Minutes = Int where 1 <= it <= 1_440, "Enter whole minutes, from 1 to 1,440."
 pub type Altitude = Int where -500 <= it <= 9_000, "Enter whole metres, from -500 to 9,000."
 
+pub type SectionId = distinct Int
 pub type WaypointId = distinct Int
+pub type PathId = distinct Int
+
+// A section runs from where the one before it ends, so guides can plan theirs in any order.
+pub data Section { key id: SectionId, name: Name, guide_id: Text, end: WaypointId }
 
 pub data Place { name: Name, altitude: Altitude, note: Note = "" }
-pub data Waypoint { place: Place }
+
+// The waypoints at which sections start and end are in no one section.
+pub data Waypoint { place: Place, section: SectionId? }
+
+// `out` is the time from a path's `from` to its `to`.
+pub data Times { out: Minutes, back: Minutes }
+
+// The legs make up the route itself, and each points the way that the traverse is walked.
+pub type PathKind = leg | side_path(name: Name)
+
+pub data Path {
+  section: SectionId,
+  from: WaypointId,
+  to: WaypointId,
+  kind: PathKind,
+  times: Times?,  // None until the section's guide has entered them.
+} where from != to
 
 pub data Plan {
   limit: Minutes,  // The longest retreat that the head guide accepts.
   start: WaypointId,
-  waypoints: Map<WaypointId, Waypoint>,
+  sections: List<Section> = [],  // In walking order.
+  waypoints: Map<WaypointId, Waypoint> = Map(),
+  paths: Map<PathId, Path> = Map(),
+  // Ids aren't reused, so a screen that's out of date can't name the wrong thing.
+  last_id: Int = 0,
 }
 
 pub fn Plan.new(start: Place, limit: Minutes) -> Plan {
-  var plan = Plan { limit, start: WaypointId(0), waypoints: Map() }
-  plan.waypoints[plan.start] = Waypoint { place: start }
+  var plan = Plan { limit, start: WaypointId(0) }
+  plan.waypoints[plan.start] = Waypoint { place: start, section: none }
   plan
+}
+
+pub fn Path.touches(self, waypoint: WaypointId) -> Bool { @from == waypoint or @to == waypoint }
+
+// ## Reading a plan
+
+pub fn Plan.section(self, id: SectionId) -> Section? {
+  @sections.first_where(section => section.id == id)
+}
+
+pub fn Plan.place(self, id: WaypointId) -> Place {
+  @waypoints.get(id)?.place else panic("the id should come from this plan")
+}
+
+pub fn Plan.path(self, id: PathId) -> Path {
+  @paths.get(id) else panic("the id should come from this plan")
+}
+
+pub fn Plan.finish(self) -> WaypointId { @sections.last()?.end else @start }
+
+// The route's legs, in walking order.
+pub fn Plan.legs(self) -> List<PathId> {
+  var leaving = Map<WaypointId, PathId>()
+  for id, path in @paths {
+    if path.kind is :leg { leaving[path.from] = id }
+  }
+
+  var legs = List<PathId>(), at = @start
+  while leaving.swap_remove(at) is some(id) {
+    legs.push(id)
+    at = @path(id).to
+  }
+
+  legs
+}
+
+// The waypoints on the route, in walking order. The rest are reached by side paths.
+pub fn Plan.route(self) -> List<WaypointId> {
+  var route: List<WaypointId> = [@start]
+  for id in @legs() { route.push(@path(id).to) }
+  route
+}
+
+// Whether the legs make one line through each section in turn, and every id leads somewhere.
+pub fn Plan.is_well_formed(self) -> Bool {
+  legs = @legs().map(id => @path(id))
+  var sections_done = 0
+  for leg in legs {
+    section = @sections.get(sections_done) else return false
+    if leg.section != section.id { return false }
+    if leg.to == section.end { sections_done += 1 }
+  }
+
+  sections_done == @sections.size
+    and legs.size == @paths.count((_, path) => path.kind is :leg)
+    and @waypoints.has(@start)
+    and @paths.all((_, path) => @waypoints.has(path.from) and @waypoints.has(path.to))
+    and @paths.all((_, path) => @section(path.section) is not none)
+}
+
+// If nothing has been entered in this section, and nothing else leads to its end, this is its leg.
+pub fn Plan.only_leg_of_blank(self, section: Section) -> PathId? {
+  id = try @legs().last()
+  leg = @path(id)
+  is_blank = leg.section == section.id
+    and leg.times is none
+    and @paths.count((_, path) => path.section == section.id or path.touches(section.end)) == 1
+    and @waypoints.all((_, waypoint) => waypoint.section != section.id)
+
+  if is_blank { id } else { none }
 }

@@ -2,6 +2,7 @@
 // caller themselves. A mutation's caller is read from its `tx`, which is what the rules see.
 import calls
 import server/backend { Tx, User }
+import ../share/plan { Plan, Section, SectionId }
 import ./roles { Role }
 import ./state { State, Traverse }
 
@@ -15,4 +16,12 @@ pub fn check_head_guide(tx: Tx, deed: Str) {
 // Everyone who can sign in is a guide at the company, and may see every traverse.
 pub fn all_traverses(db: State, _user: User) -> List<(Text, Traverse)> {
   db.traverses.all().reversed().map(row => (row.key(), row.value()))
+}
+
+pub fn traverse(db: State, id: Str) -> Traverse {
+  db.traverses.get(id) else fail calls.not_found("That traverse doesn't exist any more.")
+}
+
+pub fn section(plan: Plan, id: SectionId) -> Section {
+  plan.section(id) else fail calls.not_found("That section has been removed.")
 }

@@ -1,30 +1,68 @@
 // These tests break each rule on purpose. The mutations never do, so nothing else would notice if a
 // rule were weakened or removed.
 import ../share/plan { Place }
+import ./drafting
 
+fn place(name: Str) -> Place { Place { name, altitude: 2_000 } }
+
+// Ann's section is one leg, and Bo's is the next.
 fn sample() -> Traverse {
-  Traverse { name: "Ridge", plan: Plan(Place { name: "Trailhead", altitude: 1_000 }, 120) }
+  var plan = Plan(place("Start"), 120)
+  drafting.add_section(edit plan, "West", "ann", place("Hut"))
+  drafting.add_section(edit plan, "East", "bo", place("End"))
+  Traverse { name: "Ridge", plan, revision: 1 }
 }
 
-// Returns the name of the rule that this edit breaks, if any. The head guide's id is "head".
-fn broken_by(user_id: Str, make_edit: fn(edit State)) -> Text? {
+fn entry_by(user_id: Str) -> Entry {
+  Entry { by: user_id, at: Moment.epoch(), topic: :planning, summary: "" }
+}
+
+// Returns the name of the rule that this edit breaks, or "". The head guide's id is "head".
+fn broken_by(user_id: Str, from: Traverse = sample(), make_edit: fn(edit State)) -> Text {
   var before = State {}
-  before.traverses.insert("ridge", sample())
+  before.traverses.insert("ridge", from)
+  before.history.insert(("ridge", 1), entry_by("head"))
   role = if user_id == "head" { Role.head_guide } else { Role.guide }
   var after = copy before, tx = saved_state.fake_tx(user_id, Moment.epoch(), role.rank())
   make_edit(edit after)
   saved_state.run_rules(before, after, edit tx)
-  tx.broken_rule.map(rule => "{rule.text()}")
+  tx.broken_rule.map(rule => "{rule.text()}") else ""
+}
+
+// The same for an edit of the traverse, which is recorded in the history as it should be.
+fn broken_by_edit(user_id: Str, from: Traverse = sample(), change: fn(edit Traverse)) -> Text {
+  var changed = Traverse { ..from, revision: 2 }
+  change(edit changed)
+  broken_by(user_id, from, db => {
+    db.traverses.put("ridge", changed)
+    db.history.insert(("ridge", 2), entry_by(user_id))
+  })
 }
 
 test "only a head guide sets someone else's name" {
-  expect broken_by(each("ann", "head"), db => db.names.put("ann", "Ann")) is none
-  expect broken_by("bo", db => db.names.put("ann", "Ann")) is not none
+  expect broken_by(each("ann", "head"), db => db.names.put("ann", "Ann")) == ""
+  expect broken_by("bo", db => db.names.put("ann", "Ann")).contains("someone else's name")
 }
 
 test "only a head guide starts or deletes a traverse" {
-  rule = "only a head guide starts or deletes a traverse"
-  expect broken_by("head", db => db.traverses.remove("ridge")) is none
-  expect broken_by("ann", db => db.traverses.remove("ridge")) == rule
-  expect broken_by("ann", db => db.traverses.put("other", sample())) == rule
+  expect broken_by("head", db => db.traverses.remove("ridge")) == ""
+  expect broken_by("ann", db => db.traverses.remove("ridge")).contains("starts or deletes")
+  expect broken_by("ann", db => db.traverses.put("other", sample())).contains("starts or deletes")
+}
+
+test "only a head guide gives out sections" {
+  expect broken_by_edit("head", it => { it.plan.sections[1].guide_id = "ann" }) == ""
+  expect broken_by_edit("ann", it => { it.plan.sections[1].guide_id = "ann" }).contains("sections")
+}
+
+test "every change is in the history, which is never rewritten" {
+  renamed = Traverse { ..sample(), name: "Crest", revision: each(1, 2) }
+  expect broken_by("head", db => db.traverses.put("ridge", renamed)).contains("in the history")
+  expect broken_by("head", db => db.history.remove(("ridge", 1))).contains("rewritten")
+  expect broken_by("head", db => db.history.put(("ridge", 1), entry_by("bo"))).contains("rewritten")
+}
+
+test "a route is one unbroken line" {
+  expect broken_by_edit("head", it => it.plan.sections.reverse()).contains("unbroken")
+  expect broken_by_edit("head", it => { it.plan.start = it.plan.finish() }).contains("unbroken")
 }

@@ -1,7 +1,8 @@
-// Listing traverses, and starting one.
+// Traverses as a whole: listing them, reading one and starting one.
 import server/backend { Tx, User }
 import ../share/plan { Minutes, Name, Place, Plan }
 import ./access
+import ./history
 import ./state { State, Traverse }
 
 pub data Summary { key id: Text, name: Text, limit: Minutes }
@@ -13,6 +14,14 @@ export query list(user: User, db: State) -> List<Summary> {
   })
 }
 
+// All that a traverse's screen shows.
+pub data Sheet { id: Text, name: Name, plan: Plan, revision: Int }
+
+export query get(_user: User, db: State, id: Text) -> Sheet {
+  Traverse { name, plan, revision } = access.traverse(db, id)
+  Sheet { id, name, plan, revision }
+}
+
 export mutation create(
   edit db: State,
   edit tx: Tx,
@@ -22,6 +31,7 @@ export mutation create(
 ) -> Text {
   access.check_head_guide(tx, "start a traverse")
   id = tx.new_id()
-  db.traverses.insert(id, Traverse { name, plan: Plan(start, limit) })
+  traverse = Traverse { name, plan: Plan(start, limit) }
+  history.record(edit db, tx, id, traverse, :planning, "Started the traverse at {start.name}")
   id
 }

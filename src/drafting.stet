@@ -1,0 +1,52 @@
+// Adding to a plan, with the checks that are the same whoever is asking.
+import calls
+import unicode
+import ../share/plan { Name, Path, PathId, Place, Plan, Section, SectionId, Waypoint, WaypointId }
+
+// Retreats are worked out afresh at each change, so a plan's size has to be bounded.
+pub const max_waypoints = 200
+pub const max_paths = 300
+
+fn new_id(edit plan: Plan) -> Int {
+  plan.last_id += 1
+  plan.last_id
+}
+
+// A retreat is given by its waypoints' names, so two that are alike could send a party the wrong
+// way.
+pub fn check_name_is_free(plan: Plan, name: Str, except: WaypointId? = none) {
+  key = unicode.name_key(name)
+  if plan.waypoints.any((id, other) => id != except and unicode.name_key(other.place.name) == key) {
+    fail calls.invalid("This traverse already has a waypoint called {name}.")
+  }
+}
+
+pub fn add_waypoint(edit plan: Plan, place: Place, section: SectionId?) -> WaypointId {
+  check_name_is_free(plan, place.name)
+  if plan.waypoints.size >= max_waypoints {
+    fail calls.invalid("A traverse can have up to {max_waypoints} waypoints.")
+  }
+
+  id = WaypointId(new_id(edit plan))
+  if plan.waypoints.has(id) { panic("ids aren't reused") }
+  plan.waypoints[id] = Waypoint { place, section }
+  id
+}
+
+pub fn add_path(edit plan: Plan, path: Path) {
+  if plan.paths.size >= max_paths {
+    fail calls.invalid("A traverse can have up to {max_paths} paths.")
+  }
+
+  id = PathId(new_id(edit plan))
+  if plan.paths.has(id) { panic("ids aren't reused") }
+  plan.paths[id] = path
+}
+
+// A section begins as one leg with no times, for its guide to fill in.
+pub fn add_section(edit plan: Plan, name: Name, guide_id: Str, end_place: Place) {
+  (from, id) = (plan.finish(), SectionId(new_id(edit plan)))
+  end = add_waypoint(edit plan, end_place, none)
+  plan.sections.push(Section { id, name, guide_id, end })
+  add_path(edit plan, Path { section: id, from, to: end, kind: :leg, times: none })
+}

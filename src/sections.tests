@@ -1,0 +1,67 @@
+import server/scenarios
+import ./company { place, with_blank_sections }
+import ./main { play }
+import ./people
+
+with scenarios
+
+test "sections follow on from each other, and a blank last one can be removed" {
+  play(() => {
+    team = with_blank_sections()
+    expect team.route_names() == ["Start", "Hut", "End"]
+    [west, east] = team.plan().sections else never
+    expect team.head.send(Server.sections.remove(team.id, Seen.of(west))) fails e
+      and e.message.starts_with("Only the last section")
+    team.head.send(Server.sections.remove(team.id, Seen.of(east)))
+    expect team.route_names() == ["Start", "Hut"] and team.plan().waypoints.size == 2
+  })
+}
+
+test "a guide can't add, take or remove a section" {
+  play(() => {
+    team = with_blank_sections()
+    east = team.plan().sections[1]
+    (bos, anns) = (assigned("East", team.bo_id), assigned("East", team.ann_id))
+    expect team.ann.send(Server.sections.add(team.id, east.end, anns, place("Far"))) fails e
+      and e.kind is :forbidden
+    expect team.ann.send(Server.sections.update(team.id, east.id, Edit.of(bos, anns))) fails e
+      and e.kind is :forbidden
+    expect team.bo.send(Server.sections.remove(team.id, Seen.of(east))) fails e
+      and e.kind is :forbidden
+  })
+}
+
+test "a section needs a guide with an account, an end with a new name, and a fresh screen" {
+  play(() => {
+    team = with_blank_sections()
+    team.head.send(Server.people.set_disabled(team.bo_id, true))
+    for guide_id in [team.bo_id[..], "nobody"] {
+      expect team.add_section("Far", guide_id, place("Far")) fails e
+        and "{e}".contains("still has an account")
+    }
+
+    expect team.add_section("Far", team.ann_id, place("HUT")) fails e
+      and "{e}".contains("already has a waypoint")
+    late =
+      Server.sections.add(team.id, team.waypoint("Hut"), assigned("Far", team.ann_id), place("Far"))
+    expect team.head.send(late) fails e and e.message.contains("ends somewhere else")
+  })
+}
+
+test "an invitation isn't withdrawn from someone who has a section" {
+  play(() => {
+    team = with_blank_sections()
+    team.head.send(Server.people.invite("cy", "cy@example.com", :guide))
+    cy = team.head.send(Server.sections.guides()).first_where(guide => guide.name == "cy")
+      else never
+    team.add_section("Far", cy.id, place("Far"))
+    expect team.head.send(Server.people.withdraw(cy.id)) fails e
+      and e.message.contains("Hand their")
+
+    handover = Edit.of(assigned("Far", cy.id), assigned("Far", team.ann_id))
+    _ = team.head.send(Server.sections.update(team.id, team.plan().sections[2].id, handover))
+    team.head.send(Server.people.withdraw(cy.id))
+  })
+}
+
+fn assigned(name: Str, guide_id: Str) -> Assignment { Assignment { name, guide_id } }
