@@ -92,6 +92,34 @@ pub fn Plan.route(self) -> List<WaypointId> {
   route
 }
 
+// The leg that arrives at a waypoint, and the one that leaves it.
+pub fn Plan.legs_around(self, waypoint: WaypointId) -> (PathId?, PathId?) {
+  legs = @legs()
+  (
+    legs.first_where(id => @path(id).to == waypoint),
+    legs.first_where(id => @path(id).from == waypoint),
+  )
+}
+
+// A waypoint where one section hands over to the next is in both.
+pub fn Plan.sections_at(self, id: WaypointId) -> List<Section> {
+  owner = @waypoints.get(id)?.section
+  var found = List<Section>(), start = @start
+  for section in @sections {
+    if section.id == owner or id == start or id == section.end { found.push(section) }
+    start = section.end
+  }
+
+  found
+}
+
+pub fn Plan.title(self, path: Path) -> Text {
+  match path.kind {
+    :leg => "{@place(path.from).name} – {@place(path.to).name}"
+    :side_path(name) => name
+  }
+}
+
 // Whether the legs make one line through each section in turn, and every id leads somewhere.
 pub fn Plan.is_well_formed(self) -> Bool {
   legs = @legs().map(id => @path(id))

@@ -1,4 +1,5 @@
 // How times and heights are written, on the page and in the history.
+import ./plan { Times }
 
 pub fn duration(minutes: Int) -> Text {
   (hours, rest) = (minutes / 60, minutes % 60)
@@ -8,6 +9,8 @@ pub fn duration(minutes: Int) -> Text {
 
 expect duration(0) == "0 min" and duration(59) == "59 min"
 expect duration(60) == "1 h" and duration(125) == "2 h 05"
+
+pub fn times(both: Times) -> Text { "{duration(both.out)} out and {duration(both.back)} back" }
 
 pub fn altitude(metres: Int) -> Text { "{metres.with_commas()} m" }
 

@@ -2,7 +2,8 @@
 // caller themselves. A mutation's caller is read from its `tx`, which is what the rules see.
 import calls
 import server/backend { Tx, User }
-import ../share/plan { Plan, Section, SectionId }
+import ../share/plan { Path, PathId, Plan, Section, SectionId, Waypoint, WaypointId }
+import ./account
 import ./roles { Role }
 import ./state { State, Traverse }
 
@@ -24,4 +25,46 @@ pub fn traverse(db: State, id: Str) -> Traverse {
 
 pub fn section(plan: Plan, id: SectionId) -> Section {
   plan.section(id) else fail calls.not_found("That section has been removed.")
+}
+
+// Being head guide makes no difference here.
+pub fn check_own_section(db: State, tx: Tx, plan: Plan, id: SectionId, deed: Str) {
+  claim succeeds == (plan.section(id)?.guide_id == tx.user_id)
+
+  Section { name, guide_id, .. } = section(plan, id)
+  if guide_id != tx.user_id {
+    fail calls.forbidden(
+      "{name} is {account.name_of(db, guide_id)}'s section. Only they can {deed}."
+    )
+  }
+}
+
+pub fn path(plan: Plan, id: PathId) -> Path {
+  plan.paths.get(id)
+    else fail calls.not_found("That path has just been divided, joined or removed.")
+}
+
+pub fn own_path(db: State, tx: Tx, plan: Plan, id: PathId, deed: Str) -> Path {
+  found = path(plan, id)
+  check_own_section(db, tx, plan, found.section, deed)
+  found
+}
+
+pub fn waypoint(plan: Plan, id: WaypointId) -> Waypoint {
+  plan.waypoints.get(id) else fail calls.not_found("That waypoint has been removed.")
+}
+
+// Where sections meet, both their guides may edit the waypoint, and so may the head guide.
+fn may_edit_waypoint(user_id: Str, rank: Int, plan: Plan, id: WaypointId) -> Bool {
+  plan.sections_at(id).any(part => part.guide_id == user_id)
+    or (is_head_guide(rank) and plan.waypoints.get(id)?.section is none)
+}
+
+pub fn waypoint_to_edit(tx: Tx, plan: Plan, id: WaypointId) -> Waypoint {
+  found = waypoint(plan, id)
+  if not may_edit_waypoint(tx.user_id, tx.role, plan, id) {
+    fail calls.forbidden("Only its section's guide can change {found.place.name}.")
+  }
+
+  found
 }

@@ -1,10 +1,13 @@
 // The people and the traverse that most scenes start from.
+import calls { Edit, Seen }
 import server/scenarios { TestClient }
-import ../share/plan { PathId, Place, Plan, WaypointId }
+import ../share/plan { PathId, Place, Plan, Times, WaypointId }
 import ./account { signed_in }
+import ./paths { SidePath }
 import ./people { invited }
 import ./sections { Assignment }
 import ./traverses { Sheet }
+import ./waypoints
 
 pub data Company {
   head: TestClient,
@@ -27,6 +30,49 @@ pub fn with_blank_sections() -> Company {
   company.add_section("East", bo_id, place("End", 1_200))
   company
 }
+
+// The times are out and back, and each side path is timed down and up.
+//
+//   Start --60/40-- Col --70/50-- Hut --80/100-- Peak --90/150-- End
+//                                  |
+//                               60/110, by Ann's Hut track
+//                                  |
+//                                 Road
+pub fn with_paths() -> Company {
+  team = with_blank_sections()
+  (west, east) = (team.path("Start", "Hut"), team.path("Hut", "End"))
+  team.ann.send(Server.waypoints.add(team.id, west, place("Col"), times(60, 40), times(70, 50)))
+  team.bo.send(Server.waypoints.add(team.id, east, place("Peak"), times(80, 100), times(90, 150)))
+  track = SidePath {
+    name: "Hut track",
+    from: team.waypoint("Hut"),
+    to: :new(place("Road", 900)),
+    times: times(60, 110),
+  }
+
+  team.ann.send(Server.paths.add(team.id, team.plan().sections[0].id, track))
+  team
+}
+
+pub fn times(out: Int, back: Int) -> Times { Times { out, back } }
+
+pub fn Company.set_times(self, guide: TestClient, from: Str, to: Str, out: Int, back: Int) {
+  id = @path(from, to)
+  change = Edit<Times?>.of(@plan().path(id).times, times(out, back))
+  _ = guide.send(Server.paths.set_times(@id, id, change))
+}
+
+pub fn Company.remove_waypoint(self, guide: TestClient, name: Str) {
+  id = @waypoint(name)
+  guide.send(Server.waypoints.remove(@id, id, Seen.of(@plan().place(id))))
+}
+
+pub fn Company.remove_path(self, guide: TestClient, from: Str, to: Str) {
+  id = @path(from, to)
+  guide.send(Server.paths.remove(@id, id, Seen.of(@plan().path(id))))
+}
+
+pub fn Company.times(self, from: Str, to: Str) -> Times? { @plan().path(@path(from, to)).times }
 
 pub fn Company.add_section(self, name: Str, guide_id: Str, end: Place) {
   @head.send(Server.sections.add(@id, @plan().finish(), Assignment { name, guide_id }, end))

@@ -3,11 +3,13 @@ import server/backend
 import server/http
 import ./account
 import ./account_mail
+import ./paths
 import ./people
 import ./reset
 import ./sections
 import ./state { database }
 import ./traverses
+import ./waypoints
 
 pub fn config() -> http.Config {
   http.Config {
@@ -18,10 +20,12 @@ pub fn config() -> http.Config {
 // A file's add_routes serves its queries and mutations.
 pub fn add(edit router: backend.Router) {
   account.add_routes(edit router)
+  paths.add_routes(edit router)
   people.add_routes(edit router)
   reset.add_routes(edit router)
   sections.add_routes(edit router)
   traverses.add_routes(edit router)
+  waypoints.add_routes(edit router)
   backend.add_sign_out(edit router, database)
   router.background(() => account_mail.send_codes(database))
   router.background(() => account_mail.send_links(database))

@@ -5,6 +5,7 @@ import server/saved_state
 import server/store
 import ../share/plan { Name, Plan }
 import ./roles { Role }
+import ./rules
 
 pub type UserName = Text
   where not it.is_blank() and it.char_count() <= 100, "Enter a name of up to 100 characters."
@@ -60,6 +61,14 @@ pub State is saved_state.Stored {
     })
 
     tx.guard_rule("only a head guide gives out sections", same_sections or is_head_guide)
+
+    only_own_work = traverses.all_changes(before.traverses, (_, was, now) => {
+      (some(old_row), some(new_row)) = (was, now) else return true
+      rules.only_own_paths_change(old_row.plan, new_row.plan, tx.user_id)
+        and rules.only_own_waypoints_change(old_row.plan, new_row.plan, tx.user_id)
+    })
+
+    tx.guard_rule("only a section's guide enters its waypoints, paths and times", only_own_work)
 
     is_recorded = traverses.all_changes(before.traverses, (id, was, now) => {
       traverse = now else return true

@@ -1,6 +1,6 @@
 // These tests break each rule on purpose. The mutations never do, so nothing else would notice if a
 // rule were weakened or removed.
-import ../share/plan { Place }
+import ../share/plan { Place, Times }
 import ./drafting
 
 fn place(name: Str) -> Place { Place { name, altitude: 2_000 } }
@@ -53,6 +53,25 @@ test "only a head guide starts or deletes a traverse" {
 test "only a head guide gives out sections" {
   expect broken_by_edit("head", it => { it.plan.sections[1].guide_id = "ann" }) == ""
   expect broken_by_edit("ann", it => { it.plan.sections[1].guide_id = "ann" }).contains("sections")
+}
+
+fn time_first_leg(edit traverse: Traverse) {
+  id = traverse.plan.legs()[0]
+  edit leg = traverse.plan.paths.get(id) else never
+  leg.times = Times { out: 60, back: 40 }
+}
+
+fn add_to_first_section(edit traverse: Traverse) {
+  section = traverse.plan.sections[0].id
+  _ = drafting.add_waypoint(edit traverse.plan, place("Road"), section)
+}
+
+test "only a section's guide enters its waypoints, paths and times" {
+  expect broken_by_edit("ann", it => time_first_leg(edit it)) == ""
+  expect broken_by_edit("ann", it => add_to_first_section(edit it)) == ""
+  other = each("bo", "head")
+  expect broken_by_edit(other, it => time_first_leg(edit it)).contains("enters its")
+  expect broken_by_edit(other, it => add_to_first_section(edit it)).contains("enters its")
 }
 
 test "every change is in the history, which is never rewritten" {

@@ -1,0 +1,72 @@
+// A section's guide enters its side paths, and the walking times of all its paths.
+import calls { Edit, Seen }
+import server/backend { Tx }
+import ../share/plan { Name, Path, PathId, Place, SectionId, Times, WaypointId }
+import ../share/words
+import ./access
+import ./drafting
+import ./history
+import ./state { State }
+
+pub type Destination = known(WaypointId) | new(Place)
+pub data SidePath { name: Name, from: WaypointId, to: Destination, times: Times }
+
+export mutation add(edit db: State, edit tx: Tx, id: Text, section_id: SectionId, side: SidePath) {
+  var plan = access.traverse(db, id).plan
+  access.check_own_section(db, tx, plan, section_id, "add a side path to it")
+  if not plan.sections_at(side.from).any(section => section.id == section_id) {
+    fail calls.invalid("A side path has to start at one of this section's waypoints.")
+  }
+
+  to = match side.to {
+    :known(known) => known
+    :new(place) => drafting.add_waypoint(edit plan, place, section_id)
+  }
+
+  end = access.waypoint(plan, to)
+  if to == side.from {
+    fail calls.invalid("A side path has to lead somewhere else.")
+  }
+
+  SidePath { name, from, times, .. } = side
+  drafting.add_path(edit plan, Path {
+    section: section_id,
+    from,
+    to,
+    kind: :side_path(name),
+    times,
+  })
+
+  summary = "Added {name}, from {plan.place(from).name} to {end.place.name}"
+  history.save_plan(edit db, tx, id, plan, :planning, summary)
+}
+
+export mutation set_times(
+  edit db: State,
+  edit tx: Tx,
+  id: Text,
+  path_id: PathId,
+  change: Edit<Times?>,
+) -> Times? {
+  var plan = access.traverse(db, id).plan
+  path = access.own_path(db, tx, plan, path_id, "change its times")
+  times = change.over(path.times) else fail calls.invalid("Enter a time for each direction.")
+  plan.paths[path_id] = Path { ..path, times }
+
+  var summary = "Timed {plan.title(path)} at {words.times(times)}"
+  if path.times is some(was) { summary.add(", from {words.times(was)}") }
+  history.save_plan(edit db, tx, id, plan, :times, summary)
+  times
+}
+
+export mutation remove(edit db: State, edit tx: Tx, id: Text, path_id: PathId, seen: Seen<Path>) {
+  var plan = access.traverse(db, id).plan
+  path = access.own_path(db, tx, plan, path_id, "remove its paths")
+  seen.check_unchanged(path)
+  if path.kind is :leg {
+    fail calls.invalid("That's a leg of the route, so it has to stay.")
+  }
+
+  _ = plan.paths.swap_remove(path_id)
+  history.save_plan(edit db, tx, id, plan, :planning, "Removed {plan.title(path)}")
+}

@@ -1,0 +1,98 @@
+// A section's guide adds waypoints along it, and edits or removes them.
+import calls { Edit, Seen }
+import server/backend { Tx }
+import ../share/plan { Minutes, Path, PathId, Place, Plan, Times, WaypointId }
+import ./access
+import ./drafting
+import ./history
+import ./state { State }
+
+// Puts a waypoint on a leg. Both halves get new ids, so that someone who is still looking at the
+// whole leg can't act on just half of it.
+export mutation add(
+  edit db: State,
+  edit tx: Tx,
+  id: Text,
+  leg_id: PathId,
+  place: Place,
+  before: Times,
+  after: Times?,
+) {
+  var plan = access.traverse(db, id).plan
+  leg = access.own_path(db, tx, plan, leg_id, "add a waypoint to it")
+  if leg.kind is not :leg {
+    fail calls.invalid("That's a side path, and not a leg of the route.")
+  }
+
+  middle = drafting.add_waypoint(edit plan, place, leg.section)
+  _ = plan.paths.swap_remove(leg_id)
+  drafting.add_path(edit plan, Path { ..leg, to: middle, times: before })
+  drafting.add_path(edit plan, Path { ..leg, from: middle, times: after })
+  summary = "Added {place.name}, after {plan.place(leg.from).name}"
+  history.save_plan(edit db, tx, id, plan, :planning, summary)
+}
+
+export mutation update(
+  edit db: State,
+  edit tx: Tx,
+  id: Text,
+  waypoint_id: WaypointId,
+  change: Edit<Place>,
+) -> Place {
+  var plan = access.traverse(db, id).plan
+  var waypoint = access.waypoint_to_edit(tx, plan, waypoint_id)
+  place = change.over(waypoint.place)
+  drafting.check_name_is_free(plan, place.name, except: waypoint_id)
+
+  old_name = Text(waypoint.place.name)
+  summary = if place.name == old_name {
+    "Edited {old_name}"
+  } else {
+    "Renamed {old_name} to {place.name}"
+  }
+
+  waypoint.place = place
+  plan.waypoints[waypoint_id] = waypoint
+  history.save_plan(edit db, tx, id, plan, :planning, summary)
+  place
+}
+
+export mutation remove(
+  edit db: State,
+  edit tx: Tx,
+  id: Text,
+  waypoint_id: WaypointId,
+  seen: Seen<Place>,
+) {
+  var plan = access.traverse(db, id).plan
+  waypoint = access.waypoint_to_edit(tx, plan, waypoint_id)
+  seen.check_unchanged(waypoint.place)
+  if waypoint.section is none {
+    fail calls.invalid("A section starts or ends here, so this waypoint has to stay.")
+  }
+
+  if plan.paths.any((_, path) => path.kind is not :leg and path.touches(waypoint_id)) {
+    fail calls.invalid("A side path joins {waypoint.place.name}. That has to be removed first.")
+  }
+
+  if plan.legs_around(waypoint_id) is (some(first_id), some(second_id)) {
+    first = access.own_path(db, tx, plan, first_id, "remove a waypoint from it")
+    second = access.own_path(db, tx, plan, second_id, "remove a waypoint from it")
+    _ = plan.paths.swap_remove(first_id)
+    _ = plan.paths.swap_remove(second_id)
+    drafting.add_path(edit plan, joined(first, second))
+  }
+
+  _ = plan.waypoints.swap_remove(waypoint_id)
+  history.save_plan(edit db, tx, id, plan, :planning, "Removed {waypoint.place.name}")
+}
+
+fn joined(first: Path, second: Path) -> Path {
+  Path { ..first, to: second.to, times: total(first.times, second.times) }
+}
+
+// If the total is more than one path may take, the guide has to enter it again.
+fn total(first: Times?, second: Times?) -> Times? {
+  (one, other) = (try first, try second)
+  Times { out: try Minutes.of(one.out + other.out), back: try Minutes.of(one.back + other.back) }
+}
