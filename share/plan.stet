@@ -5,6 +5,9 @@
 pub type Name = Text
   where not it.is_blank() and it.char_count() <= 60, "Enter a name of up to 60 characters."
 
+pub type Reason = Text
+  where not it.is_blank() and it.char_count() <= 300, "Say why, in up to 300 characters."
+
 pub type Note = Text where it.char_count() <= 300, "Keep the note to 300 characters."
 pub type Minutes = Int where 1 <= it <= 1_440, "Enter whole minutes, from 1 to 1,440."
 pub type Altitude = Int where -500 <= it <= 9_000, "Enter whole metres, from -500 to 9,000."
@@ -24,6 +27,8 @@ pub data Waypoint { place: Place, section: SectionId? }
 // `out` is the time from a path's `from` to its `to`.
 pub data Times { out: Minutes, back: Minutes }
 
+pub data Closure { by: Text, at: Moment, reason: Reason }
+
 // The legs make up the route itself, and each points the way that the traverse is walked.
 pub type PathKind = leg | side_path(name: Name)
 
@@ -32,7 +37,8 @@ pub data Path {
   from: WaypointId,
   to: WaypointId,
   kind: PathKind,
-  times: Times?,  // None until the section's guide has entered them.
+  times: Times?,                 // None until the section's guide has entered them.
+  closures: List<Closure> = [],  // Oldest first.
 } where from != to
 
 pub data Plan {
@@ -51,6 +57,7 @@ pub fn Plan.new(start: Place, limit: Minutes) -> Plan {
   plan
 }
 
+pub fn Path.is_closed(self) -> Bool { not @closures.is_empty() }
 pub fn Path.touches(self, waypoint: WaypointId) -> Bool { @from == waypoint or @to == waypoint }
 
 // ## Reading a plan
@@ -143,6 +150,7 @@ pub fn Plan.only_leg_of_blank(self, section: Section) -> PathId? {
   leg = @path(id)
   is_blank = leg.section == section.id
     and leg.times is none
+    and not leg.is_closed()
     and @paths.count((_, path) => path.section == section.id or path.touches(section.end)) == 1
     and @waypoints.all((_, waypoint) => waypoint.section != section.id)
 

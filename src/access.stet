@@ -50,6 +50,15 @@ pub fn own_path(db: State, tx: Tx, plan: Plan, id: PathId, deed: Str) -> Path {
   found
 }
 
+// Entering a closed path a second time would reopen it in all but name.
+pub fn check_reopens_nothing(db: State, tx: Tx, plan: Plan, from: WaypointId, to: WaypointId) {
+  for _, other in plan.paths {
+    if other.is_closed() and other.touches(from) and other.touches(to) {
+      check_own_section(db, tx, plan, other.section, "add a path beside one that's closed there")
+    }
+  }
+}
+
 pub fn waypoint(plan: Plan, id: WaypointId) -> Waypoint {
   plan.waypoints.get(id) else fail calls.not_found("That waypoint has been removed.")
 }

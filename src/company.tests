@@ -3,6 +3,7 @@ import calls { Edit, Seen }
 import server/scenarios { TestClient }
 import ../share/plan { PathId, Place, Plan, Times, WaypointId }
 import ./account { signed_in }
+import ./closures
 import ./paths { SidePath }
 import ./people { invited }
 import ./sections { Assignment }
@@ -60,6 +61,20 @@ pub fn Company.set_times(self, guide: TestClient, from: Str, to: Str, out: Int, 
   id = @path(from, to)
   change = Edit<Times?>.of(@plan().path(id).times, times(out, back))
   _ = guide.send(Server.paths.set_times(@id, id, change))
+}
+
+pub fn Company.close(self, guide: TestClient, from: Str, to: Str, reason: Str = "Rockfall") {
+  guide.send(Server.closures.close(@id, @path(from, to), reason))
+}
+
+pub fn Company.reopen(self, guide: TestClient, from: Str, to: Str) {
+  id = @path(from, to)
+  guide.send(Server.closures.reopen(@id, id, Seen.of(@plan().path(id).closures)))
+}
+
+// Why the path is closed, which is empty if it's open.
+pub fn Company.reasons(self, from: Str, to: Str) -> List<Text> {
+  @plan().path(@path(from, to)).closures.map(closure => Text(closure.reason))
 }
 
 pub fn Company.remove_waypoint(self, guide: TestClient, name: Str) {

@@ -33,11 +33,12 @@ test "only its section's guide times or removes a path, and a leg can't be remov
   play(() => {
     team = with_paths()
     for other in [copy team.bo, copy team.head] {
-      expect team.set_times(other, "Hut", "Road", 1, 1) fails e and "{e}".contains("ann's section")
-      expect team.remove_path(other, "Hut", "Road") fails e and "{e}".contains("ann's section")
+      expect team.set_times(other, "Hut", "Road", 1, 1) fails e
+        and e.message.contains("ann's section")
+      expect team.remove_path(other, "Hut", "Road") fails e and e.message.contains("ann's section")
     }
 
-    expect team.remove_path(team.ann, "Col", "Hut") fails e and "{e}".contains("has to stay")
+    expect team.remove_path(team.ann, "Col", "Hut") fails e and e.message.contains("has to stay")
     team.set_times(team.ann, "Hut", "Road", 45, 95)
     expect team.times("Hut", "Road") == times(45, 95)
   })

@@ -37,11 +37,11 @@ test "a section needs a guide with an account, an end with a new name, and a fre
     team.head.send(Server.people.set_disabled(team.bo_id, true))
     for guide_id in [team.bo_id[..], "nobody"] {
       expect team.add_section("Far", guide_id, place("Far")) fails e
-        and "{e}".contains("still has an account")
+        and e.message.contains("still has an account")
     }
 
     expect team.add_section("Far", team.ann_id, place("HUT")) fails e
-      and "{e}".contains("already has a waypoint")
+      and e.message.contains("already has a waypoint")
     late =
       Server.sections.add(team.id, team.waypoint("Hut"), assigned("Far", team.ann_id), place("Far"))
     expect team.head.send(late) fails e and e.message.contains("ends somewhere else")

@@ -70,6 +70,20 @@ pub State is saved_state.Stored {
 
     tx.guard_rule("only a section's guide enters its waypoints, paths and times", only_own_work)
 
+    closures_stay = traverses.all_changes(before.traverses, (_, was, now) => {
+      (some(old_row), some(new_row)) = (was, now) else return true
+      rules.others_closures_stay(old_row.plan, new_row.plan, tx.user_id)
+    })
+
+    tx.guard_rule("only a section's guide reopens its paths", closures_stay)
+
+    closes_as_self = traverses.all_changes(before.traverses, (_, was, now) => {
+      (some(old_row), some(new_row)) = (was, now) else return true
+      rules.new_closures_are_own(old_row.plan, new_row.plan, tx.user_id)
+    })
+
+    tx.guard_rule("nobody closes a path in someone else's name", closes_as_self)
+
     is_recorded = traverses.all_changes(before.traverses, (id, was, now) => {
       traverse = now else return true
       traverse.revision > (was?.revision else 0)

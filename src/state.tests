@@ -1,6 +1,6 @@
 // These tests break each rule on purpose. The mutations never do, so nothing else would notice if a
 // rule were weakened or removed.
-import ../share/plan { Place, Times }
+import ../share/plan { Closure, Place, Times }
 import ./drafting
 
 fn place(name: Str) -> Place { Place { name, altitude: 2_000 } }
@@ -72,6 +72,35 @@ test "only a section's guide enters its waypoints, paths and times" {
   other = each("bo", "head")
   expect broken_by_edit(other, it => time_first_leg(edit it)).contains("enters its")
   expect broken_by_edit(other, it => add_to_first_section(edit it)).contains("enters its")
+}
+
+fn set_closures(edit traverse: Traverse, guide_ids: [Str]) {
+  id = traverse.plan.legs()[0]
+  edit leg = traverse.plan.paths.get(id) else never
+  leg.closures = guide_ids.map(by => Closure { by, at: Moment.epoch(), reason: "Ice" })
+}
+
+test "anyone closes a path, but only in their own name" {
+  guide = each("ann", "bo", "head")
+  expect broken_by_edit(guide, it => set_closures(edit it, [guide])) == ""
+  expect broken_by_edit(guide, it => set_closures(edit it, ["cy"])).contains("someone else's name")
+}
+
+test "only a section's guide reopens its paths" {
+  var closed = sample()
+  set_closures(edit closed, ["bo"])
+  expect broken_by_edit("ann", closed, it => set_closures(edit it, [])) == ""
+  expect broken_by_edit("head", closed, it => set_closures(edit it, ["bo", "head"])) == ""
+  expect broken_by_edit(each("bo", "head"), closed, it => set_closures(edit it, []))
+    .contains("reopens")
+  expect broken_by_edit("head", closed, it => set_closures(edit it, ["head"])).contains("reopens")
+
+  taken_and_reopened = broken_by_edit("head", closed, it => {
+    it.plan.sections[0].guide_id = "head"
+    set_closures(edit it, [])
+  })
+
+  expect taken_and_reopened.contains("reopens")
 }
 
 test "every change is in the history, which is never rewritten" {

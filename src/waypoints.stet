@@ -8,7 +8,7 @@ import ./history
 import ./state { State }
 
 // Puts a waypoint on a leg. Both halves get new ids, so that someone who is still looking at the
-// whole leg can't act on just half of it.
+// whole leg can't act on just half of it. If it was closed, both halves are.
 export mutation add(
   edit db: State,
   edit tx: Tx,
@@ -87,8 +87,10 @@ export mutation remove(
   history.save_plan(edit db, tx, id, plan, :planning, "Removed {waypoint.place.name}")
 }
 
+// The whole leg is closed if either half was.
 fn joined(first: Path, second: Path) -> Path {
-  Path { ..first, to: second.to, times: total(first.times, second.times) }
+  closures = first.closures + second.closures.filter(closure => not first.closures.has(closure))
+  Path { ..first, to: second.to, times: total(first.times, second.times), closures }
 }
 
 // If the total is more than one path may take, the guide has to enter it again.

@@ -43,7 +43,7 @@ test "only a section's guide changes its waypoints, but the ones between section
       adding =
         Server.waypoints.add(team.id, team.path("Start", "Col"), place("Tarn"), times(9, 9), none)
       expect other.send(adding) fails e and e.message.starts_with("West is ann's section.")
-      expect team.remove_waypoint(other, "Col") fails e and "{e}".contains("section's guide")
+      expect team.remove_waypoint(other, "Col") fails e and e.message.contains("section's guide")
       renaming = Edit.of(place("Col"), place("Gap"))
       expect other.send(Server.waypoints.update(team.id, team.waypoint("Col"), renaming)) fails e
         and e.kind is :forbidden
@@ -60,8 +60,9 @@ test "only a section's guide changes its waypoints, but the ones between section
 test "a waypoint stays while a section or a side path ends at it" {
   play(() => {
     team = with_paths()
-    expect team.remove_waypoint(team.ann, "Start") fails e and "{e}".contains("has to stay")
-    expect team.remove_waypoint(team.ann, "Road") fails e and "{e}".contains("A side path joins")
+    expect team.remove_waypoint(team.ann, "Start") fails e and e.message.contains("has to stay")
+    expect team.remove_waypoint(team.ann, "Road") fails e
+      and e.message.contains("A side path joins")
     team.remove_path(team.ann, "Hut", "Road")
     team.remove_waypoint(team.ann, "Road")
     expect team.plan().waypoints.size == 5

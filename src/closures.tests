@@ -1,0 +1,99 @@
+import tasks
+import server/scenarios
+import ./company { place, times, with_blank_sections, with_paths }
+import ./main { play }
+import ./paths { SidePath }
+import ./sections { Assignment }
+import ./waypoints
+
+with scenarios
+
+test "any guide closes a path, and neither they nor the head guide can reopen it" {
+  play(() => {
+    team = with_paths()
+    team.close(team.bo, "Hut", "Road")
+    expect team.close(team.bo, "Hut", "Road") fails e
+      and e.message.contains("already closed Hut track")
+    for other in [copy team.bo, copy team.head] {
+      expect team.reopen(other, "Hut", "Road") fails e
+        and e.message == "West is ann's section. Only they can reopen its paths."
+    }
+
+    expect team.reasons("Hut", "Road") == ["Rockfall"]
+    team.reopen(team.ann, "Hut", "Road")
+    expect team.reasons("Hut", "Road").is_empty()
+  })
+}
+
+test "the right to reopen goes with the section when that's handed over" {
+  play(() => {
+    team = with_paths()
+    team.close(team.ann, "Hut", "Road")
+    (anns, bos) = (team.ann_id, team.bo_id)
+    handover = calls.Edit.of(
+      Assignment { name: "West", guide_id: anns },
+      Assignment { name: "West", guide_id: bos },
+    )
+    _ = team.head.send(Server.sections.update(team.id, team.plan().sections[0].id, handover))
+    expect team.reopen(team.ann, "Hut", "Road") fails e and e.message.contains("bo's section")
+    team.reopen(team.bo, "Hut", "Road")
+  })
+}
+
+test "a reopening doesn't lift a closure that its guide hasn't seen" {
+  play(() => {
+    team = with_paths()
+    team.close(team.bo, "Hut", "Road")
+    track = team.path("Hut", "Road")
+    late = Server.closures.reopen(team.id, track, Seen.of(team.plan().path(track).closures))
+    team.close(team.head, "Hut", "Road", "Bridge down")
+    expect team.ann.send(late) fails e and e.message.contains("another reason")
+    expect team.reasons("Hut", "Road") == ["Rockfall", "Bridge down"]
+  })
+}
+
+test "three guides close a path at once, and every reason is kept" {
+  play(() => {
+    simulate(only: [], () => {
+      team = with_paths()
+      (guides, track) = ([copy team.ann, copy team.bo, copy team.head], team.path("Hut", "Road"))
+      _ = tasks.map_index(3, i => guides[i].post_call(Server.closures.close(team.id, track, "{i}")))
+      expect team.reasons("Hut", "Road").sorted() == ["0", "1", "2"]
+    })
+  })
+}
+
+test "dividing or joining legs never opens any closed ground" {
+  play(() => {
+    team = with_paths()
+    team.close(team.bo, "Col", "Hut")
+    leg = team.path("Col", "Hut")
+    team.ann.send(Server.waypoints.add(team.id, leg, place("Tarn"), times(9, 9), times(9, 9)))
+    expect team.reasons("Col", "Tarn") == ["Rockfall"]
+      and team.reasons("Tarn", "Hut") == ["Rockfall"]
+    team.remove_waypoint(team.ann, "Col")
+    expect team.reasons("Start", "Tarn") == ["Rockfall"]
+    team.remove_waypoint(team.ann, "Tarn")
+    expect team.reasons("Start", "Hut") == ["Rockfall"]
+  })
+}
+
+test "a guide can't get round another section's closure by entering the path again" {
+  play(() => {
+    team = with_paths()
+    team.close(team.ann, "Hut", "Road")
+    (from, to) = (team.waypoint("Hut"), team.waypoint("Road"))
+    again = SidePath { name: "Same track", from, to: :known(to), times: times(60, 110) }
+    expect team.bo.send(Server.paths.add(team.id, team.plan().sections[1].id, again)) fails e
+      and e.message.contains("beside one that's closed")
+  })
+}
+
+test "the head guide can't get round a closure by removing its section" {
+  play(() => {
+    team = with_blank_sections()
+    team.close(team.ann, "Hut", "End")
+    expect team.head.send(Server.sections.remove(team.id, Seen.of(team.plan().sections[1]))) fails e
+      and e.message.contains("while it's blank")
+  })
+}
