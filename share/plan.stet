@@ -47,6 +47,7 @@ pub data Plan {
   sections: List<Section> = [],  // In walking order.
   waypoints: Map<WaypointId, Waypoint> = Map(),
   paths: Map<PathId, Path> = Map(),
+  exits: Set<WaypointId> = Set(),
   // Ids aren't reused, so a screen that's out of date can't name the wrong thing.
   last_id: Int = 0,
 }

@@ -1,0 +1,174 @@
+// The quickest way off from every waypoint.
+import ./plan { Minutes, Path, PathId, Plan, WaypointId }
+
+// One path, walked in one direction.
+pub data Step { path: PathId, from: WaypointId, to: WaypointId, minutes: Minutes }
+
+// At an exit, there are no steps.
+pub data Retreat { minutes: Int, steps: List<Step> }
+
+// A waypoint that has no way off is left out.
+pub type Retreats = Map<WaypointId, Retreat>
+
+// The step is along an open path, and takes the time for the direction that it's walked in.
+spec fn can_walk(plan: Plan, step: Step) -> Bool {
+  plan.paths.get(step.path) is some(path)
+    and path.closures.is_empty()
+    and path.times is some(times)
+    and ((step.from == path.from and step.to == path.to and step.minutes == times.out)
+      or (step.from == path.to and step.to == path.from and step.minutes == times.back))
+}
+
+// The steps lead on from each other, from `start` to an exit.
+spec fn is_way_off(plan: Plan, start: WaypointId, steps: [Step]) -> Bool {
+  first = steps.first() else return plan.exits.has(start)
+  first.from == start and can_walk(plan, first) and is_way_off(plan, first.to, steps[1..])
+}
+
+spec fn walking_time(steps: [Step]) -> Int { steps.sum(step => step.minutes) }
+
+// This is Dijkstra's search, outward from the exits.
+pub fn find(plan: Plan) -> Retreats {
+  // Each retreat can really be walked, and takes as long as it says.
+  claim every start, retreat in result {
+    is_way_off(plan, start, retreat.steps) and retreat.minutes == walking_time(retreat.steps)
+  }
+
+  // If there's any way off from a waypoint, it has a retreat, and no way is quicker.
+  claim every start: WaypointId {
+    every way: List<Step> {
+      if is_way_off(plan, start, way) {
+        result.get(start) is some(retreat) and retreat.minutes <= walking_time(way)
+      }
+    }
+  }
+
+  steps = open_steps(plan)
+  var search = from_exits(plan)
+  while not search.pending.is_empty() {
+    invariant search.is_sound(plan)
+    invariant every step in steps { search.pending.has(step.to) or search.has_tried(step) }
+
+    search.spread_from(search.nearest(), plan, steps)
+  }
+
+  prove every start: WaypointId {
+    every way: List<Step> {
+      if is_way_off(plan, start, way) {
+        search.found.get(start) is some(retreat) and retreat.minutes <= walking_time(way)
+      }
+    }
+  } by {
+    nothing_is_quicker(plan, search, start, way)
+  }
+
+  search.found
+}
+
+pub fn open_steps(plan: Plan) -> List<Step> {
+  claim every step: Step { result.has(step) == can_walk(plan, step) }
+
+  var steps = List<Step>()
+  for id, path in plan.paths {
+    invariant every step: Step {
+      steps.has(step) == (can_walk(plan, step) and not _rest.has(step.path))
+    }
+
+    if path.is_closed() { continue }
+    times = path.times else continue
+    steps.push(Step { path: id, from: path.from, to: path.to, minutes: times.out })
+    steps.push(Step { path: id, from: path.to, to: path.from, minutes: times.back })
+  }
+
+  steps
+}
+
+// `pending` has the waypoints whose retreats haven't yet been offered to their neighbours.
+type Search { found: Retreats = Map(), pending: Set<WaypointId> = Set() }
+
+spec fn Search.is_sound(self, plan: Plan) -> Bool {
+  (every exit in plan.exits { @found.get(exit)?.minutes == 0 })
+    and (every id in @pending { @found.has(id) })
+    and every start, retreat in @found {
+      is_way_off(plan, start, retreat.steps)
+        and retreat.minutes == walking_time(retreat.steps)
+        and retreat.minutes >= 0
+    }
+}
+
+// Starting with this step wouldn't be any quicker than what has been found.
+spec fn Search.has_tried(self, step: Step) -> Bool {
+  onward = @found.get(step.to) else return true
+  @found.get(step.from) is some(known) and known.minutes <= step.minutes + onward.minutes
+}
+
+fn from_exits(plan: Plan) -> Search {
+  claim result.is_sound(plan)
+  claim every id, _ in result.found { result.pending.has(id) }
+
+  var search = Search {}
+  for exit in plan.exits {
+    search.found[exit] = Retreat { minutes: 0, steps: [] }
+    search.pending.add(exit)
+  }
+
+  search
+}
+
+fn Search.nearest(self) -> WaypointId {
+  var nearest: (Int, WaypointId)? = none
+  for id in @pending {
+    minutes = @found.get(id)?.minutes else panic("a pending waypoint has a retreat")
+    if nearest is none or (nearest is some((least, _)) and minutes < least) {
+      nearest = (minutes, id)
+    }
+  }
+
+  (nearest else panic("a waypoint is pending")).1
+}
+
+fn Search.spread_from(edit self, reached: WaypointId, plan: Plan, steps: [Step]) {
+  proved require @is_sound(plan) and every step in steps { can_walk(plan, step) }
+  proved require every step in steps { @pending.has(step.to) or @has_tried(step) }
+  claim @is_sound(plan)
+  claim every step in steps { @pending.has(step.to) or @has_tried(step) }
+
+  _ = @pending.swap_remove(reached)
+  for done, step in steps {
+    invariant @is_sound(plan)
+    invariant every i in 0..steps.size {
+      @pending.has(steps[i].to) or @has_tried(steps[i]) or (i >= done and steps[i].to == reached)
+    }
+
+    if step.to == reached { @try_step(step, plan) }
+  }
+}
+
+fn Search.try_step(edit self, step: Step, plan: Plan) {
+  proved require @is_sound(plan) and can_walk(plan, step)
+  claim @is_sound(plan) and @has_tried(step)
+  claim every id in old @pending { @pending.has(id) }
+  claim every other: Step {
+    if (old self).has_tried(other) { @pending.has(other.to) or @has_tried(other) }
+  }
+
+  onward = @found.get(step.to) else return
+  minutes = step.minutes + onward.minutes
+  if @found.get(step.from) is some(known) and known.minutes <= minutes { return }
+  @found[step.from] = Retreat { minutes, steps: [step] + onward.steps }
+  @pending.add(step.from)
+}
+
+// Once every step has been tried, no way off beats what has been found, by induction on its steps.
+proof fn nothing_is_quicker(plan: Plan, search: Search, start: WaypointId, way: [Step]) {
+  require every exit in plan.exits { search.found.get(exit)?.minutes == 0 }
+  require every step: Step {
+    if can_walk(plan, step) { search.has_tried(step) }
+  }
+
+  claim if is_way_off(plan, start, way) {
+    search.found.get(start) is some(retreat) and retreat.minutes <= walking_time(way)
+  }
+
+  if way.size > 0 { nothing_is_quicker(plan, search, way[0].to, way[1..]) }
+}
