@@ -1,0 +1,96 @@
+import ./plan { Path }
+import ./sketch { Link, Spot, close, line, side_path, tangle }
+
+fn outline(plan: Plan) -> List<(List<Int>, Cause, List<Int>)> {
+  find(plan, retreats.find(plan)).map(stretch => {
+    (stretch.waypoints.map(id => Int(id)), stretch.cause, stretch.culprits.map(id => Int(id)))
+  })
+}
+
+// Ann has waypoint 1, and Bo has 3 and 4. They meet at 2. Every leg takes 100 minutes, so the
+// middle three rely on the tracks from 2 and 4, which are paths 6 and 7.
+fn ridge() -> Plan {
+  var plan = line([(100, 100); 6], exits: [0, 6, 8, 9])
+  _ = side_path(edit plan, 2, 8, out: 20, back: 60)
+  _ = side_path(edit plan, 4, 9, out: 30, back: 60)
+  plan
+}
+
+test "exactly at the limit is within it" {
+  var plan = ridge()
+  expect outline(plan).is_empty()
+  plan.limit = 119
+  expect outline(plan) == [([3], :distance, [])]
+}
+
+test "a closure is another guide's in every section but the closer's own" {
+  var plan = ridge()
+  close(edit plan, PathId(6), "bo")
+  expect outline(plan) == [([2], :another_guide, [6]), ([3], :own_guide, [6])]
+
+  close(edit plan, PathId(6), "ann")
+  expect outline(plan) == [([2, 3], :another_guide, [6])]
+}
+
+test "stretches that don't touch are kept apart, each with its own culprit" {
+  var plan = ridge()
+  _ = side_path(edit plan, 3, 9, out: 110, back: 200)
+  for track in [6, 7] { close(edit plan, PathId(track), "head") }
+  expect outline(plan) == [([2], :another_guide, [6]), ([4], :another_guide, [7])]
+}
+
+test "every way within the limit gets a culprit, and a way that's too slow doesn't" {
+  var plan = line([(500, 500), (500, 500)], exits: [0, 2, 9], anns_legs: 2)
+  for minutes, by in Map.of([(30, "ann"), (120, "bo"), (121, "bo")], pair => pair) {
+    close(edit plan, side_path(edit plan, 1, 9, minutes, 200), by)
+  }
+
+  expect outline(plan) == [([1], :another_guide, [2, 3])]
+}
+
+test "two closures on one way are both named, though reopening either isn't enough" {
+  var plan = line([(500, 500), (500, 500)], exits: [0, 2, 9])
+  for (from, to) in [(1, 8), (8, 9)] {
+    close(edit plan, side_path(edit plan, from, to, 10, 10), "bo")
+  }
+
+  expect outline(plan) == [([1], :another_guide, [2, 3])]
+}
+
+test "reopening the culprits is enough, and nothing mends distance" (
+  links: [Link; 10],
+  exits: [Spot; 2],
+) {
+  plan = tangle(links, exits)
+  for stretch in find(plan, retreats.find(plan)) {
+    var mended = copy plan
+    for id, path in plan.paths {
+      if stretch.cause is :distance or stretch.culprits.has(id) {
+        mended.paths[id] = Path { ..path, closures: [] }
+      }
+    }
+
+    found = retreats.find(mended)
+    for id in stretch.waypoints {
+      expect is_too_far(plan, found, id) == (stretch.cause is :distance)
+    }
+  }
+}
+
+test "a waypoint that only other guides' closures put too far is highlighted as theirs" (
+  links: [Link; 10],
+  exits: [Spot; 2],
+) {
+  plan = tangle(links, exits)
+  var without_bos = copy plan
+  for id, path in plan.paths {
+    without_bos.paths[id] = Path { ..path, closures: path.closures.filter(it => it.by != "bo") }
+  }
+
+  anns = WaypointId(1)
+  for stretch in find(plan, retreats.find(plan)) {
+    if stretch.waypoints.has(anns) and not is_too_far(plan, retreats.find(without_bos), anns) {
+      expect stretch.cause is :another_guide
+    }
+  }
+}
