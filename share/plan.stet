@@ -141,6 +141,7 @@ pub fn Plan.is_well_formed(self) -> Bool {
   sections_done == @sections.size
     and legs.size == @paths.count((_, path) => path.kind is :leg)
     and @waypoints.has(@start)
+    and @exits.all(id => @waypoints.has(id))
     and @paths.all((_, path) => @waypoints.has(path.from) and @waypoints.has(path.to))
     and @paths.all((_, path) => @section(path.section) is not none)
 }

@@ -3,11 +3,12 @@ import calls { Edit, Seen }
 import server/scenarios { TestClient }
 import ../share/plan { PathId, Place, Plan, Times, WaypointId }
 import ./account { signed_in }
+import ./approvals
 import ./closures
 import ./paths { SidePath }
 import ./people { invited }
 import ./sections { Assignment }
-import ./traverses { Sheet }
+import ./traverses { Settings, Sheet }
 import ./waypoints
 
 pub data Company {
@@ -54,6 +55,30 @@ pub fn with_paths() -> Company {
   team.ann.send(Server.paths.add(team.id, team.plan().sections[0].id, track))
   team
 }
+
+// Start, Road and End are exits. Col retreats back in 40 minutes, Hut down its track in 60, and
+// Peak forward in 90. With the track closed, Hut goes back in 90.
+pub fn with_exits() -> Company {
+  team = with_paths()
+  for name in ["Start", "Road", "End"] { team.set_exit(team.head, name, true) }
+  team
+}
+
+pub fn Company.set_exit(self, guide: TestClient, name: Str, is_exit: Bool) {
+  id = @waypoint(name)
+  guide.send(Server.approvals.set_exit(@id, id, Seen.of(@plan().place(id)), is_exit))
+}
+
+pub fn Company.set_limit(self, guide: TestClient, limit: Int) {
+  was = Settings { name: @sheet().name, limit: @plan().limit }
+  _ = guide.send(Server.traverses.update(@id, Edit.of(was, Settings { ..was, limit })))
+}
+
+pub fn Company.approve(self) {
+  @head.send(Server.approvals.approve(@id, Seen.of(@sheet().revision)))
+}
+
+pub fn Company.is_approved(self) -> Bool { @sheet().approval is not none }
 
 pub fn times(out: Int, back: Int) -> Times { Times { out, back } }
 

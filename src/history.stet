@@ -12,14 +12,16 @@ pub fn record(
   topic: Topic,
   summary: Str,
 ) {
+  ended_approval = db.traverses.get(id)?.approval is not none and traverse.approval is none
   traverse.revision += 1
-  db.history.insert((id, traverse.revision), Entry { by: tx.user_id, at: tx.now, topic, summary })
+  entry = Entry { by: tx.user_id, at: tx.now, topic, summary, ended_approval }
+  db.history.insert((id, traverse.revision), entry)
   db.traverses.put(id, traverse)
 }
 
-// Saving a plan just as it was isn't a change.
+// Any change removes the approval, but saving a plan just as it was isn't a change.
 pub fn save_plan(edit db: State, tx: Tx, id: Str, take plan: Plan, topic: Topic, summary: Str) {
   saved = access.traverse(db, id)
   if plan == saved.plan { return }
-  record(edit db, tx, id, Traverse { ..saved, plan }, topic, summary)
+  record(edit db, tx, id, Traverse { ..saved, plan, approval: none }, topic, summary)
 }

@@ -1,14 +1,26 @@
-// What one change may do to one plan. `State.rules` asks these of every change. They share no code
-// with access.stet, so that one slip can't be in both.
-import ../share/plan { Path, Plan, SectionId }
+// What one change may do to one traverse, which is none before it's started and after it's deleted.
+// `State.rules` asks these of every change, whatever access.stet has allowed.
+import ../share/plan { Closure, Path, Plan, SectionId }
+import ./state { Traverse }
 
 fn guides(plan: Plan, user_id: Str, id: SectionId) -> Bool { plan.section(id)?.guide_id == user_id }
 
-// A section's first leg comes and goes with the section, which is the head guide's doing.
-pub fn only_own_paths_change(was: Plan, now: Plan, user_id: Str) -> Bool {
-  are_paths_kept_or_own(was, now, user_id) and are_paths_kept_or_own(now, was, user_id)
+pub fn head_guides_part_stays(was: Traverse?, now: Traverse?) -> Bool {
+  (some(before), some(after)) = (was, now) else return false
+  before.plan.sections == after.plan.sections
+    and before.plan.exits == after.plan.exits
+    and before.plan.limit == after.plan.limit
 }
 
+pub fn only_own_work_changes(was: Traverse?, now: Traverse?, user_id: Str) -> Bool {
+  (some(before), some(after)) = (was, now) else return true
+  are_paths_kept_or_own(before.plan, after.plan, user_id)
+    and are_paths_kept_or_own(after.plan, before.plan, user_id)
+    and are_waypoints_kept_or_own(before.plan, after.plan, user_id)
+    and are_waypoints_kept_or_own(after.plan, before.plan, user_id)
+}
+
+// A section's first leg comes and goes with the section, which is the head guide's doing.
 fn are_paths_kept_or_own(plan: Plan, other: Plan, user_id: Str) -> Bool {
   plan.paths.all((id, path) => {
     (other.paths.get(id) is some(same) and differ_only_in_closures(path, same))
@@ -22,10 +34,6 @@ fn differ_only_in_closures(one: Path, other: Path) -> Bool {
 }
 
 // The waypoints between sections are shared, so this is about the rest.
-pub fn only_own_waypoints_change(was: Plan, now: Plan, user_id: Str) -> Bool {
-  are_waypoints_kept_or_own(was, now, user_id) and are_waypoints_kept_or_own(now, was, user_id)
-}
-
 fn are_waypoints_kept_or_own(plan: Plan, other: Plan, user_id: Str) -> Bool {
   plan.waypoints.all((id, waypoint) => {
     section = waypoint.section else return true
@@ -34,19 +42,23 @@ fn are_waypoints_kept_or_own(plan: Plan, other: Plan, user_id: Str) -> Bool {
 }
 
 // The guide is whoever had the section before the change, so one change can't take it and reopen.
-pub fn others_closures_stay(was: Plan, now: Plan, user_id: Str) -> Bool {
-  was.paths.all((id, path) => {
-    guides(was, user_id, path.section)
+pub fn others_closures_stay(was: Traverse?, now: Traverse?, user_id: Str) -> Bool {
+  (some(before), some(after)) = (was, now) else return true
+  before.plan.paths.all((id, path) => {
+    guides(before.plan, user_id, path.section)
       or path.closures.is_empty()
-      or (now.paths.get(id) is some(kept) and kept.closures.starts_with(path.closures))
+      or (after.plan.paths.get(id) is some(kept) and path.closures.all(it => kept.closures.has(it)))
   })
 }
 
 // A closure is carried over to the new legs when one is divided, or when two are joined.
-pub fn new_closures_are_own(was: Plan, now: Plan, user_id: Str) -> Bool {
-  now.paths.all((_, path) => {
-    path.closures.all(closure => {
-      closure.by == user_id or was.paths.any((_, earlier) => earlier.closures.has(closure))
-    })
+pub fn new_closures_are_own(was: Traverse?, now: Traverse?, user_id: Str) -> Bool {
+  after = now else return true
+  after.plan.paths.all((_, path) => {
+    path.closures.all(closure => closure.by == user_id or has_closure(was, closure))
   })
+}
+
+fn has_closure(traverse: Traverse?, closure: Closure) -> Bool {
+  traverse?.plan.paths.any((_, path) => path.closures.has(closure)) == true
 }

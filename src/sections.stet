@@ -86,6 +86,7 @@ export mutation remove(edit db: State, edit tx: Tx, id: Text, seen: Seen<Section
 
   _ = plan.paths.swap_remove(leg)
   _ = plan.waypoints.swap_remove(section.end)
+  _ = plan.exits.swap_remove(section.end)
   _ = plan.sections.pop()
   history.save_plan(edit db, tx, id, plan, :planning, "Removed the section {section.name}")
 }

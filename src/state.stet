@@ -4,6 +4,7 @@ import server/members
 import server/saved_state
 import server/store
 import ../share/plan { Name, Plan }
+import ../share/readiness
 import ./roles { Role }
 import ./rules
 
@@ -11,10 +12,12 @@ pub type UserName = Text
   where not it.is_blank() and it.char_count() <= 100, "Enter a name of up to 100 characters."
 
 // `revision` goes up with each change, and is the number of the newest entry in the history.
-pub data Traverse { name: Name, plan: Plan, revision: Int = 0 }
+pub data Traverse { name: Name, plan: Plan, revision: Int = 0, approval: Approval? = none }
+
+pub data Approval { by: Text, at: Moment }
 
 pub type Topic = planning | times | closing | reopening | exits | approval
-pub data Entry { by: Text, at: Moment, topic: Topic, summary: Text }
+pub data Entry { by: Text, at: Moment, topic: Topic, summary: Text, ended_approval: Bool = false }
 
 // Every guide may see all of these rows, so none of them is private.
 pub type State {
@@ -45,49 +48,55 @@ pub State is saved_state.Stored {
   // saved.
   fn rules(before: State, after: State, edit tx: saved_state.Tx) {
     State { names, traverses, history } = after
-    is_head_guide = tx.role >= Role.head_guide.rank()
+    (user_id, is_head_guide) = (Text(tx.user_id), tx.role >= Role.head_guide.rank())
 
-    only_own_name = names.all_changes(before.names, (member_id, _, _) => member_id == tx.user_id)
+    only_own_name = names.all_changes(before.names, (member_id, _, _) => member_id == user_id)
     tx.guard_rule("only a head guide sets someone else's name", only_own_name or is_head_guide)
 
-    same_traverses = traverses.all_changes(before.traverses, (_, was, now) => {
-      was is not none and now is not none
-    })
-
-    tx.guard_rule("only a head guide starts or deletes a traverse", same_traverses or is_head_guide)
-
-    same_sections = traverses.all_changes(before.traverses, (_, was, now) => {
-      was?.plan.sections == now?.plan.sections
-    })
-
-    tx.guard_rule("only a head guide gives out sections", same_sections or is_head_guide)
+    stays = traverses.all_changes(
+      before.traverses,
+      (_, was, now) => rules.head_guides_part_stays(was, now),
+    )
+    tx.guard_rule(
+      "only a head guide starts or deletes a traverse, or sets its sections, exits or limit",
+      stays or is_head_guide,
+    )
 
     only_own_work = traverses.all_changes(before.traverses, (_, was, now) => {
-      (some(old_row), some(new_row)) = (was, now) else return true
-      rules.only_own_paths_change(old_row.plan, new_row.plan, tx.user_id)
-        and rules.only_own_waypoints_change(old_row.plan, new_row.plan, tx.user_id)
+      rules.only_own_work_changes(was, now, user_id)
     })
 
     tx.guard_rule("only a section's guide enters its waypoints, paths and times", only_own_work)
 
     closures_stay = traverses.all_changes(before.traverses, (_, was, now) => {
-      (some(old_row), some(new_row)) = (was, now) else return true
-      rules.others_closures_stay(old_row.plan, new_row.plan, tx.user_id)
+      rules.others_closures_stay(was, now, user_id)
     })
 
     tx.guard_rule("only a section's guide reopens its paths", closures_stay)
 
     closes_as_self = traverses.all_changes(before.traverses, (_, was, now) => {
-      (some(old_row), some(new_row)) = (was, now) else return true
-      rules.new_closures_are_own(old_row.plan, new_row.plan, tx.user_id)
+      rules.new_closures_are_own(was, now, user_id)
     })
 
     tx.guard_rule("nobody closes a path in someone else's name", closes_as_self)
 
+    approval_goes = traverses.all_changes(before.traverses, (_, was, now) => {
+      now?.approval is none or was?.plan == now?.plan
+    })
+
+    tx.guard_rule("any change to a plan removes its approval", approval_goes)
+
+    approves_as_self = traverses.all_changes(before.traverses, (_, was, now) => {
+      approval = now?.approval else return true
+      approval == was?.approval or (is_head_guide and approval.by == user_id)
+    })
+
+    tx.guard_rule("only a head guide approves, and in their own name", approves_as_self)
+
     is_recorded = traverses.all_changes(before.traverses, (id, was, now) => {
       traverse = now else return true
       traverse.revision > (was?.revision else 0)
-        and history.get((id, traverse.revision))?.by == tx.user_id
+        and history.get((id, traverse.revision))?.by == user_id
     })
 
     tx.guard_rule("every change is in the history, under its author's name", is_recorded)
@@ -99,13 +108,20 @@ pub State is saved_state.Stored {
     tx.guard_rule("the history is never rewritten", only_added)
   }
 
-  // These are true of every saved traverse, and a release tests them on the rows that it starts
-  // with.
+  // These are true of every saved traverse. A release tests them on the rows that it starts with.
   fn invariants(before: State, after: State, edit checks: saved_state.Checks) {
     is_whole = after.traverses.all_changes(before.traverses, (_, _, now) => {
       now?.plan.is_well_formed() != false
     })
 
     checks.guard_rule("a route is one unbroken line", is_whole)
+    if not is_whole { return }
+
+    is_safe = after.traverses.all_changes(before.traverses, (_, _, now) => {
+      traverse = now else return true
+      traverse.approval is none or readiness.obstacles(traverse.plan).is_empty()
+    })
+
+    checks.guard_rule("an approved route is within its limit everywhere", is_safe)
   }
 }

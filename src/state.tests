@@ -1,6 +1,6 @@
 // These tests break each rule on purpose. The mutations never do, so nothing else would notice if a
 // rule were weakened or removed.
-import ../share/plan { Closure, Place, Times }
+import ../share/plan { Closure, Path, Place, Times }
 import ./drafting
 
 fn place(name: Str) -> Place { Place { name, altitude: 2_000 } }
@@ -50,7 +50,9 @@ test "only a head guide starts or deletes a traverse" {
   expect broken_by("ann", db => db.traverses.put("other", sample())).contains("starts or deletes")
 }
 
-test "only a head guide gives out sections" {
+test "only a head guide sets sections, exits or the limit" {
+  expect broken_by_edit("ann", it => it.plan.exits.add(it.plan.start)).contains("exits")
+  expect broken_by_edit("ann", it => { it.plan.limit = 999 }).contains("limit")
   expect broken_by_edit("head", it => { it.plan.sections[1].guide_id = "ann" }) == ""
   expect broken_by_edit("ann", it => { it.plan.sections[1].guide_id = "ann" }).contains("sections")
 }
@@ -101,6 +103,39 @@ test "only a section's guide reopens its paths" {
   })
 
   expect taken_and_reopened.contains("reopens")
+}
+
+// Both legs are timed, and both ends are exits.
+fn ready() -> Traverse {
+  var traverse = sample()
+  for id in traverse.plan.legs() {
+    traverse.plan.paths[id] = Path { ..traverse.plan.path(id), times: Times { out: 60, back: 60 } }
+  }
+
+  traverse.plan.exits = Set.of([traverse.plan.start, traverse.plan.finish()])
+  traverse
+}
+
+fn approve(edit traverse: Traverse, by: Str) {
+  traverse.approval = Approval { by, at: Moment.epoch() }
+}
+
+test "only a head guide approves, in their own name, and only a route that's within its limit" {
+  expect broken_by_edit("head", ready(), it => approve(edit it, "head")) == ""
+  expect broken_by_edit(each("ann", "head"), ready(), it => approve(edit it, "ann"))
+    .contains("approves")
+
+  var strict = ready()
+  strict.plan.limit = 59
+  expect broken_by_edit("head", strict, it => approve(edit it, "head")).contains("within its limit")
+}
+
+test "any change to a plan removes its approval" {
+  var approved = ready()
+  approve(edit approved, "head")
+  expect broken_by_edit("head", approved, it => { it.name = "Crest" }) == ""
+  expect broken_by_edit("ann", approved, it => time_first_leg(edit it)).contains("removes its")
+  expect broken_by_edit("bo", approved, it => set_closures(edit it, ["bo"])).contains("removes its")
 }
 
 test "every change is in the history, which is never rewritten" {

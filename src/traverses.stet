@@ -1,9 +1,11 @@
-// Traverses as a whole: listing them, reading one and starting one.
+// Traverses as a whole: reading them, starting one, setting its limit and deleting it.
+import calls { Edit, Seen }
 import server/backend { Tx, User }
 import ../share/plan { Minutes, Name, Place, Plan }
+import ../share/words
 import ./access
 import ./history
-import ./state { State, Traverse }
+import ./state { Approval, State, Traverse }
 
 pub data Summary { key id: Text, name: Text, limit: Minutes }
 
@@ -15,11 +17,11 @@ export query list(user: User, db: State) -> List<Summary> {
 }
 
 // All that a traverse's screen shows.
-pub data Sheet { id: Text, name: Name, plan: Plan, revision: Int }
+pub data Sheet { id: Text, name: Name, plan: Plan, revision: Int, approval: Approval? }
 
 export query get(_user: User, db: State, id: Text) -> Sheet {
-  Traverse { name, plan, revision } = access.traverse(db, id)
-  Sheet { id, name, plan, revision }
+  Traverse { name, plan, revision, approval } = access.traverse(db, id)
+  Sheet { id, name, plan, revision, approval }
 }
 
 export mutation create(
@@ -34,4 +36,30 @@ export mutation create(
   traverse = Traverse { name, plan: Plan(start, limit) }
   history.record(edit db, tx, id, traverse, :planning, "Started the traverse at {start.name}")
   id
+}
+
+pub data Settings { name: Name, limit: Minutes }
+
+export mutation update(edit db: State, edit tx: Tx, id: Text, change: Edit<Settings>) -> Settings {
+  access.check_head_guide(tx, "rename a traverse or set its limit")
+  was = access.traverse(db, id)
+  Settings { name, limit } = change.over(Settings { name: was.name, limit: was.plan.limit })
+  if name != was.name {
+    summary = "Renamed {was.name} to {name}"
+    history.record(edit db, tx, id, Traverse { ..was, name }, :planning, summary)
+  }
+
+  summary =
+    "Set the retreat limit to {words.duration(limit)}, from {words.duration(was.plan.limit)}"
+  history.save_plan(edit db, tx, id, Plan { ..was.plan, limit }, :exits, summary)
+  Settings { name, limit }
+}
+
+// `seen` is a revision, so that nobody's new work is deleted unseen.
+export mutation delete(edit db: State, edit tx: Tx, id: Text, seen: Seen<Int>) {
+  access.check_head_guide(tx, "delete a traverse")
+  if not db.traverses.has(id) { return }
+  seen.check_unchanged(access.traverse(db, id).revision)
+  db.traverses.remove(id)
+  _ = db.history.remove_range(:under(id))
 }

@@ -71,6 +71,12 @@ export mutation remove(
     fail calls.invalid("A section starts or ends here, so this waypoint has to stay.")
   }
 
+  if plan.exits.has(waypoint_id) {
+    fail calls.invalid(
+      "{waypoint.place.name} is a safe exit. Ask the head guide to unmark it first."
+    )
+  }
+
   if plan.paths.any((_, path) => path.kind is not :leg and path.touches(waypoint_id)) {
     fail calls.invalid("A side path joins {waypoint.place.name}. That has to be removed first.")
   }

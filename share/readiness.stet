@@ -1,0 +1,43 @@
+// What stands between a plan and the head guide's approval.
+import ./plan { Plan }
+import ./retreats
+import ./stretches
+
+pub type Obstacle = no_sections | untimed(paths: Int) | no_exits | too_far(waypoints: Int)
+
+pub fn obstacles(plan: Plan) -> List<Obstacle> {
+  // There are none just when a route has all its times, and a way off from each of its waypoints
+  // that's within the limit.
+  claim result.is_empty()
+    == (plan.sections.size > 0
+      and plan.exits.size > 0
+      and (every _, path in plan.paths { path.times is not none })
+      and every id in plan.route() {
+        retreats.find(plan).get(id) is some(retreat) and retreat.minutes <= plan.limit
+      })
+
+  if plan.sections.is_empty() { return [:no_sections] }
+
+  var found = List<Obstacle>()
+  untimed = plan.paths.count((_, path) => path.times is none)
+  if untimed > 0 { found.push(:untimed(untimed)) }
+
+  quickest = retreats.find(plan)
+  too_far = plan.route().count(id => stretches.is_too_far(plan, quickest, id))
+  if plan.exits.size == 0 {
+    found.push(:no_exits)
+  } else if too_far > 0 {
+    found.push(:too_far(too_far))
+  }
+
+  found
+}
+
+pub fn Obstacle.sentence(self) -> Text {
+  match self {
+    :no_sections => "It has no sections yet."
+    :untimed(paths) => "{paths.with_noun("path has", "paths have")} no times yet."
+    :no_exits => "No exit has been marked."
+    :too_far(count) => "{count.with_noun("waypoint is", "waypoints are")} too far from an exit."
+  }
+}

@@ -1,0 +1,126 @@
+import tasks
+import server/scenarios { kill, start }
+import ./closures
+import ./company { with_blank_sections, with_exits, with_paths }
+import ./main { play }
+import ./traverses
+
+with scenarios
+
+test "a guide can't mark an exit, set the limit, approve, withdraw or delete" {
+  play(() => {
+    team = with_exits()
+    seen = Seen.of(team.sheet().revision)
+    expect team.set_exit(team.ann, "Col", true) fails e and e.kind is :forbidden
+    expect team.set_limit(team.ann, 600) fails e and e.kind is :forbidden
+    expect team.ann.send(Server.approvals.approve(team.id, seen)) fails e and e.kind is :forbidden
+    expect team.ann.send(Server.approvals.withdraw(team.id)) fails e and e.kind is :forbidden
+    expect team.ann.send(Server.traverses.delete(team.id, seen)) fails e and e.kind is :forbidden
+  })
+}
+
+test "a guide can't unmark an exit by removing its waypoint" {
+  play(() => {
+    team = with_paths()
+    team.set_exit(team.head, "Col", true)
+    expect team.remove_waypoint(team.ann, "Col") fails e and e.message.contains("is a safe exit")
+  })
+}
+
+test "a route isn't approved without its times" {
+  play(() => {
+    team = with_blank_sections()
+    for name in ["Start", "Hut", "End"] { team.set_exit(team.head, name, true) }
+    expect team.approve() fails e and e.message.ends_with("2 paths have no times yet.")
+  })
+}
+
+test "a route is approved only once it has exits, and every waypoint is within the limit" {
+  play(() => {
+    team = with_paths()
+    expect team.approve() fails e and e.message.ends_with("No exit has been marked.")
+    for name in ["Start", "End"] { team.set_exit(team.head, name, true) }
+    team.set_limit(team.head, 89)
+    expect team.approve() fails e and e.message.ends_with("2 waypoints are too far from an exit.")
+    team.set_limit(team.head, 90)
+    team.approve()
+    expect team.is_approved()
+  })
+}
+
+test "each kind of change removes the approval, and undoing it doesn't bring that back" {
+  play(() => {
+    team = with_exits()
+    for change in 0..8 {
+      team.approve()
+      match change {
+        0 => team.set_times(team.bo, "Peak", "End", 90, 149)
+        1 => team.set_times(team.bo, "Peak", "End", 90, 150)
+        2 => team.close(team.bo, "Hut", "Road")
+        3 => team.reopen(team.ann, "Hut", "Road")
+        4 => team.set_exit(team.head, "Road", false)
+        5 => team.set_limit(team.head, 200)
+        6 => team.remove_path(team.ann, "Hut", "Road")
+        else => team.remove_waypoint(team.ann, "Col")
+      }
+
+      expect not team.is_approved()
+    }
+  })
+}
+
+test "saving what's there already, or being refused, leaves the approval, and so does a restart" {
+  play(() => {
+    team = with_exits()
+    team.approve()
+    team.set_times(team.bo, "Peak", "End", 90, 150)
+    team.set_exit(team.head, "Road", true)
+    team.set_limit(team.head, 120)
+    team.reopen(team.ann, "Hut", "Road")
+    expect team.set_times(team.ann, "Peak", "End", 1, 1) fails _
+    before = team.sheet()
+    kill()
+    start([])
+    expect team.is_approved() and team.sheet() == before
+  })
+}
+
+test "a plan that has changed since it was seen is neither approved nor deleted" {
+  play(() => {
+    team = with_exits()
+    seen = Seen.of(team.sheet().revision)
+    team.close(team.bo, "Hut", "Road")
+    expect team.head.send(Server.approvals.approve(team.id, seen)) fails e
+      and e.message.contains("has changed since you saw it")
+    expect team.head.send(Server.traverses.delete(team.id, seen)) fails e
+      and e.code == "changed_elsewhere"
+  })
+}
+
+test "when an approval races a closure, the traverse ends up unapproved, whichever is first" {
+  play(() => {
+    simulate(only: [], () => {
+      team = with_exits()
+      approving = Server.approvals.approve(team.id, Seen.of(team.sheet().revision))
+      closing = Server.closures.close(team.id, team.path("Hut", "Road"), "Rockfall")
+      _ = tasks.map_index(2, i => {
+        if i == 0 { team.head.post_call(approving) } else { team.bo.post_call(closing) }
+      })
+
+      expect team.reasons("Hut", "Road") == ["Rockfall"] and not team.is_approved()
+    })
+  })
+}
+
+test "a closure and the loss of the approval are saved together, even if the server crashes" {
+  play(() => {
+    team = with_exits()
+    team.approve()
+    closing = Server.closures.close(team.id, team.path("Hut", "Road"), "Rockfall")
+    same_call = team.bo.with_header("idempotency-key", "closing")
+    _ = simulate(() => same_call.post_call(closing))
+    expect team.is_approved() == team.reasons("Hut", "Road").is_empty()
+    same_call.send(closing)
+    expect team.reasons("Hut", "Road") == ["Rockfall"] and not team.is_approved()
+  })
+}
