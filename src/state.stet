@@ -45,7 +45,7 @@ pub State is saved_state.Stored {
   staff_role = Role.head_guide.rank()
 
   // This runs after every change, whichever mutation made it. If a rule is broken, nothing is
-  // saved.
+  // saved. `stet prove` shows that no mutation can break those that say `keeps_rule`.
   fn rules(before: State, after: State, edit tx: saved_state.Tx) {
     State { names, traverses, history } = after
     (user_id, is_head_guide) = (Text(tx.user_id), tx.role >= Role.head_guide.rank())
@@ -57,10 +57,11 @@ pub State is saved_state.Stored {
       before.traverses,
       (_, was, now) => rules.head_guides_part_stays(was, now),
     )
-    tx.guard_rule(
+    kept_head_guides_part = tx.keeps_rule(
       "only a head guide starts or deletes a traverse, or sets its sections, exits or limit",
       stays or is_head_guide,
     )
+    proved require kept_head_guides_part
 
     only_own_work = traverses.all_changes(before.traverses, (_, was, now) => {
       rules.only_own_work_changes(was, now, user_id)
@@ -72,7 +73,8 @@ pub State is saved_state.Stored {
       rules.others_closures_stay(was, now, user_id)
     })
 
-    tx.guard_rule("only a section's guide reopens its paths", closures_stay)
+    kept_closures_stay = tx.keeps_rule("only a section's guide reopens its paths", closures_stay)
+    proved require kept_closures_stay
 
     closes_as_self = traverses.all_changes(before.traverses, (_, was, now) => {
       rules.new_closures_are_own(was, now, user_id)
@@ -84,14 +86,17 @@ pub State is saved_state.Stored {
       now?.approval is none or was?.plan == now?.plan
     })
 
-    tx.guard_rule("any change to a plan removes its approval", approval_goes)
+    kept_approval_goes = tx.keeps_rule("any change to a plan removes its approval", approval_goes)
+    proved require kept_approval_goes
 
     approves_as_self = traverses.all_changes(before.traverses, (_, was, now) => {
       approval = now?.approval else return true
       approval == was?.approval or (is_head_guide and approval.by == user_id)
     })
 
-    tx.guard_rule("only a head guide approves, and in their own name", approves_as_self)
+    kept_approves_as_self =
+      tx.keeps_rule("only a head guide approves, and in their own name", approves_as_self)
+    proved require kept_approves_as_self
 
     is_recorded = traverses.all_changes(before.traverses, (id, was, now) => {
       traverse = now else return true
@@ -99,13 +104,16 @@ pub State is saved_state.Stored {
         and history.get((id, traverse.revision))?.by == user_id
     })
 
-    tx.guard_rule("every change is in the history, under its author's name", is_recorded)
+    kept_is_recorded =
+      tx.keeps_rule("every change is in the history, under its author's name", is_recorded)
+    proved require kept_is_recorded
 
     only_added = history.all_changes(before.history, (key, was, _) => {
       was is none or not traverses.has(key.0)
     })
 
-    tx.guard_rule("the history is never rewritten", only_added)
+    kept_only_added = tx.keeps_rule("the history is never rewritten", only_added)
+    proved require kept_only_added
   }
 
   // These are true of every saved traverse. A release tests them on the rows that it starts with.
@@ -117,11 +125,12 @@ pub State is saved_state.Stored {
     checks.guard_rule("a route is one unbroken line", is_whole)
     if not is_whole { return }
 
-    is_safe = after.traverses.all_changes(before.traverses, (_, _, now) => {
-      traverse = now else return true
-      traverse.approval is none or readiness.obstacles(traverse.plan).is_empty()
-    })
-
-    checks.guard_rule("an approved route is within its limit everywhere", is_safe)
+    is_safe = after.traverses.all_new_values(
+      before.traverses,
+      traverse => if traverse.approval is none { none } else { some(copy traverse.plan) },
+      approved => approved.map(plan => readiness.obstacles(plan).is_empty()) else true,
+    )
+    kept_is_safe = checks.keeps_rule("an approved route is within its limit everywhere", is_safe)
+    proved require kept_is_safe
   }
 }

@@ -33,6 +33,7 @@ export mutation create(
 ) -> Text {
   access.check_head_guide(tx, "start a traverse")
   id = tx.new_id()
+  if db.traverses.has(id) { panic("a new id isn't in use") }
   traverse = Traverse { name, plan: Plan(start, limit) }
   history.record(edit db, tx, id, traverse, :planning, "Started the traverse at {start.name}")
   id

@@ -1,7 +1,7 @@
 // A section's guide adds waypoints along it, and edits or removes them.
 import calls { Edit, Seen }
 import server/backend { Tx }
-import ../share/plan { Minutes, Path, PathId, Place, Plan, Times, WaypointId }
+import ../share/plan { Closure, Minutes, Path, PathId, Place, Plan, Times, WaypointId }
 import ./access
 import ./drafting
 import ./history
@@ -95,6 +95,10 @@ export mutation remove(
 
 // The whole leg is closed if either half was.
 fn joined(first: Path, second: Path) -> Path {
+  claim every closure: Closure {
+    result.closures.has(closure) == (first.closures.has(closure) or second.closures.has(closure))
+  }
+
   closures = first.closures + second.closures.filter(closure => not first.closures.has(closure))
   Path { ..first, to: second.to, times: total(first.times, second.times), closures }
 }
