@@ -1,5 +1,5 @@
 // How times and heights are written, on the page and in the history.
-import ./plan { Times }
+import ./plan { Plan, Times }
 
 pub fn duration(minutes: Int) -> Text {
   (hours, rest) = (minutes / 60, minutes % 60)
@@ -15,3 +15,18 @@ pub fn times(both: Times) -> Text { "{duration(both.out)} out and {duration(both
 pub fn altitude(metres: Int) -> Text { "{metres.with_commas()} m" }
 
 expect altitude(2_840) == "2,840 m"
+
+// Such as "Oberried to Valbella · 3 sections · 13 h 10 of walking".
+pub fn outline(plan: Plan) -> Text {
+  (start, finish) = (plan.place(plan.start), plan.place(plan.finish()))
+  if plan.sections.is_empty() { return "From {start.name}" }
+
+  var line = "{start.name} to {finish.name} · {plan.sections.size.with_noun("section", "sections")}"
+  legs = plan.legs()
+  minutes = legs.filter_map(id => plan.path(id).times?.out)
+  if minutes.size == legs.size {
+    line.add(" · {duration(minutes.sum(leg => Int(leg)))} of walking")
+  }
+
+  line
+}

@@ -17,3 +17,9 @@ fieldset[name=code] { display: contents }
 
 .form-dialog { width: 32rem }
 .field-pair { display: grid; grid-template-columns: 1fr 1fr; gap: 1rem; align-items: start }
+footer > .apart { margin-inline-end: auto }
+
+.section > header h2 { font-size: 1.1rem }
+.section > header p { margin: 0; color: var(--muted-foreground) }
+.section.own { border-color: var(--primary) }
+.add-section { align-self: start; justify-self: start }

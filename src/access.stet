@@ -77,3 +77,20 @@ pub fn waypoint_to_edit(tx: Tx, plan: Plan, id: WaypointId) -> Waypoint {
 
   found
 }
+
+// The page goes by these in offering its buttons.
+pub data Rights {
+  user_id: Text,
+  is_head_guide: Bool,
+  sections: List<SectionId>,    // Those that the user guides.
+  waypoints: List<WaypointId>,  // Those that they may edit.
+}
+
+pub fn rights(user: User, plan: Plan) -> Rights {
+  Rights {
+    user_id: user.id,
+    is_head_guide: is_head_guide(user.role),
+    sections: plan.sections.filter(part => part.guide_id == user.id).map(part => part.id),
+    waypoints: plan.waypoints.keys().filter(id => may_edit_waypoint(user.id, user.role, plan, id)),
+  }
+}

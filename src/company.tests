@@ -1,5 +1,6 @@
 // The people and the traverse that most scenes start from.
 import calls { Edit, Seen }
+import test_tabs { BrowserTab }
 import server/scenarios { TestClient }
 import ../share/plan { PathId, Place, Plan, Times, WaypointId }
 import ./account { signed_in }
@@ -116,6 +117,10 @@ pub fn Company.times(self, from: Str, to: Str) -> Times? { @plan().path(@path(fr
 
 pub fn Company.add_section(self, name: Str, guide_id: Str, end: Place) {
   @head.send(Server.sections.add(@id, @plan().finish(), Assignment { name, guide_id }, end))
+}
+
+pub fn Company.open(self, guide: TestClient, tab: Str = "retreats") -> BrowserTab {
+  guide.open_tab("/traverses/{@id}?tab={tab}")
 }
 
 pub fn Company.sheet(self) -> Sheet { @head.send(Server.traverses.get(@id)) }

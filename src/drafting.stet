@@ -7,7 +7,7 @@ import ../share/plan { Name, Path, PathId, Place, Plan, Section, SectionId, Wayp
 pub const max_waypoints = 200
 pub const max_paths = 300
 
-fn new_id(edit plan: Plan) -> Int {
+pub fn new_id(edit plan: Plan) -> Int {
   plan.last_id += 1
   plan.last_id
 }

@@ -19,6 +19,14 @@ pub fn record(
   db.traverses.put(id, traverse)
 }
 
+// Saves a new traverse, and returns its id.
+pub fn begin(edit db: State, edit tx: Tx, take traverse: Traverse, summary: Str) -> Text {
+  id = tx.new_id()
+  if db.traverses.has(id) { panic("a new id isn't in use") }
+  record(edit db, tx, id, traverse, :planning, summary)
+  id
+}
+
 // Any change removes the approval, but saving a plan just as it was isn't a change.
 pub fn save_plan(edit db: State, tx: Tx, id: Str, take plan: Plan, topic: Topic, summary: Str) {
   saved = access.traverse(db, id)

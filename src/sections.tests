@@ -1,3 +1,4 @@
+import test_tabs { css }
 import server/scenarios
 import ./company { place, with_blank_sections }
 import ./main { play }
@@ -61,6 +62,31 @@ test "an invitation isn't withdrawn from someone who has a section" {
     handover = Edit.of(assigned("Far", cy.id), assigned("Far", team.ann_id))
     _ = team.head.send(Server.sections.update(team.id, team.plan().sections[2].id, handover))
     team.head.send(Server.people.withdraw(cy.id))
+  })
+}
+
+test "the head guide adds a section, hands it over and removes it" with test_tabs {
+  play(() => {
+    team = with_blank_sections()
+    (tab, bos) = (team.open(team.head, "sections"), team.open(team.bo, "sections"))
+    tab.click("Add a section from End")
+    tab.type("Section name", "Far")
+    tab.type("Guide", "ann")
+    tab.type("Ends at", "Lake")
+    tab.type("Altitude (m)", "700")
+    tab.click("Add section")
+    expect tab.texts(css(".section hgroup")) == ["West ann", "East bo", "Far ann"]
+
+    tab.click("Edit or hand over Far")
+    tab.type("Guide", "bo")
+    tab.click("Save")
+    expect scenarios.becomes_true(2s, () => bos.texts(css(".section.own h2")) == ["East", "Far"])
+    expect not bos.is_visible("Edit or hand over Far")
+      and not bos.is_visible("Add a section from Lake")
+
+    tab.click("Edit or hand over Far")
+    tab.click("Remove section")
+    expect team.route_names() == ["Start", "Hut", "End"]
   })
 }
 

@@ -3,7 +3,7 @@ import calls { Edit, Seen }
 import server/backend { Tx, User }
 import ../share/plan { Minutes, Name, Place, Plan }
 import ../share/words
-import ./access
+import ./access { Rights }
 import ./history
 import ./state { Approval, State, Traverse }
 
@@ -17,11 +17,21 @@ export query list(user: User, db: State) -> List<Summary> {
 }
 
 // All that a traverse's screen shows.
-pub data Sheet { id: Text, name: Name, plan: Plan, revision: Int, approval: Approval? }
+pub data Sheet {
+  id: Text,
+  name: Name,
+  plan: Plan,
+  revision: Int,
+  approval: Approval?,
+  names: Map<Text, Text>,  // Everyone's, by user id.
+  rights: Rights,
+}
 
-export query get(_user: User, db: State, id: Text) -> Sheet {
+export query get(user: User, db: State, id: Text) -> Sheet {
   Traverse { name, plan, revision, approval } = access.traverse(db, id)
-  Sheet { id, name, plan, revision, approval }
+  var names = Map<Text, Text>()
+  for row in db.names.all() { names[row.key()] = row.value() }
+  Sheet { id, name, plan, revision, approval, names, rights: access.rights(user, plan) }
 }
 
 export mutation create(
@@ -32,11 +42,8 @@ export mutation create(
   start: Place,
 ) -> Text {
   access.check_head_guide(tx, "start a traverse")
-  id = tx.new_id()
-  if db.traverses.has(id) { panic("a new id isn't in use") }
   traverse = Traverse { name, plan: Plan(start, limit) }
-  history.record(edit db, tx, id, traverse, :planning, "Started the traverse at {start.name}")
-  id
+  history.begin(edit db, edit tx, traverse, "Started the traverse at {start.name}")
 }
 
 pub data Settings { name: Name, limit: Minutes }

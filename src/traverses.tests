@@ -1,6 +1,8 @@
 import test_tabs { css }
-import server/scenarios { anonymous, kill, start }
+import server/scenarios { anonymous, becomes_true, kill, start }
 import ./account { joined, signed_in }
+import ./company { with_exits }
+import ./example
 import ./main { play }
 
 const trailhead = Place { name: "Trailhead", altitude: 1_000 }
@@ -24,6 +26,7 @@ test "a guide can't start a traverse, and a visitor can't see one" with scenario
     expect tab.is_visible("No traverses yet") and not tab.is_visible("New traverse")
     expect ann.send(Server.traverses.create("Ridge", 120, trailhead)) fails e
       and e.message == "Only the head guide can start a traverse."
+    expect ann.send(Server.example.load()) fails e and e.kind is :forbidden
     expect anonymous().send(Server.traverses.list()) fails e and e.kind is :signed_out
   })
 }
@@ -40,6 +43,34 @@ test "the head guide starts a traverse, after a mistake is explained" with scena
     expect tab.is_visible("Enter whole minutes, from 1 to 1,440.")
     tab.type("Retreat limit (minutes)", "150")
     tab.click("Start planning")
-    expect tab.texts(css("main li")) == ["Ridge Limit 2 h 30"]
+    expect tab.texts(css("main hgroup")) == ["Ridge From Trailhead"]
+    expect tab.is_visible("No sections yet")
+  })
+}
+
+test "the head guide loads the example" with scenarios, test_tabs {
+  play(() => {
+    tab = signed_in("head").open_tab("/")
+    tab.click("Load the example")
+    expect tab.is_visible("Oberried to Valbella · 3 sections · 13 h 10 of walking")
+  })
+}
+
+test "the head guide renames a traverse, sets its limit and deletes it" with scenarios, test_tabs {
+  play(() => {
+    team = with_exits()
+    (tab, anns) = (team.open(team.head), team.open(team.ann))
+    expect not anns.is_visible("Name and limit")
+    tab.click("Name and limit")
+    tab.type("Name", "Crest")
+    tab.type("Retreat limit (minutes)", "95")
+    tab.click("Save")
+    expect team.sheet().name == "Crest" and team.plan().limit == 95
+
+    tab.click("Name and limit")
+    tab.click("Delete traverse")
+    tab.click("Delete")
+    expect tab.is_visible("No traverses yet")
+    expect becomes_true(2s, () => anns.is_visible("That traverse doesn't exist any more."))
   })
 }

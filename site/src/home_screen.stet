@@ -1,5 +1,7 @@
 // The first screen lists the company's traverses.
 import icons { Icon }
+import router
+import ../../src/example
 import ../../share/words
 import ./layout { Shell }
 import ./traverse_forms { NewTraverseForm }
@@ -22,13 +24,38 @@ view HomeScreen() at "/" in Shell {
       }
     </header>
     if @summaries.is_empty() {
-      <div class="empty"><h2>"No traverses yet"</h2></div>
+      <NoTraverses is_head_guide={@me.is_head_guide}/>
     }
     <ul class="list">
       for summary in @summaries {
-        <li><h2>{summary.name}</h2><p>"Limit {words.duration(summary.limit)}"</p></li>
+        <li>
+          <h2><a href="/traverses/{summary.id}">{summary.name}</a></h2>
+          <p>"Limit {words.duration(summary.limit)}"</p>
+        </li>
       }
     </ul>
   </main>
   if @is_adding { <NewTraverseForm on.close={@is_adding = false}/> }
+}
+
+view NoTraverses(is_head_guide: Bool) {
+  <div class="empty">
+    <Icon name={icons.mountain_snow}/>
+    <h2>"No traverses yet"</h2>
+    if is_head_guide {
+      <p>
+        "Invite your guides on the People screen and start a traverse, or look round a made-up one."
+      </p>
+      <button
+        on.click={
+          id = await Server.example.load()
+          router.push("/traverses/{id}")
+        }
+      >
+        "Load the example"
+      </button>
+    } else {
+      <p>"They'll be listed here once the head guide has started one."</p>
+    }
+  </div>
 }

@@ -70,8 +70,10 @@ pub view FormDialog(title: Str, on.close, children: view()) {
   </dialog.AlertDialog>
 }
 
-pub view FormButtons(submit: Str, on.cancel) {
+// `children` is for a button that stands apart from the rest, such as Remove.
+pub view FormButtons(submit: Str, on.cancel, children: view() = view() {}) {
   <footer>
+    <span class="apart">children()</span>
     <button type="button" on.click={on.cancel()}>"Cancel"</button>
     <button class="primary">{submit}</button>
   </footer>
