@@ -100,6 +100,16 @@ pub fn Plan.route(self) -> List<WaypointId> {
   route
 }
 
+pub fn Plan.off_route(self) -> List<WaypointId> {
+  route = Set.of(@route())
+  @waypoints.keys().filter(id => not route.has(id)).sorted()
+}
+
+// In the order that they were entered.
+pub fn Plan.side_paths(self) -> List<PathId> {
+  @paths.keys().filter(id => @path(id).kind is not :leg).sorted()
+}
+
 // The leg that arrives at a waypoint, and the one that leaves it.
 pub fn Plan.legs_around(self, waypoint: WaypointId) -> (PathId?, PathId?) {
   legs = @legs()

@@ -3,6 +3,12 @@
 /* Glacier blue leaves green, amber and red free to mean safe, doubtful and too far. */
 @palette { color: #1d5a8a; gray: cool }
 
+:root {
+  --safe: light-dark(#157347, #4cc38a);
+  --doubtful: light-dark(#a15c00, #f1b24a);
+  --danger: light-dark(#c1272d, #ff7b72);
+}
+
 .sign-in { width: 100%; max-width: 24rem; margin-inline: auto }
 .signed-out { visibility: hidden }
 .sign-in-again { width: 26rem; border: 0; background: none; box-shadow: none }
@@ -23,3 +29,32 @@ footer > .apart { margin-inline-end: auto }
 .section > header p { margin: 0; color: var(--muted-foreground) }
 .section.own { border-color: var(--primary) }
 .add-section { align-self: start; justify-self: start }
+
+/* A section: its route down one side, and its side paths on the other. */
+.section-parts { display: grid; grid-template-columns: minmax(0, 6fr) minmax(0, 5fr); gap: 1.5rem 3rem; margin-top: 1rem }
+.section-parts :is(ol, ul) { list-style: none; margin: 0; padding: 0 }
+li:is(.waypoint, .path) { display: flex; flex-wrap: wrap; align-items: center; gap: 0 0.5rem; min-height: 2.4rem; margin: 0 }
+.facts { display: flex; flex: 1 1 11rem; flex-wrap: wrap; align-items: center; gap: 0 0.6rem; min-width: 0; overflow-wrap: anywhere }
+.facts > small { flex-basis: 100% }
+.buttons { display: flex; flex-wrap: wrap; gap: 0.1rem }
+.times { display: flex; gap: 0.9rem; color: var(--muted-foreground); font-size: 0.875rem }
+.times > span { display: flex; align-items: center; gap: 0.15rem; white-space: nowrap }
+.times svg { width: 0.9em; height: 0.9em }
+
+.timeline > li { position: relative; padding-inline-start: 1.75rem }
+.timeline > li::before { content: ""; position: absolute; inset-block: 0; inset-inline-start: 0.42rem; border-inline-start: 3px solid var(--primary) }
+.timeline > li:first-child::before { top: 50% }
+.timeline > li:last-child::before { bottom: 50% }
+.timeline > .closed::before { border-inline-start: 3px dotted var(--danger) }
+.timeline > .waypoint::after { content: ""; position: absolute; inset-inline-start: 0; width: 1rem; height: 1rem; border: 3px solid var(--primary); border-radius: 50%; background: var(--card) }
+.timeline > .exit::after { border-color: var(--safe); background: var(--safe) }
+
+.side-paths { display: grid; gap: 0.4rem; align-content: start }
+.side-paths h3 { margin: 0; color: var(--muted-foreground); font-size: 0.875rem }
+.side-paths ul + h3 { margin-top: 1rem }
+.side-paths li { padding-block: 0.4rem; border-top: 1px solid var(--border) }
+.side-paths .times { flex-basis: 100% }
+
+@media (max-width: 56rem) {
+  .section-parts { grid-template-columns: minmax(0, 1fr) }
+}

@@ -1,3 +1,4 @@
+import test_tabs { css }
 import server/scenarios
 import ./company { Company, times, with_paths }
 import ./main { play }
@@ -51,5 +52,37 @@ test "times from a form that's behind don't overwrite newer ones" {
     late = Edit<Times?>.of(times(60, 110), times(60, 120))
     expect team.ann.send(Server.paths.set_times(team.id, team.path("Hut", "Road"), late)) fails e
       and e.code == "changed_elsewhere"
+  })
+}
+
+test "a guide adds side paths to a new place and a known one, and removes one" with test_tabs {
+  play(() => {
+    team = with_paths()
+    tab = team.open(team.bo, "sections")
+    for name, to in Map.of([("Gully", "A new place"), ("Scree", "Road")], pair => pair) {
+      tab.click("Add a side path to East")
+      tab.type("Path name", name)
+      tab.type("Starts at", "Peak")
+      tab.type("Leads to", to)
+      if to == "A new place" {
+        tab.type("Name of the place", "Farm")
+        tab.type("Altitude (m)", "800")
+      }
+
+      tab.type("Minutes there", "50")
+      tab.type("Minutes back", "120")
+      tab.click("Add side path")
+    }
+
+    expect tab.texts(css(".own .side-paths .facts")) == [
+      "Gully Peak to Farm 50 min out 2 h back",
+      "Scree Peak to Road 50 min out 2 h back",
+      "Farm 800 m",
+    ]
+
+    tab.click("Times for Gully")
+    tab.click("Remove side path")
+    tab.click("Remove")
+    expect tab.texts(css(".own .side-paths strong")) == ["Scree", "Farm"]
   })
 }

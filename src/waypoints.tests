@@ -1,3 +1,4 @@
+import test_tabs { css }
 import server/scenarios
 import ./company { place, times, with_blank_sections, with_paths }
 import ./main { play }
@@ -66,5 +67,76 @@ test "a waypoint stays while a section or a side path ends at it" {
     team.remove_path(team.ann, "Hut", "Road")
     team.remove_waypoint(team.ann, "Road")
     expect team.plan().waypoints.size == 5
+  })
+}
+
+test "a guide adds a waypoint, times the rest of the leg, edits it and removes it" with test_tabs {
+  play(() => {
+    team = with_blank_sections()
+    tab = team.open(team.ann, "sections")
+    rows = css(".own .timeline .facts")
+    tab.click("Add a waypoint on Start – Hut")
+    tab.type("Name", "Col")
+    tab.type("Altitude (m)", "2100")
+    tab.type("Minutes from Start", "65")
+    tab.type("Minutes back to Start", "40")
+    tab.click("Add waypoint")
+    expect tab.texts(rows)
+      == ["Start 1,000 m", "1 h 05 out 40 min back", "Col 2,100 m", "No times yet", "Hut 2,400 m"]
+
+    tab.click("Times for Col – Hut")
+    tab.type("Minutes to Hut", "30")
+    tab.type("Minutes back to Col", "20")
+    tab.click("Save")
+    tab.click("Edit Col")
+    tab.type("Note", "Windy.")
+    tab.click("Save")
+    expect tab.texts(rows)[2..4] == ["Col 2,100 m Windy.", "30 min out 20 min back"]
+
+    tab.click("Edit Col")
+    tab.click("Remove waypoint")
+    expect tab.texts(rows) == ["Start 1,000 m", "1 h 35 out 1 h back", "Hut 2,400 m"]
+  })
+}
+
+test "a waypoint is added once if the reply is lost, and not with half a pair of times"
+    with test_tabs {
+  play(() => {
+    team = with_blank_sections()
+    tab = team.open(team.ann, "sections")
+    tab.click("Add a waypoint on Start – Hut")
+    tab.type("Name", "Col")
+    tab.type("Altitude (m)", "2100")
+    tab.type("Minutes from Start", "65")
+    tab.type("Minutes back to Start", "40")
+    tab.type("Minutes on to Hut", "30")
+    tab.click("Add waypoint")
+    expect team.route_names() == ["Start", "Hut", "End"]
+
+    tab.type("Minutes back from Hut", "20")
+    tab.set_network(:lost_reply(1))
+    tab.click("Add waypoint")
+    scenarios.wait(45s)
+    expect team.route_names() == ["Start", "Col", "Hut", "End"]
+    expect team.times("Col", "Hut") == times(30, 20) and not tab.is_visible("Add waypoint")
+  })
+}
+
+test "a guide is offered buttons only in their own section, and none for exits" with test_tabs {
+  play(() => {
+    team = with_paths()
+    tab = team.open(team.bo, "sections")
+    for label in ["Edit Peak", "Times for Peak – End", "Add a side path to East"] {
+      expect tab.is_visible(label)
+    }
+
+    for label in [
+      "Edit Col",
+      "Times for Hut track",
+      "Add a side path to West",
+      "Mark End as an exit",
+    ] {
+      expect not tab.is_visible(label)
+    }
   })
 }

@@ -5,6 +5,7 @@ import router
 import widgets/dialog
 import widgets/toasts
 import ../../src/account
+import ../../src/traverses { Sheet }
 import ./sign_in { SignInAgain }
 
 // Goes around every screen.
@@ -77,4 +78,10 @@ pub view FormButtons(submit: Str, on.cancel, children: view() = view() {}) {
     <button type="button" on.click={on.cancel()}>"Cancel"</button>
     <button class="primary">{submit}</button>
   </footer>
+}
+
+pub view ApprovalWarning(sheet: Sheet) {
+  if sheet.approval is not none {
+    <p class="alert warning">"This will remove the head guide's approval."</p>
+  }
 }

@@ -4,7 +4,7 @@ import editing { Draft }
 import ../../share/plan { Section }
 import ../../src/sections { Assignment, Guide }
 import ../../src/traverses { Sheet }
-import ./layout { Field, FormButtons, FormDialog }
+import ./layout { ApprovalWarning, Field, FormButtons, FormDialog }
 
 pub view NewSectionForm(sheet: Sheet, on.close) {
   live guides = Server.sections.guides()
@@ -30,6 +30,7 @@ pub view NewSectionForm(sheet: Sheet, on.close) {
         <Field label="Altitude (m)" name="end.altitude" type="number" required/>
       </div>
       <p class="muted">"Its guide adds the waypoints in between, and the walking times."</p>
+      <ApprovalWarning sheet={sheet}/>
       <FormButtons submit="Add section" on.cancel={on.close()}/>
     </form>
   </FormDialog>
@@ -57,6 +58,7 @@ pub view SectionEditor(sheet: Sheet, section: Section, on.close) {
         </select>
       </label>
       <p class="muted">"Only this guide can change the section's times, or reopen its paths."</p>
+      <ApprovalWarning sheet={sheet}/>
       <FormButtons submit="Save" on.cancel={on.close()}>
         if sheet.plan.only_leg_of_blank(section) is not none {
           <button

@@ -4,6 +4,8 @@ import icons { Icon }
 import ../../share/plan { Section }
 import ../../src/traverses { Sheet }
 import ./names { name_of }
+import ./path_forms { NewSidePathForm }
+import ./plan_rows { PathRow, WaypointRow }
 import ./section_forms { NewSectionForm, SectionEditor }
 
 pub view SectionsTab(sheet: Sheet) {
@@ -50,8 +52,50 @@ view SectionCard(sheet: Sheet, section: Section) {
         </button>
       }
     </header>
+    <div class="section-parts">
+      <Timeline sheet={sheet} section={section}/>
+      <SidePaths sheet={sheet} section={section}/>
+    </div>
   </section>
   if @is_editing {
     <SectionEditor sheet={sheet} section={section} on.close={@is_editing = false}/>
+  }
+}
+
+view Timeline(sheet: Sheet, section: Section) {
+  live legs = sheet.plan.legs().filter(id => sheet.plan.path(id).section == section.id)
+
+  <ol class="timeline" aria-label="The route through {section.name}">
+    for id in @legs key id {
+      <WaypointRow sheet={sheet} id={sheet.plan.path(id).from}/>
+      <PathRow sheet={sheet} id={id}/>
+    }
+    <WaypointRow sheet={sheet} id={section.end}/>
+  </ol>
+}
+
+view SidePaths(sheet: Sheet, section: Section) {
+  live paths = sheet.plan.side_paths().filter(id => sheet.plan.path(id).section == section.id)
+  live places = sheet.plan.off_route().filter(id => sheet.plan.sections_at(id).has(section))
+  var is_adding = false
+
+  <div class="side-paths">
+    <header class="row">
+      <h3>"Side paths"</h3>
+      if sheet.rights.sections.has(section.id) {
+        <button class="small end" aria-label="Add a side path to {section.name}" on.click={@is_adding = true}>
+          <Icon name={icons.plus}/>"Side path"
+        </button>
+      }
+    </header>
+    if @paths.is_empty() { <p class="muted">"None yet."</p> }
+    <ul>for id in @paths key id { <PathRow sheet={sheet} id={id}/> }</ul>
+    if not @places.is_empty() {
+      <h3>"Places off the route"</h3>
+      <ul>for id in @places key id { <WaypointRow sheet={sheet} id={id}/> }</ul>
+    }
+  </div>
+  if @is_adding {
+    <NewSidePathForm sheet={sheet} section={section} on.close={@is_adding = false}/>
   }
 }

@@ -1,0 +1,44 @@
+// A waypoint or a path, as a row of a section.
+import icons { Icon }
+import ../../share/plan { PathId, WaypointId }
+import ../../share/words
+import ../../src/traverses { Sheet }
+import ./path_forms { PathButtons }
+import ./waypoint_forms { WaypointButtons }
+
+pub view WaypointRow(sheet: Sheet, id: WaypointId) {
+  live place = sheet.plan.place(id)
+  live is_exit = sheet.plan.exits.has(id)
+
+  <li class="waypoint" class.exit={@is_exit}>
+    <div class="facts">
+      <strong>{@place.name}</strong>
+      <span class="muted">{words.altitude(@place.altitude)}</span>
+      if @is_exit { <span class="badge success">"Safe exit"</span> }
+      if not @place.note.is_blank() { <small class="muted">{@place.note}</small> }
+    </div>
+    <WaypointButtons sheet={sheet} id={id}/>
+  </li>
+}
+
+pub view PathRow(sheet: Sheet, id: PathId) {
+  live path = sheet.plan.path(id)
+
+  <li class="path" class.closed={@path.is_closed()}>
+    <div class="facts">
+      if @path.kind is :side_path(name) {
+        <strong>{name}</strong>
+        <span class="muted">"{sheet.plan.place(@path.from).name} to {sheet.plan.place(@path.to).name}"</span>
+      }
+      if @path.times is some(times) {
+        <span class="times">
+          <span><Icon name={icons.arrow_down}/>"{words.duration(times.out)} out"</span>
+          <span><Icon name={icons.arrow_up}/>"{words.duration(times.back)} back"</span>
+        </span>
+      } else {
+        <span class="badge warning">"No times yet"</span>
+      }
+    </div>
+    <PathButtons sheet={sheet} id={id}/>
+  </li>
+}
