@@ -1,0 +1,79 @@
+// What to tell someone who is standing on the route: which way to go, and what else they could do.
+import ./plan { PathId, Plan, Times, WaypointId }
+import ./retreats { Retreat, Retreats, Step }
+import ./stretches
+
+pub table Direction | label: Str {
+  forward           | "Forward"
+  back              | "Back"
+  side_path         | "Side path"
+  at_exit           | "Safe exit"
+  no_way            | "No way off"
+}
+
+pub fn of_retreat(plan: Plan, retreat: Retreat?) -> Direction {
+  steps = retreat?.steps else return :no_way
+  first = steps.first() else return :at_exit
+  setting_out(plan, first.path, first.from)
+}
+
+fn setting_out(plan: Plan, id: PathId, from: WaypointId) -> Direction {
+  path = plan.path(id)
+  if path.kind is not :leg { return :side_path }
+  if path.from == from { :forward } else { :back }
+}
+
+// One of the paths that meet at a waypoint. `minutes` is the quickest way off that starts along it.
+pub data Choice { key path: PathId, direction: Direction, next: WaypointId, minutes: Int? }
+
+// The quickest comes first. None of them turns round and comes back through the same waypoint.
+pub fn choices(plan: Plan, at: WaypointId) -> List<Choice> {
+  var elsewhere = copy plan
+  elsewhere.paths.retain((_, path) => not path.touches(at))
+  onward = retreats.find(elsewhere)
+  steps = retreats.open_steps(plan).filter(step => step.from == at)
+
+  var found = List<Choice>()
+  for id, path in plan.paths {
+    if not path.touches(at) { continue }
+    found.push(Choice {
+      path: id,
+      direction: setting_out(plan, id, at),
+      next: if path.from == at { path.to } else { path.from },
+      minutes: time_off(steps.first_where(step => step.path == id), onward),
+    })
+  }
+
+  found.sorted_by(choice => (choice.minutes is none, choice.minutes else 0, choice.path))
+}
+
+fn time_off(first: Step?, onward: Retreats) -> Int? {
+  step = try first
+  step.minutes + (try onward.get(step.to)).minutes
+}
+
+// The point of a leg that's furthest from safety, where turning back stops being the quicker way.
+// It's `after` minutes along the leg. This is an estimate, which takes the pace to be even.
+pub data TurningPoint { after: Int, minutes: Int }
+
+// It's none unless the leg can be walked, and has a way off.
+pub fn turning_point(plan: Plan, found: Retreats, id: PathId) -> TurningPoint? {
+  leg = plan.path(id)
+  if leg.is_closed() { return none }
+  Times { out, back } = try leg.times
+  (behind, ahead) = ((try found.get(leg.from)).minutes, (try found.get(leg.to)).minutes)
+
+  // At the leg's start, turning back is quicker by `lead`. Over its length that falls by `swing`.
+  lead: Int = out + ahead - behind
+  swing: Int = out + back
+  TurningPoint { after: out * lead / swing, minutes: behind + (back * lead).ceil_div(swing) }
+}
+
+// The legs whose ends are both within the limit, though somewhere between them isn't.
+pub fn long_legs(plan: Plan, found: Retreats) -> List<(PathId, TurningPoint)> {
+  plan.legs().filter_map(id => {
+    (leg, point) = (plan.path(id), try turning_point(plan, found, id))
+    ends_are_near = [leg.from, leg.to].all(end => not stretches.is_too_far(plan, found, end))
+    if ends_are_near and point.minutes > plan.limit { some((id, point)) } else { none }
+  })
+}
