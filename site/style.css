@@ -58,3 +58,20 @@ li:is(.waypoint, .path) { display: flex; flex-wrap: wrap; align-items: center; g
 @media (max-width: 56rem) {
   .section-parts { grid-template-columns: minmax(0, 1fr) }
 }
+
+/* Retreats. */
+.over { color: var(--danger) }
+.direction { display: inline-flex; align-items: center; gap: 0.35rem; font-weight: 550; white-space: nowrap }
+.direction svg { width: 1.1em; height: 1.1em }
+.way-at_exit { color: var(--safe) }
+.way-no_way { color: var(--danger) }
+.retreat-table tr:has(.over, .way-no_way) { --row-background: color-mix(in srgb, var(--danger) 8%, var(--background)) }
+
+.cause-another_guide { --tone: var(--danger) }
+.cause-own_guide, .cause-distance { --tone: var(--doubtful) }
+.caution { --tone: var(--muted-foreground) }
+.stretch { display: grid; grid-template-columns: auto minmax(0, 1fr); gap: 0.75rem; padding: 0.8rem 1rem; border-inline-start: 4px solid var(--tone); border-radius: var(--radius); background: color-mix(in srgb, var(--tone) 9%, var(--background)) }
+.stretch > svg { width: 1.3rem; height: 1.3rem; color: var(--tone) }
+.stretch h2 { margin: 0; font-size: 1rem }
+.stretch :is(p, ul) { margin: 0.15rem 0 0; padding: 0 }
+.closure { color: var(--danger) }

@@ -1,18 +1,33 @@
 // One traverse.
 import icons { Icon }
+import widgets/tabs
 import ../../share/words
 import ../../src/traverses { Sheet }
 import ./layout { Shell }
+import ./retreats_tab { RetreatsTab }
 import ./sections_tab { SectionsTab }
 import ./traverse_forms { SettingsForm }
 
-view TraverseScreen(id: Text) at "/traverses/{id}" in Shell {
+table Tab  | label: Str {
+  retreats | "Retreats"
+  sections | "Sections"
+}
+
+view TraverseScreen(id: Text, edit tab: Tab = :retreats) at "/traverses/{id}" in Shell {
   live sheet = await Server.traverses.get(id)
 
   <title>{@sheet.name}</title>
   <main class="flow traverse">
     <Heading sheet={@sheet}/>
-    <SectionsTab sheet={@sheet}/>
+    <tabs.Tabs id="views" aria-label="Views" items={Tab.all} selected={@tab} on.select={@tab = value}>
+      view label(it) { {it.label} }
+    </tabs.Tabs>
+    <tabs.Panel id="views">
+      match @tab {
+        :retreats => <RetreatsTab sheet={@sheet}/>
+        :sections => <SectionsTab sheet={@sheet}/>
+      }
+    </tabs.Panel>
   </main>
 }
 

@@ -1,0 +1,94 @@
+// Every waypoint's retreat, as a table to print and carry.
+import fields
+import icons { Icon }
+import extra/data_table
+import ../../share/directions { Direction }
+import ../../share/plan { WaypointId }
+import ../../share/words
+import ./survey { Survey }
+
+data Row {
+  number: Int,  // The waypoint's id.
+  name: Text,
+  is_on_route: Bool,
+  direction: Direction,
+  way: Text,
+  minutes: Int?,
+}
+
+Row is fields.Fields
+
+fn rows(survey: Survey) -> List<Row> {
+  on_route = survey.plan.route().map(id => row(survey, id, is_on_route: true))
+  on_route + survey.plan.off_route().map(id => row(survey, id, is_on_route: false))
+}
+
+fn row(survey: Survey, id: WaypointId, is_on_route: Bool) -> Row {
+  Row {
+    number: Int(id),
+    name: survey.plan.place(id).name,
+    is_on_route,
+    direction: survey.direction(id),
+    way: way_off(survey, id),
+    minutes: survey.minutes(id),
+  }
+}
+
+// Such as "Falken Hut → Cable car by Supply track". Two paths may join the same waypoints, so a side
+// path is always named.
+fn way_off(survey: Survey, id: WaypointId) -> Text {
+  retreat = survey.retreats.get(id) else return ""
+  stages = retreat.steps.map(step => {
+    name = survey.plan.place(step.to).name
+    if survey.plan.path(step.path).kind is :side_path(path) { "{name} by {path}" } else { "{name}" }
+  })
+
+  stages.join(" → ")
+}
+
+pub view RetreatTable(survey: Survey) {
+  live columns = [
+    data_table.column("name", "From", sortable: false),
+    data_table.column("direction", "Go", sortable: false),
+    data_table.column("way", "The way off", sortable: false, cell_class: "wrap"),
+    data_table.column("minutes", "Time", sortable: false),
+  ]
+  live table = data_table.table(rows(survey), it => "{it.number}", @columns, is_paged: false)
+
+  <data_table.Table table={@table} label="Retreats" class="retreat-table">
+    view cell(it, field) {
+      match field {
+        "name" => <Origin row={it}/>
+        "direction" => <DirectionLabel direction={it.direction}/>
+        "way" => "{it.way}"
+        else => <Time minutes={it.minutes} limit={survey.plan.limit}/>
+      }
+    }
+  </data_table.Table>
+}
+
+view Origin(row: Row) {
+  <strong>{row.name}</strong>
+  if not row.is_on_route { <small class="muted">" off route"</small> }
+}
+
+view Time(minutes: Int?, limit: Int) {
+  if minutes is some(time) and time > limit {
+    <strong class="over">{words.duration(time)}<small>" too far"</small></strong>
+  } else if minutes is some(time) and time > 0 {
+    {words.duration(time)}
+  }
+}
+
+pub view DirectionLabel(direction: Direction) {
+  <span class="direction way-{direction.name}">
+    match direction {
+      :forward => <Icon name={icons.arrow_right}/>
+      :back => <Icon name={icons.arrow_left}/>
+      :side_path => <Icon name={icons.arrow_down}/>
+      :at_exit => <Icon name={icons.check}/>
+      :no_way => <Icon name={icons.x}/>
+    }
+    {direction.label}
+  </span>
+}

@@ -1,0 +1,34 @@
+// The way off from every waypoint.
+import ../../share/words
+import ../../src/traverses { Sheet }
+import ./retreat_table { RetreatTable }
+import ./survey { Survey, time_or_no_way }
+import ./warnings { Warnings }
+
+pub view RetreatsTab(sheet: Sheet) {
+  live survey = Survey(sheet.plan)
+
+  <div class="stack retreats">
+    <Figures survey={@survey}/>
+    <Warnings sheet={sheet} survey={@survey}/>
+    <RetreatTable survey={@survey}/>
+  </div>
+}
+
+view Figures(survey: Survey) {
+  live plan = survey.plan
+  live too_far = survey.stretches.sum(stretch => stretch.waypoints.size)
+
+  <dl class="stats">
+    <div><dt>"Retreat limit"</dt><dd>{words.duration(@plan.limit)}</dd></div>
+    <div>
+      <dt>"Longest retreat"</dt>
+      <dd class.over={@too_far > 0}>{time_or_no_way(survey.longest(@plan.route()))}</dd>
+    </div>
+    <div>
+      <dt>"Waypoints too far"</dt>
+      <dd class.over={@too_far > 0}>"{@too_far} of {@plan.route().size}"</dd>
+    </div>
+    <div><dt>"Closed paths"</dt><dd>"{@plan.paths.count((_, path) => path.is_closed())}"</dd></div>
+  </dl>
+}

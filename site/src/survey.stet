@@ -1,0 +1,36 @@
+// A sheet, with all that follows from its plan. The page works this out with the same code as the
+// server, so it can also show what a change would do before it's made.
+import ../../share/directions { Direction }
+import ../../share/plan { Plan, WaypointId }
+import ../../share/retreats { Retreats }
+import ../../share/stretches { Stretch }
+import ../../share/words
+
+pub data Survey { plan: Plan, retreats: Retreats, stretches: List<Stretch> }
+
+pub fn Survey.new(plan: Plan) -> Survey {
+  found = retreats.find(plan)
+  Survey { plan, stretches: stretches.find(plan, found), retreats: found }
+}
+
+pub fn Survey.minutes(self, id: WaypointId) -> Int? { @retreats.get(id)?.minutes }
+
+pub fn Survey.is_too_far(self, id: WaypointId) -> Bool { stretches.is_too_far(@plan, @retreats, id) }
+
+pub fn Survey.direction(self, id: WaypointId) -> Direction {
+  directions.of_retreat(@plan, @retreats.get(id))
+}
+
+// The longest retreat from any of these waypoints, or none if one of them has no way off.
+pub fn Survey.longest(self, ids: [WaypointId]) -> Int? {
+  times = ids.filter_map(id => @minutes(id))
+  if times.size == ids.size { times.max() } else { none }
+}
+
+// Such as "Wind Gap to Eagle Col".
+pub fn Survey.span(self, ids: [WaypointId]) -> Text {
+  names = ids.map(id => @plan.place(id).name)
+  if names.size == 1 { names[0] } else { "{names[0]} to {names[names.size - 1]}" }
+}
+
+pub fn time_or_no_way(minutes: Int?) -> Text { minutes.map(it => words.duration(it)) else "No way off" }

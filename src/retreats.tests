@@ -1,0 +1,83 @@
+// What the Retreats tab shows. The figures are worked out from the drawing in company.tests.
+import test_tabs { css }
+import server/scenarios { becomes_true }
+import ./company { with_blank_sections, with_exits }
+import ./main { play }
+
+with scenarios
+
+test "the table has every waypoint's direction, way off and time" with test_tabs {
+  play(() => {
+    team = with_exits()
+    tab = team.open(team.ann)
+    expect tab.texts(css(".retreat-table tbody tr")) == [
+      "Start Safe exit",
+      "Col Back Start 40 min",
+      "Hut Side path Road by Hut track 1 h",
+      "Peak Forward End 1 h 30",
+      "End Safe exit",
+      "Road off route Safe exit",
+    ]
+
+    expect tab.texts(css(".stats dd")) == ["2 h", "1 h 30", "0 of 5", "0"]
+    expect tab.count(css("article.stretch")) == 0
+  })
+}
+
+test "another guide's closure is highlighted on a screen that's already open" with test_tabs {
+  play(() => {
+    team = with_exits()
+    team.close(team.bo, "Peak", "End", "Ice")
+    team.set_limit(team.head, 160)
+    tab = team.open(team.bo)
+    expect tab.count(css("article.stretch")) == 0
+
+    // Peak was 100 minutes back to Hut and 60 down its track. Now it's 100, 50 and 40.
+    team.close(team.ann, "Hut", "Road")
+    expect becomes_true(2s, () => tab.is_visible("Peak: 30 min over the limit"))
+    expect tab.texts(css("article.stretch p"))
+      == ["Another guide's closure has put safety too far away. Guided by bo."]
+    expect tab.texts(css("article.stretch li strong")) == ["Peak – End", "Hut track"]
+    expect tab.has_text(css("article.stretch"), "Closed by ann")
+    expect tab.texts(css(".retreat-table tbody tr"))[3]
+      == "Peak Back Hut → Col → Start 3 h 10 too far"
+    expect tab.texts(css(".stats dd")) == ["2 h 40", "3 h 10", "1 of 5", "2"]
+  })
+}
+
+test "a guide's own closure, plain distance and being cut off are told apart" with test_tabs {
+  play(() => {
+    team = with_exits()
+    team.set_limit(team.head, 59)
+    team.close(team.ann, "Start", "Col")
+    team.close(team.ann, "Col", "Hut")
+    tab = team.open(team.head)
+    expect tab.texts(css("article.stretch h2"))
+      == ["Col: no way off", "Hut to Peak: up to 31 min over the limit"]
+    expect tab.texts(css("article.stretch p")) == [
+      "Its own guide's closure has put safety too far away. Guided by ann.",
+      "Too far from safety, and no closure is to blame. Guided by ann and bo.",
+    ]
+
+    expect tab.texts(css(".stats dd")) == ["59 min", "No way off", "3 of 5", "2"]
+  })
+}
+
+test "a leg whose middle is over the limit gets a caution" with test_tabs {
+  play(() => {
+    // From Hut, turning back starts 80 + 90 - 60 = 110 minutes ahead, and loses 180 over the leg.
+    team = with_exits()
+    expect team.open(team.ann).texts(css(".caution p"))
+      == ["Hut – Peak: about 48 min into the leg, an exit is 2 h 02 away in either direction."]
+  })
+}
+
+test "a plan with no exits says what it's waiting for" with test_tabs {
+  play(() => {
+    team = with_blank_sections()
+    tab = team.open(team.ann)
+    expect tab.is_visible("There's no way off until the head guide has marked a safe exit.")
+    expect tab.texts(css(".retreat-table tbody tr"))
+      == ["Start No way off", "Hut No way off", "End No way off"]
+  })
+}
