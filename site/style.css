@@ -38,8 +38,7 @@ li:is(.waypoint, .path) { display: flex; flex-wrap: wrap; align-items: center; g
 .facts > small { flex-basis: 100% }
 .buttons { display: flex; flex-wrap: wrap; gap: 0.1rem }
 .times { display: flex; gap: 0.9rem; color: var(--muted-foreground); font-size: 0.875rem }
-.times > span { display: flex; align-items: center; gap: 0.15rem; white-space: nowrap }
-.times svg { width: 0.9em; height: 0.9em }
+.times > span { white-space: nowrap }
 
 .timeline > li { position: relative; padding-inline-start: 1.75rem }
 .timeline > li::before { content: ""; position: absolute; inset-block: 0; inset-inline-start: 0.42rem; border-inline-start: 3px solid var(--primary) }
@@ -75,3 +74,9 @@ li:is(.waypoint, .path) { display: flex; flex-wrap: wrap; align-items: center; g
 .stretch h2 { margin: 0; font-size: 1rem }
 .stretch :is(p, ul) { margin: 0.15rem 0 0; padding: 0 }
 .closure { color: var(--danger) }
+.closure time { white-space: nowrap }
+
+.consequences h3 { margin: 0 0 0.25rem; font-size: 0.875rem }
+.consequences ul { max-height: 12rem; margin: 0; padding: 0; overflow: auto; list-style: none }
+.consequences li { display: flex; gap: 0.4rem; margin: 0; padding-block: 0.3rem; border-top: 1px solid var(--border) }
+.consequences li > :first-child { flex: 1 }

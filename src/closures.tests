@@ -1,6 +1,7 @@
 import tasks
+import test_tabs { css }
 import server/scenarios
-import ./company { place, times, with_blank_sections, with_paths }
+import ./company { place, times, with_blank_sections, with_exits, with_paths }
 import ./main { play }
 import ./paths { SidePath }
 import ./sections { Assignment }
@@ -95,5 +96,58 @@ test "the head guide can't get round a closure by removing its section" {
     team.close(team.ann, "Hut", "End")
     expect team.head.send(Server.sections.remove(team.id, Seen.of(team.plan().sections[1]))) fails e
       and e.message.contains("while it's blank")
+  })
+}
+
+test "a guide sees what a closure would do, makes it, and the section's guide reopens it"
+    with test_tabs {
+  play(() => {
+    team = with_exits()
+    team.set_limit(team.head, 89)
+    bos = team.open(team.bo, "sections")
+    bos.click("Close: Hut track")
+    expect bos.texts(css(".consequences li")) == ["Hut 1 h → 1 h 30"]
+    expect bos.texts(css(".consequences .over")) == ["1 h 30"]
+    bos.type("Why is it unusable?", " ")
+    bos.click("Close the path")
+    expect bos.is_visible("Say why, in up to 300 characters.")
+    bos.type("Why is it unusable?", "Bridge down")
+    bos.click("Close the path")
+    expect bos.is_visible("Only ann can reopen it.") and not bos.is_visible("Reopen: Hut track")
+
+    anns = team.open(team.ann, "sections")
+    expect anns.has_text(css(".closure"), "Closed by bo: Bridge down")
+    anns.click("Reopen: Hut track")
+    anns.click("Reopen")
+    expect team.reasons("Hut", "Road").is_empty()
+  })
+}
+
+test "a reason that's added while the guide is being asked stops the reopening" with test_tabs {
+  play(() => {
+    team = with_exits()
+    team.close(team.bo, "Hut", "Road")
+    tab = team.open(team.ann, "sections")
+    tab.click("Reopen: Hut track")
+    team.close(team.head, "Hut", "Road", "Bridge down")
+    scenarios.wait(2s)
+    tab.click("Reopen")
+    expect team.reasons("Hut", "Road") == ["Rockfall", "Bridge down"]
+    expect tab.has_text(css("body"), "changed")
+  })
+}
+
+test "a guide is told if the leg that they're closing is divided meanwhile" with test_tabs {
+  play(() => {
+    team = with_exits()
+    tab = team.open(team.bo, "sections")
+    tab.click("Close: Col – Hut")
+    tab.type("Why is it unusable?", "Ice")
+    leg = team.path("Col", "Hut")
+    team.ann.send(Server.waypoints.add(team.id, leg, place("Tarn"), times(9, 9), times(9, 9)))
+    scenarios.wait(2s)
+    expect tab.has_text(css("body"), "hasn't been closed")
+    tab.click("Look again")
+    expect tab.is_visible("Close: Col – Tarn") and tab.is_visible("Close: Tarn – Hut")
   })
 }

@@ -6,6 +6,7 @@ import widgets/dialog
 import ../../share/plan { Name, PathId, Place, Section, Times, WaypointId }
 import ../../src/paths { Destination, SidePath }
 import ../../src/traverses { Sheet }
+import ./closure_forms { ClosureButtons }
 import ./layout { ApprovalWarning, Field, FormButtons, FormDialog }
 import ./waypoint_forms { NewWaypointForm }
 
@@ -28,6 +29,7 @@ pub view PathButtons(sheet: Sheet, id: PathId) {
         <Icon name={icons.timer}/>"Times"
       </button>
     }
+    <ClosureButtons sheet={sheet} id={id}/>
   </div>
   if @is_timing { <TimesForm sheet={sheet} id={id} on.close={@is_timing = false}/> }
   if @is_dividing { <NewWaypointForm sheet={sheet} leg_id={id} on.close={@is_dividing = false}/> }

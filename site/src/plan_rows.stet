@@ -1,8 +1,8 @@
 // A waypoint or a path, as a row of a section.
-import icons { Icon }
 import ../../share/plan { PathId, WaypointId }
 import ../../share/words
 import ../../src/traverses { Sheet }
+import ./closure_forms { ClosureNotes }
 import ./path_forms { PathButtons }
 import ./waypoint_forms { WaypointButtons }
 
@@ -32,12 +32,13 @@ pub view PathRow(sheet: Sheet, id: PathId) {
       }
       if @path.times is some(times) {
         <span class="times">
-          <span><Icon name={icons.arrow_down}/>"{words.duration(times.out)} out"</span>
-          <span><Icon name={icons.arrow_up}/>"{words.duration(times.back)} back"</span>
+          <span>"{words.duration(times.out)} out"</span>
+          <span>"{words.duration(times.back)} back"</span>
         </span>
       } else {
         <span class="badge warning">"No times yet"</span>
       }
+      <ClosureNotes sheet={sheet} id={id}/>
     </div>
     <PathButtons sheet={sheet} id={id}/>
   </li>

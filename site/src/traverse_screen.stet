@@ -3,6 +3,7 @@ import icons { Icon }
 import widgets/tabs
 import ../../share/words
 import ../../src/traverses { Sheet }
+import ./closure_forms { CloseDialog }
 import ./layout { Shell }
 import ./retreats_tab { RetreatsTab }
 import ./sections_tab { SectionsTab }
@@ -29,6 +30,7 @@ view TraverseScreen(id: Text, edit tab: Tab = :retreats) at "/traverses/{id}" in
       }
     </tabs.Panel>
   </main>
+  <CloseDialog sheet={@sheet}/>
 }
 
 view Heading(sheet: Sheet) {

@@ -1,11 +1,11 @@
 // The stretches that are too far from safety, and why.
 import icons { Icon }
-import widgets/relative_time { RelativeTime }
 import ../../share/directions
-import ../../share/plan { Closure, PathId }
+import ../../share/plan { PathId }
 import ../../share/stretches { Cause, Stretch }
 import ../../share/words
 import ../../src/traverses { Sheet }
+import ./closure_forms { ClosureButtons, ClosureNotes }
 import ./names { name_of }
 import ./survey { Survey }
 
@@ -60,24 +60,13 @@ fn guides_of(sheet: Sheet, stretch: Stretch) -> Text {
 }
 
 view Culprit(sheet: Sheet, id: PathId) {
-  live path = sheet.plan.path(id)
-
   <li class="path">
     <div class="facts">
-      <strong>{sheet.plan.title(@path)}</strong>
-      <ClosureNotes sheet={sheet} closures={@path.closures}/>
+      <strong>{sheet.plan.title(sheet.plan.path(id))}</strong>
+      <ClosureNotes sheet={sheet} id={id}/>
     </div>
+    <div class="buttons"><ClosureButtons sheet={sheet} id={id}/></div>
   </li>
-}
-
-pub view ClosureNotes(sheet: Sheet, closures: [Closure]) {
-  for i, closure in closures key i {
-    <small class="closure">
-      "Closed by {name_of(sheet, closure.by)} "
-      <RelativeTime at={closure.at} is_past={true}/>
-      ": {closure.reason}"
-    </small>
-  }
 }
 
 view LongLegs(survey: Survey) {
