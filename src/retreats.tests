@@ -72,6 +72,43 @@ test "a leg whose middle is over the limit gets a caution" with test_tabs {
   })
 }
 
+test "the drawing has each waypoint's arrow and time, and marks a chosen one's way off"
+    with test_tabs {
+  play(() => {
+    team = with_exits()
+    team.close(team.ann, "Peak", "End")
+    tab = team.open(team.bo)
+    for label in [
+      "Start: Safe exit", "Col: Back", "Hut: Side path", "Peak: Back", "Road: Safe exit",
+    ] {
+      expect tab.is_visible(label)
+    }
+
+    expect tab.texts(css(".bar")) == ["Exit", "40 min", "1 h", "2 h 40", "Exit"]
+    expect tab.name_of(css(".line.closed")) == "Peak – End"
+    tab.click("Peak: Back")
+    expect tab.count(css(".line.taken")) == 2
+    expect tab.name_of(css(".line.taken.side")) == "Hut track"
+    expect tab.name_of(css(".line.taken:not(.side)")) == "Hut – Peak"
+  })
+}
+
+test "only what's too far is under the highlight, or has a bar above the limit" with test_tabs {
+  play(() => {
+    team = with_exits()
+    team.close(team.ann, "Peak", "End")
+    tab = team.open(team.bo)
+    highlight = tab.bounding_box(css(".highlight.cause-another_guide"))
+    discs = tab.bounding_boxes(css(".marker .disc"))
+    expect discs[..5].map(disc => disc.overlaps(highlight)) == [false, false, false, true, false]
+    expect discs[2].y < discs[1].y < discs[0].y  // Hut is higher than Col, and Col than Start.
+
+    limit = tab.bounding_box(css(".limit path:not(.axis)"))
+    expect tab.bounding_boxes(css(".bar rect")).map(bar => bar.y < limit.y)
+      == [false, false, false, true, false]
+  })
+}
+
 test "a plan with no exits says what it's waiting for" with test_tabs {
   play(() => {
     team = with_blank_sections()

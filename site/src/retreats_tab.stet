@@ -1,15 +1,25 @@
 // The way off from every waypoint.
 import ../../share/words
 import ../../src/traverses { Sheet }
+import ./profile { Profile }
 import ./retreat_table { RetreatTable }
 import ./survey { Survey, time_or_no_way }
 import ./warnings { Warnings }
 
-pub view RetreatsTab(sheet: Sheet) {
+pub view RetreatsTab(sheet: Sheet, edit waypoint: Int?) {
   live survey = Survey(sheet.plan)
+
+  // The address may name a waypoint that has since been removed.
+  live chosen = sheet.plan.waypoints.keys().first_where(id => Int(id) == @waypoint)
 
   <div class="stack retreats">
     <Figures survey={@survey}/>
+    <Profile
+      sheet={sheet}
+      survey={@survey}
+      chosen={@chosen}
+      on.choose={@waypoint = if value == @chosen { none } else { Int(value) }}
+    />
     <Warnings sheet={sheet} survey={@survey}/>
     <RetreatTable survey={@survey}/>
   </div>

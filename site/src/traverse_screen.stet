@@ -14,7 +14,7 @@ table Tab  | label: Str {
   sections | "Sections"
 }
 
-view TraverseScreen(id: Text, edit tab: Tab = :retreats) at "/traverses/{id}" in Shell {
+view TraverseScreen(id: Text, edit tab: Tab = :retreats, edit waypoint: Int? = none) at "/traverses/{id}" in Shell {
   live sheet = await Server.traverses.get(id)
 
   <title>{@sheet.name}</title>
@@ -25,7 +25,7 @@ view TraverseScreen(id: Text, edit tab: Tab = :retreats) at "/traverses/{id}" in
     </tabs.Tabs>
     <tabs.Panel id="views">
       match @tab {
-        :retreats => <RetreatsTab sheet={@sheet}/>
+        :retreats => <RetreatsTab sheet={@sheet} waypoint={edit @waypoint}/>
         :sections => <SectionsTab sheet={@sheet}/>
       }
     </tabs.Panel>
