@@ -17,7 +17,7 @@ pub fn of_retreat(plan: Plan, retreat: Retreat?) -> Direction {
   setting_out(plan, first.path, first.from)
 }
 
-fn setting_out(plan: Plan, id: PathId, from: WaypointId) -> Direction {
+pub fn setting_out(plan: Plan, id: PathId, from: WaypointId) -> Direction {
   path = plan.path(id)
   if path.kind is not :leg { return :side_path }
   if path.from == from { :forward } else { :back }

@@ -1,5 +1,5 @@
 // How times and heights are written, on the page and in the history.
-import ./plan { Plan, Times }
+import ./plan { PathId, Plan, Times, WaypointId }
 
 pub fn duration(minutes: Int) -> Text {
   (hours, rest) = (minutes / 60, minutes % 60)
@@ -29,4 +29,10 @@ pub fn outline(plan: Plan) -> Text {
   }
 
   line
+}
+
+// Such as "Cable car by Supply track". Two paths may have the same ends, so a side path is named.
+pub fn stage(plan: Plan, path: PathId, to: WaypointId) -> Text {
+  name = plan.place(to).name
+  if plan.path(path).kind is :side_path(track) { "{name} by {track}" } else { "{name}" }
 }

@@ -25,8 +25,8 @@ fieldset[name=code] { display: contents }
 .field-pair { display: grid; grid-template-columns: 1fr 1fr; gap: 1rem; align-items: start }
 footer > .apart { margin-inline-end: auto }
 
-.section > header h2 { font-size: 1.1rem }
-.section > header p { margin: 0; color: var(--muted-foreground) }
+:is(.section, .waypoint-panel) > header h2 { font-size: 1.1rem }
+:is(.section, .waypoint-panel) > header p { margin: 0; color: var(--muted-foreground) }
 .section.own { border-color: var(--primary) }
 .add-section { align-self: start; justify-self: start }
 
@@ -80,3 +80,7 @@ li:is(.waypoint, .path) { display: flex; flex-wrap: wrap; align-items: center; g
 .consequences ul { max-height: 12rem; margin: 0; padding: 0; overflow: auto; list-style: none }
 .consequences li { display: flex; gap: 0.4rem; margin: 0; padding-block: 0.3rem; border-top: 1px solid var(--border) }
 .consequences li > :first-child { flex: 1 }
+
+.waypoint-panel { scroll-margin: 1rem }
+.itinerary p { margin: 0 }
+.total { display: flex; justify-content: space-between; padding-top: 0.5rem; border-top: 1px solid var(--foreground); font-weight: 650 }

@@ -93,6 +93,41 @@ test "the drawing has each waypoint's arrow and time, and marks a chosen one's w
   })
 }
 
+test "a chosen waypoint shows its retreat step by step, and what else could be done"
+    with test_tabs {
+  play(() => {
+    team = with_exits()
+    team.close(team.ann, "Start", "Col")
+    tab = team.open(team.bo)
+    tab.click("Col: Forward")
+    expect tab.texts(css(".itinerary li"))
+      == ["Forward Hut 1 h 10", "Side path Road by Hut track 1 h"]
+    expect tab.texts(css(".total.over")) == ["To safety 2 h 10"]
+
+    tab.press_in("Hut: Side path", "enter")
+    expect tab.texts(css(".choices .facts")) == [
+      "Side path Road by Hut track 1 h to safety",
+      "Forward Peak 2 h 50 to safety",
+      "Back Col No way off in this direction",
+    ]
+  })
+}
+
+test "the head guide marks an exit from the drawing, and a removed waypoint's panel goes"
+    with test_tabs {
+  play(() => {
+    team = with_exits()
+    tab = team.open(team.head)
+    tab.click("Peak: Forward")
+    tab.click("Mark Peak as an exit")
+    expect tab.is_visible("Peak: Safe exit") and tab.is_visible("This is a safe exit.")
+    tab.click("Unmark Peak as an exit")
+    team.remove_waypoint(team.bo, "Peak")
+    expect becomes_true(2s, () => tab.count(css(".waypoint-panel")) == 0)
+    expect tab.texts(css(".bar")) == ["Exit", "40 min", "1 h", "Exit"]
+  })
+}
+
 test "only what's too far is under the highlight, or has a bar above the limit" with test_tabs {
   play(() => {
     team = with_exits()

@@ -34,16 +34,9 @@ fn row(survey: Survey, id: WaypointId, is_on_route: Bool) -> Row {
   }
 }
 
-// Such as "Falken Hut → Cable car by Supply track". Two paths may join the same waypoints, so a side
-// path is always named.
 fn way_off(survey: Survey, id: WaypointId) -> Text {
   retreat = survey.retreats.get(id) else return ""
-  stages = retreat.steps.map(step => {
-    name = survey.plan.place(step.to).name
-    if survey.plan.path(step.path).kind is :side_path(path) { "{name} by {path}" } else { "{name}" }
-  })
-
-  stages.join(" → ")
+  retreat.steps.map(step => words.stage(survey.plan, step.path, step.to)).join(" → ")
 }
 
 pub view RetreatTable(survey: Survey) {

@@ -5,6 +5,7 @@ import ./profile { Profile }
 import ./retreat_table { RetreatTable }
 import ./survey { Survey, time_or_no_way }
 import ./warnings { Warnings }
+import ./waypoint_panel { WaypointPanel }
 
 pub view RetreatsTab(sheet: Sheet, edit waypoint: Int?) {
   live survey = Survey(sheet.plan)
@@ -20,6 +21,9 @@ pub view RetreatsTab(sheet: Sheet, edit waypoint: Int?) {
       chosen={@chosen}
       on.choose={@waypoint = if value == @chosen { none } else { Int(value) }}
     />
+    if @chosen is some(id) {
+      <WaypointPanel key={id} sheet={sheet} survey={@survey} id={id} on.close={@waypoint = none}/>
+    }
     <Warnings sheet={sheet} survey={@survey}/>
     <RetreatTable survey={@survey}/>
   </div>
