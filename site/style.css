@@ -84,3 +84,23 @@ li:is(.waypoint, .path) { display: flex; flex-wrap: wrap; align-items: center; g
 .waypoint-panel { scroll-margin: 1rem }
 .itinerary p { margin: 0 }
 .total { display: flex; justify-content: space-between; padding-top: 0.5rem; border-top: 1px solid var(--foreground); font-weight: 650 }
+
+.approval { --tone: var(--doubtful); display: flex; flex-wrap: wrap; align-items: center; gap: 0.5rem 0.75rem; padding: 0.6rem 1rem; border: 1px solid color-mix(in srgb, var(--tone) 35%, var(--background)); border-radius: var(--radius); background: var(--card) }
+.approval.approved { --tone: var(--safe) }
+.approval > svg { width: 1.4rem; height: 1.4rem; color: var(--tone) }
+.approval > div { flex: 1 1 14rem; min-width: 0; overflow-wrap: anywhere }
+.approval p { margin: 0 }
+.approval strong { color: var(--tone) }
+.approval .lapse { color: var(--muted-foreground); font-size: 0.875rem }
+
+.history { margin: 0; padding: 0; list-style: none }
+.history li { display: flex; align-items: center; gap: 0.9rem; margin: 0; padding-block: 0.6rem; border-bottom: 1px solid var(--border) }
+.history li > svg { flex: none; width: 1.2rem; height: 1.2rem; color: var(--muted-foreground) }
+.history li > div { flex: 1; min-width: 0; overflow-wrap: anywhere }
+.history p { margin: 0 }
+.history .topic-closing > svg { color: var(--danger) }
+.history :is(.topic-reopening, .topic-approval) > svg { color: var(--safe) }
+
+@media print {
+  .traverse :is(button, [role=tablist]) { display: none }
+}

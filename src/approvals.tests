@@ -1,5 +1,6 @@
 import tasks
-import server/scenarios { kill, start }
+import test_tabs { css }
+import server/scenarios { becomes_true, kill, wait, start }
 import ./closures
 import ./company { with_blank_sections, with_exits, with_paths }
 import ./main { play }
@@ -122,5 +123,49 @@ test "a closure and the loss of the approval are saved together, even if the ser
     expect team.is_approved() == team.reasons("Hut", "Road").is_empty()
     same_call.send(closing)
     expect team.reasons("Hut", "Road") == ["Rockfall"] and not team.is_approved()
+  })
+}
+
+test "the head guide approves, and sees whose change then ends the approval" with test_tabs {
+  play(() => {
+    team = with_exits()
+    expect not team.open(team.ann, "sections").is_visible("Approve the plan")
+    tab = team.open(team.head, "sections")
+    tab.click("Approve the plan")
+    expect tab.has_text(
+      css("dialog"),
+      "within 2 h of an exit. Over the limit between waypoints: Hut – Peak.",
+    )
+    tab.click("Approve")
+    expect tab.has_text(css(".approval"), "Approved by Head guide on")
+
+    team.close(team.ann, "Peak", "End", "Ice")
+    expect becomes_true(2s, () => tab.count(css(".lapse")) == 1)
+    expect tab.texts(css(".approval p")) == [
+      "Not approved. 1 waypoint is too far from an exit.",
+      "The approval ended with this, by ann: “Closed Peak – End: Ice”",
+    ]
+    expect tab.is_disabled("Approve the plan")
+  })
+}
+
+test "a change that arrives while the head guide is deciding stops the approval once"
+    with test_tabs {
+  play(() => {
+    team = with_exits()
+    tab = team.open(team.head, "sections")
+    tab.click("Approve the plan")
+    team.close(team.bo, "Hut", "Road")
+    wait(2s)
+    tab.click("Approve")
+    expect not team.is_approved() and tab.has_text(css("body"), "changed")
+
+    tab.click("Approve the plan")
+    expect tab.has_text(css("dialog"), "Still closed: Hut track.")
+    tab.click("Approve")
+    expect team.is_approved()
+    wait(1s)
+    tab.click("Withdraw approval")
+    expect not team.is_approved()
   })
 }

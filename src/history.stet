@@ -1,8 +1,45 @@
 // Every change to a traverse is saved through here, with an entry in its history.
-import server/backend { Tx }
+import server/backend { Tx, User }
 import ../share/plan { Plan }
 import ./access
-import ./state { Entry, State, Topic, Traverse }
+import ./account
+import ./state { Entry, State, Traverse }
+
+pub type Topic = state.Topic
+
+// An entry, as it's shown.
+pub data Line {
+  key revision: Int,
+  author: Text,
+  at: Moment,
+  topic: Topic,
+  summary: Text,
+  ended_approval: Bool,
+}
+
+fn shown(db: State, revision: Int, entry: Entry) -> Line {
+  Entry { by, at, topic, summary, ended_approval } = entry
+  Line { revision, author: account.name_of(db, by), at, topic, summary, ended_approval }
+}
+
+const page_size = 50
+
+// The newest entries, or the newest of those from before a revision.
+export query list(_user: User, db: State, id: Text, before: Int?) -> List<Line> {
+  _ = access.traverse(db, id)
+  earlier = db.history.all().under(id).before((id, before else Int.max_value()))
+  earlier.reversed().limit(page_size).map(row => shown(db, row.key().1, row.value()))
+}
+
+// The change that last took a traverse's approval away.
+pub fn last_lapse(db: State, id: Str) -> Line? {
+  for row in db.history.all().under(id).reversed() {
+    entry = row.value()
+    if entry.ended_approval { return shown(db, row.key().1, entry) }
+  }
+
+  none
+}
 
 pub fn record(
   edit db: State,

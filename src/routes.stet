@@ -6,6 +6,7 @@ import ./account_mail
 import ./approvals
 import ./closures
 import ./example
+import ./history
 import ./paths
 import ./people
 import ./reset
@@ -26,6 +27,7 @@ pub fn add(edit router: backend.Router) {
   approvals.add_routes(edit router)
   closures.add_routes(edit router)
   example.add_routes(edit router)
+  history.add_routes(edit router)
   paths.add_routes(edit router)
   people.add_routes(edit router)
   reset.add_routes(edit router)

@@ -23,6 +23,7 @@ pub data Sheet {
   plan: Plan,
   revision: Int,
   approval: Approval?,
+  lapse: history.Line?,  // What ended its last approval, if it has none now.
   names: Map<Text, Text>,  // Everyone's, by user id.
   rights: Rights,
 }
@@ -31,7 +32,8 @@ export query get(user: User, db: State, id: Text) -> Sheet {
   Traverse { name, plan, revision, approval } = access.traverse(db, id)
   var names = Map<Text, Text>()
   for row in db.names.all() { names[row.key()] = row.value() }
-  Sheet { id, name, plan, revision, approval, names, rights: access.rights(user, plan) }
+  lapse = if approval is none { history.last_lapse(db, id) } else { none }
+  Sheet { id, name, plan, revision, approval, lapse, names, rights: access.rights(user, plan) }
 }
 
 export mutation create(

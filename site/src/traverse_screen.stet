@@ -3,7 +3,9 @@ import icons { Icon }
 import widgets/tabs
 import ../../share/words
 import ../../src/traverses { Sheet }
+import ./approval_banner { ApprovalBanner }
 import ./closure_forms { CloseDialog }
+import ./history_tab { HistoryTab }
 import ./layout { Shell }
 import ./retreats_tab { RetreatsTab }
 import ./sections_tab { SectionsTab }
@@ -12,6 +14,7 @@ import ./traverse_forms { SettingsForm }
 table Tab  | label: Str {
   retreats | "Retreats"
   sections | "Sections"
+  history  | "History"
 }
 
 view TraverseScreen(id: Text, edit tab: Tab = :retreats, edit waypoint: Int? = none) at "/traverses/{id}" in Shell {
@@ -20,6 +23,7 @@ view TraverseScreen(id: Text, edit tab: Tab = :retreats, edit waypoint: Int? = n
   <title>{@sheet.name}</title>
   <main class="flow traverse">
     <Heading sheet={@sheet}/>
+    <ApprovalBanner sheet={@sheet}/>
     <tabs.Tabs id="views" aria-label="Views" items={Tab.all} selected={@tab} on.select={@tab = value}>
       view label(it) { {it.label} }
     </tabs.Tabs>
@@ -27,6 +31,7 @@ view TraverseScreen(id: Text, edit tab: Tab = :retreats, edit waypoint: Int? = n
       match @tab {
         :retreats => <RetreatsTab sheet={@sheet} waypoint={edit @waypoint}/>
         :sections => <SectionsTab sheet={@sheet}/>
+        :history => <HistoryTab sheet={@sheet}/>
       }
     </tabs.Panel>
   </main>
@@ -41,6 +46,7 @@ view Heading(sheet: Sheet) {
       <h1>{sheet.name}</h1>
       <p>{words.outline(sheet.plan)}</p>
     </hgroup>
+    <button class="ghost wide-only" on.click={Window.print()}><Icon name={icons.printer}/>"Print"</button>
     if sheet.rights.is_head_guide {
       <button on.click={@is_editing = true}><Icon name={icons.settings_2}/>"Name and limit"</button>
     }
