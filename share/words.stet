@@ -36,3 +36,9 @@ pub fn stage(plan: Plan, path: PathId, to: WaypointId) -> Text {
   name = plan.place(to).name
   if plan.path(path).kind is :side_path(track) { "{name} by {track}" } else { "{name}" }
 }
+
+// Names a run of waypoints, as in "Wind Gap to Eagle Col".
+pub fn span(plan: Plan, ids: [WaypointId]) -> Text {
+  (first, last) = (plan.place(ids[0]).name, plan.place(ids[ids.size - 1]).name)
+  if ids.size == 1 { "{first}" } else { "{first} to {last}" }
+}

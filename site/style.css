@@ -104,3 +104,16 @@ li:is(.waypoint, .path) { display: flex; flex-wrap: wrap; align-items: center; g
 @media print {
   .traverse :is(button, [role=tablist]) { display: none }
 }
+
+/* The list of traverses. A card's link covers the whole of it. */
+.traverses { display: grid; grid-template-columns: repeat(auto-fill, minmax(min(100%, 24rem), 1fr)); gap: 1.25rem; margin: 0; padding: 0; list-style: none }
+.traverses > li { position: relative; display: grid; gap: 0.4rem; align-content: start; margin: 0; overflow-wrap: anywhere }
+.traverses > li:hover { border-color: var(--primary-text) }
+.traverses :is(h2, p) { margin: 0 }
+.traverses h2 a { color: inherit; text-decoration: none }
+.traverses h2 a::after { content: ""; position: absolute; inset: 0 }
+.skyline { width: 100%; height: auto; margin-bottom: 0.4rem; border-radius: var(--radius) }
+.skyline polygon { fill: color-mix(in srgb, var(--primary-text) 10%, var(--card)) }
+.skyline polyline { fill: none; stroke: var(--primary-text); stroke-width: 1.75 }
+.skyline circle { fill: var(--primary-text); stroke: var(--card) }
+.skyline .over { r: 5px; fill: var(--danger) }

@@ -1,4 +1,4 @@
-// Traverses as a whole: reading them, starting one, setting its limit and deleting it.
+// Traverses as a whole: reading one, starting one, setting its limit and deleting it.
 import calls { Edit, Seen }
 import server/backend { Tx, User }
 import ../share/plan { Minutes, Name, Place, Plan }
@@ -7,15 +7,6 @@ import ./access { Rights }
 import ./history
 import ./state { Approval, State, Traverse }
 
-pub data Summary { key id: Text, name: Text, limit: Minutes }
-
-// The newest comes first.
-export query list(user: User, db: State) -> List<Summary> {
-  access.all_traverses(db, user).map(((id, traverse)) => {
-    Summary { id, name: traverse.name, limit: traverse.plan.limit }
-  })
-}
-
 // All that a traverse's screen shows.
 pub data Sheet {
   id: Text,
@@ -23,7 +14,7 @@ pub data Sheet {
   plan: Plan,
   revision: Int,
   approval: Approval?,
-  lapse: history.Line?,  // What ended its last approval, if it has none now.
+  lapse: history.Line?,    // What ended its last approval, if it has none now.
   names: Map<Text, Text>,  // Everyone's, by user id.
   rights: Rights,
 }

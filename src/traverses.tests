@@ -4,6 +4,7 @@ import ./account { joined, signed_in }
 import ./company { with_exits }
 import ./example
 import ./main { play }
+import ./overview
 
 const trailhead = Place { name: "Trailhead", altitude: 1_000 }
 
@@ -15,7 +16,7 @@ test "a traverse is started once, even if that's sent again after a restart" wit
     kill()
     start([])
     _ = same_call.send(Server.traverses.create("Ridge", 120, trailhead))
-    expect head.send(Server.traverses.list()).map(summary => summary.name) == ["Ridge"]
+    expect head.send(Server.overview.list()).map(summary => summary.name) == ["Ridge"]
   })
 }
 
@@ -27,7 +28,7 @@ test "a guide can't start a traverse, and a visitor can't see one" with scenario
     expect ann.send(Server.traverses.create("Ridge", 120, trailhead)) fails e
       and e.message == "Only the head guide can start a traverse."
     expect ann.send(Server.example.load()) fails e and e.kind is :forbidden
-    expect anonymous().send(Server.traverses.list()) fails e and e.kind is :signed_out
+    expect anonymous().send(Server.overview.list()) fails e and e.kind is :signed_out
   })
 }
 

@@ -2,15 +2,14 @@
 import icons { Icon }
 import router
 import ../../src/example
-import ../../share/words
 import ./layout { Shell }
 import ./traverse_forms { NewTraverseForm }
 import ../../src/account
-import ../../src/traverses
+import ../../src/overview { Dot, Summary }
 
 view HomeScreen() at "/" in Shell {
   live me = await Server.account.me()
-  live summaries = await Server.traverses.list()
+  live summaries = await Server.overview.list()
   var is_adding = false
 
   <title>"Traverses"</title>
@@ -26,13 +25,8 @@ view HomeScreen() at "/" in Shell {
     if @summaries.is_empty() {
       <NoTraverses is_head_guide={@me.is_head_guide}/>
     }
-    <ul class="list">
-      for summary in @summaries {
-        <li>
-          <h2><a href="/traverses/{summary.id}">{summary.name}</a></h2>
-          <p>"Limit {words.duration(summary.limit)}"</p>
-        </li>
-      }
+    <ul class="traverses">
+      for summary in @summaries { <TraverseCard summary={summary}/> }
     </ul>
   </main>
   if @is_adding { <NewTraverseForm on.close={@is_adding = false}/> }
@@ -58,4 +52,45 @@ view NoTraverses(is_head_guide: Bool) {
       <p>"They'll be listed here once the head guide has started one."</p>
     }
   </div>
+}
+
+view TraverseCard(summary: Summary) {
+  <li class="card">
+    <Skyline profile={summary.profile}/>
+    <header class="row">
+      <h2><a href="/traverses/{summary.id}">{summary.name}</a></h2>
+      if summary.is_approved {
+        <span class="badge success end">"Approved"</span>
+      } else if summary.obstacles.is_empty() {
+        <span class="badge primary end">"Awaiting approval"</span>
+      } else {
+        <span class="badge warning end">"Not approved"</span>
+      }
+    </header>
+    <p class="muted">{summary.outline}</p>
+    if not summary.own_sections.is_empty() { <p>"You guide {summary.own_sections.join(" and ")}."</p> }
+    if not summary.obstacles.is_empty() { <p>{summary.obstacles.join(" ")}</p> }
+    for i, alert in summary.alerts key i { <p class="alert danger">{alert}</p> }
+  </li>
+}
+
+view Skyline(profile: List<Dot>) {
+  live points = skyline(profile)
+  live ridge = @points.map(((x, y)) => "{x},{y}").join(" ")
+
+  <svg class="skyline" viewBox="0 0 400 90" aria-hidden="true">
+    <polygon points="0,90 0,{@points[0].1 + 6} {@ridge} 400,{@points[@points.size - 1].1 + 6} 400,90"/>
+    <polyline points={@ridge}/>
+    for i, (x, y) in @points key i {
+      <circle cx="{x}" cy="{y}" r="3.5" class.over={profile[i].is_too_far}/>
+    }
+  </svg>
+}
+
+fn skyline(profile: [Dot]) -> List<(Int, Int)> {
+  altitudes = profile.map(dot => dot.altitude)
+  (lowest, highest) = (altitudes.min() else 0, altitudes.max() else 0)
+  List.filled_by(profile.size, i => {
+    (400 * (2 * i + 1) / (2 * profile.size), 72 - 56 * (altitudes[i] - lowest) / max(1, highest - lowest))
+  })
 }

@@ -27,10 +27,4 @@ pub fn Survey.longest(self, ids: [WaypointId]) -> Int? {
   if times.size == ids.size { times.max() } else { none }
 }
 
-// Such as "Wind Gap to Eagle Col".
-pub fn Survey.span(self, ids: [WaypointId]) -> Text {
-  names = ids.map(id => @plan.place(id).name)
-  if names.size == 1 { names[0] } else { "{names[0]} to {names[names.size - 1]}" }
-}
-
 pub fn time_or_no_way(minutes: Int?) -> Text { minutes.map(it => words.duration(it)) else "No way off" }

@@ -30,7 +30,7 @@ view StretchWarning(sheet: Sheet, survey: Survey, stretch: Stretch) {
   <article class="stretch cause-{stretch.cause.name}">
     <Icon name={icons.triangle_alert}/>
     <div>
-      <h2>"{survey.span(stretch.waypoints)}: {how_far(survey, stretch)}"</h2>
+      <h2>"{words.span(sheet.plan, stretch.waypoints)}: {how_far(survey, stretch)}"</h2>
       <p>"{verdict(stretch.cause)}. Guided by {guides_of(sheet, stretch)}."</p>
       <ul>for id in stretch.culprits key id { <Culprit sheet={sheet} id={id}/> }</ul>
     </div>

@@ -1,0 +1,57 @@
+// The list of traverses, with how each stands and what needs this guide's attention.
+import server/backend { User }
+import ../share/plan { Plan }
+import ../share/readiness
+import ../share/retreats
+import ../share/stretches { Stretch }
+import ../share/words
+import ./access
+import ./state { State, Traverse }
+
+// A waypoint of the route, for a small drawing of its profile.
+pub data Dot { altitude: Int, is_too_far: Bool }
+
+pub data Summary {
+  key id: Text,
+  name: Text,
+  outline: Text,
+  is_approved: Bool,
+  obstacles: List<Text>,
+  profile: List<Dot>,
+  own_sections: List<Text>,
+  alerts: List<Text>,  // What other guides' closures have done to the user's sections.
+}
+
+// The newest comes first.
+export query list(user: User, db: State) -> List<Summary> {
+  access.all_traverses(db, user).map(((id, traverse)) => summary(id, traverse, user.id))
+}
+
+fn summary(id: Str, traverse: Traverse, user_id: Str) -> Summary {
+  plan = traverse.plan
+  found = retreats.find(plan)
+  Summary {
+    id,
+    name: traverse.name,
+    outline: words.outline(plan),
+    is_approved: traverse.approval is not none,
+    obstacles: readiness.obstacles(plan).map(obstacle => obstacle.sentence()),
+    profile: plan.route().map(waypoint => Dot {
+      altitude: plan.place(waypoint).altitude,
+      is_too_far: plan.exits.size > 0 and stretches.is_too_far(plan, found, waypoint),
+    }),
+    own_sections: plan.sections.filter(it => it.guide_id == user_id).map(it => Text(it.name)),
+    alerts: stretches.find(plan, found).filter_map(stretch => alert(plan, stretch, user_id)),
+  }
+}
+
+fn alert(plan: Plan, stretch: Stretch, user_id: Str) -> Text? {
+  own = stretch.waypoints.filter(id => plan.sections_at(id).any(it => it.guide_id == user_id))
+  closed_by_others = stretch.culprits
+    .map(id => plan.path(id))
+    .filter(path => { path.closures.any(closure => closure.by != user_id) })
+
+  if own.is_empty() or closed_by_others.is_empty() { return none }
+  paths = closed_by_others.map(path => plan.title(path)).join(" and ")
+  "Another guide has closed {paths}, which leaves {words.span(plan, own)} too far from safety."
+}

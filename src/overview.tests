@@ -1,0 +1,44 @@
+import test_tabs { css }
+import server/scenarios { becomes_true }
+import ./company { with_blank_sections, with_exits }
+import ./main { play }
+
+with scenarios
+
+test "a card follows its traverse, and alerts the guide whom a closure affects" with test_tabs {
+  play(() => {
+    team = with_exits()
+    (anns, bos) = (team.ann.open_tab("/"), team.bo.open_tab("/"))
+    expect bos.texts(css(".card :is(.badge, p)"))
+      == ["Awaiting approval", "Start to End · 2 sections · 5 h of walking", "You guide East."]
+    team.approve()
+    expect becomes_true(2s, () => bos.is_visible("Approved"))
+
+    team.close(team.ann, "Peak", "End")
+    expect becomes_true(
+      2s,
+      () => bos.is_visible("Not approved") and anns.is_visible("Not approved"),
+    )
+    expect bos.is_visible("1 waypoint is too far from an exit.")
+      and bos.count(css("circle.over")) == 1
+    expect bos.texts(css(".alert"))
+      == ["Another guide has closed Peak – End, which leaves Peak too far from safety."]
+    expect anns.count(css(".alert")) == 0
+  })
+}
+
+test "a guide isn't alerted to their own closure" {
+  play(() => {
+    team = with_exits()
+    team.close(team.bo, "Peak", "End")
+    expect team.bo.send(Server.overview.list())[0].alerts.is_empty()
+  })
+}
+
+test "a traverse that's still being entered lists what it lacks, and has no total time" {
+  play(() => {
+    listed = with_blank_sections().head.send(Server.overview.list())
+    expect listed[0].outline == "Start to End · 2 sections"
+    expect listed[0].obstacles == ["2 paths have no times yet.", "No exit has been marked."]
+  })
+}
