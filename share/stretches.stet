@@ -50,33 +50,57 @@ fn joined(take first: Stretch, take second: Stretch) -> Stretch {
   }
 }
 
-// A waypoint between two sections has two guides, so either one's closure is another's to the
-// other.
 fn cause_at(plan: Plan, id: WaypointId, culprits: [PathId]) -> Cause {
   if culprits.is_empty() { return :distance }
-  closers = culprits.flat_map(culprit => plan.path(culprit).closures.map(closure => closure.by))
-  is_anothers = plan.sections_at(id).any(section => closers.any(by => by != section.guide_id))
-  if is_anothers { :another_guide } else { :own_guide }
+  own = own_closures(plan, id)
+  if culprits.all(culprit => own.has(culprit)) { :own_guide } else { :another_guide }
+}
+
+// The paths that nobody but this waypoint's guide has closed. A waypoint between two sections has
+// two guides, so either one's closure is another's to the other.
+fn own_closures(plan: Plan, id: WaypointId) -> List<PathId> {
+  guides = plan.sections_at(id).map(section => section.guide_id)
+  plan.paths.keys().filter(path => {
+    closures = plan.path(path).closures
+    not closures.is_empty() and closures.all(closure => guides.all(guide => guide == closure.by))
+  })
 }
 
 // What the retreats would be if only these paths were closed. Neighbours ask for the same ones.
 type Trials = Map<List<PathId>, Retreats>
 
-// Finds the way that would be quickest if nothing were closed, blames the closures on it, and looks
-// for another way round those. So each culprit is on a way that's within the limit, and each such
-// way has a culprit on it. A closure that's merely nearby is never named.
+// Each way costs a search. With no bound, a large plan with every side path closed takes seconds.
+const ways_to_blame = 3
+
+// Blames the closures on the way that would be quickest if nothing were closed, and then on the
+// next ways round those. So each culprit is on a way within the limit, and is never merely nearby.
 fn culprits_at(plan: Plan, id: WaypointId, edit trials: Trials) -> List<PathId> {
   var culprits = List<PathId>()
-  loop {
-    if not trials.has(culprits) {
-      trials[culprits] = retreats.find(closed_only(copy plan, culprits))
-    }
+  for _ in 0..ways_to_blame { culprits.append(in_the_way(plan, id, culprits, edit trials)) }
 
-    way = trials.get(culprits)?.get(id) else return culprits
-    blocked = way.steps.map(step => step.path).filter(path => plan.path(path).is_closed())
-    if way.minutes > plan.limit or blocked.is_empty() { return culprits }
-    culprits.extend(blocked)
+  // However many ways its own guide has closed, they don't hide one that another guide has.
+  own = own_closures(plan, id)
+  if culprits.all(culprit => own.has(culprit)) {
+    culprits.append(in_the_way(plan, id, own, edit trials))
   }
+
+  culprits
+}
+
+// The closed paths on the quickest way that avoids `still_closed`, if that's within the limit.
+fn in_the_way(
+  plan: Plan,
+  id: WaypointId,
+  still_closed: List<PathId>,
+  edit trials: Trials,
+) -> List<PathId> {
+  if not trials.has(still_closed) {
+    trials[still_closed] = retreats.find(closed_only(copy plan, still_closed))
+  }
+
+  way = trials.get(still_closed)?.get(id) else return []
+  if way.minutes > plan.limit { return [] }
+  way.steps.map(step => step.path).filter(path => plan.path(path).is_closed())
 }
 
 fn closed_only(take plan: Plan, still_closed: [PathId]) -> Plan {

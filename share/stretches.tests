@@ -39,13 +39,23 @@ test "stretches that don't touch are kept apart, each with its own culprit" {
   expect outline(plan) == [([2], :another_guide, [6]), ([4], :another_guide, [7])]
 }
 
-test "every way within the limit gets a culprit, and a way that's too slow doesn't" {
+test "a second way within the limit gets a culprit, and a way that's too slow doesn't" {
   var plan = line([(500, 500), (500, 500)], exits: [0, 2, 9], anns_legs: 2)
   for minutes, by in Map.of([(30, "ann"), (120, "bo"), (121, "bo")], pair => pair) {
     close(edit plan, side_path(edit plan, 1, 9, minutes, 200), by)
   }
 
   expect outline(plan) == [([1], :another_guide, [2, 3])]
+}
+
+test "a guide's own closures don't hide another's, however many they are" {
+  var plan = line([(500, 500), (500, 500)], exits: [0, 2, 9])
+  for minutes in 1..=5 {
+    close(edit plan, side_path(edit plan, 1, 9, minutes, 200), "ann")
+  }
+
+  close(edit plan, side_path(edit plan, 1, 9, 100, 200), "bo")
+  expect outline(plan) == [([1], :another_guide, [2, 3, 4, 7])]
 }
 
 test "two closures on one way are both named, though reopening either isn't enough" {
