@@ -58,6 +58,7 @@ pub fn Plan.new(start: Place, limit: Minutes) -> Plan {
   plan
 }
 
+pub fn Path.name(self) -> Name? { if @kind is :side_path(name) { name } else { none } }
 pub fn Path.is_closed(self) -> Bool { not @closures.is_empty() }
 pub fn Path.touches(self, waypoint: WaypointId) -> Bool { @from == waypoint or @to == waypoint }
 

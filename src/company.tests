@@ -6,7 +6,7 @@ import ../share/plan { PathId, Place, Plan, Times, WaypointId }
 import ./account { signed_in }
 import ./approvals
 import ./closures
-import ./paths { SidePath }
+import ./paths { Details, SidePath }
 import ./people { invited }
 import ./sections { Assignment }
 import ./traverses { Settings, Sheet }
@@ -85,8 +85,9 @@ pub fn times(out: Int, back: Int) -> Times { Times { out, back } }
 
 pub fn Company.set_times(self, guide: TestClient, from: Str, to: Str, out: Int, back: Int) {
   id = @path(from, to)
-  change = Edit<Times?>.of(@plan().path(id).times, times(out, back))
-  _ = guide.send(Server.paths.set_times(@id, id, change))
+  path = @plan().path(id)
+  was = Details { name: path.name(), times: path.times }
+  _ = guide.send(Server.paths.update(@id, id, Edit.of(was, Details { ..was, times: times(out, back) })))
 }
 
 pub fn Company.close(self, guide: TestClient, from: Str, to: Str, reason: Str = "Rockfall") {

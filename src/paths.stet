@@ -1,7 +1,7 @@
 // A section's guide enters its side paths, and the walking times of all its paths.
 import calls { Edit, Seen }
 import server/backend { Tx }
-import ../share/plan { Name, Path, PathId, Place, SectionId, Times, WaypointId }
+import ../share/plan { Name, Path, PathId, Place, Plan, SectionId, Times, WaypointId }
 import ../share/words
 import ./access
 import ./drafting
@@ -42,22 +42,44 @@ export mutation add(edit db: State, edit tx: Tx, id: Text, section_id: SectionId
   history.save_plan(edit db, tx, id, plan, :planning, summary)
 }
 
-export mutation set_times(
+// A leg has no name of its own, and may not have been timed yet.
+pub data Details { name: Name?, times: Times? }
+
+export mutation update(
   edit db: State,
   edit tx: Tx,
   id: Text,
   path_id: PathId,
-  change: Edit<Times?>,
-) -> Times? {
+  change: Edit<Details>,
+) -> Details {
   var plan = access.traverse(db, id).plan
-  path = access.own_path(db, tx, plan, path_id, "change its times")
-  times = change.over(path.times) else fail calls.invalid("Enter a time for each direction.")
-  plan.paths[path_id] = Path { ..path, times }
+  was = access.own_path(db, tx, plan, path_id, "change its paths")
+  details = change.over(Details { name: was.name(), times: was.times })
+  times = details.times else fail calls.invalid("Enter a time for each direction.")
 
-  var summary = "Timed {plan.title(path)} at {words.times(times)}"
-  if path.times is some(was) { summary.add(", from {words.times(was)}") }
+  var path = Path { ..was, times }
+  if was.kind is not :leg {
+    path.kind = :side_path(details.name else fail calls.invalid("Give the path a name."))
+  }
+
+  plan.paths[path_id] = path
+  summary = describe_change(plan, was, path)
   history.save_plan(edit db, tx, id, plan, :times, summary)
-  times
+  Details { name: path.name(), times }
+}
+
+fn describe_change(plan: Plan, was: Path, now: Path) -> Text {
+  var sentences = List<Text>()
+  if now.kind != was.kind {
+    sentences.push("Renamed {plan.title(was)} to {plan.title(now)}")
+  }
+
+  if now.times != was.times and now.times is some(times) {
+    earlier = was.times.map(it => ", from {words.times(it)}") else ""
+    sentences.push("Timed {plan.title(now)} at {words.times(times)}{earlier}")
+  }
+
+  sentences.join(". ")
 }
 
 export mutation remove(edit db: State, edit tx: Tx, id: Text, path_id: PathId, seen: Seen<Path>) {

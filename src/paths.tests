@@ -49,13 +49,15 @@ test "times from a form that's behind don't overwrite newer ones" {
   play(() => {
     team = with_paths()
     team.set_times(team.ann, "Hut", "Road", 45, 95)
-    late = Edit<Times?>.of(times(60, 110), times(60, 120))
-    expect team.ann.send(Server.paths.set_times(team.id, team.path("Hut", "Road"), late)) fails e
+    was = Details { name: "Hut track", times: times(60, 110) }
+    late = Edit.of(was, Details { ..was, times: times(60, 120) })
+    expect team.ann.send(Server.paths.update(team.id, team.path("Hut", "Road"), late)) fails e
       and e.code == "changed_elsewhere"
   })
 }
 
-test "a guide adds side paths to a new place and a known one, and removes one" with test_tabs {
+test "a guide adds side paths to a new place and a known one, edits one and removes one"
+    with test_tabs {
   play(() => {
     team = with_paths()
     tab = team.open(team.bo, "sections")
@@ -80,9 +82,14 @@ test "a guide adds side paths to a new place and a known one, and removes one" w
       "Farm 800 m",
     ]
 
-    tab.click("Times for Gully")
+    tab.click("Edit path Scree")
+    tab.type("Path name", "Scree run")
+    tab.click("Save")
+    expect team.times("Peak", "Road") == times(50, 120)
+
+    tab.click("Edit path Gully")
     tab.click("Remove side path")
     tab.click("Remove")
-    expect tab.texts(css(".own .side-paths strong")) == ["Scree", "Farm"]
+    expect tab.texts(css(".own .side-paths strong")) == ["Scree run", "Farm"]
   })
 }

@@ -132,7 +132,7 @@ test "a guide is offered buttons only in their own section, and none for exits" 
 
     for label in [
       "Edit Col",
-      "Times for Hut track",
+      "Edit path Hut track",
       "Add a side path to West",
       "Mark End as an exit",
     ] {

@@ -4,7 +4,7 @@ import editing { Draft }
 import icons { Icon }
 import widgets/dialog
 import ../../share/plan { Name, PathId, Place, Section, Times, WaypointId }
-import ../../src/paths { Destination, SidePath }
+import ../../src/paths { Destination, Details, SidePath }
 import ../../src/traverses { Sheet }
 import ./closure_forms { ClosureButtons }
 import ./layout { ApprovalWarning, Field, FormButtons, FormDialog }
@@ -15,7 +15,7 @@ pub view PathButtons(sheet: Sheet, id: PathId) {
   live path = sheet.plan.path(id)
   live title = sheet.plan.title(@path)
   live is_own = sheet.rights.sections.has(@path.section)
-  var is_timing = false
+  var is_editing = false
   var is_dividing = false
 
   <div class="buttons">
@@ -23,24 +23,27 @@ pub view PathButtons(sheet: Sheet, id: PathId) {
       <button class="ghost small" aria-label="Add a waypoint on {@title}" on.click={@is_dividing = true}>
         <Icon name={icons.map_pin_plus}/>"Waypoint"
       </button>
-    }
-    if @is_own {
-      <button class="ghost small" aria-label="Times for {@title}" on.click={@is_timing = true}>
+      <button class="ghost small" aria-label="Times for {@title}" on.click={@is_editing = true}>
         <Icon name={icons.timer}/>"Times"
+      </button>
+    }
+    if @is_own and @path.kind is not :leg {
+      <button class="ghost small" aria-label="Edit path {@title}" on.click={@is_editing = true}>
+        <Icon name={icons.pencil}/>"Edit"
       </button>
     }
     <ClosureButtons sheet={sheet} id={id}/>
   </div>
-  if @is_timing { <TimesForm sheet={sheet} id={id} on.close={@is_timing = false}/> }
+  if @is_editing { <PathEditor sheet={sheet} id={id} on.close={@is_editing = false}/> }
   if @is_dividing { <NewWaypointForm sheet={sheet} leg_id={id} on.close={@is_dividing = false}/> }
 }
 
-view TimesForm(sheet: Sheet, id: PathId, on.close) {
+view PathEditor(sheet: Sheet, id: PathId, on.close) {
   live path = sheet.plan.path(id)
   live from = sheet.plan.place(@path.from).name
   live to = sheet.plan.place(@path.to).name
   live decision = calls.deciding_on(@path)
-  var draft = Draft.of(@path.times)
+  var draft = Draft.of(Details { name: @path.name(), times: @path.times })
 
   fn remove() {
     question = "Remove {sheet.plan.title(@path)}?"
@@ -50,18 +53,19 @@ view TimesForm(sheet: Sheet, id: PathId, on.close) {
     }
   }
 
-  <FormDialog title="Walking times on {sheet.plan.title(@path)}" on.close={on.close()}>
+  <FormDialog title={sheet.plan.title(@path)} on.close={on.close()}>
     <form
       edits={edit @draft}
       key={id}
       on.submit={
-        await Server.paths.set_times(sheet.id, id, form)
+        await Server.paths.update(sheet.id, id, form)
         await on.close()
       }
     >
+      if @path.kind is not :leg { <Field label="Path name" value={edit @draft.name} required/> }
       <div class="field-pair">
-        <Field label="Minutes to {@to}" value={edit @draft.out} inputmode="numeric" required autofocus/>
-        <Field label="Minutes back to {@from}" value={edit @draft.back} inputmode="numeric" required/>
+        <Field label="Minutes to {@to}" value={edit @draft.times.out} inputmode="numeric" required autofocus/>
+        <Field label="Minutes back to {@from}" value={edit @draft.times.back} inputmode="numeric" required/>
       </div>
       <ApprovalWarning sheet={sheet}/>
       <FormButtons submit="Save" on.cancel={on.close()}>
