@@ -1,6 +1,7 @@
 // Joining, signing in, and a user's own account.
-import calls
-import server/backend { Password, Session, User }
+import calls { Edit }
+import unicode
+import server/backend { Password, Session, Tx, User }
 import ../share/joining { anyone_may_join }
 import ./access
 import ./account_mail
@@ -14,6 +15,23 @@ pub data Me { id: Text, name: Text, is_head_guide: Bool }
 
 export query me(user: User, db: State) -> Me {
   Me { id: user.id, name: name_of(db, user.id), is_head_guide: access.is_head_guide(user.role) }
+}
+
+// Closures and the history show who made them by name, so nobody may take another's.
+export mutation rename(edit db: State, edit tx: Tx, change: Edit<UserName>) -> UserName {
+  was = db.names.get(tx.user_id) else fail calls.not_found()
+  name = change.over(was)
+  check_name_is_free(db, name, tx.user_id)
+  db.names.put(tx.user_id, name)
+  name
+}
+
+pub fn check_name_is_free(db: State, name: Str, user_id: Str) {
+  for row in db.names.all() {
+    if row.key() != user_id and unicode.name_key(row.value()) == unicode.name_key(name) {
+      fail calls.invalid("Someone else is already called {name}.")
+    }
+  }
 }
 
 // The page calls this twice: the first call mails a code, and the second brings it. Without that, a

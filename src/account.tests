@@ -64,3 +64,16 @@ test "nobody joins without the code that was mailed to their address" with scena
     expect anonymous().send(Server.account.sign_in("bo@example.com", "a-password")) fails _
   })
 }
+
+test "a guide changes their name, but can't take someone else's" with scenarios, test_tabs {
+  play(() => {
+    (ann, _) = (joined("ann"), joined("bo"))
+    tab = ann.open_tab("/account")
+    tab.type("Your name, as other guides see it", "BO")
+    tab.click("Save name")
+    expect tab.is_visible("Someone else is already called BO.")
+    tab.type("Your name, as other guides see it", "Ann Berg")
+    tab.click("Save name")
+    expect ann.send(Server.account.me()).name == "Ann Berg"
+  })
+}

@@ -1,13 +1,35 @@
 // A user's own account.
 import ./layout { Field, Shell }
+import editing { Draft }
+import widgets/toasts
 import ../../src/account
 
 view AccountScreen() at "/account" in Shell {
+  live me = await Server.account.me()
+
   <title>"Your account"</title>
   <main class="flow narrow">
     <h1>"Your account"</h1>
+    <NameForm name={@me.name}/>
     <PasswordForm/>
   </main>
+}
+
+view NameForm(name: Text) {
+  var draft = Draft<account.UserName>.of(name)
+
+  <form
+    class="card"
+    edits={edit @draft}
+    key={1}
+    on.submit={
+      await Server.account.rename(form)
+      toasts.show("Your name has been saved.", kind: :success)
+    }
+  >
+    <Field label="Your name, as other guides see it" value={edit @draft} required autocomplete="name"/>
+    <button>"Save name"</button>
+  </form>
 }
 
 view PasswordForm() {
