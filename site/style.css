@@ -36,11 +36,12 @@ footer > .apart { margin-inline-end: auto }
 li:is(.waypoint, .path) { display: flex; flex-wrap: wrap; align-items: center; gap: 0 0.5rem; min-height: 2.4rem; margin: 0 }
 .facts { display: flex; flex: 1 1 11rem; flex-wrap: wrap; align-items: center; gap: 0 0.6rem; min-width: 0; overflow-wrap: anywhere }
 .facts > small { flex-basis: 100% }
-.buttons { display: flex; flex-wrap: wrap; gap: 0.1rem }
+li.path:has(.closure) > .facts { flex-basis: 22rem }
+.buttons { margin-inline-start: auto; display: flex; flex-wrap: wrap; gap: 0.1rem }
 .times { display: flex; gap: 0.9rem; color: var(--muted-foreground); font-size: 0.875rem }
 .times > span { white-space: nowrap }
 
-.timeline > li { position: relative; padding-inline-start: 1.75rem }
+.timeline > li { position: relative; padding-block: 0.2rem; padding-inline-start: 1.75rem }
 .timeline > li::before { content: ""; position: absolute; inset-block: 0; inset-inline-start: 0.42rem; border-inline-start: 3px solid var(--primary) }
 .timeline > li:first-child::before { top: 50% }
 .timeline > li:last-child::before { bottom: 50% }
@@ -60,7 +61,7 @@ li:is(.waypoint, .path) { display: flex; flex-wrap: wrap; align-items: center; g
 
 /* Retreats. */
 .over { color: var(--danger) }
-.direction { display: inline-flex; align-items: center; gap: 0.35rem; font-weight: 550; white-space: nowrap }
+.direction { vertical-align: middle; display: inline-flex; align-items: center; gap: 0.35rem; font-weight: 550; white-space: nowrap }
 .direction svg { width: 1.1em; height: 1.1em }
 .way-at_exit { color: var(--safe) }
 .way-no_way { color: var(--danger) }
@@ -74,14 +75,14 @@ li:is(.waypoint, .path) { display: flex; flex-wrap: wrap; align-items: center; g
 .stretch h2 { margin: 0; font-size: 1rem }
 .stretch :is(p, ul) { margin: 0.15rem 0 0; padding: 0 }
 .closure { color: var(--danger) }
-.closure time { white-space: nowrap }
+.closure .muted { white-space: nowrap }
 
 .consequences h3 { margin: 0 0 0.25rem; font-size: 0.875rem }
 .consequences ul { max-height: 12rem; margin: 0; padding: 0; overflow: auto; list-style: none }
 .consequences li { display: flex; gap: 0.4rem; margin: 0; padding-block: 0.3rem; border-top: 1px solid var(--border) }
 .consequences li > :first-child { flex: 1 }
 
-.waypoint-panel { scroll-margin: 1rem }
+#chosen-waypoint { scroll-margin-bottom: 7rem }
 .itinerary p { margin: 0 }
 .total { display: flex; justify-content: space-between; padding-top: 0.5rem; border-top: 1px solid var(--foreground); font-weight: 650 }
 
@@ -89,7 +90,7 @@ li:is(.waypoint, .path) { display: flex; flex-wrap: wrap; align-items: center; g
 .approval.approved { --tone: var(--safe) }
 .approval > svg { width: 1.4rem; height: 1.4rem; color: var(--tone) }
 .approval > div { flex: 1 1 14rem; min-width: 0; overflow-wrap: anywhere }
-.approval p { margin: 0 }
+.approval p { max-width: none; margin: 0 }
 .approval strong { color: var(--tone) }
 .approval .lapse { color: var(--muted-foreground); font-size: 0.875rem }
 
@@ -102,14 +103,15 @@ li:is(.waypoint, .path) { display: flex; flex-wrap: wrap; align-items: center; g
 .history :is(.topic-reopening, .topic-approval) > svg { color: var(--safe) }
 
 @media print {
-  .traverse :is(button, [role=tablist]) { display: none }
+  .shell > header, .traverse :is(button, [role=tablist]) { display: none }
 }
 
 /* The list of traverses. A card's link covers the whole of it. */
 .traverses { display: grid; grid-template-columns: repeat(auto-fill, minmax(min(100%, 24rem), 1fr)); gap: 1.25rem; margin: 0; padding: 0; list-style: none }
 .traverses > li { position: relative; display: grid; gap: 0.4rem; align-content: start; margin: 0; overflow-wrap: anywhere }
 .traverses > li:hover { border-color: var(--primary-text) }
-.traverses :is(h2, p) { margin: 0 }
+.traverses :is(header, h2, p) { margin: 0 }
+.traverses .alert { margin-top: 0.3rem }
 .traverses h2 a { color: inherit; text-decoration: none }
 .traverses h2 a::after { content: ""; position: absolute; inset: 0 }
 .skyline { width: 100%; height: auto; margin-bottom: 0.4rem; border-radius: var(--radius) }

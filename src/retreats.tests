@@ -121,7 +121,12 @@ test "the head guide marks an exit from the drawing, and a removed waypoint's pa
     tab.click("Peak: Forward")
     tab.click("Mark Peak as an exit")
     expect tab.is_visible("Peak: Safe exit") and tab.is_visible("This is a safe exit.")
+    team.approve()
+    expect becomes_true(2s, () => tab.is_visible("Withdraw approval"))
+    scenarios.wait(1s)
     tab.click("Unmark Peak as an exit")
+    expect tab.is_visible("This will remove the approval.") and team.is_approved()
+    tab.click("Change")
     team.remove_waypoint(team.bo, "Peak")
     expect becomes_true(2s, () => tab.count(css(".waypoint-panel")) == 0)
     expect tab.texts(css(".bar")) == ["Exit", "40 min", "1 h", "Exit"]
@@ -151,5 +156,19 @@ test "a plan with no exits says what it's waiting for" with test_tabs {
     expect tab.is_visible("There's no way off until the head guide has marked a safe exit.")
     expect tab.texts(css(".retreat-table tbody tr"))
       == ["Start No way off", "Hut No way off", "End No way off"]
+  })
+}
+
+test "no tab is wider than a phone" with test_tabs {
+  play(() => {
+    team = with_exits()
+    team.close(team.ann, "Peak", "End", "Unbroken".repeat(30))
+    tab = team.open(team.head)
+    tab.resize(360, 740)
+    tab.press_in("Peak: Back", "enter")
+    for view_name in ["Retreats", "Sections", "History"] {
+      tab.click(view_name)
+      expect not tab.overflows_horizontally(css("html"))
+    }
   })
 }

@@ -1,8 +1,8 @@
 // Closing a path, with a look at what that would do, and reopening it.
 import calls
 import icons { Icon }
+import locale
 import widgets/dialog
-import widgets/relative_time { RelativeTime }
 import ../../share/plan { Closure, PathId, Plan, WaypointId }
 import ../../share/words
 import ../../src/closures
@@ -20,7 +20,7 @@ pub view ClosureNotes(sheet: Sheet, id: PathId) {
   for i, closure in @path.closures key i {
     <small class="closure">
       "Closed by {name_of(sheet, closure.by)}: {closure.reason} "
-      <RelativeTime class="muted" at={closure.at} is_past={true}/>
+      <span class="muted">{locale.date_time(closure.at)}</span>
     </small>
   }
   if @path.is_closed() and not sheet.rights.sections.has(@path.section) {

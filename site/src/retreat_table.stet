@@ -10,6 +10,7 @@ import ./survey { Survey }
 data Row {
   number: Int,  // The waypoint's id.
   name: Text,
+  note: Text,
   is_on_route: Bool,
   direction: Direction,
   way: Text,
@@ -27,6 +28,7 @@ fn row(survey: Survey, id: WaypointId, is_on_route: Bool) -> Row {
   Row {
     number: Int(id),
     name: survey.plan.place(id).name,
+    note: survey.plan.place(id).note,
     is_on_route,
     direction: survey.direction(id),
     way: way_off(survey, id),
@@ -41,10 +43,10 @@ fn way_off(survey: Survey, id: WaypointId) -> Text {
 
 pub view RetreatTable(survey: Survey) {
   live columns = [
-    data_table.column("name", "From", sortable: false),
-    data_table.column("direction", "Go", sortable: false),
+    data_table.column("name", "From", sortable: false, cell_class: "wrap"),
+    data_table.column("direction", "Go", sortable: false, cell_class: "card-top"),
     data_table.column("way", "The way off", sortable: false, cell_class: "wrap"),
-    data_table.column("minutes", "Time", sortable: false),
+    data_table.column("minutes", "Time", sortable: false, cell_class: "card-top"),
   ]
   live table = data_table.table(rows(survey), it => "{it.number}", @columns, is_paged: false)
 
@@ -63,6 +65,7 @@ pub view RetreatTable(survey: Survey) {
 view Origin(row: Row) {
   <strong>{row.name}</strong>
   if not row.is_on_route { <small class="muted">" off route"</small> }
+  if not row.note.is_blank() { <small class="muted">{row.note}</small> }
 }
 
 view Time(minutes: Int?, limit: Int) {

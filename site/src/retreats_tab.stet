@@ -14,7 +14,9 @@ pub view RetreatsTab(sheet: Sheet, edit waypoint: Int?) {
   live chosen = sheet.plan.waypoints.keys().first_where(id => Int(id) == @waypoint)
 
   <div class="stack retreats">
-    <Figures survey={@survey}/>
+    if sheet.plan.exits.size == 0 {
+      <p class="alert warning">"There's no way off until the head guide has marked a safe exit."</p>
+    }
     <Profile
       sheet={sheet}
       survey={@survey}
@@ -25,6 +27,7 @@ pub view RetreatsTab(sheet: Sheet, edit waypoint: Int?) {
       <WaypointPanel key={id} sheet={sheet} survey={@survey} id={id} on.close={@waypoint = none}/>
     }
     <Warnings sheet={sheet} survey={@survey}/>
+    <Figures survey={@survey}/>
     <RetreatTable survey={@survey}/>
   </div>
 }

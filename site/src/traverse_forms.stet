@@ -3,7 +3,7 @@ import calls
 import editing { Draft }
 import router
 import widgets/dialog
-import ./layout { Field, FormButtons, FormDialog }
+import ./layout { ApprovalWarning, Field, FormButtons, FormDialog }
 import ../../src/traverses { Settings, Sheet }
 
 pub view NewTraverseForm(on.close) {
@@ -59,6 +59,7 @@ pub view SettingsForm(sheet: Sheet, on.close) {
         required
         autofocus
       />
+      if @draft.limit.value() != sheet.plan.limit { <ApprovalWarning sheet={sheet}/> }
       <FormButtons submit="Save" on.cancel={on.close()}>
         <button type="button" class="ghost danger" on.click={await delete()}>
           "Delete traverse"

@@ -29,6 +29,8 @@ view TraverseScreen(id: Text, edit tab: Tab = :retreats, edit waypoint: Int? = n
     </tabs.Tabs>
     <tabs.Panel id="views">
       match @tab {
+        // Until there's a route to retreat from, the first thing to do is add a section.
+        :retreats if @sheet.plan.sections.is_empty() => <SectionsTab sheet={@sheet}/>
         :retreats => <RetreatsTab sheet={@sheet} waypoint={edit @waypoint}/>
         :sections => <SectionsTab sheet={@sheet}/>
         :history => <HistoryTab sheet={@sheet}/>

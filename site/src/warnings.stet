@@ -16,12 +16,8 @@ table verdict(cause: Cause) -> Str {
 }
 
 pub view Warnings(sheet: Sheet, survey: Survey) {
-  if sheet.plan.exits.size == 0 {
-    <p class="alert warning">"There's no way off until the head guide has marked a safe exit."</p>
-  } else {
-    for stretch in survey.stretches key stretch.waypoints[0] {
-      <StretchWarning sheet={sheet} survey={survey} stretch={stretch}/>
-    }
+  for stretch in survey.stretches if sheet.plan.exits.size > 0 key stretch.waypoints[0] {
+    <StretchWarning sheet={sheet} survey={survey} stretch={stretch}/>
   }
   <LongLegs survey={survey}/>
 }

@@ -2,7 +2,9 @@
 import calls
 import editing { Draft }
 import icons { Icon }
+import widgets/dialog
 import ../../share/plan { PathId, WaypointId }
+import ../../share/words
 import ../../src/approvals
 import ../../src/traverses { Sheet }
 import ../../src/waypoints
@@ -15,13 +17,22 @@ pub view WaypointButtons(sheet: Sheet, id: WaypointId) {
   live decision = calls.deciding_on(@place)
   var is_editing = false
 
+  fn set_exit(is_safe: Bool) {
+    if sheet.approval is not none {
+      detail = "This will remove the approval."
+      if not await dialog.confirm("Change the exits?", detail: detail, accept: "Change") { return }
+    }
+
+    await Server.approvals.set_exit(sheet.id, id, @decision.seen, is_safe)
+  }
+
   <div class="buttons">
     if sheet.rights.is_head_guide {
       verb = if @is_exit { "Unmark" } else { "Mark" }
       <button
         class="ghost small"
         aria-label="{verb} {@place.name} as an exit"
-        on.click={await Server.approvals.set_exit(sheet.id, id, @decision.seen, not @is_exit)}
+        on.click={await set_exit(not @is_exit)}
       >
         <Icon name={icons.door_open}/>"{verb} exit"
       </button>
@@ -89,6 +100,9 @@ pub view NewWaypointForm(sheet: Sheet, leg_id: PathId, on.close) {
         <Field label="Minutes on to {@to}" name="after.out" inputmode="numeric"/>
         <Field label="Minutes back from {@to}" name="after.back" inputmode="numeric"/>
       </div>
+      if @leg.times is some(times) {
+        <p>"These replace the whole leg's times, which are {words.times(times)}."</p>
+      }
       <p class="muted">"Leave the last two blank if there are more waypoints to come before {@to}."</p>
       <ApprovalWarning sheet={sheet}/>
       <FormButtons submit="Add waypoint" on.cancel={on.close()}/>

@@ -13,10 +13,10 @@ import ./waypoint_forms { WaypointButtons }
 pub view WaypointPanel(sheet: Sheet, survey: Survey, id: WaypointId, on.close) {
   live place = sheet.plan.place(id)
 
-  task show_itself { Window.scroll_into_view("waypoint-panel") }
+  task show_itself { Window.scroll_into_view("chosen-waypoint") }
 
-  <section id="waypoint-panel" class="card waypoint-panel" aria-label={@place.name}>
-    <header class="row">
+  <section class="card waypoint-panel" aria-label={@place.name}>
+    <header id="chosen-waypoint" class="row">
       <hgroup>
         <h2>{@place.name}</h2>
         <p>{words.altitude(@place.altitude)} if not @place.note.is_blank() { " · {@place.note}" }</p>
