@@ -1,20 +1,18 @@
+import calls { Seen }
 import server/access_test { Customer }
 import server/scenarios { anonymous }
 import server/two_worlds
-import ./account { joined, signed_in }
+import ./account { signed_in }
+import ./company { Company, place }
 import ./main { play }
 import ./people { invited }
+import ./sections
 
-// This finds each export by itself, and fails if a guide can use what's only for a head guide, or
-// someone who has left can use anything. Guides work on the same traverses, so those are shared.
-test "each route keeps users apart" with scenarios {
+// This finds each export by itself, and fails if a guide can use what's only for a head guide, or a
+// visitor or someone who has left can use anything. All guides work on the same traverses.
+test "each route is kept to the people that it's for" with scenarios {
   set_time_limit(5m)
-  access_test.run(play, set_up_users, [
-    :shared("/_calls/account/join"),
-    :shared("/_calls/reset/*"),
-    :shared("/_calls/sections/guides"),
-    :shared("/_calls/traverses/*"),
-  ])
+  access_test.run(play, set_up_users, [:shared("/*")])
 }
 
 // The test above lets a `:shared` route send anything. This one plays a scene twice, changing only
@@ -32,16 +30,37 @@ test "only a head guide can tell what a guide's email address is" with scenarios
   })
 }
 
-// This is called for each of two users, on one server.
+// What a guide may use is listed after `except`, so that a route that's added later is refused too.
+const only_for_head_guides = """
+  /_calls/* except /_calls/account/* /_calls/reset/* /_calls/session /_calls/sign_out
+  /_calls/overview/list /_calls/traverses/get /_calls/history/list /_calls/sections/guides
+  /_calls/waypoints/* /_calls/paths/* /_calls/closures/*
+  """
+
+const only_for_guides = "/_calls/* except /_calls/account/sign_in /_calls/account/join /_calls/reset/* /_calls/session /_calls/sign_out"
+
+// This is called for each of two pairs of guides, on one server.
 fn set_up_users(name: Str) -> Customer {
-  (user, signed_out, head) = (joined(name), joined("old-{name}"), signed_in("head"))
-  expect signed_out.post("/_calls/sign_out", "").status() == 204
+  team = company.with_exits(prefix: "{name}-")
   (leaver, leaver_id) = invited("left-{name}", :head_guide)
+  team.head.send(Server.people.set_disabled(leaver_id, true))
+  use_each_route(team)
   Customer {
-    people: [user],
-    staff: [copy head],
+    people: [copy team.ann, copy team.bo],
+    staff: [copy team.head],
     staff_only: ["/_calls/people/*"],
-    refused: [(signed_out, "/_calls/account/me")],
-    leavers: [(leaver, head.new_call(Server.people.set_disabled(leaver_id, true)))],
+    refused: [(leaver, only_for_guides), (copy team.ann, only_for_head_guides)],
   }
+}
+
+// The test can't make up requests whose ids have to agree, so it starts from these.
+fn use_each_route(team: Company) {
+  team.close(team.bo, "Hut", "Road")
+  team.reopen(team.ann, "Hut", "Road")
+  team.set_times(team.ann, "Hut", "Road", 50, 100)
+  team.remove_waypoint(team.bo, "Peak")
+  team.add_section("Far", team.bo_id, place("Far"))
+  team.head.send(Server.sections.remove(team.id, Seen.of(team.plan().sections[2])))
+  team.approve()
+  team.remove_path(team.ann, "Hut", "Road")
 }

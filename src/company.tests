@@ -24,9 +24,9 @@ pub data Company {
 pub fn place(name: Str, altitude: Int = 2_000) -> Place { Place { name, altitude } }
 
 // Ann has West, from Start to Hut, and Bo has East, from Hut to End. Neither has entered anything.
-// The limit is two hours.
-pub fn with_blank_sections() -> Company {
-  (head, (ann, ann_id), (bo, bo_id)) = (signed_in("head"), invited("ann"), invited("bo"))
+// The limit is two hours. `prefix` goes before the guides' names.
+pub fn with_blank_sections(prefix: Str = "") -> Company {
+  (head, (ann, ann_id), (bo, bo_id)) = (signed_in("head"), invited("{prefix}ann"), invited("{prefix}bo"))
   id = head.send(Server.traverses.create("Ridge", 120, place("Start", 1_000)))
   company = Company { head, ann, bo, ann_id, bo_id, id }
   company.add_section("West", ann_id, place("Hut", 2_400))
@@ -41,8 +41,8 @@ pub fn with_blank_sections() -> Company {
 //                               60/110, by Ann's Hut track
 //                                  |
 //                                 Road
-pub fn with_paths() -> Company {
-  team = with_blank_sections()
+pub fn with_paths(prefix: Str = "") -> Company {
+  team = with_blank_sections(prefix)
   (west, east) = (team.path("Start", "Hut"), team.path("Hut", "End"))
   team.ann.send(Server.waypoints.add(team.id, west, place("Col"), times(60, 40), times(70, 50)))
   team.bo.send(Server.waypoints.add(team.id, east, place("Peak"), times(80, 100), times(90, 150)))
@@ -59,8 +59,8 @@ pub fn with_paths() -> Company {
 
 // Start, Road and End are exits. Col retreats back in 40 minutes, Hut down its track in 60, and
 // Peak forward in 90. With the track closed, Hut goes back in 90.
-pub fn with_exits() -> Company {
-  team = with_paths()
+pub fn with_exits(prefix: Str = "") -> Company {
+  team = with_paths(prefix)
   for name in ["Start", "Road", "End"] { team.set_exit(team.head, name, true) }
   team
 }
