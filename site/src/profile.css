@@ -8,7 +8,7 @@ path { fill: none; stroke-linecap: round; stroke-linejoin: round }
 .highlight { fill: var(--tone); opacity: 0.14 }
 
 .band path { stroke: var(--muted-foreground); opacity: 0.6 }
-.band text { fill: var(--muted-foreground) }
+.band text { text-anchor: start; fill: var(--muted-foreground) }
 .band .name { font-size: 13px; font-weight: 600; fill: var(--foreground) }
 .band.own path { stroke: var(--primary-text); stroke-width: 2.5; opacity: 1 }
 

@@ -73,8 +73,8 @@ view Band(sheet: Sheet, layout: Layout, section: Section) {
 
   <g class="band" class.own={sheet.rights.sections.has(section.id)}>
     <path d="M{@left + 3} {band_height}v-6h{@width - 6}v6"/>
-    <text class="name" x="{@left + @width / 2}" y="16">{shortened(section.name, @letters)}</text>
-    <text x="{@left + @width / 2}" y="31">{shortened(name_of(sheet, section.guide_id), @letters)}</text>
+    <text class="name" x="{@left + 3}" y="16">{shortened(section.name, @letters)}</text>
+    <text x="{@left + 3}" y="31">{shortened(name_of(sheet, section.guide_id), @letters)}</text>
   </g>
 }
 
@@ -136,11 +136,13 @@ view Marker(survey: Survey, layout: Layout, id: WaypointId, is_chosen: Bool, on.
   </g>
 }
 
-// A waypoint with no way off gets a bar of the full height.
+// Bars stop growing at twice the limit, so that one very long retreat doesn't flatten the rest. A
+// waypoint with no way off gets one of the full height.
 view Bars(survey: Survey, layout: Layout) {
   live limit = survey.plan.limit
   live route = survey.plan.route()
-  live most = max(@limit * 5 / 4, @route.filter_map(id => survey.minutes(id)).max() else 0)
+  live longest = @route.filter_map(id => survey.minutes(id)).max() else 0
+  live most = @longest.clamp(@limit * 5 / 4, @limit * 2)
   live base = layout.floor + bars_height - 24
   live limit_y = @base - bar_height(@limit, @most)
 
@@ -159,7 +161,7 @@ view Bars(survey: Survey, layout: Layout) {
   </g>
 }
 
-fn bar_height(minutes: Int, most: Int) -> Int { (68 * minutes).ceil_div(most) }
+fn bar_height(minutes: Int, most: Int) -> Int { (68 * min(minutes, most)).ceil_div(most) }
 
 view Legend() {
   <figcaption>
