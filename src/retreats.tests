@@ -172,3 +172,22 @@ test "no tab is wider than a phone" with test_tabs {
     }
   })
 }
+
+test "arrows point the way they say, sections show their guides, and at the limit is safe"
+    with test_tabs {
+  play(() => {
+    team = with_exits()
+    team.set_limit(team.head, 90)
+    tab = team.open(team.bo)
+    expect tab.count(css(".over")) == 0
+    expect tab.texts(css(".band text")) == ["West", "ann", "East", "bo"]
+
+    // An arrow's shaft is drawn from its tail to its head.
+    shafts: List<(Str, Str)> = [
+      ("forward", "M-6 0H6"), ("back", "M6 0H-6"), ("side_path", "M0-6V6"),
+    ]
+    for (direction, shaft) in shafts {
+      expect tab.attribute(css(".marker.way-{direction} path"), "d")?.starts_with(shaft) == true
+    }
+  })
+}

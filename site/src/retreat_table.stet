@@ -15,6 +15,7 @@ data Row {
   direction: Direction,
   way: Text,
   minutes: Int?,
+  is_too_far: Bool,
 }
 
 Row is fields.Fields
@@ -33,6 +34,7 @@ fn row(survey: Survey, id: WaypointId, is_on_route: Bool) -> Row {
     direction: survey.direction(id),
     way: way_off(survey, id),
     minutes: survey.minutes(id),
+    is_too_far: survey.is_too_far(id),
   }
 }
 
@@ -56,7 +58,7 @@ pub view RetreatTable(survey: Survey) {
         "name" => <Origin row={it}/>
         "direction" => <DirectionLabel direction={it.direction}/>
         "way" => "{it.way}"
-        else => <Time minutes={it.minutes} limit={survey.plan.limit}/>
+        else => <Time row={it}/>
       }
     }
   </data_table.Table>
@@ -68,10 +70,10 @@ view Origin(row: Row) {
   if not row.note.is_blank() { <small class="muted">{row.note}</small> }
 }
 
-view Time(minutes: Int?, limit: Int) {
-  if minutes is some(time) and time > limit {
+view Time(row: Row) {
+  if row.minutes is some(time) and row.is_too_far {
     <strong class="over">{words.duration(time)}<small>" too far"</small></strong>
-  } else if minutes is some(time) and time > 0 {
+  } else if row.minutes is some(time) and time > 0 {
     {words.duration(time)}
   }
 }
