@@ -11,7 +11,7 @@ pub table Direction | label: Str {
   no_way            | "No way off"
 }
 
-pub fn of_retreat(plan: Plan, retreat: Retreat?) -> Direction {
+pub fn of_retreat(plan: Plan, retreat: read Retreat?) -> Direction {
   steps = retreat?.steps else return :no_way
   first = steps.first() else return :at_exit
   setting_out(plan, first.path, first.from)

@@ -58,13 +58,23 @@ pub fn Plan.new(start: Place, limit: Minutes) -> Plan {
   plan
 }
 
-pub fn Path.name(self) -> Name? { if @kind is :side_path(name) { name } else { none } }
+pub fn Path.name(self) -> Name? {
+  if @kind is :side_path(name) { name } else { none }
+}
+
 pub fn Path.is_closed(self) -> Bool { not @closures.is_empty() }
 pub fn Path.touches(self, waypoint: WaypointId) -> Bool { @from == waypoint or @to == waypoint }
 
 // ## Reading a plan
 
 pub fn Plan.section(self, id: SectionId) -> Section? {
+  // The rules and the mutations both ask this who a guide is, so only this would notice a mistake.
+  claim if result is some(found) {
+    found.id == id and @sections.has(found)
+  } else {
+    every section in @sections { section.id != id }
+  }
+
   @sections.first_where(section => section.id == id)
 }
 

@@ -1,7 +1,7 @@
 // A user's own account.
-import ./layout { Field, Shell }
 import editing { Draft }
 import widgets/toasts
+import ./layout { Field, Shell }
 import ../../src/account
 
 view AccountScreen() at "/account" in Shell {
@@ -27,7 +27,12 @@ view NameForm(name: Text) {
       toasts.show("Your name has been saved.", kind: :success)
     }
   >
-    <Field label="Your name, as other guides see it" value={edit @draft} required autocomplete="name"/>
+    <Field
+      label="Your name, as other guides see it"
+      value={edit @draft}
+      required
+      autocomplete="name"
+    />
     <button>"Save name"</button>
   </form>
 }

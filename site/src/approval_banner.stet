@@ -17,7 +17,11 @@ pub view ApprovalBanner(sheet: Sheet) {
   live decision = calls.deciding_on(sheet.revision)
 
   fn approve() {
-    if await dialog.confirm("Approve {sheet.name}?", detail: briefing(sheet.plan), accept: "Approve") {
+    if await dialog.confirm(
+      "Approve {sheet.name}?",
+      detail: briefing(sheet.plan),
+      accept: "Approve",
+    ) {
       await Server.approvals.approve(sheet.id, @decision.seen)
     }
   }
@@ -26,10 +30,15 @@ pub view ApprovalBanner(sheet: Sheet) {
     if sheet.approval is some(approval) {
       <Icon name={icons.badge_check}/>
       <div>
-        <p><strong>"Approved"</strong>" by {name_of(sheet, approval.by)} on {locale.date_time(approval.at)}."</p>
+        <p>
+          <strong>"Approved"</strong>
+          " by {name_of(sheet, approval.by)} on {locale.date_time(approval.at)}."
+        </p>
       </div>
       if sheet.rights.is_head_guide {
-        <button class="ghost" on.click={await Server.approvals.withdraw(sheet.id)}>"Withdraw approval"</button>
+        <button class="ghost" on.click={await Server.approvals.withdraw(sheet.id)}>
+          "Withdraw approval"
+        </button>
       }
     } else {
       <Icon name={icons.circle_dashed}/>
@@ -59,6 +68,9 @@ fn briefing(plan: Plan) -> Text {
   if not closed.is_empty() { text.add(" Still closed: {closed.join(", ")}.") }
 
   long = directions.long_legs(plan, retreats.find(plan)).map(((id, _)) => plan.title(plan.path(id)))
-  if not long.is_empty() { text.add(" Over the limit between waypoints: {long.join(", ")}.") }
+  if not long.is_empty() {
+    text.add(" Over the limit between waypoints: {long.join(", ")}.")
+  }
+
   text
 }

@@ -62,7 +62,9 @@ pub view CloseDialog(sheet: Sheet) {
       <CloseForm sheet={sheet} id={id} on.close={@closing = none}/>
     } else {
       <FormDialog title="The path hasn't been closed" on.close={@closing = none}>
-        <p>"Its guide has just divided, joined or removed it. Find it again in the plan as it is now."</p>
+        <p>
+          "Its guide has just divided, joined or removed it. Find it again in the plan as it is now."
+        </p>
         <footer><button class="primary" on.click={@closing = none}>"Look again"</button></footer>
       </FormDialog>
     }
@@ -73,6 +75,7 @@ view CloseForm(sheet: Sheet, id: PathId, on.close) {
   live path = sheet.plan.path(id)
 
   <FormDialog title="Close {sheet.plan.title(@path)}" on.close={on.close()}>
+    // allow(unchecked-edit): the reason starts blank, and is added to any that the path has.
     <form
       on.submit={
         await Server.closures.close(sheet.id, id, form)
@@ -96,7 +99,8 @@ view CloseForm(sheet: Sheet, id: PathId, on.close) {
 view Consequences(plan: Plan, id: PathId) {
   live before = Survey(plan)
   live after = Survey(with_closed(plan, id))
-  live affected = (plan.route() + plan.off_route()).filter(it => @before.minutes(it) != @after.minutes(it))
+  live affected =
+    (plan.route() + plan.off_route()).filter(it => @before.minutes(it) != @after.minutes(it))
 
   <div class="consequences">
     if @affected.is_empty() {

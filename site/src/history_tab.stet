@@ -13,7 +13,9 @@ pub view HistoryTab(sheet: Sheet) {
       for line in @page else [] { <HistoryLine line={line}/> }
     </ol>
     <nav class="row" aria-label="Pages of the history">
-      if @before is not none { <button on.click={@before = none}>"Newest changes"</button> }
+      if @before is not none {
+        <button on.click={@before = none}>"Newest changes"</button>
+      }
       if @page?.last() is some(oldest) and oldest.revision > 1 {
         <button class="end" on.click={@before = oldest.revision}>"Earlier changes"</button>
       }

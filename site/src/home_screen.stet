@@ -68,7 +68,9 @@ view TraverseCard(summary: Summary) {
       }
     </header>
     <p class="muted">{summary.outline}</p>
-    if not summary.own_sections.is_empty() { <p>"You guide {summary.own_sections.join(" and ")}."</p> }
+    if not summary.own_sections.is_empty() {
+      <p>"You guide {summary.own_sections.join(" and ")}."</p>
+    }
     if not summary.obstacles.is_empty() { <p>{summary.obstacles.join(" ")}</p> }
     for i, alert in summary.alerts key i { <p class="alert danger">{alert}</p> }
   </li>
@@ -91,6 +93,9 @@ fn skyline(profile: [Dot]) -> List<(Int, Int)> {
   altitudes = profile.map(dot => dot.altitude)
   (lowest, highest) = (altitudes.min() else 0, altitudes.max() else 0)
   List.filled_by(profile.size, i => {
-    (400 * (2 * i + 1) / (2 * profile.size), 72 - 56 * (altitudes[i] - lowest) / max(1, highest - lowest))
+    (
+      400 * (2 * i + 1) / (2 * profile.size),
+      72 - 56 * (altitudes[i] - lowest) / max(1, highest - lowest),
+    )
   })
 }

@@ -20,7 +20,11 @@ pub view PathButtons(sheet: Sheet, id: PathId) {
 
   <div class="buttons">
     if @is_own and @path.kind is :leg {
-      <button class="ghost small" aria-label="Add a waypoint on {@title}" on.click={@is_dividing = true}>
+      <button
+        class="ghost small"
+        aria-label="Add a waypoint on {@title}"
+        on.click={@is_dividing = true}
+      >
         <Icon name={icons.map_pin_plus}/>"Waypoint"
       </button>
       <button class="ghost small" aria-label="Times for {@title}" on.click={@is_editing = true}>
@@ -34,8 +38,12 @@ pub view PathButtons(sheet: Sheet, id: PathId) {
     }
     <ClosureButtons sheet={sheet} id={id}/>
   </div>
-  if @is_editing { <PathEditor sheet={sheet} id={id} on.close={@is_editing = false}/> }
-  if @is_dividing { <NewWaypointForm sheet={sheet} leg_id={id} on.close={@is_dividing = false}/> }
+  if @is_editing {
+    <PathEditor sheet={sheet} id={id} on.close={@is_editing = false}/>
+  }
+  if @is_dividing {
+    <NewWaypointForm sheet={sheet} leg_id={id} on.close={@is_dividing = false}/>
+  }
 }
 
 view PathEditor(sheet: Sheet, id: PathId, on.close) {
@@ -62,15 +70,30 @@ view PathEditor(sheet: Sheet, id: PathId, on.close) {
         await on.close()
       }
     >
-      if @path.kind is not :leg { <Field label="Path name" value={edit @draft.name} required/> }
+      if @path.kind is not :leg {
+        <Field label="Path name" value={edit @draft.name} required/>
+      }
       <div class="field-pair">
-        <Field label="Minutes to {@to}" value={edit @draft.times.out} inputmode="numeric" required autofocus/>
-        <Field label="Minutes back to {@from}" value={edit @draft.times.back} inputmode="numeric" required/>
+        <Field
+          label="Minutes to {@to}"
+          value={edit @draft.times.out}
+          inputmode="numeric"
+          required
+          autofocus
+        />
+        <Field
+          label="Minutes back to {@from}"
+          value={edit @draft.times.back}
+          inputmode="numeric"
+          required
+        />
       </div>
       <ApprovalWarning sheet={sheet}/>
       <FormButtons submit="Save" on.cancel={on.close()}>
         if @path.kind is not :leg {
-          <button type="button" class="ghost danger" on.click={await remove()}>"Remove side path"</button>
+          <button type="button" class="ghost danger" on.click={await remove()}>
+            "Remove side path"
+          </button>
         }
       </FormButtons>
     </form>
@@ -122,5 +145,7 @@ pub view NewSidePathForm(sheet: Sheet, section: Section, on.close) {
 }
 
 view WaypointOptions(sheet: Sheet, ids: [WaypointId]) {
-  for id in ids key id { <option value="{Int(id)}">{sheet.plan.place(id).name}</option> }
+  for id in ids key id {
+    <option value="{Int(id)}">{sheet.plan.place(id).name}</option>
+  }
 }

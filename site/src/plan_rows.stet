@@ -28,7 +28,9 @@ pub view PathRow(sheet: Sheet, id: PathId) {
     <div class="facts">
       if @path.kind is :side_path(name) {
         <strong>{name}</strong>
-        <span class="muted">"{sheet.plan.place(@path.from).name} to {sheet.plan.place(@path.to).name}"</span>
+        <span class="muted">
+          "{sheet.plan.place(@path.from).name} to {sheet.plan.place(@path.to).name}"
+        </span>
       }
       if @path.times is some(times) {
         <span class="times">

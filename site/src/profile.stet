@@ -1,5 +1,5 @@
-// The drawing of a traverse: its profile, with an arrow at each waypoint for the way off, over a bar
-// for how long that takes.
+// The drawing of a traverse: its profile, with an arrow at each waypoint for the way off, over a
+// bar for how long that takes.
 import ../../share/directions { Direction }
 import ../../share/plan { PathId, Section, WaypointId }
 import ../../share/stretches { Stretch }
@@ -30,13 +30,21 @@ pub view Profile(sheet: Sheet, survey: Survey, chosen: WaypointId?, on.choose: W
         for stretch in survey.stretches if @plan.exits.size > 0 key stretch.waypoints[0] {
           <Highlight layout={@layout} stretch={stretch}/>
         }
-        for section in @plan.sections { <Band sheet={sheet} layout={@layout} section={section}/> }
+        for section in @plan.sections {
+          <Band sheet={sheet} layout={@layout} section={section}/>
+        }
         for id in @plan.side_paths() + @plan.legs() key id {
           <Line survey={survey} layout={@layout} id={id} is_taken={@taken.has(id)}/>
         }
         <Bars survey={survey} layout={@layout}/>
         for id in @plan.route() + @plan.off_route() key id {
-          <Marker survey={survey} layout={@layout} id={id} is_chosen={chosen == id} on.choose={on.choose(id)}/>
+          <Marker
+            survey={survey}
+            layout={@layout}
+            id={id}
+            is_chosen={chosen == id}
+            on.choose={on.choose(id)}
+          />
         }
       </svg>
     </div>
@@ -151,7 +159,9 @@ view Bars(survey: Survey, layout: Layout) {
     (x, height) = (layout.at(id).x, bar_height(minutes else @most, @most))
     <g class="bar" class.over={survey.is_too_far(id)} class.endless={minutes is none}>
       <rect x="{x - 14}" y="{@base - height}" width="28" height="{height}" rx="3"/>
-      <text x="{x}" y="{@base + 16}">if minutes == 0 { "Exit" } else { "{time_or_no_way(minutes)}" }</text>
+      <text x="{x}" y="{@base + 16}">
+        if minutes == 0 { "Exit" } else { "{time_or_no_way(minutes)}" }
+      </text>
     </g>
   }
   <g class="limit">

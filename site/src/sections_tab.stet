@@ -83,16 +83,24 @@ view SidePaths(sheet: Sheet, section: Section) {
     <header class="row">
       <h3>"Side paths"</h3>
       if sheet.rights.sections.has(section.id) {
-        <button class="small end" aria-label="Add a side path to {section.name}" on.click={@is_adding = true}>
+        <button
+          class="small end"
+          aria-label="Add a side path to {section.name}"
+          on.click={@is_adding = true}
+        >
           <Icon name={icons.plus}/>"Side path"
         </button>
       }
     </header>
     if @paths.is_empty() { <p class="muted">"None yet."</p> }
-    <ul>for id in @paths key id { <PathRow sheet={sheet} id={id}/> }</ul>
+    <ul>
+      for id in @paths key id { <PathRow sheet={sheet} id={id}/> }
+    </ul>
     if not @places.is_empty() {
       <h3>"Places off the route"</h3>
-      <ul>for id in @places key id { <WaypointRow sheet={sheet} id={id}/> }</ul>
+      <ul>
+        for id in @places key id { <WaypointRow sheet={sheet} id={id}/> }
+      </ul>
     }
   </div>
   if @is_adding {

@@ -15,7 +15,9 @@ pub fn Survey.new(plan: Plan) -> Survey {
 
 pub fn Survey.minutes(self, id: WaypointId) -> Int? { @retreats.get(id)?.minutes }
 
-pub fn Survey.is_too_far(self, id: WaypointId) -> Bool { stretches.is_too_far(@plan, @retreats, id) }
+pub fn Survey.is_too_far(self, id: WaypointId) -> Bool {
+  stretches.is_too_far(@plan, @retreats, id)
+}
 
 pub fn Survey.direction(self, id: WaypointId) -> Direction {
   directions.of_retreat(@plan, @retreats.get(id))
@@ -27,4 +29,6 @@ pub fn Survey.longest(self, ids: [WaypointId]) -> Int? {
   if times.size == ids.size { times.max() } else { none }
 }
 
-pub fn time_or_no_way(minutes: Int?) -> Text { minutes.map(it => words.duration(it)) else "No way off" }
+pub fn time_or_no_way(minutes: Int?) -> Text {
+  minutes.map(it => words.duration(it)) else "No way off"
+}

@@ -17,14 +17,24 @@ table Tab  | label: Str {
   history  | "History"
 }
 
-view TraverseScreen(id: Text, edit tab: Tab = :retreats, edit waypoint: Int? = none) at "/traverses/{id}" in Shell {
+view TraverseScreen(
+  id: Text,
+  edit tab: Tab = :retreats,
+  edit waypoint: Int? = none,
+) at "/traverses/{id}" in Shell {
   live sheet = await Server.traverses.get(id)
 
   <title>{@sheet.name}</title>
   <main class="flow traverse">
     <Heading sheet={@sheet}/>
     <ApprovalBanner sheet={@sheet}/>
-    <tabs.Tabs id="views" aria-label="Views" items={Tab.all} selected={@tab} on.select={@tab = value}>
+    <tabs.Tabs
+      id="views"
+      aria-label="Views"
+      items={Tab.all}
+      selected={@tab}
+      on.select={@tab = value}
+    >
       view label(it) { {it.label} }
     </tabs.Tabs>
     <tabs.Panel id="views">
@@ -48,7 +58,9 @@ view Heading(sheet: Sheet) {
       <h1>{sheet.name}</h1>
       <p>{words.outline(sheet.plan)}</p>
     </hgroup>
-    <button class="ghost wide-only" on.click={Window.print()}><Icon name={icons.printer}/>"Print"</button>
+    <button class="ghost wide-only" on.click={Window.print()}>
+      <Icon name={icons.printer}/>"Print"
+    </button>
     if sheet.rights.is_head_guide {
       <button on.click={@is_editing = true}><Icon name={icons.settings_2}/>"Name and limit"</button>
     }

@@ -28,7 +28,9 @@ view StretchWarning(sheet: Sheet, survey: Survey, stretch: Stretch) {
     <div>
       <h2>"{words.span(sheet.plan, stretch.waypoints)}: {how_far(survey, stretch)}"</h2>
       <p>"{verdict(stretch.cause)}. Guided by {guides_of(sheet, stretch)}."</p>
-      <ul>for id in stretch.culprits key id { <Culprit sheet={sheet} id={id}/> }</ul>
+      <ul>
+        for id in stretch.culprits key id { <Culprit sheet={sheet} id={id}/> }
+      </ul>
     </div>
   </article>
 }
@@ -37,7 +39,11 @@ fn how_far(survey: Survey, stretch: Stretch) -> Text {
   longest = survey.longest(stretch.waypoints)
   if longest is some(minutes) {
     over = words.duration(minutes - survey.plan.limit)
-    return if stretch.waypoints.size == 1 { "{over} over the limit" } else { "up to {over} over the limit" }
+    return if stretch.waypoints.size == 1 {
+      "{over} over the limit"
+    } else {
+      "up to {over} over the limit"
+    }
   }
 
   is_all_cut_off = stretch.waypoints.all(id => survey.minutes(id) is none)

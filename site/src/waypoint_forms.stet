@@ -43,7 +43,9 @@ pub view WaypointButtons(sheet: Sheet, id: WaypointId) {
       </button>
     }
   </div>
-  if @is_editing { <WaypointEditor sheet={sheet} id={id} on.close={@is_editing = false}/> }
+  if @is_editing {
+    <WaypointEditor sheet={sheet} id={id} on.close={@is_editing = false}/>
+  }
 }
 
 view WaypointEditor(sheet: Sheet, id: WaypointId, on.close) {
@@ -68,7 +70,11 @@ view WaypointEditor(sheet: Sheet, id: WaypointId, on.close) {
       <ApprovalWarning sheet={sheet}/>
       <FormButtons submit="Save" on.cancel={on.close()}>
         if sheet.plan.waypoints.get(id)?.section is not none {
-          <button type="button" class="ghost danger" on.click={await Server.waypoints.remove(sheet.id, id, @decision.seen)}>
+          <button
+            type="button"
+            class="ghost danger"
+            on.click={await Server.waypoints.remove(sheet.id, id, @decision.seen)}
+          >
             "Remove waypoint"
           </button>
         }
@@ -103,7 +109,9 @@ pub view NewWaypointForm(sheet: Sheet, leg_id: PathId, on.close) {
       if @leg.times is some(times) {
         <p>"These replace the whole leg's times, which are {words.times(times)}."</p>
       }
-      <p class="muted">"Leave the last two blank if there are more waypoints to come before {@to}."</p>
+      <p class="muted">
+        "Leave the last two blank if there are more waypoints to come before {@to}."
+      </p>
       <ApprovalWarning sheet={sheet}/>
       <FormButtons submit="Add waypoint" on.cancel={on.close()}/>
     </form>

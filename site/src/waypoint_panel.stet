@@ -1,4 +1,5 @@
-// The waypoint that has been chosen in the drawing: its retreat step by step, and its other choices.
+// The waypoint that has been chosen in the drawing: its retreat step by step, and its other
+// choices.
 import icons { Icon }
 import ../../share/directions { Choice }
 import ../../share/plan { WaypointId }
@@ -19,7 +20,9 @@ pub view WaypointPanel(sheet: Sheet, survey: Survey, id: WaypointId, on.close) {
     <header id="chosen-waypoint" class="row">
       <hgroup>
         <h2>{@place.name}</h2>
-        <p>{words.altitude(@place.altitude)} if not @place.note.is_blank() { " · {@place.note}" }</p>
+        <p>
+          {words.altitude(@place.altitude)} if not @place.note.is_blank() { " · {@place.note}" }
+        </p>
       </hgroup>
       <div class="row end">
         <WaypointButtons sheet={sheet} id={id}/>
@@ -33,7 +36,9 @@ pub view WaypointPanel(sheet: Sheet, survey: Survey, id: WaypointId, on.close) {
       <div class="side-paths choices">
         <h3>"Every path from here"</h3>
         <ul>
-          for choice in directions.choices(sheet.plan, id) { <ChoiceRow sheet={sheet} choice={choice}/> }
+          for choice in directions.choices(sheet.plan, id) {
+            <ChoiceRow sheet={sheet} choice={choice}/>
+          }
         </ul>
       </div>
     </div>
@@ -47,7 +52,9 @@ view Itinerary(survey: Survey, id: WaypointId) {
       none => <p class="over">"No open path with times leads from here to an exit."</p>
       some(retreat) if retreat.steps.is_empty() => <p>"This is a safe exit."</p>
       some(retreat) => {
-        <ol>for step in retreat.steps key step.path { <StepRow survey={survey} step={step}/> }</ol>
+        <ol>
+          for step in retreat.steps key step.path { <StepRow survey={survey} step={step}/> }
+        </ol>
         <p class="total" class.over={survey.is_too_far(id)}>
           <span>"To safety"</span><span>{words.duration(retreat.minutes)}</span>
         </p>
