@@ -10,12 +10,12 @@ The brief is silent on these. Each has been decided as it says here.
 
 ## Rules that must always hold
 Who may see and do what:
-- Only people whom a head guide has invited can sign in. They can all see every traverse, and a visitor sees none.
+- Apart from the first head guide, only people who have been invited can sign in. They can all see every traverse, and a visitor sees none.
 - Only a head guide sees people's email addresses.
 - Only a head guide starts or deletes a traverse, gives out its sections, marks its exits, sets its limit or approves it.
-- Only a section's guide enters its waypoints, paths and times.
+- Only a section's guide enters its waypoints, paths and times. The waypoints where sections start and end are set by the head guide, and the guides on either side may edit them too.
 - Any guide can close any path, in their own name and with a reason.
-- Only a section's guide can reopen its paths, or remove one that's closed. The head guide can't, and nor can whoever closed it.
+- Only a section's guide can reopen its paths, or remove one that's closed. Being head guide, or having closed it, isn't enough.
 
 Retreats:
 - A retreat is the quickest open way to an exit, using each path's time for the direction walked.
@@ -27,4 +27,21 @@ Approval:
 - Any change to a time or a closure removes the approval. So does any other change to the plan, and undoing the change doesn't bring it back.
 - The head guide never approves a plan that has changed since they saw it.
 - An approved route has all its times, and each of its waypoints is within the limit.
-- Every change is in the traverse's history, which nobody can rewrite.
+- Every change is in the traverse's history, which nobody can rewrite. It goes only when the traverse is deleted.
+
+## Other rules that a user would notice
+- A section runs from the end of the one before it. Sections are added at the end of the route, and only the last can be removed, while it's blank.
+- A side path starts in its own section, and may end at any waypoint or at a new place off the route. Every path can be walked both ways.
+- Places off the route are given retreats too, but the limit isn't enforced for them.
+- A closure blocks both directions. Several guides can each add a reason, and a reopening lifts them all, provided that its guide has seen them all.
+- Dividing a closed leg closes both halves. Removing a waypoint joins its legs: the times are added up, and the leg is closed if either half was.
+- Nobody but its section's guide can add a path with the same ends as a closed one.
+- A waypoint can't be removed while it's an exit, or while a side path joins it.
+- A closure is "another guide's" if anyone but the stretch's own guide made it. Where two sections meet, every closure is another's to one of the two guides.
+- A stretch names the closures on the three quickest blocked ways from each of its waypoints that would be within the limit. If another guide's closures alone block such a way, it always names theirs.
+- If two ways off are equally quick, one is shown, and the waypoint's panel lists the time by each path.
+- A closed leg doesn't by itself stop an approval, since there may be a way round. The head guide is reminded of it first.
+- Renaming a traverse, or saving a form unchanged, leaves the approval in place.
+- No two waypoints of a traverse have the same name, and nobody can take another person's.
+- A traverse has up to 200 waypoints and 300 paths. Times and the limit are whole minutes, up to 24 hours.
+- An invitation can't be withdrawn from someone who has a section. A guide whose account is disabled keeps theirs until it's handed over.

@@ -26,7 +26,8 @@ pub fn place(name: Str, altitude: Int = 2_000) -> Place { Place { name, altitude
 // Ann has West, from Start to Hut, and Bo has East, from Hut to End. Neither has entered anything.
 // The limit is two hours. `prefix` goes before the guides' names.
 pub fn with_blank_sections(prefix: Str = "") -> Company {
-  (head, (ann, ann_id), (bo, bo_id)) = (signed_in("head"), invited("{prefix}ann"), invited("{prefix}bo"))
+  (head, (ann, ann_id), (bo, bo_id)) =
+    (signed_in("head"), invited("{prefix}ann"), invited("{prefix}bo"))
   id = head.send(Server.traverses.create("Ridge", 120, place("Start", 1_000)))
   company = Company { head, ann, bo, ann_id, bo_id, id }
   company.add_section("West", ann_id, place("Hut", 2_400))
@@ -87,7 +88,10 @@ pub fn Company.set_times(self, guide: TestClient, from: Str, to: Str, out: Int, 
   id = @path(from, to)
   path = @plan().path(id)
   was = Details { name: path.name(), times: path.times }
-  _ = guide.send(Server.paths.update(@id, id, Edit.of(was, Details { ..was, times: times(out, back) })))
+  _ = guide.send(Server.paths.update(@id, id, Edit.of(was, Details {
+    ..was,
+    times: times(out, back),
+  })))
 }
 
 pub fn Company.close(self, guide: TestClient, from: Str, to: Str, reason: Str = "Rockfall") {
