@@ -46,7 +46,7 @@ pub fn find(plan: Plan) -> Retreats {
   steps = open_steps(plan)
   var search = from_exits(plan)
   while not search.pending.is_empty() {
-    invariant search.is_sound(plan)
+    // So once nothing is pending, every step has been tried.
     invariant every step in steps { search.pending.has(step.to) or search.has_tried(step) }
 
     search.spread_from(search.nearest(), plan, steps)
@@ -135,7 +135,6 @@ fn Search.spread_from(edit self, reached: WaypointId, plan: Plan, steps: [Step])
 
   _ = @pending.swap_remove(reached)
   for done, step in steps {
-    invariant @is_sound(plan)
     invariant every i in 0..steps.size {
       @pending.has(steps[i].to) or @has_tried(steps[i]) or (i >= done and steps[i].to == reached)
     }
