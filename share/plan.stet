@@ -88,8 +88,32 @@ pub fn Plan.path(self, id: PathId) -> Path {
 
 pub fn Plan.finish(self) -> WaypointId { @sections.last()?.end else @start }
 
+// Where a party is after the first `count` of these legs.
+spec fn Plan.reached(self, legs: [PathId], count: Int) -> WaypointId? {
+  if count == 0 { return @start }
+  @paths.get(try legs.get(count - 1))?.to
+}
+
+spec fn Plan.is_walk_from_start(self, legs: [PathId]) -> Bool {
+  every i in 0..legs.size {
+    @paths.get(legs[i]) is some(leg) and leg.kind is :leg and leg.from == @reached(legs, i)
+  }
+}
+
 // The route's legs, in walking order.
 pub fn Plan.legs(self) -> List<PathId> {
+  claim @is_walk_from_start(result)
+  claim every i in 0..result.size {
+    every j in 0..i { result[i] != result[j] }
+  }
+
+  // They don't stop short: if a leg leaves the place where they end, they've been there before.
+  claim every _, path in @paths {
+    if path.kind is :leg and path.from == @reached(result, result.size) {
+      any i in 0..result.size { @reached(result, i) == path.from }
+    }
+  }
+
   var leaving = Map<WaypointId, PathId>()
   for id, path in @paths {
     if path.kind is :leg { leaving[path.from] = id }
@@ -97,6 +121,21 @@ pub fn Plan.legs(self) -> List<PathId> {
 
   var legs = List<PathId>(), at = @start
   while leaving.swap_remove(at) is some(id) {
+    invariant @is_walk_from_start(legs) and at == @reached(legs, legs.size)
+    invariant every from, next in leaving {
+      @paths.get(next) is some(leg) and leg.kind is :leg and leg.from == from and not legs.has(next)
+    }
+
+    invariant every i in 0..legs.size {
+      every j in 0..i { legs[i] != legs[j] }
+    }
+
+    invariant every _, path in @paths {
+      if path.kind is :leg and not leaving.has(path.from) {
+        any i in 0..legs.size { @reached(legs, i) == path.from }
+      }
+    }
+
     legs.push(id)
     at = @path(id).to
   }
@@ -106,8 +145,27 @@ pub fn Plan.legs(self) -> List<PathId> {
 
 // The waypoints on the route, in walking order. The rest are reached by side paths.
 pub fn Plan.route(self) -> List<WaypointId> {
+  claim result.size == @legs().size + 1 and result[0] == @start
+  claim every i, id in @legs() {
+    @paths.get(id) is some(leg) and leg.from == result[i] and leg.to == result[i + 1]
+  }
+
+  // No waypoint that's on a leg is left out, and so none escapes the limit.
+  claim if @is_well_formed() {
+    every _, path in @paths {
+      if path.kind is :leg { result.has(path.from) and result.has(path.to) }
+    }
+  }
+
   var route: List<WaypointId> = [@start]
-  for id in @legs() { route.push(@path(id).to) }
+  legs = @legs()
+  for done, id in legs {
+    invariant route.size == done + 1
+    invariant every i in 0..=done { route[i] == @reached(legs, i) }
+
+    route.push(@path(id).to)
+  }
+
   route
 }
 
@@ -151,6 +209,16 @@ pub fn Plan.title(self, path: Path) -> Text {
 
 // Whether the legs make one line through each section in turn, and every id leads somewhere.
 pub fn Plan.is_well_formed(self) -> Bool {
+  claim if result {
+    every id, path in @paths { path.kind is not :leg or @legs().has(id) }
+  }
+
+  // As many different legs are walked as there are in all, so every one is.
+  spec all_legs = @paths.entry_list().filter(it => it.value.kind is :leg).map(it => it.key)
+  prove all_legs.size == @paths.count((_, path) => path.kind is :leg)
+  prove every id, path in @paths { path.kind is not :leg or all_legs.has(id) }
+  proof pigeonhole(@legs(), id => id, all_legs)
+
   legs = @legs().map(id => @path(id))
   var sections_done = 0
   for leg in legs {

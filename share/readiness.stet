@@ -1,9 +1,15 @@
 // What stands between a plan and the head guide's approval.
-import ./plan { Plan }
-import ./retreats
+import ./plan { Plan, WaypointId }
+import ./retreats { Step, is_way_off, walking_time }
 import ./stretches
 
 pub type Obstacle = no_sections | untimed(paths: Int) | no_exits | too_far(waypoints: Int)
+
+spec fn is_near_safety(plan: Plan, id: WaypointId) -> Bool {
+  any way: List<Step> {
+    is_way_off(plan, id, way) and walking_time(way) <= plan.limit
+  }
+}
 
 pub fn obstacles(plan: Plan) -> List<Obstacle> {
   // There are none just when a route has all its times, and a way off from each of its waypoints
@@ -15,6 +21,15 @@ pub fn obstacles(plan: Plan) -> List<Obstacle> {
       and every id in plan.route() {
         retreats.find(plan).get(id) is some(retreat) and retreat.minutes <= plan.limit
       })
+
+  // So nobody is left too far from safety at either end of any leg, however the route was listed.
+  claim if result.is_empty() and plan.is_well_formed() {
+    every _, path in plan.paths {
+      if path.kind is :leg {
+        is_near_safety(plan, path.from) and is_near_safety(plan, path.to)
+      }
+    }
+  }
 
   if plan.sections.is_empty() { return [:no_sections] }
 

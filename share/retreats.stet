@@ -20,12 +20,12 @@ spec fn can_walk(plan: Plan, step: Step) -> Bool {
 }
 
 // The steps lead on from each other, from `start` to an exit.
-spec fn is_way_off(plan: Plan, start: WaypointId, steps: [Step]) -> Bool {
+pub spec fn is_way_off(plan: Plan, start: WaypointId, steps: [Step]) -> Bool {
   first = steps.first() else return plan.exits.has(start)
   first.from == start and can_walk(plan, first) and is_way_off(plan, first.to, steps[1..])
 }
 
-spec fn walking_time(steps: [Step]) -> Int { steps.sum(step => step.minutes) }
+pub spec fn walking_time(steps: [Step]) -> Int { steps.sum(step => step.minutes) }
 
 // This is Dijkstra's search, outward from the exits.
 pub fn find(plan: Plan) -> Retreats {

@@ -1,0 +1,21 @@
+import ./sketch { line, side_path }
+
+fn ridge() -> Plan { line([(10, 10); 4], exits: [0, 4]) }
+
+test "the route is in walking order, however its legs are stored, and leaves out side paths" {
+  var plan = ridge()
+  _ = side_path(edit plan, 1, 9, out: 5, back: 5)
+  id = PathId(each(0..4))
+  leg = plan.paths.swap_remove(id) else never
+  plan.paths[id] = leg
+  expect plan.is_well_formed()
+  expect plan.route().map(it => Int(it)) == [0, 1, 2, 3, 4] and plan.off_route() == [WaypointId(9)]
+}
+
+test "a route with a gap or a fork isn't well formed" {
+  var broken = ridge(), forked = ridge()
+  id = PathId(each(0..4))
+  _ = broken.paths.swap_remove(id)
+  forked.paths[PathId(9)] = forked.path(id)
+  expect not broken.is_well_formed() and not forked.is_well_formed()
+}
