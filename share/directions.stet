@@ -1,6 +1,6 @@
 // What to tell someone who is standing on the route: which way to go, and what else they could do.
 import ./plan { PathId, Plan, Times, WaypointId }
-import ./retreats { Retreat, Retreats, Step }
+import ./retreats { Retreats, Step, is_way_off }
 import ./stretches
 
 pub table Direction | label: Str {
@@ -11,13 +11,54 @@ pub table Direction | label: Str {
   no_way            | "No way off"
 }
 
-pub fn of_retreat(plan: Plan, retreat: read Retreat?) -> Direction {
-  steps = retreat?.steps else return :no_way
+// Walking this path, from one of its ends to the other, is going in this direction. Forward is to
+// the route's next waypoint, and back is to the one before.
+pub spec fn Direction.describes(
+  self,
+  plan: Plan,
+  id: PathId,
+  from: WaypointId,
+  to: WaypointId,
+) -> Bool {
+  route = plan.route()
+  match self {
+    :forward => any i, leg in plan.legs() { leg == id and route[i] == from and route[i + 1] == to }
+    :back => any i, leg in plan.legs() { leg == id and route[i + 1] == from and route[i] == to }
+    :side_path => plan.paths.get(id)?.kind is some(:side_path(_))
+    :at_exit | :no_way => false
+  }
+}
+
+pub fn of_retreat(plan: Plan, found: Retreats, at: WaypointId) -> Direction {
+  proved require retreats.are_real(plan, found) and retreats.are_quickest(plan, found)
+
+  // It's the way that the retreat sets out.
+  claim if plan.is_well_formed() and found.get(at) is some(retreat) and retreat.steps.size > 0 {
+    result.describes(plan, retreat.steps[0].path, at, retreat.steps[0].to)
+  }
+
+  // Nobody is told that they're safe when they aren't, or that they're trapped when they aren't.
+  claim (result is :at_exit) == plan.exits.has(at)
+  claim (result is :no_way) == every way: List<Step> { not is_way_off(plan, at, way) }
+
+  prove is_way_off(plan, at, []) == plan.exits.has(at)
+  steps = found.get(at)?.steps else return :no_way
+  prove is_way_off(plan, at, steps)
   first = steps.first() else return :at_exit
+  prove retreats.walking_time(steps) > 0
+  prove first.from == at
+    and plan.paths.get(first.path) is some(path)
+    and path.touches(at)
+    and first.to == if at == path.from { path.to } else { path.from }
   setting_out(plan, first.path, first.from)
 }
 
 pub fn setting_out(plan: Plan, id: PathId, from: WaypointId) -> Direction {
+  claim result is :forward | :back | :side_path
+  claim if plan.is_well_formed() and plan.paths.get(id) is some(path) and path.touches(from) {
+    result.describes(plan, id, from, if from == path.from { path.to } else { path.from })
+  }
+
   path = plan.path(id)
   if path.kind is not :leg { return :side_path }
   if path.from == from { :forward } else { :back }
@@ -28,6 +69,12 @@ pub data Choice { key path: PathId, direction: Direction, next: WaypointId, minu
 
 // The quickest comes first. None of them turns round and comes back through the same waypoint.
 pub fn choices(plan: Plan, at: WaypointId) -> List<Choice> {
+  claim if plan.is_well_formed() {
+    every choice in result {
+      choice.direction.describes(plan, choice.path, at, choice.next)
+    }
+  }
+
   var elsewhere = copy plan
   elsewhere.paths.retain((_, path) => not path.touches(at))
   onward = retreats.find(elsewhere)

@@ -5,7 +5,7 @@ test "a retreat's direction is that of its first step" {
   _ = side_path(edit plan, 2, 9, out: 60, back: 110)
   close(edit plan, PathId(4), "bo")
   found = retreats.find(plan)
-  expect plan.route().map(id => of_retreat(plan, found.get(id)))
+  expect plan.route().map(id => of_retreat(plan, found, id))
     == [:at_exit, :back, :side_path, :forward, :at_exit, :no_way]
 }
 

@@ -27,21 +27,27 @@ pub spec fn is_way_off(plan: Plan, start: WaypointId, steps: [Step]) -> Bool {
 
 pub spec fn walking_time(steps: [Step]) -> Int { steps.sum(step => step.minutes) }
 
-// This is Dijkstra's search, outward from the exits.
-pub fn find(plan: Plan) -> Retreats {
-  // Each retreat can really be walked, and takes as long as it says.
-  claim every start, retreat in result {
+// Each retreat can really be walked, and takes as long as it says.
+pub spec fn are_real(plan: Plan, found: Retreats) -> Bool {
+  every start, retreat in found {
     is_way_off(plan, start, retreat.steps) and retreat.minutes == walking_time(retreat.steps)
   }
+}
 
-  // If there's any way off from a waypoint, it has a retreat, and no way is quicker.
-  claim every start: WaypointId {
+// If there's any way off from a waypoint, it has a retreat, and no way is quicker.
+pub spec fn are_quickest(plan: Plan, found: Retreats) -> Bool {
+  every start: WaypointId {
     every way: List<Step> {
       if is_way_off(plan, start, way) {
-        result.get(start) is some(retreat) and retreat.minutes <= walking_time(way)
+        found.get(start) is some(retreat) and retreat.minutes <= walking_time(way)
       }
     }
   }
+}
+
+// This is Dijkstra's search, outward from the exits.
+pub fn find(plan: Plan) -> Retreats {
+  claim are_real(plan, result) and are_quickest(plan, result)
 
   steps = open_steps(plan)
   var search = from_exits(plan)

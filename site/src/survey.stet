@@ -6,7 +6,13 @@ import ../../share/retreats { Retreats }
 import ../../share/stretches { Stretch }
 import ../../share/words
 
-pub data Survey { plan: Plan, retreats: Retreats, stretches: List<Stretch> }
+pub type Survey {
+  pub readonly plan: Plan,
+  pub readonly retreats: Retreats,
+  pub readonly stretches: List<Stretch>,
+}
+  // So the page never shows one plan with the retreats of another.
+  claim retreats.are_real(@plan, @retreats) and retreats.are_quickest(@plan, @retreats)
 
 pub fn Survey.new(plan: Plan) -> Survey {
   found = retreats.find(plan)
@@ -20,7 +26,7 @@ pub fn Survey.is_too_far(self, id: WaypointId) -> Bool {
 }
 
 pub fn Survey.direction(self, id: WaypointId) -> Direction {
-  directions.of_retreat(@plan, @retreats.get(id))
+  directions.of_retreat(@plan, @retreats, id)
 }
 
 // The longest retreat from any of these waypoints, or none if one of them has no way off.
