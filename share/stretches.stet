@@ -17,29 +17,100 @@ pub fn is_too_far(plan: Plan, found: Retreats, id: WaypointId) -> Bool {
   minutes > plan.limit
 }
 
+// Why one waypoint is too far.
+pub data Blame { cause: Cause, culprits: List<PathId> }
+
+pub type Blames = Map<WaypointId, Blame>
+
+// The waypoints follow each other on the route, with none between them.
+spec fn are_neighbours(route: [WaypointId], ids: [WaypointId]) -> Bool {
+  ids.size > 0 and any end in ids.size..=route.size { ids == route[end - ids.size..end] }
+}
+
 pub fn find(plan: Plan, found: Retreats) -> List<Stretch> {
   // The stretches have just those waypoints of the route that are too far, in order.
   claim result.flat_map(stretch => stretch.waypoints)
     == plan.route().filter(id => is_too_far(plan, found, id))
 
-  var stretches = List<Stretch>(), trials = Trials(), follows_on = false
+  claim every stretch in result { are_neighbours(plan.route(), stretch.waypoints) }
+
+  gather(plan.route(), blame(plan, found))
+}
+
+// Has each waypoint of the route that's too far.
+pub fn blame(plan: Plan, found: Retreats) -> Blames {
+  claim every id: WaypointId {
+    result.has(id) == (plan.route().has(id) and is_too_far(plan, found, id))
+  }
+
+  var blames = Blames(), trials = Trials()
   for id in plan.route() {
-    if not is_too_far(plan, found, id) {
+    if not is_too_far(plan, found, id) { continue }
+    culprits = culprits_at(plan, id, edit trials)
+    blames[id] = Blame { cause: cause_at(plan, id, culprits), culprits }
+  }
+
+  blames
+}
+
+// A stretch has its waypoints' one cause, and all of their culprits but no others.
+spec fn Stretch.sums_up(self, blames: Blames) -> Bool {
+  (every id in @waypoints {
+    blames.get(id) is some(one)
+      and one.cause == @cause
+      and every path in one.culprits { @culprits.has(path) }
+  })
+    and every path in @culprits {
+      any id in @waypoints { blames.get(id) is some(one) and one.culprits.has(path) }
+    }
+}
+
+// Joins neighbours that have the same cause.
+pub fn gather(route: [WaypointId], blames: Blames) -> List<Stretch> {
+  claim result.flat_map(stretch => stretch.waypoints) == route.filter(id => blames.has(id))
+  claim every stretch in result {
+    are_neighbours(route, stretch.waypoints) and stretch.sums_up(blames)
+  }
+
+  var stretches = List<Stretch>(), follows_on = false
+  for done, id in route {
+    invariant stretches.flat_map(stretch => stretch.waypoints)
+      == route[..done].filter(it => blames.has(it))
+    invariant every stretch in stretches {
+      are_neighbours(route, stretch.waypoints) and stretch.sums_up(blames)
+    }
+
+    invariant if follows_on {
+      stretches.last() is some(last)
+        and last.waypoints.size <= done
+        and last.waypoints == route[done - last.waypoints.size..done]
+    }
+
+    Blame { cause, culprits } = blames.get(id) else {
       follows_on = false
       continue
     }
 
-    culprits = culprits_at(plan, id, edit trials)
-    var stretch = Stretch { waypoints: [id], cause: cause_at(plan, id, culprits), culprits }
-    if follows_on and stretches.last()?.cause == stretch.cause and stretches.pop() is some(last) {
+    var stretch = Stretch { waypoints: [id], cause, culprits }
+    prove stretch.sums_up(blames)
+    if follows_on and stretches.last()?.cause == cause and stretches.pop() is some(last) {
+      proof joining_sums_up(last, stretch, blames)
       stretch = joined(last, stretch)
     }
 
+    prove stretch.waypoints.size <= done + 1
+      and stretch.waypoints == route[done + 1 - stretch.waypoints.size..done + 1]
+    prove are_neighbours(route, stretch.waypoints)
     stretches.push(stretch)
     follows_on = true
   }
 
   stretches
+}
+
+proof fn joining_sums_up(first: Stretch, second: Stretch, blames: Blames) {
+  require first.sums_up(blames) and second.sums_up(blames) and first.cause == second.cause
+  claim if joined(first, second) returns both { both.sums_up(blames) }
 }
 
 fn joined(take first: Stretch, take second: Stretch) -> Stretch {
