@@ -190,9 +190,29 @@ pub fn Plan.legs_around(self, waypoint: WaypointId) -> (PathId?, PathId?) {
 
 // A waypoint where one section hands over to the next is in both.
 pub fn Plan.sections_at(self, id: WaypointId) -> List<Section> {
+  // This says whose waypoint it is, both for editing it and for whose closures are another's.
+  claim every section: Section {
+    result.has(section) == any i, it in @sections {
+      it == section
+        and (@waypoints.get(id)?.section == it.id
+          or id == it.end
+          or id == if i == 0 { @start } else { @sections[i - 1].end })
+    }
+  }
+
   owner = @waypoints.get(id)?.section
   var found = List<Section>(), start = @start
-  for section in @sections {
+  for done, section in @sections {
+    invariant start == if done == 0 { @start } else { @sections[done - 1].end }
+    invariant every one: Section {
+      found.has(one) == any i in 0..done {
+        @sections[i] == one
+          and (owner == one.id
+            or id == one.end
+            or id == if i == 0 { @start } else { @sections[i - 1].end })
+      }
+    }
+
     if section.id == owner or id == start or id == section.end { found.push(section) }
     start = section.end
   }

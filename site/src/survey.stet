@@ -11,8 +11,9 @@ pub type Survey {
   pub readonly retreats: Retreats,
   pub readonly stretches: List<Stretch>,
 }
-  // So the page never shows one plan with the retreats of another.
+  // So the page never shows one plan with the retreats or the stretches of another.
   claim retreats.are_real(@plan, @retreats) and retreats.are_quickest(@plan, @retreats)
+  claim @stretches == stretches.find(@plan, @retreats)
 
 pub fn Survey.new(plan: Plan) -> Survey {
   found = retreats.find(plan)

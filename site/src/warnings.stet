@@ -1,8 +1,9 @@
 // The stretches that are too far from safety, and why.
 import icons { Icon }
+import ../../share/blame { Cause }
 import ../../share/directions
 import ../../share/plan { PathId }
-import ../../share/stretches { Cause, Stretch }
+import ../../share/stretches { Stretch }
 import ../../share/words
 import ../../src/traverses { Sheet }
 import ./closure_forms { ClosureButtons, ClosureNotes }

@@ -1,0 +1,237 @@
+// Why a waypoint is too far from safety, and which closures are to blame.
+import ./plan { Path, PathId, Plan, WaypointId }
+import ./retreats { Retreats, Step, is_way_off, walking_time }
+
+part proofs/blame
+
+pub type Cause =
+  | another_guide  // A closure by someone other than the waypoint's own guide.
+  | own_guide
+  | distance  // It would be too far even with every path open.
+
+pub data Blame { cause: Cause, culprits: List<PathId> }
+
+pub type Blames = Map<WaypointId, Blame>
+
+// ## What blame means
+
+// The step could be walked if its path were open.
+spec fn is_timed(plan: Plan, step: Step) -> Bool {
+  plan.paths.get(step.path) is some(path)
+    and path.times is some(times)
+    and ((step.from == path.from and step.to == path.to and step.minutes == times.out)
+      or (step.from == path.to and step.to == path.from and step.minutes == times.back))
+}
+
+spec fn leads_off(plan: Plan, start: WaypointId, steps: [Step]) -> Bool {
+  first = steps.first() else return plan.exits.has(start)
+  first.from == start and is_timed(plan, first) and leads_off(plan, first.to, steps[1..])
+}
+
+// A way to an exit that's within the limit, whether or not it's open.
+spec fn is_short_way(plan: Plan, start: WaypointId, way: [Step]) -> Bool {
+  leads_off(plan, start, way) and walking_time(way) <= plan.limit
+}
+
+spec fn is_closed(plan: Plan, id: PathId) -> Bool {
+  plan.paths.get(id) is some(path) and path.closures.size > 0
+}
+
+// It's closed, and by nobody but this waypoint's guide. A waypoint between two sections has two
+// guides, so either one's closure is another's to the other.
+spec fn is_own_closure(plan: Plan, at: WaypointId, id: PathId) -> Bool {
+  plan.paths.get(id) is some(path) and path.closures.size > 0 and every closure in path.closures {
+    every section in plan.sections_at(at) { section.guide_id == closure.by }
+  }
+}
+
+// It's closed, and on a way from this waypoint that's within the limit.
+spec fn is_in_the_way(plan: Plan, at: WaypointId, id: PathId) -> Bool {
+  is_closed(plan, id) and any way: List<Step> {
+    is_short_way(plan, at, way) and any step in way { step.path == id }
+  }
+}
+
+// Reopening these paths would bring the waypoint within the limit.
+spec fn would_mend(plan: Plan, at: WaypointId, paths: [PathId]) -> Bool {
+  any way: List<Step> {
+    is_short_way(plan, at, way)
+      and every step in way { not is_closed(plan, step.path) or paths.has(step.path) }
+  }
+}
+
+pub spec fn explains(plan: Plan, at: WaypointId, cause: Cause, culprits: [PathId]) -> Bool {
+  match cause {
+    :distance => every way: List<Step> { not is_short_way(plan, at, way) }
+
+    // Its guide has closed every way that's short enough, so others' closures make no difference.
+    :own_guide => would_mend(plan, at, culprits) and every way: List<Step> {
+      if is_short_way(plan, at, way) {
+        any step in way { is_own_closure(plan, at, step.path) }
+      }
+    }
+
+    :another_guide => would_mend(plan, at, culprits) and any id in culprits {
+      is_in_the_way(plan, at, id) and not is_own_closure(plan, at, id)
+    }
+  }
+}
+
+// A waypoint's own guide is never given the blame for another's closure.
+pub spec fn is_culprit(plan: Plan, at: WaypointId, cause: Cause, id: PathId) -> Bool {
+  is_in_the_way(plan, at, id) and (cause is not :own_guide or is_own_closure(plan, at, id))
+}
+
+spec fn has_no_short_retreat(plan: Plan, at: WaypointId) -> Bool {
+  every way: List<Step> {
+    not (is_way_off(plan, at, way) and walking_time(way) <= plan.limit)
+  }
+}
+
+spec fn Blame.is_right(self, plan: Plan, at: WaypointId) -> Bool {
+  explains(plan, at, @cause, @culprits)
+    and every id in @culprits { is_culprit(plan, at, @cause, id) }
+}
+
+// ## Finding it
+
+pub fn find(plan: Plan, too_far: [WaypointId]) -> Blames {
+  proved require every at in too_far { has_no_short_retreat(plan, at) }
+  claim every at: WaypointId { result.has(at) == too_far.has(at) }
+  claim every at, blame in result { blame.is_right(plan, at) }
+
+  var blames = Blames(), trials = Trials()
+  for done, at in too_far {
+    invariant are_right(plan, trials)
+    invariant every id: WaypointId { blames.has(id) == too_far[..done].has(id) }
+    invariant every id, blame in blames { blame.is_right(plan, id) }
+
+    blames[at] = blame_at(plan, at, edit trials)
+  }
+
+  blames
+}
+
+fn own_closures(plan: Plan, at: WaypointId) -> List<PathId> {
+  claim every id: PathId { result.has(id) == is_own_closure(plan, at, id) }
+
+  sections = plan.sections_at(at)
+  plan.paths.keys().filter(id => {
+    closures = plan.path(id).closures
+    not closures.is_empty()
+      and closures.all(closure => sections.all(it => it.guide_id == closure.by))
+  })
+}
+
+// What the retreats would be if only these paths were closed. Neighbours ask for the same ones.
+type Trials = Map<List<PathId>, Retreats>
+
+// Each way costs a search. With no bound, a large plan with every side path closed takes seconds.
+const ways_to_blame = 3
+
+// Blames the closures on the way that would be quickest if nothing were closed, and then on the
+// next ways round those. So each culprit is on a way within the limit, and is never merely nearby.
+fn blame_at(plan: Plan, at: WaypointId, edit trials: Trials) -> Blame {
+  proved require are_right(plan, trials) and has_no_short_retreat(plan, at)
+  claim are_right(plan, trials) and result.is_right(plan, at)
+
+  var culprits = in_the_way(plan, at, [], edit trials)
+  if culprits.is_empty() { return Blame { cause: :distance, culprits } }
+  for _ in 1..ways_to_blame {
+    invariant are_right(plan, trials) and would_mend(plan, at, culprits)
+    invariant every id in culprits { is_in_the_way(plan, at, id) }
+
+    culprits.append(in_the_way(plan, at, culprits, edit trials))
+  }
+
+  own = own_closures(plan, at)
+  if culprits.any(id => not own.has(id)) { return Blame { cause: :another_guide, culprits } }
+
+  // However many ways its own guide has closed, they don't hide one that another guide has.
+  others = in_the_way(plan, at, own, edit trials)
+  if others.is_empty() { return Blame { cause: :own_guide, culprits } }
+  Blame { cause: :another_guide, culprits: culprits + others }
+}
+
+// The closed paths on the quickest way that avoids `still_closed`, if that's within the limit.
+fn in_the_way(
+  plan: Plan,
+  at: WaypointId,
+  still_closed: List<PathId>,
+  edit trials: Trials,
+) -> List<PathId> {
+  proved require are_right(plan, trials) and has_no_short_retreat(plan, at)
+  claim are_right(plan, trials)
+  claim every id in result { is_in_the_way(plan, at, id) and not still_closed.has(id) }
+  claim if result.is_empty() {
+    every way: List<Step> {
+      not (is_short_way(plan, at, way) and avoids(plan, way, still_closed))
+    }
+  } else {
+    would_mend(plan, at, result)
+  }
+
+  if not trials.has(still_closed) { trials[still_closed] = trial(plan, still_closed) }
+  way = trials.get(still_closed)?.get(at) else return []
+  if way.minutes > plan.limit { return [] }
+  prove is_short_way(plan, at, way.steps) and avoids(plan, way.steps, still_closed)
+  proof open_ways_are_ways_off(plan, at, way.steps)
+  prove any step in way.steps { is_closed(plan, step.path) }
+  closed = closed_along(plan, way.steps)
+  prove not closed.is_empty()
+  prove every step in way.steps { not is_closed(plan, step.path) or closed.has(step.path) }
+  prove would_mend(plan, at, closed)
+  closed
+}
+
+fn closed_along(plan: Plan, way: [Step]) -> List<PathId> {
+  claim every step in way { not is_closed(plan, step.path) or result.has(step.path) }
+  claim every id in result {
+    is_closed(plan, id) and any step in way { step.path == id }
+  }
+
+  var closed = List<PathId>()
+  for step in way {
+    if plan.path(step.path).is_closed() { closed.push(step.path) }
+  }
+
+  closed
+}
+
+fn trial(plan: Plan, still_closed: [PathId]) -> Retreats {
+  claim is_trial(plan, still_closed, result)
+
+  opened = closed_only(copy plan, still_closed)
+  prove every start: WaypointId {
+    every way: List<Step> {
+      is_way_off(opened, start, way)
+        == (leads_off(plan, start, way) and avoids(plan, way, still_closed))
+    }
+  } by {
+    ways_off_once_opened(plan, still_closed, opened, start, way)
+  }
+
+  retreats.find(opened)
+}
+
+fn closed_only(take plan: Plan, still_closed: [PathId]) -> Plan {
+  claim is_opened(old plan, still_closed, result)
+
+  ids = plan.paths.keys()
+  for done, id in ids {
+    invariant identical(plan.exits, (old plan).exits)
+    invariant every other: PathId {
+      plan.paths.get(other)
+        == (old plan).paths.get(other)
+          .map(path => if still_closed.has(other) or not ids[..done].has(other) {
+            path
+          } else {
+            Path { ..path, closures: [] }
+          })
+    }
+
+    if edit plan.paths.get(id) is some(path) and not still_closed.has(id) { path.closures.clear() }
+  }
+
+  plan
+}
