@@ -37,12 +37,17 @@ spec fn is_closed(plan: Plan, id: PathId) -> Bool {
   plan.paths.get(id) is some(path) and path.closures.size > 0
 }
 
-// It's closed, and by nobody but this waypoint's guide. A waypoint between two sections has two
-// guides, so either one's closure is another's to the other.
+spec fn is_closed_only_by(plan: Plan, guide_id: Str, id: PathId) -> Bool {
+  plan.paths.get(id) is some(path)
+    and path.closures.size > 0
+    and every closure in path.closures { closure.by == guide_id }
+}
+
+// A waypoint between two sections has two guides, so either one's closure is another's to the
+// other.
 spec fn is_own_closure(plan: Plan, at: WaypointId, id: PathId) -> Bool {
-  plan.paths.get(id) is some(path) and path.closures.size > 0 and every closure in path.closures {
-    every section in plan.sections_at(at) { section.guide_id == closure.by }
-  }
+  is_closed(plan, id)
+    and every section in plan.sections_at(at) { is_closed_only_by(plan, section.guide_id, id) }
 }
 
 // It's closed, and on a way from this waypoint that's within the limit.
@@ -82,6 +87,15 @@ pub spec fn is_culprit(plan: Plan, at: WaypointId, cause: Cause, id: PathId) -> 
   is_in_the_way(plan, at, id) and (cause is not :own_guide or is_own_closure(plan, at, id))
 }
 
+// Some culprit is another's, unless this guide has themselves closed every way that's short enough.
+spec fn names_others(plan: Plan, at: WaypointId, guide_id: Str, culprits: [PathId]) -> Bool {
+  (any id in culprits { not is_closed_only_by(plan, guide_id, id) }) or every way: List<Step> {
+    if is_short_way(plan, at, way) {
+      any step in way { is_closed_only_by(plan, guide_id, step.path) }
+    }
+  }
+}
+
 spec fn has_no_short_retreat(plan: Plan, at: WaypointId) -> Bool {
   every way: List<Step> {
     not (is_way_off(plan, at, way) and walking_time(way) <= plan.limit)
@@ -91,6 +105,9 @@ spec fn has_no_short_retreat(plan: Plan, at: WaypointId) -> Bool {
 spec fn Blame.is_right(self, plan: Plan, at: WaypointId) -> Bool {
   explains(plan, at, @cause, @culprits)
     and every id in @culprits { is_culprit(plan, at, @cause, id) }
+    and every section in plan.sections_at(at) {
+      names_others(plan, at, section.guide_id, @culprits)
+    }
 }
 
 // ## Finding it
@@ -112,14 +129,12 @@ pub fn find(plan: Plan, too_far: [WaypointId]) -> Blames {
   blames
 }
 
-fn own_closures(plan: Plan, at: WaypointId) -> List<PathId> {
-  claim every id: PathId { result.has(id) == is_own_closure(plan, at, id) }
+fn closed_only_by(plan: Plan, guide_id: Str) -> List<PathId> {
+  claim every id: PathId { result.has(id) == is_closed_only_by(plan, guide_id, id) }
 
-  sections = plan.sections_at(at)
   plan.paths.keys().filter(id => {
     closures = plan.path(id).closures
-    not closures.is_empty()
-      and closures.all(closure => sections.all(it => it.guide_id == closure.by))
+    not closures.is_empty() and closures.all(closure => closure.by == guide_id)
   })
 }
 
@@ -144,13 +159,67 @@ fn blame_at(plan: Plan, at: WaypointId, edit trials: Trials) -> Blame {
     culprits.append(in_the_way(plan, at, culprits, edit trials))
   }
 
-  own = own_closures(plan, at)
-  if culprits.any(id => not own.has(id)) { return Blame { cause: :another_guide, culprits } }
+  var cause = Cause.own_guide
+  sections = plan.sections_at(at)
+  for done, section in sections {
+    invariant are_right(plan, trials) and would_mend(plan, at, culprits) and cause is not :distance
+    invariant every id in culprits { is_in_the_way(plan, at, id) }
+    invariant every i in 0..done { names_others(plan, at, sections[i].guide_id, culprits) }
+    invariant if cause is :own_guide {
+      every i in 0..done {
+        every id in culprits { is_closed_only_by(plan, sections[i].guide_id, id) }
+      }
+    } else {
+      any id in culprits { not is_own_closure(plan, at, id) }
+    }
 
-  // However many ways its own guide has closed, they don't hide one that another guide has.
+    if name_others(plan, at, section.guide_id, edit culprits, edit trials) {
+      cause = :another_guide
+    }
+  }
+
+  prove if cause is :own_guide {
+    every way: List<Step> {
+      if is_short_way(plan, at, way) {
+        any step in way { is_own_closure(plan, at, step.path) }
+      }
+    }
+  } by {
+    prove every way: List<Step> {
+      if is_short_way(plan, at, way) {
+        any step in way { is_own_closure(plan, at, step.path) }
+      }
+    } by {
+      own_closures_block(plan, at, culprits, way)
+    }
+  }
+
+  Blame { cause, culprits }
+}
+
+// However many ways a guide has closed, they don't hide one that another guide has. Returns whether
+// any culprit is another's.
+fn name_others(
+  plan: Plan,
+  at: WaypointId,
+  guide_id: Str,
+  edit culprits: List<PathId>,
+  edit trials: Trials,
+) -> Bool {
+  proved require are_right(plan, trials) and has_no_short_retreat(plan, at)
+  claim are_right(plan, trials) and names_others(plan, at, guide_id, culprits)
+  claim every id in old culprits { culprits.has(id) }
+  claim every id in culprits { (old culprits).has(id) or is_in_the_way(plan, at, id) }
+  claim result == any id in culprits { not is_closed_only_by(plan, guide_id, id) }
+  claim result or culprits == old culprits
+
+  own = closed_only_by(plan, guide_id)
+  if culprits.any(id => not own.has(id)) { return true }
   others = in_the_way(plan, at, own, edit trials)
-  if others.is_empty() { return Blame { cause: :own_guide, culprits } }
-  Blame { cause: :another_guide, culprits: culprits + others }
+  if others.is_empty() { return false }
+  culprits.extend(others)
+  prove culprits.has(others[0]) and not is_closed_only_by(plan, guide_id, others[0])
+  true
 }
 
 // The closed paths on the quickest way that avoids `still_closed`, if that's within the limit.

@@ -58,6 +58,17 @@ test "a guide's own closures don't hide another's, however many they are" {
   expect outline(plan) == [([1], :another_guide, [2, 3, 4, 7])]
 }
 
+test "nor do they where two sections meet" {
+  var plan = line([(500, 500); 4], exits: [0, 1, 3, 4, 9])
+  (first, second) = each(("ann", "bo"), ("bo", "ann"))
+  for minutes in 1..=5 {
+    close(edit plan, side_path(edit plan, 2, 9, minutes, 200), first)
+  }
+
+  close(edit plan, side_path(edit plan, 2, 9, 100, 200), second)
+  expect outline(plan) == [([2], :another_guide, [4, 5, 6, 9])]
+}
+
 test "two closures on one way are both named, though reopening either isn't enough" {
   var plan = line([(500, 500), (500, 500)], exits: [0, 2, 9])
   for (from, to) in [(1, 8), (8, 9)] {

@@ -76,3 +76,29 @@ pub proof fn more_culprits_explain_too(
     }
   }
 }
+
+// A closure can only be the own closure of a waypoint whose sections all have one guide.
+proof fn own_closures_block(plan: Plan, at: WaypointId, culprits: [PathId], way: List<Step>) {
+  require has_no_short_retreat(plan, at) and is_short_way(plan, at, way)
+  require culprits.size > 0 and every id in culprits { is_own_closure(plan, at, id) }
+  require every section in plan.sections_at(at) {
+    names_others(plan, at, section.guide_id, culprits)
+  }
+
+  claim any step in way { is_own_closure(plan, at, step.path) }
+
+  sections = plan.sections_at(at)
+  open_ways_are_ways_off(plan, at, way)
+  if sections.size > 0 {
+    guide_id = sections[0].guide_id
+    prove every id in culprits { is_closed_only_by(plan, guide_id, id) }
+    prove every section in sections { section.guide_id == guide_id } by {
+      prove is_closed_only_by(plan, section.guide_id, culprits[0])
+      prove plan.paths.get(culprits[0]) is some(path)
+        and path.closures[0].by == guide_id
+        and path.closures[0].by == section.guide_id
+    }
+
+    prove any step in way { is_closed_only_by(plan, guide_id, step.path) }
+  }
+}
