@@ -220,6 +220,12 @@ pub fn Plan.sections_at(self, id: WaypointId) -> List<Section> {
   found
 }
 
+pub fn Plan.is_guide_at(self, guide_id: Str, id: WaypointId) -> Bool {
+  claim result == any section in @sections_at(id) { section.guide_id == guide_id }
+
+  @sections_at(id).any(section => section.guide_id == guide_id)
+}
+
 pub fn Plan.title(self, path: Path) -> Text {
   match path.kind {
     :leg => "{@place(path.from).name} – {@place(path.to).name}"

@@ -52,6 +52,14 @@ pub fn find(plan: Plan, found: Retreats) -> List<Stretch> {
   stretches
 }
 
+// The stretches of one guide's sections that others have closed off, with just those closures.
+pub fn find_for_guide(plan: Plan, found: Retreats, guide_id: Str) -> List<Stretch> {
+  proved require retreats.are_quickest(plan, found)
+
+  route = plan.route()
+  gather(route, blame.find_for_guide(plan, route.filter(id => is_too_far(plan, found, id)), guide_id))
+}
+
 // A stretch has its waypoints' one cause, and all of their culprits but no others.
 spec fn Stretch.sums_up(self, blames: Blames) -> Bool {
   (every id in @waypoints {
@@ -65,7 +73,7 @@ spec fn Stretch.sums_up(self, blames: Blames) -> Bool {
 }
 
 // Joins neighbours that have the same cause.
-pub fn gather(route: [WaypointId], blames: Blames) -> List<Stretch> {
+fn gather(route: [WaypointId], blames: Blames) -> List<Stretch> {
   claim result.flat_map(stretch => stretch.waypoints) == route.filter(id => blames.has(id))
   claim every stretch in result {
     are_neighbours(route, stretch.waypoints) and stretch.sums_up(blames)

@@ -65,7 +65,7 @@ pub fn waypoint(plan: Plan, id: WaypointId) -> Waypoint {
 
 // Where sections meet, both their guides may edit the waypoint, and so may the head guide.
 fn may_edit_waypoint(user_id: Str, rank: Int, plan: Plan, id: WaypointId) -> Bool {
-  plan.sections_at(id).any(part => part.guide_id == user_id)
+  plan.is_guide_at(user_id, id)
     or (is_head_guide(rank) and plan.waypoints.get(id)?.section is none)
 }
 

@@ -41,17 +41,12 @@ fn summary(id: Str, traverse: Traverse, user_id: Str) -> Summary {
       is_too_far: plan.exits.size > 0 and stretches.is_too_far(plan, found, waypoint),
     }),
     own_sections: plan.sections.filter(it => it.guide_id == user_id).map(it => Text(it.name)),
-    alerts: stretches.find(plan, found).filter_map(stretch => alert(plan, stretch, user_id)),
+    alerts: stretches.find_for_guide(plan, found, user_id).map(stretch => alert(plan, stretch)),
   }
 }
 
-fn alert(plan: Plan, stretch: Stretch, user_id: Str) -> Text? {
-  own = stretch.waypoints.filter(id => plan.sections_at(id).any(it => it.guide_id == user_id))
-  closed_by_others = stretch.culprits
-    .map(id => plan.path(id))
-    .filter(path => { path.closures.any(closure => closure.by != user_id) })
-
-  if own.is_empty() or closed_by_others.is_empty() { return none }
-  paths = closed_by_others.map(path => plan.title(path)).join(" and ")
-  "Another guide has closed {paths}, which leaves {words.span(plan, own)} too far from safety."
+fn alert(plan: Plan, stretch: Stretch) -> Text {
+  paths = stretch.culprits.map(id => plan.title(plan.path(id))).join(" and ")
+  span = words.span(plan, stretch.waypoints)
+  "Another guide has closed {paths}, which leaves {span} too far from safety."
 }

@@ -35,6 +35,21 @@ test "a guide isn't alerted to their own closure" {
   })
 }
 
+test "an alert names only the closures that are in the way of the guide's own waypoints" {
+  play(() => {
+    // Hut needs its track, and Peak needs the leg to End. Neither is any use to the other.
+    team = with_exits()
+    team.set_times(team.bo, "Peak", "End", 50, 150)
+    team.set_limit(team.head, 60)
+    team.close(team.ann, "Hut", "Road")
+    team.close(team.head, "Peak", "End")
+    expect team.ann.send(Server.overview.list())[0].alerts.is_empty()
+    expect team.bo.send(Server.overview.list())[0].alerts == [
+      "Another guide has closed Hut track and Peak – End, which leaves Hut to Peak too far from safety.",
+    ]
+  })
+}
+
 test "a traverse that's still being entered lists what it lacks, and has no total time" {
   play(() => {
     listed = with_blank_sections().head.send(Server.overview.list())
