@@ -7,7 +7,9 @@ fn guides(plan: Plan, user_id: Str, id: SectionId) -> Bool { plan.section(id)?.g
 
 pub fn head_guides_part_stays(was: Traverse?, now: Traverse?) -> Bool {
   (some(before), some(after)) = (was, now) else return false
-  before.plan.sections == after.plan.sections
+  before.name == after.name
+    and before.plan.start == after.plan.start
+    and before.plan.sections == after.plan.sections
     and before.plan.exits == after.plan.exits
     and before.plan.limit == after.plan.limit
 }
@@ -38,6 +40,23 @@ fn are_waypoints_kept_or_own(plan: Plan, other: Plan, user_id: Str) -> Bool {
   plan.waypoints.all((id, waypoint) => {
     section = waypoint.section else return true
     other.waypoints.get(id) == waypoint or guides(plan, user_id, section)
+  })
+}
+
+// The head guide adds and removes the waypoints where sections start and end. The guides on either
+// side of one may edit its place, and that's all.
+pub fn only_neighbours_edit_shared(was: Traverse?, now: Traverse?, user_id: Str) -> Bool {
+  (some(before), some(after)) = (was, now) else return true
+  are_kept = before.plan.waypoints.all((id, waypoint) => {
+    waypoint.section is not none
+      or (after.plan.waypoints.get(id) is some(kept)
+        and kept.section is none
+        and (kept.place == waypoint.place or before.plan.is_guide_at(user_id, id)))
+  })
+
+  are_kept and after.plan.waypoints.all((id, waypoint) => {
+    waypoint.section is not none
+      or (before.plan.waypoints.get(id) is some(earlier) and earlier.section is none)
   })
 }
 

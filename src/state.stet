@@ -58,7 +58,7 @@ pub State is saved_state.Stored {
       (_, was, now) => rules.head_guides_part_stays(was, now),
     )
     kept_head_guides_part = tx.keeps_rule(
-      "only a head guide starts or deletes a traverse, or sets its sections, exits or limit",
+      "only a head guide starts or deletes a traverse, or sets its name, sections, exits or limit",
       stays or is_head_guide,
     )
     proved require kept_head_guides_part
@@ -68,6 +68,16 @@ pub State is saved_state.Stored {
     })
 
     tx.guard_rule("only a section's guide enters its waypoints, paths and times", only_own_work)
+
+    shared_stay = traverses.all_changes(before.traverses, (_, was, now) => {
+      rules.only_neighbours_edit_shared(was, now, user_id)
+    })
+
+    kept_shared_stay = tx.keeps_rule(
+      "only a head guide, or a guide on either side, edits a waypoint where sections meet",
+      shared_stay or is_head_guide,
+    )
+    proved require kept_shared_stay
 
     closures_stay = traverses.all_changes(before.traverses, (_, was, now) => {
       rules.others_closures_stay(was, now, user_id)
@@ -98,6 +108,14 @@ pub State is saved_state.Stored {
       tx.keeps_rule("only a head guide approves, and in their own name", approves_as_self)
     proved require kept_approves_as_self
 
+    approval_stays = traverses.all_changes(before.traverses, (_, was, now) => {
+      was?.approval is none or now?.approval is not none or was?.plan != now?.plan
+    })
+
+    kept_approval_stays =
+      tx.keeps_rule("only a head guide withdraws an approval", approval_stays or is_head_guide)
+    proved require kept_approval_stays
+
     is_recorded = traverses.all_changes(before.traverses, (id, was, now) => {
       traverse = now else return true
       traverse.revision > (was?.revision else 0)
@@ -114,6 +132,12 @@ pub State is saved_state.Stored {
 
     kept_only_added = tx.keeps_rule("the history is never rewritten", only_added)
     proved require kept_only_added
+
+    writes_as_self =
+      history.all_changes(before.history, (_, _, now) => now is none or now?.by == user_id)
+    kept_writes_as_self =
+      tx.keeps_rule("nobody adds to the history in another's name", writes_as_self)
+    proved require kept_writes_as_self
   }
 
   // These are true of every saved traverse. A release tests them on the rows that it starts with.

@@ -1,6 +1,6 @@
 // These tests break each rule on purpose. The mutations never do, so nothing else would notice if a
 // rule were weakened or removed.
-import ../share/plan { Closure, Path, Place, Times }
+import ../share/plan { Closure, Path, Place, Times, Waypoint, WaypointId }
 import ./drafting
 
 fn place(name: Str) -> Place { Place { name, altitude: 2_000 } }
@@ -55,6 +55,40 @@ test "only a head guide sets sections, exits or the limit" {
   expect broken_by_edit("ann", it => { it.plan.limit = 999 }).contains("limit")
   expect broken_by_edit("head", it => { it.plan.sections[1].guide_id = "ann" }) == ""
   expect broken_by_edit("ann", it => { it.plan.sections[1].guide_id = "ann" }).contains("sections")
+}
+
+test "only a head guide renames a traverse, or moves its start" {
+  expect broken_by_edit("head", it => { it.name = "Crest" }) == ""
+  expect broken_by_edit("ann", it => { it.name = "Crest" }).contains("sets its name")
+  expect broken_by_edit("ann", it => { it.plan.start = it.plan.finish() }).contains("sections")
+}
+
+fn rename(edit traverse: Traverse, id: WaypointId) {
+  edit waypoint = traverse.plan.waypoints.get(id) else never
+  waypoint.place.name = "Renamed"
+}
+
+test "a waypoint where sections meet is edited only by their guides, or a head guide" {
+  [start, hut, end] = sample().plan.route() else never
+  user_id = each("ann", "bo", "cy", "head")
+  for (id, guides) in [(start, ["ann", "ann"]), (hut, ["ann", "bo"]), (end, ["bo", "bo"])] {
+    broken = broken_by_edit(user_id, it => rename(edit it, id))
+    if user_id == "head" or guides.has(user_id) {
+      expect broken == ""
+    } else {
+      expect broken.contains("where sections meet")
+    }
+  }
+}
+
+test "a guide can't make a shared waypoint their own, or add one" {
+  west = sample().plan.sections[0]
+  taken = Waypoint { place: place("Hut"), section: west.id }
+  expect broken_by_edit("ann", it => { it.plan.waypoints[west.end] = taken })
+    .contains("sections meet")
+  expect broken_by_edit("ann", it => {
+    _ = drafting.add_waypoint(edit it.plan, place("Road"), none)
+  }).contains("sections meet")
 }
 
 fn time_first_leg(edit traverse: Traverse) {
@@ -136,6 +170,25 @@ test "any change to a plan removes its approval" {
   expect broken_by_edit("head", approved, it => { it.name = "Crest" }) == ""
   expect broken_by_edit("ann", approved, it => time_first_leg(edit it)).contains("removes its")
   expect broken_by_edit("bo", approved, it => set_closures(edit it, ["bo"])).contains("removes its")
+}
+
+test "only a head guide withdraws an approval, though a guide's change removes it" {
+  var approved = ready()
+  approve(edit approved, "head")
+  expect broken_by_edit("head", approved, it => { it.approval = none }) == ""
+  expect broken_by_edit("ann", approved, it => { it.approval = none }).contains("withdraws")
+
+  closed_a_leg = broken_by_edit("ann", approved, it => {
+    set_closures(edit it, ["ann"])
+    it.approval = none
+  })
+
+  expect closed_a_leg == ""
+}
+
+test "nobody adds to the history in another's name" {
+  expect broken_by(each("ann", "head"), db => db.history.insert(("ridge", 2), entry_by("bo")))
+    .contains("another's name")
 }
 
 test "every change is in the history, which is never rewritten" {
