@@ -16,6 +16,7 @@ Who may see and do what:
 - Only a section's guide enters its waypoints, paths and times. The waypoints where sections start and end are set by the head guide, and the guides on either side may edit them too.
 - Any guide can close any path, in their own name and with a reason.
 - Only a section's guide can reopen its paths, or remove one that's closed. Being head guide, or having closed it, isn't enough.
+- Nobody but its section's guide can add a path with the same ends as a closed one, even by joining two legs.
 
 Retreats:
 - A retreat is the quickest open way to an exit, using each path's time for the direction walked.
@@ -35,8 +36,7 @@ Approval:
 - Places off the route are given retreats too, but the limit isn't enforced for them.
 - A closure blocks both directions. Several guides can each add a reason, and a reopening lifts them all, provided that its guide has seen them all.
 - Dividing a closed leg closes both halves. Removing a waypoint joins its legs: the times are added up, and the leg is closed if either half was.
-- Nobody but its section's guide can add a path with the same ends as a closed one.
-- A waypoint can't be removed while it's an exit, or while a side path joins it.
+- A waypoint can't be removed while it's an exit, while a side path joins it, or while the joined leg would have the same ends as another guide's closed path.
 - A closure is "another guide's" if anyone but the stretch's own guide made it. Where two sections meet, every closure is another's to one of the two guides.
 - A stretch names the closures on the three quickest blocked ways from each of its waypoints that would be within the limit. If another guide's closures alone block such a way, it always names theirs.
 - If two ways off are equally quick, one is shown, and the waypoint's panel lists the time by each path.

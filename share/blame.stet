@@ -97,7 +97,8 @@ spec fn has_closed_every_way(plan: Plan, at: WaypointId, guide_id: Str) -> Bool 
 
 // Some culprit is another's, unless this guide has themselves closed every way that's short enough.
 spec fn names_others(plan: Plan, at: WaypointId, guide_id: Str, culprits: [PathId]) -> Bool {
-  has_closed_every_way(plan, at, guide_id) or any id in culprits { not is_closed_only_by(plan, guide_id, id) }
+  has_closed_every_way(plan, at, guide_id)
+    or any id in culprits { not is_closed_only_by(plan, guide_id, id) }
 }
 
 spec fn has_no_short_retreat(plan: Plan, at: WaypointId) -> Bool {
@@ -133,19 +134,26 @@ pub fn find(plan: Plan, too_far: [WaypointId]) -> Blames {
   blames
 }
 
-// What other guides' closures have done to those of the waypoints that are in this guide's sections.
+// What other guides' closures have done to those of the waypoints that are in this guide's
+// sections.
 pub fn find_for_guide(plan: Plan, too_far: [WaypointId], guide_id: Str) -> Blames {
   proved require every at in too_far { has_no_short_retreat(plan, at) }
 
   // They're never alerted to their own closure, or to one that isn't in their way.
   claim every at, blame in result {
-    too_far.has(at) and plan.is_guide_at(guide_id, at) and blame.culprits.size > 0
-      and every id in blame.culprits { is_in_the_way(plan, at, id) and not is_closed_only_by(plan, guide_id, id) }
+    too_far.has(at)
+      and plan.is_guide_at(guide_id, at)
+      and blame.culprits.size > 0
+      and every id in blame.culprits {
+        is_in_the_way(plan, at, id) and not is_closed_only_by(plan, guide_id, id)
+      }
   }
 
   // They always are, if a way that's short enough is blocked by other guides alone.
   claim every at in too_far {
-    if plan.is_guide_at(guide_id, at) and not result.has(at) { has_closed_every_way(plan, at, guide_id) }
+    if plan.is_guide_at(guide_id, at) and not result.has(at) {
+      has_closed_every_way(plan, at, guide_id)
+    }
   }
 
   own = closed_only_by(plan, guide_id)
@@ -153,9 +161,11 @@ pub fn find_for_guide(plan: Plan, too_far: [WaypointId], guide_id: Str) -> Blame
   var blames = Blames()
   for at, blame in found {
     invariant every place, one in blames {
-      found.has(place) and one.culprits.size > 0
-        and every id in one.culprits { is_in_the_way(plan, place, id) and not is_closed_only_by(plan, guide_id, id) }
+      found.has(place) and one.culprits.size > 0 and every id in one.culprits {
+        is_in_the_way(plan, place, id) and not is_closed_only_by(plan, guide_id, id)
+      }
     }
+
     invariant every place, _ in found {
       _rest.has(place) or blames.has(place) or has_closed_every_way(plan, place, guide_id)
     }

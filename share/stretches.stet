@@ -57,7 +57,10 @@ pub fn find_for_guide(plan: Plan, found: Retreats, guide_id: Str) -> List<Stretc
   proved require retreats.are_quickest(plan, found)
 
   route = plan.route()
-  gather(route, blame.find_for_guide(plan, route.filter(id => is_too_far(plan, found, id)), guide_id))
+  gather(
+    route,
+    blame.find_for_guide(plan, route.filter(id => is_too_far(plan, found, id)), guide_id),
+  )
 }
 
 // A stretch has its waypoints' one cause, and all of their culprits but no others.

@@ -51,10 +51,23 @@ pub fn own_path(db: State, tx: Tx, plan: Plan, id: PathId, deed: Str) -> Path {
 }
 
 // Entering a closed path a second time would reopen it in all but name.
-pub fn check_reopens_nothing(db: State, tx: Tx, plan: Plan, from: WaypointId, to: WaypointId) {
+pub fn check_reopens_nothing(
+  db: State,
+  tx: Tx,
+  plan: Plan,
+  from: WaypointId,
+  to: WaypointId,
+  deed: Str,
+) {
+  claim succeeds == every _, other in plan.paths {
+    if other.is_closed() and other.touches(from) and other.touches(to) {
+      plan.section(other.section)?.guide_id == tx.user_id
+    }
+  }
+
   for _, other in plan.paths {
     if other.is_closed() and other.touches(from) and other.touches(to) {
-      check_own_section(db, tx, plan, other.section, "add a path beside one that's closed there")
+      check_own_section(db, tx, plan, other.section, deed)
     }
   }
 }
@@ -65,8 +78,7 @@ pub fn waypoint(plan: Plan, id: WaypointId) -> Waypoint {
 
 // Where sections meet, both their guides may edit the waypoint, and so may the head guide.
 fn may_edit_waypoint(user_id: Str, rank: Int, plan: Plan, id: WaypointId) -> Bool {
-  plan.is_guide_at(user_id, id)
-    or (is_head_guide(rank) and plan.waypoints.get(id)?.section is none)
+  plan.is_guide_at(user_id, id) or (is_head_guide(rank) and plan.waypoints.get(id)?.section is none)
 }
 
 pub fn waypoint_to_edit(tx: Tx, plan: Plan, id: WaypointId) -> Waypoint {

@@ -90,6 +90,20 @@ test "a guide can't get round another section's closure by entering the path aga
   })
 }
 
+test "nor by joining two legs into one with the same ends" {
+  play(() => {
+    team = with_paths()
+    (from, to) = (team.waypoint("Hut"), team.waypoint("Start"))
+    direct = SidePath { name: "Direct", from, to: :known(to), times: times(60, 110) }
+    team.bo.send(Server.paths.add(team.id, team.plan().sections[1].id, direct))
+    team.close(team.bo, "Hut", "Start")
+    expect team.remove_waypoint(team.ann, "Col") fails e
+      and e.message.contains("the joined leg would run beside")
+    team.reopen(team.bo, "Hut", "Start")
+    team.remove_waypoint(team.ann, "Col")
+  })
+}
+
 test "the head guide can't get round a closure by removing its section" {
   play(() => {
     team = with_blank_sections()

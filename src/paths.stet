@@ -29,7 +29,7 @@ export mutation add(edit db: State, edit tx: Tx, id: Text, section_id: SectionId
   }
 
   SidePath { name, from, times, .. } = side
-  access.check_reopens_nothing(db, tx, plan, from, to)
+  access.check_reopens_nothing(db, tx, plan, from, to, "add a path beside one that's closed there")
   drafting.add_path(edit plan, Path {
     section: section_id,
     from,

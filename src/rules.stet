@@ -1,6 +1,6 @@
 // What one change may do to one traverse, which is none before it's started and after it's deleted.
 // `State.rules` asks these of every change, whatever access.stet has allowed.
-import ../share/plan { Closure, Path, Plan, SectionId }
+import ../share/plan { Closure, Path, PathId, Plan, SectionId }
 import ./state { Traverse }
 
 fn guides(plan: Plan, user_id: Str, id: SectionId) -> Bool { plan.section(id)?.guide_id == user_id }
@@ -67,6 +67,27 @@ pub fn others_closures_stay(was: Traverse?, now: Traverse?, user_id: Str) -> Boo
     guides(before.plan, user_id, path.section)
       or path.closures.is_empty()
       or (after.plan.paths.get(id) is some(kept) and path.closures.all(it => kept.closures.has(it)))
+  })
+}
+
+// Whether this plan has the path too, under the same id and between the same waypoints.
+fn has_same_ground(plan: Plan, id: PathId, path: Path) -> Bool {
+  plan.paths.get(id) is some(same) and same.from == path.from and same.to == path.to
+}
+
+// Entering a closed path a second time, in either direction, would reopen it in all but name. A
+// path to a new waypoint can't be one of those.
+pub fn nothing_is_beside_others_closed(was: Traverse?, now: Traverse?, user_id: Str) -> Bool {
+  (some(before), some(after)) = (was, now) else return true
+  after.plan.paths.all((id, path) => {
+    has_same_ground(before.plan, id, path)
+      or not (before.plan.waypoints.has(path.from) and before.plan.waypoints.has(path.to))
+      or before.plan.paths.all((_, other) => {
+        other.closures.is_empty()
+          or ((other.from, other.to) != (path.from, path.to)
+            and (other.to, other.from) != (path.from, path.to))
+          or guides(before.plan, user_id, other.section)
+      })
   })
 }
 

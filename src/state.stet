@@ -86,6 +86,14 @@ pub State is saved_state.Stored {
     kept_closures_stay = tx.keeps_rule("only a section's guide reopens its paths", closures_stay)
     proved require kept_closures_stay
 
+    no_way_round = traverses.all_changes(before.traverses, (_, was, now) => {
+      rules.nothing_is_beside_others_closed(was, now, user_id)
+    })
+
+    kept_no_way_round =
+      tx.keeps_rule("only a section's guide adds a path beside its closed one", no_way_round)
+    proved require kept_no_way_round
+
     closes_as_self = traverses.all_changes(before.traverses, (_, was, now) => {
       rules.new_closures_are_own(was, now, user_id)
     })

@@ -139,6 +139,29 @@ test "only a section's guide reopens its paths" {
   expect taken_and_reopened.contains("reopens")
 }
 
+// Adds a side path to a section, with the same ends as Ann's leg.
+fn add_beside_first_leg(edit traverse: Traverse, section: Int, is_reversed: Bool) {
+  leg = traverse.plan.path(traverse.plan.legs()[0])
+  (from, to) = if is_reversed { (leg.to, leg.from) } else { (leg.from, leg.to) }
+  drafting.add_path(edit traverse.plan, Path {
+    section: traverse.plan.sections[section].id,
+    from,
+    to,
+    kind: :side_path("Twin"),
+    times: Times { out: 60, back: 40 },
+  })
+}
+
+test "only a section's guide adds a path beside its closed one" {
+  var closed = sample()
+  set_closures(edit closed, ["bo"])
+  is_reversed = each(false, true)
+  expect broken_by_edit("bo", it => add_beside_first_leg(edit it, 1, is_reversed)) == ""
+  expect broken_by_edit("ann", closed, it => add_beside_first_leg(edit it, 0, is_reversed)) == ""
+  expect broken_by_edit("bo", closed, it => add_beside_first_leg(edit it, 1, is_reversed))
+    .contains("beside its closed one")
+}
+
 // Both legs are timed, and both ends are exits.
 fn ready() -> Traverse {
   var traverse = sample()

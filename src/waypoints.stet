@@ -84,6 +84,8 @@ export mutation remove(
   if plan.legs_around(waypoint_id) is (some(first_id), some(second_id)) {
     first = access.own_path(db, tx, plan, first_id, "remove a waypoint from it")
     second = access.own_path(db, tx, plan, second_id, "remove a waypoint from it")
+    deed = "reopen its closed path, and the joined leg would run beside that"
+    access.check_reopens_nothing(db, tx, plan, first.from, second.to, deed)
     _ = plan.paths.swap_remove(first_id)
     _ = plan.paths.swap_remove(second_id)
     drafting.add_path(edit plan, joined(first, second))
@@ -95,6 +97,7 @@ export mutation remove(
 
 // The whole leg is closed if either half was.
 fn joined(first: Path, second: Path) -> Path {
+  claim result.from == first.from and result.to == second.to and result.section == first.section
   claim every closure: Closure {
     result.closures.has(closure) == (first.closures.has(closure) or second.closures.has(closure))
   }
