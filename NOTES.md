@@ -21,6 +21,7 @@ Who may see and do what:
 Retreats:
 - A retreat is the quickest open way to an exit, using each path's time for the direction walked.
 - Nobody is sent along a path that's closed, or whose times haven't been entered.
+- Dividing a closed leg leaves both halves closed, and a joined leg is closed if either half was.
 - A waypoint is only said to have no way off if there really is none.
 - Every waypoint of the route that's further from an exit than the limit is in a highlighted stretch. Exactly at the limit is within it.
 
@@ -35,7 +36,7 @@ Approval:
 - A side path starts in its own section, and may end at any waypoint or at a new place off the route. Every path can be walked both ways.
 - Places off the route are given retreats too, but the limit isn't enforced for them.
 - A closure blocks both directions. Several guides can each add a reason, and a reopening lifts them all, provided that its guide has seen them all.
-- Dividing a closed leg closes both halves. Removing a waypoint joins its legs: the times are added up, and the leg is closed if either half was.
+- Removing a waypoint joins its legs, and adds up their times.
 - A waypoint can't be removed while it's an exit, while a side path joins it, or while the joined leg would have the same ends as another guide's closed path.
 - A closure is "another guide's" if anyone but the stretch's own guide made it. Where two sections meet, every closure is another's to one of the two guides.
 - A stretch names the closures on the three quickest blocked ways from each of its waypoints that would be within the limit. If another guide's closures alone block such a way, it always names theirs.

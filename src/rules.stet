@@ -91,6 +91,21 @@ pub fn nothing_is_beside_others_closed(was: Traverse?, now: Traverse?, user_id: 
   })
 }
 
+// Dividing or joining legs never reopens any ground, even if the section's own guide does it. The
+// legs that take a closed one's place have all of its closures.
+pub fn new_legs_stay_closed(was: Traverse?, now: Traverse?) -> Bool {
+  (some(before), some(after)) = (was, now) else return true
+  before.plan.paths.all((id, gone) => {
+    gone.kind is not :leg
+      or has_same_ground(after.plan, id, gone)
+      or after.plan.paths.all((new_id, leg) => {
+        leg.kind is not :leg
+          or has_same_ground(before.plan, new_id, leg)
+          or gone.closures.all(closure => leg.closures.has(closure))
+      })
+  })
+}
+
 // A closure is carried over to the new legs when one is divided, or when two are joined.
 pub fn new_closures_are_own(was: Traverse?, now: Traverse?, user_id: Str) -> Bool {
   after = now else return true

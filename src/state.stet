@@ -94,6 +94,12 @@ pub State is saved_state.Stored {
       tx.keeps_rule("only a section's guide adds a path beside its closed one", no_way_round)
     proved require kept_no_way_round
 
+    stays_closed =
+      traverses.all_changes(before.traverses, (_, was, now) => rules.new_legs_stay_closed(was, now))
+    kept_stays_closed =
+      tx.keeps_rule("a closed leg that's divided or joined stays closed", stays_closed)
+    proved require kept_stays_closed
+
     closes_as_self = traverses.all_changes(before.traverses, (_, was, now) => {
       rules.new_closures_are_own(was, now, user_id)
     })

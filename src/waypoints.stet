@@ -98,6 +98,8 @@ export mutation remove(
 // The whole leg is closed if either half was.
 fn joined(first: Path, second: Path) -> Path {
   claim result.from == first.from and result.to == second.to and result.section == first.section
+  claim first.closures.all(closure => result.closures.has(closure))
+  claim second.closures.all(closure => result.closures.has(closure))
   claim every closure: Closure {
     result.closures.has(closure) == (first.closures.has(closure) or second.closures.has(closure))
   }
