@@ -86,6 +86,16 @@ pub fn Plan.path(self, id: PathId) -> Path {
   @paths.get(id) else panic("the id should come from this plan")
 }
 
+pub fn Plan.has_closure(self, closure: Closure) -> Bool {
+  claim result == any _, path in @paths { path.closures.has(closure) }
+
+  for _, path in @paths {
+    if path.closures.has(closure) { return true }
+  }
+
+  false
+}
+
 pub fn Plan.finish(self) -> WaypointId { @sections.last()?.end else @start }
 
 // Where a party is after the first `count` of these legs.
@@ -270,6 +280,7 @@ pub fn Plan.only_leg_of_blank(self, section: Section) -> PathId? {
     and not leg.is_closed()
     and @paths.count((_, path) => path.section == section.id or path.touches(section.end)) == 1
     and @waypoints.all((_, waypoint) => waypoint.section != section.id)
+    and @waypoints.get(section.end)?.section is none
 
   if is_blank { id } else { none }
 }

@@ -78,7 +78,10 @@ pub fn waypoint(plan: Plan, id: WaypointId) -> Waypoint {
 
 // Where sections meet, both their guides may edit the waypoint, and so may the head guide.
 fn may_edit_waypoint(user_id: Str, rank: Int, plan: Plan, id: WaypointId) -> Bool {
-  plan.is_guide_at(user_id, id) or (is_head_guide(rank) and plan.waypoints.get(id)?.section is none)
+  match plan.waypoints.get(id)?.section {
+    some(owner) => plan.section(owner)?.guide_id == user_id
+    none => is_head_guide(rank) or plan.is_guide_at(user_id, id)
+  }
 }
 
 pub fn waypoint_to_edit(tx: Tx, plan: Plan, id: WaypointId) -> Waypoint {

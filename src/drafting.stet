@@ -46,6 +46,7 @@ pub fn add_path(edit plan: Plan, path: Path) {
 // A section begins as one leg with no times, for its guide to fill in.
 pub fn add_section(edit plan: Plan, name: Name, guide_id: Str, end_place: Place) {
   (from, id) = (plan.finish(), SectionId(new_id(edit plan)))
+  if plan.section(id) is not none { panic("ids aren't reused") }
   end = add_waypoint(edit plan, end_place, none)
   plan.sections.push(Section { id, name, guide_id, end })
   add_path(edit plan, Path { section: id, from, to: end, kind: :leg, times: none })

@@ -35,7 +35,13 @@ const descent: List<Stop> = [
   Stop { name: "Valbella", altitude: 1_250, out: 55, back: 90 },
 ]
 
+spec fn is_all_open(plan: Plan) -> Bool {
+  every _, path in plan.paths { path.closures.is_empty() }
+}
+
 fn example_plan(guide_id: Str) -> Plan {
+  claim if succeeds { is_all_open(result) }
+
   var plan = Plan(Place { name: "Oberried", altitude: 1_180 }, 150)
   first = add_section(edit plan, "Larch valley", guide_id, approach)
   second = add_section(edit plan, "Silver ridge", guide_id, ridge)
@@ -55,9 +61,13 @@ fn example_plan(guide_id: Str) -> Plan {
 }
 
 fn add_section(edit plan: Plan, name: Name, guide_id: Str, stops: [Stop]) -> SectionId {
+  claim if succeeds and is_all_open(old plan) { is_all_open(plan) }
+
   id = SectionId(drafting.new_id(edit plan))
   var from = plan.finish()
   for index, stop in stops {
+    invariant if is_all_open(old plan) { is_all_open(plan) }
+
     place = Place { name: stop.name, altitude: stop.altitude, note: stop.note }
     to = drafting.add_waypoint(edit plan, place, if index + 1 < stops.size { id } else { none })
     times = Times { out: stop.out, back: stop.back }

@@ -1,6 +1,6 @@
 // What one change may do to one traverse, which is none before it's started and after it's deleted.
 // `State.rules` asks these of every change, whatever access.stet has allowed.
-import ../share/plan { Closure, Path, PathId, Plan, SectionId }
+import ../share/plan { Path, PathId, Plan, SectionId }
 import ./state { Traverse }
 
 fn guides(plan: Plan, user_id: Str, id: SectionId) -> Bool { plan.section(id)?.guide_id == user_id }
@@ -110,10 +110,6 @@ pub fn new_legs_stay_closed(was: Traverse?, now: Traverse?) -> Bool {
 pub fn new_closures_are_own(was: Traverse?, now: Traverse?, user_id: Str) -> Bool {
   after = now else return true
   after.plan.paths.all((_, path) => {
-    path.closures.all(closure => closure.by == user_id or has_closure(was, closure))
+    path.closures.all(closure => closure.by == user_id or (was is some(before) and before.plan.has_closure(closure)))
   })
-}
-
-fn has_closure(traverse: Traverse?, closure: Closure) -> Bool {
-  traverse?.plan.paths.any((_, path) => path.closures.has(closure)) == true
 }

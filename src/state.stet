@@ -51,7 +51,9 @@ pub State is saved_state.Stored {
     (user_id, is_head_guide) = (Text(tx.user_id), tx.role >= Role.head_guide.rank())
 
     only_own_name = names.all_changes(before.names, (member_id, _, _) => member_id == user_id)
-    tx.guard_rule("only a head guide sets someone else's name", only_own_name or is_head_guide)
+    kept_only_own_name =
+      tx.keeps_rule("only a head guide sets someone else's name", only_own_name or is_head_guide)
+    proved require kept_only_own_name
 
     stays = traverses.all_changes(
       before.traverses,
@@ -67,7 +69,9 @@ pub State is saved_state.Stored {
       rules.only_own_work_changes(was, now, user_id)
     })
 
-    tx.guard_rule("only a section's guide enters its waypoints, paths and times", only_own_work)
+    kept_only_own_work =
+      tx.keeps_rule("only a section's guide enters its waypoints, paths and times", only_own_work)
+    proved require kept_only_own_work
 
     shared_stay = traverses.all_changes(before.traverses, (_, was, now) => {
       rules.only_neighbours_edit_shared(was, now, user_id)
@@ -104,7 +108,9 @@ pub State is saved_state.Stored {
       rules.new_closures_are_own(was, now, user_id)
     })
 
-    tx.guard_rule("nobody closes a path in someone else's name", closes_as_self)
+    kept_closes_as_self =
+      tx.keeps_rule("nobody closes a path in someone else's name", closes_as_self)
+    proved require kept_closes_as_self
 
     approval_goes = traverses.all_changes(before.traverses, (_, was, now) => {
       now?.approval is none or was?.plan == now?.plan

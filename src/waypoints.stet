@@ -86,13 +86,29 @@ export mutation remove(
     second = access.own_path(db, tx, plan, second_id, "remove a waypoint from it")
     deed = "reopen its closed path, and the joined leg would run beside that"
     access.check_reopens_nothing(db, tx, plan, first.from, second.to, deed)
-    _ = plan.paths.swap_remove(first_id)
-    _ = plan.paths.swap_remove(second_id)
-    drafting.add_path(edit plan, joined(first, second))
+    join_legs(edit plan, first_id, second_id)
   }
 
   _ = plan.waypoints.swap_remove(waypoint_id)
   history.save_plan(edit db, tx, id, plan, :planning, "Removed {waypoint.place.name}")
+}
+
+fn join_legs(edit plan: Plan, first_id: PathId, second_id: PathId) {
+  // It closes nothing in anyone's name that they hadn't closed.
+  claim every _, path in plan.paths {
+    every closure in path.closures { (old plan).has_closure(closure) }
+  }
+
+  (first, second) = (plan.path(first_id), plan.path(second_id))
+  prove every _, path in plan.paths {
+    every closure in path.closures { plan.has_closure(closure) }
+  }
+
+  whole = joined(first, second)
+  prove every closure in whole.closures { plan.has_closure(closure) }
+  _ = plan.paths.swap_remove(first_id)
+  _ = plan.paths.swap_remove(second_id)
+  drafting.add_path(edit plan, whole)
 }
 
 // The whole leg is closed if either half was.
