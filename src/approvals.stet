@@ -5,6 +5,7 @@ import ../share/plan { Place, WaypointId }
 import ../share/readiness
 import ./access
 import ./history
+import ./roles { Role }
 import ./state { State }
 
 export mutation set_exit(
@@ -27,6 +28,23 @@ export mutation set_exit(
 
 // `seen` is the revision that was on the head guide's screen.
 export mutation approve(edit db: State, edit tx: Tx, id: Text, seen: Seen<Int>) {
+  // The head guide approves only the plan that they saw. `State.rules` has the revision go up with
+  // every change, so no other plan of this traverse has had that one.
+  claim if succeeds {
+    (old db).traverses.row(id) is some(was)
+      and db.traverses.row(id) is some(now)
+      and was.revision == seen.value
+      and identical(now.plan, was.plan)
+      and now.approval is not none
+  }
+
+  claim db.traverses.differs_only_at((old db).traverses, id)
+
+  // And a plan that's ready is never refused.
+  claim if (old db).traverses.row(id) is some(was) and was.revision == seen.value {
+    if tx.role >= Role.head_guide.rank() and readiness.obstacles(was.plan).is_empty() { succeeds }
+  }
+
   access.check_head_guide(tx, "approve a traverse")
   var traverse = access.traverse(db, id)
   seen.check_unchanged(traverse.revision, "The plan has changed since you saw it. Look again.")

@@ -1,14 +1,27 @@
 // Any guide can close a path, and only its section's guide can reopen it.
 import calls { Seen }
 import server/backend { Tx }
-import ../share/plan { Closure, PathId, Reason }
+import ../share/plan { Closure, Path, PathId, Reason }
 import ./access
 import ./history
 import ./state { State }
 
+spec fn saved_path(db: State, id: Text, path_id: PathId) -> Path? {
+  (try db.traverses.row(id)).plan.paths.get(path_id)
+}
+
 // A path that's closed already takes a second guide's reason too. Otherwise it could be reopened
 // once the first danger had passed, by someone who had never heard of the second.
 export mutation close(edit db: State, edit tx: Tx, id: Text, path_id: PathId, reason: Reason) {
+  // Nobody is ever stopped from closing a path, unless they have already.
+  claim succeeds
+    == (saved_path(old db, id, path_id) is some(was)
+      and every closure in was.closures { closure.by != tx.user_id })
+  claim if succeeds {
+    saved_path(db, id, path_id) is some(now)
+      and any closure in now.closures { closure.by == tx.user_id and closure.reason == reason }
+  }
+
   var plan = access.traverse(db, id).plan
   var path = access.path(plan, path_id)
   if path.closures.any(closure => closure.by == tx.user_id) {
@@ -28,6 +41,17 @@ export mutation reopen(
   path_id: PathId,
   seen: Seen<List<Closure>>,
 ) {
+  // Its section's guide can always reopen it, but never lifts a closure that they haven't seen.
+  claim succeeds
+    == ((old db).traverses.row(id) is some(traverse)
+      and traverse.plan.paths.get(path_id) is some(was)
+      and traverse.plan.section(was.section)?.guide_id == tx.user_id
+      and (was.closures.is_empty() or was.closures == seen.value))
+
+  claim if succeeds {
+    saved_path(db, id, path_id) is some(now) and now.closures.is_empty()
+  }
+
   var plan = access.traverse(db, id).plan
   var path = access.own_path(db, tx, plan, path_id, "reopen its paths")
   if not path.is_closed() { return }

@@ -110,6 +110,8 @@ pub fn new_legs_stay_closed(was: Traverse?, now: Traverse?) -> Bool {
 pub fn new_closures_are_own(was: Traverse?, now: Traverse?, user_id: Str) -> Bool {
   after = now else return true
   after.plan.paths.all((_, path) => {
-    path.closures.all(closure => closure.by == user_id or (was is some(before) and before.plan.has_closure(closure)))
+    path.closures.all(
+      closure => closure.by == user_id or (was is some(before) and before.plan.has_closure(closure))
+    )
   })
 }
