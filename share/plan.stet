@@ -243,7 +243,8 @@ pub fn Plan.title(self, path: Path) -> Text {
   }
 }
 
-// Whether the legs make one line through each section in turn, and every id leads somewhere.
+// Whether the legs make one line through each section in turn, with no loop in it, each waypoint is
+// in the section where it stands, and every id leads somewhere.
 pub fn Plan.is_well_formed(self) -> Bool {
   claim if result {
     every id, path in @paths { path.kind is not :leg or @legs().has(id) }
@@ -259,13 +260,16 @@ pub fn Plan.is_well_formed(self) -> Bool {
   var sections_done = 0
   for leg in legs {
     section = @sections.get(sections_done) else return false
-    if leg.section != section.id { return false }
+    if leg.section != section.id or leg.from == @finish() { return false }
+    owner = if leg.to == section.end { none } else { some(section.id) }
+    if @waypoints.get(leg.to)?.section != owner { return false }
     if leg.to == section.end { sections_done += 1 }
   }
 
   sections_done == @sections.size
     and legs.size == @paths.count((_, path) => path.kind is :leg)
-    and @waypoints.has(@start)
+    and @waypoints.get(@start) is some(Waypoint { section: none, .. })
+    and @waypoints.all((_, it) => it.section is not some(id) or @section(id) is not none)
     and @exits.all(id => @waypoints.has(id))
     and @paths.all((_, path) => @waypoints.has(path.from) and @waypoints.has(path.to))
     and @paths.all((_, path) => @section(path.section) is not none)

@@ -19,3 +19,20 @@ test "a route with a gap or a fork isn't well formed" {
   forked.paths[PathId(9)] = forked.path(id)
   expect not broken.is_well_formed() and not forked.is_well_formed()
 }
+
+test "nor is one that comes back to its start" {
+  var plan = ridge()
+  plan.paths[PathId(3)] = Path { ..plan.path(PathId(3)), to: plan.start }
+  plan.sections[1].end = plan.start
+  expect not plan.is_well_formed()
+}
+
+test "nor is one with a waypoint in the wrong section" {
+  // Sections meet at 0, 2 and 4. Section 0 has waypoint 1, and 9 is off the route.
+  var plan = ridge()
+  _ = side_path(edit plan, 1, 9, out: 5, back: 5)
+  (number, section) = each((0, some(0)), (1, some(1)), (1, none), (2, some(0)), (9, some(7)))
+  edit waypoint = plan.waypoints.get(WaypointId(number)) else never
+  waypoint.section = section.map(it => SectionId(it))
+  expect not plan.is_well_formed()
+}
