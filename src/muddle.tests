@@ -1,103 +1,298 @@
-// Three people make generated changes to one traverse, whether or not they're allowed to.
+// Three people make generated changes to one traverse, whether or not they're allowed to. The
+// server has to accept just those that the model does, and end up with the same traverse.
 import calls { Edit, Seen }
-import server/scenarios { Reply }
+import random
+import server/scenarios { Reply, TestClient }
+import ../share/plan { Closure, Path, PathId, Place, Plan, Section, Times, WaypointId }
 import ./approvals
 import ./closures
 import ./company { Company, place, times, with_exits }
 import ./main { play }
+import ./model { Change, Ground, Model, Part, Person, Way }
 import ./paths { Details, SidePath }
 import ./sections { Assignment }
-import ./traverses { Sheet }
+import ./traverses { Settings, Sheet }
 import ./waypoints
-
-type Person = head | ann | bo
 
 type Deed =
   | close
   | reopen
   | time
   | divide
+  | rename_waypoint
   | remove_waypoint
   | add_side_path
+  | add_place
   | remove_path
-  | toggle_exit
-  | approve
+  | set_exit
+  | set_limit
   | add_section
-  | take_section
+  | hand_over
   | remove_section
+  | rename
+  | approve
+  | withdraw
+
+// Most moves are handed to someone who has the right, or else few would get past that check.
+type Manner = as_is | rightful | rightful_too | stale
 
 // `pick` and `other` choose among the paths, waypoints or sections that there are by then.
-data Move { by: Person, deed: Deed, pick: u8, other: u8 }
+data Move { by: Person, manner: Manner, deed: Deed, pick: u8, other: u8 }
 
-test "no mix of changes breaks a rule, keeps an approval, or opens another's path" (
-  moves: [Move; 30],
-) with scenarios {
+test "the server agrees with the model on any mix of changes" (moves: [Move; 30]) with scenarios {
+  set_time_limit(5m)
+  play(() => { _ = make_moves(with_exits(), moves) })
+}
+
+test "in long mixes, each kind of change is both accepted and refused" with scenarios {
   set_time_limit(5m)
   play(() => {
-    team = with_exits()
-    for number, move in moves {
-      before = sheet_of(team, move.by)
-      status = make(team, before, move, "New {number}").status()
-      after = sheet_of(team, move.by)
+    var rng = random.new(1), outcomes = Set<(Deed, Bool)>()
+    for round in 0..6 {
+      moves = List.filled_by(100, _ => Move {
+        by: Person.all[rng.below(3)],
+        manner: Manner.all[rng.below(4)],
+        deed: Deed.all[rng.below(Deed.all.size)],
+        pick: u8(rng.below(256)),
+        other: u8(rng.below(256)),
+      })
 
-      expect status == 200 or (400 <= status < 500 and after == before)
-      if after.plan != before.plan { expect after.approval is none }
-      for id, path in before.plan.paths {
-        if path.is_closed() and not before.rights.sections.has(path.section) {
-          expect after.plan.path(id).is_closed()
-        }
-      }
+      for outcome in make_moves(with_exits("{round}-"), moves) { outcomes.add(outcome) }
     }
+
+    expect Deed.all.filter(deed => not outcomes.has((deed, true))) == []
+    expect Deed.all.filter(deed => not outcomes.has((deed, false))) == []
   })
 }
 
-fn client(team: Company, person: Person) -> scenarios.TestClient {
-  match person {
-    :head => copy team.head
-    :ann => copy team.ann
-    :bo => copy team.bo
-  }
-}
+// Returns each move's deed, and whether it was accepted.
+fn make_moves(team: Company, moves: [Move]) -> List<(Deed, Bool)> {
+  var before = team.sheet(), outcomes = List<(Deed, Bool)>()
+  head_id = copy before.rights.user_id
+  ids: List<Text> = [head_id, team.ann_id, team.bo_id]
+  var model = as_model(before, ids)
+  for number, move in moves {
+    change = choose_change(model.ground, move, "New {number}")
+    by = if move.manner is :as_is { move.by } else { model.ground.who_may(change, move.by) }
+    expected = model.after(by, change, move.manner is :stale)
+    who = [copy team.head, copy team.ann, copy team.bo][Int(by)]
+    status = send(who, before, ids, change, move.manner is :stale).status()
+    after = team.sheet()
 
-fn sheet_of(team: Company, person: Person) -> Sheet {
-  client(team, person).send(Server.traverses.get(team.id))
+    if expected is some(next) {
+      expect status == 200
+      expect as_model(after, ids) == next
+      model = next
+    } else {
+      expect 400 <= status < 500 and after == before
+    }
+
+    // These don't rest on the model.
+    if after.plan != before.plan { expect after.approval is none }
+    for id, path in before.plan.paths {
+      if path.is_closed() and before.plan.section(path.section)?.guide_id != ids[Int(by)] {
+        expect after.plan.path(id).is_closed()
+      }
+    }
+
+    outcomes.push((move.deed, status == 200))
+    before = after
+  }
+
+  outcomes
 }
 
 fn choose<T: Copy + Owned>(options: [T], pick: u8) -> T { options[Int(pick) % options.size] }
 
-fn make(team: Company, sheet: Sheet, move: Move, name: Str) -> Reply {
-  (who, id, plan) = (client(team, move.by), team.id, sheet.plan)
-  path_id = choose(plan.paths.keys(), move.pick)
-  at = choose(plan.waypoints.keys(), move.other)
-  section = choose(plan.sections, move.other)
-  (path, pace) = (plan.path(path_id), times(Int(move.pick) + 1, Int(move.other) + 1))
-  mine = Assignment { name: section.name, guide_id: sheet.rights.user_id }
+fn choose_change(ground: Ground, move: Move, fresh_name: Text) -> Change {
+  if ground.parts.is_empty() {
+    return :add_section(Part { guide: move.by, end: fresh_name })
+  }
+
+  Move { pick, other, .. } = move
+  (way, at) = (choose(ground.ways, pick), choose(ground.places.keys().sorted(), other))
+  (section, guide) = (Int(other) % ground.parts.size, choose(Person.all, pick))
+  pace = (Int(pick) % 60 + 1, Int(other) % 60 + 1)
+  name = if pick % 7 == 6 { way.from.upper_ascii() } else { copy fresh_name }
+  side_section = if other % 5 == 4 { section } else { way.section }
+  side = Way { name: fresh_name, from: way.from, to: at, section: side_section, times: pace }
+  closed = ground.ways.filter(it => not it.closed_by.is_empty())
 
   match move.deed {
-    :close => who.post_call(Server.closures.close(id, path_id, "Ice"))
-    :reopen => who.post_call(Server.closures.reopen(id, path_id, Seen.of(path.closures)))
-    :time => {
-      was = Details { name: path.name(), times: path.times }
-      who.post_call(Server.paths.update(id, path_id, Edit.of(was, Details { name, times: pace })))
-    }
-    :divide => who.post_call(Server.waypoints.add(id, path_id, place(name), pace, pace))
-    :remove_waypoint => who.post_call(Server.waypoints.remove(id, at, Seen.of(plan.place(at))))
+    :close => :close(way)
+    :reopen => :reopen(choose(closed + [way], other))
+    :time => :time(way, pace)
+    :divide => :divide(
+      choose(closed + [way], other),
+      name,
+      pace,
+      if other % 5 == 4 { none } else { some((pace.1, pace.0)) },
+    )
+    :rename_waypoint => :rename_waypoint(at, name)
+    :remove_waypoint => :remove_waypoint(at)
     :add_side_path => {
-      side = SidePath { name, from: path.from, to: :known(at), times: pace }
-      who.post_call(Server.paths.add(id, path.section, side))
-    }
-    :remove_path => who.post_call(Server.paths.remove(id, path_id, Seen.of(path)))
-    :toggle_exit => {
-      who.post_call(
-        Server.approvals.set_exit(id, at, Seen.of(plan.place(at)), not plan.exits.has(at))
+      twin = choose(closed + [way], other)
+      :add_side_path(
+        if pick % 2 == 0 { side } else { Way { ..side, from: twin.to, to: twin.from } }
       )
     }
-    :approve => who.post_call(Server.approvals.approve(id, Seen.of(sheet.revision)))
-    :add_section => who.post_call(Server.sections.add(id, plan.finish(), mine, place(name)))
-    :take_section => {
-      was = Assignment { name: section.name, guide_id: section.guide_id }
-      who.post_call(Server.sections.update(id, section.id, Edit.of(was, mine)))
+    :add_place => :add_place(Way { ..side, to: name })
+    :remove_path => :remove_path(way)
+    :set_exit => :set_exit(at, pick % 3 != 0)
+    :set_limit => :set_limit(Int(pick) * 2 + 1)
+    :add_section => :add_section(Part { guide, end: name })
+    :hand_over => :hand_over(section, guide)
+    :remove_section => :remove_section(section)
+    :rename => :rename(name)
+    :approve => :approve
+    :withdraw => :withdraw
+  }
+}
+
+// ## Between the model's names and the server's ids
+
+// `ids` has each Person's id.
+fn person(ids: [Text], id: Text) -> Person { Person.all[ids.find(id) else never] }
+
+fn as_way(plan: Plan, ids: [Text], path: Path) -> Way {
+  Way {
+    name: path.name() else "",
+    from: plan.place(path.from).name,
+    to: plan.place(path.to).name,
+    section: plan.sections.find_where(it => it.id == path.section) else never,
+    times: path.times.map(it => (Int(it.out), Int(it.back))),
+    closed_by: Person.all.filter(it => path.closures.any(closure => closure.by == ids[Int(it)])),
+  }
+}
+
+fn as_model(sheet: Sheet, ids: [Text]) -> Model {
+  plan = sheet.plan
+  var ground = Ground {
+    start: plan.place(plan.start).name,
+    limit: plan.limit,
+    parts: plan.sections.map(it => Part {
+      guide: person(ids, it.guide_id),
+      end: plan.place(it.end).name,
+    }),
+    places: Map.of(plan.waypoints.values(), waypoint => {
+      (
+        Text(waypoint.place.name),
+        plan.sections.find_where(it => it.id == waypoint.section).map(it => Int(it)),
+      )
+    }),
+    ways: plan.paths.values().map(path => as_way(plan, ids, path)),
+    exits: Set.of(
+      plan.waypoints.keys().filter(id => plan.exits.has(id)).map(id => Text(plan.place(id).name))
+    ),
+  }
+
+  ground.sort()
+  Model {
+    name: sheet.name,
+    ground,
+    is_approved: sheet.approval is not none,
+    entries: sheet.revision,
+  }
+}
+
+fn path_id(plan: Plan, ids: [Text], way: Way) -> PathId {
+  plan.paths.keys().first_where(id => as_way(plan, ids, plan.path(id)) == way) else never
+}
+
+fn waypoint_id(plan: Plan, name: Text) -> WaypointId {
+  plan.waypoints.keys().first_where(id => plan.place(id).name == name) else never
+}
+
+fn as_times(pace: (Int, Int)) -> Times { times(pace.0, pace.1) }
+
+// What the sender saw, which on a stale screen isn't what's there.
+fn seen<T: Copy>(is_stale: Bool, current: T, outdated: T) -> Seen<T> {
+  Seen.of(if is_stale { outdated } else { current })
+}
+
+fn send(who: TestClient, sheet: Sheet, ids: [Text], change: Change, is_stale: Bool) -> Reply {
+  (id, plan) = (sheet.id, sheet.plan)
+  settings = Settings { name: sheet.name, limit: plan.limit }
+  match change {
+    :close(way) => who.post_call(Server.closures.close(id, path_id(plan, ids, way), "Ice"))
+    :reopen(way) => {
+      path = path_id(plan, ids, way)
+      who.post_call(Server.closures.reopen(id, path, seen(is_stale, plan.path(path).closures, [])))
     }
-    :remove_section => who.post_call(Server.sections.remove(id, Seen.of(section)))
+    :time(way, pace) => {
+      path = path_id(plan, ids, way)
+      was = Details { name: plan.path(path).name(), times: plan.path(path).times }
+      who.post_call(Server.paths.update(id, path, Edit.of(was, Details {
+        ..was,
+        times: as_times(pace),
+      })))
+    }
+    :divide(way, name, before, after) => {
+      (path, rest) = (path_id(plan, ids, way), after.map(it => as_times(it)))
+      who.post_call(Server.waypoints.add(id, path, place(name), as_times(before), rest))
+    }
+    :rename_waypoint(at, name) => {
+      waypoint = waypoint_id(plan, at)
+      was = plan.place(waypoint)
+      who.post_call(Server.waypoints.update(id, waypoint, Edit.of(was, Place { ..was, name })))
+    }
+    :remove_waypoint(at) => {
+      waypoint = waypoint_id(plan, at)
+      who.post_call(
+        Server.waypoints.remove(id, waypoint, seen(is_stale, plan.place(waypoint), place("Old")))
+      )
+    }
+    :add_side_path(way) | :add_place(way) => {
+      side = SidePath {
+        name: way.name,
+        from: waypoint_id(plan, way.from),
+        to: if change is :add_place(_) {
+          :new(place(way.to))
+        } else {
+          :known(waypoint_id(plan, way.to))
+        },
+        times: as_times(way.times else never),
+      }
+
+      who.post_call(Server.paths.add(id, plan.sections[way.section].id, side))
+    }
+    :remove_path(way) => {
+      path = path_id(plan, ids, way)
+      outdated = Path { ..plan.path(path), times: times(999, 999) }
+      who.post_call(Server.paths.remove(id, path, seen(is_stale, plan.path(path), outdated)))
+    }
+    :set_exit(at, is_exit) => {
+      waypoint = waypoint_id(plan, at)
+      shown = seen(is_stale, plan.place(waypoint), place("Old"))
+      who.post_call(Server.approvals.set_exit(id, waypoint, shown, is_exit))
+    }
+    :set_limit(limit) =>
+      who.post_call(Server.traverses.update(id, Edit.of(settings, Settings { ..settings, limit })))
+    :rename(name) =>
+      who.post_call(Server.traverses.update(id, Edit.of(settings, Settings { ..settings, name })))
+    :add_section(part) => {
+      from = if is_stale { WaypointId(-1) } else { plan.finish() }
+      assignment = Assignment { name: "Far", guide_id: ids[Int(part.guide)] }
+      who.post_call(Server.sections.add(id, from, assignment, place(part.end)))
+    }
+    :hand_over(number, guide) => {
+      section = plan.sections[number]
+      was = Assignment { name: section.name, guide_id: section.guide_id }
+      who.post_call(Server.sections.update(id, section.id, Edit.of(was, Assignment {
+        ..was,
+        guide_id: ids[Int(guide)],
+      })))
+    }
+    :remove_section(number) => {
+      section = plan.sections[number]
+      who.post_call(Server.sections.remove(id, seen(is_stale, section, Section {
+        ..section,
+        name: "Old",
+      })))
+    }
+    :approve => who.post_call(
+      Server.approvals.approve(id, seen(is_stale, sheet.revision, sheet.revision - 1))
+    )
+    :withdraw => who.post_call(Server.approvals.withdraw(id))
   }
 }

@@ -1,0 +1,238 @@
+// A plain model of one traverse, written from SPEC.md and NOTES.md, which says whether a change is
+// accepted and what it does. It goes by names, and uses none of the app's code.
+
+pub type Person = head | ann | bo
+
+// Sections are numbered from 0. A leg's name is "".
+pub data Way {
+  name: Text,
+  from: Text,
+  to: Text,
+  section: Int,
+  times: (Int, Int)?,
+  closed_by: List<Person> = [],
+}
+
+pub data Part { guide: Person, end: Text }
+
+// All that an approval covers.
+pub data Ground {
+  start: Text,
+  limit: Int,
+  parts: List<Part>,
+  places: Map<Text, Int?>,  // Each one's section, which is none where sections meet.
+  ways: List<Way>,
+  exits: Set<Text>,
+}
+
+pub data Model { name: Text, ground: Ground, is_approved: Bool, entries: Int }
+
+pub type Change =
+  | close(Way)
+  | reopen(Way)
+  | time(Way, (Int, Int))
+  | divide(Way, Text, (Int, Int), (Int, Int)?)
+  | rename_waypoint(Text, Text)
+  | remove_waypoint(Text)
+  | add_side_path(Way)
+  | add_place(Way)  // A side path to a place that's new.
+  | remove_path(Way)
+  | set_exit(Text, Bool)
+  | set_limit(Int)
+  | add_section(Part)
+  | hand_over(Int, Person)
+  | remove_section(Int)
+  | rename(Text)
+  | approve
+  | withdraw
+
+// Returns none if the change is refused. `is_stale` says that it was decided on a screen that's out
+// of date.
+pub fn Model.after(self, by: Person, change: Change, is_stale: Bool) -> Model? {
+  if by != @ground.who_may(change, by) { return none }
+  if is_stale and needs_fresh_screen(change) { return none }
+
+  var next = copy self
+  match change {
+    :rename(name) => next.name = name
+    :withdraw => next.is_approved = false
+    :approve if @ground.is_ready() => next.is_approved = true
+    :approve => return none
+    else => if not next.ground.apply(by, change) { return none }
+  }
+
+  next.ground.sort()
+  if next.ground != @ground { next.is_approved = false }
+  if next != self { next.entries += 1 }
+  next
+}
+
+fn needs_fresh_screen(change: Change) -> Bool {
+  match change {
+    :reopen(way) => not way.closed_by.is_empty()
+    :remove_waypoint(_) | :remove_path(_) | :set_exit(_, _) | :add_section(_) => true
+    :remove_section(_) | :approve => true
+    else => false
+  }
+}
+
+// Someone who has the right to ask for this change, who is `preferred` if they do.
+pub fn Ground.who_may(self, change: Change, preferred: Person) -> Person {
+  match change {
+    :close(_) => preferred
+    :reopen(way) | :time(way, _) | :divide(way, _, _, _) | :remove_path(way) =>
+      @parts[way.section].guide
+    :add_side_path(way) | :add_place(way) => @parts[way.section].guide
+    :rename_waypoint(at, _) | :remove_waypoint(at) => match @places[at] {
+      some(section) => @parts[section].guide
+      none if @sections_at(at).any(section => @parts[section].guide == preferred) => preferred
+      none => :head
+    }
+    else => :head
+  }
+}
+
+pub fn Ground.sort(edit self) {
+  @ways.sort_by(way => (way.from[..], way.to[..], way.name[..]))
+}
+
+pub fn Ground.sections_at(self, at: Text) -> List<Int> {
+  if @places[at] is some(section) { return [section] }
+  @ways.filter(way => way.name == "" and way.touches(at)).map(way => way.section)
+}
+
+fn Way.touches(self, at: Text) -> Bool { @from == at or @to == at }
+
+fn Ground.apply(edit self, by: Person, change: Change) -> Bool {
+  match change {
+    :close(way) if way.closed_by.has(by) => return false
+    :close(way) =>
+      @replace(way, [Way { ..way, closed_by: (way.closed_by + [by]).sorted_by(it => Int(it)) }])
+    :reopen(way) => @replace(way, [Way { ..way, closed_by: [] }])
+    :time(way, times) => @replace(way, [Way { ..way, times }])
+    :divide(way, name, before, after) => {
+      if way.name != "" or not @add_place(name, way.section) { return false }
+      @replace(way, [
+        Way { ..way, to: name, times: before },
+        Way { ..way, from: name, times: after },
+      ])
+    }
+    :rename_waypoint(at, name) => return @rename_waypoint(at, name)
+    :remove_waypoint(at) => return @remove_waypoint(by, at)
+    :add_side_path(way) => return @add_side_path(by, way)
+    :add_place(way) => return @add_place(way.to, way.section) and @add_side_path(by, way)
+    :remove_path(way) if way.name == "" => return false
+    :remove_path(way) => @replace(way, [])
+    :set_exit(at, true) => @exits.add(at)
+    :set_exit(at, false) => _ = @exits.swap_remove(at)
+    :set_limit(limit) => @limit = limit
+    :add_section(part) => {
+      if not @add_place(part.end, none) { return false }
+      from = @parts.last()?.end else @start
+      @ways.push(Way { name: "", from, to: part.end, section: @parts.size, times: none })
+      @parts.push(part)
+    }
+    :hand_over(section, guide) => @parts[section].guide = guide
+    :remove_section(section) => return @remove_section(section)
+    :rename(_) | :approve | :withdraw => {}
+  }
+
+  true
+}
+
+fn Ground.replace(edit self, way: Way, others: [Way]) {
+  @ways.retain(it => it != way)
+  @ways.extend(others)
+}
+
+fn Ground.add_place(edit self, name: Text, section: Int?) -> Bool {
+  if @places.any((other, _) => other.lower_ascii() == name.lower_ascii()) { return false }
+  @places[name] = section
+  true
+}
+
+fn Ground.rename_waypoint(edit self, at: Text, name: Text) -> Bool {
+  section = @places.swap_remove(at) else never
+  if not @add_place(name, section) { return false }
+  if @exits.swap_remove(at) { @exits.add(name) }
+  if @start == at { @start = name }
+  for edit part in @parts {
+    if part.end == at { part.end = name }
+  }
+
+  for edit way in @ways {
+    if way.from == at { way.from = name }
+    if way.to == at { way.to = name }
+  }
+
+  true
+}
+
+fn Ground.is_beside_others_closed(self, by: Person, way: Way) -> Bool {
+  @ways.any(other => {
+    other.touches(way.from)
+      and other.touches(way.to)
+      and not other.closed_by.is_empty()
+      and @parts[other.section].guide != by
+  })
+}
+
+fn Ground.add_side_path(edit self, by: Person, way: Way) -> Bool {
+  if way.from == way.to or not @sections_at(way.from).has(way.section) { return false }
+  if @is_beside_others_closed(by, way) { return false }
+  @ways.push(way)
+  true
+}
+
+fn Ground.remove_waypoint(edit self, by: Person, at: Text) -> Bool {
+  if @places[at] is none or @exits.has(at) { return false }
+  if @ways.any(way => way.name != "" and way.touches(at)) { return false }
+  _ = @places.swap_remove(at)
+  first = copy @ways.first_where(way => way.to == at) else return true
+  second = copy @ways.first_where(way => way.from == at) else never
+  times = match (first.times, second.times) {
+    (some((a, b)), some((c, d))) if max(a + c, b + d) <= 1_440 => some((a + c, b + d))
+    else => none
+  }
+
+  closed_by = Person.all.filter(it => first.closed_by.has(it) or second.closed_by.has(it))
+  whole = Way { ..first, to: second.to, times, closed_by }
+  @replace(first, [])
+  @replace(second, [])
+  if @is_beside_others_closed(by, whole) { return false }
+  @ways.push(whole)
+  true
+}
+
+fn Ground.remove_section(edit self, section: Int) -> Bool {
+  end = copy @parts[section].end
+  [leg] = @ways.filter(way => way.section == section or way.touches(end)) else return false
+  is_blank =
+    leg.times is none and leg.closed_by.is_empty() and @places.all((_, it) => it != section)
+  if section != @parts.size - 1 or not is_blank { return false }
+  @replace(leg, [])
+  _ = @places.swap_remove(end)
+  _ = @exits.swap_remove(end)
+  _ = @parts.pop()
+  true
+}
+
+fn Ground.is_ready(self) -> Bool {
+  if @parts.is_empty() or @ways.any(way => way.times is none) { return false }
+
+  // No quickest way has more paths than there are places.
+  var minutes = Map<Text, Int>()
+  for at, _ in @places {
+    minutes[at] = if @exits.has(at) { 0 } else { @limit + 1 }
+  }
+
+  for _ in 0..@places.size {
+    for way in @ways.filter(it => it.closed_by.is_empty()) {
+      (out, back) = way.times else never
+      minutes[way.from] = min(minutes[way.from], out + minutes[way.to])
+      minutes[way.to] = min(minutes[way.to], back + minutes[way.from])
+    }
+  }
+
+  @ways.all(way => way.name != "" or max(minutes[way.from], minutes[way.to]) <= @limit)
+}
