@@ -2,11 +2,12 @@ import calls { Seen }
 import server/access_test { Customer }
 import server/scenarios { anonymous }
 import server/two_worlds
-import ./account { signed_in }
 import ./company { Company, place }
 import ./main { play }
 import ./people { invited }
 import ./sections
+import ./approvals
+import ./waypoints
 
 // This finds each export by itself, and fails if a guide can use what's only for a head guide, or a
 // visitor or someone who has left can use anything. All guides work on the same traverses.
@@ -20,13 +21,23 @@ test "each route is kept to the people that it's for" with scenarios {
 test "only a head guide can tell what a guide's email address is" with scenarios {
   set_time_limit(5m)
   two_worlds.run(play, worlds => {
-    (head, (bo, _)) = (signed_in("head"), invited("bo"))
+    team = company.with_exits()
+    (head, bo) = (copy team.head, copy team.bo)
     _ = worlds.secretly_either(
       owner: head,
       outsiders: [bo, anonymous()],
-      () => head.post_call(Server.people.invite("Ann", "ann@example.com", :guide)),
-      () => head.post_call(Server.people.invite("Ann", "amy@example.com", :guide)),
+      () => head.post_call(Server.people.invite("Cy", "cy@example.com", :guide)),
+      () => head.post_call(Server.people.invite("Cy", "cyd@example.com", :guide)),
     )
+
+    // The test can't make up these calls, whose arguments have to agree.
+    peak = team.waypoint("Peak")
+    seen = Seen.of(team.plan().place(peak))
+    for outsider in [anonymous(), copy bo] {
+      _ = outsider.post_call(Server.approvals.approve(team.id, Seen.of(team.sheet().revision)))
+      _ = outsider.post_call(Server.approvals.set_exit(team.id, peak, seen, true))
+      _ = outsider.post_call(Server.waypoints.remove(team.id, peak, seen))
+    }
   })
 }
 

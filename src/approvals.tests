@@ -100,16 +100,24 @@ test "a plan that has changed since it was seen is neither approved nor deleted"
 
 test "when an approval races a closure, the traverse ends up unapproved, whichever is first" {
   play(() => {
-    simulate(only: [], () => {
-      team = with_exits()
-      approving = Server.approvals.approve(team.id, Seen.of(team.sheet().revision))
-      closing = Server.closures.close(team.id, team.path("Hut", "Road"), "Rockfall")
-      _ = tasks.map_index(2, i => {
-        if i == 0 { team.head.post_call(approving) } else { team.bo.post_call(closing) }
+    team = with_exits()
+    revision = team.sheet().revision
+    approving = Server.approvals.approve(team.id, Seen.of(revision))
+    closing = Server.closures.close(team.id, team.path("Hut", "Road"), "Rockfall")
+    statuses = simulate(only: [], () => {
+      tasks.map_index(2, i => {
+        if i == 0 {
+          team.head.post_call(approving).status()
+        } else {
+          team.bo.post_call(closing).status()
+        }
       })
-
-      expect team.reasons("Hut", "Road") == ["Rockfall"] and not team.is_approved()
     })
+
+    expect team.reasons("Hut", "Road") == ["Rockfall"] and not team.is_approved()
+
+    // The approval was either saved and then ended, or refused.
+    expect (statuses, team.sheet().revision - revision) is ([200, 200], 2) | ([400, 200], 1)
   })
 }
 

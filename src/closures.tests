@@ -55,12 +55,34 @@ test "a reopening doesn't lift a closure that its guide hasn't seen" {
 
 test "three guides close a path at once, and every reason is kept" {
   play(() => {
+    team = with_paths()
+    (guides, track) = ([copy team.ann, copy team.bo, copy team.head], team.path("Hut", "Road"))
     simulate(only: [], () => {
-      team = with_paths()
-      (guides, track) = ([copy team.ann, copy team.bo, copy team.head], team.path("Hut", "Road"))
       _ = tasks.map_index(3, i => guides[i].post_call(Server.closures.close(team.id, track, "{i}")))
-      expect team.reasons("Hut", "Road").sorted() == ["0", "1", "2"]
     })
+
+    expect team.reasons("Hut", "Road").sorted() == ["0", "1", "2"]
+  })
+}
+
+test "a closure that races the division of its leg is on both halves, or its guide is told" {
+  play(() => {
+    team = with_paths()
+    leg = team.path("Col", "Hut")
+    closing = Server.closures.close(team.id, leg, "Ice")
+    dividing = Server.waypoints.add(team.id, leg, place("Tarn"), times(9, 9), times(9, 9))
+    statuses = simulate(only: [], () => {
+      tasks.map_index(2, i => {
+        if i == 0 {
+          team.bo.post_call(closing).status()
+        } else {
+          team.ann.post_call(dividing).status()
+        }
+      })
+    })
+
+    reasons = team.reasons("Col", "Tarn") + team.reasons("Tarn", "Hut")
+    expect (statuses, reasons) is ([200, 200], ["Ice", "Ice"]) | ([404, 200], [])
   })
 }
 
