@@ -48,7 +48,7 @@ test "in long mixes, each kind of change is both accepted and refused" with scen
   set_time_limit(5m)
   play(() => {
     var rng = random.new(1), outcomes = Set<(Deed, Bool)>()
-    for round in 0..6 {
+    for round in 0..15 {
       moves = List.filled_by(100, _ => Move {
         by: Person.all[rng.below(3)],
         manner: Manner.all[rng.below(4)],
@@ -116,12 +116,15 @@ fn choose_change(ground: Ground, move: Move, fresh_name: Text) -> Change {
   name = if pick % 7 == 6 { way.from.upper_ascii() } else { copy fresh_name }
   side_section = if other % 5 == 4 { section } else { way.section }
   side = Way { name: fresh_name, from: way.from, to: at, section: side_section, times: pace }
+
+  // Closed paths and side paths are few, and most rules are about them, so they're favoured.
   closed = ground.ways.filter(it => not it.closed_by.is_empty())
+  tracks = ground.ways.filter(it => it.name != "")
 
   match move.deed {
-    :close => :close(way)
+    :close => :close(if other % 2 == 0 { way } else { choose(tracks + [way], pick) })
     :reopen => :reopen(choose(closed + [way], other))
-    :time => :time(way, pace)
+    :time => :time(choose(closed + [way], other), pace)
     :divide => :divide(
       choose(closed + [way], other),
       name,
@@ -137,7 +140,7 @@ fn choose_change(ground: Ground, move: Move, fresh_name: Text) -> Change {
       )
     }
     :add_place => :add_place(Way { ..side, to: name })
-    :remove_path => :remove_path(way)
+    :remove_path => :remove_path(choose(closed + tracks + [way], other))
     :set_exit => :set_exit(at, pick % 3 != 0)
     :set_limit => :set_limit(Int(pick) * 2 + 1)
     :add_section => :add_section(Part { guide, end: name })
