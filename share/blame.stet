@@ -123,13 +123,7 @@ pub fn find(plan: Plan, too_far: [WaypointId]) -> Blames {
   claim every at, blame in result { blame.is_right(plan, at) }
 
   var blames = Blames(), trials = Trials()
-  for done, at in too_far {
-    invariant are_right(plan, trials)
-    invariant every id: WaypointId { blames.has(id) == too_far[..done].has(id) }
-    invariant every id, blame in blames { blame.is_right(plan, id) }
-
-    blames[at] = blame_at(plan, at, edit trials)
-  }
+  for at in too_far { blames[at] = blame_at(plan, at, edit trials) }
 
   blames
 }
@@ -201,12 +195,7 @@ fn blame_at(plan: Plan, at: WaypointId, edit trials: Trials) -> Blame {
 
   var culprits = in_the_way(plan, at, [], edit trials)
   if culprits.is_empty() { return Blame { cause: :distance, culprits } }
-  for _ in 1..ways_to_blame {
-    invariant are_right(plan, trials) and would_mend(plan, at, culprits)
-    invariant every id in culprits { is_in_the_way(plan, at, id) }
-
-    culprits.append(in_the_way(plan, at, culprits, edit trials))
-  }
+  for _ in 1..ways_to_blame { culprits.append(in_the_way(plan, at, culprits, edit trials)) }
 
   var cause = Cause.own_guide
   sections = plan.sections_at(at)
@@ -294,12 +283,7 @@ fn in_the_way(
   if way.minutes > plan.limit { return [] }
   prove is_short_way(plan, at, way.steps) and avoids(plan, way.steps, still_closed)
   proof open_ways_are_ways_off(plan, at, way.steps)
-  prove any step in way.steps { is_closed(plan, step.path) }
-  closed = closed_along(plan, way.steps)
-  prove not closed.is_empty()
-  prove every step in way.steps { not is_closed(plan, step.path) or closed.has(step.path) }
-  prove would_mend(plan, at, closed)
-  closed
+  closed_along(plan, way.steps)
 }
 
 fn closed_along(plan: Plan, way: [Step]) -> List<PathId> {

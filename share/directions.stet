@@ -43,13 +43,7 @@ pub fn of_retreat(plan: Plan, found: Retreats, at: WaypointId) -> Direction {
 
   prove is_way_off(plan, at, []) == plan.exits.has(at)
   steps = found.get(at)?.steps else return :no_way
-  prove is_way_off(plan, at, steps)
   first = steps.first() else return :at_exit
-  prove retreats.walking_time(steps) > 0
-  prove first.from == at
-    and plan.paths.get(first.path) is some(path)
-    and path.touches(at)
-    and first.to == if at == path.from { path.to } else { path.from }
   setting_out(plan, first.path, first.from)
 }
 

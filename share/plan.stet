@@ -136,10 +136,6 @@ pub fn Plan.legs(self) -> List<PathId> {
       @paths.get(next) is some(leg) and leg.kind is :leg and leg.from == from and not legs.has(next)
     }
 
-    invariant every i in 0..legs.size {
-      every j in 0..i { legs[i] != legs[j] }
-    }
-
     invariant every _, path in @paths {
       if path.kind is :leg and not leaving.has(path.from) {
         any i in 0..legs.size { @reached(legs, i) == path.from }

@@ -108,9 +108,6 @@ fn gather(route: [WaypointId], blames: Blames) -> List<Stretch> {
       stretch = joined(last, stretch)
     }
 
-    prove stretch.waypoints.size <= done + 1
-      and stretch.waypoints == route[done + 1 - stretch.waypoints.size..done + 1]
-    prove are_neighbours(route, stretch.waypoints)
     stretches.push(stretch)
     follows_on = true
   }

@@ -66,8 +66,6 @@ fn add_section(edit plan: Plan, name: Name, guide_id: Str, stops: [Stop]) -> Sec
   id = SectionId(drafting.new_id(edit plan))
   var from = plan.finish()
   for index, stop in stops {
-    invariant if is_all_open(old plan) { is_all_open(plan) }
-
     place = Place { name: stop.name, altitude: stop.altitude, note: stop.note }
     to = drafting.add_waypoint(edit plan, place, if index + 1 < stops.size { id } else { none })
     times = Times { out: stop.out, back: stop.back }

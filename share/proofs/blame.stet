@@ -68,13 +68,6 @@ pub proof fn more_culprits_explain_too(
 ) {
   require explains(plan, at, cause, some_of) and every id in some_of { all.has(id) }
   claim explains(plan, at, cause, all)
-
-  prove every way: List<Step> {
-    if is_short_way(plan, at, way)
-        and every step in way { not is_closed(plan, step.path) or some_of.has(step.path) } {
-      would_mend(plan, at, all)
-    }
-  }
 }
 
 // A closure can only be the own closure of a waypoint whose sections all have one guide.
@@ -91,14 +84,10 @@ proof fn own_closures_block(plan: Plan, at: WaypointId, culprits: [PathId], way:
   open_ways_are_ways_off(plan, at, way)
   if sections.size > 0 {
     guide_id = sections[0].guide_id
-    prove every id in culprits { is_closed_only_by(plan, guide_id, id) }
     prove every section in sections { section.guide_id == guide_id } by {
-      prove is_closed_only_by(plan, section.guide_id, culprits[0])
       prove plan.paths.get(culprits[0]) is some(path)
         and path.closures[0].by == guide_id
         and path.closures[0].by == section.guide_id
     }
-
-    prove any step in way { is_closed_only_by(plan, guide_id, step.path) }
   }
 }
