@@ -7,12 +7,13 @@ The brief is silent on these. Each has been decided as it says here.
 - **May the head guide approve a route that's over the limit?** No. To accept a longer retreat, they raise the limit.
 - **Does the limit apply between waypoints?** No. The furthest point of each leg is estimated, and gets a caution if it's over the limit, but it doesn't stop an approval.
 - **What if a section's guide is away, and a path should be reopened?** The head guide hands the section to someone else, who may be themselves. The history shows that.
+- **May a guide remove a waypoint, if the joined leg would have the same ends as another section's closed path?** No, since an open leg would then stand beside it. That path's guide has to reopen or remove it first.
 
 ## Rules that must always hold
 Who may see and do what:
 - Apart from the first head guide, only people who have been invited can sign in. They can all see every traverse, and a visitor sees none.
 - Only a head guide sees people's email addresses.
-- Only a head guide starts or deletes a traverse, gives out its sections, marks its exits, sets its limit or approves it.
+- Only a head guide starts, renames or deletes a traverse, gives out its sections, marks its exits, sets its limit, approves it or withdraws the approval.
 - Only a section's guide enters its waypoints, paths and times. The waypoints where sections start and end are set by the head guide, and the guides on either side may edit them too.
 - Any guide can close any path, in their own name and with a reason.
 - Only a section's guide can reopen its paths, or remove one that's closed. Being head guide, or having closed it, isn't enough.
@@ -37,9 +38,10 @@ Approval:
 - Places off the route are given retreats too, but the limit isn't enforced for them.
 - A closure blocks both directions. Several guides can each add a reason, and a reopening lifts them all, provided that its guide has seen them all.
 - Removing a waypoint joins its legs, and adds up their times.
-- A waypoint can't be removed while it's an exit, while a side path joins it, or while the joined leg would have the same ends as another guide's closed path.
+- A waypoint can't be removed while it's an exit, while a side path joins it, or while the joined leg would have the same ends as another section's closed path.
 - A closure is "another guide's" if anyone but the stretch's own guide made it. Where two sections meet, every closure is another's to one of the two guides.
-- A stretch names the closures on the three quickest blocked ways from each of its waypoints that would be within the limit. If another guide's closures alone block such a way, it always names theirs.
+- A stretch names the closures on the three quickest blocked ways from each of its waypoints that would be within the limit. If other guides' closures alone block such a way, it always names at least one of those. Where two sections meet, that holds for each of the two guides.
+- The list of traverses alerts a guide to the closures by others that are in the way of their own waypoints.
 - If two ways off are equally quick, one is shown, and the waypoint's panel lists the time by each path.
 - A closed leg doesn't by itself stop an approval, since there may be a way round. The head guide is reminded of it first.
 - Renaming a traverse, or saving a form unchanged, leaves the approval in place.

@@ -12,21 +12,42 @@ Open http://127.0.0.1:8081 and sign in with those, as the head guide. Load the e
 Proved for every plan:
 - Each retreat leads to an exit along open paths, and its time adds up theirs for the direction walked.
 - No way off is quicker, and a waypoint is left without a retreat only if it has none.
-- The stretches hold just those waypoints of the route that are over the limit or cut off. Listing the route's waypoints is only tested.
+- The route lists the waypoints along its legs in walking order, and leaves none out.†
+- Forward, back or side path is the way that the retreat sets out: to the route's next waypoint, to the one before, or along a side path.† Just the exits say "Safe exit", and just the waypoints that are cut off say "No way off".
+- The stretches hold just those waypoints of the route that are over the limit or cut off. Each stretch's waypoints are neighbours.
+- A stretch is put down to distance just when it would be too far with every path open. Otherwise, each path that it names is closed and on a way within the limit from one of its waypoints, and reopening them all would bring each waypoint within the limit.
+- A stretch is put down to its own guide only if they've closed every such way themselves, and it names nobody else's closure. Otherwise it's put down to another guide, and names a closure of theirs.
+- A guide's alerts are drawn only from others' closures that are in the way of their own waypoints. Such a waypoint is never missed if others alone block a way within the limit. Turning those into the list's sentences is only tested.
 
 Proved for every mutation, and also checked as each change is saved:
-- Only a section's guide can reopen or remove its closed paths, unless the head guide deletes the whole traverse.
-- Any change to a plan, such as a time or a closure, removes its approval.
-- Only a head guide approves, and only a plan that has all its times and is within its limit at every waypoint of the route.
-- Only a head guide starts or deletes a traverse, or sets its sections, exits or limit.
+- Only a section's guide enters its waypoints, paths and times, apart from a section's first blank leg, and what a traverse starts with. Where sections meet, only a head guide or a guide on either side edits the waypoint.
+- Only a section's guide can reopen or remove its closed paths, or add a path with the same ends as one, unless the head guide deletes the whole traverse.
+- When a closed leg is divided or joined, every new leg has all of its closures.
+- Nobody closes a path in another's name.
+- Any change to a plan, such as a time or a closure, removes its approval. Short of that, only a head guide withdraws one.
+- Only a head guide approves, and only a plan that has all its times and a way off within the limit from both ends of every leg.†
+- Only a head guide starts, renames or deletes a traverse, sets its sections, exits or limit, or sets another person's name.
 - Every change to a traverse has an entry in its author's name, which stays as it is until the traverse is deleted. What the entry says is only tested.
 
-Checked as each change is saved, and tested, but not proved: only a section's guide enters its waypoints, paths and times; nobody closes a path in another's name; and a route is one unbroken line.
+Proved of one mutation each, so a new way to do the same thing would need its own claim:
+- Approving succeeds only for the revision that the head guide sent, and leaves that plan as it is. A head guide who sends the current revision of a ready plan isn't refused.
+- Any guide can close any path that they haven't closed already.
+- A section's guide can reopen a closed path just when the closures that they sent are all that it has.
 
-Only tested: that people can do what they should be able to; which closures are blamed for a stretch; the estimates between waypoints; refusing a decision from a screen that's out of date; signing in, and keeping email addresses from guides; and everything that the page shows.
+† These rest on a rule that's checked as each change is saved, and tested, but not proved: a route is one unbroken line, with each waypoint in its section.
+
+The proofs take the store's word for saving rows, and say nothing of a call that panics. The rules about changes don't cover rows that an earlier release saved.
+
+Only tested:
+- That the other valid changes are accepted, and do just what was asked. Generated mixes of changes are compared with a plain model, in src/model.tests.
+- That neighbours with the same cause share one stretch, and that a stretch names the three quickest blocked ways.
+- The times of a waypoint's other choices, and the estimates between waypoints.
+- Refusing any other decision from a screen that's out of date, and that the page sends what was on its screen.
+- Signing in, and keeping email addresses from guides.
+- How the page shows all of this, including its preview of a closure.
 
 ## Where things are
-- share/ has the plan, and all that's worked out from one, for both the server and the page. Start at plan.stet and retreats.stet.
+- share/ has the plan, and all that's worked out from one, for both the server and the page. Start at plan.stet and retreats.stet. blame.stet says whose closure has put a waypoint too far.
 - src/ is the server. state.stet has the saved data and its rules, and access.stet says who may do what. No table is private, since every guide may see all of them.
 - site/ is the page, which starts in site/src/app.stet.
 
