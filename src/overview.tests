@@ -50,6 +50,24 @@ test "an alert names only the closures that are in the way of the guide's own wa
   })
 }
 
+test "a guide who has cut off their own waypoint isn't told that another guide did" with test_tabs {
+  play(() => {
+    // Col is 130 minutes from Road and 170 from End, so it doesn't need the track that Bo closes.
+    team = with_exits()
+    team.set_limit(team.head, 200)
+    team.set_times(team.bo, "Peak", "End", 20, 150)
+    team.close(team.ann, "Start", "Col")
+    team.close(team.ann, "Col", "Hut")
+    team.close(team.bo, "Hut", "Road")
+    expect team.ann.send(Server.overview.list())[0].alerts == []
+
+    tab = team.open(team.ann)
+    expect tab.texts(css("article.stretch p"))
+      == ["Its own guide's closure has put safety too far away. Guided by ann."]
+    expect tab.texts(css("article.stretch li strong")) == ["Start – Col", "Col – Hut"]
+  })
+}
+
 test "a traverse that's still being entered lists what it lacks, and has no total time" {
   play(() => {
     listed = with_blank_sections().head.send(Server.overview.list())
