@@ -65,20 +65,27 @@ spec fn would_mend(plan: Plan, at: WaypointId, paths: [PathId]) -> Bool {
   }
 }
 
+// Others' closures make no difference: its own guide has closed every way that's short enough, and
+// lifting just their own closures would bring it within the limit.
+spec fn is_own_doing(plan: Plan, at: WaypointId) -> Bool {
+  (every way: List<Step> {
+    if is_short_way(plan, at, way) {
+      any step in way { is_own_closure(plan, at, step.path) }
+    }
+  })
+    and any way: List<Step> {
+      is_short_way(plan, at, way)
+        and every step in way { not is_closed(plan, step.path) or is_own_closure(plan, at, step.path) }
+    }
+}
+
 pub spec fn explains(plan: Plan, at: WaypointId, cause: Cause, culprits: [PathId]) -> Bool {
   match cause {
     :distance => every way: List<Step> { not is_short_way(plan, at, way) }
-
-    // Its guide has closed every way that's short enough, so others' closures make no difference.
-    :own_guide => would_mend(plan, at, culprits) and every way: List<Step> {
-      if is_short_way(plan, at, way) {
-        any step in way { is_own_closure(plan, at, step.path) }
-      }
-    }
-
-    :another_guide => would_mend(plan, at, culprits) and any id in culprits {
-      is_in_the_way(plan, at, id) and not is_own_closure(plan, at, id)
-    }
+    :own_guide => would_mend(plan, at, culprits) and is_own_doing(plan, at)
+    :another_guide => would_mend(plan, at, culprits)
+      and not is_own_doing(plan, at)
+      and any id in culprits { is_in_the_way(plan, at, id) and not is_own_closure(plan, at, id) }
   }
 }
 
@@ -92,6 +99,14 @@ spec fn has_closed_every_way(plan: Plan, at: WaypointId, guide_id: Str) -> Bool 
     if is_short_way(plan, at, way) {
       any step in way { is_closed_only_by(plan, guide_id, step.path) }
     }
+  }
+}
+
+// This is `is_own_doing` for just one guide, which differs where two sections meet.
+spec fn is_doing_of(plan: Plan, at: WaypointId, guide_id: Str) -> Bool {
+  has_closed_every_way(plan, at, guide_id) and any way: List<Step> {
+    is_short_way(plan, at, way)
+      and every step in way { not is_closed(plan, step.path) or is_closed_only_by(plan, guide_id, step.path) }
   }
 }
 
@@ -133,10 +148,12 @@ pub fn find(plan: Plan, too_far: [WaypointId]) -> Blames {
 pub fn find_for_guide(plan: Plan, too_far: [WaypointId], guide_id: Str) -> Blames {
   proved require every at in too_far { has_no_short_retreat(plan, at) }
 
-  // They're never alerted to their own closure, or to one that isn't in their way.
+  // They're never alerted to their own closure, to one that isn't in their way, or when others'
+  // closures make no difference.
   claim every at, blame in result {
     too_far.has(at)
       and plan.is_guide_at(guide_id, at)
+      and not is_doing_of(plan, at, guide_id)
       and blame.culprits.size > 0
       and every id in blame.culprits {
         is_in_the_way(plan, at, id) and not is_closed_only_by(plan, guide_id, id)

@@ -115,3 +115,38 @@ test "a waypoint that only other guides' closures put too far is highlighted as 
     }
   }
 }
+
+// Whether the waypoint would be too far if just this guide's closures stood.
+fn is_too_far_by(plan: Plan, at: WaypointId, guide_id: Str) -> Bool {
+  var alone = copy plan
+  for id, path in plan.paths {
+    alone.paths[id] = Path { ..path, closures: path.closures.filter(it => it.by == guide_id) }
+  }
+
+  is_too_far(plan, retreats.find(alone), at)
+}
+
+test "a guide is alerted just when the other's closures make a difference" (
+  links: [Link; 10],
+  exit: Spot,
+) {
+  plan = tangle(links, [exit], limit: 180)
+  (guide, other) = each(("ann", "bo"), ("bo", "ann"))
+  found = retreats.find(plan)
+
+  // A path that both have closed counts as the other's.
+  var parted = copy plan
+  for id, path in plan.paths {
+    others = path.closures.filter(it => it.by == other)
+    if not others.is_empty() { parted.paths[id] = Path { ..path, closures: others } }
+  }
+
+  expected = plan.route().filter(at => {
+    plan.is_guide_at(guide, at)
+      and is_too_far(plan, found, at)
+      and not is_too_far_by(parted, at, "nobody")
+      and (is_too_far_by(parted, at, other) or not is_too_far_by(parted, at, guide))
+  })
+
+  expect find_for_guide(plan, found, guide).flat_map(stretch => stretch.waypoints) == expected
+}
