@@ -40,7 +40,8 @@ Approval:
 - Removing a waypoint joins its legs, and adds up their times.
 - A waypoint can't be removed while it's an exit, while a side path joins it, or while the joined leg would have the same ends as another section's closed path.
 - A closure is "another guide's" if anyone but the stretch's own guide made it. Where two sections meet, every closure is another's to one of the two guides.
-- A stretch names the closures on the three quickest blocked ways from each of its waypoints that would be within the limit. If other guides' closures alone block such a way, it always names at least one of those. Where two sections meet, that holds for each of the two guides.
+- Another guide isn't blamed, and there's no alert, if a guide's own closures are enough to put their waypoint too far, and lifting just those would mend it.
+- A stretch names the closures on up to three blocked ways within the limit from each of its waypoints: the quickest, and then the quickest that avoid the closures named so far. If other guides' closures alone block such a way, it always names at least one of those. Where two sections meet, that holds for each of the two guides.
 - The list of traverses alerts a guide to the closures by others that are in the way of their own waypoints.
 - If two ways off are equally quick, one is shown, and the waypoint's panel lists the time by each path.
 - A closed leg doesn't by itself stop an approval, since there may be a way round. The head guide is reminded of it first.

@@ -74,8 +74,9 @@ spec fn is_own_doing(plan: Plan, at: WaypointId) -> Bool {
     }
   })
     and any way: List<Step> {
-      is_short_way(plan, at, way)
-        and every step in way { not is_closed(plan, step.path) or is_own_closure(plan, at, step.path) }
+      is_short_way(plan, at, way) and every step in way {
+        not is_closed(plan, step.path) or is_own_closure(plan, at, step.path)
+      }
     }
 }
 
@@ -85,7 +86,9 @@ pub spec fn explains(plan: Plan, at: WaypointId, cause: Cause, culprits: [PathId
     :own_guide => would_mend(plan, at, culprits) and is_own_doing(plan, at)
     :another_guide => would_mend(plan, at, culprits)
       and not is_own_doing(plan, at)
-      and any id in culprits { is_in_the_way(plan, at, id) and not is_own_closure(plan, at, id) }
+      and any id in culprits {
+        is_in_the_way(plan, at, id) and not is_own_closure(plan, at, id)
+      }
   }
 }
 
@@ -105,8 +108,9 @@ spec fn has_closed_every_way(plan: Plan, at: WaypointId, guide_id: Str) -> Bool 
 // This is `is_own_doing` for just one guide, which differs where two sections meet.
 spec fn is_doing_of(plan: Plan, at: WaypointId, guide_id: Str) -> Bool {
   has_closed_every_way(plan, at, guide_id) and any way: List<Step> {
-    is_short_way(plan, at, way)
-      and every step in way { not is_closed(plan, step.path) or is_closed_only_by(plan, guide_id, step.path) }
+    is_short_way(plan, at, way) and every step in way {
+      not is_closed(plan, step.path) or is_closed_only_by(plan, guide_id, step.path)
+    }
   }
 }
 
@@ -169,12 +173,16 @@ pub fn find_for_guide(plan: Plan, too_far: [WaypointId], guide_id: Str) -> Blame
 
   own = closed_only_by(plan, guide_id)
   found = find(plan, too_far.filter(at => plan.is_guide_at(guide_id, at)))
-  var blames = Blames()
+  var blames = Blames(), trials = Trials()
   for at, blame in found {
+    invariant are_right(plan, trials)
     invariant every place, one in blames {
-      found.has(place) and one.culprits.size > 0 and every id in one.culprits {
-        is_in_the_way(plan, place, id) and not is_closed_only_by(plan, guide_id, id)
-      }
+      found.has(place)
+        and not is_doing_of(plan, place, guide_id)
+        and one.culprits.size > 0
+        and every id in one.culprits {
+          is_in_the_way(plan, place, id) and not is_closed_only_by(plan, guide_id, id)
+        }
     }
 
     invariant every place, _ in found {
@@ -182,6 +190,7 @@ pub fn find_for_guide(plan: Plan, too_far: [WaypointId], guide_id: Str) -> Blame
     }
 
     prove plan.is_guide_at(guide_id, at) and names_others(plan, at, guide_id, blame.culprits)
+    if are_whole_reason(plan, at, own, edit trials) { continue }
     culprits = blame.culprits.filter(id => not own.has(id))
     if not culprits.is_empty() { blames[at] = Blame { cause: :another_guide, culprits } }
   }
@@ -198,42 +207,56 @@ fn closed_only_by(plan: Plan, guide_id: Str) -> List<PathId> {
   })
 }
 
+fn own_closures(plan: Plan, at: WaypointId) -> List<PathId> {
+  claim every id: PathId { result.has(id) == is_own_closure(plan, at, id) }
+
+  sections = plan.sections_at(at)
+  plan.paths.keys().filter(id => {
+    closures = plan.path(id).closures
+    not closures.is_empty()
+      and sections.all(section => closures.all(closure => closure.by == section.guide_id))
+  })
+}
+
+fn closed_apart_from(plan: Plan, paths: [PathId]) -> List<PathId> {
+  claim every id: PathId {
+    result.has(id) == (is_closed(plan, id) and not paths.has(id))
+  }
+
+  plan.paths.keys().filter(id => plan.path(id).is_closed() and not paths.has(id))
+}
+
 // What the retreats would be if only these paths were closed. Neighbours ask for the same ones.
 type Trials = Map<List<PathId>, Retreats>
 
 // Each way costs a search. With no bound, a large plan with every side path closed takes seconds.
 const ways_to_blame = 3
 
-// Blames the closures on the way that would be quickest if nothing were closed, and then on the
-// next ways round those. So each culprit is on a way within the limit, and is never merely nearby.
+// Each culprit is on a way within the limit, and is never merely nearby.
 fn blame_at(plan: Plan, at: WaypointId, edit trials: Trials) -> Blame {
   proved require are_right(plan, trials) and has_no_short_retreat(plan, at)
   claim are_right(plan, trials) and result.is_right(plan, at)
 
-  var culprits = in_the_way(plan, at, [], edit trials)
-  if culprits.is_empty() { return Blame { cause: :distance, culprits } }
-  for _ in 1..ways_to_blame { culprits.append(in_the_way(plan, at, culprits, edit trials)) }
-
-  var cause = Cause.own_guide
-  sections = plan.sections_at(at)
-  for done, section in sections {
-    invariant are_right(plan, trials) and would_mend(plan, at, culprits) and cause is not :distance
-    invariant every id in culprits { is_in_the_way(plan, at, id) }
-    invariant every i in 0..done { names_others(plan, at, sections[i].guide_id, culprits) }
-    invariant if cause is :own_guide {
-      every i in 0..done {
-        every id in culprits { is_closed_only_by(plan, sections[i].guide_id, id) }
-      }
-    } else {
-      any id in culprits { not is_own_closure(plan, at, id) }
-    }
-
-    if name_others(plan, at, section.guide_id, edit culprits, edit trials) {
-      cause = :another_guide
-    }
+  own = own_closures(plan, at)
+  if are_whole_reason(plan, at, own, edit trials) {
+    culprits = on_blocked_ways(plan, at, closed_apart_from(plan, own), edit trials)
+    return Blame { cause: :own_guide, culprits }
   }
 
-  prove if cause is :own_guide {
+  prove not is_own_doing(plan, at)
+  var culprits = on_blocked_ways(plan, at, [], edit trials)
+  if culprits.is_empty() { return Blame { cause: :distance, culprits } }
+
+  sections = plan.sections_at(at)
+  for done, section in sections {
+    invariant are_right(plan, trials) and would_mend(plan, at, culprits) and culprits.size > 0
+    invariant every id in culprits { is_in_the_way(plan, at, id) }
+    invariant every i in 0..done { names_others(plan, at, sections[i].guide_id, culprits) }
+
+    name_others(plan, at, section.guide_id, edit culprits, edit trials)
+  }
+
+  prove if every id in culprits { is_own_closure(plan, at, id) } {
     every way: List<Step> {
       if is_short_way(plan, at, way) {
         any step in way { is_own_closure(plan, at, step.path) }
@@ -249,32 +272,76 @@ fn blame_at(plan: Plan, at: WaypointId, edit trials: Trials) -> Blame {
     }
   }
 
-  Blame { cause, culprits }
+  Blame { cause: :another_guide, culprits }
 }
 
-// However many ways a guide has closed, they don't hide one that another guide has. Returns whether
-// any culprit is another's.
+// Whether these closed paths block every way that's short enough, and reopening just them would do.
+fn are_whole_reason(plan: Plan, at: WaypointId, paths: List<PathId>, edit trials: Trials) -> Bool {
+  proved require are_right(plan, trials) and has_no_short_retreat(plan, at)
+  claim are_right(plan, trials)
+  claim result
+    == (would_mend(plan, at, paths) and every way: List<Step> {
+      not (is_short_way(plan, at, way) and avoids(plan, way, paths))
+    })
+
+  in_the_way(plan, at, paths, edit trials).is_empty()
+    and not in_the_way(plan, at, closed_apart_from(plan, paths), edit trials).is_empty()
+}
+
+// The closed paths on the quickest way that avoids `still_closed`, and then on the next ways round
+// those.
+fn on_blocked_ways(
+  plan: Plan,
+  at: WaypointId,
+  still_closed: List<PathId>,
+  edit trials: Trials,
+) -> List<PathId> {
+  proved require are_right(plan, trials) and has_no_short_retreat(plan, at)
+  claim are_right(plan, trials)
+  claim every id in result { is_in_the_way(plan, at, id) and not still_closed.has(id) }
+  claim if result.is_empty() {
+    every way: List<Step> {
+      not (is_short_way(plan, at, way) and avoids(plan, way, still_closed))
+    }
+  } else {
+    would_mend(plan, at, result)
+  }
+
+  var closed = in_the_way(plan, at, still_closed, edit trials)
+  if closed.is_empty() { return closed }
+  var avoided = still_closed + closed
+  for _ in 1..ways_to_blame {
+    invariant are_right(plan, trials) and closed.size > 0 and would_mend(plan, at, closed)
+    invariant every id in closed { is_in_the_way(plan, at, id) and not still_closed.has(id) }
+    invariant every id in still_closed { avoided.has(id) }
+
+    next = in_the_way(plan, at, avoided, edit trials)
+    closed.extend(next)
+    avoided.extend(next)
+  }
+
+  closed
+}
+
+// However many ways a guide has closed, they don't hide one that another guide has.
 fn name_others(
   plan: Plan,
   at: WaypointId,
   guide_id: Str,
   edit culprits: List<PathId>,
   edit trials: Trials,
-) -> Bool {
+) {
   proved require are_right(plan, trials) and has_no_short_retreat(plan, at)
   claim are_right(plan, trials) and names_others(plan, at, guide_id, culprits)
   claim every id in old culprits { culprits.has(id) }
   claim every id in culprits { (old culprits).has(id) or is_in_the_way(plan, at, id) }
-  claim result == any id in culprits { not is_closed_only_by(plan, guide_id, id) }
-  claim result or culprits == old culprits
 
   own = closed_only_by(plan, guide_id)
-  if culprits.any(id => not own.has(id)) { return true }
+  if culprits.any(id => not own.has(id)) { return }
   others = in_the_way(plan, at, own, edit trials)
-  if others.is_empty() { return false }
+  if others.is_empty() { return }
   culprits.extend(others)
   prove culprits.has(others[0]) and not is_closed_only_by(plan, guide_id, others[0])
-  true
 }
 
 // The closed paths on the quickest way that avoids `still_closed`, if that's within the limit.
