@@ -63,6 +63,20 @@ test "a guide's own closure, plain distance and being cut off are told apart" wi
   })
 }
 
+test "closures that cut off a waypoint aren't called blameless, though it was already too far"
+    with test_tabs {
+  play(() => {
+    team = with_exits()
+    team.set_limit(team.head, 80)
+    team.close(team.ann, "Hut", "Peak")
+    team.close(team.ann, "Peak", "End")
+    tab = team.open(team.bo)
+    expect tab.texts(css("article.stretch h2")) == ["Peak: no way off"]
+    expect tab.texts(css("article.stretch p"))
+      == ["Too far from safety even with every path open. Guided by bo."]
+  })
+}
+
 test "a leg whose middle is over the limit gets a caution" with test_tabs {
   play(() => {
     // From Hut, turning back starts 80 + 90 - 60 = 110 minutes ahead, and loses 180 over the leg.
