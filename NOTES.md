@@ -39,7 +39,7 @@ Approval:
 - A closure blocks both directions. Several guides can each add a reason, and a reopening lifts them all, provided that its guide has seen them all.
 - Removing a waypoint joins its legs, and adds up their times.
 - A waypoint can't be removed while it's an exit, while a side path joins it, or while the joined leg would have the same ends as another section's closed path.
-- A closure is "another guide's" if anyone but the stretch's own guide made it. Where two sections meet, every closure is another's to one of the two guides.
+- A closure is "another guide's" if anyone but the stretch's own guide made it. A path that both have closed counts as the other's. Where two sections meet, every closure is another's to one of the two guides.
 - Another guide isn't blamed, and there's no alert, if a guide's own closures are enough to put their waypoint too far, and lifting just those would mend it.
 - A stretch names the closures on up to three blocked ways within the limit from each of its waypoints: the quickest, and then the quickest that avoid the closures named so far. If other guides' closures alone block such a way, it always names at least one of those. Where two sections meet, that holds for each of the two guides.
 - The list of traverses alerts a guide to the closures by others that are in the way of their own waypoints.

@@ -56,7 +56,7 @@ test "a guide's own closure, plain distance and being cut off are told apart" wi
       == ["Col: no way off", "Hut to Peak: up to 31 min over the limit"]
     expect tab.texts(css("article.stretch p")) == [
       "Its own guide's closure has put safety too far away. Guided by ann.",
-      "Too far from safety, and no closure is to blame. Guided by ann and bo.",
+      "Too far from safety even with every path open. Guided by ann and bo.",
     ]
 
     expect tab.texts(css(".stats dd")) == ["59 min", "No way off", "3 of 5", "2"]

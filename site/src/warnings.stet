@@ -13,7 +13,7 @@ import ./survey { Survey }
 table verdict(cause: Cause) -> Str {
   :another_guide => "Another guide's closure has put safety too far away"
   :own_guide     => "Its own guide's closure has put safety too far away"
-  :distance      => "Too far from safety, and no closure is to blame"
+  :distance      => "Too far from safety even with every path open"
 }
 
 pub view Warnings(sheet: Sheet, survey: Survey) {

@@ -26,8 +26,6 @@ fn is_true(sentence: Str, plan: Plan, at: WaypointId) -> Bool {
     "Its own guide's closure has put safety too far away" =>
       own.is_too_far(at) and not others.is_too_far(at)
     "Too far from safety even with every path open" => open.is_too_far(at)
-    "Too far from safety, and no closure is to blame" =>
-      open.is_too_far(at) and open.minutes(at) == Survey(plan).minutes(at)
     else => false
   }
 }
