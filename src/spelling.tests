@@ -1,0 +1,87 @@
+// Wherever a name has to be unique, two that read the same on a screen are the same name.
+import calls { Edit }
+import server/scenarios { Reply }
+import ./account
+import ./company { Company, place, times, with_paths }
+import ./main { play }
+import ./paths { SidePath }
+import ./people
+import ./sections { Assignment }
+import ./waypoints
+
+table Gap  | text: Str {
+  space    | " "
+  two      | "  "
+  tab      | "\t"
+  line     | "\n"
+  no_break | "\u{a0}"
+}
+
+table Unseen  | text: Str {
+  nothing     | ""
+  zero_width  | "\u{200b}"
+  soft_hyphen | "\u{ad}"
+  direction   | "\u{200e}"
+}
+
+// A way to type or paste "Col Noir".
+data Typing { gap: Gap, unseen: [Unseen; 3], is_padded: Bool, is_upper: Bool }
+
+fn Typing.text(self) -> Text {
+  [first, second, third] = @unseen.map(it => Text(it.text)) else never
+  pad = if @is_padded { @gap.text } else { "" }
+  typed = "{pad}Col{first}{@gap.text}No{second}ir{third}{pad}"
+  if @is_upper { typed.upper_ascii() } else { typed }
+}
+
+type Naming = account | invitation | waypoint | renamed_waypoint | new_place | section_end
+
+fn give_name(team: Company, naming: Naming, name: Text) -> Reply {
+  (id, plan, hut) = (team.id, team.plan(), team.waypoint("Hut"))
+  match naming {
+    :account => team.bo.post_call(Server.account.rename(Edit.of("bo", name)))
+    :invitation => team.head.post_call(Server.people.invite(name, "cy@example.com", :guide))
+    :waypoint => team.bo.post_call(
+      Server.waypoints.add(id, team.path("Hut", "Peak"), place(name), times(9, 9), none)
+    )
+    :renamed_waypoint => team.bo.post_call(
+      Server.waypoints.update(id, team.waypoint("Peak"), Edit.of(place("Peak"), place(name)))
+    )
+    :new_place => {
+      side = SidePath { name: "Gully", from: hut, to: :new(place(name)), times: times(9, 9) }
+      team.bo.post_call(Server.paths.add(id, plan.sections[1].id, side))
+    }
+    :section_end => {
+      assignment = Assignment { name: "Far", guide_id: team.bo_id }
+      team.head.post_call(Server.sections.add(id, plan.finish(), assignment, place(name)))
+    }
+  }
+}
+
+// There's a guide and a waypoint called Col Noir.
+fn with_names_taken() -> Company {
+  team = with_paths()
+  _ = team.ann.send(Server.account.rename(Edit.of("ann", "Col Noir")))
+  renaming = Edit.of(place("Col"), place("Col Noir"))
+  _ = team.ann.send(Server.waypoints.update(team.id, team.waypoint("Col"), renaming))
+  team
+}
+
+test "a name that's taken is refused, however it's typed" (typing: Typing) with scenarios {
+  set_time_limit(2m)
+  play(() => {
+    team = with_names_taken()
+    for naming in Naming.all {
+      reply = give_name(team, naming, typing.text())
+      expect reply.status() == 400 and reply.contains("already")
+    }
+  })
+}
+
+test "a name that reads differently is accepted" with scenarios {
+  play(() => {
+    team = with_names_taken()
+    naming = Naming.all[each(0..Naming.all.size)]
+    expect give_name(team, naming, each("ColNoir", "Côl Noir")).status() == 200
+  })
+}
