@@ -46,6 +46,6 @@ Approval:
 - If two ways off are equally quick, one is shown, and the waypoint's panel lists the time by each path.
 - A closed leg doesn't by itself stop an approval, since there may be a way round. The head guide is reminded of it first.
 - Renaming a traverse, or saving a form unchanged, leaves the approval in place.
-- No two waypoints of a traverse have the same name, and nobody can take another person's.
+- No two waypoints of a traverse have the same name, and nobody can take another person's. Case, the kind or number of spaces, and invisible characters don't make a name different.
 - A traverse has up to 200 waypoints and 300 paths. Times and the limit are whole minutes, up to 24 hours.
 - An invitation can't be withdrawn from someone who has a section. A guide whose account is disabled keeps theirs until it's handed over.

@@ -1,10 +1,10 @@
 // Joining, signing in, and a user's own account.
 import calls { Edit }
-import unicode
 import server/backend { Password, Session, Tx, User }
 import ../share/joining { anyone_may_join }
 import ./access
 import ./account_mail
+import ./spelling
 import ./state { database, State }
 
 pub type UserName = state.UserName
@@ -28,7 +28,7 @@ export mutation rename(edit db: State, edit tx: Tx, change: Edit<UserName>) -> U
 
 pub fn check_name_is_free(db: State, name: Str, user_id: Str) {
   for row in db.names.all() {
-    if row.key() != user_id and unicode.name_key(row.value()) == unicode.name_key(name) {
+    if row.key() != user_id and spelling.key(row.value()) == spelling.key(name) {
       fail calls.invalid("Someone else is already called {name}.")
     }
   }

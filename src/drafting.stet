@@ -1,7 +1,7 @@
 // Adding to a plan, with the checks that are the same whoever is asking.
 import calls
-import unicode
 import ../share/plan { Name, Path, PathId, Place, Plan, Section, SectionId, Waypoint, WaypointId }
+import ./spelling
 
 // Retreats are worked out afresh at each change, so a plan's size has to be bounded.
 pub const max_waypoints = 200
@@ -15,8 +15,8 @@ pub fn new_id(edit plan: Plan) -> Int {
 // A retreat is given by its waypoints' names, so two that are alike could send a party the wrong
 // way.
 pub fn check_name_is_free(plan: Plan, name: Str, except: WaypointId? = none) {
-  key = unicode.name_key(name)
-  if plan.waypoints.any((id, other) => id != except and unicode.name_key(other.place.name) == key) {
+  key = spelling.key(name)
+  if plan.waypoints.any((id, other) => id != except and spelling.key(other.place.name) == key) {
     fail calls.invalid("This traverse already has a waypoint called {name}.")
   }
 }
