@@ -1,6 +1,8 @@
 import tasks
 import test_tabs { css }
 import server/scenarios
+import ../share/retreats
+import ../share/words
 import ./company { place, times, with_blank_sections, with_exits, with_paths }
 import ./main { play }
 import ./paths { SidePath }
@@ -123,6 +125,21 @@ test "nor by joining two legs into one with the same ends" {
       and e.message.contains("the joined leg would run beside")
     team.reopen(team.bo, "Hut", "Start")
     team.remove_waypoint(team.ann, "Col")
+  })
+}
+
+test "a track from a shared waypoint isn't entered twice, so one closure closes it" {
+  play(() => {
+    team = with_exits()
+    (from, to) = (team.waypoint("Hut"), team.waypoint("Road"))
+    again = SidePath { name: "Hut track", from, to: :known(to), times: times(60, 110) }
+    reply = team.bo.post_call(Server.paths.add(team.id, team.plan().sections[1].id, again))
+    team.close(team.ann, "Hut", "Road", "Bridge down")
+
+    plan = team.plan()
+    way = retreats.find(plan)[from].steps.map(step => words.stage(plan, step.path, step.to))
+    expect way == ["Col", "Start"]
+    expect reply.contains("Hut track already joins Hut and Road")
   })
 }
 
