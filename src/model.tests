@@ -180,6 +180,10 @@ fn Ground.is_beside_others_closed(self, by: Person, way: Way) -> Bool {
 fn Ground.add_side_path(edit self, by: Person, way: Way) -> Bool {
   if way.from == way.to or not @sections_at(way.from).has(way.section) { return false }
   if @is_beside_others_closed(by, way) { return false }
+  if @ways.any(it => it.name == way.name and it.touches(way.from) and it.touches(way.to)) {
+    return false
+  }
+
   @ways.push(way)
   true
 }

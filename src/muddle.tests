@@ -134,10 +134,12 @@ fn choose_change(ground: Ground, move: Move, fresh_name: Text) -> Change {
     :rename_waypoint => :rename_waypoint(at, name)
     :remove_waypoint => :remove_waypoint(at)
     :add_side_path => {
-      twin = choose(closed + [way], other)
-      :add_side_path(
-        if pick % 2 == 0 { side } else { Way { ..side, from: twin.to, to: twin.from } }
-      )
+      (twin, track) = (choose(closed + [way], other), choose(tracks + [side], other))
+      :add_side_path(match pick % 6 {
+        0 | 2 => side
+        4 => Way { ..track, times: pace, closed_by: [] }
+        else => Way { ..side, from: twin.to, to: twin.from }
+      })
     }
     :add_place => :add_place(Way { ..side, to: name })
     :remove_path => :remove_path(choose(closed + tracks + [way], other))

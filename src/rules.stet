@@ -1,6 +1,7 @@
 // What one change may do to one traverse, which is none before it's started and after it's deleted.
 // `State.rules` asks these of every change, whatever access.stet has allowed.
 import ../share/plan { Path, PathId, Plan, SectionId }
+import ./spelling
 import ./state { Traverse }
 
 fn guides(plan: Plan, user_id: Str, id: SectionId) -> Bool { plan.section(id)?.guide_id == user_id }
@@ -87,6 +88,22 @@ pub fn nothing_is_beside_others_closed(was: Traverse?, now: Traverse?, user_id: 
           or ((other.from, other.to) != (path.from, path.to)
             and (other.to, other.from) != (path.from, path.to))
           or guides(before.plan, user_id, other.section)
+      })
+  })
+}
+
+// A party knows a side path by its name and its ends. If two had the same, then closing one would
+// leave a retreat that reads as if it went that way. A pair that was saved earlier stops no change.
+pub fn side_paths_can_be_told_apart(was: Traverse?, now: Traverse?) -> Bool {
+  (some(before), some(after)) = (was, now) else return true
+  after.plan.paths.all((id, path) => {
+    :side_path(name) = path.kind else return true
+    (has_same_ground(before.plan, id, path) and before.plan.paths.get(id)?.kind == path.kind)
+      or after.plan.paths.all((other_id, other) => {
+        :side_path(other_name) = other.kind else return true
+        other_id == id
+          or not (other.touches(path.from) and other.touches(path.to))
+          or spelling.key(other_name) != spelling.key(name)
       })
   })
 }

@@ -98,6 +98,14 @@ pub State is saved_state.Stored {
       tx.keeps_rule("only a section's guide adds a path beside its closed one", no_way_round)
     proved require kept_no_way_round
 
+    are_distinct = traverses.all_changes(before.traverses, (_, was, now) => {
+      rules.side_paths_can_be_told_apart(was, now)
+    })
+
+    kept_are_distinct =
+      tx.keeps_rule("side paths with the same ends have different names", are_distinct)
+    proved require kept_are_distinct
+
     stays_closed =
       traverses.all_changes(before.traverses, (_, was, now) => rules.new_legs_stay_closed(was, now))
     kept_stays_closed =

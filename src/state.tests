@@ -162,6 +162,23 @@ test "only a section's guide adds a path beside its closed one" {
     .contains("beside its closed one")
 }
 
+test "side paths with the same ends have different names, unless they were saved that way" {
+  var single = sample()
+  add_beside_first_leg(edit single, 0, false)
+  is_reversed = each(false, true)
+  expect broken_by_edit("bo", single, it => add_beside_first_leg(edit it, 1, is_reversed))
+    .contains("different names")
+
+  var pair = copy single
+  add_beside_first_leg(edit pair, 1, is_reversed)
+  id = pair.plan.side_paths()[1]
+  expect broken_by_edit("bo", pair, it => { it.plan.paths[id].times = Times { out: 5, back: 5 } })
+    == ""
+  expect broken_by_edit("bo", pair, it => { it.plan.paths[id].kind = :side_path("Gully") }) == ""
+  expect broken_by_edit("bo", pair, it => { it.plan.paths[id].kind = :side_path("TWIN") })
+    .contains("different names")
+}
+
 // Divides Ann's leg, and keeps its closures on the halves that are listed.
 fn divide_first_leg(edit traverse: Traverse, closed_halves: [Int], keeps_id: Bool = false) {
   id = traverse.plan.legs()[0]
