@@ -22,6 +22,7 @@ Who may see and do what:
 Retreats:
 - A retreat is the quickest open way to an exit, using each path's time for the direction walked.
 - Nobody is sent along a path that's closed, or whose times haven't been entered.
+- No side path is given the same name as another between the same two places, so a retreat never reads as if it took a closed one.
 - Dividing a closed leg leaves both halves closed, and a joined leg is closed if either half was.
 - A waypoint is only said to have no way off if there really is none.
 - Every waypoint of the route that's further from an exit than the limit is in a highlighted stretch. Exactly at the limit is within it.

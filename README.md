@@ -22,6 +22,7 @@ Proved for every plan:
 Proved for every mutation, and also checked as each change is saved:
 - Only a section's guide enters its waypoints, paths and times, apart from a section's first blank leg, and what a traverse starts with. Where sections meet, only a head guide or a guide on either side edits the waypoint.
 - Only a section's guide can reopen or remove its closed paths, or add a path with the same ends as one, unless the head guide deletes the whole traverse.
+- No side path is given the same name as another with the same ends. Which spellings count as the same name is only tested.
 - When a closed leg is divided or joined, every new leg has all of its closures.
 - Nobody closes a path in another's name.
 - Any change to a plan, such as a time or a closure, removes its approval. Short of that, only a head guide withdraws one.

@@ -187,6 +187,8 @@ pub fn Plan.side_paths(self) -> List<PathId> {
 
 // The leg that arrives at a waypoint, and the one that leaves it.
 pub fn Plan.legs_around(self, waypoint: WaypointId) -> (PathId?, PathId?) {
+  claim if result.0 is some(id) { @paths.get(id)?.kind is some(:leg) }
+
   legs = @legs()
   (
     legs.first_where(id => @path(id).to == waypoint),

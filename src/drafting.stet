@@ -21,6 +21,35 @@ pub fn check_name_is_free(plan: Plan, name: Str, except: WaypointId? = none) {
   }
 }
 
+// Both guides at a shared waypoint may know the same track. If each entered it, closing one entry
+// would leave the other open.
+pub fn check_path_name_is_free(
+  plan: Plan,
+  name: Str,
+  from: WaypointId,
+  to: WaypointId,
+  except: PathId? = none,
+) {
+  claim succeeds == every id, other in plan.paths {
+    if other.kind is :side_path(taken) and other.touches(from) and other.touches(to) {
+      id == except or spelling.key(taken) != spelling.key(name)
+    }
+  }
+
+  for id, other in plan.paths {
+    :side_path(taken) = other.kind else continue
+    if id != except
+        and other.touches(from)
+        and other.touches(to)
+        and spelling.key(taken) == spelling.key(name) {
+      ends = "{plan.place(from).name} and {plan.place(to).name}"
+      fail calls.invalid(
+        "{taken} already joins {ends}. If this is another way, give it another name."
+      )
+    }
+  }
+}
+
 pub fn add_waypoint(edit plan: Plan, place: Place, section: SectionId?) -> WaypointId {
   check_name_is_free(plan, place.name)
   if plan.waypoints.size >= max_waypoints {

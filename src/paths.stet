@@ -30,6 +30,7 @@ export mutation add(edit db: State, edit tx: Tx, id: Text, section_id: SectionId
 
   SidePath { name, from, times, .. } = side
   access.check_reopens_nothing(db, tx, plan, from, to, "add a path beside one that's closed there")
+  drafting.check_path_name_is_free(plan, name, from, to)
   drafting.add_path(edit plan, Path {
     section: section_id,
     from,
@@ -59,7 +60,12 @@ export mutation update(
 
   var path = Path { ..was, times }
   if was.kind is not :leg {
-    path.kind = :side_path(details.name else fail calls.invalid("Give the path a name."))
+    name = details.name else fail calls.invalid("Give the path a name.")
+    if name != was.name() {
+      drafting.check_path_name_is_free(plan, name, was.from, was.to, except: path_id)
+    }
+
+    path.kind = :side_path(name)
   }
 
   plan.paths[path_id] = path

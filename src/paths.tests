@@ -30,6 +30,15 @@ test "a side path starts in its guide's section, and may end anywhere else" {
   })
 }
 
+test "a long track keeps its name from one stage to the next" {
+  play(() => {
+    team = with_paths()
+    onward = SidePath { ..link(team, "Road", "Start"), name: "Hut track" }
+    team.ann.send(Server.paths.add(team.id, team.plan().sections[0].id, onward))
+    expect team.times("Road", "Start") == times(5, 9)
+  })
+}
+
 test "only its section's guide times or removes a path, and a leg can't be removed" {
   play(() => {
     team = with_paths()

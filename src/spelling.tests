@@ -4,7 +4,7 @@ import server/scenarios { Reply }
 import ./account
 import ./company { Company, place, times, with_paths }
 import ./main { play }
-import ./paths { SidePath }
+import ./paths { Details, SidePath }
 import ./people
 import ./sections { Assignment }
 import ./waypoints
@@ -34,7 +34,15 @@ fn Typing.text(self) -> Text {
   if @is_upper { typed.upper_ascii() } else { typed }
 }
 
-type Naming = account | invitation | waypoint | renamed_waypoint | new_place | section_end
+type Naming =
+  | account
+  | invitation
+  | waypoint
+  | renamed_waypoint
+  | new_place
+  | section_end
+  | side_path
+  | renamed_path
 
 fn give_name(team: Company, naming: Naming, name: Text) -> Reply {
   (id, plan, hut) = (team.id, team.plan(), team.waypoint("Hut"))
@@ -55,15 +63,28 @@ fn give_name(team: Company, naming: Naming, name: Text) -> Reply {
       assignment = Assignment { name: "Far", guide_id: team.bo_id }
       team.head.post_call(Server.sections.add(id, plan.finish(), assignment, place(name)))
     }
+    :side_path => add_track(team, name)
+    :renamed_path => {
+      was = Details { name: "Hut track", times: times(60, 110) }
+      renaming = Edit.of(was, Details { ..was, name })
+      team.ann.post_call(Server.paths.update(id, team.path("Hut", "Road"), renaming))
+    }
   }
 }
 
-// There's a guide and a waypoint called Col Noir.
+fn add_track(team: Company, name: Text) -> Reply {
+  (from, to) = (team.waypoint("Hut"), team.waypoint("Road"))
+  side = SidePath { name, from, to: :known(to), times: times(9, 9) }
+  team.bo.post_call(Server.paths.add(team.id, team.plan().sections[1].id, side))
+}
+
+// There's a guide, a waypoint and a second track from Hut to Road, all called Col Noir.
 fn with_names_taken() -> Company {
   team = with_paths()
   _ = team.ann.send(Server.account.rename(Edit.of("ann", "Col Noir")))
   renaming = Edit.of(place("Col"), place("Col Noir"))
   _ = team.ann.send(Server.waypoints.update(team.id, team.waypoint("Col"), renaming))
+  expect add_track(team, "Col Noir").status() == 200
   team
 }
 

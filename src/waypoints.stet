@@ -114,6 +114,7 @@ fn join_legs(edit plan: Plan, first_id: PathId, second_id: PathId) {
 // The whole leg is closed if either half was.
 fn joined(first: Path, second: Path) -> Path {
   claim result.from == first.from and result.to == second.to and result.section == first.section
+  claim result.kind == first.kind
   claim first.closures.all(closure => result.closures.has(closure))
   claim second.closures.all(closure => result.closures.has(closure))
   claim every closure: Closure {

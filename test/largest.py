@@ -62,7 +62,7 @@ def enter_route(traverse):
 
 
 def side_path(traverse, plan, start, to):
-    side = {"name": f"Track {start}", "from": start, "to": to, "times": TIMES}
+    side = {"name": f"Track {uuid.uuid4()}", "from": start, "to": to, "times": TIMES}
     return {"id": traverse, "section_id": plan["sections"][0]["id"], "side": side}
 
 
