@@ -59,3 +59,11 @@ test "a head guide can disable another, even the first, but not themselves" with
     expect ann.send(Server.people.set_disabled(ann_id, true)) fails e and e.kind is :forbidden
   })
 }
+
+test "a head guide who is added by a new ADMIN_EMAIL can be told from the first" with scenarios {
+  play(() => {
+    for name in ["second", "third"] { scenarios.start(["ADMIN_EMAIL={name}@example.com"]) }
+    expect signed_in("third").send(Server.people.list()).map(it => copy it.name).sorted()
+      == ["Head guide", "Head guide 2", "Head guide 3"]
+  })
+}
