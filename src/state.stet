@@ -7,6 +7,7 @@ import ../share/plan { Name, Plan }
 import ../share/readiness
 import ./roles { Role }
 import ./rules
+import ./spelling
 
 pub type UserName = Text
   where not it.is_blank() and it.char_count() <= 100, "Enter a name of up to 100 characters."
@@ -54,6 +55,13 @@ pub State is saved_state.Stored {
     kept_only_own_name =
       tx.keeps_rule("only a head guide sets someone else's name", only_own_name or is_head_guide)
     proved require kept_only_own_name
+
+    names_differ = names.all_changes(before.names, (_, was, now) => {
+      key = spelling.key(now else return true)
+      was == now or names.all().values().count(name => spelling.key(name) == key) == 1
+    })
+
+    tx.guard_rule("nobody is given a name that someone else has", names_differ)
 
     stays = traverses.all_changes(
       before.traverses,

@@ -44,6 +44,15 @@ test "only a head guide sets someone else's name" {
   expect broken_by("bo", db => db.names.put("ann", "Ann")).contains("someone else's name")
 }
 
+test "nobody is given a name that someone else has" {
+  broken = broken_by("head", db => {
+    db.names.put("ann", "Ann Berg")
+    db.names.put("bo", each("Ann Berg", "ann  berg"))
+  })
+
+  expect broken.contains("someone else has")
+}
+
 test "only a head guide starts or deletes a traverse" {
   expect broken_by("head", db => db.traverses.remove("ridge")) == ""
   expect broken_by("ann", db => db.traverses.remove("ridge")).contains("starts or deletes")
