@@ -48,5 +48,6 @@ Approval:
 - A closed leg doesn't by itself stop an approval, since there may be a way round. The head guide is reminded of it first.
 - Renaming a traverse, or saving a form unchanged, leaves the approval in place.
 - No two waypoints of a traverse have the same name, and nobody can take another person's. Case, the kind or number of spaces, and invisible characters don't make a name different.
+- A head guide who is added by ADMIN_EMAIL starts as "Head guide", or "Head guide 2" and so on if that's taken.
 - A traverse has up to 200 waypoints and 300 paths. Times and the limit are whole minutes, up to 24 hours.
 - An invitation can't be withdrawn from someone who has a section. A guide whose account is disabled keeps theirs until it's handed over.

@@ -1,5 +1,6 @@
 // Joining, signing in, and a user's own account.
 import calls { Edit }
+import error
 import server/backend { Password, Session, Tx, User }
 import ../share/joining { anyone_may_join }
 import ./access
@@ -26,11 +27,18 @@ export mutation rename(edit db: State, edit tx: Tx, change: Edit<UserName>) -> U
   name
 }
 
-pub fn check_name_is_free(db: State, name: Str, user_id: Str) {
+pub fn is_name_free(db: State, name: Str, user_id: Str) -> Bool {
+  key = spelling.key(name)
   for row in db.names.all() {
-    if row.key() != user_id and spelling.key(row.value()) == spelling.key(name) {
-      fail calls.invalid("Someone else is already called {name}.")
-    }
+    if row.key() != user_id and spelling.key(row.value()) == key { return false }
+  }
+
+  true
+}
+
+pub fn check_name_is_free(db: State, name: Str, user_id: Str) {
+  if not is_name_free(db, name, user_id) {
+    fail calls.invalid("Someone else is already called {name}.")
   }
 }
 
@@ -50,6 +58,10 @@ export mutation join(
   if not anyone_may_join { fail calls.forbidden("You need an invitation to join.") }
   account_mail.check_can_send()
   backend.sign_up_with_code(edit session, email, password, code, database, (draft, user) => {
+    if not is_name_free(draft.state, name, user.id) {
+      fail error.conflict("Someone else already has that name.")
+    }
+
     draft.state.names.insert(user.id, name)
   })
 }

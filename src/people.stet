@@ -23,8 +23,21 @@ pub fn add_first_admin() {
     "ADMIN_PASSWORD",
     database,
     Role.head_guide.rank(),
-    (draft, admin) => { draft.state.names.insert(admin.id, "Head guide") },
+    (draft, admin) => {
+      draft.state.names.insert(admin.id, admin_name(draft.state, admin.id))
+    },
   )
+}
+
+// An earlier head guide may have kept the name that they started with.
+fn admin_name(db: State, id: Str) -> UserName {
+  var name: UserName = "Head guide", number = 1
+  while not account.is_name_free(db, name, id) {
+    number += 1
+    name = "Head guide {number}"
+  }
+
+  name
 }
 
 pub data Person {
