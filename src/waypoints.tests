@@ -122,6 +122,21 @@ test "a waypoint is added once if the reply is lost, and not with half a pair of
   })
 }
 
+test "a waypoint's form stays open while the leg that leaves it is divided" with test_tabs {
+  play(() => {
+    team = with_paths()
+    tab = team.open(team.head, "sections")
+    tab.click("Edit Start")
+    tab.type("Note", "The gate is locked at six.")
+    leg = team.path("Start", "Col")
+    team.ann.send(Server.waypoints.add(team.id, leg, place("Tarn"), times(9, 9), times(9, 9)))
+    scenarios.wait(2s)
+    expect tab.is_visible("Save")
+    tab.click("Save")
+    expect team.plan().place(team.waypoint("Start")).note == "The gate is locked at six."
+  })
+}
+
 test "a guide is offered buttons only in their own section, and none for exits" with test_tabs {
   play(() => {
     team = with_paths()
