@@ -66,9 +66,10 @@ view Timeline(sheet: Sheet, section: Section) {
   live legs = sheet.plan.legs().filter(id => sheet.plan.path(id).section == section.id)
 
   <ol class="timeline" aria-label="The route through {section.name}">
-    for id in @legs key id {
+    // A waypoint outlasts the leg that leaves it, and so does a form that's open in its row.
+    for id in @legs key sheet.plan.path(id).from {
       <WaypointRow sheet={sheet} id={sheet.plan.path(id).from}/>
-      <PathRow sheet={sheet} id={id}/>
+      <PathRow key={id} sheet={sheet} id={id}/>
     }
     <WaypointRow sheet={sheet} id={section.end}/>
   </ol>
