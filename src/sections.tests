@@ -90,4 +90,27 @@ test "the head guide adds a section, hands it over and removes it" with test_tab
   })
 }
 
+test "a section isn't joined to an end that came while its form was being filled in"
+    with test_tabs {
+  play(() => {
+    team = with_blank_sections()
+    tab = team.open(team.head, "sections")
+    tab.click("Add a section from End")
+    tab.type("Section name", "Far")
+    tab.type("Guide", "ann")
+    tab.type("Ends at", "Lake")
+    tab.type("Altitude (m)", "700")
+    team.add_section("Coast", team.bo_id, place("Sea"))
+    scenarios.wait(2s)
+    tab.click("Add section")
+    expect team.route_names() == ["Start", "Hut", "End", "Sea"]
+
+    // Once they've been told, they can go ahead.
+    expect tab.has_text(css("body"), "changed") and tab.is_visible("New section from Sea")
+    scenarios.wait(2s)
+    tab.click("Add section")
+    expect team.route_names() == ["Start", "Hut", "End", "Sea", "Lake"]
+  })
+}
+
 fn assigned(name: Str, guide_id: Str) -> Assignment { Assignment { name, guide_id } }
