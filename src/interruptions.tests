@@ -1,10 +1,13 @@
-// Guides work at the same time, so a form has to outlast changes to anything but its own subject.
+// Guides work at the same time. A form has to outlast their changes, and a decision has to stop at
+// one that touches its subject.
 import calls { Edit }
 import test_tabs { css }
-import server/scenarios
+import server/scenarios { TestClient }
+import ../share/plan { Place }
 import ./company { Company, place, times, with_exits }
 import ./main { play }
 import ./paths { SidePath }
+import ./sections { Assignment }
 import ./waypoints
 
 with scenarios
@@ -59,5 +62,72 @@ test "every form keeps what's typed while another guide reworks their section" w
     tab.type(field, "123")
     rework_west(team)
     expect tab.count(css("dialog form")) == 1 and tab.value(field) == "123"
+  })
+}
+
+type Decision =
+  | approve
+  | delete
+  | set_exit
+  | add_section
+  | remove_section
+  | remove_waypoint
+  | remove_path
+  | reopen
+
+// Who decides, the buttons that lead up to it, and the one that does it.
+fn presses(team: Company, decision: Decision) -> (TestClient, List<Text>, Text) {
+  match decision {
+    :approve => (team.head, ["Approve the plan"], "Approve")
+    :delete => (team.head, ["Name and limit", "Delete traverse"], "Delete")
+    :set_exit => (team.head, [], "Mark Peak as an exit")
+    :add_section => (team.head, ["Add a section from End"], "Add section")
+    :remove_section => (team.head, ["Edit or hand over Far"], "Remove section")
+    :remove_waypoint => (team.bo, ["Edit Peak"], "Remove waypoint")
+    :remove_path => (team.ann, ["Edit path Hut track", "Remove side path"], "Remove")
+    :reopen => (team.ann, ["Reopen: Hut track"], "Reopen")
+  }
+}
+
+fn change_subject(team: Company, decision: Decision) {
+  match decision {
+    :approve | :delete | :remove_path | :reopen => team.close(team.head, "Hut", "Road")
+    :set_exit | :remove_waypoint => {
+      noting = Edit.of(place("Peak"), Place { ..place("Peak"), note: "Cornice." })
+      _ = team.bo.send(Server.waypoints.update(team.id, team.waypoint("Peak"), noting))
+    }
+    :add_section => team.add_section("Coast", team.bo_id, place("Sea"))
+    :remove_section => {
+      was = Assignment { name: "Far", guide_id: team.bo_id }
+      handover = Edit.of(was, Assignment { ..was, guide_id: team.ann_id })
+      _ = team.head.send(Server.sections.update(team.id, team.plan().sections[2].id, handover))
+    }
+  }
+}
+
+test "a decision is saved unless its subject has changed on the screen meanwhile" with test_tabs {
+  set_time_limit(2m)
+  (decision, is_changed) = (Decision.all[each(0..Decision.all.size)], each(false, true))
+  play(() => {
+    team = with_exits()
+    if decision is :remove_section { team.add_section("Far", team.bo_id, place("Lake")) }
+    if decision is :reopen { team.close(team.bo, "Hut", "Road") }
+    (guide, buttons, last) = presses(team, decision)
+    tab = team.open(guide, "sections")
+    for button in buttons { tab.click(button) }
+    if decision is :add_section {
+      for field in ["Section name", "Ends at", "Altitude (m)"] { tab.type(field, "700") }
+      tab.type("Guide", "ann")
+    }
+
+    if is_changed { change_subject(team, decision) }
+    scenarios.wait(2s)
+    before = team.sheet()
+    tab.click(last)
+    if decision is :delete and not is_changed {
+      expect team.sheet() fails e and e.kind is :not_found
+    } else {
+      expect (team.sheet() == before) == is_changed
+    }
   })
 }
