@@ -121,7 +121,9 @@ pub fn Company.remove_path(self, guide: TestClient, from: Str, to: Str) {
 pub fn Company.times(self, from: Str, to: Str) -> Times? { @plan().path(@path(from, to)).times }
 
 pub fn Company.add_section(self, name: Str, guide_id: Str, end: Place) {
-  @head.send(Server.sections.add(@id, @plan().finish(), Assignment { name, guide_id }, end))
+  @head.send(
+    Server.sections.add(@id, Seen.of(@plan().finish()), Assignment { name, guide_id }, end)
+  )
 }
 
 pub fn Company.open(self, guide: TestClient, tab: Str = "retreats") -> BrowserTab {

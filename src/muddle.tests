@@ -276,7 +276,7 @@ fn send(who: TestClient, sheet: Sheet, ids: [Text], change: Change, is_stale: Bo
     :rename(name) =>
       who.post_call(Server.traverses.update(id, Edit.of(settings, Settings { ..settings, name })))
     :add_section(part) => {
-      from = if is_stale { WaypointId(-1) } else { plan.finish() }
+      from = seen(is_stale, plan.finish(), WaypointId(-1))
       assignment = Assignment { name: "Far", guide_id: ids[Int(part.guide)] }
       who.post_call(Server.sections.add(id, from, assignment, place(part.end)))
     }

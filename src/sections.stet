@@ -31,15 +31,13 @@ export mutation add(
   edit db: State,
   edit tx: Tx,
   id: Text,
-  from: WaypointId,
+  from: Seen<WaypointId>,
   assignment: Assignment,
   end: Place,
 ) {
   access.check_head_guide(tx, "add a section")
   var plan = access.traverse(db, id).plan
-  if from != plan.finish() {
-    fail calls.invalid("The route now ends somewhere else. Look again.")
-  }
+  from.check_unchanged(plan.finish(), "The route now ends somewhere else. Look again.")
 
   Assignment { name, guide_id } = assignment
   check_can_guide(tx, guide_id)

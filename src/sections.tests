@@ -23,8 +23,9 @@ test "a guide can't add, take or remove a section" {
     team = with_blank_sections()
     east = team.plan().sections[1]
     (bos, anns) = (assigned("East", team.bo_id), assigned("East", team.ann_id))
-    expect team.ann.send(Server.sections.add(team.id, east.end, anns, place("Far"))) fails e
-      and e.kind is :forbidden
+    expect team.ann.send(
+      Server.sections.add(team.id, Seen.of(east.end), anns, place("Far"))
+    ) fails e and e.kind is :forbidden
     expect team.ann.send(Server.sections.update(team.id, east.id, Edit.of(bos, anns))) fails e
       and e.kind is :forbidden
     expect team.bo.send(Server.sections.remove(team.id, Seen.of(east))) fails e
@@ -43,8 +44,12 @@ test "a section needs a guide with an account, an end with a new name, and a fre
 
     expect team.add_section("Far", team.ann_id, place("HUT")) fails e
       and e.message.contains("already has a waypoint")
-    late =
-      Server.sections.add(team.id, team.waypoint("Hut"), assigned("Far", team.ann_id), place("Far"))
+    late = Server.sections.add(
+      team.id,
+      Seen.of(team.waypoint("Hut")),
+      assigned("Far", team.ann_id),
+      place("Far"),
+    )
     expect team.head.send(late) fails e and e.message.contains("ends somewhere else")
   })
 }

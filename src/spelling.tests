@@ -1,5 +1,5 @@
 // Wherever a name has to be unique, two that read the same on a screen are the same name.
-import calls { Edit }
+import calls { Edit, Seen }
 import server/scenarios { Reply }
 import ./account
 import ./company { Company, place, times, with_paths }
@@ -61,7 +61,7 @@ fn give_name(team: Company, naming: Naming, name: Text) -> Reply {
     }
     :section_end => {
       assignment = Assignment { name: "Far", guide_id: team.bo_id }
-      team.head.post_call(Server.sections.add(id, plan.finish(), assignment, place(name)))
+      team.head.post_call(Server.sections.add(id, Seen.of(plan.finish()), assignment, place(name)))
     }
     :side_path => add_track(team, name)
     :renamed_path => {

@@ -9,11 +9,12 @@ import ./layout { ApprovalWarning, Field, FormButtons, FormDialog }
 pub view NewSectionForm(sheet: Sheet, on.close) {
   live guides = Server.sections.guides()
   live from = sheet.plan.finish()
+  live decision = calls.deciding_on(@from)
 
   <FormDialog title="New section from {sheet.plan.place(@from).name}" on.close={on.close()}>
     <form
       on.submit={
-        await Server.sections.add(sheet.id, @from, form)
+        await Server.sections.add(sheet.id, @decision.seen, form)
         await on.close()
       }
     >
