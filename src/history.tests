@@ -1,8 +1,10 @@
+import calls { Edit }
 import test_tabs { css }
 import server/scenarios
 import ./company { with_blank_sections, with_exits }
 import ./main { play }
 import ./example
+import ./sections { Assignment }
 
 with scenarios
 
@@ -39,5 +41,18 @@ test "earlier changes start where the newest end, and are of this traverse alone
     expect tab.texts(css(".history p"))
       == ["Added the section West, for ann", "Started the traverse at Start"]
     expect not tab.is_visible("Earlier changes")
+  })
+}
+
+test "a section that's renamed as it's handed over has both in the history" {
+  play(() => {
+    team = with_blank_sections()
+    change = Edit.of(
+      Assignment { name: "West", guide_id: team.ann_id },
+      Assignment { name: "North", guide_id: team.bo_id },
+    )
+    _ = team.head.send(Server.sections.update(team.id, team.plan().sections[0].id, change))
+    expect team.head.send(Server.history.list(team.id, none))[0].summary
+      == "Renamed the section West to North. Handed North from ann to bo"
   })
 }
