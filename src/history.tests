@@ -1,10 +1,14 @@
 import calls { Edit }
 import test_tabs { css }
 import server/scenarios
-import ./company { with_blank_sections, with_exits }
+import ../share/plan { Place }
+import ./company { Company, place, times, with_blank_sections, with_exits }
 import ./main { play }
 import ./example
+import ./paths { Details }
 import ./sections { Assignment }
+import ./traverses { Settings }
+import ./waypoints
 
 with scenarios
 
@@ -54,5 +58,70 @@ test "a section that's renamed as it's handed over has both in the history" {
     _ = team.head.send(Server.sections.update(team.id, team.plan().sections[0].id, change))
     expect team.head.send(Server.history.list(team.id, none))[0].summary
       == "Renamed the section West to North. Handed North from ann to bo"
+  })
+}
+
+type Form = settings | section | path | waypoint
+
+// Saves a form with a new name, a new second field, or both. Returns what the history has to say
+// for each.
+fn save_form(team: Company, form: Form, is_renamed: Bool, is_altered: Bool) -> (Text, Text) {
+  match form {
+    :settings => {
+      was = Settings { name: "Ridge", limit: 120 }
+      now = Settings {
+        name: if is_renamed { "New" } else { "Ridge" },
+        limit: if is_altered { 45 } else { 120 },
+      }
+
+      _ = team.head.send(Server.traverses.update(team.id, Edit.of(was, now)))
+      ("Ridge to New", "45 min")
+    }
+    :section => {
+      was = Assignment { name: "West", guide_id: team.ann_id }
+      now = Assignment {
+        name: if is_renamed { "New" } else { "West" },
+        guide_id: if is_altered { team.bo_id } else { team.ann_id },
+      }
+
+      _ = team.head.send(
+        Server.sections.update(team.id, team.plan().sections[0].id, Edit.of(was, now))
+      )
+      ("West to New", "from ann to bo")
+    }
+    :path => {
+      was = Details { name: "Hut track", times: times(60, 110) }
+      now = Details {
+        name: if is_renamed { "New" } else { "Hut track" },
+        times: times(if is_altered { 45 } else { 60 }, 110),
+      }
+
+      _ = team.ann.send(Server.paths.update(team.id, team.path("Hut", "Road"), Edit.of(was, now)))
+      ("Hut track to New", "45 min")
+    }
+    :waypoint => {
+      now = Place {
+        ..place(if is_renamed { "New" } else { "Col" }),
+        note: if is_altered { "Cornice." } else { "" },
+      }
+
+      _ = team.ann.send(
+        Server.waypoints.update(team.id, team.waypoint("Col"), Edit.of(place("Col"), now))
+      )
+      ("Col to New", "Edited")
+    }
+  }
+}
+
+test "the history has each thing that a form changed, and nothing else" {
+  form = Form.all[each(0..Form.all.size)]
+  (is_renamed, is_altered) = each((true, false), (false, true), (true, true))
+  play(() => {
+    team = with_exits()
+    revision = team.sheet().revision
+    (renaming, alteration) = save_form(team, form, is_renamed, is_altered)
+    lines = team.head.send(Server.history.list(team.id, none)).filter(it => it.revision > revision)
+    expect lines.any(it => it.summary.contains(renaming)) == is_renamed
+    expect lines.any(it => it.summary.contains(alteration)) == is_altered
   })
 }
