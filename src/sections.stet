@@ -58,18 +58,19 @@ export mutation update(
   was = access.section(plan, section_id)
   Assignment { name, guide_id } = change.over(Assignment { name: was.name, guide_id: was.guide_id })
 
-  var summary = "Renamed the section {was.name} to {name}"
+  var sentences = List<Text>()
+  if name != was.name { sentences.push("Renamed the section {was.name} to {name}") }
   if guide_id != was.guide_id {
     check_can_guide(tx, guide_id)
     (old_guide, new_guide) = (account.name_of(db, was.guide_id), account.name_of(db, guide_id))
-    summary = "Handed {name} from {old_guide} to {new_guide}"
+    sentences.push("Handed {name} from {old_guide} to {new_guide}")
   }
 
   plan.sections = plan.sections.map(section => {
     if section.id == section_id { Section { ..section, name, guide_id } } else { copy section }
   })
 
-  history.save_plan(edit db, tx, id, plan, :planning, summary)
+  history.save_plan(edit db, tx, id, plan, :planning, sentences.join(". "))
   Assignment { name, guide_id }
 }
 

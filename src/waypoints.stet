@@ -44,17 +44,18 @@ export mutation update(
   place = change.over(waypoint.place)
   drafting.check_name_is_free(plan, place.name, except: waypoint_id)
 
-  old_name = Text(waypoint.place.name)
-  summary = if place.name == old_name {
-    "Edited {old_name}"
-  } else {
-    "Renamed {old_name} to {place.name}"
-  }
-
+  summary = describe_change(waypoint.place, place)
   waypoint.place = place
   plan.waypoints[waypoint_id] = waypoint
   history.save_plan(edit db, tx, id, plan, :planning, summary)
   place
+}
+
+fn describe_change(was: Place, now: Place) -> Text {
+  var sentences = List<Text>()
+  if now.name != was.name { sentences.push("Renamed {was.name} to {now.name}") }
+  if Place { ..was, name: now.name } != now { sentences.push("Edited {now.name}") }
+  sentences.join(". ")
 }
 
 export mutation remove(
