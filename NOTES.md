@@ -5,9 +5,14 @@ The brief is silent on these. Each has been decided as it says here.
 
 - **May a guide close a path in someone else's section?** Yes. Whoever sees the danger can close the path, and only reopening is kept for the section's guide.
 - **May the head guide approve a route that's over the limit?** No. To accept a longer retreat, they raise the limit.
-- **Does the limit apply between waypoints?** No. The furthest point of each leg is estimated, and gets a caution if it's over the limit, but it doesn't stop an approval.
-- **What if a section's guide is away, and a path should be reopened?** The head guide hands the section to someone else, who may be themselves. The history shows that.
+- **Does the limit apply between waypoints?** No. The furthest point of each leg is estimated, and gets a caution if it's over the limit, but it doesn't stop an approval. So a guide who removes a waypoint that's too far can make a plan approvable, though the ground is no safer.
+- **What if a section's guide is away, and a path should be reopened?** The head guide hands the section to someone else, who may be themselves. So a head guide can take a section, reopen its paths and hand it back, and only the history shows that.
 - **May a guide remove a waypoint, if the joined leg would have the same ends as another section's closed path?** No, since an open leg would then stand beside it. That path's guide has to reopen or remove it first.
+- **May a route with a closed leg be approved?** Yes, since there may be a way round. Nothing checks that there is one, but the head guide is reminded of the closure first.
+- **May a guide enter a way that follows another section's closed path?** Only the same ends are refused. The app can't tell that two stages through a new place cover the same ground, or that two tracks with different names are one.
+- **Should a closure be named if it makes things worse for a waypoint that was already too far?** No. The stretch is put down to distance, and its guide gets no alert, even if it now has no way off.
+- **May a guide give a second reason for a path that they've closed?** No. So it can be reopened by someone who has only read their first.
+- **Does an exit stay one if its guide renames it or changes its altitude?** Yes. The approval goes, but the head guide isn't asked to mark it again.
 
 ## Rules that must always hold
 Who may see and do what:
@@ -24,7 +29,7 @@ Retreats:
 - Nobody is sent along a path that's closed, or whose times haven't been entered.
 - No side path is given the same name as another between the same two places, so a retreat never reads as if it took a closed one.
 - Dividing a closed leg leaves both halves closed, and a joined leg is closed if either half was.
-- A waypoint is only said to have no way off if there really is none.
+- A waypoint is only said to have no way off if there's none along open paths that have times.
 - Every waypoint of the route that's further from an exit than the limit is in a highlighted stretch. Exactly at the limit is within it.
 
 Approval:
@@ -38,16 +43,15 @@ Approval:
 - A side path starts in its own section, and may end at any waypoint or at a new place off the route. Every path can be walked both ways.
 - Places off the route are given retreats too, but the limit isn't enforced for them.
 - A closure blocks both directions. Several guides can each add a reason, and a reopening lifts them all, provided that its guide has seen them all.
-- Removing a waypoint joins its legs, and adds up their times.
+- Removing a waypoint joins its legs, and adds up their times. If either had none, or a sum is over 24 hours, the joined leg has to be timed again.
 - A waypoint can't be removed while it's an exit, while a side path joins it, or while the joined leg would have the same ends as another section's closed path.
 - A closure is "another guide's" if anyone but the stretch's own guide made it. A path that both have closed counts as the other's. Where two sections meet, every closure is another's to one of the two guides.
 - Another guide isn't blamed, and there's no alert, if a guide's own closures are enough to put their waypoint too far, and lifting just those would mend it.
 - A stretch names the closures on up to three blocked ways within the limit from each of its waypoints: the quickest, and then the quickest that avoid the closures named so far. If other guides' closures alone block such a way, it always names at least one of those. Where two sections meet, that holds for each of the two guides.
 - The list of traverses alerts a guide to the closures by others that are in the way of their own waypoints.
 - If two ways off are equally quick, one is shown, and the waypoint's panel lists the time by each path.
-- A closed leg doesn't by itself stop an approval, since there may be a way round. The head guide is reminded of it first.
 - Renaming a traverse, or saving a form unchanged, leaves the approval in place.
-- No two waypoints of a traverse have the same name, and nobody can take another person's. Case, the kind or number of spaces, and invisible characters don't make a name different.
+- No two waypoints of a traverse have the same name, and nobody can take another person's. Case, the kind or number of spaces, and invisible characters don't make a name different, but a look-alike letter from another alphabet does.
 - A head guide who is added by ADMIN_EMAIL starts as "Head guide", or "Head guide 2" and so on if that's taken.
 - A traverse has up to 200 waypoints and 300 paths. Times and the limit are whole minutes, up to 24 hours.
 - An invitation can't be withdrawn from someone who has a section. A guide whose account is disabled keeps theirs until it's handed over.

@@ -11,7 +11,7 @@ Open http://127.0.0.1:8081 and sign in with those, as the head guide. Load the e
 ## What's proved, and what's tested
 Proved for every plan:
 - Each retreat leads to an exit along open paths, and its time adds up theirs for the direction walked.
-- No way off is quicker, and a waypoint is left without a retreat only if it has none.
+- No way off is quicker, and a waypoint is left without a retreat only if it has none. Here and below, a path with no times yet doesn't count as a way.
 - The route lists the waypoints along its legs in walking order, and leaves none out.†
 - Forward, back or side path is the way that the retreat sets out: to the route's next waypoint, to the one before, or along a side path.† Just the exits say "Safe exit", and just the waypoints that are cut off say "No way off".
 - The stretches hold just those waypoints of the route that are over the limit or cut off. Each stretch's waypoints are neighbours.
@@ -24,7 +24,7 @@ Proved for every mutation, and also checked as each change is saved:
 - Only a section's guide can reopen or remove its closed paths, or add a path with the same ends as one, unless the head guide deletes the whole traverse.
 - No side path is given the same name as another with the same ends. Which spellings count as the same name is only tested.
 - When a closed leg is divided or joined, every new leg has all of its closures.
-- Nobody closes a path in another's name.
+- Nobody makes up a closure in another's name. It's only tested that a real one isn't copied to some other path.
 - Any change to a plan, such as a time or a closure, removes its approval. Short of that, only a head guide withdraws one.
 - Only a head guide approves, and only a plan that has all its times and a way off within the limit from both ends of every leg.†
 - Only a head guide starts, renames or deletes a traverse, sets its sections, exits or limit, or sets another person's name.
@@ -41,9 +41,10 @@ The proofs take the store's word for saving rows, and say nothing of a call that
 
 Only tested:
 - That the other valid changes are accepted, and do just what was asked. Generated mixes of changes are compared with a plain model, in src/model.tests.
-- That neighbours with the same cause share one stretch, and that a stretch names the three quickest blocked ways.
+- That neighbours with the same cause share one stretch, and which blocked ways a stretch names beyond those above.
 - The times of a waypoint's other choices, and the estimates between waypoints.
 - Refusing any other decision from a screen that's out of date, and that the page sends what was on its screen.
+- That no two waypoints or people are given the same name. For people, it's also checked as each change is saved.
 - Signing in, and keeping email addresses from guides.
 - How the page shows all of this, including its preview of a closure.
 
