@@ -3,14 +3,7 @@
 ## Open questions
 The brief is silent on these. Each has been decided as it says here.
 
-- **May a guide close a path in someone else's section?** Yes. Whoever sees the danger can close the path, and only reopening is kept for the section's guide.
-- **May the head guide approve a route that's over the limit?** No. To accept a longer retreat, they raise the limit.
-- **Does the limit apply between waypoints?** No. The furthest point of each leg is estimated, and gets a caution if it's over the limit, but it doesn't stop an approval. So a guide who removes a waypoint that's too far can make a plan approvable, though the ground is no safer.
-- **What if a section's guide is away, and a path should be reopened?** The head guide hands the section to someone else, who may be themselves. So a head guide can take a section, reopen its paths and hand it back, and only the history shows that.
-- **May a guide remove a waypoint, if the joined leg would have the same ends as another section's closed path?** No, since an open leg would then stand beside it. That path's guide has to reopen or remove it first.
 - **May a route with a closed leg be approved?** Yes, since there may be a way round. Nothing checks that there is one, but the head guide is reminded of the closure first.
-- **May a guide enter a way that follows another section's closed path?** Only the same ends are refused. The app can't tell that two stages through a new place cover the same ground, or that two tracks with different names are one.
-- **Should a closure be named if it makes things worse for a waypoint that was already too far?** No. The stretch is put down to distance, and its guide gets no alert, even if it now has no way off.
 - **May a guide give a second reason for a path that they've closed?** No. So it can be reopened by someone who has only read their first.
 - **Does an exit stay one if its guide renames it or changes its altitude?** Yes. The approval goes, but the head guide isn't asked to mark it again.
 
@@ -20,7 +13,7 @@ Who may see and do what:
 - Only a head guide sees people's email addresses.
 - Only a head guide starts, renames or deletes a traverse, gives out its sections, marks its exits, sets its limit, approves it or withdraws the approval.
 - Only a section's guide enters its waypoints, paths and times. The waypoints where sections start and end are set by the head guide, and the guides on either side may edit them too.
-- Any guide can close any path, in their own name and with a reason.
+- Any guide can close any path in any section, in their own name and with a reason.
 - Only a section's guide can reopen its paths, or remove one that's closed. Being head guide, or having closed it, isn't enough.
 - Nobody but its section's guide can add a path with the same ends as a closed one, even by joining two legs.
 
@@ -35,17 +28,21 @@ Retreats:
 Approval:
 - Any change to a time or a closure removes the approval. So does any other change to the plan, and undoing the change doesn't bring it back.
 - The head guide never approves a plan that has changed since they saw it.
-- An approved route has all its times, and each of its waypoints is within the limit.
+- An approved route has all its times, and each of its waypoints is within the limit. To accept a longer retreat, the head guide raises the limit.
 - Every change is in the traverse's history, which nobody can rewrite. It goes only when the traverse is deleted.
 
 ## Other rules that a user would notice
 - A section runs from the end of the one before it. Sections are added at the end of the route, and only the last can be removed, while it's blank.
+- A head guide may hand a section to anyone, including themselves, and back. That's how a path is reopened while its guide is away.
 - A side path starts in its own section, and may end at any waypoint or at a new place off the route. Every path can be walked both ways.
+- Only a path with the same ends counts as entering a closed one again.
+- The limit binds at waypoints only, even after one is removed. Between them the time is an estimate, so a leg that's over the limit gets a caution, which the head guide is shown before approving.
 - Places off the route are given retreats too, but the limit isn't enforced for them.
 - A closure blocks both directions. Several guides can each add a reason, and a reopening lifts them all, provided that its guide has seen them all.
 - Removing a waypoint joins its legs, and adds up their times. If either had none, or a sum is over 24 hours, the joined leg has to be timed again.
 - A waypoint can't be removed while it's an exit, while a side path joins it, or while the joined leg would have the same ends as another section's closed path.
 - A closure is "another guide's" if anyone but the stretch's own guide made it. A path that both have closed counts as the other's. Where two sections meet, every closure is another's to one of the two guides.
+- A waypoint that's too far with every path open is put down to distance, with no alert, even if closures have left it no way off.
 - Another guide isn't blamed, and there's no alert, if a guide's own closures are enough to put their waypoint too far, and lifting just those would mend it.
 - A stretch names the closures on up to three blocked ways within the limit from each of its waypoints: the quickest, and then the quickest that avoid the closures named so far. If other guides' closures alone block such a way, it always names at least one of those. Where two sections meet, that holds for each of the two guides.
 - The list of traverses alerts a guide to the closures by others that are in the way of their own waypoints.

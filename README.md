@@ -21,7 +21,7 @@ Proved for every plan:
 
 Proved for every mutation, and also checked as each change is saved:
 - Only a section's guide enters its waypoints, paths and times, apart from a section's first blank leg, and what a traverse starts with. Where sections meet, only a head guide or a guide on either side edits the waypoint.
-- Only a section's guide can reopen or remove its closed paths, or add a path with the same ends as one, unless the head guide deletes the whole traverse.
+- Only a section's guide can reopen or remove its closed paths, or add a path with the same ends as one, unless the head guide deletes the whole traverse. Only the same ends count as entering a closed path again: the app can't tell that two stages through a new place cover the same ground.
 - No side path is given the same name as another with the same ends. Which spellings count as the same name is only tested.
 - When a closed leg is divided or joined, every new leg has all of its closures.
 - Nobody makes up a closure in another's name. It's only tested that a real one isn't copied to some other path.
