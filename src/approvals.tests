@@ -2,7 +2,7 @@ import tasks
 import test_tabs { css }
 import server/scenarios { becomes_true, kill, wait, start }
 import ./closures
-import ./company { with_blank_sections, with_exits, with_paths }
+import ./company { place, with_blank_sections, with_exits, with_one_section, with_paths }
 import ./main { play }
 import ./traverses
 
@@ -46,6 +46,47 @@ test "a route is approved only once it has exits, and every waypoint is within t
     team.set_limit(team.head, 90)
     team.approve()
     expect team.is_approved()
+  })
+}
+
+const no_open_way = "There's no open way from Start to End."
+
+test "a route that a closure has cut isn't approved until it's reopened" with test_tabs {
+  play(() => {
+    team = with_one_section()
+    team.close(team.bo, "Hut", "End")
+    tab = team.open(team.head)
+    expect tab.texts(css(".retreat-table tbody tr"))[1] == "Hut Back Start 30 min"
+    expect tab.count(css("article.stretch")) == 0
+    expect tab.texts(css(".approval p")) == ["Not approved. {no_open_way}"]
+    expect tab.is_disabled("Approve the plan")
+    expect team.head.open_tab("/").texts(css(".card :is(.badge, p)"))
+      == ["Not approved", "Start to End · 1 section · 1 h of walking", no_open_way]
+    expect team.approve() fails e and e.message.ends_with(no_open_way)
+
+    team.reopen(team.ann, "Hut", "End")
+    team.approve()
+    expect team.is_approved()
+  })
+}
+
+test "a way round a closed leg will do, however long it is, while it's open" with test_tabs {
+  play(() => {
+    team = with_one_section()
+    team.close(team.bo, "Hut", "End")
+    team.add_track("Low track", "Hut", :new(place("Tarn")), 20)
+    expect team.approve() fails e and e.message.ends_with(no_open_way)
+
+    team.add_track("Shore path", "End", :known(team.waypoint("Tarn")), 90)
+    tab = team.open(team.head, "sections")
+    tab.click("Approve the plan")
+    expect tab.has_text(css("dialog"), "Still closed: Hut – End.")
+    tab.click("Approve")
+    expect team.is_approved()
+
+    team.close(team.bo, "End", "Tarn")
+    expect not team.is_approved()
+    expect team.approve() fails e and e.message.ends_with(no_open_way)
   })
 }
 

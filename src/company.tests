@@ -6,7 +6,7 @@ import ../share/plan { PathId, Place, Plan, Times, WaypointId }
 import ./account { signed_in }
 import ./approvals
 import ./closures
-import ./paths { Details, SidePath }
+import ./paths { Destination, Details, SidePath }
 import ./people { invited }
 import ./sections { Assignment }
 import ./traverses { Settings, Sheet }
@@ -64,6 +64,25 @@ pub fn with_exits(prefix: Str = "") -> Company {
   team = with_paths(prefix)
   for name in ["Start", "Road", "End"] { team.set_exit(team.head, name, true) }
   team
+}
+
+// Ann has the whole route, Start – Hut – End, and each leg takes 30 minutes either way. Start and
+// End are exits, and the limit is an hour.
+pub fn with_one_section() -> Company {
+  (head, (ann, ann_id), (bo, bo_id)) = (signed_in("head"), invited("ann"), invited("bo"))
+  id = head.send(Server.traverses.create("Ridge", 60, place("Start", 1_000)))
+  team = Company { head, ann, bo, ann_id, bo_id, id }
+  team.add_section("West", ann_id, place("End", 1_200))
+  leg = team.path("Start", "End")
+  team.ann.send(Server.waypoints.add(id, leg, place("Hut"), times(30, 30), times(30, 30)))
+  for name in ["Start", "End"] { team.set_exit(team.head, name, true) }
+  team
+}
+
+// Ann adds a side path that takes as long either way.
+pub fn Company.add_track(self, name: Str, from: Str, to: Destination, minutes: Int) {
+  track = SidePath { name, from: @waypoint(from), to, times: times(minutes, minutes) }
+  @ann.send(Server.paths.add(@id, @plan().sections[0].id, track))
 }
 
 pub fn Company.set_exit(self, guide: TestClient, name: Str, is_exit: Bool) {
