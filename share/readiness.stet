@@ -11,13 +11,32 @@ spec fn is_near_safety(plan: Plan, id: WaypointId) -> Bool {
   }
 }
 
+// Missing times are another obstacle, so here a path needs none.
+spec fn is_open_between(plan: Plan, one: WaypointId, other: WaypointId) -> Bool {
+  any _, path in plan.paths {
+    path.closures.is_empty()
+      and ((path.from == one and path.to == other) or (path.from == other and path.to == one))
+  }
+}
+
+// A party can walk from the route's start to `end`, by way of each of these stops in turn.
+spec fn is_open_way(plan: Plan, stops: [WaypointId], end: WaypointId) -> Bool {
+  last = stops.last() else return end == plan.start
+  is_open_between(plan, last, end) and is_open_way(plan, stops[..stops.size - 1], last)
+}
+
+pub spec fn can_reach(plan: Plan, end: WaypointId) -> Bool {
+  any stops: List<WaypointId> { is_open_way(plan, stops, end) }
+}
+
 pub fn obstacles(plan: Plan) -> List<Obstacle> {
-  // There are none just when a route has all its times, and a way off from each of its waypoints
-  // that's within the limit.
+  // There are none just when a route has all its times, an open way from its start to its end,
+  // and a way off from each of its waypoints that's within the limit.
   claim result.is_empty()
     == (plan.sections.size > 0
       and plan.exits.size > 0
       and (every _, path in plan.paths { path.times is not none })
+      and can_reach(plan, plan.finish())
       and every id in plan.route() {
         retreats.find(plan).get(id) is some(retreat) and retreat.minutes <= plan.limit
       })

@@ -38,6 +38,11 @@ export mutation approve(edit db: State, edit tx: Tx, id: Text, seen: Seen<Int>) 
       and now.approval is not none
   }
 
+  // No party is sent out towards closed ground that there's no way round.
+  claim if succeeds and db.traverses.row(id) is some(now) {
+    readiness.can_reach(now.plan, now.plan.finish())
+  }
+
   claim db.traverses.differs_only_at((old db).traverses, id)
 
   // And a plan that's ready is never refused.

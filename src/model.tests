@@ -221,8 +221,20 @@ fn Ground.remove_section(edit self, section: Int) -> Bool {
   true
 }
 
+fn Ground.can_be_crossed(self) -> Bool {
+  var reached: List<Text> = [@start]
+  for _ in 0..@places.size {
+    for way in @ways.filter(it => it.closed_by.is_empty()) {
+      if reached.has(way.from) != reached.has(way.to) { reached.extend([way.from, way.to]) }
+    }
+  }
+
+  reached.has(@parts.last()?.end else @start)
+}
+
 fn Ground.is_ready(self) -> Bool {
   if @parts.is_empty() or @ways.any(way => way.times is none) { return false }
+  if not @can_be_crossed() { return false }
 
   // No quickest way has more paths than there are places.
   var minutes = Map<Text, Int>()
