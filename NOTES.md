@@ -3,7 +3,6 @@
 ## Open questions
 The brief is silent on these. Each has been decided as it says here.
 
-- **May a route with a closed leg be approved?** Yes, since there may be a way round. Nothing checks that there is one, but the head guide is reminded of the closure first.
 - **May a guide give a second reason for a path that they've closed?** No. So it can be reopened by someone who has only read their first.
 - **Does an exit stay one if its guide renames it or changes its altitude?** Yes. The approval goes, but the head guide isn't asked to mark it again.
 
@@ -29,6 +28,7 @@ Approval:
 - Any change to a time or a closure removes the approval. So does any other change to the plan, and undoing the change doesn't bring it back.
 - The head guide never approves a plan that has changed since they saw it.
 - An approved route has all its times, and each of its waypoints is within the limit. To accept a longer retreat, the head guide raises the limit.
+- The head guide can't approve a traverse that has no open way from its start to its end.
 - Every change is in the traverse's history, which nobody can rewrite. It goes only when the traverse is deleted.
 
 ## Other rules that a user would notice
@@ -47,6 +47,8 @@ Approval:
 - A stretch names the closures on up to three blocked ways within the limit from each of its waypoints: the quickest, and then the quickest that avoid the closures named so far. If other guides' closures alone block such a way, it always names at least one of those. Where two sections meet, that holds for each of the two guides.
 - The list of traverses alerts a guide to the closures by others that are in the way of their own waypoints.
 - If two ways off are equally quick, one is shown, and the waypoint's panel lists the time by each path.
+- The open way from start to end may use any legs and side paths, skip waypoints, and take any time. A path with no times counts as open. If there's no such way, the page and the list say so, after any other obstacles.
+- An approval that an earlier release saved for a route with no open way stays until the plan next changes. The page and the list show that obstacle beside it.
 - Renaming a traverse, or saving a form unchanged, leaves the approval in place.
 - No two waypoints of a traverse have the same name, and nobody can take another person's. Case, the kind or number of spaces, and invisible characters don't make a name different, but a look-alike letter from another alphabet does.
 - A head guide who is added by ADMIN_EMAIL starts as "Head guide", or "Head guide 2" and so on if that's taken.

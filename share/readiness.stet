@@ -1,9 +1,15 @@
 // What stands between a plan and the head guide's approval.
-import ./plan { Plan, WaypointId }
+import ./crossing
+import ./plan { Name, Plan, WaypointId }
 import ./retreats { Step, is_way_off, walking_time }
 import ./stretches
 
-pub type Obstacle = no_sections | untimed(paths: Int) | no_exits | too_far(waypoints: Int)
+pub type Obstacle =
+  | no_sections
+  | untimed(paths: Int)
+  | no_exits
+  | too_far(waypoints: Int)
+  | cut(start: Name, end: Name)
 
 spec fn is_near_safety(plan: Plan, id: WaypointId) -> Bool {
   any way: List<Step> {
@@ -11,32 +17,26 @@ spec fn is_near_safety(plan: Plan, id: WaypointId) -> Bool {
   }
 }
 
-// Missing times are another obstacle, so here a path needs none.
-spec fn is_open_between(plan: Plan, one: WaypointId, other: WaypointId) -> Bool {
-  any _, path in plan.paths {
-    path.closures.is_empty()
-      and ((path.from == one and path.to == other) or (path.from == other and path.to == one))
-  }
-}
-
-// A party can walk from the route's start to `end`, by way of each of these stops in turn.
-spec fn is_open_way(plan: Plan, stops: [WaypointId], end: WaypointId) -> Bool {
-  last = stops.last() else return end == plan.start
-  is_open_between(plan, last, end) and is_open_way(plan, stops[..stops.size - 1], last)
-}
-
-pub spec fn can_reach(plan: Plan, end: WaypointId) -> Bool {
-  any stops: List<WaypointId> { is_open_way(plan, stops, end) }
-}
-
 pub fn obstacles(plan: Plan) -> List<Obstacle> {
-  // There are none just when a route has all its times, an open way from its start to its end,
-  // and a way off from each of its waypoints that's within the limit.
+  // There are none just when a party can get off the route, and can also get along it.
+  claim result.is_empty()
+    == (obstacles_to_retreat(plan).is_empty() and crossing.can_reach(plan, plan.finish()))
+
+  var found = obstacles_to_retreat(plan)
+  if not crossing.is_open(plan) {
+    found.push(:cut(plan.place(plan.start).name, plan.place(plan.finish()).name))
+  }
+
+  found
+}
+
+pub fn obstacles_to_retreat(plan: Plan) -> List<Obstacle> {
+  // There are none just when a route has all its times, and a way off from each of its waypoints
+  // that's within the limit.
   claim result.is_empty()
     == (plan.sections.size > 0
       and plan.exits.size > 0
       and (every _, path in plan.paths { path.times is not none })
-      and can_reach(plan, plan.finish())
       and every id in plan.route() {
         retreats.find(plan).get(id) is some(retreat) and retreat.minutes <= plan.limit
       })
@@ -73,5 +73,6 @@ pub fn Obstacle.sentence(self) -> Text {
     :untimed(paths) => "{paths.with_noun("path has", "paths have")} no times yet."
     :no_exits => "No exit has been marked."
     :too_far(count) => "{count.with_noun("waypoint is", "waypoints are")} too far from an exit."
+    :cut(start, end) => "There's no open way from {start} to {end}."
   }
 }

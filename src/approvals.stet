@@ -1,6 +1,7 @@
 // The head guide marks the safe exits, and approves the plan.
 import calls { Seen }
 import server/backend { Tx }
+import ../share/crossing
 import ../share/plan { Place, WaypointId }
 import ../share/readiness
 import ./access
@@ -40,7 +41,7 @@ export mutation approve(edit db: State, edit tx: Tx, id: Text, seen: Seen<Int>) 
 
   // No party is sent out towards closed ground that there's no way round.
   claim if succeeds and db.traverses.row(id) is some(now) {
-    readiness.can_reach(now.plan, now.plan.finish())
+    crossing.can_reach(now.plan, now.plan.finish())
   }
 
   claim db.traverses.differs_only_at((old db).traverses, id)
@@ -53,11 +54,11 @@ export mutation approve(edit db: State, edit tx: Tx, id: Text, seen: Seen<Int>) 
   access.check_head_guide(tx, "approve a traverse")
   var traverse = access.traverse(db, id)
   seen.check_unchanged(traverse.revision, "The plan has changed since you saw it. Look again.")
-  if traverse.approval is not none { return }
   if readiness.obstacles(traverse.plan).first() is some(obstacle) {
     fail calls.invalid("This traverse can't be approved. {obstacle.sentence()}")
   }
 
+  if traverse.approval is not none { return }
   traverse.approval = state.Approval { by: tx.user_id, at: tx.now }
   history.record(edit db, tx, id, traverse, :approval, "Approved the plan")
 }

@@ -191,7 +191,7 @@ test "the head guide approves, and sees whose change then ends the approval" wit
     team.close(team.ann, "Peak", "End", "Ice")
     expect becomes_true(2s, () => tab.count(css(".lapse")) == 1)
     expect tab.texts(css(".approval p")) == [
-      "Not approved. 1 waypoint is too far from an exit.",
+      "Not approved. 1 waypoint is too far from an exit. {no_open_way}",
       "The approval ended with this, by ann: “Closed Peak – End: Ice”",
     ]
     expect tab.is_disabled("Approve the plan")

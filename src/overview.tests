@@ -19,8 +19,9 @@ test "a card follows its traverse, and alerts the guide whom a closure affects" 
       2s,
       () => bos.is_visible("Not approved") and anns.is_visible("Not approved"),
     )
-    expect bos.is_visible("1 waypoint is too far from an exit.")
-      and bos.count(css("circle.over")) == 1
+    expect bos.is_visible(
+      "1 waypoint is too far from an exit. There's no open way from Start to End."
+    ) and bos.count(css("circle.over")) == 1
     expect bos.texts(css(".alert"))
       == ["Another guide has closed Peak – End, which leaves Peak too far from safety."]
     expect anns.count(css(".alert")) == 0

@@ -3,6 +3,7 @@
 import server/members
 import server/saved_state
 import server/store
+import ../share/crossing
 import ../share/plan { Name, Plan }
 import ../share/readiness
 import ./roles { Role }
@@ -144,6 +145,18 @@ pub State is saved_state.Stored {
       tx.keeps_rule("only a head guide approves, and in their own name", approves_as_self)
     proved require kept_approves_as_self
 
+    // This can't be an invariant, since an earlier release may have approved a route that's cut.
+    can_be_crossed = traverses.all_changes(before.traverses, (_, was, now) => {
+      traverse = now else return true
+      traverse.approval is none
+        or traverse.approval == was?.approval
+        or crossing.is_open(traverse.plan)
+    })
+
+    kept_can_be_crossed =
+      tx.keeps_rule("a route is only approved with an open way from end to end", can_be_crossed)
+    proved require kept_can_be_crossed
+
     approval_stays = traverses.all_changes(before.traverses, (_, was, now) => {
       was?.approval is none or now?.approval is not none or was?.plan != now?.plan
     })
@@ -188,7 +201,7 @@ pub State is saved_state.Stored {
     is_safe = after.traverses.all_new_values(
       before.traverses,
       traverse => if traverse.approval is none { none } else { some(copy traverse.plan) },
-      approved => approved.map(plan => readiness.obstacles(plan).is_empty()) else true,
+      approved => approved.map(plan => readiness.obstacles_to_retreat(plan).is_empty()) else true,
     )
     kept_is_safe = checks.keeps_rule("an approved route is within its limit everywhere", is_safe)
     proved require kept_is_safe

@@ -262,6 +262,18 @@ test "only a head guide approves, in their own name, and only a route that's wit
   expect broken_by_edit("head", strict, it => approve(edit it, "head")).contains("within its limit")
 }
 
+test "a route that's cut isn't approved, but an approval that was saved that way stays" {
+  var cut = ready()
+  set_closures(edit cut, ["bo"])
+  expect broken_by_edit("head", cut, it => approve(edit it, "head")).contains("an open way")
+
+  approve(edit cut, "head")
+  expect broken_by_edit("head", cut, it => { it.name = "Crest" }) == ""
+
+  // A release only starts on an approved plan that passes this.
+  expect readiness.obstacles_to_retreat(cut.plan).is_empty()
+}
+
 test "any change to a plan removes its approval" {
   var approved = ready()
   approve(edit approved, "head")

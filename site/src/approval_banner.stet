@@ -34,6 +34,8 @@ pub view ApprovalBanner(sheet: Sheet) {
           <strong>"Approved"</strong>
           " by {name_of(sheet, approval.by)} on {locale.date_time(approval.at)}."
         </p>
+        // An earlier release may have approved a route that's cut.
+        for i, obstacle in @obstacles key i { <p class="over">{obstacle.sentence()}</p> }
       </div>
       if sheet.rights.is_head_guide {
         <button class="ghost" on.click={await Server.approvals.withdraw(sheet.id)}>
