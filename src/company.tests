@@ -79,6 +79,14 @@ pub fn with_one_section() -> Company {
   team
 }
 
+// The same, with Dam track from Hut to a third exit, Moos Dam.
+pub fn with_dam() -> Company {
+  team = with_one_section()
+  team.add_track("Dam track", "Hut", :new(place("Moos Dam", 1_200)), 20)
+  team.set_exit(team.head, "Moos Dam", true)
+  team
+}
+
 // Ann adds a side path that takes as long either way.
 pub fn Company.add_track(self, name: Str, from: Str, to: Destination, minutes: Int) {
   track = SidePath { name, from: @waypoint(from), to, times: times(minutes, minutes) }
@@ -125,6 +133,11 @@ pub fn Company.reopen(self, guide: TestClient, from: Str, to: Str) {
 // Why the path is closed, which is empty if it's open.
 pub fn Company.reasons(self, from: Str, to: Str) -> List<Text> {
   @plan().path(@path(from, to)).closures.map(closure => Text(closure.reason))
+}
+
+pub fn Company.edit_waypoint(self, guide: TestClient, name: Str, edited: Place) {
+  id = @waypoint(name)
+  _ = guide.send(Server.waypoints.update(@id, id, Edit.of(@plan().place(id), edited)))
 }
 
 pub fn Company.remove_waypoint(self, guide: TestClient, name: Str) {

@@ -1,6 +1,6 @@
 import test_tabs { css }
 import server/scenarios
-import ./company { place, times, with_blank_sections, with_paths }
+import ./company { place, times, with_blank_sections, with_dam, with_paths }
 import ./main { play }
 
 with scenarios
@@ -55,6 +55,50 @@ test "only a section's guide changes its waypoints, but the ones between section
       change = Edit.of(team.plan().place(hut), place("Hut", altitude))
       expect guide.send(Server.waypoints.update(team.id, hut, change)).altitude == altitude
     }
+  })
+}
+
+test "a guide can change an exit's note, but not its name or altitude until it's unmarked" {
+  play(() => {
+    team = with_dam()
+    team.approve()
+    dam = place("Moos Dam", 1_200)
+    (before, lines) = (team.sheet(), team.head.send(Server.history.list(team.id, none)))
+    for edited in [
+      Place { ..dam, name: "Snow hole" },
+      Place { ..dam, altitude: 3_000 },
+      Place { ..dam, name: "Snow hole", note: "Dig here." },
+    ] {
+      expect team.edit_waypoint(team.ann, "Moos Dam", edited) fails e
+        and e.message.contains("The head guide must unmark it first")
+      expect team.sheet() == before and team.head.send(Server.history.list(team.id, none)) == lines
+    }
+
+    team.edit_waypoint(team.ann, "Moos Dam", Place { ..dam, note: "Phone." })
+    id = team.waypoint("Moos Dam")
+    expect team.plan().place(id).note == "Phone." and team.plan().exits.has(id)
+    expect not team.is_approved()
+
+    team.set_exit(team.head, "Moos Dam", false)
+    team.edit_waypoint(team.ann, "Moos Dam", Place { ..dam, name: "Snow hole" })
+    expect team.waypoint("Snow hole") == id
+  })
+}
+
+test "a head guide renames an exit, but only one that they could edit anyway" with test_tabs {
+  play(() => {
+    team = with_dam()
+    tab = team.open(team.ann, "sections")
+    tab.click("Edit End")
+    tab.type("Name", "Valley")
+    tab.click("Save")
+    expect team.route_names() == ["Start", "Hut", "End"]
+    expect tab.has_text(css("dialog"), "The head guide must unmark it first")
+
+    team.edit_waypoint(team.head, "End", place("Valley", 1_200))
+    expect team.plan().exits.has(team.waypoint("Valley"))
+    expect team.edit_waypoint(team.head, "Moos Dam", place("Snow hole")) fails e
+      and e.message == "Only its section's guide can change Moos Dam."
   })
 }
 
