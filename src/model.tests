@@ -117,6 +117,7 @@ fn Ground.apply(edit self, by: Person, change: Change) -> Bool {
         Way { ..way, from: name, times: after },
       ])
     }
+    :rename_waypoint(at, name) if @exits.has(at) and name != at and by != :head => return false
     :rename_waypoint(at, name) => return @rename_waypoint(at, name)
     :remove_waypoint(at) => return @remove_waypoint(by, at)
     :add_side_path(way) => return @add_side_path(by, way)

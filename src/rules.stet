@@ -15,6 +15,17 @@ pub fn head_guides_part_stays(was: Traverse?, now: Traverse?) -> Bool {
     and before.plan.limit == after.plan.limit
 }
 
+// A party knows an exit by its name and altitude, so with others it would be another place.
+pub fn exits_stay_the_same_places(was: Traverse?, now: Traverse?) -> Bool {
+  (some(before), some(after)) = (was, now) else return true
+  before.plan.waypoints.all((id, waypoint) => {
+    not before.plan.exits.has(id)
+      or (after.plan.waypoints.get(id) is some(kept)
+        and kept.place.name == waypoint.place.name
+        and kept.place.altitude == waypoint.place.altitude)
+  })
+}
+
 pub fn only_own_work_changes(was: Traverse?, now: Traverse?, user_id: Str) -> Bool {
   (some(before), some(after)) = (was, now) else return true
   are_paths_kept_or_own(before.plan, after.plan, user_id)

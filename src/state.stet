@@ -74,6 +74,16 @@ pub State is saved_state.Stored {
     )
     proved require kept_head_guides_part
 
+    exits_stay = traverses.all_changes(before.traverses, (_, was, now) => {
+      rules.exits_stay_the_same_places(was, now)
+    })
+
+    kept_exits_stay = tx.keeps_rule(
+      "only a head guide changes an exit's name or altitude",
+      exits_stay or is_head_guide,
+    )
+    proved require kept_exits_stay
+
     only_own_work = traverses.all_changes(before.traverses, (_, was, now) => {
       rules.only_own_work_changes(was, now, user_id)
     })

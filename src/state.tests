@@ -90,6 +90,16 @@ test "a waypoint where sections meet is edited only by their guides, or a head g
   }
 }
 
+test "only a head guide changes an exit's name or altitude" {
+  start = ready().plan.start
+  edited = each(place("Snow hole"), Place { ..place("Start"), altitude: 3_000 })
+  expect broken_by_edit("head", ready(), it => { it.plan.waypoints[start].place = edited }) == ""
+  expect broken_by_edit("ann", ready(), it => { it.plan.waypoints[start].place = edited })
+    .contains("an exit's name")
+  expect broken_by_edit("ann", ready(), it => { it.plan.waypoints[start].place.note = "Gate" })
+    == ""
+}
+
 test "a guide can't make a shared waypoint their own, or add one" {
   west = sample().plan.sections[0]
   taken = Waypoint { place: place("Hut"), section: west.id }
