@@ -4,13 +4,13 @@
 The brief is silent on these. Each has been decided as it says here.
 
 - **May a guide give a second reason for a path that they've closed?** No. So it can be reopened by someone who has only read their first.
-- **Does an exit stay one if its guide renames it or changes its altitude?** Yes. The approval goes, but the head guide isn't asked to mark it again.
 
 ## Rules that must always hold
 Who may see and do what:
 - Apart from the first head guide, only people who have been invited can sign in. They can all see every traverse, and a visitor sees none.
 - Only a head guide sees people's email addresses.
 - Only a head guide starts, renames or deletes a traverse, gives out its sections, marks its exits, sets its limit, approves it or withdraws the approval.
+- Nobody but a head guide changes which places are safe exits, even by editing one.
 - Only a section's guide enters its waypoints, paths and times. The waypoints where sections start and end are set by the head guide, and the guides on either side may edit them too.
 - Any guide can close any path in any section, in their own name and with a reason.
 - Only a section's guide can reopen its paths, or remove one that's closed. Being head guide, or having closed it, isn't enough.
@@ -40,6 +40,7 @@ Approval:
 - Places off the route are given retreats too, but the limit isn't enforced for them.
 - A closure blocks both directions. Several guides can each add a reason, and a reopening lifts them all, provided that its guide has seen them all.
 - Removing a waypoint joins its legs, and adds up their times. If either had none, or a sum is over 24 hours, the joined leg has to be timed again.
+- While a waypoint is an exit, only a head guide who can edit it anyway may change its name or altitude. Its guide is told that the head guide must unmark it first, and can still edit its note.
 - A waypoint can't be removed while it's an exit, while a side path joins it, or while the joined leg would have the same ends as another section's closed path.
 - A closure is "another guide's" if anyone but the stretch's own guide made it. A path that both have closed counts as the other's. Where two sections meet, every closure is another's to one of the two guides.
 - A waypoint that's too far with every path open is put down to distance, with no alert, even if closures have left it no way off.

@@ -28,6 +28,7 @@ Proved for every mutation, and also checked as each change is saved:
 - Any change to a plan, such as a time or a closure, removes its approval. Short of that, only a head guide withdraws one.
 - Only a head guide approves, and only a plan that has all its times, an open way from its start to its end, and a way off within the limit from both ends of every leg.†
 - Only a head guide starts, renames or deletes a traverse, sets its sections, exits or limit, or sets another person's name.
+- Only a head guide changes the name or altitude of a waypoint while it's an exit.
 - Every change to a traverse has an entry in its author's name, which stays as it is until the traverse is deleted. What the entry says is only tested.
 
 Proved of one mutation each, so a new way to do the same thing would need its own claim:

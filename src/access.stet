@@ -2,7 +2,7 @@
 // caller themselves. A mutation's caller is read from its `tx`, which is what the rules see.
 import calls
 import server/backend { Tx, User }
-import ../share/plan { Path, PathId, Plan, Section, SectionId, Waypoint, WaypointId }
+import ../share/plan { Path, PathId, Place, Plan, Section, SectionId, Waypoint, WaypointId }
 import ./account
 import ./roles { Role }
 import ./state { State, Traverse }
@@ -91,6 +91,17 @@ pub fn waypoint_to_edit(tx: Tx, plan: Plan, id: WaypointId) -> Waypoint {
   }
 
   found
+}
+
+// With another name or altitude, an exit would be a place that the head guide never called safe.
+pub fn check_exit_stays(tx: Tx, plan: Plan, id: WaypointId, edited: Place) {
+  if not plan.exits.has(id) or is_head_guide(tx.role) { return }
+  Place { name, altitude, .. } = plan.place(id)
+  if edited.name != name or edited.altitude != altitude {
+    fail calls.forbidden(
+      "{name} is a safe exit. The head guide must unmark it first, for you to change its name or altitude."
+    )
+  }
 }
 
 // The page goes by these in offering its buttons.

@@ -42,6 +42,7 @@ export mutation update(
   var plan = access.traverse(db, id).plan
   var waypoint = access.waypoint_to_edit(tx, plan, waypoint_id)
   place = change.over(waypoint.place)
+  access.check_exit_stays(tx, plan, waypoint_id, place)
   drafting.check_name_is_free(plan, place.name, except: waypoint_id)
 
   summary = describe_change(waypoint.place, place)
