@@ -3,7 +3,7 @@ import test_tabs { css }
 import server/scenarios
 import ../share/retreats
 import ../share/words
-import ./company { place, times, with_blank_sections, with_exits, with_paths }
+import ./company { place, times, with_blank_sections, with_dam, with_exits, with_paths }
 import ./main { play }
 import ./paths { SidePath }
 import ./sections { Assignment }
@@ -187,6 +187,53 @@ test "a reason that's added while the guide is being asked stops the reopening" 
     tab.click("Reopen")
     expect team.reasons("Hut", "Road") == ["Rockfall", "Bridge down"]
     expect tab.has_text(css("body"), "changed")
+  })
+}
+
+test "a guide adds a second reason to their own closure, but not the same one again"
+    with test_tabs {
+  play(() => {
+    team = with_dam()
+    team.close(team.bo, "Hut", "Moos Dam", "Snow")
+    team.approve()
+    expect team.close(team.bo, "Hut", "Moos Dam", "Snow") fails e and e.kind is :invalid
+    expect team.is_approved()
+
+    tab = team.open(team.bo, "sections")
+    tab.click("Add a reason: Dam track")
+    tab.type("Why is it unusable?", "Bridge gone")
+    tab.click("Close the path")
+    [first, second] = tab.texts(css(".closure")) else panic("there should be two reasons")
+    expect first.starts_with("Closed by bo: Snow")
+      and second.starts_with("Closed by bo: Bridge gone")
+    lines = team.head.send(Server.history.list(team.id, none))
+    expect lines[..3].map(line => "{line.author}: {line.summary}") == [
+      "bo: Closed Dam track: Bridge gone",
+      "Head guide: Approved the plan",
+      "bo: Closed Dam track: Snow",
+    ]
+
+    saved = team.plan().path(team.path("Hut", "Moos Dam")).closures
+    expect saved[0].at < saved[1].at and not team.is_approved()
+  })
+}
+
+test "a guide's second reason stops a reopening, until it has been shown" with test_tabs {
+  play(() => {
+    team = with_dam()
+    team.close(team.bo, "Hut", "Moos Dam", "Snow")
+    team.approve()
+    tab = team.open(team.ann, "sections")
+    tab.click("Reopen: Dam track")
+    team.close(team.bo, "Hut", "Moos Dam", "Bridge gone")
+    scenarios.wait(2s)
+    tab.click("Reopen")
+    expect team.reasons("Hut", "Moos Dam") == ["Snow", "Bridge gone"]
+
+    tab.click("Reopen: Dam track")
+    expect tab.has_text(css("dialog"), "closed by bo: “Snow”, and by bo: “Bridge gone”")
+    tab.click("Reopen")
+    expect team.reasons("Hut", "Moos Dam").is_empty()
   })
 }
 
