@@ -13,13 +13,16 @@ spec fn saved_path(db: State, id: Text, path_id: PathId) -> Path? {
 // A path that's closed already takes a second guide's reason too. Otherwise it could be reopened
 // once the first danger had passed, by someone who had never heard of the second.
 export mutation close(edit db: State, edit tx: Tx, id: Text, path_id: PathId, reason: Reason) {
-  // Nobody is ever stopped from closing a path, unless they have already.
+  // Nobody is ever stopped from reporting a danger, unless they've given that very reason already.
   claim succeeds
     == (saved_path(old db, id, path_id) is some(was)
-      and every closure in was.closures { closure.by != tx.user_id })
+      and every closure in was.closures { closure.by != tx.user_id or closure.reason != reason })
+
+  // It has its own time, and takes no earlier reason's place.
   claim if succeeds {
-    saved_path(db, id, path_id) is some(now)
-      and any closure in now.closures { closure.by == tx.user_id and closure.reason == reason }
+    saved_path(old db, id, path_id) is some(was)
+      and saved_path(db, id, path_id) is some(now)
+      and now.closures == was.closures + [Closure { by: tx.user_id, at: tx.now, reason }]
   }
 
   var plan = access.traverse(db, id).plan

@@ -10,7 +10,7 @@ pub data Way {
   to: Text,
   section: Int,
   times: (Int, Int)?,
-  closed_by: List<Person> = [],
+  closed_by: List<(Person, Text)> = [],  // Who, and why.
 }
 
 pub data Part { guide: Person, end: Text }
@@ -28,7 +28,7 @@ pub data Ground {
 pub data Model { name: Text, ground: Ground, is_approved: Bool, entries: Int }
 
 pub type Change =
-  | close(Way)
+  | close(Way, Text)
   | reopen(Way)
   | time(Way, (Int, Int))
   | divide(Way, Text, (Int, Int), (Int, Int)?)
@@ -79,7 +79,7 @@ fn needs_fresh_screen(change: Change) -> Bool {
 // Someone who has the right to ask for this change, who is `preferred` if they do.
 pub fn Ground.who_may(self, change: Change, preferred: Person) -> Person {
   match change {
-    :close(_) => preferred
+    :close(_, _) => preferred
     :reopen(way) | :time(way, _) | :divide(way, _, _, _) | :remove_path(way) =>
       @parts[way.section].guide
     :add_side_path(way) | :add_place(way) => @parts[way.section].guide
@@ -96,6 +96,16 @@ pub fn Ground.sort(edit self) {
   @ways.sort_by(way => (way.from[..], way.to[..], way.name[..]))
 }
 
+// Each is listed once, though a guide may have closed both halves of a joined leg for one reason.
+pub fn in_order(closed_by: [(Person, Text)]) -> List<(Person, Text)> {
+  var listed = List<(Person, Text)>()
+  for one in closed_by {
+    if not listed.has(one) { listed.push(one) }
+  }
+
+  listed.sorted_by(it => (Int(it.0), it.1[..]))
+}
+
 pub fn Ground.sections_at(self, at: Text) -> List<Int> {
   if @places[at] is some(section) { return [section] }
   @ways.filter(way => way.name == "" and way.touches(at)).map(way => way.section)
@@ -105,9 +115,9 @@ fn Way.touches(self, at: Text) -> Bool { @from == at or @to == at }
 
 fn Ground.apply(edit self, by: Person, change: Change) -> Bool {
   match change {
-    :close(way) if way.closed_by.has(by) => return false
-    :close(way) =>
-      @replace(way, [Way { ..way, closed_by: (way.closed_by + [by]).sorted_by(it => Int(it)) }])
+    :close(way, reason) if way.closed_by.has((by, reason)) => return false
+    :close(way, reason) =>
+      @replace(way, [Way { ..way, closed_by: in_order(way.closed_by + [(by, reason)]) }])
     :reopen(way) => @replace(way, [Way { ..way, closed_by: [] }])
     :time(way, times) => @replace(way, [Way { ..way, times }])
     :divide(way, name, before, after) => {
@@ -200,7 +210,7 @@ fn Ground.remove_waypoint(edit self, by: Person, at: Text) -> Bool {
     else => none
   }
 
-  closed_by = Person.all.filter(it => first.closed_by.has(it) or second.closed_by.has(it))
+  closed_by = in_order(first.closed_by + second.closed_by)
   whole = Way { ..first, to: second.to, times, closed_by }
   @replace(first, [])
   @replace(second, [])

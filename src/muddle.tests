@@ -8,7 +8,7 @@ import ./approvals
 import ./closures
 import ./company { Company, place, times, with_exits }
 import ./main { play }
-import ./model { Change, Ground, Model, Part, Person, Way }
+import ./model { Change, Ground, Model, Part, Person, Way, in_order }
 import ./paths { Details, SidePath }
 import ./sections { Assignment }
 import ./traverses { Settings, Sheet }
@@ -104,6 +104,8 @@ fn make_moves(team: Company, moves: [Move]) -> List<(Deed, Bool)> {
 
 fn choose<T: Copy + Owned>(options: [T], pick: u8) -> T { options[Int(pick) % options.size] }
 
+const reasons: List<Text> = ["Ice", "ice", "Bridge gone"]
+
 fn choose_change(ground: Ground, move: Move, fresh_name: Text) -> Change {
   if ground.parts.is_empty() {
     return :add_section(Part { guide: move.by, end: fresh_name })
@@ -122,7 +124,10 @@ fn choose_change(ground: Ground, move: Move, fresh_name: Text) -> Change {
   tracks = ground.ways.filter(it => it.name != "")
 
   match move.deed {
-    :close => :close(if other % 2 == 0 { way } else { choose(tracks + [way], pick) })
+    :close => :close(
+      if other % 2 == 0 { way } else { choose(closed + tracks + [way], pick) },
+      choose(reasons, other),
+    )
     :reopen => :reopen(choose(closed + [way], other))
     :time => :time(choose(closed + [way], other), pace)
     :divide => :divide(
@@ -166,7 +171,7 @@ fn as_way(plan: Plan, ids: [Text], path: Path) -> Way {
     to: plan.place(path.to).name,
     section: plan.sections.find_where(it => it.id == path.section) else never,
     times: path.times.map(it => (Int(it.out), Int(it.back))),
-    closed_by: Person.all.filter(it => path.closures.any(closure => closure.by == ids[Int(it)])),
+    closed_by: in_order(path.closures.map(it => (person(ids, it.by), Text(it.reason)))),
   }
 }
 
@@ -219,7 +224,7 @@ fn send(who: TestClient, sheet: Sheet, ids: [Text], change: Change, is_stale: Bo
   (id, plan) = (sheet.id, sheet.plan)
   settings = Settings { name: sheet.name, limit: plan.limit }
   match change {
-    :close(way) => who.post_call(Server.closures.close(id, path_id(plan, ids, way), "Ice"))
+    :close(way, reason) => who.post_call(Server.closures.close(id, path_id(plan, ids, way), reason))
     :reopen(way) => {
       path = path_id(plan, ids, way)
       who.post_call(Server.closures.reopen(id, path, seen(is_stale, plan.path(path).closures, [])))
