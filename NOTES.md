@@ -3,7 +3,6 @@
 ## Open questions
 The brief is silent on these. Each has been decided as it says here.
 
-- **May a guide give a second reason for a path that they've closed?** No. So it can be reopened by someone who has only read their first.
 
 ## Rules that must always hold
 Who may see and do what:
@@ -14,6 +13,7 @@ Who may see and do what:
 - Only a section's guide enters its waypoints, paths and times. The waypoints where sections start and end are set by the head guide, and the guides on either side may edit them too.
 - Any guide can close any path in any section, in their own name and with a reason.
 - Only a section's guide can reopen its paths, or remove one that's closed. Being head guide, or having closed it, isn't enough.
+- A path is never reopened by someone who hasn't been shown every reason for closing it.
 - Nobody but its section's guide can add a path with the same ends as a closed one, even by joining two legs.
 
 Retreats:
@@ -38,7 +38,7 @@ Approval:
 - Only a path with the same ends counts as entering a closed one again.
 - The limit binds at waypoints only, even after one is removed. Between them the time is an estimate, so a leg that's over the limit gets a caution, which the head guide is shown before approving.
 - Places off the route are given retreats too, but the limit isn't enforced for them.
-- A closure blocks both directions. Several guides can each add a reason, and a reopening lifts them all, provided that its guide has seen them all.
+- A closure blocks both directions. Any guide can add further reasons, and each is a closure with its own time and entry in the history. Only an exact repeat of a reason that this guide already has on that path is refused. A reopening lifts them all.
 - Removing a waypoint joins its legs, and adds up their times. If either had none, or a sum is over 24 hours, the joined leg has to be timed again.
 - While a waypoint is an exit, only a head guide who can edit it anyway may change its name or altitude. Its guide is told that the head guide must unmark it first, and can still edit its note.
 - A waypoint can't be removed while it's an exit, while a side path joins it, or while the joined leg would have the same ends as another section's closed path.

@@ -33,7 +33,7 @@ Proved for every mutation, and also checked as each change is saved:
 
 Proved of one mutation each, so a new way to do the same thing would need its own claim:
 - Approving succeeds only for the revision that the head guide sent, and leaves that plan as it is. A head guide who sends the current revision of a ready plan isn't refused.
-- Any guide can close any path that they haven't closed already.
+- Any guide can close any path, or add a reason to it, unless they already have that exact reason there. Its earlier reasons stay.
 - A section's guide can reopen a closed path just when the closures that they sent are all that it has.
 
 † These rest on a rule that's checked as each change is saved, and tested, but not proved: a route is one unbroken line, with each waypoint in its section.

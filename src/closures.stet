@@ -10,7 +10,7 @@ spec fn saved_path(db: State, id: Text, path_id: PathId) -> Path? {
   (try db.traverses.row(id)).plan.paths.get(path_id)
 }
 
-// A path that's closed already takes a second guide's reason too. Otherwise it could be reopened
+// A path that's closed already takes further reasons, from anyone. Otherwise it could be reopened
 // once the first danger had passed, by someone who had never heard of the second.
 export mutation close(edit db: State, edit tx: Tx, id: Text, path_id: PathId, reason: Reason) {
   // Nobody is ever stopped from reporting a danger, unless they've given that very reason already.
@@ -27,8 +27,8 @@ export mutation close(edit db: State, edit tx: Tx, id: Text, path_id: PathId, re
 
   var plan = access.traverse(db, id).plan
   var path = access.path(plan, path_id)
-  if path.closures.any(closure => closure.by == tx.user_id) {
-    fail calls.invalid("You've already closed {plan.title(path)}.")
+  if path.closures.any(closure => closure.by == tx.user_id and closure.reason == reason) {
+    fail calls.invalid("You've already closed {plan.title(path)} for that reason.")
   }
 
   summary = "Closed {plan.title(path)}: {reason}"

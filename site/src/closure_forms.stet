@@ -43,12 +43,11 @@ pub view ClosureButtons(sheet: Sheet, id: PathId) {
     }
   }
 
-  if not @path.closures.any(closure => closure.by == sheet.rights.user_id) {
-    label = if @path.is_closed() { "Add a reason" } else { "Close" }
-    <button class="ghost small" aria-label="{label}: {@title}" on.click={@closing = (sheet.id, id)}>
-      <Icon name={icons.ban}/>{label}
-    </button>
-  }
+  label = if @path.is_closed() { "Add a reason" } else { "Close" }
+
+  <button class="ghost small" aria-label="{label}: {@title}" on.click={@closing = (sheet.id, id)}>
+    <Icon name={icons.ban}/>{label}
+  </button>
   if @path.is_closed() and @is_own {
     <button class="small" aria-label="Reopen: {@title}" on.click={await reopen()}>"Reopen"</button>
   }
