@@ -1,7 +1,8 @@
 import test_tabs { css }
 import server/scenarios { becomes_true }
-import ./company { with_blank_sections, with_exits }
+import ./company { place, with_blank_sections, with_exits, with_one_section }
 import ./main { play }
+import ./people { invited }
 
 with scenarios
 
@@ -66,6 +67,30 @@ test "a guide who has cut off their own waypoint isn't told that another guide d
     expect tab.texts(css("article.stretch p"))
       == ["Its own guide's closure has put safety too far away. Guided by ann."]
     expect tab.texts(css("article.stretch li strong")) == ["Start – Col", "Col – Hut"]
+  })
+}
+
+test "one guide's closures don't hide another's, in the stretch or in the alert" with test_tabs {
+  play(() => {
+    (team, (cy, _)) = (with_one_section(), invited("cy"))
+    team.set_times(team.ann, "Start", "Hut", 100, 100)
+    team.set_times(team.ann, "Hut", "End", 100, 100)
+    for number in 1..=4 {
+      exit = "Exit {number}"
+      team.add_track("T{number}", "Hut", :new(place(exit)), 10 * number)
+      team.set_exit(team.head, exit, true)
+      team.close(if number < 4 { team.bo } else { cy }, "Hut", exit)
+    }
+
+    named = css("article.stretch li strong")
+    expect team.open(team.ann).texts(named) == ["T1", "T2", "T3", "T4"]
+    expect team.ann.send(Server.overview.list())[0].alerts
+      == ["Another guide has closed T1 and T2 and T3 and T4, which leaves Hut too far from safety."]
+
+    team.set_times(team.ann, "Hut", "Exit 4", 61, 61)
+    expect team.open(team.ann).texts(named) == ["T1", "T2", "T3"]
+    expect team.ann.send(Server.overview.list())[0].alerts
+      == ["Another guide has closed T1 and T2 and T3, which leaves Hut too far from safety."]
   })
 }
 
