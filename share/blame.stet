@@ -120,6 +120,43 @@ spec fn names_others(plan: Plan, at: WaypointId, guide_id: Str, culprits: [PathI
     or any id in culprits { not is_closed_only_by(plan, guide_id, id) }
 }
 
+// `closer` has closed it, and nobody else has, unless that's `also`.
+spec fn is_closed_by(plan: Plan, closer: Str, also: Str, id: PathId) -> Bool {
+  plan.paths.get(id) is some(path)
+    and (any closure in path.closures { closure.by == closer })
+    and every closure in path.closures { closure.by == closer or closure.by == also }
+}
+
+// A way that's short enough has no closed paths but those.
+spec fn is_blocked_by(plan: Plan, at: WaypointId, closer: Str, also: Str) -> Bool {
+  any way: List<Step> {
+    is_short_way(plan, at, way) and every step in way {
+      not is_closed(plan, step.path) or is_closed_by(plan, closer, also, step.path)
+    }
+  }
+}
+
+// The culprits have all the closed paths on one such way.
+spec fn names_a_way(plan: Plan, at: WaypointId, closer: Str, also: Str, culprits: [PathId]) -> Bool {
+  any way: List<Step> {
+    is_short_way(plan, at, way) and every step in way {
+      not is_closed(plan, step.path)
+        or (is_closed_by(plan, closer, also, step.path) and culprits.has(step.path))
+    }
+  }
+}
+
+// If this other guide's closures alone block a way, one such way is named. That's still so if a
+// path that the waypoint's own guide has closed too is counted as the other's.
+spec fn names_guide(plan: Plan, at: WaypointId, guide_id: Str, other: Str, culprits: [PathId]) -> Bool {
+  (not is_blocked_by(plan, at, other, other) or names_a_way(plan, at, other, other, culprits))
+    and (not is_blocked_by(plan, at, other, guide_id) or names_a_way(plan, at, other, guide_id, culprits))
+}
+
+pub spec fn hides_nobody(plan: Plan, at: WaypointId, guide_id: Str, culprits: [PathId]) -> Bool {
+  every other: Text { other == guide_id or names_guide(plan, at, guide_id, other, culprits) }
+}
+
 spec fn has_no_short_retreat(plan: Plan, at: WaypointId) -> Bool {
   every way: List<Step> {
     not (is_way_off(plan, at, way) and walking_time(way) <= plan.limit)
@@ -131,6 +168,7 @@ spec fn Blame.is_right(self, plan: Plan, at: WaypointId) -> Bool {
     and every id in @culprits { is_culprit(plan, at, @cause, id) }
     and every section in plan.sections_at(at) {
       names_others(plan, at, section.guide_id, @culprits)
+        and hides_nobody(plan, at, section.guide_id, @culprits)
     }
 }
 
@@ -153,12 +191,13 @@ pub fn find_for_guide(plan: Plan, too_far: [WaypointId], guide_id: Str) -> Blame
   proved require every at in too_far { has_no_short_retreat(plan, at) }
 
   // They're never alerted to their own closure, to one that isn't in their way, or when others'
-  // closures make no difference.
+  // closures make no difference. No other guide's closures hide a third's.
   claim every at, blame in result {
     too_far.has(at)
       and plan.is_guide_at(guide_id, at)
       and not is_doing_of(plan, at, guide_id)
       and blame.culprits.size > 0
+      and hides_nobody(plan, at, guide_id, blame.culprits)
       and every id in blame.culprits {
         is_in_the_way(plan, at, id) and not is_closed_only_by(plan, guide_id, id)
       }

@@ -38,6 +38,15 @@ pub fn find(plan: Plan, found: Retreats) -> List<Stretch> {
     }
   }
 
+  // No guide's closures hide another's, from either guide where two sections meet.
+  claim every stretch in result {
+    every id in stretch.waypoints {
+      every section in plan.sections_at(id) {
+        blame.hides_nobody(plan, id, section.guide_id, stretch.culprits)
+      }
+    }
+  }
+
   route = plan.route()
   blames = blame.find(plan, route.filter(id => is_too_far(plan, found, id)))
   stretches = gather(route, blames)
@@ -55,6 +64,10 @@ pub fn find(plan: Plan, found: Retreats) -> List<Stretch> {
 // The stretches of one guide's sections that others have closed off, with just those closures.
 pub fn find_for_guide(plan: Plan, found: Retreats, guide_id: Str) -> List<Stretch> {
   proved require retreats.are_quickest(plan, found)
+
+  claim every stretch in result {
+    every id in stretch.waypoints { blame.hides_nobody(plan, id, guide_id, stretch.culprits) }
+  }
 
   route = plan.route()
   gather(

@@ -1,5 +1,5 @@
 import ./plan { Path }
-import ./sketch { Link, Spot, close, line, side_path, tangle }
+import ./sketch { Link, Spot, Walk, close, line, side_path, tangle }
 
 fn outline(plan: Plan) -> List<(List<Int>, Cause, List<Int>)> {
   find(plan, retreats.find(plan)).map(stretch => {
@@ -149,4 +149,71 @@ test "a guide is alerted just when the other's closures make a difference" (
   })
 
   expect find_for_guide(plan, found, guide).flat_map(stretch => stretch.waypoints) == expected
+}
+
+const guides: List<Text> = ["ann", "bo", "cy", "di"]
+
+// Who has closed a path. Bo is favoured, so that his closures crowd out the others'.
+table Closers | ids: List<Text> {
+  bo          | ["bo"]
+  bo_twice    | ["bo", "bo"]
+  ann         | ["ann"]
+  cy          | ["cy"]
+  di          | ["di"]
+  ann_and_cy  | ["ann", "cy"]
+  bo_and_di   | ["bo", "di"]
+}
+
+// A way down in two stages, of which at least the upper is closed.
+data Descent { minutes: Walk, upper: Closers, lower: Closers? }
+
+// Whether it would be within the limit if just these paths were reopened.
+fn is_mended(plan: Plan, at: WaypointId, paths: [PathId]) -> Bool {
+  var mended = copy plan
+  for id in paths { mended.paths[id].closures.clear() }
+
+  not is_too_far(plan, retreats.find(mended), at)
+}
+
+fn named_at(stretches: [Stretch], at: WaypointId) -> List<PathId> {
+  stretches.filter(it => it.waypoints.has(at)).flat_map(it => it.culprits)
+}
+
+test "if one other guide's closures alone block a way, reopening those that are named is enough" (
+  descents: [Descent; 8],
+) {
+  // Waypoint 1 is Ann's, and she shares 2 with Bo.
+  from = each(1, 2)
+  var plan = line([(500, 500); 4], exits: [9], limit: 80)
+  for number, descent in descents {
+    upper = side_path(edit plan, from, 10 + number, descent.minutes, 200)
+    lower = side_path(edit plan, 10 + number, 9, 1, 200)
+    for by in descent.upper.ids { close(edit plan, upper, by) }
+    if descent.lower is some(closers) {
+      for by in closers.ids { close(edit plan, lower, by) }
+    }
+  }
+
+  (at, found) = (WaypointId(from), retreats.find(plan))
+  for guide in plan.sections_at(at).map(it => it.guide_id) {
+    for named in [
+      named_at(find(plan, found), at),
+      named_at(find_for_guide(plan, found, guide), at),
+    ] {
+      expect Set.of(named).size == named.size
+      for other in guides.filter(it => it != guide) {
+        // A path that both have closed counts as the other's, but doesn't hide one that's just
+        // theirs.
+        for also in [copy other, copy guide] {
+          theirs = plan.paths.keys().filter(id => {
+            closers = plan.path(id).closures.map(it => it.by)
+            closers.has(other) and closers.all(by => by == other or by == also)
+          })
+
+          expect is_mended(plan, at, theirs.filter(id => named.has(id)))
+            == is_mended(plan, at, theirs)
+        }
+      }
+    }
+  }
 }
