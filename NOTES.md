@@ -45,7 +45,8 @@ Approval:
 - A closure is "another guide's" if anyone but the stretch's own guide made it. A path that both have closed counts as the other's. Where two sections meet, every closure is another's to one of the two guides.
 - A waypoint that's too far with every path open is put down to distance, with no alert, even if closures have left it no way off.
 - Another guide isn't blamed, and there's no alert, if a guide's own closures are enough to put their waypoint too far, and lifting just those would mend it.
-- A stretch names the closures on up to three blocked ways within the limit from each of its waypoints: the quickest, and then the quickest that avoid the closures named so far. If other guides' closures alone block such a way, it always names at least one of those. Where two sections meet, that holds for each of the two guides.
+- A stretch names the closures on up to three blocked ways within the limit from each of its waypoints: the quickest, and then the quickest that avoid the closures named so far. If other guides' closures alone block such a way, it always names at least one of those.
+- For each other guide whose closures alone block a way within the limit, the stretch and the alert also name the closed paths on the quickest such way. Where two sections meet, all this holds for each of the two guides.
 - The list of traverses alerts a guide to the closures by others that are in the way of their own waypoints.
 - If two ways off are equally quick, one is shown, and the waypoint's panel lists the time by each path.
 - The open way from start to end may use any legs and side paths, skip waypoints, and take any time. A path with no times counts as open. If there's no such way, the page and the list say so, after any other obstacles.

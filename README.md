@@ -18,6 +18,7 @@ Proved for every plan:
 - A stretch is put down to distance just when it would be too far with every path open. Otherwise, each path that it names is closed and on a way within the limit from one of its waypoints, and reopening them all would bring each waypoint within the limit.
 - A stretch is put down to its own guide just when they've closed every such way themselves, and lifting their own closures would be enough. It then names nobody else's. Otherwise it's put down to another guide, and names a closure of theirs.
 - A guide's alerts are drawn only from others' closures that are in the way of their own waypoints, and leave out a waypoint whose trouble is all their own doing. One is never missed if others alone block a way within the limit. Turning those into the list's sentences is only tested.
+- For each other guide whose closures alone block a way within the limit from a waypoint that's too far, its stretch and its guide's alert name all the closed paths on one such way. Where two sections meet, that holds for both guides.
 
 Proved for every mutation, and also checked as each change is saved:
 - Only a section's guide enters its waypoints, paths and times, apart from a section's first blank leg, and what a traverse starts with. Where sections meet, only a head guide or a guide on either side edits the waypoint.

@@ -168,8 +168,11 @@ spec fn Blame.is_right(self, plan: Plan, at: WaypointId) -> Bool {
     and every id in @culprits { is_culprit(plan, at, @cause, id) }
     and every section in plan.sections_at(at) {
       names_others(plan, at, section.guide_id, @culprits)
-        and hides_nobody(plan, at, section.guide_id, @culprits)
     }
+}
+
+spec fn Blame.is_complete(self, plan: Plan, at: WaypointId) -> Bool {
+  every section in plan.sections_at(at) { hides_nobody(plan, at, section.guide_id, @culprits) }
 }
 
 // ## Finding it
@@ -177,10 +180,14 @@ spec fn Blame.is_right(self, plan: Plan, at: WaypointId) -> Bool {
 pub fn find(plan: Plan, too_far: [WaypointId]) -> Blames {
   proved require every at in too_far { has_no_short_retreat(plan, at) }
   claim every at: WaypointId { result.has(at) == too_far.has(at) }
-  claim every at, blame in result { blame.is_right(plan, at) }
+  claim every at, blame in result { blame.is_right(plan, at) and blame.is_complete(plan, at) }
 
+  closers = all_closers(plan)
   var blames = Blames(), trials = Trials()
-  for at in too_far { blames[at] = blame_at(plan, at, edit trials) }
+  for at in too_far {
+    blame = blame_at(plan, at, edit trials)
+    blames[at] = with_each_guide(plan, at, blame, closers, edit trials)
+  }
 
   blames
 }
@@ -219,6 +226,7 @@ pub fn find_for_guide(plan: Plan, too_far: [WaypointId], guide_id: Str) -> Blame
       found.has(place)
         and not is_doing_of(plan, place, guide_id)
         and one.culprits.size > 0
+        and hides_nobody(plan, place, guide_id, one.culprits)
         and every id in one.culprits {
           is_in_the_way(plan, place, id) and not is_closed_only_by(plan, guide_id, id)
         }
@@ -231,6 +239,7 @@ pub fn find_for_guide(plan: Plan, too_far: [WaypointId], guide_id: Str) -> Blame
     prove plan.is_guide_at(guide_id, at) and names_others(plan, at, guide_id, blame.culprits)
     if are_whole_reason(plan, at, own, edit trials) { continue }
     culprits = blame.culprits.filter(id => not own.has(id))
+    proof still_hides_nobody(plan, at, guide_id, blame.culprits, culprits)
     if not culprits.is_empty() { blames[at] = Blame { cause: :another_guide, culprits } }
   }
 
@@ -244,6 +253,39 @@ fn closed_only_by(plan: Plan, guide_id: Str) -> List<PathId> {
     closures = plan.path(id).closures
     not closures.is_empty() and closures.all(closure => closure.by == guide_id)
   })
+}
+
+// Everyone who has closed a path.
+fn all_closers(plan: Plan) -> Set<Text> {
+  claim has_every_closer(plan, result)
+
+  var closers = Set<Text>()
+  for _, path in plan.paths {
+    for closure in path.closures { closers.add(closure.by) }
+  }
+
+  closers
+}
+
+// The closed paths that aren't `closer`'s alone, or theirs together with `also`.
+fn closed_by_the_rest(plan: Plan, closer: Str, also: Str) -> List<PathId> {
+  claim every id: PathId {
+    result.has(id) == (is_closed(plan, id) and not is_closed_by(plan, closer, also, id))
+  }
+
+  var rest = List<PathId>()
+  for id, path in plan.paths {
+    invariant every one: PathId {
+      rest.has(one)
+        == (is_closed(plan, one) and not is_closed_by(plan, closer, also, one) and not _rest.has(one))
+    }
+
+    is_theirs = path.closures.any(it => it.by == closer)
+      and path.closures.all(it => it.by == closer or it.by == also)
+    if path.is_closed() and not is_theirs { rest.push(id) }
+  }
+
+  rest
 }
 
 fn own_closures(plan: Plan, at: WaypointId) -> List<PathId> {
@@ -381,6 +423,95 @@ fn name_others(
   if others.is_empty() { return }
   culprits.extend(others)
   prove culprits.has(others[0]) and not is_closed_only_by(plan, guide_id, others[0])
+}
+
+// Adds a way for each other guide whose closures alone block one. Theirs may be the easiest to
+// clear, however many quicker ways someone else has closed.
+fn with_each_guide(
+  plan: Plan,
+  at: WaypointId,
+  blame: Blame,
+  closers: Set<Text>,
+  edit trials: Trials,
+) -> Blame {
+  proved require are_right(plan, trials) and has_no_short_retreat(plan, at)
+  proved require blame.is_right(plan, at) and has_every_closer(plan, closers)
+  claim are_right(plan, trials) and result.is_right(plan, at) and result.is_complete(plan, at)
+
+  if blame.cause is not :another_guide {
+    proof nobody_to_hide(plan, at, blame)
+    return blame
+  }
+
+  var culprits = copy blame.culprits
+  sections = plan.sections_at(at)
+  for done, section in sections {
+    invariant are_right(plan, trials) and only_adds(plan, at, blame.culprits, culprits)
+    invariant every i in 0..done { hides_nobody(plan, at, sections[i].guide_id, culprits) }
+
+    spec earlier = culprits
+    name_each_other(plan, at, section.guide_id, closers, edit culprits, edit trials)
+    prove every i in 0..done { hides_nobody(plan, at, sections[i].guide_id, culprits) } by {
+      still_hides_nobody(plan, at, sections[i].guide_id, earlier, culprits)
+    }
+  }
+
+  proof is_still_right(plan, at, blame, Blame { cause: :another_guide, culprits })
+  Blame { cause: :another_guide, culprits }
+}
+
+fn name_each_other(
+  plan: Plan,
+  at: WaypointId,
+  guide_id: Str,
+  closers: Set<Text>,
+  edit culprits: List<PathId>,
+  edit trials: Trials,
+) {
+  proved require are_right(plan, trials) and has_no_short_retreat(plan, at)
+  proved require has_every_closer(plan, closers)
+  claim are_right(plan, trials) and only_adds(plan, at, old culprits, culprits)
+  claim hides_nobody(plan, at, guide_id, culprits)
+
+  for other in closers {
+    invariant are_right(plan, trials) and only_adds(plan, at, old culprits, culprits)
+    invariant every one in closers {
+      _rest.has(one) or one == guide_id or names_guide(plan, at, guide_id, one, culprits)
+    }
+
+    if other == guide_id { continue }
+    theirs = on_way_of(plan, at, guide_id, other, edit trials)
+    more = culprits + theirs.filter(id => not culprits.has(id))
+    proof still_names_guides(plan, at, guide_id, culprits, more)
+    proof still_names_guides(plan, at, guide_id, theirs, more)
+    culprits = more
+  }
+
+  proof only_closers_block(plan, at, closers)
+}
+
+// The closed paths on the quickest way that's blocked by `other` alone, or else by paths that the
+// waypoint's own guide has closed along with them.
+fn on_way_of(plan: Plan, at: WaypointId, guide_id: Str, other: Str, edit trials: Trials) -> List<PathId> {
+  proved require are_right(plan, trials) and has_no_short_retreat(plan, at)
+  claim are_right(plan, trials) and names_guide(plan, at, guide_id, other, result)
+  claim every id in result { is_in_the_way(plan, at, id) }
+
+  alone = on_way_blocked_by(plan, at, other, other, edit trials)
+  if alone.is_empty() { on_way_blocked_by(plan, at, other, guide_id, edit trials) } else { alone }
+}
+
+fn on_way_blocked_by(plan: Plan, at: WaypointId, closer: Str, also: Str, edit trials: Trials) -> List<PathId> {
+  proved require are_right(plan, trials) and has_no_short_retreat(plan, at)
+  claim are_right(plan, trials)
+  claim every id in result { is_in_the_way(plan, at, id) }
+  claim if result.is_empty() {
+    not is_blocked_by(plan, at, closer, also)
+  } else {
+    names_a_way(plan, at, closer, also, result)
+  }
+
+  in_the_way(plan, at, closed_by_the_rest(plan, closer, also), edit trials)
 }
 
 // The closed paths on the quickest way that avoids `still_closed`, if that's within the limit.

@@ -58,6 +58,18 @@ pub fn find(plan: Plan, found: Retreats) -> List<Stretch> {
     }
   }
 
+  prove every stretch in stretches {
+    every id in stretch.waypoints {
+      every section in plan.sections_at(id) {
+        blame.hides_nobody(plan, id, section.guide_id, stretch.culprits)
+      }
+    }
+  } by {
+    if blames.get(id) is some(one) {
+      blame.still_hides_nobody(plan, id, section.guide_id, one.culprits, stretch.culprits)
+    }
+  }
+
   stretches
 }
 
@@ -70,10 +82,17 @@ pub fn find_for_guide(plan: Plan, found: Retreats, guide_id: Str) -> List<Stretc
   }
 
   route = plan.route()
-  gather(
-    route,
-    blame.find_for_guide(plan, route.filter(id => is_too_far(plan, found, id)), guide_id),
-  )
+  blames = blame.find_for_guide(plan, route.filter(id => is_too_far(plan, found, id)), guide_id)
+  stretches = gather(route, blames)
+  prove every stretch in stretches {
+    every id in stretch.waypoints { blame.hides_nobody(plan, id, guide_id, stretch.culprits) }
+  } by {
+    if blames.get(id) is some(one) {
+      blame.still_hides_nobody(plan, id, guide_id, one.culprits, stretch.culprits)
+    }
+  }
+
+  stretches
 }
 
 // A stretch has its waypoints' one cause, and all of their culprits but no others.

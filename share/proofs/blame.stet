@@ -91,3 +91,63 @@ proof fn own_closures_block(plan: Plan, at: WaypointId, culprits: [PathId], way:
     }
   }
 }
+
+// ## Naming each other guide
+
+spec fn has_every_closer(plan: Plan, closers: Set<Text>) -> Bool {
+  every _, path in plan.paths {
+    every closure in path.closures { closers.has(closure.by) }
+  }
+}
+
+// Whatever was named is still named, and all that's new is in the way.
+spec fn only_adds(plan: Plan, at: WaypointId, named: [PathId], more: [PathId]) -> Bool {
+  (every id in named { more.has(id) })
+    and every id in more { named.has(id) or is_in_the_way(plan, at, id) }
+}
+
+proof fn is_still_right(plan: Plan, at: WaypointId, blame: Blame, more: Blame) {
+  require blame.cause is :another_guide and more.cause is :another_guide
+  require blame.is_right(plan, at) and only_adds(plan, at, blame.culprits, more.culprits)
+  claim more.is_right(plan, at)
+
+  more_culprits_explain_too(plan, at, blame.cause, blame.culprits, more.culprits)
+}
+
+// It does no harm to add culprits, or to leave out the guide's own.
+proof fn still_names_guides(plan: Plan, at: WaypointId, guide_id: Str, named: [PathId], kept: [PathId]) {
+  require every id in named { kept.has(id) or is_closed_only_by(plan, guide_id, id) }
+  claim every other: Text {
+    if other != guide_id and names_guide(plan, at, guide_id, other, named) {
+      names_guide(plan, at, guide_id, other, kept)
+    }
+  }
+}
+
+pub proof fn still_hides_nobody(plan: Plan, at: WaypointId, guide_id: Str, named: [PathId], kept: [PathId]) {
+  require hides_nobody(plan, at, guide_id, named)
+  require every id in named { kept.has(id) or is_closed_only_by(plan, guide_id, id) }
+  claim hides_nobody(plan, at, guide_id, kept)
+
+  still_names_guides(plan, at, guide_id, named, kept)
+}
+
+// Each way that's short enough has a closed path, so it takes a closer to block one.
+proof fn only_closers_block(plan: Plan, at: WaypointId, closers: Set<Text>) {
+  require has_no_short_retreat(plan, at) and has_every_closer(plan, closers)
+  claim every other: Text {
+    every also: Text { closers.has(other) or not is_blocked_by(plan, at, other, also) }
+  }
+
+  prove every way: List<Step> {
+    if is_short_way(plan, at, way) { any step in way { is_closed(plan, step.path) } }
+  } by {
+    open_ways_are_ways_off(plan, at, way)
+  }
+}
+
+// If another guide isn't to blame, then no other guide's closures alone block a way.
+proof fn nobody_to_hide(plan: Plan, at: WaypointId, blame: Blame) {
+  require blame.cause is not :another_guide and explains(plan, at, blame.cause, blame.culprits)
+  claim blame.is_complete(plan, at)
+}
