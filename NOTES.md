@@ -3,6 +3,8 @@
 ## Open questions
 The brief is silent on these. Each has been decided as it says here.
 
+- **Does a path that two other guides have both closed count as blocked by either one alone?** No, since clearing one's closures wouldn't open it. So it may go unnamed behind three quicker ways.
+- **Is a section's guide reopening their own closed path if they add another with the same ends?** No. The closed one stays, with its reasons, so they aren't stopped by a reason that they haven't yet seen.
 
 ## Rules that must always hold
 Who may see and do what:

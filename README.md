@@ -19,6 +19,7 @@ Proved for every plan:
 - A stretch is put down to its own guide just when they've closed every such way themselves, and lifting their own closures would be enough. It then names nobody else's. Otherwise it's put down to another guide, and names a closure of theirs.
 - A guide's alerts are drawn only from others' closures that are in the way of their own waypoints, and leave out a waypoint whose trouble is all their own doing. One is never missed if others alone block a way within the limit. Turning those into the list's sentences is only tested.
 - For each other guide whose closures alone block a way within the limit from a waypoint that's too far, its stretch and its guide's alert name all the closed paths on one such way. Where two sections meet, that holds for both guides.
+- A plan is ready just when it has a section, an exit, all its times, each waypoint of the route within the limit, and an open way from start to end. Which obstacles it lists otherwise, and in what order, is only tested.
 
 Proved for every mutation, and also checked as each change is saved:
 - Only a section's guide enters its waypoints, paths and times, apart from a section's first blank leg, and what a traverse starts with. Where sections meet, only a head guide or a guide on either side edits the waypoint.
@@ -39,7 +40,7 @@ Proved of one mutation each, so a new way to do the same thing would need its ow
 
 † These rest on a rule that's checked as each change is saved, and tested, but not proved: a route is one unbroken line, with each waypoint in its section.
 
-The proofs take the store's word for saving rows, and say nothing of a call that panics. The rules about changes don't cover rows that an earlier release saved.
+The proofs take the store's word for saving rows, and say nothing of a call that panics. The rules about changes don't cover rows that an earlier release saved, so an old approval may stand on a route with no open way.
 
 Only tested:
 - That the other valid changes are accepted, and do just what was asked. Generated mixes of changes are compared with a plain model, in src/model.tests.
@@ -51,7 +52,7 @@ Only tested:
 - How the page shows all of this, including its preview of a closure.
 
 ## Where things are
-- share/ has the plan, and all that's worked out from one, for both the server and the page. Start at plan.stet and retreats.stet. blame.stet says whose closure has put a waypoint too far.
+- share/ has the plan, and all that's worked out from one, for both the server and the page. Start at plan.stet and retreats.stet. blame.stet says whose closure has put a waypoint too far, and readiness.stet what stops an approval.
 - src/ is the server. state.stet has the saved data and its rules, and access.stet says who may do what. No table is private, since every guide may see all of them.
 - site/ is the page, which starts in site/src/app.stet.
 
