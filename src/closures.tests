@@ -237,6 +237,29 @@ test "a guide's second reason stops a reopening, until it has been shown" with t
   })
 }
 
+test "a reason that comes with the answer to the guide's own save stops a reopening too"
+    with test_tabs {
+  play(() => {
+    team = with_dam()
+    anns = Assignment { name: "West", guide_id: team.ann_id }
+    handover = calls.Edit.of(anns, Assignment { ..anns, guide_id: team.sheet().rights.user_id })
+    _ = team.head.send(Server.sections.update(team.id, team.plan().sections[0].id, handover))
+    team.close(team.bo, "Hut", "Moos Dam", "Snow")
+    team.approve()
+
+    tab = team.open(team.head, "sections")
+    tab.set_network(each(:late_reply(5s), :late_request(5s), :lost_reply(1), :offline))
+    tab.click("Withdraw approval")
+    tab.click("Reopen: Dam track")
+    team.close(team.bo, "Hut", "Moos Dam", "Bridge gone")
+    tab.set_network(:ok)
+    scenarios.wait(20s)
+    expect not tab.has_text(css("dialog"), "Bridge gone")
+    tab.click("Reopen")
+    expect team.reasons("Hut", "Moos Dam") == ["Snow", "Bridge gone"]
+  })
+}
+
 test "a guide is told if the leg that they're closing is divided meanwhile" with test_tabs {
   play(() => {
     team = with_exits()
