@@ -137,7 +137,13 @@ spec fn is_blocked_by(plan: Plan, at: WaypointId, closer: Str, also: Str) -> Boo
 }
 
 // The culprits have all the closed paths on one such way.
-spec fn names_a_way(plan: Plan, at: WaypointId, closer: Str, also: Str, culprits: [PathId]) -> Bool {
+spec fn names_a_way(
+  plan: Plan,
+  at: WaypointId,
+  closer: Str,
+  also: Str,
+  culprits: [PathId],
+) -> Bool {
   any way: List<Step> {
     is_short_way(plan, at, way) and every step in way {
       not is_closed(plan, step.path)
@@ -148,13 +154,22 @@ spec fn names_a_way(plan: Plan, at: WaypointId, closer: Str, also: Str, culprits
 
 // If this other guide's closures alone block a way, one such way is named. That's still so if a
 // path that the waypoint's own guide has closed too is counted as the other's.
-spec fn names_guide(plan: Plan, at: WaypointId, guide_id: Str, other: Str, culprits: [PathId]) -> Bool {
+spec fn names_guide(
+  plan: Plan,
+  at: WaypointId,
+  guide_id: Str,
+  other: Str,
+  culprits: [PathId],
+) -> Bool {
   (not is_blocked_by(plan, at, other, other) or names_a_way(plan, at, other, other, culprits))
-    and (not is_blocked_by(plan, at, other, guide_id) or names_a_way(plan, at, other, guide_id, culprits))
+    and (not is_blocked_by(plan, at, other, guide_id)
+      or names_a_way(plan, at, other, guide_id, culprits))
 }
 
 pub spec fn hides_nobody(plan: Plan, at: WaypointId, guide_id: Str, culprits: [PathId]) -> Bool {
-  every other: Text { other == guide_id or names_guide(plan, at, guide_id, other, culprits) }
+  every other: Text {
+    other == guide_id or names_guide(plan, at, guide_id, other, culprits)
+  }
 }
 
 spec fn has_no_short_retreat(plan: Plan, at: WaypointId) -> Bool {
@@ -277,7 +292,9 @@ fn closed_by_the_rest(plan: Plan, closer: Str, also: Str) -> List<PathId> {
   for id, path in plan.paths {
     invariant every one: PathId {
       rest.has(one)
-        == (is_closed(plan, one) and not is_closed_by(plan, closer, also, one) and not _rest.has(one))
+        == (is_closed(plan, one)
+          and not is_closed_by(plan, closer, also, one)
+          and not _rest.has(one))
     }
 
     is_theirs = path.closures.any(it => it.by == closer)
@@ -492,7 +509,13 @@ fn name_each_other(
 
 // The closed paths on the quickest way that's blocked by `other` alone, or else by paths that the
 // waypoint's own guide has closed along with them.
-fn on_way_of(plan: Plan, at: WaypointId, guide_id: Str, other: Str, edit trials: Trials) -> List<PathId> {
+fn on_way_of(
+  plan: Plan,
+  at: WaypointId,
+  guide_id: Str,
+  other: Str,
+  edit trials: Trials,
+) -> List<PathId> {
   proved require are_right(plan, trials) and has_no_short_retreat(plan, at)
   claim are_right(plan, trials) and names_guide(plan, at, guide_id, other, result)
   claim every id in result { is_in_the_way(plan, at, id) }
@@ -501,7 +524,13 @@ fn on_way_of(plan: Plan, at: WaypointId, guide_id: Str, other: Str, edit trials:
   if alone.is_empty() { on_way_blocked_by(plan, at, other, guide_id, edit trials) } else { alone }
 }
 
-fn on_way_blocked_by(plan: Plan, at: WaypointId, closer: Str, also: Str, edit trials: Trials) -> List<PathId> {
+fn on_way_blocked_by(
+  plan: Plan,
+  at: WaypointId,
+  closer: Str,
+  also: Str,
+  edit trials: Trials,
+) -> List<PathId> {
   proved require are_right(plan, trials) and has_no_short_retreat(plan, at)
   claim are_right(plan, trials)
   claim every id in result { is_in_the_way(plan, at, id) }

@@ -115,7 +115,13 @@ proof fn is_still_right(plan: Plan, at: WaypointId, blame: Blame, more: Blame) {
 }
 
 // It does no harm to add culprits, or to leave out the guide's own.
-proof fn still_names_guides(plan: Plan, at: WaypointId, guide_id: Str, named: [PathId], kept: [PathId]) {
+proof fn still_names_guides(
+  plan: Plan,
+  at: WaypointId,
+  guide_id: Str,
+  named: [PathId],
+  kept: [PathId],
+) {
   require every id in named { kept.has(id) or is_closed_only_by(plan, guide_id, id) }
   claim every other: Text {
     if other != guide_id and names_guide(plan, at, guide_id, other, named) {
@@ -124,7 +130,13 @@ proof fn still_names_guides(plan: Plan, at: WaypointId, guide_id: Str, named: [P
   }
 }
 
-pub proof fn still_hides_nobody(plan: Plan, at: WaypointId, guide_id: Str, named: [PathId], kept: [PathId]) {
+pub proof fn still_hides_nobody(
+  plan: Plan,
+  at: WaypointId,
+  guide_id: Str,
+  named: [PathId],
+  kept: [PathId],
+) {
   require hides_nobody(plan, at, guide_id, named)
   require every id in named { kept.has(id) or is_closed_only_by(plan, guide_id, id) }
   claim hides_nobody(plan, at, guide_id, kept)
@@ -136,11 +148,15 @@ pub proof fn still_hides_nobody(plan: Plan, at: WaypointId, guide_id: Str, named
 proof fn only_closers_block(plan: Plan, at: WaypointId, closers: Set<Text>) {
   require has_no_short_retreat(plan, at) and has_every_closer(plan, closers)
   claim every other: Text {
-    every also: Text { closers.has(other) or not is_blocked_by(plan, at, other, also) }
+    every also: Text {
+      closers.has(other) or not is_blocked_by(plan, at, other, also)
+    }
   }
 
   prove every way: List<Step> {
-    if is_short_way(plan, at, way) { any step in way { is_closed(plan, step.path) } }
+    if is_short_way(plan, at, way) {
+      any step in way { is_closed(plan, step.path) }
+    }
   } by {
     open_ways_are_ways_off(plan, at, way)
   }
