@@ -3,8 +3,8 @@
 ## Open questions
 The brief is silent on these. Each has been decided as it says here.
 
-- **Does a path that two other guides have both closed count as blocked by either one alone?** No, since clearing one's closures wouldn't open it. So it may go unnamed behind three quicker ways.
-- **Is a section's guide reopening their own closed path if they add another with the same ends?** No. The closed one stays, with its reasons, so they aren't stopped by a reason that they haven't yet seen.
+- **Does a change to an outing stop an approval that the head guide is about to give?** No, since the plan is still the one that they saw. It does stop them from deleting the traverse unseen.
+- **Which way does a party take round a closed leg, if two to the same waypoint are equally quick?** Either, and its timetable shows which. The verdict is about that way alone.
 
 ## Rules that must always hold
 Who may see and do what:
@@ -12,6 +12,8 @@ Who may see and do what:
 - Only a head guide sees people's email addresses.
 - Only a head guide starts, renames or deletes a traverse, gives out its sections, marks its exits, sets its limit, approves it or withdraws the approval.
 - Nobody but a head guide changes which places are safe exits, even by editing one.
+- Only a head guide changes an exit's hours, and doing so removes the approval.
+- Anyone who is signed in may add an outing, and sees everyone's. Only its author or a head guide changes or deletes it, and it stays its author's.
 - Only a section's guide enters its waypoints, paths and times. The waypoints where sections start and end are set by the head guide, and the guides on either side may edit them too.
 - Any guide can close any path in any section, in their own name and with a reason.
 - Only a section's guide can reopen its paths, or remove one that's closed. Being head guide, or having closed it, isn't enough.
@@ -26,6 +28,11 @@ Retreats:
 - A waypoint is only said to have no way off if there's none along open paths that have times.
 - Every waypoint of the route that's further from an exit than the limit is in a highlighted stretch. Exactly at the limit is within it.
 
+Outings:
+- An outing's retreat is the quickest there is, counting waits, and never treats a shut exit as safety.
+- An outing is "Good to go" only on an approved plan, with an open way to its last waypoint, and every place on that way within the limit.
+- Adding, changing or deleting an outing leaves the approval, and an outing never stops a change to the plan.
+
 Approval:
 - Any change to a time or a closure removes the approval. So does any other change to the plan, and undoing the change doesn't bring it back.
 - The head guide never approves a plan that has changed since they saw it.
@@ -38,8 +45,9 @@ Approval:
 - A head guide may hand a section to anyone, including themselves, and back. That's how a path is reopened while its guide is away.
 - A side path starts in its own section, and may end at any waypoint or at a new place off the route. Every path can be walked both ways.
 - Only a path with the same ends counts as entering a closed one again.
+- A section's guide may add a path with the same ends as their own closed one. That isn't a reopening: the closed one stays, with its reasons, and a reason that they haven't seen doesn't stop them.
 - The limit binds at waypoints only, even after one is removed. Between them the time is an estimate, so a leg that's over the limit gets a caution, which the head guide is shown before approving.
-- Places off the route are given retreats too, but the limit isn't enforced for them.
+- Places off the route are given retreats too, but the limit is only enforced for them when they're on an outing's way.
 - A closure blocks both directions. Any guide can add further reasons, and each is a closure with its own time and entry in the history. Only an exact repeat of a reason that this guide already has on that path is refused. A reopening lifts them all.
 - Removing a waypoint joins its legs, and adds up their times. If either had none, or a sum is over 24 hours, the joined leg has to be timed again.
 - While a waypoint is an exit, only a head guide who can edit it anyway may change its name or altitude. Its guide is told that the head guide must unmark it first, and can still edit its note.
@@ -49,6 +57,7 @@ Approval:
 - Another guide isn't blamed, and there's no alert, if a guide's own closures are enough to put their waypoint too far, and lifting just those would mend it.
 - A stretch names the closures on up to three blocked ways within the limit from each of its waypoints: the quickest, and then the quickest that avoid the closures named so far. If other guides' closures alone block such a way, it always names at least one of those.
 - For each other guide whose closures alone block a way within the limit, the stretch and the alert also name the closed paths on the quickest such way. Where two sections meet, all this holds for each of the two guides.
+- A path that two other guides have both closed is blocked by neither alone, so it may go unnamed behind three quicker ways.
 - The list of traverses alerts a guide to the closures by others that are in the way of their own waypoints.
 - If two ways off are equally quick, one is shown, and the waypoint's panel lists the time by each path.
 - The open way from start to end may use any legs and side paths, skip waypoints, and take any time. A path with no times counts as open. If there's no such way, the page and the list say so, after any other obstacles.
@@ -58,3 +67,18 @@ Approval:
 - A head guide who is added by ADMIN_EMAIL starts as "Head guide", or "Head guide 2" and so on if that's taken.
 - A traverse has up to 200 waypoints and 300 paths. Times and the limit are whole minutes, up to 24 hours.
 - An invitation can't be withdrawn from someone who has a section. A guide whose account is disabled keeps theirs until it's handed over.
+
+Hours and outings:
+- An exit may have daily hours, in whole minutes from 00:00 to 23:59, with no dates or time zones. Opening comes before closing, and both minutes count as open. Without hours, it's always open.
+- Unmarking an exit drops its hours, and so does removing the section that ends there.
+- Hours are shown beside their exit, and beside each retreat that ends there. Only outings go by them. The other retreats, the stretches, the alerts and the obstacles count every exit as open, and the Retreats tab says so when any has hours.
+- A traverse has up to 20 outings. Each has a name, a first waypoint on the route, a later last one, a start time, and a pace from 50% to 300% of the entered times. Each path's time is scaled and rounded up to a minute, but the limit isn't scaled.
+- Two outings may have the same name. Saving one unchanged adds nothing to the history.
+- A party follows the legs without stopping. Where the next is closed or untimed, it takes the quickest open way to whichever later waypoint, up to its last, it can reach soonest, and the earlier one on a tie. That way may turn back, or pass beyond its last waypoint. If there's none, it stops.
+- The timetable has a row for each place on that way, including the first, and another each time that the party comes back to one. It always follows the current plan.
+- A row's retreat is whichever gets the party soonest to an exit while it's open. It may pass through a shut exit, or wait for one to open, even tomorrow. Waiting counts in its duration, and is shown. If staying at a shut exit is quickest, the direction is "Wait". If two are equally quick, either is shown.
+- A retreat that walks to an exit with hours shows "Leave by": the closing time on the day that it gets in, less the walk. Times after midnight read "01:00 +1 day", and then "+2 days".
+- A row with no retreat within the limit is too far. It still shows the quickest one, if there's any.
+- The verdict is "Good to go", or else each of these that applies, in order: the plan isn't approved, how many rows are too far, and where the party has to stop.
+- If an outing's first or last waypoint has been removed, it has no timetable, and the verdict says only that. It can't be saved again until another is chosen.
+- The list of traverses shows each person their own outings, with verdicts. A printout has the outing that's open, with its verdict and its whole timetable.
