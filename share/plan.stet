@@ -1,5 +1,6 @@
 // The plan of one traverse, which is all that the head guide's approval covers. Every guide may see
 // the whole of it, so the server and the page both use these types.
+import ./hours { Hours }
 
 // A form shows the message that follows each `where`.
 pub type Name = Text
@@ -48,6 +49,7 @@ pub data Plan {
   waypoints: Map<WaypointId, Waypoint> = Map(),
   paths: Map<PathId, Path> = Map(),
   exits: Set<WaypointId> = Set(),
+  hours: Map<WaypointId, Hours> = Map(),  // An exit that has none is always open.
   // Ids aren't reused, so a screen that's out of date can't name the wrong thing.
   last_id: Int = 0,
 }
@@ -94,6 +96,11 @@ pub fn Plan.has_closure(self, closure: Closure) -> Bool {
   }
 
   false
+}
+
+pub fn Plan.unmark_exit(edit self, id: WaypointId) {
+  _ = @exits.swap_remove(id)
+  _ = @hours.swap_remove(id)
 }
 
 pub fn Plan.finish(self) -> WaypointId { @sections.last()?.end else @start }

@@ -1,4 +1,6 @@
 // Small plans for the tests of retreats, in which a waypoint is just a number.
+import time
+import ./hours { ClockTime, Hours }
 import ./plan {
   Closure, Path, PathId, PathKind, Place, Plan, Section, SectionId, Times, Waypoint, WaypointId,
 }
@@ -52,6 +54,12 @@ fn join(
 pub fn close(edit plan: Plan, id: PathId, by: Str) {
   edit path = plan.paths.get(id) else never
   path.closures.push(Closure { by, at: Moment.epoch(), reason: "Ice" })
+}
+
+pub fn clock_time(text: Str) -> ClockTime { time.TimeOfDay.parse(text) else panic("not a time") }
+
+pub fn open_between(opens: Str, closes: Str) -> Hours {
+  Hours { opens: clock_time(opens), closes: clock_time(closes) }
 }
 
 pub type Spot = Int where 0 <= it < 8

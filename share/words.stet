@@ -1,4 +1,5 @@
 // How times and heights are written, on the page and in the history.
+import ./hours { Hours, minutes_per_day, since_midnight }
 import ./plan { PathId, Plan, Times, WaypointId }
 
 pub fn duration(minutes: Int) -> Text {
@@ -11,6 +12,20 @@ expect duration(0) == "0 min" and duration(59) == "59 min"
 expect duration(60) == "1 h" and duration(125) == "2 h 05"
 
 pub fn times(both: Times) -> Text { "{duration(both.out)} out and {duration(both.back)} back" }
+
+// `minute` is counted from the first day's midnight.
+pub fn clock(minute: Int) -> Text {
+  (days, rest) = (minute / minutes_per_day, minute % minutes_per_day)
+  time = "{(rest / 60).zero_pad(2)}:{(rest % 60).zero_pad(2)}"
+  if days == 0 { time } else { "{time} +{days.with_noun("day", "days")}" }
+}
+
+expect clock(0) == "00:00" and clock(1_439) == "23:59"
+expect clock(1_440) == "00:00 +1 day" and clock(2_945) == "01:05 +2 days"
+
+pub fn opening_hours(open: Hours) -> Text {
+  "{clock(since_midnight(open.opens))} to {clock(since_midnight(open.closes))}"
+}
 
 pub fn altitude(metres: Int) -> Text { "{metres.with_commas()} m" }
 

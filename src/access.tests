@@ -2,6 +2,7 @@ import calls { Seen }
 import server/access_test { Customer }
 import server/scenarios { anonymous }
 import server/two_worlds
+import ../share/sketch { open_between }
 import ./company { Company, place }
 import ./main { play }
 import ./people { invited }
@@ -72,6 +73,7 @@ fn use_each_route(team: Company) {
   team.remove_waypoint(team.bo, "Peak")
   team.add_section("Far", team.bo_id, place("Far"))
   team.head.send(Server.sections.remove(team.id, Seen.of(team.plan().sections[2])))
+  team.set_hours(team.head, "Road", open_between("08:30", "16:30"))
   team.approve()
   team.remove_path(team.ann, "Hut", "Road")
 }

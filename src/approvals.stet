@@ -1,9 +1,11 @@
-// The head guide marks the safe exits, and approves the plan.
-import calls { Seen }
+// The head guide marks the safe exits, gives them their hours, and approves the plan.
+import calls { Edit, Seen }
 import server/backend { Tx }
 import ../share/crossing
+import ../share/hours { Hours }
 import ../share/plan { Place, WaypointId }
 import ../share/readiness
+import ../share/words
 import ./access
 import ./history
 import ./roles { Role }
@@ -21,10 +23,44 @@ export mutation set_exit(
   var plan = access.traverse(db, id).plan
   place = access.waypoint(plan, waypoint_id).place
   seen.check_unchanged(place)
-  if is_exit { plan.exits.add(waypoint_id) } else { _ = plan.exits.swap_remove(waypoint_id) }
 
   verb = if is_exit { "Marked" } else { "Unmarked" }
-  history.save_plan(edit db, tx, id, plan, :exits, "{verb} {place.name} as a safe exit")
+  loss = if plan.hours.has(waypoint_id) { ", which dropped its hours" } else { "" }
+  if is_exit { plan.exits.add(waypoint_id) } else { plan.unmark_exit(waypoint_id) }
+  history.save_plan(edit db, tx, id, plan, :exits, "{verb} {place.name} as a safe exit{loss}")
+}
+
+// None clears them.
+export mutation set_hours(
+  edit db: State,
+  edit tx: Tx,
+  id: Text,
+  waypoint_id: WaypointId,
+  change: Edit<Hours?>,
+) -> Hours? {
+  access.check_head_guide(tx, "change an exit's hours")
+  var plan = access.traverse(db, id).plan
+  name = access.waypoint(plan, waypoint_id).place.name
+  if not plan.exits.has(waypoint_id) {
+    fail calls.invalid("{name} isn't a safe exit, so it can't have hours.")
+  }
+
+  was = copy plan.hours.get(waypoint_id)
+  now = change.over(was)
+  if now is some(open) {
+    plan.hours[waypoint_id] = open
+  } else {
+    _ = plan.hours.swap_remove(waypoint_id)
+  }
+
+  history.save_plan(edit db, tx, id, plan, :exits, describe_hours(name, was, now))
+  now
+}
+
+fn describe_hours(name: Str, was: Hours?, now: Hours?) -> Text {
+  deed =
+    now.map(it => "Gave {name} the hours {words.opening_hours(it)}") else "Cleared {name}'s hours"
+  was.map(it => "{deed}. They were {words.opening_hours(it)}") else deed
 }
 
 // `seen` is the revision that was on the head guide's screen.

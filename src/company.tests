@@ -1,11 +1,15 @@
 // The people and the traverse that most scenes start from.
 import calls { Edit, Seen }
 import test_tabs { BrowserTab }
-import server/scenarios { TestClient }
+import server/scenarios { Call, TestClient }
+import ../share/hours { Hours }
 import ../share/plan { PathId, Place, Plan, Times, WaypointId }
+import ../share/sketch { open_between }
 import ./account { signed_in }
 import ./approvals
 import ./closures
+import ./example
+import ./history
 import ./paths { Destination, Details, SidePath }
 import ./people { invited }
 import ./sections { Assignment }
@@ -87,6 +91,23 @@ pub fn with_dam() -> Company {
   team
 }
 
+// The example, whose sections are Ann's, Bo's and Cy's. Cable car is open from 08:30 to 16:30, and
+// the plan is approved. This returns Cy too.
+pub fn with_example() -> (Company, TestClient) {
+  (head, (ann, ann_id), (bo, bo_id), (cy, cy_id)) =
+    (signed_in("head"), invited("ann"), invited("bo"), invited("cy"))
+  team = Company { head, ann, bo, ann_id, bo_id, id: head.send(Server.example.load()) }
+  for i, section in team.plan().sections {
+    was = Assignment { name: section.name, guide_id: section.guide_id }
+    handover = Edit.of(was, Assignment { ..was, guide_id: [ann_id, bo_id, cy_id][i] })
+    _ = head.send(Server.sections.update(team.id, section.id, handover))
+  }
+
+  team.set_hours(head, "Cable car", open_between("08:30", "16:30"))
+  team.approve()
+  (team, cy)
+}
+
 // Ann adds a side path that takes as long either way.
 pub fn Company.add_track(self, name: Str, from: Str, to: Destination, minutes: Int) {
   track = SidePath { name, from: @waypoint(from), to, times: times(minutes, minutes) }
@@ -96,6 +117,12 @@ pub fn Company.add_track(self, name: Str, from: Str, to: Destination, minutes: I
 pub fn Company.set_exit(self, guide: TestClient, name: Str, is_exit: Bool) {
   id = @waypoint(name)
   guide.send(Server.approvals.set_exit(@id, id, Seen.of(@plan().place(id)), is_exit))
+}
+
+pub fn Company.hours(self, name: Str) -> Hours? { @plan().hours.get(@waypoint(name)) }
+
+pub fn Company.set_hours(self, guide: TestClient, name: Str, open: Hours?) {
+  _ = guide.send(Server.approvals.set_hours(@id, @waypoint(name), Edit.of(@hours(name), open)))
 }
 
 pub fn Company.set_limit(self, guide: TestClient, limit: Int) {
@@ -165,6 +192,8 @@ pub fn Company.open(self, guide: TestClient, tab: Str = "retreats") -> BrowserTa
 pub fn Company.sheet(self) -> Sheet { @head.send(Server.traverses.get(@id)) }
 pub fn Company.plan(self) -> Plan { @sheet().plan }
 
+pub fn Company.last_entry(self) -> Text { @head.send(Server.history.list(@id, none))[0].summary }
+
 pub fn Company.route_names(self) -> List<Text> {
   plan = @plan()
   plan.route().map(id => Text(plan.place(id).name))
@@ -180,4 +209,14 @@ pub fn Company.path(self, from: Str, to: Str) -> PathId {
   ends = (@waypoint(from), @waypoint(to))
   plan.paths.keys().first_where(id => (plan.path(id).from, plan.path(id).to) == ends)
     else panic("no path from {from} to {to}")
+}
+
+// Sends a call with pieces of its body replaced, for values that its types wouldn't allow.
+pub fn status_if_altered(take call: Call, replacements: [(Str, Str)]) -> Int {
+  for (was, now) in replacements {
+    if not call.body.contains(was) { panic("the call has no {was}") }
+    call.body = call.body.replace(was, now)
+  }
+
+  call.send().status()
 }

@@ -22,7 +22,7 @@ pub data Ground {
   parts: List<Part>,
   places: Map<Text, Int?>,  // Each one's section, which is none where sections meet.
   ways: List<Way>,
-  exits: Set<Text>,
+  exits: Map<Text, (Int, Int)?>,  // With the minutes at which each opens and closes, if it does.
 }
 
 pub data Model { name: Text, ground: Ground, is_approved: Bool, entries: Int }
@@ -38,6 +38,7 @@ pub type Change =
   | add_place(Way)  // A side path to a place that's new.
   | remove_path(Way)
   | set_exit(Text, Bool)
+  | set_hours(Text, (Int, Int)?)
   | set_limit(Int)
   | add_section(Part)
   | hand_over(Int, Person)
@@ -134,8 +135,10 @@ fn Ground.apply(edit self, by: Person, change: Change) -> Bool {
     :add_place(way) => return @add_place(way.to, way.section) and @add_side_path(by, way)
     :remove_path(way) if way.name == "" => return false
     :remove_path(way) => @replace(way, [])
-    :set_exit(at, true) => @exits.add(at)
+    :set_exit(at, true) => _ = @exits.get_or_insert(at, none)
     :set_exit(at, false) => _ = @exits.swap_remove(at)
+    :set_hours(at, _) if not @exits.has(at) => return false
+    :set_hours(at, open) => @exits[at] = open
     :set_limit(limit) => @limit = limit
     :add_section(part) => {
       if not @add_place(part.end, none) { return false }
@@ -165,7 +168,7 @@ fn Ground.add_place(edit self, name: Text, section: Int?) -> Bool {
 fn Ground.rename_waypoint(edit self, at: Text, name: Text) -> Bool {
   section = @places.swap_remove(at) else never
   if not @add_place(name, section) { return false }
-  if @exits.swap_remove(at) { @exits.add(name) }
+  if @exits.swap_remove(at) is some(open) { @exits[name] = open }
   if @start == at { @start = name }
   for edit part in @parts {
     if part.end == at { part.end = name }

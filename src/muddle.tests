@@ -3,7 +3,10 @@
 import calls { Edit, Seen }
 import random
 import server/scenarios { Reply, TestClient }
+import ../share/hours { Hours, since_midnight }
 import ../share/plan { Closure, Path, PathId, Place, Plan, Section, Times, WaypointId }
+import ../share/sketch { open_between }
+import ../share/words
 import ./approvals
 import ./closures
 import ./company { Company, place, times, with_exits }
@@ -25,6 +28,7 @@ type Deed =
   | add_place
   | remove_path
   | set_exit
+  | set_hours
   | set_limit
   | add_section
   | hand_over
@@ -149,6 +153,10 @@ fn choose_change(ground: Ground, move: Move, fresh_name: Text) -> Change {
     :add_place => :add_place(Way { ..side, to: name })
     :remove_path => :remove_path(choose(closed + tracks + [way], other))
     :set_exit => :set_exit(at, pick % 3 != 0)
+    :set_hours => :set_hours(
+      choose(ground.exits.keys().sorted() + [at], pick),
+      if other % 4 == 3 { none } else { some((Int(pick), Int(pick) + 1 + Int(other))) },
+    )
     :set_limit => :set_limit(Int(pick) * 2 + 1)
     :add_section => :add_section(Part { guide, end: name })
     :hand_over => :hand_over(section, guide)
@@ -191,9 +199,10 @@ fn as_model(sheet: Sheet, ids: [Text]) -> Model {
       )
     }),
     ways: plan.paths.values().map(path => as_way(plan, ids, path)),
-    exits: Set.of(
-      plan.waypoints.keys().filter(id => plan.exits.has(id)).map(id => Text(plan.place(id).name))
-    ),
+    exits: Map.of(plan.waypoints.keys().filter(id => plan.exits.has(id)), id => {
+      open = plan.hours.get(id).map(it => (since_midnight(it.opens), since_midnight(it.closes)))
+      (Text(plan.place(id).name), open)
+    }),
   }
 
   ground.sort()
@@ -275,6 +284,12 @@ fn send(who: TestClient, sheet: Sheet, ids: [Text], change: Change, is_stale: Bo
       waypoint = waypoint_id(plan, at)
       shown = seen(is_stale, plan.place(waypoint), place("Old"))
       who.post_call(Server.approvals.set_exit(id, waypoint, shown, is_exit))
+    }
+    :set_hours(at, minutes) => {
+      waypoint = waypoint_id(plan, at)
+      was: Hours? = plan.hours.get(waypoint)
+      now = minutes.map(it => open_between(words.clock(it.0), words.clock(it.1)))
+      who.post_call(Server.approvals.set_hours(id, waypoint, Edit.of(was, now)))
     }
     :set_limit(limit) =>
       who.post_call(Server.traverses.update(id, Edit.of(settings, Settings { ..settings, limit })))

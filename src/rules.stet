@@ -12,6 +12,7 @@ pub fn head_guides_part_stays(was: Traverse?, now: Traverse?) -> Bool {
     and before.plan.start == after.plan.start
     and before.plan.sections == after.plan.sections
     and before.plan.exits == after.plan.exits
+    and before.plan.hours == after.plan.hours
     and before.plan.limit == after.plan.limit
 }
 

@@ -85,7 +85,7 @@ export mutation remove(edit db: State, edit tx: Tx, id: Text, seen: Seen<Section
 
   _ = plan.paths.swap_remove(leg)
   _ = plan.waypoints.swap_remove(section.end)
-  _ = plan.exits.swap_remove(section.end)
+  plan.unmark_exit(section.end)
   plan.sections.retain(other => other.id != section.id)
   history.save_plan(edit db, tx, id, plan, :planning, "Removed the section {section.name}")
 }

@@ -69,7 +69,7 @@ pub State is saved_state.Stored {
       (_, was, now) => rules.head_guides_part_stays(was, now),
     )
     kept_head_guides_part = tx.keeps_rule(
-      "only a head guide starts or deletes a traverse, or sets its name, sections, exits or limit",
+      "only a head guide starts or deletes a traverse, or sets its name, sections, exits, hours or limit",
       stays or is_head_guide,
     )
     proved require kept_head_guides_part
@@ -207,6 +207,13 @@ pub State is saved_state.Stored {
 
     checks.guard_rule("a route is one unbroken line", is_whole)
     if not is_whole { return }
+
+    are_at_exits = after.traverses.all_changes(before.traverses, (_, _, now) => {
+      traverse = now else return true
+      traverse.plan.hours.all((id, _) => traverse.plan.exits.has(id))
+    })
+
+    checks.guard_rule("only an exit has hours", are_at_exits)
 
     is_safe = after.traverses.all_new_values(
       before.traverses,

@@ -1,6 +1,7 @@
 // These tests break each rule on purpose. The mutations never do, so nothing else would notice if a
 // rule were weakened or removed.
 import ../share/plan { Closure, Path, Place, Times, Waypoint, WaypointId }
+import ../share/sketch { open_between }
 import ./drafting
 
 fn place(name: Str) -> Place { Place { name, altitude: 2_000 } }
@@ -316,6 +317,19 @@ test "every change is in the history, which is never rewritten" {
   expect broken_by("head", db => db.traverses.put("ridge", renamed)).contains("in the history")
   expect broken_by("head", db => db.history.remove(("ridge", 1))).contains("rewritten")
   expect broken_by("head", db => db.history.put(("ridge", 1), entry_by("bo"))).contains("rewritten")
+}
+
+test "only a head guide changes hours, only at an exit, and not under an approval" {
+  (start, hut, open) = (ready().plan.start, ready().plan.route()[1], open_between("08:30", "16:30"))
+  expect broken_by_edit("head", ready(), it => { it.plan.hours[start] = open }) == ""
+  expect broken_by_edit("ann", ready(), it => { it.plan.hours[start] = open }).contains("hours or")
+  expect broken_by_edit("head", ready(), it => { it.plan.hours[hut] = open })
+    .contains("only an exit")
+
+  var approved = ready()
+  approve(edit approved, "head")
+  expect broken_by_edit("head", approved, it => { it.plan.hours[start] = open })
+    .contains("removes its")
 }
 
 test "a route is one unbroken line" {
