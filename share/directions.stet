@@ -58,8 +58,15 @@ pub fn setting_out(plan: Plan, id: PathId, from: WaypointId) -> Direction {
   if path.from == from { :forward } else { :back }
 }
 
-// One of the paths that meet at a waypoint. `minutes` is the quickest way off that starts along it.
-pub data Choice { key path: PathId, direction: Direction, next: WaypointId, minutes: Int? }
+// One of the paths that meet at a waypoint. `minutes` is the quickest way off that starts along it,
+// and `exit` is where that ends.
+pub data Choice {
+  key path: PathId,
+  direction: Direction,
+  next: WaypointId,
+  minutes: Int?,
+  exit: WaypointId?,
+}
 
 // The quickest comes first. None of them turns round and comes back through the same waypoint.
 pub fn choices(plan: Plan, at: WaypointId) -> List<Choice> {
@@ -77,11 +84,14 @@ pub fn choices(plan: Plan, at: WaypointId) -> List<Choice> {
   var found = List<Choice>()
   for id, path in plan.paths {
     if not path.touches(at) { continue }
+    next = if path.from == at { path.to } else { path.from }
+    minutes = time_off(steps.first_where(step => step.path == id), onward)
     found.push(Choice {
       path: id,
       direction: setting_out(plan, id, at),
-      next: if path.from == at { path.to } else { path.from },
-      minutes: time_off(steps.first_where(step => step.path == id), onward),
+      next,
+      minutes,
+      exit: if minutes is none { none } else { onward.get(next)?.end(next) },
     })
   }
 

@@ -7,6 +7,8 @@ pub data Step { path: PathId, from: WaypointId, to: WaypointId, minutes: Minutes
 // At an exit, there are no steps.
 pub data Retreat { minutes: Int, steps: List<Step> }
 
+pub fn Retreat.end(self, start: WaypointId) -> WaypointId { @steps.last()?.to else start }
+
 // A waypoint that has no way off is left out.
 pub type Retreats = Map<WaypointId, Retreat>
 

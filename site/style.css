@@ -61,6 +61,7 @@ li.path:has(.closure) > .facts { flex-basis: 22rem }
 
 /* Retreats. */
 .over { color: var(--danger) }
+.hours { color: var(--muted-foreground); font-size: 0.875rem }
 .direction { vertical-align: middle; display: inline-flex; align-items: center; gap: 0.35rem; font-weight: 550; white-space: nowrap }
 .direction svg { width: 1.1em; height: 1.1em }
 .way-at_exit { color: var(--safe) }

@@ -1,5 +1,6 @@
 // An exit's hours.
 import calls { Edit, Seen }
+import test_tabs { css }
 import server/scenarios { kill, start }
 import ../share/sketch { open_between }
 import ./approvals
@@ -78,5 +79,63 @@ test "hours go with the section that ends at their exit" {
     team.set_hours(team.head, "End", open_between("08:30", "16:30"))
     team.head.send(Server.sections.remove(team.id, Seen.of(team.plan().sections[1])))
     expect team.plan().hours.size == 0
+  })
+}
+
+test "the head guide gives an exit hours, after a mistake is explained, and clears them"
+    with test_tabs {
+  play(() => {
+    (team, _) = with_example()
+    expect not team.open(team.ann, "sections").is_visible("Hours for Cable car")
+    tab = team.open(team.head, "sections")
+    expect not tab.is_visible("Hours for Falken Hut")
+    tab.click("Hours for Valbella")
+    tab.type("Opens", "20:00")
+    tab.type("Closes", "03:00")
+    tab.click("Save")
+    expect tab.has_text(css("dialog"), "It has to open before it closes.")
+    tab.type("Closes", "23:59")
+    tab.click("Save")
+    expect tab.texts(css(".waypoint:has(.hours) .facts")) == [
+      "Cable car 2,050 m Safe exit (open 08:30 to 16:30)",
+      "Valbella 1,250 m Safe exit (open 20:00 to 23:59)",
+    ]
+
+    tab.click("Hours for Valbella")
+    expect tab.value("Opens") == "20:00"
+    tab.click("Only open at these times each day")
+    tab.click("Save")
+    expect team.hours("Valbella") is none
+  })
+}
+
+const as_if_open = "These retreats count every exit as open, whatever its hours."
+
+test "the Retreats tab shows hours wherever their exit is used, and counts it as open"
+    with test_tabs {
+  play(() => {
+    (team, _) = with_example()
+    tab = team.open(team.ann)
+    expect tab.has_text(css(".retreats"), as_if_open) and tab.count(css("article.stretch")) == 0
+    expect tab.texts(css(".marker .hours")) == ["08:30 to 16:30"]
+    expect tab.texts(css(".retreat-table tr:has(.hours)")) == [
+      "Falken Hut Winter room and radio. Side path Cable car by Supply track (open 08:30 to 16:30) 55 min",
+      "Wind Gap Back Falken Hut → Cable car by Supply track (open 08:30 to 16:30) 1 h 50",
+      "Cable car off route Safe exit (open 08:30 to 16:30)",
+    ]
+
+    tab.press_in("Wind Gap: Back", "enter")
+    expect tab.texts(css(".itinerary li")).last()
+      == "Side path Cable car by Supply track (open 08:30 to 16:30) 55 min"
+    expect tab.texts(css(".choices small"))
+      == ["1 h 50 to safety (open 08:30 to 16:30)", "4 h 05 to safety"]
+
+    tab.visit("/traverses/{team.id}?tab=sections")
+    tab.click("Close: Larch Alp – Black Tarn")
+    expect tab.texts(css(".consequences li"))
+      == ["Black Tarn 2 h 05 → 2 h 10 (open 08:30 to 16:30)"]
+
+    team.set_hours(team.head, "Cable car", none)
+    expect not team.open(team.ann).has_text(css(".retreats"), as_if_open)
   })
 }

@@ -7,6 +7,7 @@ import ../../share/plan { Closure, PathId, Plan, WaypointId }
 import ../../share/words
 import ../../src/closures
 import ../../src/traverses { Sheet }
+import ./exit_hours { ExitHours }
 import ./layout { ApprovalWarning, FormButtons, FormDialog }
 import ./names { guide_of, name_of }
 import ./survey { Survey, time_or_no_way }
@@ -120,6 +121,7 @@ view Consequence(before: Survey, after: Survey, id: WaypointId) {
     <span>{after.plan.place(id).name}</span>
     <span class="muted">"{time_or_no_way(before.minutes(id))} →"</span>
     <strong class.over={after.is_too_far(id)}>{time_or_no_way(after.minutes(id))}</strong>
+    <ExitHours plan={after.plan} id={after.exit(id)}/>
   </li>
 }
 

@@ -3,6 +3,7 @@ import ../../share/plan { PathId, WaypointId }
 import ../../share/words
 import ../../src/traverses { Sheet }
 import ./closure_forms { ClosureNotes }
+import ./exit_hours { ExitHours }
 import ./path_forms { PathButtons }
 import ./waypoint_forms { WaypointButtons }
 
@@ -15,6 +16,7 @@ pub view WaypointRow(sheet: Sheet, id: WaypointId) {
       <strong>{@place.name}</strong>
       <span class="muted">{words.altitude(@place.altitude)}</span>
       if @is_exit { <span class="badge success">"Safe exit"</span> }
+      <ExitHours plan={sheet.plan} id={id}/>
       if not @place.note.is_blank() { <small class="muted">{@place.note}</small> }
     </div>
     <WaypointButtons sheet={sheet} id={id}/>

@@ -29,6 +29,7 @@ path { fill: none; stroke-linecap: round; stroke-linejoin: round }
 .marker:focus-visible .ring { stroke: var(--foreground) }
 .marker path { stroke: var(--card); stroke-width: 2.25 }
 .marker text { font-weight: 600; stroke: var(--card); stroke-width: 3; stroke-opacity: 0.75; stroke-linejoin: round; paint-order: stroke }
+.marker .hours { font-size: 11px; font-weight: 400 }
 
 .bar rect { fill: var(--primary-text); opacity: 0.55 }
 .bar.over rect { fill: var(--danger); opacity: 0.9 }

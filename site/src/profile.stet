@@ -122,7 +122,8 @@ view Marker(survey: Survey, layout: Layout, id: WaypointId, is_chosen: Bool, on.
   live name = survey.plan.place(id).name
   live direction = survey.direction(id)
   live point = layout.at(id)
-  live lines = lines_of(@name)
+  live hours = survey.plan.hours.get(id).map(open => words.opening_hours(open))
+  live lines = if @hours is some(open) { lines_of(@name) + [open] } else { lines_of(@name) }
   live label_y = if survey.plan.route().has(id) { -11 - 13 * @lines.size } else { 31 }
 
   <g
@@ -140,7 +141,9 @@ view Marker(survey: Survey, layout: Layout, id: WaypointId, is_chosen: Bool, on.
     <circle class="ring" r="19"/>
     <circle class="disc" r="13"/>
     <path d={glyph(@direction)}/>
-    for i, line in @lines key i { <text y="{@label_y + 13 * i}">{line}</text> }
+    for i, line in @lines key i {
+      <text y="{@label_y + 13 * i}" class.hours={line == @hours}>{line}</text>
+    }
   </g>
 }
 

@@ -16,6 +16,7 @@ const narrowest_column = 88
 const summit_y = 104
 const valley_y = 224
 const row_height = 58
+const hours_height = 13  // An exit's hours are a further line under its name.
 
 pub fn Layout.new(plan: Plan) -> Layout {
   route = plan.route()
@@ -55,11 +56,12 @@ fn Layout.hang(edit self, plan: Plan, id: WaypointId) {
   middle = neighbours.sum(point => point.x) / max(1, neighbours.size)
   wanted = middle + narrowest_column / 2  // A slanting line misses the name above it.
   var y = max(valley_y, neighbours.map(point => point.y).max() else 0)
+  height = if plan.hours.size > 0 { row_height + hours_height } else { row_height }
   loop {
-    y += row_height
+    y += height
     point = @free_point(wanted, y) else continue
     @points[id] = point
-    @floor = max(@floor, y + row_height - 6)
+    @floor = max(@floor, y + height - 6)
     return
   }
 }

@@ -5,6 +5,7 @@ import extra/data_table
 import ../../share/directions { Direction }
 import ../../share/plan { WaypointId }
 import ../../share/words
+import ./exit_hours { ExitHours }
 import ./survey { Survey }
 
 data Row {
@@ -57,7 +58,10 @@ pub view RetreatTable(survey: Survey) {
       match field {
         "name" => <Origin row={it}/>
         "direction" => <DirectionLabel direction={it.direction}/>
-        "way" => "{it.way}"
+        "way" => {
+          "{it.way}"
+          <ExitHours plan={survey.plan} id={survey.exit(WaypointId(it.number))}/>
+        }
         else => <Time row={it}/>
       }
     }

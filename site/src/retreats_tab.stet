@@ -17,6 +17,11 @@ pub view RetreatsTab(sheet: Sheet, edit waypoint: Int?) {
     if sheet.plan.exits.size == 0 {
       <p class="alert warning">"There's no way off until the head guide has marked a safe exit."</p>
     }
+    if sheet.plan.hours.size > 0 {
+      <p class="alert">
+        "These retreats count every exit as open, whatever its hours. An outing checks a party against the clock."
+      </p>
+    }
     <Profile
       sheet={sheet}
       survey={@survey}

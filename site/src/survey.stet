@@ -22,6 +22,9 @@ pub fn Survey.new(plan: Plan) -> Survey {
 
 pub fn Survey.minutes(self, id: WaypointId) -> Int? { @retreats.get(id)?.minutes }
 
+// Where a waypoint's retreat ends.
+pub fn Survey.exit(self, id: WaypointId) -> WaypointId? { @retreats.get(id)?.end(id) }
+
 pub fn Survey.is_too_far(self, id: WaypointId) -> Bool {
   stretches.is_too_far(@plan, @retreats, id)
 }

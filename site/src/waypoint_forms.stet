@@ -8,6 +8,7 @@ import ../../share/words
 import ../../src/approvals
 import ../../src/traverses { Sheet }
 import ../../src/waypoints
+import ./exit_hours { HoursForm }
 import ./layout { ApprovalWarning, Field, FormButtons, FormDialog }
 
 // Offers what this person may do to a waypoint.
@@ -16,6 +17,7 @@ pub view WaypointButtons(sheet: Sheet, id: WaypointId) {
   live is_exit = sheet.plan.exits.has(id)
   live decision = calls.deciding_on(@place)
   var is_editing = false
+  var is_setting_hours = false
 
   fn set_exit(is_safe: Bool) {
     if sheet.approval is not none {
@@ -37,6 +39,15 @@ pub view WaypointButtons(sheet: Sheet, id: WaypointId) {
         <Icon name={icons.door_open}/>"{verb} exit"
       </button>
     }
+    if sheet.rights.is_head_guide and @is_exit {
+      <button
+        class="ghost small"
+        aria-label="Hours for {@place.name}"
+        on.click={@is_setting_hours = true}
+      >
+        <Icon name={icons.clock}/>"Hours"
+      </button>
+    }
     if sheet.rights.waypoints.has(id) {
       <button class="ghost small" aria-label="Edit {@place.name}" on.click={@is_editing = true}>
         <Icon name={icons.pencil}/>"Edit"
@@ -45,6 +56,9 @@ pub view WaypointButtons(sheet: Sheet, id: WaypointId) {
   </div>
   if @is_editing {
     <WaypointEditor sheet={sheet} id={id} on.close={@is_editing = false}/>
+  }
+  if @is_setting_hours {
+    <HoursForm sheet={sheet} id={id} on.close={@is_setting_hours = false}/>
   }
 }
 

@@ -7,6 +7,7 @@ import ../../share/retreats { Step }
 import ../../share/words
 import ../../src/traverses { Sheet }
 import ./closure_forms { ClosureButtons, ClosureNotes }
+import ./exit_hours { ExitHours }
 import ./retreat_table { DirectionLabel }
 import ./survey { Survey }
 import ./waypoint_forms { WaypointButtons }
@@ -50,7 +51,9 @@ view Itinerary(survey: Survey, id: WaypointId) {
     <h3>"The nearest way down"</h3>
     match survey.retreats.get(id) {
       none => <p class="over">"No open path with times leads from here to an exit."</p>
-      some(retreat) if retreat.steps.is_empty() => <p>"This is a safe exit."</p>
+      some(retreat) if retreat.steps.is_empty() => <p>
+        "This is a safe exit."<ExitHours plan={survey.plan} id={id}/>
+      </p>
       some(retreat) => {
         <ol>
           for step in retreat.steps key step.path { <StepRow survey={survey} step={step}/> }
@@ -67,7 +70,9 @@ view StepRow(survey: Survey, step: Step) {
   <li class="path">
     <div class="facts">
       <DirectionLabel direction={directions.setting_out(survey.plan, step.path, step.from)}/>
-      <span>{words.stage(survey.plan, step.path, step.to)}</span>
+      <span>
+        {words.stage(survey.plan, step.path, step.to)}<ExitHours plan={survey.plan} id={step.to}/>
+      </span>
     </div>
     <span>{words.duration(step.minutes)}</span>
   </li>
@@ -85,7 +90,9 @@ view ChoiceRow(sheet: Sheet, choice: Choice) {
       } else if @path.times is none {
         <small class="muted">"No times yet"</small>
       } else if choice.minutes is some(minutes) {
-        <small class="muted">"{words.duration(minutes)} to safety"</small>
+        <small class="muted">
+          "{words.duration(minutes)} to safety"<ExitHours plan={sheet.plan} id={choice.exit}/>
+        </small>
       } else {
         <small class="muted">"No way off in this direction"</small>
       }
