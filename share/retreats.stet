@@ -1,4 +1,5 @@
 // The quickest way off from every waypoint.
+import ./pace { Pace, as_entered, at_pace }
 import ./plan { Minutes, Path, PathId, Plan, WaypointId }
 
 // One path, walked in one direction.
@@ -7,7 +8,7 @@ pub data Step { path: PathId, from: WaypointId, to: WaypointId, minutes: Minutes
 // At an exit, there are no steps.
 pub data Retreat { minutes: Int, steps: List<Step> }
 
-pub fn Retreat.end(self, start: WaypointId) -> WaypointId { @steps.last()?.to else start }
+pub fn Retreat.end(self, start: WaypointId) -> WaypointId { end_of(start, @steps) }
 
 // A waypoint that has no way off is left out.
 pub type Retreats = Map<WaypointId, Retreat>
@@ -47,27 +48,77 @@ pub spec fn are_quickest(plan: Plan, found: Retreats) -> Bool {
   }
 }
 
-// This is Dijkstra's search, outward from the exits.
 pub fn find(plan: Plan) -> Retreats {
   claim are_real(plan, result) and are_quickest(plan, result)
 
+  prove every start: WaypointId {
+    every way: List<Step> {
+      is_way_off(plan, start, way) == is_way_to(plan, plan.exits, start, way)
+        and walking_time(way) == paced_time(way, as_entered)
+    }
+  } by {
+    is_way_to_an_exit(plan, start, way)
+  }
+
+  towards(plan, plan.exits, as_entered)
+}
+
+// The steps lead on from each other, from `start`.
+pub spec fn is_walk(plan: Plan, start: WaypointId, steps: [Step]) -> Bool {
+  first = steps.first() else return true
+  first.from == start and can_walk(plan, first) and is_walk(plan, first.to, steps[1..])
+}
+
+pub fn end_of(start: WaypointId, steps: [Step]) -> WaypointId { steps.last()?.to else start }
+
+pub spec fn is_way_to(
+  plan: Plan,
+  goals: Set<WaypointId>,
+  start: WaypointId,
+  steps: [Step],
+) -> Bool {
+  is_walk(plan, start, steps) and goals.has(end_of(start, steps))
+}
+
+pub spec fn paced_time(steps: [Step], pace: Pace) -> Int {
+  steps.sum(step => at_pace(step.minutes, pace))
+}
+
+// The quickest way from each waypoint to any of `goals`, which are taken for the exits. This is
+// Dijkstra's search, outward from them.
+pub fn towards(plan: Plan, goals: Set<WaypointId>, pace: Pace) -> Retreats {
+  claim every start, way in result {
+    is_way_to(plan, goals, start, way.steps)
+      and way.minutes == paced_time(way.steps, pace)
+      and way.minutes >= 0
+  }
+
+  claim every start: WaypointId {
+    every way: List<Step> {
+      if is_way_to(plan, goals, start, way) {
+        result.get(start) is some(found) and found.minutes <= paced_time(way, pace)
+      }
+    }
+  }
+
   steps = open_steps(plan)
-  var search = from_exits(plan)
+  var search = from_goals(plan, goals, pace)
   while not search.pending.is_empty() {
     // So once nothing is pending, every step has been tried.
     invariant every step in steps { search.pending.has(step.to) or search.has_tried(step) }
+    invariant search.pace == pace and search.is_sound(plan, goals)
 
-    search.spread_from(search.nearest(), plan, steps)
+    search.spread_from(search.nearest(), plan, goals, steps)
   }
 
   prove every start: WaypointId {
     every way: List<Step> {
-      if is_way_off(plan, start, way) {
-        search.found.get(start) is some(retreat) and retreat.minutes <= walking_time(way)
+      if is_way_to(plan, goals, start, way) {
+        search.found.get(start) is some(found) and found.minutes <= paced_time(way, pace)
       }
     }
   } by {
-    nothing_is_quicker(plan, search, start, way)
+    nothing_is_quicker(plan, goals, search, start, way)
   }
 
   search.found
@@ -92,14 +143,14 @@ pub fn open_steps(plan: Plan) -> List<Step> {
 }
 
 // `pending` has the waypoints whose retreats haven't yet been offered to their neighbours.
-type Search { found: Retreats = Map(), pending: Set<WaypointId> = Set() }
+type Search { pace: Pace, found: Retreats = Map(), pending: Set<WaypointId> = Set() }
 
-spec fn Search.is_sound(self, plan: Plan) -> Bool {
-  (every exit in plan.exits { @found.get(exit)?.minutes == 0 })
+spec fn Search.is_sound(self, plan: Plan, goals: Set<WaypointId>) -> Bool {
+  (every goal in goals { @found.get(goal)?.minutes == 0 })
     and (every id in @pending { @found.has(id) })
     and every start, retreat in @found {
-      is_way_off(plan, start, retreat.steps)
-        and retreat.minutes == walking_time(retreat.steps)
+      is_way_to(plan, goals, start, retreat.steps)
+        and retreat.minutes == paced_time(retreat.steps, @pace)
         and retreat.minutes >= 0
     }
 }
@@ -107,17 +158,18 @@ spec fn Search.is_sound(self, plan: Plan) -> Bool {
 // Starting with this step wouldn't be any quicker than what has been found.
 spec fn Search.has_tried(self, step: Step) -> Bool {
   onward = @found.get(step.to) else return true
-  @found.get(step.from) is some(known) and known.minutes <= step.minutes + onward.minutes
+  @found.get(step.from) is some(known)
+    and known.minutes <= at_pace(step.minutes, @pace) + onward.minutes
 }
 
-fn from_exits(plan: Plan) -> Search {
-  claim result.is_sound(plan)
+fn from_goals(plan: Plan, goals: Set<WaypointId>, pace: Pace) -> Search {
+  claim result.is_sound(plan, goals) and result.pace == pace
   claim every id, _ in result.found { result.pending.has(id) }
 
-  var search = Search {}
-  for exit in plan.exits {
-    search.found[exit] = Retreat { minutes: 0, steps: [] }
-    search.pending.add(exit)
+  var search = Search { pace }
+  for goal in goals {
+    search.found[goal] = Retreat { minutes: 0, steps: [] }
+    search.pending.add(goal)
   }
 
   search
@@ -135,10 +187,16 @@ fn Search.nearest(self) -> WaypointId {
   (nearest else panic("a waypoint is pending")).1
 }
 
-fn Search.spread_from(edit self, reached: WaypointId, plan: Plan, steps: [Step]) {
-  proved require @is_sound(plan) and every step in steps { can_walk(plan, step) }
+fn Search.spread_from(
+  edit self,
+  reached: WaypointId,
+  plan: Plan,
+  goals: Set<WaypointId>,
+  steps: [Step],
+) {
+  proved require @is_sound(plan, goals) and every step in steps { can_walk(plan, step) }
   proved require every step in steps { @pending.has(step.to) or @has_tried(step) }
-  claim @is_sound(plan)
+  claim @is_sound(plan, goals) and @pace == old @pace
   claim every step in steps { @pending.has(step.to) or @has_tried(step) }
 
   _ = @pending.swap_remove(reached)
@@ -147,35 +205,48 @@ fn Search.spread_from(edit self, reached: WaypointId, plan: Plan, steps: [Step])
       @pending.has(steps[i].to) or @has_tried(steps[i]) or (i >= done and steps[i].to == reached)
     }
 
-    if step.to == reached { @try_step(step, plan) }
+    if step.to == reached { @try_step(step, plan, goals) }
   }
 }
 
-fn Search.try_step(edit self, step: Step, plan: Plan) {
-  proved require @is_sound(plan) and can_walk(plan, step)
-  claim @is_sound(plan) and @has_tried(step)
+fn Search.try_step(edit self, step: Step, plan: Plan, goals: Set<WaypointId>) {
+  proved require @is_sound(plan, goals) and can_walk(plan, step)
+  claim @is_sound(plan, goals) and @pace == old @pace and @has_tried(step)
   claim every id in old @pending { @pending.has(id) }
   claim every other: Step {
     if (old self).has_tried(other) { @pending.has(other.to) or @has_tried(other) }
   }
 
   onward = @found.get(step.to) else return
-  minutes = step.minutes + onward.minutes
+  minutes = at_pace(step.minutes, @pace) + onward.minutes
   if @found.get(step.from) is some(known) and known.minutes <= minutes { return }
   @found[step.from] = Retreat { minutes, steps: [step] + onward.steps }
   @pending.add(step.from)
 }
 
-// Once every step has been tried, no way off beats what has been found, by induction on its steps.
-proof fn nothing_is_quicker(plan: Plan, search: Search, start: WaypointId, way: [Step]) {
-  require every exit in plan.exits { search.found.get(exit)?.minutes == 0 }
+// Once every step has been tried, no way beats what has been found, by induction on its steps.
+proof fn nothing_is_quicker(
+  plan: Plan,
+  goals: Set<WaypointId>,
+  search: Search,
+  start: WaypointId,
+  way: [Step],
+) {
+  require every goal in goals { search.found.get(goal)?.minutes == 0 }
   require every step: Step {
     if can_walk(plan, step) { search.has_tried(step) }
   }
 
-  claim if is_way_off(plan, start, way) {
-    search.found.get(start) is some(retreat) and retreat.minutes <= walking_time(way)
+  claim if is_way_to(plan, goals, start, way) {
+    search.found.get(start) is some(retreat) and retreat.minutes <= paced_time(way, search.pace)
   }
 
-  if way.size > 0 { nothing_is_quicker(plan, search, way[0].to, way[1..]) }
+  if way.size > 0 { nothing_is_quicker(plan, goals, search, way[0].to, way[1..]) }
+}
+
+proof fn is_way_to_an_exit(plan: Plan, start: WaypointId, way: [Step]) {
+  claim is_way_off(plan, start, way) == is_way_to(plan, plan.exits, start, way)
+  claim walking_time(way) == paced_time(way, as_entered)
+
+  if way.size > 0 { is_way_to_an_exit(plan, way[0].to, way[1..]) }
 }

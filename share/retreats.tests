@@ -51,3 +51,11 @@ test "the search agrees with trying every walk" (links: [Link; 12], exits: [Spot
   found = find(plan)
   for id, _ in plan.waypoints { expect found.get(id)?.minutes == slowly(plan, id, []) }
 }
+
+test "at another pace, each path's time is rounded up, which can make another way the quickest" {
+  var plan = line([(3, 3); 3], exits: [])
+  _ = side_path(edit plan, 0, 3, out: 10, back: 10)
+  (pace, steps, minutes) = each((100, 3, 9), (50, 1, 5), (300, 3, 27))
+  found = towards(plan, Set.of([WaypointId(3)]), pace)[WaypointId(0)]
+  expect found.steps.size == steps and found.minutes == minutes
+}
