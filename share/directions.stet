@@ -8,6 +8,7 @@ pub table Direction | label: Str {
   back              | "Back"
   side_path         | "Side path"
   at_exit           | "Safe exit"
+  wait              | "Wait"
   no_way            | "No way off"
 }
 
@@ -25,7 +26,7 @@ pub spec fn Direction.describes(
     :forward => any i, leg in plan.legs() { leg == id and route[i] == from and route[i + 1] == to }
     :back => any i, leg in plan.legs() { leg == id and route[i + 1] == from and route[i] == to }
     :side_path => plan.paths.get(id)?.kind is some(:side_path(_))
-    :at_exit | :no_way => false
+    :at_exit | :wait | :no_way => false
   }
 }
 

@@ -82,3 +82,34 @@ pub fn tangle(links: [Link], exits: [Spot], limit: Int = 120) -> Plan {
 
   plan
 }
+
+// An exit is always open if it opens and closes at the same hour.
+pub type Hour = Int where 0 <= it < 24
+pub data Gate { at: Spot, one: Hour, other: Hour }
+
+// A tangle whose exits have generated hours.
+pub fn gated(links: [Link], gates: [Gate], limit: Int = 120) -> Plan {
+  var plan = tangle(links, gates.map(gate => gate.at), limit)
+  for gate in gates.filter(it => it.one != it.other) {
+    (opens, closes) = (min(gate.one, gate.other), max(gate.one, gate.other))
+    plan.hours[WaypointId(gate.at)] = open_between("{opens.zero_pad(2)}:00", "{closes.zero_pad(2)}:00")
+  }
+
+  plan
+}
+
+// Every place at which a walk from `at` can end without crossing itself, and how long it takes.
+pub fn every_walk(plan: Plan, pace: Int, at: WaypointId, passed: [WaypointId]) -> List<(WaypointId, Int)> {
+  var ends: List<(WaypointId, Int)> = [(at, 0)]
+  for _, path in plan.paths {
+    if not path.touches(at) or path.closures.size > 0 { continue }
+    times = path.times else continue
+    (next, minutes) = if path.from == at { (path.to, times.out) } else { (path.from, times.back) }
+    if passed.has(next) { continue }
+    for (end, rest) in every_walk(plan, pace, next, passed + [at]) {
+      ends.push((end, (minutes * pace + 99) / 100 + rest))
+    }
+  }
+
+  ends
+}

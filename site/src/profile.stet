@@ -115,6 +115,7 @@ table glyph(direction: Direction) -> Str {
   :back      => "M6 0H-6M-1-5L-6 0L-1 5"
   :side_path => "M0-6V6M-5 1L0 6L5 1"
   :at_exit   => "M-5.5 0.5L-1.5 4.5L5.5-4"
+  :wait      => "M0-6V0L4 3"
   :no_way    => "M-4.5-4.5L4.5 4.5M4.5-4.5L-4.5 4.5"
 }
 

@@ -89,6 +89,7 @@ pub view DirectionLabel(direction: Direction) {
       :back => <Icon name={icons.arrow_left}/>
       :side_path => <Icon name={icons.arrow_down}/>
       :at_exit => <Icon name={icons.check}/>
+      :wait => <Icon name={icons.hourglass}/>
       :no_way => <Icon name={icons.x}/>
     }
     {direction.label}
