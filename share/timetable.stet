@@ -1,0 +1,114 @@
+// An outing, checked against the clock: where the party is when, its retreats, and the verdict.
+import ./hours { since_midnight }
+import ./outing { Outing }
+import ./plan { Name, Plan }
+import ./retreats { Step, end_of, is_walk, paced_time }
+import ./pace { at_pace }
+import ./timed_retreats { Arrival, TimedRetreat, is_quickest, is_real, is_safe_after }
+
+pub data Row { arrival: Arrival, retreat: TimedRetreat? }
+
+pub type Problem = end_removed | not_approved | too_far(places: Int) | no_way_on(from: Name)
+
+// The outing is good to go if there are no problems.
+pub data Timetable { rows: List<Row>, problems: List<Problem> }
+
+// There's a row for where the party starts, and one for where each step brings it, and when.
+spec fn follows(rows: [Row], outing: Outing, steps: [Step]) -> Bool {
+  rows.size == steps.size + 1 and every i, row in rows { is_after(row.arrival, outing, steps[..i]) }
+}
+
+spec fn is_after(arrival: Arrival, outing: Outing, steps: [Step]) -> Bool {
+  arrival.place == end_of(outing.first, steps)
+    and arrival.minute
+      == 60 * outing.start.hour + outing.start.minute + paced_time(steps, outing.pace)
+}
+
+spec fn is_near_safety(plan: Plan, outing: Outing, from: Arrival) -> Bool {
+  any way: List<Step> {
+    any minutes: Int {
+      minutes <= plan.limit and is_safe_after(plan, outing.pace, from, way, minutes)
+    }
+  }
+}
+
+pub fn of(plan: Plan, is_approved: Bool, outing: Outing) -> Timetable {
+  claim if outing.way(plan) is some(steps) {
+    follows(result.rows, outing, steps)
+  } else {
+    result.rows.is_empty()
+  }
+
+  claim every row in result.rows {
+    is_real(plan, outing.pace, row.arrival, row.retreat)
+      and is_quickest(plan, outing.pace, row.arrival, row.retreat)
+  }
+
+  // It's good to go just when the plan is approved, the way gets there, and no row is too far.
+  claim result.problems.is_empty()
+    == (is_approved
+      and outing.way(plan) is some(steps)
+      and end_of(outing.first, steps) == outing.last
+      and every row in result.rows { not row.is_too_far(plan) })
+
+  // So no party is sent onto closed ground, or to a place that it couldn't get off in time.
+  claim if result.problems.is_empty() {
+    outing.way(plan) is some(steps)
+      and is_walk(plan, outing.first, steps)
+      and every row in result.rows { is_near_safety(plan, outing, row.arrival) }
+  }
+
+  steps = outing.way(plan) else return Timetable { rows: [], problems: [:end_removed] }
+  arrivals = arrivals_along(outing, steps)
+  found = timed_retreats.find(plan, outing.pace, arrivals)
+  rows = List.filled_by(arrivals.size, i => Row { arrival: arrivals[i], retreat: found[i] })
+
+  var problems = List<Problem>()
+  if not is_approved { problems.push(:not_approved) }
+  too_far = rows.count(row => row.is_too_far(plan))
+  if too_far > 0 { problems.push(:too_far(too_far)) }
+  end = end_of(outing.first, steps)
+  if end != outing.last { problems.push(:no_way_on(plan.place(end).name)) }
+  Timetable { rows, problems }
+}
+
+fn arrivals_along(outing: Outing, steps: [Step]) -> List<Arrival> {
+  claim result.size == steps.size + 1
+  claim every i, arrival in result { is_after(arrival, outing, steps[..i]) }
+
+  var minute = since_midnight(outing.start)
+  var arrivals: List<Arrival> = [Arrival { place: outing.first, minute }]
+  for step in steps {
+    minute += at_pace(step.minutes, outing.pace)
+    arrivals.push(Arrival { place: step.to, minute })
+  }
+
+  arrivals
+}
+
+// The limit isn't scaled by the pace, and exactly at it is within it.
+pub fn Row.is_too_far(self, plan: Plan) -> Bool {
+  claim result == not (@retreat is some(retreat) and retreat.minutes <= plan.limit)
+
+  minutes = @retreat?.minutes else return true
+  minutes > plan.limit
+}
+
+// What's shown of an outing, both over its timetable and in lists.
+pub data Verdict { is_good: Bool, text: Text }
+
+pub fn Timetable.verdict(self) -> Verdict {
+  claim result.is_good == @problems.is_empty()
+
+  if @problems.is_empty() { return Verdict { is_good: true, text: "Good to go" } }
+  Verdict { is_good: false, text: @problems.map(problem => problem.sentence()).join(" ") }
+}
+
+fn Problem.sentence(self) -> Text {
+  match self {
+    :end_removed => "Its first or last waypoint has been removed."
+    :not_approved => "The plan isn't approved."
+    :too_far(places) => "{places.with_noun("place is", "places are")} too far from an open exit."
+    :no_way_on(from) => "There's no open way on from {from}."
+  }
+}
