@@ -22,7 +22,9 @@ pub spec fn is_open(hours: Hours?, minute: Int) -> Bool {
 // The first minute, from `arrival` on, at which the exit is open.
 pub fn next_open(hours: Hours?, arrival: Int) -> Int {
   claim result >= arrival and is_open(hours, result)
-  claim every minute: Int { if minute >= arrival and is_open(hours, minute) { result <= minute } }
+  claim every minute: Int {
+    if minute >= arrival and is_open(hours, minute) { result <= minute }
+  }
 
   open = hours else return arrival
   opening = midnight_before(arrival) + since_midnight(open.opens)

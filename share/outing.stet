@@ -6,8 +6,12 @@ import ./retreats { Retreat, Step, end_of, is_walk, is_way_to, paced_time }
 
 pub const max_outings = 20
 
+pub type OutingId = distinct Int
+
 // It isn't part of the plan, so its waypoints may since have been removed.
 pub data Outing { name: Name, first: WaypointId, last: WaypointId, start: ClockTime, pace: Pace }
+
+pub data AuthoredOuting { author_id: Text, outing: Outing }
 
 // The party's steps, which stop short if there's no way on. It's none if either end has gone.
 pub fn Outing.way(self, plan: Plan) -> List<Step>? {

@@ -92,14 +92,20 @@ pub fn gated(links: [Link], gates: [Gate], limit: Int = 120) -> Plan {
   var plan = tangle(links, gates.map(gate => gate.at), limit)
   for gate in gates.filter(it => it.one != it.other) {
     (opens, closes) = (min(gate.one, gate.other), max(gate.one, gate.other))
-    plan.hours[WaypointId(gate.at)] = open_between("{opens.zero_pad(2)}:00", "{closes.zero_pad(2)}:00")
+    plan.hours[WaypointId(gate.at)] =
+      open_between("{opens.zero_pad(2)}:00", "{closes.zero_pad(2)}:00")
   }
 
   plan
 }
 
 // Every place at which a walk from `at` can end without crossing itself, and how long it takes.
-pub fn every_walk(plan: Plan, pace: Int, at: WaypointId, passed: [WaypointId]) -> List<(WaypointId, Int)> {
+pub fn every_walk(
+  plan: Plan,
+  pace: Int,
+  at: WaypointId,
+  passed: [WaypointId],
+) -> List<(WaypointId, Int)> {
   var ends: List<(WaypointId, Int)> = [(at, 0)]
   for _, path in plan.paths {
     if not path.touches(at) or path.closures.size > 0 { continue }

@@ -1,5 +1,6 @@
 // How times and heights are written, on the page and in the history.
 import ./hours { Hours, minutes_per_day, since_midnight }
+import ./outing { Outing }
 import ./plan { PathId, Plan, Times, WaypointId }
 
 pub fn duration(minutes: Int) -> Text {
@@ -44,6 +45,13 @@ pub fn outline(plan: Plan) -> Text {
   }
 
   line
+}
+
+// Such as "Oberried to Valbella, at 05:00 and 100%".
+pub fn trip(plan: Plan, outing: Outing) -> Text {
+  ends =
+    [outing.first, outing.last].map(id => Text(plan.waypoints.get(id)?.place.name else "(removed)"))
+  "{ends.join(" to ")}, at {clock(since_midnight(outing.start))} and {outing.pace}%"
 }
 
 // Such as "Cable car by Supply track". Two paths may have the same ends, so a side path is named.

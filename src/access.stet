@@ -2,6 +2,7 @@
 // caller themselves. A mutation's caller is read from its `tx`, which is what the rules see.
 import calls
 import server/backend { Tx, User }
+import ../share/outing { AuthoredOuting, OutingId }
 import ../share/plan { Path, PathId, Place, Plan, Section, SectionId, Waypoint, WaypointId }
 import ./account
 import ./roles { Role }
@@ -104,19 +105,36 @@ pub fn check_exit_stays(tx: Tx, plan: Plan, id: WaypointId, edited: Place) {
   }
 }
 
+fn may_change_outing(user_id: Str, rank: Int, authored: AuthoredOuting) -> Bool {
+  authored.author_id == user_id or is_head_guide(rank)
+}
+
+pub fn outing_to_change(db: State, tx: Tx, saved: Traverse, id: OutingId) -> AuthoredOuting {
+  found = saved.outings.get(id) else fail calls.not_found("That outing has been deleted.")
+  if not may_change_outing(tx.user_id, tx.role, found) {
+    author = account.name_of(db, found.author_id)
+    fail calls.forbidden("Only {author} or a head guide can change or delete {found.outing.name}.")
+  }
+
+  found
+}
+
 // The page goes by these in offering its buttons.
 pub data Rights {
   user_id: Text,
   is_head_guide: Bool,
   sections: List<SectionId>,    // Those that the user guides.
   waypoints: List<WaypointId>,  // Those that they may edit.
+  outings: List<OutingId>,      // Those that they may change or delete.
 }
 
-pub fn rights(user: User, plan: Plan) -> Rights {
+pub fn rights(user: User, saved: Traverse) -> Rights {
+  Traverse { plan, outings, .. } = saved
   Rights {
     user_id: user.id,
     is_head_guide: is_head_guide(user.role),
     sections: plan.sections.filter(part => part.guide_id == user.id).map(part => part.id),
     waypoints: plan.waypoints.keys().filter(id => may_edit_waypoint(user.id, user.role, plan, id)),
+    outings: outings.keys().filter(id => may_change_outing(user.id, user.role, outings[id])),
   }
 }

@@ -1,10 +1,11 @@
-import calls { Seen }
+import calls { Edit, Seen }
 import server/access_test { Customer }
 import server/scenarios { anonymous }
 import server/two_worlds
 import ../share/sketch { open_between }
 import ./company { Company, place }
 import ./main { play }
+import ./outings
 import ./people { invited }
 import ./sections
 import ./approvals
@@ -34,7 +35,12 @@ test "only a head guide can tell what a guide's email address is" with scenarios
     // The test can't make up these calls, whose arguments have to agree.
     peak = team.waypoint("Peak")
     seen = Seen.of(team.plan().place(peak))
+    outing = team.outing("Start", "End")
+    outing_id = bo.send(Server.outings.add(team.id, outing))
     for outsider in [anonymous(), copy bo] {
+      _ = outsider.post_call(Server.outings.add(team.id, outing))
+      _ = outsider.post_call(Server.outings.update(team.id, outing_id, Edit.of(outing, outing)))
+      _ = outsider.post_call(Server.outings.remove(team.id, outing_id, Seen.of(outing)))
       _ = outsider.post_call(Server.approvals.approve(team.id, Seen.of(team.sheet().revision)))
       _ = outsider.post_call(Server.approvals.set_exit(team.id, peak, seen, true))
       _ = outsider.post_call(Server.waypoints.remove(team.id, peak, seen))
@@ -46,7 +52,7 @@ test "only a head guide can tell what a guide's email address is" with scenarios
 const only_for_head_guides = """
   /_calls/* except /_calls/account/* /_calls/reset/* /_calls/session /_calls/sign_out
   /_calls/overview/list /_calls/traverses/get /_calls/history/list /_calls/sections/guides
-  /_calls/waypoints/* /_calls/paths/* /_calls/closures/*
+  /_calls/waypoints/* /_calls/paths/* /_calls/closures/* /_calls/outings/*
   """
 
 const only_for_guides = "/_calls/* except /_calls/account/sign_in /_calls/account/join /_calls/reset/* /_calls/session /_calls/sign_out"
@@ -70,6 +76,9 @@ fn use_each_route(team: Company) {
   team.close(team.bo, "Hut", "Road")
   team.reopen(team.ann, "Hut", "Road")
   team.set_times(team.ann, "Hut", "Road", 50, 100)
+  outing = team.add_outing(team.outing("Start", "End"))
+  team.change_outing(team.ann, outing, team.outing("Start", "Hut"))
+  team.remove_outing(team.ann, team.add_outing(team.outing("Col", "End")))
   team.remove_waypoint(team.bo, "Peak")
   team.add_section("Far", team.bo_id, place("Far"))
   team.head.send(Server.sections.remove(team.id, Seen.of(team.plan().sections[2])))

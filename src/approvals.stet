@@ -66,7 +66,7 @@ fn describe_hours(name: Str, was: Hours?, now: Hours?) -> Text {
 // `seen` is the revision that was on the head guide's screen.
 export mutation approve(edit db: State, edit tx: Tx, id: Text, seen: Seen<Int>) {
   // The head guide approves only the plan that they saw. `State.rules` has the revision go up with
-  // every change, so no other plan of this traverse has had that one.
+  // every change to the plan, so no other plan of this traverse has had that one.
   claim if succeeds {
     (old db).traverses.row(id) is some(was)
       and db.traverses.row(id) is some(now)

@@ -3,13 +3,15 @@ import calls { Edit, Seen }
 import test_tabs { BrowserTab }
 import server/scenarios { Call, TestClient }
 import ../share/hours { Hours }
+import ../share/outing { Outing, OutingId }
 import ../share/plan { PathId, Place, Plan, Times, WaypointId }
-import ../share/sketch { open_between }
+import ../share/sketch { clock_time, open_between }
 import ./account { signed_in }
 import ./approvals
 import ./closures
 import ./example
 import ./history
+import ./outings
 import ./paths { Destination, Details, SidePath }
 import ./people { invited }
 import ./sections { Assignment }
@@ -183,6 +185,35 @@ pub fn Company.add_section(self, name: Str, guide_id: Str, end: Place) {
   @head.send(
     Server.sections.add(@id, Seen.of(@plan().finish()), Assignment { name, guide_id }, end)
   )
+}
+
+pub fn Company.outing(
+  self,
+  first: Str = "Oberried",
+  last: Str = "Valbella",
+  start: Str = "05:00",
+  pace: Int = 100,
+) -> Outing {
+  Outing {
+    name: "Party",
+    first: @waypoint(first),
+    last: @waypoint(last),
+    start: clock_time(start),
+    pace,
+  }
+}
+
+// Ann adds it.
+pub fn Company.add_outing(self, outing: Outing) -> OutingId {
+  @ann.send(Server.outings.add(@id, outing))
+}
+
+pub fn Company.change_outing(self, guide: TestClient, id: OutingId, outing: Outing) {
+  _ = guide.send(Server.outings.update(@id, id, Edit.of(@sheet().outings[id].outing, outing)))
+}
+
+pub fn Company.remove_outing(self, guide: TestClient, id: OutingId) {
+  guide.send(Server.outings.remove(@id, id, Seen.of(@sheet().outings[id].outing)))
 }
 
 pub fn Company.open(self, guide: TestClient, tab: Str = "retreats") -> BrowserTab {

@@ -9,7 +9,7 @@ pub type Topic = state.Topic
 
 // An entry, as it's shown.
 pub data Line {
-  key revision: Int,
+  key number: Int,
   author: Text,
   at: Moment,
   topic: Topic,
@@ -17,14 +17,14 @@ pub data Line {
   ended_approval: Bool,
 }
 
-fn shown(db: State, revision: Int, entry: Entry) -> Line {
+fn shown(db: State, number: Int, entry: Entry) -> Line {
   Entry { by, at, topic, summary, ended_approval } = entry
-  Line { revision, author: account.name_of(db, by), at, topic, summary, ended_approval }
+  Line { number, author: account.name_of(db, by), at, topic, summary, ended_approval }
 }
 
 const page_size = 50
 
-// The newest entries, or the newest of those from before a revision.
+// The newest entries, or the newest of those from before the one with this number.
 export query list(_user: User, db: State, id: Text, before: Int?) -> List<Line> {
   _ = access.traverse(db, id)
   earlier = db.history.all().under(id).before((id, before else Int.max_value()))
@@ -50,9 +50,9 @@ pub fn record(
   summary: Str,
 ) {
   ended_approval = db.traverses.get(id)?.approval is not none and traverse.approval is none
-  traverse.revision += 1
+  if topic is :outings { traverse.outing_changes += 1 } else { traverse.revision += 1 }
   entry = Entry { by: tx.user_id, at: tx.now, topic, summary, ended_approval }
-  db.history.insert((id, traverse.revision), entry)
+  db.history.insert((id, traverse.entries()), entry)
   db.traverses.put(id, traverse)
 }
 

@@ -120,7 +120,7 @@ test "the history has each thing that a form changed, and nothing else" {
     team = with_exits()
     revision = team.sheet().revision
     (renaming, alteration) = save_form(team, form, is_renamed, is_altered)
-    lines = team.head.send(Server.history.list(team.id, none)).filter(it => it.revision > revision)
+    lines = team.head.send(Server.history.list(team.id, none)).filter(it => it.number > revision)
     expect lines.any(it => it.summary.contains(renaming)) == is_renamed
     expect lines.any(it => it.summary.contains(alteration)) == is_altered
   })

@@ -7,6 +7,7 @@ import ./approvals
 import ./closures
 import ./example
 import ./history
+import ./outings
 import ./overview
 import ./paths
 import ./people
@@ -29,6 +30,7 @@ pub fn add(edit router: backend.Router) {
   closures.add_routes(edit router)
   example.add_routes(edit router)
   history.add_routes(edit router)
+  outings.add_routes(edit router)
   overview.add_routes(edit router)
   paths.add_routes(edit router)
   people.add_routes(edit router)

@@ -144,3 +144,30 @@ pub fn new_closures_are_own(was: Traverse?, now: Traverse?, user_id: Str) -> Boo
     )
   })
 }
+
+pub fn others_outings_stay(was: Traverse?, now: Traverse?, user_id: Str) -> Bool {
+  (some(before), some(after)) = (was, now) else return true
+  before.outings.all((id, it) => it.author_id == user_id or after.outings.get(id) == it)
+}
+
+// An outing stays in its author's list, even once a head guide has changed it.
+pub fn outings_keep_their_authors(was: Traverse?, now: Traverse?, user_id: Str) -> Bool {
+  after = now else return true
+  after.outings.all((id, it) => {
+    if was is some(before) and before.outings.get(id) is some(earlier) {
+      it.author_id == earlier.author_id
+    } else {
+      it.author_id == user_id
+    }
+  })
+}
+
+// So a revision stands for one plan, and a change to an outing leaves the plan and its approval.
+pub fn is_revision_or_only_outings(was: Traverse?, now: Traverse?) -> Bool {
+  (some(before), some(after)) = (was, now) else return true
+  if after.revision > before.revision { return after.outings == before.outings }
+  after.revision == before.revision
+    and after.name == before.name
+    and after.plan == before.plan
+    and after.approval == before.approval
+}

@@ -4,6 +4,7 @@ import server/members
 import server/saved_state
 import server/store
 import ../share/crossing
+import ../share/outing { AuthoredOuting, OutingId }
 import ../share/plan { Name, Plan }
 import ../share/readiness
 import ./roles { Role }
@@ -13,19 +14,29 @@ import ./spelling
 pub type UserName = Text
   where not it.is_blank() and it.char_count() <= 100, "Enter a name of up to 100 characters."
 
-// `revision` goes up with each change, and is the number of the newest entry in the history.
-pub data Traverse { name: Name, plan: Plan, revision: Int = 0, approval: Approval? = none }
+pub data Traverse {
+  name: Name,
+  plan: Plan,
+  revision: Int = 0,  // Goes up with each change, apart from those to outings.
+  approval: Approval? = none,
+  outings: Map<OutingId, AuthoredOuting> = Map(),
+  // These are counted apart, so that an outing never stops the head guide's approving.
+  outing_changes: Int = 0,
+}
+
+// The number of the newest entry in its history.
+pub fn Traverse.entries(self) -> Int { @revision + @outing_changes }
 
 pub data Approval { by: Text, at: Moment }
 
-pub type Topic = planning | times | closing | reopening | exits | approval
+pub type Topic = planning | times | closing | reopening | exits | approval | outings
 pub data Entry { by: Text, at: Moment, topic: Topic, summary: Text, ended_approval: Bool = false }
 
 // Every guide may see all of these rows, so none of them is private.
 pub type State {
   pub names: store.Table<Text, UserName> = store.Table(),        // by user id
   pub traverses: store.Table<Text, Traverse> = store.Table(),    // by id
-  pub history: store.Table<(Text, Int), Entry> = store.Table(),  // by traverse and revision
+  pub history: store.Table<(Text, Int), Entry> = store.Table(),  // by traverse and number
 }
 
 pub State is store.Tables
@@ -175,15 +186,40 @@ pub State is saved_state.Stored {
       tx.keeps_rule("only a head guide withdraws an approval", approval_stays or is_head_guide)
     proved require kept_approval_stays
 
+    only_own_outings = traverses.all_changes(before.traverses, (_, was, now) => {
+      rules.others_outings_stay(was, now, user_id)
+    })
+
+    kept_only_own_outings = tx.keeps_rule(
+      "only its author or a head guide changes or deletes an outing",
+      only_own_outings or is_head_guide,
+    )
+    proved require kept_only_own_outings
+
+    authors_stay = traverses.all_changes(before.traverses, (_, was, now) => {
+      rules.outings_keep_their_authors(was, now, user_id)
+    })
+
+    kept_authors_stay = tx.keeps_rule("an outing belongs to whoever added it", authors_stay)
+    proved require kept_authors_stay
+
     is_recorded = traverses.all_changes(before.traverses, (id, was, now) => {
       traverse = now else return true
-      traverse.revision > (was?.revision else 0)
-        and history.get((id, traverse.revision))?.by == user_id
+      traverse.entries() > (was?.entries() else 0)
+        and history.get((id, traverse.entries()))?.by == user_id
     })
 
     kept_is_recorded =
       tx.keeps_rule("every change is in the history, under its author's name", is_recorded)
     proved require kept_is_recorded
+
+    is_revised = traverses.all_changes(before.traverses, (_, was, now) => {
+      rules.is_revision_or_only_outings(was, now)
+    })
+
+    kept_is_revised =
+      tx.keeps_rule("a change is either a new revision, or just to the outings", is_revised)
+    proved require kept_is_revised
 
     only_added = history.all_changes(before.history, (key, was, _) => {
       was is none or not traverses.has(key.0)

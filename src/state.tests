@@ -1,5 +1,6 @@
 // These tests break each rule on purpose. The mutations never do, so nothing else would notice if a
 // rule were weakened or removed.
+import ../share/outing { between }
 import ../share/plan { Closure, Path, Place, Times, Waypoint, WaypointId }
 import ../share/sketch { open_between }
 import ./drafting
@@ -330,6 +331,57 @@ test "only a head guide changes hours, only at an exit, and not under an approva
   approve(edit approved, "head")
   expect broken_by_edit("head", approved, it => { it.plan.hours[start] = open })
     .contains("removes its")
+}
+
+// For an edit of the outings of an approved traverse, in which Ann has the first.
+fn broken_by_outing(user_id: Str, change: fn(edit Traverse)) -> Text {
+  var from = ready()
+  approve(edit from, "head")
+  from.outings[OutingId(0)] = outing_by("ann")
+  var changed = Traverse { ..from, outing_changes: 1 }
+  change(edit changed)
+  broken_by(user_id, from, db => {
+    db.traverses.put("ridge", changed)
+    db.history.insert(("ridge", 2), entry_by(user_id))
+  })
+}
+
+fn outing_by(author_id: Str, pace: Int = 100) -> AuthoredOuting {
+  AuthoredOuting { author_id, outing: between(0, 2, pace: pace) }
+}
+
+test "only its author or a head guide changes or deletes an outing" {
+  (user_id, is_deleted) = (each("ann", "head", "bo"), each(false, true))
+  broken = broken_by_outing(user_id, it => {
+    if is_deleted {
+      it.outings.clear()
+    } else {
+      it.outings[OutingId(0)] = outing_by("ann", pace: 50)
+    }
+  })
+
+  if user_id == "bo" { expect broken.contains("only its author") } else { expect broken == "" }
+}
+
+test "an outing belongs to whoever added it" {
+  (first, second) = (OutingId(0), OutingId(1))
+  expect broken_by_outing("bo", it => { it.outings[second] = outing_by("bo") }) == ""
+  expect broken_by_outing("head", it => { it.outings[second] = outing_by("bo") })
+    .contains("belongs")
+  expect broken_by_outing("head", it => { it.outings[first] = outing_by("head") })
+    .contains("belongs")
+}
+
+test "a change to an outing leaves the plan and its approval, and a revision leaves the outings" {
+  expect broken_by_outing("head", it => { it.approval = none }).contains("a new revision")
+  expect broken_by_edit("head", it => { it.outings[OutingId(0)] = outing_by("head") })
+    .contains("a new revision")
+  unrevised = broken_by_edit("head", it => {
+    it = Traverse { ..it, revision: 1, outing_changes: 1 }
+    it.plan.limit = 999
+  })
+
+  expect unrevised.contains("a new revision")
 }
 
 test "a route is one unbroken line" {

@@ -1,6 +1,7 @@
 // Traverses as a whole: reading one, starting one, setting its limit and deleting it.
 import calls { Edit, Seen }
 import server/backend { Tx, User }
+import ../share/outing { AuthoredOuting, OutingId }
 import ../share/plan { Minutes, Name, Place, Plan }
 import ../share/words
 import ./access { Rights }
@@ -13,6 +14,8 @@ pub data Sheet {
   name: Name,
   plan: Plan,
   revision: Int,
+  entries: Int,  // In its history.
+  outings: Map<OutingId, AuthoredOuting>,
   approval: Approval?,
   lapse: history.Line?,    // What ended its last approval, if it has none now.
   names: Map<Text, Text>,  // Everyone's, by user id.
@@ -20,11 +23,13 @@ pub data Sheet {
 }
 
 export query get(user: User, db: State, id: Text) -> Sheet {
-  Traverse { name, plan, revision, approval } = access.traverse(db, id)
+  traverse = access.traverse(db, id)
+  Traverse { name, plan, revision, approval, outings, .. } = traverse
   var names = Map<Text, Text>()
   for row in db.names.all() { names[row.key()] = row.value() }
   lapse = if approval is none { history.last_lapse(db, id) } else { none }
-  Sheet { id, name, plan, revision, approval, lapse, names, rights: access.rights(user, plan) }
+  (entries, rights) = (traverse.entries(), access.rights(user, traverse))
+  Sheet { id, name, plan, revision, entries, outings, approval, lapse, names, rights }
 }
 
 export mutation create(
@@ -56,11 +61,11 @@ export mutation update(edit db: State, edit tx: Tx, id: Text, change: Edit<Setti
   Settings { name, limit }
 }
 
-// `seen` is a revision, so that nobody's new work is deleted unseen.
+// `seen` is how many entries its history had, so that nobody's new work is deleted unseen.
 export mutation delete(edit db: State, edit tx: Tx, id: Text, seen: Seen<Int>) {
   access.check_head_guide(tx, "delete a traverse")
   if not db.traverses.has(id) { return }
-  seen.check_unchanged(access.traverse(db, id).revision)
+  seen.check_unchanged(access.traverse(db, id).entries())
   db.traverses.remove(id)
   _ = db.history.remove_range(:under(id))
 }

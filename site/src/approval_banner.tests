@@ -5,8 +5,8 @@ import test_tabs { css, open_tab }
 const cut_but_approved = `
   {
     "id": "ridge", "name": "Ridge", "revision": 7, "approval": {"by": "h", "at": "2027-01-01T09:00:00Z"},
-    "names": {"h": "Head guide"},
-    "rights": {"user_id": "h", "is_head_guide": true, "sections": [1], "waypoints": [0, 2]},
+    "names": {"h": "Head guide"}, "entries": 7, "outings": [],
+    "rights": {"user_id": "h", "is_head_guide": true, "sections": [1], "waypoints": [0, 2], "outings": []},
     "plan": {
       "limit": 60, "start": 0, "exits": [0, 2], "last_id": 3,
       "sections": [{"id": 1, "name": "West", "guide_id": "h", "end": 2}],

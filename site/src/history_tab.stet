@@ -16,8 +16,8 @@ pub view HistoryTab(sheet: Sheet) {
       if @before is not none {
         <button on.click={@before = none}>"Newest changes"</button>
       }
-      if @page?.last() is some(oldest) and oldest.revision > 1 {
-        <button class="end" on.click={@before = oldest.revision}>"Earlier changes"</button>
+      if @page?.last() is some(oldest) and oldest.number > 1 {
+        <button class="end" on.click={@before = oldest.number}>"Earlier changes"</button>
       }
     </nav>
   </div>
@@ -42,5 +42,6 @@ view TopicIcon(topic: Topic) {
     :reopening => <Icon name={icons.lock_open}/>
     :exits => <Icon name={icons.door_open}/>
     :approval => <Icon name={icons.badge_check}/>
+    :outings => <Icon name={icons.footprints}/>
   }
 }

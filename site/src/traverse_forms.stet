@@ -26,7 +26,7 @@ pub view NewTraverseForm(on.close) {
 }
 
 pub view SettingsForm(sheet: Sheet, on.close) {
-  live decision = calls.deciding_on(sheet.revision)
+  live decision = calls.deciding_on(sheet.entries)
   var draft = Draft.of(Settings { name: sheet.name, limit: sheet.plan.limit })
 
   fn delete() {

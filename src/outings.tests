@@ -1,0 +1,105 @@
+import tasks
+import server/scenarios { kill, start }
+import ./company { status_if_altered, with_example }
+import ./main { play }
+import ./outings
+import ./approvals
+import ./traverses
+
+with scenarios
+
+test "adding, changing and deleting an outing are recorded, and leave the approval" {
+  play(() => {
+    (team, _) = with_example()
+    id = team.add_outing(team.outing())
+    expect team.last_entry() == "Added the outing Party: Oberried to Valbella, at 05:00 and 100%"
+
+    before = team.sheet()
+    team.change_outing(team.ann, id, team.outing())
+    expect team.sheet() == before
+
+    team.change_outing(team.head, id, Outing {
+      ..team.outing(last: "Wind Gap", start: "23:59", pace: 300),
+      name: "Slow",
+    })
+
+    expect team.last_entry().split_text(". ").list() == [
+      "Renamed the outing Party to Slow",
+      "Changed the outing Slow: Oberried to Wind Gap, at 23:59 and 300%",
+      "It was Oberried to Valbella, at 05:00 and 100%",
+    ]
+
+    saved = team.sheet().outings
+    kill()
+    start([])
+    expect team.sheet().outings == saved and saved[id].author_id == team.ann_id
+
+    team.remove_outing(team.head, id)
+    expect team.last_entry() == "Deleted the outing Slow"
+    expect team.sheet().outings.size == 0 and team.is_approved()
+    expect team.add_outing(team.outing()) != id
+  })
+}
+
+test "another guide can't change or delete an outing" {
+  play(() => {
+    (team, _) = with_example()
+    id = team.add_outing(team.outing())
+    before = team.sheet()
+    expect team.change_outing(team.bo, id, team.outing(pace: 50)) fails e and e.kind is :forbidden
+    expect team.remove_outing(team.bo, id) fails e and e.kind is :forbidden
+    expect team.sheet() == before
+  })
+}
+
+test "an outing goes forward along the route, from a real time, at 50% to 300%" {
+  play(() => {
+    (team, _) = with_example()
+    id = team.add_outing(team.outing())
+    before = team.sheet()
+    for (first, last) in [
+      ("Bivouac", "Valbella"), ("Oberried", "Bivouac"), ("Wind Gap", "Wind Gap"),
+      ("Wind Gap", "Falken Hut"),
+    ] {
+      expect team.add_outing(team.outing(first, last)) fails e and e.kind is :invalid
+      expect team.change_outing(team.ann, id, team.outing(first, last)) fails e
+        and e.kind is :invalid
+    }
+
+    call = team.ann.new_call(Server.outings.add(team.id, team.outing()))
+    for altered in [(":100", ":49"), (":100", ":301"), (":100", ":99.5"), ("05:00", "24:00")] {
+      expect status_if_altered(call, [altered]) == 400
+    }
+
+    expect team.sheet() == before
+    expect status_if_altered(call, [(":100", ":50"), ("05:00", "23:59")]) == 200
+  })
+}
+
+test "when three guides add the 20th outing at once, the other two are refused" {
+  play(() => {
+    (team, cy) = with_example()
+    for _ in 0..19 { _ = team.add_outing(team.outing()) }
+    (before, adding) = (team.sheet(), Server.outings.add(team.id, team.outing()))
+    statuses =
+      tasks.map([copy team.ann, copy team.bo, cy], guide => guide.post_call(adding).status())
+    expect statuses.sorted() == [200, 400, 400]
+    expect team.add_outing(team.outing()) fails e
+      and e.message == "A traverse can have up to 20 outings."
+    expect team.sheet().outings.size == 20 and team.sheet().entries == before.entries + 1
+  })
+}
+
+test "a new outing doesn't stop an approval, but it isn't deleted unseen with its traverse" {
+  play(() => {
+    (team, _) = with_example()
+    team.set_limit(team.head, 160)
+    seen = team.sheet()
+    _ = team.add_outing(team.outing())
+    expect team.head.send(Server.traverses.delete(team.id, Seen.of(seen.entries))) fails e
+      and e.message.contains("has changed since you saw it")
+    team.head.send(Server.approvals.approve(team.id, Seen.of(seen.revision)))
+    expect team.is_approved()
+    team.head.send(Server.traverses.delete(team.id, Seen.of(team.sheet().entries)))
+  })
+}
