@@ -25,7 +25,10 @@ pub data Ground {
   exits: Map<Text, (Int, Int)?>,  // With the minutes at which each opens and closes, if it does.
 }
 
-pub data Model { name: Text, ground: Ground, is_approved: Bool, entries: Int }
+// An outing. An end is none once its waypoint has been removed.
+pub data Trip { name: Text, author: Person, first: Text?, last: Text?, pace: Int }
+
+pub data Model { name: Text, ground: Ground, trips: List<Trip>, is_approved: Bool, entries: Int }
 
 pub type Change =
   | close(Way, Text)
@@ -46,6 +49,9 @@ pub type Change =
   | rename(Text)
   | approve
   | withdraw
+  | add_outing(Trip)
+  | change_outing(Trip, Trip)
+  | remove_outing(Trip)
 
 // Returns none if the change is refused. `is_stale` says that it was decided on a screen that's out
 // of date.
@@ -59,7 +65,17 @@ pub fn Model.after(self, by: Person, change: Change, is_stale: Bool) -> Model? {
     :withdraw => next.is_approved = false
     :approve if @ground.is_ready() => next.is_approved = true
     :approve => return none
+    :add_outing(trip) if @trips.size == 20 or not @ground.leads_on(trip) => return none
+    :add_outing(trip) => next.trips.push(Trip { ..trip, author: by })
+    :change_outing(_, now) if not @ground.leads_on(now) => return none
+    :change_outing(was, now) => next.trips[@trips.find(was) else never] = Trip { ..now, author: was.author }
+    :remove_outing(trip) => next.trips.retain(it => it != trip)
     else => if not next.ground.apply(by, change) { return none }
+  }
+
+  for edit trip in next.trips {
+    trip.first = next.ground.followed(trip.first, change)
+    trip.last = next.ground.followed(trip.last, change)
   }
 
   next.ground.sort()
@@ -72,7 +88,7 @@ fn needs_fresh_screen(change: Change) -> Bool {
   match change {
     :reopen(way) => not way.closed_by.is_empty()
     :remove_waypoint(_) | :remove_path(_) | :set_exit(_, _) | :add_section(_) => true
-    :remove_section(_) | :approve => true
+    :remove_section(_) | :approve | :remove_outing(_) => true
     else => false
   }
 }
@@ -80,7 +96,8 @@ fn needs_fresh_screen(change: Change) -> Bool {
 // Someone who has the right to ask for this change, who is `preferred` if they do.
 pub fn Ground.who_may(self, change: Change, preferred: Person) -> Person {
   match change {
-    :close(_, _) => preferred
+    :close(_, _) | :add_outing(_) => preferred
+    :change_outing(trip, _) | :remove_outing(trip) => if preferred is :head { :head } else { trip.author }
     :reopen(way) | :time(way, _) | :divide(way, _, _, _) | :remove_path(way) =>
       @parts[way.section].guide
     :add_side_path(way) | :add_place(way) => @parts[way.section].guide
@@ -110,6 +127,24 @@ pub fn in_order(closed_by: [(Person, Text)]) -> List<(Person, Text)> {
 pub fn Ground.sections_at(self, at: Text) -> List<Int> {
   if @places[at] is some(section) { return [section] }
   @ways.filter(way => way.name == "" and way.touches(at)).map(way => way.section)
+}
+
+// What a place is called after the change, if it's still there.
+fn Ground.followed(self, place: Text?, change: Change) -> Text? {
+  at = try place
+  if change is :rename_waypoint(was, name) and was == at { return name }
+  if @places.has(at) { at } else { none }
+}
+
+// Whether legs lead from the outing's first waypoint to its last.
+fn Ground.leads_on(self, trip: Trip) -> Bool {
+  var at = copy trip.first
+  while @ways.first_where(way => way.name == "" and way.from == at) is some(leg) {
+    if leg.to == trip.last { return true }
+    at = leg.to
+  }
+
+  false
 }
 
 fn Way.touches(self, at: Text) -> Bool { @from == at or @to == at }
@@ -149,6 +184,7 @@ fn Ground.apply(edit self, by: Person, change: Change) -> Bool {
     :hand_over(section, guide) => @parts[section].guide = guide
     :remove_section(section) => return @remove_section(section)
     :rename(_) | :approve | :withdraw => {}
+    :add_outing(_) | :change_outing(_, _) | :remove_outing(_) => {}
   }
 
   true

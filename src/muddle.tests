@@ -4,14 +4,16 @@ import calls { Edit, Seen }
 import random
 import server/scenarios { Reply, TestClient }
 import ../share/hours { Hours, since_midnight }
+import ../share/outing { Outing, OutingId }
 import ../share/plan { Closure, Path, PathId, Place, Plan, Section, Times, WaypointId }
-import ../share/sketch { open_between }
+import ../share/sketch { clock_time, open_between }
 import ../share/words
 import ./approvals
 import ./closures
 import ./company { Company, place, times, with_exits }
 import ./main { play }
-import ./model { Change, Ground, Model, Part, Person, Way, in_order }
+import ./model { Change, Ground, Model, Part, Person, Trip, Way, in_order }
+import ./outings
 import ./paths { Details, SidePath }
 import ./sections { Assignment }
 import ./traverses { Settings, Sheet }
@@ -36,6 +38,9 @@ type Deed =
   | rename
   | approve
   | withdraw
+  | add_outing
+  | change_outing
+  | remove_outing
 
 // Most moves are handed to someone who has the right, or else few would get past that check.
 type Manner = as_is | rightful | rightful_too | stale
@@ -76,7 +81,7 @@ fn make_moves(team: Company, moves: [Move]) -> List<(Deed, Bool)> {
   ids: List<Text> = [head_id, team.ann_id, team.bo_id]
   var model = as_model(before, ids)
   for number, move in moves {
-    change = choose_change(model.ground, move, "New {number}")
+    change = choose_change(model, move, "New {number}")
     by = if move.manner is :as_is { move.by } else { model.ground.who_may(change, move.by) }
     expected = model.after(by, change, move.manner is :stale)
     who = [copy team.head, copy team.ann, copy team.bo][Int(by)]
@@ -110,7 +115,8 @@ fn choose<T: Copy + Owned>(options: [T], pick: u8) -> T { options[Int(pick) % op
 
 const reasons: List<Text> = ["Ice", "ice", "Bridge gone"]
 
-fn choose_change(ground: Ground, move: Move, fresh_name: Text) -> Change {
+fn choose_change(model: Model, move: Move, fresh_name: Text) -> Change {
+  ground = model.ground
   if ground.parts.is_empty() {
     return :add_section(Part { guide: move.by, end: fresh_name })
   }
@@ -122,6 +128,13 @@ fn choose_change(ground: Ground, move: Move, fresh_name: Text) -> Change {
   name = if pick % 7 == 6 { way.from.upper_ascii() } else { copy fresh_name }
   side_section = if other % 5 == 4 { section } else { way.section }
   side = Way { name: fresh_name, from: way.from, to: at, section: side_section, times: pace }
+  trip = Trip {
+    name: fresh_name,
+    author: move.by,
+    first: way.from,
+    last: if other % 2 == 0 { way.to } else { at },
+    pace: 50 + Int(pick) % 251,
+  }
 
   // Closed paths and side paths are few, and most rules are about them, so they're favoured.
   closed = ground.ways.filter(it => not it.closed_by.is_empty())
@@ -164,6 +177,12 @@ fn choose_change(ground: Ground, move: Move, fresh_name: Text) -> Change {
     :rename => :rename(name)
     :approve => :approve
     :withdraw => :withdraw
+    :change_outing if model.trips.size > 0 => {
+      was = choose(model.trips, other)
+      :change_outing(was, choose([trip, was, Trip { ..was, last: trip.last }], pick))
+    }
+    :remove_outing if model.trips.size > 0 => :remove_outing(choose(model.trips, other))
+    :add_outing | :change_outing | :remove_outing => :add_outing(trip)
   }
 }
 
@@ -210,8 +229,31 @@ fn as_model(sheet: Sheet, ids: [Text]) -> Model {
     name: sheet.name,
     ground,
     is_approved: sheet.approval is not none,
-    entries: sheet.revision,
+    trips: sheet.outings.keys().sorted().map(id => as_trip(sheet, ids, id)),
+    entries: sheet.entries,
   }
+}
+
+fn as_trip(sheet: Sheet, ids: [Text], id: OutingId) -> Trip {
+  Outing { name, first, last, pace, .. } = sheet.outings[id].outing
+  Trip {
+    name,
+    author: person(ids, sheet.outings[id].author_id),
+    first: sheet.plan.waypoints.get(first).map(it => Text(it.place.name)),
+    last: sheet.plan.waypoints.get(last).map(it => Text(it.place.name)),
+    pace,
+  }
+}
+
+fn as_outing(plan: Plan, trip: Trip) -> Outing {
+  [first, last] = [trip.first, trip.last].map(
+    end => end.map(at => waypoint_id(plan, at)) else WaypointId(-1)
+  ) else never
+  Outing { name: trip.name, first, last, start: clock_time("05:00"), pace: trip.pace }
+}
+
+fn outing_id(sheet: Sheet, ids: [Text], trip: Trip) -> OutingId {
+  sheet.outings.keys().first_where(id => as_trip(sheet, ids, id) == trip) else never
 }
 
 fn path_id(plan: Plan, ids: [Text], way: Way) -> PathId {
@@ -319,5 +361,24 @@ fn send(who: TestClient, sheet: Sheet, ids: [Text], change: Change, is_stale: Bo
       Server.approvals.approve(id, seen(is_stale, sheet.revision, sheet.revision - 1))
     )
     :withdraw => who.post_call(Server.approvals.withdraw(id))
+    :add_outing(trip) => who.post_call(Server.outings.add(id, as_outing(plan, trip)))
+    :change_outing(was, now) => {
+      outing = outing_id(sheet, ids, was)
+      who.post_call(
+        Server.outings.update(
+          id,
+          outing,
+          Edit.of(sheet.outings[outing].outing, as_outing(plan, now)),
+        )
+      )
+    }
+    :remove_outing(trip) => {
+      outing = outing_id(sheet, ids, trip)
+      shown = sheet.outings[outing].outing
+      who.post_call(Server.outings.remove(id, outing, seen(is_stale, shown, Outing {
+        ..shown,
+        name: "Old",
+      })))
+    }
   }
 }
