@@ -103,6 +103,14 @@ li.path:has(.closure) > .facts { flex-basis: 22rem }
 .history .topic-closing > svg { color: var(--danger) }
 .history :is(.topic-reopening, .topic-approval) > svg { color: var(--safe) }
 
+/* Outings. */
+.outings { overflow-wrap: anywhere }
+.outings > .list > li { flex-wrap: wrap }
+.outings > .list > li > div { flex: 1 1 16rem }
+.outings hgroup :is(h2, p) { margin: 0 }
+.verdict { color: var(--danger); font-weight: 600 }
+.verdict.good { color: var(--safe) }
+
 @media print {
   .shell > header, .traverse :is(button, [role=tablist]) { display: none }
 }

@@ -3,6 +3,7 @@
 import calls { Edit }
 import test_tabs { css }
 import server/scenarios { TestClient }
+import ../share/outing { OutingId }
 import ../share/plan { Place }
 import ./company { Company, place, times, with_exits }
 import ./main { play }
@@ -65,6 +66,26 @@ test "every form keeps what's typed while another guide reworks their section" w
   })
 }
 
+test "so do the forms for hours and outings" with test_tabs {
+  set_time_limit(2m)
+  (query, button, field) = each(
+    ("sections", "Hours for Start", "Opens"),
+    ("sections", "Hours for Road", "Opens"),
+    ("outings", "New outing", "Start time"),
+    ("outings&outing=0", "Edit outing", "Start time"),
+  )
+
+  play(() => {
+    team = with_exits()
+    _ = team.add_outing(team.outing("Start", "End"))
+    tab = team.open(team.head, query)
+    tab.click(button)
+    tab.type(field, "12:34")
+    rework_west(team)
+    expect tab.count(css("dialog form")) == 1 and tab.value(field) == "12:34"
+  })
+}
+
 type Decision =
   | approve
   | delete
@@ -74,6 +95,7 @@ type Decision =
   | remove_waypoint
   | remove_path
   | reopen
+  | remove_outing
 
 // Who decides, the buttons that lead up to it, and the one that does it.
 fn presses(team: Company, decision: Decision) -> (TestClient, List<Text>, Text) {
@@ -86,6 +108,7 @@ fn presses(team: Company, decision: Decision) -> (TestClient, List<Text>, Text) 
     :remove_waypoint => (team.bo, ["Edit Peak"], "Remove waypoint")
     :remove_path => (team.ann, ["Edit path Hut track", "Remove side path"], "Remove")
     :reopen => (team.ann, ["Reopen: Hut track"], "Reopen")
+    :remove_outing => (team.ann, ["Outings", "Party", "Edit outing", "Delete outing"], "Delete")
   }
 }
 
@@ -96,6 +119,7 @@ fn change_subject(team: Company, decision: Decision) {
       noting = Edit.of(place("Peak"), Place { ..place("Peak"), note: "Cornice." })
       _ = team.bo.send(Server.waypoints.update(team.id, team.waypoint("Peak"), noting))
     }
+    :remove_outing => team.change_outing(team.head, OutingId(0), team.outing("Start", "Hut"))
     :add_section => team.add_section("Coast", team.bo_id, place("Sea"))
     :remove_section => {
       was = Assignment { name: "Far", guide_id: team.bo_id }
@@ -112,6 +136,7 @@ test "a decision is saved unless its subject has changed on the screen meanwhile
     team = with_exits()
     if decision is :remove_section { team.add_section("Far", team.bo_id, place("Lake")) }
     if decision is :reopen { team.close(team.bo, "Hut", "Road") }
+    if decision is :remove_outing { _ = team.add_outing(team.outing("Start", "End")) }
     (guide, buttons, last) = presses(team, decision)
     tab = team.open(guide, "sections")
     for button in buttons { tab.click(button) }

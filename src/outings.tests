@@ -1,5 +1,6 @@
 import tasks
-import server/scenarios { kill, start }
+import test_tabs { css }
+import server/scenarios { becomes_true, kill, start }
 import ./company { status_if_altered, with_example }
 import ./main { play }
 import ./outings
@@ -101,5 +102,44 @@ test "a new outing doesn't stop an approval, but it isn't deleted unseen with it
     team.head.send(Server.approvals.approve(team.id, Seen.of(seen.revision)))
     expect team.is_approved()
     team.head.send(Server.traverses.delete(team.id, Seen.of(team.sheet().entries)))
+  })
+}
+
+test "a guide adds, changes and deletes an outing, which others see but can't edit" with test_tabs {
+  play(() => {
+    (team, _) = with_example()
+    (tab, bos) = (team.open(team.ann, "outings"), team.open(team.bo, "outings"))
+    expect tab.is_visible("No outings yet")
+    tab.click("New outing")
+    tab.type("Name", "Early birds")
+    tab.type("Start time", "05:00")
+    tab.type("Pace (%)", "301")
+    tab.click("Add outing")
+    expect tab.is_visible("Enter a whole percentage, from 50 to 300.")
+    tab.type("Pace (%)", "100")
+    tab.click("Add outing")
+    expect tab.texts(css(".outings :is(hgroup, .verdict)")) == [
+      "Early birds Oberried to Valbella, at 05:00 and 100% · ann · Retreat limit 2 h 30",
+      "Good to go",
+    ]
+
+    tab.click("Edit outing")
+    tab.type("First waypoint", "Falken Hut")
+    tab.type("Last waypoint", "Larch Alp")
+    tab.click("Save")
+    expect tab.has_text(css("dialog"), "Choose a last waypoint that's further along the route")
+    tab.type("Last waypoint", "Eagle Col")
+    tab.click("Save")
+    listed = "Early birds Falken Hut to Eagle Col, at 05:00 and 100% · ann 1 place is too far from an open exit."
+    expect becomes_true(2s, () => bos.texts(css(".outings li")) == [listed])
+    bos.click("Early birds")
+    expect bos.is_visible("All outings") and not bos.is_visible("Edit outing")
+    expect team.head.open_tab(bos.address()).is_visible("Edit outing")
+
+    tab.click("Edit outing")
+    tab.click("Delete outing")
+    tab.click("Delete")
+    expect tab.is_visible("No outings yet") and team.is_approved()
+    expect becomes_true(2s, () => bos.is_visible("No outings yet"))
   })
 }

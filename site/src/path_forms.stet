@@ -144,7 +144,7 @@ pub view NewSidePathForm(sheet: Sheet, section: Section, on.close) {
   </FormDialog>
 }
 
-view WaypointOptions(sheet: Sheet, ids: [WaypointId]) {
+pub view WaypointOptions(sheet: Sheet, ids: [WaypointId]) {
   for id in ids key id {
     <option value="{Int(id)}">{sheet.plan.place(id).name}</option>
   }

@@ -7,6 +7,7 @@ import ./approval_banner { ApprovalBanner }
 import ./closure_forms { CloseDialog }
 import ./history_tab { HistoryTab }
 import ./layout { Shell }
+import ./outings_tab { OutingsTab }
 import ./retreats_tab { RetreatsTab }
 import ./sections_tab { SectionsTab }
 import ./traverse_forms { SettingsForm }
@@ -14,6 +15,7 @@ import ./traverse_forms { SettingsForm }
 table Tab  | label: Str {
   retreats | "Retreats"
   sections | "Sections"
+  outings  | "Outings"
   history  | "History"
 }
 
@@ -21,6 +23,7 @@ view TraverseScreen(
   id: Text,
   edit tab: Tab = :retreats,
   edit waypoint: Int? = none,
+  edit outing: Int? = none,
 ) at "/traverses/{id}" in Shell {
   live sheet = await Server.traverses.get(id)
 
@@ -43,6 +46,7 @@ view TraverseScreen(
         :retreats if @sheet.plan.sections.is_empty() => <SectionsTab sheet={@sheet}/>
         :retreats => <RetreatsTab sheet={@sheet} waypoint={edit @waypoint}/>
         :sections => <SectionsTab sheet={@sheet}/>
+        :outings => <OutingsTab sheet={@sheet} outing={edit @outing}/>
         :history => <HistoryTab sheet={@sheet}/>
       }
     </tabs.Panel>
