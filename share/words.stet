@@ -2,6 +2,7 @@
 import ./hours { Hours, minutes_per_day, since_midnight }
 import ./outing { Outing }
 import ./plan { PathId, Plan, Times, WaypointId }
+import ./retreats { Step }
 
 pub fn duration(minutes: Int) -> Text {
   (hours, rest) = (minutes / 60, minutes % 60)
@@ -58,6 +59,10 @@ pub fn trip(plan: Plan, outing: Outing) -> Text {
 pub fn stage(plan: Plan, path: PathId, to: WaypointId) -> Text {
   name = plan.place(to).name
   if plan.path(path).kind is :side_path(track) { "{name} by {track}" } else { "{name}" }
+}
+
+pub fn way(plan: Plan, steps: [Step]) -> Text {
+  steps.map(step => stage(plan, step.path, step.to)).join(" → ")
 }
 
 // Names a run of waypoints, as in "Wind Gap to Eagle Col".

@@ -61,7 +61,7 @@ li.path:has(.closure) > .facts { flex-basis: 22rem }
 
 /* Retreats. */
 .over { color: var(--danger) }
-.hours { color: var(--muted-foreground); font-size: 0.875rem }
+.hours { color: var(--muted-foreground); font-size: 0.875rem; font-weight: 400; white-space: nowrap }
 .direction { vertical-align: middle; display: inline-flex; align-items: center; gap: 0.35rem; font-weight: 550; white-space: nowrap }
 .direction svg { width: 1.1em; height: 1.1em }
 .way-at_exit { color: var(--safe) }
@@ -108,6 +108,8 @@ li.path:has(.closure) > .facts { flex-basis: 22rem }
 .outings > .list > li { flex-wrap: wrap }
 .outings > .list > li > div { flex: 1 1 16rem }
 .outings hgroup :is(h2, p) { margin: 0 }
+.arrival { font-variant-numeric: tabular-nums; white-space: nowrap }
+.leave-by { font-weight: 600 }
 .verdict { color: var(--danger); font-weight: 600 }
 .verdict.good { color: var(--safe) }
 

@@ -68,7 +68,10 @@ pub fn Model.after(self, by: Person, change: Change, is_stale: Bool) -> Model? {
     :add_outing(trip) if @trips.size == 20 or not @ground.leads_on(trip) => return none
     :add_outing(trip) => next.trips.push(Trip { ..trip, author: by })
     :change_outing(_, now) if not @ground.leads_on(now) => return none
-    :change_outing(was, now) => next.trips[@trips.find(was) else never] = Trip { ..now, author: was.author }
+    :change_outing(was, now) => next.trips[@trips.find(was) else never] = Trip {
+      ..now,
+      author: was.author,
+    }
     :remove_outing(trip) => next.trips.retain(it => it != trip)
     else => if not next.ground.apply(by, change) { return none }
   }
@@ -97,7 +100,11 @@ fn needs_fresh_screen(change: Change) -> Bool {
 pub fn Ground.who_may(self, change: Change, preferred: Person) -> Person {
   match change {
     :close(_, _) | :add_outing(_) => preferred
-    :change_outing(trip, _) | :remove_outing(trip) => if preferred is :head { :head } else { trip.author }
+    :change_outing(trip, _) | :remove_outing(trip) => if preferred is :head {
+      :head
+    } else {
+      trip.author
+    }
     :reopen(way) | :time(way, _) | :divide(way, _, _, _) | :remove_path(way) =>
       @parts[way.section].guide
     :add_side_path(way) | :add_place(way) => @parts[way.section].guide

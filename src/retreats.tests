@@ -1,6 +1,8 @@
 // What the Retreats tab shows. The figures are worked out from the drawing in company.tests.
 import test_tabs { css }
 import server/scenarios { becomes_true }
+import ../share/outing { Outing }
+import ../share/sketch { open_between }
 import ./company { with_blank_sections, with_exits }
 import ./main { play }
 
@@ -177,10 +179,12 @@ test "no tab is wider than a phone" with test_tabs {
   play(() => {
     team = with_exits()
     team.close(team.ann, "Peak", "End", "Unbroken".repeat(30))
+    team.set_hours(team.head, "Road", open_between("08:30", "16:30"))
+    _ = team.add_outing(Outing { ..team.outing("Start", "End"), name: "W".repeat(60) })
     tab = team.open(team.head)
     tab.resize(360, 740)
     tab.press_in("Peak: Back", "enter")
-    for view_name in ["Retreats", "Sections", "History"] {
+    for view_name in ["Retreats", "Sections", "Outings", "History"] {
       tab.click(view_name)
       expect not tab.overflows_horizontally(css("html"))
     }

@@ -9,7 +9,7 @@ import ./layout { ApprovalWarning, Field, FormButtons, FormDialog }
 // Draws nothing unless the place has hours.
 pub view ExitHours(plan: Plan, id: WaypointId?) {
   if id is some(exit) and plan.hours.get(exit) is some(open) {
-    <span class="hours">" (open {words.opening_hours(open)})"</span>
+    " "<span class="hours">"(open {words.opening_hours(open)})"</span>
   }
 }
 

@@ -53,7 +53,9 @@ pub view OutingEditor(sheet: Sheet, id: OutingId, outing: Outing, on.close) {
     >
       <OutingFields sheet={sheet} outing={edit @draft}/>
       <FormButtons submit="Save" on.cancel={on.close()}>
-        <button type="button" class="ghost danger" on.click={await delete()}>"Delete outing"</button>
+        <button type="button" class="ghost danger" on.click={await delete()}>
+          "Delete outing"
+        </button>
       </FormButtons>
     </form>
   </FormDialog>
@@ -67,7 +69,9 @@ view OutingFields(sheet: Sheet, edit outing: Draft<Outing>) {
     <Field label="Start time" type="time" value={edit @outing.start} required/>
     <Field label="Pace (%)" value={edit @outing.pace} inputmode="numeric" required/>
   </div>
-  <p class="muted">"At 100%, the party takes the times that were entered. A slower one takes more."</p>
+  <p class="muted">
+    "At 100%, the party takes the times that were entered. A slower one takes more."
+  </p>
 }
 
 view EndField(label: Str, sheet: Sheet, edit end: Draft<WaypointId>) {

@@ -6,6 +6,7 @@ import ../../share/words
 import ../../src/traverses { Sheet }
 import ./names { name_of }
 import ./outing_forms { NewOutingForm, OutingEditor }
+import ./timetable_table { TimetableTable }
 
 pub view OutingsTab(sheet: Sheet, edit outing: Int?) {
   var is_adding = false
@@ -13,7 +14,13 @@ pub view OutingsTab(sheet: Sheet, edit outing: Int?) {
   <div class="stack outings">
     // The address may name an outing that has since been deleted.
     if @outing is some(number) and sheet.outings.get(OutingId(number)) is some(authored) {
-      <OutingDetail key={number} sheet={sheet} id={OutingId(number)} authored={authored} on.close={@outing = none}/>
+      <OutingDetail
+        key={number}
+        sheet={sheet}
+        id={OutingId(number)}
+        authored={authored}
+        on.close={@outing = none}
+      />
     } else {
       if sheet.outings.size == 0 {
         <div class="empty">
@@ -29,14 +36,22 @@ pub view OutingsTab(sheet: Sheet, edit outing: Int?) {
       if sheet.outings.size >= max_outings {
         <p class="muted">"A traverse can have up to {max_outings} outings."</p>
       } else {
-        <button class="add-section" disabled={sheet.plan.sections.is_empty()} on.click={@is_adding = true}>
+        <button
+          class="add-section"
+          disabled={sheet.plan.sections.is_empty()}
+          on.click={@is_adding = true}
+        >
           <Icon name={icons.plus}/>"New outing"
         </button>
       }
     }
   </div>
   if @is_adding {
-    <NewOutingForm sheet={sheet} on.add={(@is_adding, @outing) = (false, some(Int(value)))} on.close={@is_adding = false}/>
+    <NewOutingForm
+      sheet={sheet}
+      on.add={(@is_adding, @outing) = (false, some(Int(value)))}
+      on.close={@is_adding = false}
+    />
   }
 }
 
@@ -73,15 +88,23 @@ view OutingDetail(sheet: Sheet, id: OutingId, authored: AuthoredOuting, on.close
       <p>"{outline(sheet, authored)} · Retreat limit {words.duration(sheet.plan.limit)}"</p>
     </hgroup>
     <div class="row end">
-      <button class="ghost" on.click={on.close()}><Icon name={icons.arrow_left}/>"All outings"</button>
+      <button class="ghost" on.click={on.close()}>
+        <Icon name={icons.arrow_left}/>"All outings"
+      </button>
       if sheet.rights.outings.has(id) {
         <button on.click={@is_editing = true}><Icon name={icons.pencil}/>"Edit outing"</button>
       }
     </div>
   </header>
-  <p class="alert" class.success={@verdict.is_good} class.danger={not @verdict.is_good} role="status">
+  <p
+    class="alert"
+    class.success={@verdict.is_good}
+    class.danger={not @verdict.is_good}
+    role="status"
+  >
     <VerdictLabel verdict={@verdict}/>
   </p>
+  if not @checked.rows.is_empty() { <TimetableTable plan={sheet.plan} rows={@checked.rows}/> }
   if @is_editing {
     <OutingEditor sheet={sheet} id={id} outing={authored.outing} on.close={@is_editing = false}/>
   }

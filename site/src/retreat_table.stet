@@ -41,7 +41,7 @@ fn row(survey: Survey, id: WaypointId, is_on_route: Bool) -> Row {
 
 fn way_off(survey: Survey, id: WaypointId) -> Text {
   retreat = survey.retreats.get(id) else return ""
-  retreat.steps.map(step => words.stage(survey.plan, step.path, step.to)).join(" → ")
+  words.way(survey.plan, retreat.steps)
 }
 
 pub view RetreatTable(survey: Survey) {

@@ -1,0 +1,85 @@
+// An outing's timetable, to print and carry.
+import fields
+import extra/data_table
+import ../../share/directions { Direction }
+import ../../share/plan { Plan, WaypointId }
+import ../../share/timed_retreats
+import ../../share/timetable { Row }
+import ../../share/words
+import ./exit_hours { ExitHours }
+import ./retreat_table { DirectionLabel }
+
+// A party may come to a place twice, so a line is known by its position.
+data Line { position: Int }
+
+Line is fields.Fields
+
+pub view TimetableTable(plan: Plan, rows: List<Row>) {
+  live route = Set.of(plan.route())
+  live columns = [
+    data_table.column("place", "Arrives", sortable: false, cell_class: "wrap", has_data: false),
+    data_table.column(
+      "direction",
+      "Retreat",
+      sortable: false,
+      width: 140,
+      cell_class: "card-top",
+      has_data: false,
+    ),
+    data_table.column("way", "The way off", sortable: false, cell_class: "wrap", has_data: false),
+    data_table.column(
+      "minutes",
+      "Time",
+      sortable: false,
+      width: 110,
+      numeric: true,
+      cell_class: "card-top",
+      has_data: false,
+    ),
+  ]
+  live lines = List.filled_by(rows.size, position => Line { position })
+  live table = data_table.table(@lines, it => "{it.position}", @columns, is_paged: false)
+
+  <data_table.Table table={@table} label="Timetable" class="retreat-table timetable">
+    view cell(it, field) {
+      row = rows.get(it.position) else return
+      match field {
+        "place" => <Arrival plan={plan} row={row} is_on_route={@route.has(row.arrival.place)}/>
+        "direction" => <DirectionLabel direction={timed_retreats.direction(plan, row.retreat)}/>
+        "way" => <WayOff plan={plan} row={row}/>
+        else => <Time plan={plan} row={row}/>
+      }
+    }
+  </data_table.Table>
+}
+
+view Arrival(plan: Plan, row: Row, is_on_route: Bool) {
+  <span class="arrival">{words.clock(row.arrival.minute)}</span>
+  " "<strong>{plan.place(row.arrival.place).name}</strong>
+  if not is_on_route { <span class="muted">" off route"</span> }
+  <ExitHours plan={plan} id={row.arrival.place}/>
+}
+
+view WayOff(plan: Plan, row: Row) {
+  if row.retreat is some(retreat) and not retreat.steps.is_empty() {
+    {words.way(plan, retreat.steps)}<ExitHours plan={plan} id={retreat.exit}/>
+    if retreat.waiting > 0 {
+      <div>"Includes {words.duration(retreat.waiting)} of waiting"</div>
+    }
+    if retreat.leave_by(plan, row.arrival) is some(minute) {
+      <div class="leave-by">"Leave by {words.clock(minute)}"</div>
+    }
+  }
+}
+
+view Time(plan: Plan, row: Row) {
+  if row.retreat is some(retreat) {
+    if row.is_too_far(plan) {
+      <strong class="over">{words.duration(retreat.minutes)}<small>" too far"</small></strong>
+    } else if retreat.minutes > 0 {
+      {words.duration(retreat.minutes)}
+    }
+  } else {
+    <strong class="over"><small>"too far"</small></strong>
+  }
+}

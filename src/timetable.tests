@@ -1,0 +1,197 @@
+// What an outing's page shows, on the example. The figures were worked out by hand.
+import test_tabs { BrowserTab, css }
+import server/scenarios { becomes_true }
+import ../share/outing { Outing }
+import ../share/sketch { open_between }
+import ./company { Company, place, times, with_example, with_one_section, with_paths }
+import ./main { play }
+import ./waypoints
+
+with scenarios, test_tabs
+
+// Ann adds the outing, and opens it.
+fn open_outing(team: Company, outing: Outing) -> BrowserTab {
+  team.open(team.ann, "outings&outing={Int(team.add_outing(outing))}")
+}
+
+fn rows(tab: BrowserTab) -> List<Text> { tab.texts(css(".timetable tbody tr")) }
+
+fn verdict(tab: BrowserTab) -> Text { tab.texts(css(".verdict")).join("|") }
+
+fn too_far(tab: BrowserTab) -> List<Text> {
+  tab.texts(css(".timetable tr:has(.over) td:first-child"))
+}
+
+const to_cable_car = "Cable car by Supply track (open 08:30 to 16:30)"
+const to_oberried = "Black Tarn → Larch Alp → Oberried"
+const one_too_far = "1 place is too far from an open exit."
+
+test "a party that starts at 05:00 is good to go" {
+  play(() => {
+    (team, _) = with_example()
+    tab = open_outing(team, team.outing())
+    expect verdict(tab) == "Good to go" and team.is_approved()
+    expect rows(tab) == [
+      "05:00 Oberried Safe exit",
+      "06:35 Larch Alp Back Oberried 1 h 05",
+      "08:05 Black Tarn Back Larch Alp → Oberried 2 h 05",
+      "09:20 Falken Hut Side path {to_cable_car} Leave by 15:35 55 min",
+      "10:40 Wind Gap Back Falken Hut → {to_cable_car} Leave by 14:40 1 h 50",
+      "12:20 Silberhorn Forward The Notch → Bivouac by Notch couloir → Moos Dam by Moraine path 2 h 25",
+      "13:20 The Notch Side path Bivouac by Notch couloir → Moos Dam by Moraine path 1 h 25",
+      "14:15 Eagle Col Side path Moos Dam by Eagle gully 1 h 50",
+      "15:00 Grey Tower Back Eagle Col → Moos Dam by Eagle gully 2 h 20",
+      "16:10 Chamois Saddle Forward Stone Chapel → Valbella 2 h",
+      "17:15 Stone Chapel Forward Valbella 55 min",
+      "18:10 Valbella Safe exit",
+    ]
+  })
+}
+
+test "a minute too late for the last cable car is too far, until its hours are changed and approved" {
+  play(() => {
+    (team, _) = with_example()
+    tab = open_outing(team, team.outing(start: "09:00"))
+    expect rows(tab)[4] == "14:40 Wind Gap Back Falken Hut → {to_cable_car} Leave by 14:40 1 h 50"
+    expect verdict(tab) == "Good to go"
+
+    tab.click("Edit outing")
+    tab.type("Start time", "09:01")
+    tab.click("Save")
+    expect rows(tab)[4] == "14:41 Wind Gap Back Falken Hut → {to_oberried} 3 h 50 too far"
+    expect verdict(tab) == one_too_far and too_far(tab) == ["14:41 Wind Gap"]
+
+    retreats = team.open(team.ann)
+    expect retreats.texts(css(".retreat-table tbody tr"))[4]
+      == "Wind Gap Back Falken Hut → {to_cable_car} 1 h 50"
+    expect retreats.count(css("article.stretch")) == 0
+
+    team.set_hours(team.head, "Cable car", open_between("08:30", "16:31"))
+    expect becomes_true(2s, () => verdict(tab) == "The plan isn't approved.")
+    team.approve()
+    expect becomes_true(2s, () => verdict(tab) == "Good to go")
+  })
+}
+
+test "waiting for the first cable car counts in a retreat's time" {
+  play(() => {
+    (team, _) = with_example()
+    at_limit = open_outing(team, team.outing("Falken Hut", "Eagle Col", start: "06:00"))
+    expect rows(at_limit)[0]
+      == "06:00 Falken Hut Side path {to_cable_car} Includes 1 h 35 of waiting Leave by 15:35 2 h 30"
+    expect verdict(at_limit) == "Good to go"
+
+    over = open_outing(team, team.outing("Falken Hut", "Eagle Col", start: "05:59"))
+    expect rows(over)[0].ends_with("2 h 31 too far") and verdict(over) == one_too_far
+
+    early = open_outing(team, team.outing("Falken Hut", "Eagle Col"))
+    expect rows(early)[..2] == [
+      "05:00 Falken Hut Back {to_oberried} 2 h 55 too far",
+      "06:20 Wind Gap Back Falken Hut → {to_cable_car} Includes 20 min of waiting Leave by 14:40 2 h 10",
+    ]
+  })
+}
+
+test "a slower party arrives later, and takes longer to retreat" {
+  play(() => {
+    (team, _) = with_example()
+    tab = open_outing(team, team.outing(pace: 110))
+    arrivals = tab.texts(css(".arrival"))
+    expect [arrivals[1], arrivals[5], arrivals[11]] == ["06:45", "13:05", "19:32"]
+    expect rows(tab)[3].ends_with("Falken Hut Side path {to_cable_car} Leave by 15:29 1 h 01")
+    expect too_far(tab) == ["13:05 Silberhorn", "16:02 Grey Tower"]
+    expect tab.texts(css(".timetable .over")) == ["2 h 40 too far", "2 h 34 too far"]
+    expect verdict(tab) == "2 places are too far from an open exit."
+  })
+}
+
+test "a party goes round a closed leg, and stops if that way is closed too" {
+  play(() => {
+    (team, cy) = with_example()
+    tab = open_outing(team, team.outing())
+    team.close(cy, "The Notch", "Eagle Col")
+    team.approve()
+    expect becomes_true(2s, () => rows(tab).size == 14 and verdict(tab) == "Good to go")
+    places = tab.texts(css(".timetable td:first-child"))
+    expect places[6..10] == [
+      "13:20 The Notch",
+      "14:05 Bivouac off route",
+      "14:45 Moos Dam off route",
+      "17:55 Eagle Col",
+    ]
+    expect places[13] == "21:50 Valbella"
+
+    team.close(cy, "Eagle Col", "Moos Dam")
+    expect becomes_true(2s, () => rows(tab).size == 7)
+    expect rows(tab)[6].starts_with("13:20 The Notch")
+    expect verdict(tab) == "The plan isn't approved. There's no open way on from The Notch."
+  })
+}
+
+test "a party that walks through the night waits for the next day's opening" {
+  play(() => {
+    (team, _) = with_example()
+    team.set_hours(team.head, "Valbella", open_between("03:00", "20:00"))
+    team.approve()
+    tab = open_outing(team, team.outing("Eagle Col", start: "22:00"))
+    valbella = "Valbella (open 03:00 to 20:00)"
+    expect rows(tab)[2..] == [
+      "23:55 Chamois Saddle Forward Stone Chapel → {valbella} Includes 1 h 05 of waiting Leave by 18:00 +1 day 3 h 05 too far",
+      "01:00 +1 day Stone Chapel Forward {valbella} Includes 1 h 05 of waiting Leave by 19:05 +1 day 2 h",
+      "01:55 +1 day {valbella} Wait 1 h 05",
+    ]
+
+    expect verdict(tab) == one_too_far
+  })
+}
+
+test "an outing whose last waypoint is removed has no timetable until it's given another" {
+  play(() => {
+    (team, _) = with_example()
+    tab = open_outing(team, team.outing(last: "Wind Gap"))
+    team.remove_waypoint(team.bo, "Wind Gap")
+    expect becomes_true(2s, () => verdict(tab) == "Its first or last waypoint has been removed.")
+    expect tab.count(css(".timetable")) == 0
+
+    tab.click("Edit outing")
+    tab.click("Save")
+    expect tab.has_text(css("dialog"), "Choose a last waypoint")
+    tab.type("Last waypoint", "Silberhorn")
+    tab.click("Save")
+    expect tab.texts(css(".arrival")) == ["05:00", "06:35", "08:05", "09:20", "12:20"]
+  })
+}
+
+test "a place with no way off is too far" {
+  play(() => {
+    team = with_paths()
+    tab = open_outing(team, team.outing("Start", "Col"))
+    expect rows(tab) == ["05:00 Start No way off too far", "06:00 Col No way off too far"]
+  })
+}
+
+test "a long timetable fits a phone, and prints whole with its verdict" {
+  set_time_limit(2m)
+  play(() => {
+    team = with_one_section()
+    var from: Text = "Hut"
+    for number in 0..197 {
+      name = "{number}".pad_end(60, 'W')
+      team.ann.send(
+        Server.waypoints.add(team.id, team.path(from, "End"), place(name), times(9, 9), times(9, 9))
+      )
+      team.set_exit(team.head, name, number % 2 == 0)
+      from = name
+    }
+
+    tab = open_outing(team, Outing { ..team.outing("Start", "End"), name: "W".repeat(60) })
+    tab.resize(360, 740)
+    expect not tab.overflows_horizontally(css("html"))
+      and not tab.overflows_horizontally(css(".timetable"))
+    tab.resize(720, 1_000)
+    tab.set_printing(true)
+    expect rows(tab).size == 200 and verdict(tab) == "The plan isn't approved."
+    expect rows(tab).last() == "11:12 +1 day End Safe exit"
+    expect not tab.overflows_horizontally(css(".timetable")) and not tab.is_visible("Edit outing")
+  })
+}
