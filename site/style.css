@@ -125,6 +125,9 @@ li.path:has(.closure) > .facts { flex-basis: 22rem }
 .traverses .alert { margin-top: 0.3rem }
 .traverses h2 a { color: inherit; text-decoration: none }
 .traverses h2 a::after { content: ""; position: absolute; inset: 0 }
+.traverses h3 { margin: 0.3rem 0 0; color: var(--muted-foreground); font-size: 0.875rem }
+.own-outings { margin: 0; padding: 0; list-style: none }
+.own-outings a { position: relative }
 .skyline { width: 100%; height: auto; margin-bottom: 0.4rem; border-radius: var(--radius) }
 .skyline polygon { fill: color-mix(in srgb, var(--primary-text) 10%, var(--card)) }
 .skyline polyline { fill: none; stroke: var(--primary-text); stroke-width: 1.75 }

@@ -1,15 +1,19 @@
 // The list of traverses, with how each stands and what needs this guide's attention.
 import server/backend { User }
+import ../share/outing { OutingId }
 import ../share/plan { Plan }
 import ../share/readiness
 import ../share/retreats
 import ../share/stretches { Stretch }
+import ../share/timetable { Verdict }
 import ../share/words
 import ./access
 import ./state { State, Traverse }
 
 // A waypoint of the route, for a small drawing of its profile.
 pub data Dot { altitude: Int, is_too_far: Bool }
+
+pub data OwnOuting { key id: OutingId, name: Text, verdict: Verdict }
 
 pub data Summary {
   key id: Text,
@@ -20,6 +24,7 @@ pub data Summary {
   profile: List<Dot>,
   own_sections: List<Text>,
   alerts: List<Text>,  // What other guides' closures have done to the user's sections.
+  own_outings: List<OwnOuting>,
 }
 
 // The newest comes first.
@@ -42,7 +47,19 @@ fn summary(id: Str, traverse: Traverse, user_id: Str) -> Summary {
     }),
     own_sections: plan.sections.filter(it => it.guide_id == user_id).map(it => Text(it.name)),
     alerts: stretches.find_for_guide(plan, found, user_id).map(stretch => alert(plan, stretch)),
+    own_outings: own_outings(traverse, user_id),
   }
+}
+
+fn own_outings(traverse: Traverse, user_id: Str) -> List<OwnOuting> {
+  traverse.outings.keys()
+    .sorted()
+    .filter(id => traverse.outings[id].author_id == user_id)
+    .map(id => {
+      outing = traverse.outings[id].outing
+      checked = timetable.of(traverse.plan, traverse.approval is not none, outing)
+      OwnOuting { id, name: outing.name, verdict: checked.verdict() }
+    })
 }
 
 fn alert(plan: Plan, stretch: Stretch) -> Text {

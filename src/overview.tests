@@ -1,7 +1,9 @@
 import test_tabs { css }
 import server/scenarios { becomes_true }
-import ./company { place, with_blank_sections, with_exits, with_one_section }
+import ../share/outing { Outing }
+import ./company { place, with_blank_sections, with_example, with_exits, with_one_section }
 import ./main { play }
+import ./outings
 import ./people { invited }
 
 with scenarios
@@ -99,5 +101,28 @@ test "a traverse that's still being entered lists what it lacks, and has no tota
     listed = with_blank_sections().head.send(Server.overview.list())
     expect listed[0].outline == "Start to End · 2 sections"
     expect listed[0].obstacles == ["2 paths have no times yet.", "No exit has been marked."]
+  })
+}
+
+test "each person's list has their own outings, with verdicts that follow the plan" with test_tabs {
+  play(() => {
+    (team, _) = with_example()
+    id = team.add_outing(team.outing(start: "09:00"))
+    _ = team.bo.send(Server.outings.add(team.id, Outing { ..team.outing(), name: "Scouts" }))
+    (anns, bos, listed) = (team.ann.open_tab("/"), team.bo.open_tab("/"), css(".own-outings li"))
+    expect anns.texts(listed) == ["Party: Good to go"]
+      and bos.texts(listed) == ["Scouts: Good to go"]
+
+    team.change_outing(team.head, id, team.outing(start: "09:01"))
+    expect becomes_true(
+      2s,
+      () => anns.texts(listed) == ["Party: 1 place is too far from an open exit."],
+    )
+    expect not team.head.open_tab("/").is_visible("Your outings") and team.is_approved()
+
+    team.set_limit(team.head, 600)
+    expect becomes_true(2s, () => bos.texts(listed) == ["Scouts: The plan isn't approved."])
+    bos.click("Scouts")
+    expect bos.texts(css(".outings h2")) == ["Scouts"]
   })
 }

@@ -3,6 +3,7 @@ import icons { Icon }
 import router
 import ../../src/example
 import ./layout { Shell }
+import ./verdict_label { VerdictLabel }
 import ./traverse_forms { NewTraverseForm }
 import ../../src/account
 import ../../src/overview { Dot, Summary }
@@ -73,6 +74,17 @@ view TraverseCard(summary: Summary) {
     }
     if not summary.obstacles.is_empty() { <p>{summary.obstacles.join(" ")}</p> }
     for i, alert in summary.alerts key i { <p class="alert danger">{alert}</p> }
+    if not summary.own_outings.is_empty() {
+      <h3>"Your outings"</h3>
+      <ul class="own-outings">
+        for outing in summary.own_outings {
+          <li>
+            <a href="/traverses/{summary.id}?tab=outings&outing={Int(outing.id)}">{outing.name}</a>
+            ": "<VerdictLabel verdict={outing.verdict}/>
+          </li>
+        }
+      </ul>
+    }
   </li>
 }
 

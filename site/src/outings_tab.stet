@@ -1,12 +1,13 @@
 // A traverse's outings, or the one that has been chosen.
 import icons { Icon }
 import ../../share/outing { AuthoredOuting, OutingId, max_outings }
-import ../../share/timetable { Timetable, Verdict }
+import ../../share/timetable { Timetable }
 import ../../share/words
 import ../../src/traverses { Sheet }
 import ./names { name_of }
 import ./outing_forms { NewOutingForm, OutingEditor }
 import ./timetable_table { TimetableTable }
+import ./verdict_label { VerdictLabel }
 
 pub view OutingsTab(sheet: Sheet, edit outing: Int?) {
   var is_adding = false
@@ -71,10 +72,6 @@ view OutingRow(sheet: Sheet, id: OutingId, authored: AuthoredOuting) {
     </div>
     <VerdictLabel verdict={timetable_of(sheet, authored).verdict()}/>
   </li>
-}
-
-pub view VerdictLabel(verdict: Verdict) {
-  <span class="verdict" class.good={verdict.is_good}>{verdict.text}</span>
 }
 
 view OutingDetail(sheet: Sheet, id: OutingId, authored: AuthoredOuting, on.close) {
