@@ -54,12 +54,70 @@ pub fn find(plan: Plan, pace: Pace, arrivals: [Arrival]) -> List<TimedRetreat?> 
   }
 
   var best = List<TimedRetreat?>.filled(arrivals.size, none)
-  for hours in different_hours(plan) {
-    ways = retreats.towards(plan, exits_with(plan, hours), pace)
-    for i, from in arrivals { keep_quicker(edit best[i], from, ways, hours) }
+  all_hours = different_hours(plan)
+  for done, hours in all_hours {
+    invariant best.size == arrivals.size
+    invariant every i, from in arrivals {
+      is_real(plan, pace, from, best[i])
+        and every k in 0..done { beats(plan, pace, from, best[i], all_hours[k]) }
+    }
+
+    try_exits(edit best, plan, pace, arrivals, hours)
   }
 
   best
+}
+
+// No exit that has these hours offers anything quicker.
+spec fn beats(plan: Plan, pace: Pace, from: Arrival, found: TimedRetreat?, hours: Hours?) -> Bool {
+  every way: List<Step> {
+    every minutes: Int {
+      if is_safe_after(plan, pace, from, way, minutes)
+          and plan.hours.get(end_of(from.place, way)) == hours {
+        takes_at_most(found, minutes)
+      }
+    }
+  }
+}
+
+// Keeps each arrival's retreat, unless an exit that has these hours offers a quicker one.
+fn try_exits(
+  edit best: List<TimedRetreat?>,
+  plan: Plan,
+  pace: Pace,
+  arrivals: [Arrival],
+  hours: Hours?,
+) {
+  proved require best.size == arrivals.size
+    and every i, from in arrivals { is_real(plan, pace, from, best[i]) }
+  claim best.size == arrivals.size
+  claim every i, from in arrivals { is_improved(plan, pace, from, (old best)[i], best[i], hours) }
+
+  ways = retreats.towards(plan, exits_with(plan, hours), pace)
+  for done, from in arrivals {
+    invariant best.size == arrivals.size
+      and every i in done..best.size { identical(best[i], (old best)[i]) }
+    invariant every i in 0..done {
+      is_improved(plan, pace, arrivals[i], (old best)[i], best[i], hours)
+    }
+
+    keep_quicker(edit best[done], from, ways, hours)
+    prove is_real(plan, pace, from, best[done])
+    prove beats(plan, pace, from, best[done], hours)
+  }
+}
+
+spec fn is_improved(
+  plan: Plan,
+  pace: Pace,
+  from: Arrival,
+  was: TimedRetreat?,
+  now: TimedRetreat?,
+  hours: Hours?,
+) -> Bool {
+  is_real(plan, pace, from, now)
+    and beats(plan, pace, from, now, hours)
+    and (was is not some(earlier) or takes_at_most(now, earlier.minutes))
 }
 
 fn different_hours(plan: Plan) -> List<Hours?> {
@@ -101,6 +159,10 @@ fn keep_quicker(edit best: TimedRetreat?, from: Arrival, ways: Retreats, hours: 
 }
 
 pub fn direction(plan: Plan, found: TimedRetreat?) -> Direction {
+  // Nobody is told that they're safe while they still have to walk or wait.
+  claim (result is :at_exit)
+    == (found is some(retreat) and retreat.steps.is_empty() and retreat.waiting <= 0)
+
   retreat = found else return :no_way
   first = retreat.steps.first() else return if retreat.waiting > 0 { :wait } else { :at_exit }
   directions.setting_out(plan, first.path, first.from)
@@ -109,6 +171,9 @@ pub fn direction(plan: Plan, found: TimedRetreat?) -> Direction {
 // The last minute at which the party could set out, and still get in on the same day. It's none
 // unless the retreat walks to an exit that has hours.
 pub fn TimedRetreat.leave_by(self, plan: Plan, from: Arrival) -> Int? {
+  // A party that sets out then finds the exit open.
+  claim if result is some(minute) { is_open(plan.hours.get(@exit), minute + @minutes - @waiting) }
+
   if @steps.is_empty() { return none }
   (try plan.hours.get(@exit)).closing(from.minute + @minutes) - (@minutes - @waiting)
 }
