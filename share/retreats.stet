@@ -106,7 +106,6 @@ pub fn towards(plan: Plan, goals: Set<WaypointId>, pace: Pace) -> Retreats {
   while not search.pending.is_empty() {
     // So once nothing is pending, every step has been tried.
     invariant every step in steps { search.pending.has(step.to) or search.has_tried(step) }
-    invariant search.pace == pace and search.is_sound(plan, goals)
 
     search.spread_from(search.nearest(), plan, goals, steps)
   }

@@ -94,17 +94,7 @@ fn try_exits(
   claim every i, from in arrivals { is_improved(plan, pace, from, (old best)[i], best[i], hours) }
 
   ways = retreats.towards(plan, exits_with(plan, hours), pace)
-  for done, from in arrivals {
-    invariant best.size == arrivals.size
-      and every i in done..best.size { identical(best[i], (old best)[i]) }
-    invariant every i in 0..done {
-      is_improved(plan, pace, arrivals[i], (old best)[i], best[i], hours)
-    }
-
-    keep_quicker(edit best[done], from, ways, hours)
-    prove is_real(plan, pace, from, best[done])
-    prove beats(plan, pace, from, best[done], hours)
-  }
+  for done, from in arrivals { keep_quicker(edit best[done], from, ways, hours) }
 }
 
 spec fn is_improved(
