@@ -1,47 +1,13 @@
 #!/usr/bin/env python3
-"""Enters the largest traverse into the built server, closes every side path, and reads it back."""
-import http.cookiejar
-import json
-import os
-import subprocess
+"""Enters the largest traverse into the built server, closes every side path, and reads it back.
+Then it does the same with hours at every waypoint, and as many outings as there can be."""
 import time
-import urllib.error
-import urllib.request
 import uuid
 
-MAX_WAYPOINTS, MAX_PATHS = 200, 300
+from serving import call, refusal, run
+
+MAX_WAYPOINTS, MAX_PATHS, MAX_OUTINGS = 200, 300, 20
 TIMES = {"out": 1, "back": 1}
-browser = urllib.request.build_opener(
-    urllib.request.ProxyHandler({}), urllib.request.HTTPCookieProcessor(http.cookiejar.CookieJar())
-)
-
-
-def call(export, **arguments):
-    headers = {
-        "Content-Type": "application/json",
-        "Idempotency-Key": str(uuid.uuid4()),
-        "Origin": os.environ["URL"],
-    }
-    address = f"{os.environ['URL']}/_calls/{export}"
-    request = urllib.request.Request(address, json.dumps(arguments).encode(), headers)
-    with browser.open(request, timeout=30) as reply:
-        return json.loads(reply.read() or "null")
-
-
-def refusal(export, **arguments):
-    try:
-        call(export, **arguments)
-    except urllib.error.HTTPError as error:
-        return json.load(error)["message"]
-
-
-def wait_for_server():
-    for _ in range(300):
-        try:
-            return browser.open(f"{os.environ['URL']}/healthz", timeout=5).close()
-        except OSError:
-            time.sleep(0.1)
-    raise SystemExit("the server didn't start")
 
 
 def place(name):
@@ -66,9 +32,40 @@ def side_path(traverse, plan, start, to):
     return {"id": traverse, "section_id": plan["sections"][0]["id"], "side": side}
 
 
+def check_outings(traverse, legs):
+    """Each exit has hours of its own, and half of the legs are closed, so it takes the most searches."""
+    plan = plan_of(traverse)
+    paths = dict(plan["paths"])
+    leaving = {paths[id]["from"]: id for id in legs}
+    for id in paths.keys() - legs:
+        call("paths/remove", id=traverse, path_id=id, seen=paths[id])
+
+    at = plan["start"]
+    for _ in range(MAX_PATHS - len(legs)):
+        leg = leaving[at]
+        call("paths/add", **side_path(traverse, plan, at, {"known": paths[leg]["to"]}))
+        call("closures/close", id=traverse, path_id=leg, reason="Ice")
+        at = paths[leg]["to"]
+
+    for number, (id, waypoint) in enumerate(plan["waypoints"]):
+        hours = {"opens": f"{20 + number // 60}:{number % 60:02}", "closes": "23:59"}
+        call("approvals/set_exit", id=traverse, waypoint_id=id, seen=waypoint["place"], is_exit=True)
+        call("approvals/set_hours", id=traverse, waypoint_id=id, change={"was": None, "now": hours})
+
+    call("approvals/approve", id=traverse, seen=call("traverses/get", id=traverse)["revision"])
+    outing = {"name": "Party", "first": plan["start"], "last": plan["sections"][0]["end"], "start": "05:00"}
+    for number in range(MAX_OUTINGS):
+        call("outings/add", id=traverse, outing=outing | {"pace": 300 - number})
+
+    started = time.monotonic()
+    [summary] = call("overview/list")
+    seconds = time.monotonic() - started
+    print(f"with outings, the list took {seconds:.2f} s")
+    assert [it["verdict"]["text"] for it in summary["own_outings"]] == ["Good to go"] * MAX_OUTINGS
+    assert seconds < 5
+
+
 def main():
-    wait_for_server()
-    call("account/sign_in", email="head@example.com", password="a-password")
     traverse = call("traverses/create", name="Longest", limit=1440, start=place("Start"))
     enter_route(traverse)
 
@@ -95,12 +92,7 @@ def main():
     assert summary["obstacles"] == ["199 waypoints are too far from an exit."] and not summary["is_approved"]
     assert seconds < 2
 
+    check_outings(traverse, legs)
 
-settings = {"ADMIN_EMAIL": "head@example.com", "ADMIN_PASSWORD": "a-password"}
-with open("server.log", "w") as log:
-    server = subprocess.Popen([os.environ["PROGRAM"]], env=os.environ | settings, stdout=log, stderr=log)
-    try:
-        main()
-    finally:
-        server.terminate()
-        server.wait()
+
+run(main)

@@ -1,0 +1,54 @@
+"""Starts the built server for a script, and calls it as the head guide."""
+import http.cookiejar
+import json
+import os
+import subprocess
+import time
+import urllib.error
+import urllib.request
+import uuid
+
+browser = urllib.request.build_opener(
+    urllib.request.ProxyHandler({}), urllib.request.HTTPCookieProcessor(http.cookiejar.CookieJar())
+)
+
+
+def call(export, **arguments):
+    headers = {
+        "Content-Type": "application/json",
+        "Idempotency-Key": str(uuid.uuid4()),
+        "Origin": os.environ["URL"],
+    }
+    address = f"{os.environ['URL']}/_calls/{export}"
+    request = urllib.request.Request(address, json.dumps(arguments).encode(), headers)
+    with browser.open(request, timeout=30) as reply:
+        return json.loads(reply.read() or "null")
+
+
+def refusal(export, **arguments):
+    try:
+        call(export, **arguments)
+    except urllib.error.HTTPError as error:
+        return json.load(error)["message"]
+
+
+def wait_for_server():
+    for _ in range(300):
+        try:
+            return browser.open(f"{os.environ['URL']}/healthz", timeout=5).close()
+        except OSError:
+            time.sleep(0.1)
+    raise SystemExit("the server didn't start")
+
+
+def run(script):
+    settings = {"ADMIN_EMAIL": "head@example.com", "ADMIN_PASSWORD": "a-password"}
+    with open("server.log", "w") as log:
+        server = subprocess.Popen([os.environ["PROGRAM"]], env=os.environ | settings, stdout=log, stderr=log)
+        try:
+            wait_for_server()
+            call("account/sign_in", email="head@example.com", password="a-password")
+            script()
+        finally:
+            server.terminate()
+            server.wait()
