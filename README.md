@@ -1,6 +1,6 @@
 # The Nearest Way Down
 
-A web app in which mountain guides plan a traverse together, a section each. From every waypoint it shows whether the quickest retreat is forward, back or down a side path, and it highlights the stretches that another guide's closure has put too far from safety. The head guide marks the exits, sets the limit and approves the plan, until the next change.
+A web app in which mountain guides plan a traverse together, a section each. From every waypoint it shows whether the quickest retreat is forward, back or down a side path, and it highlights the stretches that another guide's closure has put too far from safety. The head guide marks the exits, sets the limit and approves the plan, until the next change. An exit may have daily hours, and anyone can add an outing, which checks a party's start and pace against them, with a timetable to print.
 
     ADMIN_EMAIL=you@example.com ADMIN_PASSWORD=a-password stet run --watch
 
@@ -9,7 +9,7 @@ Open http://127.0.0.1:8081 and sign in with those, as the head guide. Load the e
 `stet prove` checks the proofs, and `stet test --scripts` runs the tests, which need Node 22.15 or later, Chromium and Python 3. NOTES.md has the rules, and what was decided where SPEC.md is silent.
 
 ## What's proved, and what's tested
-Proved for every plan:
+Proved for every plan, counting every exit as open:
 - Each retreat leads to an exit along open paths, and its time adds up theirs for the direction walked.
 - No way off is quicker, and a waypoint is left without a retreat only if it has none. Here and below, a path with no times yet doesn't count as a way.
 - The route lists the waypoints along its legs in walking order, and leaves none out.†
@@ -21,16 +21,26 @@ Proved for every plan:
 - For each other guide whose closures alone block a way within the limit from a waypoint that's too far, its stretch and its guide's alert name all the closed paths on one such way. Where two sections meet, that holds for both guides.
 - A plan is ready just when it has a section, an exit, all its times, each waypoint of the route within the limit, and an open way from start to end. Which obstacles it lists otherwise, and in what order, is only tested.
 
+Proved for every outing, on every plan:
+- The party's way starts at its first waypoint, and keeps to open paths that have times. The timetable has a row for the start and for each step, timed at the party's pace with each path rounded up.
+- A row's retreat leads along such paths to an exit, and doesn't end until that's open. Its duration is the walk at that pace, and the wait.
+- Nothing gets the party to an open exit sooner, by any way or after any wait, and a row is left without a retreat only if it has none.
+- A way round is the quickest to any of the waypoints that it may rejoin, and goes to the earliest on a tie. That the party takes one just where a leg is closed or untimed, and may rejoin just the later waypoints up to its last, is only tested.
+- It's good to go just when the plan is approved, the way gets to its last waypoint, and every row's retreat is within the limit. The verdict's words, and that the page and the list go by the saved approval, are only tested.
+- A party that sets out at its "Leave by" time finds the exit open. That it's the last such time on the right day is only tested, and so is a row's direction, apart from "Safe exit".
+
 Proved for every mutation, and also checked as each change is saved:
 - Only a section's guide enters its waypoints, paths and times, apart from a section's first blank leg, and what a traverse starts with. Where sections meet, only a head guide or a guide on either side edits the waypoint.
 - Only a section's guide can reopen or remove its closed paths, or add a path with the same ends as one, unless the head guide deletes the whole traverse. Only the same ends count as entering a closed path again: the app can't tell that two stages through a new place cover the same ground.
 - No side path is given the same name as another with the same ends. Which spellings count as the same name is only tested.
 - When a closed leg is divided or joined, every new leg has all of its closures.
 - Nobody makes up a closure in another's name. It's only tested that a real one isn't copied to some other path.
-- Any change to a plan, such as a time or a closure, removes its approval. Short of that, only a head guide withdraws one.
+- Any change to a plan, such as a time, a closure or an exit's hours, removes its approval. Short of that, only a head guide withdraws one.
 - Only a head guide approves, and only a plan that has all its times, an open way from its start to its end, and a way off within the limit from both ends of every leg.†
-- Only a head guide starts, renames or deletes a traverse, sets its sections, exits or limit, or sets another person's name.
+- Only a head guide starts, renames or deletes a traverse, sets its sections, exits, hours or limit, or sets another person's name.
 - Only a head guide changes the name or altitude of a waypoint while it's an exit.
+- Only its author or a head guide changes or deletes an outing, and it stays in the name of whoever added it.
+- A change to an outing leaves the plan, its revision and its approval as they were, and a change to the plan leaves the outings.
 - Every change to a traverse has an entry in its author's name, which stays as it is until the traverse is deleted. What the entry says is only tested.
 
 Proved of one mutation each, so a new way to do the same thing would need its own claim:
@@ -48,11 +58,14 @@ Only tested:
 - The times of a waypoint's other choices, and the estimates between waypoints.
 - Refusing any other decision from a screen that's out of date, and that the page sends what was on its screen.
 - That no two waypoints or people are given the same name. For people, it's also checked as each change is saved.
+- That only an exit has hours, which is also checked as each change is saved.
+- That a traverse has at most 20 outings, that each runs forward along the route when it's saved, and that none stops a change to the plan.
+- That data from before there were hours or outings still opens, in test/earlier_data.py.
 - Signing in, and keeping email addresses from guides.
 - How the page shows all of this, including its preview of a closure.
 
 ## Where things are
-- share/ has the plan, and all that's worked out from one, for both the server and the page. Start at plan.stet and retreats.stet. blame.stet says whose closure has put a waypoint too far, and readiness.stet what stops an approval.
+- share/ has the plan, and all that's worked out from one, for both the server and the page. Start at plan.stet and retreats.stet. blame.stet says whose closure has put a waypoint too far, and readiness.stet what stops an approval. For an outing, start at timetable.stet.
 - src/ is the server. state.stet has the saved data and its rules, and access.stet says who may do what. No table is private, since every guide may see all of them.
 - site/ is the page, which starts in site/src/app.stet.
 
