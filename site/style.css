@@ -80,8 +80,9 @@ li.path:has(.closure) > .facts { flex-basis: 22rem }
 
 .consequences h3 { margin: 0 0 0.25rem; font-size: 0.875rem }
 .consequences ul { max-height: 12rem; margin: 0; padding: 0; overflow: auto; list-style: none }
-.consequences li { display: flex; gap: 0.4rem; margin: 0; padding-block: 0.3rem; border-top: 1px solid var(--border) }
+.consequences li { display: flex; flex-wrap: wrap; gap: 0 0.4rem; margin: 0; padding-block: 0.3rem; border-top: 1px solid var(--border) }
 .consequences li > :first-child { flex: 1 }
+.consequences .hours { flex-basis: 100%; text-align: end }
 
 #chosen-waypoint { scroll-margin-bottom: 7rem }
 .itinerary p { margin: 0 }
