@@ -1,10 +1,12 @@
 // What an outing's page shows, on the example. The figures were worked out by hand.
 import test_tabs { BrowserTab, css }
-import server/scenarios { becomes_true }
+import server/scenarios { TestClient, becomes_true }
 import ../share/outing { Outing }
 import ../share/sketch { open_between }
+import ./closures
 import ./company { Company, place, times, with_example, with_one_section, with_paths }
 import ./main { play }
+import ./paths { SidePath }
 import ./waypoints
 
 with scenarios, test_tabs
@@ -16,10 +18,25 @@ fn open_outing(team: Company, outing: Outing) -> BrowserTab {
 
 fn rows(tab: BrowserTab) -> List<Text> { tab.texts(css(".timetable tbody tr")) }
 
+fn places(tab: BrowserTab) -> List<Text> { tab.texts(css(".timetable td:first-child")) }
+
 fn verdict(tab: BrowserTab) -> Text { tab.texts(css(".verdict")).join("|") }
 
 fn too_far(tab: BrowserTab) -> List<Text> {
   tab.texts(css(".timetable tr:has(.over) td:first-child"))
+}
+
+// Bo adds a side path beside the leg from The Notch to Eagle Col.
+fn add_beside(team: Company, name: Str, out: Int, back: Int) {
+  (from, to) = (team.waypoint("The Notch"), team.waypoint("Eagle Col"))
+  side = SidePath { name, from, to: :known(to), times: times(out, back) }
+  team.bo.send(Server.paths.add(team.id, team.plan().sections[1].id, side))
+}
+
+fn with_ledge() -> (Company, TestClient) {
+  (team, cy) = with_example()
+  add_beside(team, "North ledge", 70, 80)
+  (team, cy)
 }
 
 const to_cable_car = "Cable car by Supply track (open 08:30 to 16:30)"
@@ -112,19 +129,33 @@ test "a party goes round a closed leg, and stops if that way is closed too" {
     team.close(cy, "The Notch", "Eagle Col")
     team.approve()
     expect becomes_true(2s, () => rows(tab).size == 14 and verdict(tab) == "Good to go")
-    places = tab.texts(css(".timetable td:first-child"))
-    expect places[6..10] == [
+    expect places(tab)[6..10] == [
       "13:20 The Notch",
       "14:05 Bivouac off route",
       "14:45 Moos Dam off route",
       "17:55 Eagle Col",
     ]
-    expect places[13] == "21:50 Valbella"
+    expect places(tab)[13] == "21:50 Valbella"
 
     team.close(cy, "Eagle Col", "Moos Dam")
     expect becomes_true(2s, () => rows(tab).size == 7)
     expect rows(tab)[6].starts_with("13:20 The Notch")
     expect verdict(tab) == "The plan isn't approved. There's no open way on from The Notch."
+  })
+}
+
+test "a row names the side path that leads to it, of several between the same places" {
+  play(() => {
+    (team, cy) = with_ledge()
+    team.close(cy, "The Notch", "Eagle Col")
+    add_beside(team, "South ramp", 90, 90)
+    tab = open_outing(team, team.outing())
+    expect places(tab)[7..9] == ["14:30 Eagle Col by North ledge", "15:15 Grey Tower"]
+
+    plan = team.plan()
+    ledge = plan.side_paths().first_where(id => plan.path(id).name() == "North ledge") else never
+    team.ann.send(Server.closures.close(team.id, ledge, "Ice"))
+    expect becomes_true(2s, () => places(tab)[7] == "14:50 Eagle Col by South ramp")
   })
 }
 
