@@ -1,10 +1,7 @@
 # Notes
 
 ## Open questions
-The brief is silent on these. Each has been decided as it says here.
-
-- **Does a change to an outing stop an approval that the head guide is about to give?** No, since the plan is still the one that they saw. It does stop them from deleting the traverse unseen.
-- **Which way does a party take round a closed leg, if two to the same waypoint are equally quick?** Either, and its timetable shows which. The verdict is about that way alone.
+There are none.
 
 ## Rules that must always hold
 Who may see and do what:
@@ -31,6 +28,7 @@ Retreats:
 Outings:
 - An outing's retreat is the quickest there is, counting waits, and never treats a shut exit as safety.
 - An outing is "Good to go" only on an approved plan, with an open way to its last waypoint, and every place on that way within the limit.
+- A timetable never reads as if the party took a closed or untimed path. Its rows tell which path it takes to each place.
 - Adding, changing or deleting an outing leaves the approval, and an outing never stops a change to the plan.
 
 Approval:
@@ -74,8 +72,11 @@ Hours and outings:
 - Hours are shown beside their exit, and beside each retreat that ends there. Only outings go by them. The other retreats, the stretches, the alerts and the obstacles count every exit as open, and the Retreats tab says so when any has hours.
 - A traverse has up to 20 outings. Each has a name, a first waypoint on the route, a later last one, a start time, and a pace from 50% to 300% of the entered times. Each path's time is scaled and rounded up to a minute, but the limit isn't scaled.
 - Two outings may have the same name. Saving one unchanged adds nothing to the history.
+- A change to an outing doesn't stop an approval that the head guide is about to give. It does stop them from deleting the traverse unseen.
 - A party follows the legs without stopping. Where the next is closed or untimed, it takes the quickest open way to whichever later waypoint, up to its last, it can reach soonest, and the earlier one on a tie. That way may turn back, or pass beyond its last waypoint. If there's none, it stops.
+- If two ways round to the same waypoint are equally quick, the party takes either. Its timetable shows which, even if they pass the same places, and the verdict is about that way alone.
 - The timetable has a row for each place on that way, including the first, and another each time that the party comes back to one. It always follows the current plan.
+- A row that the party reaches by a side path names it, as in "14:30 Eagle Col by North ledge". The first row names no path, and nor does one that it reaches by a leg, in either direction.
 - A row's retreat is whichever gets the party soonest to an exit while it's open. It may pass through a shut exit, or wait for one to open, even tomorrow. Waiting counts in its duration, and is shown. If staying at a shut exit is quickest, the direction is "Wait". If two are equally quick, either is shown.
 - A retreat that walks to an exit with hours shows "Leave by": the closing time on the day that it gets in, less the walk. Times after midnight read "01:00 +1 day", and then "+2 days".
 - A row with no retreat within the limit is too far. It still shows the quickest one, if there's any.

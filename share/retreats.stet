@@ -14,7 +14,7 @@ pub fn Retreat.end(self, start: WaypointId) -> WaypointId { end_of(start, @steps
 pub type Retreats = Map<WaypointId, Retreat>
 
 // The step is along an open path, and takes the time for the direction that it's walked in.
-spec fn can_walk(plan: Plan, step: Step) -> Bool {
+pub spec fn can_walk(plan: Plan, step: Step) -> Bool {
   plan.paths.get(step.path) is some(path)
     and path.closures.is_empty()
     and path.times is some(times)
@@ -241,6 +241,15 @@ proof fn nothing_is_quicker(
   }
 
   if way.size > 0 { nothing_is_quicker(plan, goals, search, way[0].to, way[1..]) }
+}
+
+pub proof fn each_step_leads_on(plan: Plan, start: WaypointId, way: [Step]) {
+  require is_walk(plan, start, way)
+  claim every i, step in way {
+    can_walk(plan, step) and step.from == end_of(start, way[..i])
+  }
+
+  if way.size > 0 { each_step_leads_on(plan, way[0].to, way[1..]) }
 }
 
 proof fn is_way_to_an_exit(plan: Plan, start: WaypointId, way: [Step]) {

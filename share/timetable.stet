@@ -1,27 +1,43 @@
 // An outing, checked against the clock: where the party is when, its retreats, and the verdict.
 import ./hours { since_midnight }
 import ./outing { Outing }
-import ./plan { Name, Plan }
+import ./plan { Name, PathId, Plan }
 import ./retreats { Step, end_of, is_walk, paced_time }
 import ./pace { at_pace }
 import ./timed_retreats { Arrival, TimedRetreat, is_quickest, is_real, is_safe_after }
 
-pub data Row { arrival: Arrival, retreat: TimedRetreat? }
+pub data Row {
+  arrival: Arrival,
+  path: PathId?,  // The one that the party comes by, which the first row doesn't have.
+  retreat: TimedRetreat?,
+}
 
 pub type Problem = end_removed | not_approved | too_far(places: Int) | no_way_on(from: Name)
 
 // The outing is good to go if there are no problems.
 pub data Timetable { rows: List<Row>, problems: List<Problem> }
 
-// There's a row for where the party starts, and one for where each step brings it, and when.
+// There's a row for where the party starts, and one for where each step brings it, how and when.
 spec fn follows(rows: [Row], outing: Outing, steps: [Step]) -> Bool {
-  rows.size == steps.size + 1 and every i, row in rows { is_after(row.arrival, outing, steps[..i]) }
+  rows.size == steps.size + 1 and every i, row in rows {
+    is_after(row.arrival, outing, steps[..i]) and row.path == steps[..i].last()?.path
+  }
 }
 
 spec fn is_after(arrival: Arrival, outing: Outing, steps: [Step]) -> Bool {
   arrival.place == end_of(outing.first, steps)
     and arrival.minute
       == 60 * outing.start.hour + outing.start.minute + paced_time(steps, outing.pace)
+}
+
+// The row's path leads to it from the row before, and is neither closed nor untimed.
+spec fn is_reached_safely(plan: Plan, before: Row, row: Row) -> Bool {
+  row.path is some(id)
+    and plan.paths.get(id) is some(path)
+    and path.closures.is_empty()
+    and path.times is not none
+    and ((before.arrival.place, row.arrival.place) == (path.from, path.to)
+      or (before.arrival.place, row.arrival.place) == (path.to, path.from))
 }
 
 spec fn is_near_safety(plan: Plan, outing: Outing, from: Arrival) -> Bool {
@@ -37,6 +53,10 @@ pub fn of(plan: Plan, is_approved: Bool, outing: Outing) -> Timetable {
     follows(result.rows, outing, steps)
   } else {
     result.rows.is_empty()
+  }
+
+  claim every i in 1..result.rows.size {
+    is_reached_safely(plan, result.rows[i - 1], result.rows[i])
   }
 
   claim every row in result.rows {
@@ -59,9 +79,14 @@ pub fn of(plan: Plan, is_approved: Bool, outing: Outing) -> Timetable {
   }
 
   steps = outing.way(plan) else return Timetable { rows: [], problems: [:end_removed] }
+  proof retreats.each_step_leads_on(plan, outing.first, steps)
   arrivals = arrivals_along(outing, steps)
   found = timed_retreats.find(plan, outing.pace, arrivals)
-  rows = List.filled_by(arrivals.size, i => Row { arrival: arrivals[i], retreat: found[i] })
+  rows = List.filled_by(arrivals.size, i => Row {
+    arrival: arrivals[i],
+    path: if i == 0 { none } else { some(steps[i - 1].path) },
+    retreat: found[i],
+  })
 
   var problems = List<Problem>()
   if not is_approved { problems.push(:not_approved) }

@@ -129,11 +129,12 @@ test "a party goes round a closed leg, and stops if that way is closed too" {
     team.close(cy, "The Notch", "Eagle Col")
     team.approve()
     expect becomes_true(2s, () => rows(tab).size == 14 and verdict(tab) == "Good to go")
-    expect places(tab)[6..10] == [
+    expect places(tab)[6..11] == [
       "13:20 The Notch",
-      "14:05 Bivouac off route",
-      "14:45 Moos Dam off route",
-      "17:55 Eagle Col",
+      "14:05 Bivouac by Notch couloir off route",
+      "14:45 Moos Dam by Moraine path off route",
+      "17:55 Eagle Col by Eagle gully",
+      "18:40 Grey Tower",
     ]
     expect places(tab)[13] == "21:50 Valbella"
 

@@ -55,7 +55,14 @@ pub view TimetableTable(plan: Plan, rows: List<Row>) {
 
 view Arrival(plan: Plan, row: Row, is_on_route: Bool) {
   <span class="arrival">{words.clock(row.arrival.minute)}</span>
-  " "<strong>{plan.place(row.arrival.place).name}</strong>
+  " "
+  <strong>
+    if row.path is some(path) {
+      {words.stage(plan, path, row.arrival.place)}
+    } else {
+      {plan.place(row.arrival.place).name}
+    }
+  </strong>
   if not is_on_route { <span class="muted">" off route"</span> }
   <ExitHours plan={plan} id={row.arrival.place}/>
 }
