@@ -1,6 +1,6 @@
 // What an outing's page shows, on the example. The figures were worked out by hand.
 import test_tabs { BrowserTab, css }
-import server/scenarios { TestClient, becomes_true }
+import server/scenarios { TestClient, becomes_true, wait }
 import ../share/outing { Outing }
 import ../share/sketch { open_between }
 import ./closures
@@ -18,6 +18,7 @@ fn open_outing(team: Company, outing: Outing) -> BrowserTab {
 
 fn rows(tab: BrowserTab) -> List<Text> { tab.texts(css(".timetable tbody tr")) }
 
+// What each row says apart from its retreat, with any warning.
 fn places(tab: BrowserTab) -> List<Text> { tab.texts(css(".timetable td:first-child")) }
 
 fn verdict(tab: BrowserTab) -> Text { tab.texts(css(".verdict")).join("|") }
@@ -41,6 +42,7 @@ fn with_ledge() -> (Company, TestClient) {
 
 const to_cable_car = "Cable car by Supply track (open 08:30 to 16:30)"
 const to_oberried = "Black Tarn → Larch Alp → Oberried"
+const notch_closed = "The Notch – Eagle Col is closed"
 const one_too_far = "1 place is too far from an open exit."
 
 test "a party that starts at 05:00 is good to go" {
@@ -130,7 +132,7 @@ test "a party goes round a closed leg, and stops if that way is closed too" {
     team.approve()
     expect becomes_true(2s, () => rows(tab).size == 14 and verdict(tab) == "Good to go")
     expect places(tab)[6..11] == [
-      "13:20 The Notch",
+      "13:20 The Notch {notch_closed} Rockfall",
       "14:05 Bivouac by Notch couloir off route",
       "14:45 Moos Dam by Moraine path off route",
       "17:55 Eagle Col by Eagle gully",
@@ -140,7 +142,7 @@ test "a party goes round a closed leg, and stops if that way is closed too" {
 
     team.close(cy, "Eagle Col", "Moos Dam")
     expect becomes_true(2s, () => rows(tab).size == 7)
-    expect rows(tab)[6].starts_with("13:20 The Notch")
+    expect places(tab)[6] == "13:20 The Notch {notch_closed} Rockfall"
     expect verdict(tab) == "The plan isn't approved. There's no open way on from The Notch."
   })
 }
@@ -157,6 +159,76 @@ test "a row names the side path that leads to it, of several between the same pl
     ledge = plan.side_paths().first_where(id => plan.path(id).name() == "North ledge") else never
     team.ann.send(Server.closures.close(team.id, ledge, "Ice"))
     expect becomes_true(2s, () => places(tab)[7] == "14:50 Eagle Col by South ramp")
+  })
+}
+
+test "the row before a closed leg warns of it, on paper too, until it's reopened" {
+  play(() => {
+    (team, cy) = with_ledge()
+    tab = open_outing(team, team.outing())
+    along_legs = places(tab)
+    expect along_legs[6..8] == ["13:20 The Notch", "14:15 Eagle Col"]
+    expect along_legs.map(row => Text(row[6..])) == team.route_names()
+
+    team.close(cy, "The Notch", "Eagle Col", "Rockfall")
+    team.approve()
+    expect becomes_true(2s, () => places(tab) != along_legs and verdict(tab) == "Good to go")
+    round = places(tab)
+    expect round.size == 12 and round[..6] == along_legs[..6]
+    expect round[6..8]
+      == ["13:20 The Notch {notch_closed} Rockfall", "14:30 Eagle Col by North ledge"]
+    tab.set_printing(true)
+    expect places(tab) == round
+    tab.set_printing(false)
+
+    team.close(team.ann, "The Notch", "Eagle Col", "Ice")
+    expect becomes_true(2s, () => places(tab)[6] == "13:20 The Notch {notch_closed} Rockfall Ice")
+    team.reopen(team.bo, "The Notch", "Eagle Col")
+    expect becomes_true(2s, () => places(tab) == along_legs)
+  })
+}
+
+test "a party that turns back at an untimed leg is warned there, and a closure comes first" {
+  play(() => {
+    (team, cy) = with_ledge()
+    leg = team.path("The Notch", "Eagle Col")
+    team.bo.send(Server.waypoints.add(team.id, leg, place("Pillar"), times(20, 25), none))
+    tab = open_outing(team, team.outing())
+    expect places(tab)[6..10] == [
+      "13:20 The Notch",
+      "13:40 Pillar Pillar – Eagle Col has no times yet",
+      "14:05 The Notch",
+      "15:15 Eagle Col by North ledge",
+    ]
+
+    team.close(cy, "Pillar", "Eagle Col")
+    expect becomes_true(
+      2s,
+      () => places(tab)[7] == "13:40 Pillar Pillar – Eagle Col is closed Rockfall",
+    )
+  })
+}
+
+test "an outing that starts at a closed leg warns of it, and one that ends there doesn't" {
+  play(() => {
+    (team, cy) = with_ledge()
+    team.close(cy, "The Notch", "Eagle Col")
+    ending = places(open_outing(team, team.outing(last: "The Notch")))
+    expect ending.map(row => Text(row[6..])) == team.route_names()[..7]
+    expect places(open_outing(team, team.outing("The Notch", "Eagle Col")))
+      == ["05:00 The Notch {notch_closed} Rockfall", "06:10 Eagle Col by North ledge"]
+  })
+}
+
+test "a warning has the oldest reason first, even on a leg that was joined" {
+  play(() => {
+    (team, cy) = with_example()
+    team.close(cy, "Wind Gap", "Silberhorn", "Cornice")
+    wait(1h)
+    team.close(cy, "Falken Hut", "Wind Gap", "Ice")
+    team.remove_waypoint(team.bo, "Wind Gap")
+    expect places(open_outing(team, team.outing())).last()
+      == "09:20 Falken Hut Falken Hut – Silberhorn is closed Cornice Ice"
   })
 }
 
