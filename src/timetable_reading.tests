@@ -3,7 +3,7 @@
 import test_tabs { BrowserTab, css }
 import server/scenarios { wait }
 import ../share/outing { Outing }
-import ../share/plan { PathId, Plan, WaypointId }
+import ../share/plan { Path, PathId, Plan, WaypointId }
 import ./closures
 import ./company { Company, place, times, with_one_section }
 import ./main { play }
@@ -11,19 +11,24 @@ import ./waypoints
 
 with scenarios, test_tabs
 
-type Deed = close_leg | close_side_path | divide | add_beside | add_side_path | add_place
+type Deed = close_leg | close_side_path | divide | join | add_beside | add_side_path | add_place
 
 // `pick` and `other` choose among the paths or waypoints that there are by then.
 data Move { deed: Deed, pick: u8, other: u8 }
 
 fn choose<T: Copy + Owned>(options: [T], pick: u8) -> T { options[Int(pick) % options.size] }
 
-// There are few different times, so that ways often tie.
+// There are few different times, so that ways often tie. `name` serves for a reason too.
 fn make(team: Company, move: Move, name: Str) {
   plan = team.plan()
   (leg, everywhere) = (choose(plan.legs(), move.pick), plan.waypoints.keys())
   (from, to) = (choose(everywhere, move.pick), choose(everywhere, move.other))
   minutes = choose([10, 30], move.other)
+  removable = plan.route().filter(id => {
+    not ["Start", "Hut", "Col", "End"].has(plan.place(id).name)
+      and not plan.side_paths().any(side => plan.path(side).touches(id))
+  })
+
   match move.deed {
     :close_leg => team.ann.send(Server.closures.close(team.id, leg, name))
     :close_side_path if plan.side_paths().size > 0 =>
@@ -32,6 +37,8 @@ fn make(team: Company, move: Move, name: Str) {
       onward = if move.other % 2 == 0 { none } else { some(times(10, 10)) }
       team.ann.send(Server.waypoints.add(team.id, leg, place(name), times(10, 10), onward))
     }
+    :join if removable.size > 0 =>
+      team.remove_waypoint(team.ann, plan.place(choose(removable, move.pick)).name)
     :add_beside => {
       ends = plan.path(leg)
       team.add_track(name, plan.place(ends.from).name, :known(ends.to), minutes)
@@ -52,18 +59,48 @@ fn meanings(plan: Plan, at: WaypointId, row: Str) -> List<PathId> {
   })
 }
 
-fn read_paths(tab: BrowserTab, plan: Plan, outing: Outing) {
+// The reasons are numbered as they're given, so the oldest sorts first.
+fn warning_of(plan: Plan, leg: Path) -> Text {
+  title = "{plan.place(leg.from).name} – {plan.place(leg.to).name}"
+  reasons = leg.closures.map(closure => Text(closure.reason)).sorted()
+  if reasons.size > 0 { return " {title} is closed {reasons.join(" ")}" }
+  if leg.times is none { " {title} has no times yet" } else { "" }
+}
+
+// The party wants the next leg wherever it gets further along its route than before. Anywhere else,
+// it's partway round.
+fn warnings_at(plan: Plan, outing: Outing, places: [WaypointId]) -> List<Text> {
+  var warnings = List<Text>(), furthest = -1
+  last = plan.route().find(outing.last) else never
+  for id in places {
+    if plan.route().find(id) is some(at) and furthest < at < last {
+      furthest = at
+      warnings.push(warning_of(plan, plan.path(plan.legs()[at])))
+    } else {
+      warnings.push("")
+    }
+  }
+
+  warnings
+}
+
+fn read_timetable(tab: BrowserTab, plan: Plan, outing: Outing) {
   rows = tab.texts(css(".timetable td:first-child"))
   steps = outing.way(plan) else never
-  expect rows.size == steps.size + 1 and rows[0] == "05:00 {plan.place(outing.first).name}"
+  warnings = warnings_at(plan, outing, [outing.first] + steps.map(step => step.to))
+  expect rows.size == steps.size + 1 and rows[0] == "05:00 Hut{warnings[0]}"
   for i, step in steps {
-    meant = meanings(plan, step.from, rows[i + 1])
+    (row, warning) = (rows[i + 1], warnings[i + 1])
+    expect row.ends_with(warning)
+    meant = meanings(plan, step.from, row[..row.size - warning.size])
     expect meant.filter(id => plan.path(id).is_closed() or plan.path(id).times is none) == []
     expect meant == [step.path]
   }
 }
 
-test "a timetable reads as the way that the party takes" (moves: [Move; 16]) {
+test "a timetable reads as the way that the party takes, and warns of what turns it aside" (
+  moves: [Move; 16],
+) {
   set_time_limit(5m)
   play(() => {
     team = with_one_section()
@@ -72,13 +109,13 @@ test "a timetable reads as the way that the party takes" (moves: [Move; 16]) {
     }
 
     // There's a leg before its first waypoint and one after its last, for a way round to use.
-    route = team.route_names()
-    outing = team.outing(route[1], route[4])
+    expect team.route_names() == ["Start", "Hut", "Tarn", "Peak", "Col", "End"]
+    outing = team.outing("Hut", "Col")
     tab = team.open(team.ann, "outings&outing={Int(team.add_outing(outing))}")
     for number, move in moves {
-      make(team, move, "New {number}")
+      make(team, move, "New {number.zero_pad(2)}")
       wait(2s)
-      read_paths(tab, team.plan(), outing)
+      read_timetable(tab, team.plan(), outing)
     }
   })
 }
