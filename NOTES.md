@@ -29,6 +29,7 @@ Outings:
 - An outing's retreat is the quickest there is, counting waits, and never treats a shut exit as safety.
 - An outing is "Good to go" only on an approved plan, with an open way to its last waypoint, and every place on that way within the limit.
 - A timetable never reads as if the party took a closed or untimed path. Its rows tell which path it takes to each place.
+- Wherever a closed or untimed leg turns a party aside or stops it, its timetable says so.
 - Adding, changing or deleting an outing leaves the approval, and an outing never stops a change to the plan.
 
 Approval:
@@ -77,6 +78,7 @@ Hours and outings:
 - If two ways round to the same waypoint are equally quick, the party takes either. Its timetable shows which, even if they pass the same places, and the verdict is about that way alone.
 - The timetable has a row for each place on that way, including the first, and another each time that the party comes back to one. It always follows the current plan.
 - A row that the party reaches by a side path names it, as in "14:30 Eagle Col by North ledge". The first row names no path, and nor does one that it reaches by a leg, in either direction.
+- The row where a way round begins, or where the party has to stop, warns that the next leg "is closed", with every reason, oldest first, or else that it "has no times yet". No other row has a warning, even if a way round passes a closed leg. The warning stands out, apart from that row's retreat, on a phone and in print too.
 - A row's retreat is whichever gets the party soonest to an exit while it's open. It may pass through a shut exit, or wait for one to open, even tomorrow. Waiting counts in its duration, and is shown. If staying at a shut exit is quickest, the direction is "Wait". If two are equally quick, either is shown.
 - A retreat that walks to an exit with hours shows "Leave by": the closing time on the day that it gets in, less the walk. Times after midnight read "01:00 +1 day", and then "+2 days".
 - A row with no retreat within the limit is too far. It still shows the quickest one, if there's any.

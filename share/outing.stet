@@ -1,7 +1,7 @@
 // One party's trip along the route, and the way that it takes.
 import ./hours { ClockTime }
 import ./pace { Pace }
-import ./plan { Name, Plan, WaypointId }
+import ./plan { Name, PathId, Plan, WaypointId }
 import ./retreats { Retreat, Step, end_of, is_walk, paced_time }
 
 pub const max_outings = 20
@@ -13,14 +13,21 @@ pub data Outing { name: Name, first: WaypointId, last: WaypointId, start: ClockT
 
 pub data AuthoredOuting { author_id: Text, outing: Outing }
 
-// The party's steps, which stop short if there's no way on. It's none if either end has gone.
-pub fn Outing.way(self, plan: Plan) -> List<Step>? {
+pub data Way {
+  steps: List<Step>,  // They stop short if there's no way on.
+  // The closed or untimed legs that turn the party aside or stop it, after so many steps.
+  blocked_legs: Map<Int, PathId>,
+}
+
+// It's none if either end has gone.
+pub fn Outing.way(self, plan: Plan) -> Way? {
   claim (result is not none) == (plan.route().has(@first) and plan.route().has(@last))
-  claim if result is some(steps) { is_walk(plan, @first, steps) }
+  claim if result is some(way) { is_walk(plan, @first, way.steps) }
 
   (route, legs) = (plan.route(), plan.legs())
   last = try route.find(@last)
   var at: Int = try route.find(@first), steps = List<Step>()
+  var blocked_legs = Map<Int, PathId>()
   while at < last {
     invariant 0 <= at < route.size
       and is_walk(plan, @first, steps)
@@ -33,6 +40,7 @@ pub fn Outing.way(self, plan: Plan) -> List<Step>? {
       steps.push(step)
       at += 1
     } else {
+      blocked_legs[steps.size] = legs[at]
       detour = way_round(plan, @pace, route[at], route[at + 1..last + 1]) else break
       proof walks_join(plan, @first, steps, detour.way.steps)
       steps.extend(detour.way.steps)
@@ -40,7 +48,7 @@ pub fn Outing.way(self, plan: Plan) -> List<Step>? {
     }
   }
 
-  steps
+  Way { steps, blocked_legs }
 }
 
 // A way to one of the waypoints ahead, which leaves out this many of them.

@@ -13,7 +13,7 @@ pub fn between(first: Int, last: Int, pace: Int = 100, start: Str = "05:00") -> 
 
 // The places after the first.
 fn places(plan: Plan, outing: Outing) -> List<Int> {
-  (outing.way(plan) else never).map(step => Int(step.to))
+  (outing.way(plan) else never).steps.map(step => Int(step.to))
 }
 
 fn ridge() -> Plan { line([(10, 10); 5], exits: [0]) }
@@ -94,7 +94,7 @@ test "the way agrees with trying every walk" (links: [Link; 10], pace: Pace, is_
   )
   (first, last) = each((0, 4), (1, 3))
   var rejoined = List<(Int, Int)>(), minute = 0
-  for step in between(first, last, pace: pace).way(plan) else never {
+  for step in (between(first, last, pace: pace).way(plan) else never).steps {
     minute += (step.minutes * pace + 99) / 100
     if (rejoined.last()?.0 else first) < Int(step.to) <= last {
       rejoined.push((Int(step.to), minute))

@@ -39,7 +39,7 @@ pub data Path {
   to: WaypointId,
   kind: PathKind,
   times: Times?,                 // None until the section's guide has entered them.
-  closures: List<Closure> = [],  // Oldest first.
+  closures: List<Closure> = [],  // Oldest first, but a joined leg has each half's in turn.
 } where from != to
 
 pub data Plan {

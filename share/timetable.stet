@@ -1,6 +1,6 @@
 // An outing, checked against the clock: where the party is when, its retreats, and the verdict.
 import ./hours { since_midnight }
-import ./outing { Outing }
+import ./outing { Outing, Way }
 import ./plan { Name, PathId, Plan }
 import ./retreats { Step, end_of, is_walk, paced_time }
 import ./pace { at_pace }
@@ -8,7 +8,8 @@ import ./timed_retreats { Arrival, TimedRetreat, is_quickest, is_real, is_safe_a
 
 pub data Row {
   arrival: Arrival,
-  path: PathId?,  // The one that the party comes by, which the first row doesn't have.
+  path: PathId?,         // The one that the party comes by, which the first row doesn't have.
+  blocked_leg: PathId?,  // The next leg, if it turns the party aside here, or stops it.
   retreat: TimedRetreat?,
 }
 
@@ -49,8 +50,8 @@ spec fn is_near_safety(plan: Plan, outing: Outing, from: Arrival) -> Bool {
 }
 
 pub fn of(plan: Plan, is_approved: Bool, outing: Outing) -> Timetable {
-  claim if outing.way(plan) is some(steps) {
-    follows(result.rows, outing, steps)
+  claim if outing.way(plan) is some(way) {
+    follows(result.rows, outing, way.steps)
   } else {
     result.rows.is_empty()
   }
@@ -67,24 +68,26 @@ pub fn of(plan: Plan, is_approved: Bool, outing: Outing) -> Timetable {
   // It's good to go just when the plan is approved, the way gets there, and no row is too far.
   claim result.problems.is_empty()
     == (is_approved
-      and outing.way(plan) is some(steps)
-      and end_of(outing.first, steps) == outing.last
+      and outing.way(plan) is some(way)
+      and end_of(outing.first, way.steps) == outing.last
       and every row in result.rows { not row.is_too_far(plan) })
 
   // So no party is sent onto closed ground, or to a place that it couldn't get off in time.
   claim if result.problems.is_empty() {
-    outing.way(plan) is some(steps)
-      and is_walk(plan, outing.first, steps)
+    outing.way(plan) is some(way)
+      and is_walk(plan, outing.first, way.steps)
       and every row in result.rows { is_near_safety(plan, outing, row.arrival) }
   }
 
-  steps = outing.way(plan) else return Timetable { rows: [], problems: [:end_removed] }
+  Way { steps, blocked_legs } = outing.way(plan)
+    else return Timetable { rows: [], problems: [:end_removed] }
   proof retreats.each_step_leads_on(plan, outing.first, steps)
   arrivals = arrivals_along(outing, steps)
   found = timed_retreats.find(plan, outing.pace, arrivals)
   rows = List.filled_by(arrivals.size, i => Row {
     arrival: arrivals[i],
     path: if i == 0 { none } else { some(steps[i - 1].path) },
+    blocked_leg: blocked_legs.get(i),
     retreat: found[i],
   })
 

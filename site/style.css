@@ -114,6 +114,23 @@ li.path:has(.closure) > .facts { flex-basis: 22rem }
 .verdict { color: var(--danger); font-weight: 600 }
 .verdict.good { color: var(--safe) }
 
+/* The border sets it apart on paper too, where there may be no colour or background. */
+.blocked-leg { display: grid; grid-template-columns: auto minmax(0, 1fr); gap: 0.1rem 0.5rem; margin-block: 0.4rem; padding: 0.4rem 0.6rem; border: 2px solid var(--danger); border-radius: var(--radius); background: color-mix(in srgb, var(--danger) 9%, var(--background)); font-weight: 400 }
+.blocked-leg::before { content: attr(aria-label); grid-column: 1 / -1; font-size: 0.75rem }
+.blocked-leg :is(svg, strong) { color: var(--danger) }
+.blocked-leg ul { margin: 0; padding-inline-start: 1.1rem }
+.blocked-leg li { margin: 0 }
+
+/* A retreat that was beside the warning, or came after it, would read as the way round. So it stays
+   level with its place, and where the rows are cards, the warning goes last. */
+.timetable tr:has(.blocked-leg) > td { vertical-align: baseline }
+
+@media screen and (max-width: 48rem) {
+  .timetable td:has(.blocked-leg) { display: contents }
+  .timetable .stop { order: -9; flex: 1; min-width: 0 }
+  .blocked-leg { order: 9; flex-basis: 100%; margin-block: 0.75rem 0 }
+}
+
 @media print {
   .shell > header, .traverse :is(button, [role=tablist]) { display: none }
 }

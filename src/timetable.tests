@@ -232,6 +232,29 @@ test "a warning has the oldest reason first, even on a leg that was joined" {
   })
 }
 
+test "a long warning fits a phone and a sheet, and is set apart from its row's retreat" {
+  play(() => {
+    (team, cy) = with_example()
+    add_beside(team, "W".repeat(60), 70, 80)
+    for guide in [cy, team.ann] { team.close(guide, "The Notch", "Eagle Col", "W".repeat(300)) }
+    tab = open_outing(team, team.outing("The Notch", "Eagle Col"))
+    for (width, is_printing) in [(360, false), (768, false), (769, false), (720, true)] {
+      tab.resize(width, 1_000)
+      tab.set_printing(is_printing)
+      expect tab.texts(css(".blocked-leg li")) == ["W".repeat(300), "W".repeat(300)]
+      expect not ["html", ".timetable", ".blocked-leg"].any(
+        it => tab.overflows_horizontally(css(it))
+      )
+
+      // It's either below all of the retreat, or in a column to its left.
+      warning = tab.bounding_box(css(".blocked-leg"))
+      expect tab.bounding_boxes(css("tr:has(.blocked-leg) > td:not(:first-child)")).all(cell => {
+        cell.y + cell.height <= warning.y or warning.x + warning.width <= cell.x
+      })
+    }
+  })
+}
+
 test "a party that walks through the night waits for the next day's opening" {
   play(() => {
     (team, _) = with_example()

@@ -86,7 +86,7 @@ fn warnings_at(plan: Plan, outing: Outing, places: [WaypointId]) -> List<Text> {
 
 fn read_timetable(tab: BrowserTab, plan: Plan, outing: Outing) {
   rows = tab.texts(css(".timetable td:first-child"))
-  steps = outing.way(plan) else never
+  steps = outing.way(plan)?.steps else never
   warnings = warnings_at(plan, outing, [outing.first] + steps.map(step => step.to))
   expect rows.size == steps.size + 1 and rows[0] == "05:00 Hut{warnings[0]}"
   for i, step in steps {

@@ -1,8 +1,9 @@
 // An outing's timetable, to print and carry.
 import fields
+import icons { Icon }
 import extra/data_table
 import ../../share/directions { Direction }
-import ../../share/plan { Plan, WaypointId }
+import ../../share/plan { Path, Plan, WaypointId }
 import ../../share/timed_retreats
 import ../../share/timetable { Row }
 import ../../share/words
@@ -54,17 +55,36 @@ pub view TimetableTable(plan: Plan, rows: List<Row>) {
 }
 
 view Arrival(plan: Plan, row: Row, is_on_route: Bool) {
-  <span class="arrival">{words.clock(row.arrival.minute)}</span>
-  " "
-  <strong>
-    if row.path is some(path) {
-      {words.stage(plan, path, row.arrival.place)}
-    } else {
-      {plan.place(row.arrival.place).name}
-    }
-  </strong>
-  if not is_on_route { <span class="muted">" off route"</span> }
-  <ExitHours plan={plan} id={row.arrival.place}/>
+  <div class="stop">
+    <span class="arrival">{words.clock(row.arrival.minute)}</span>
+    " "
+    <strong>
+      if row.path is some(path) {
+        {words.stage(plan, path, row.arrival.place)}
+      } else {
+        {plan.place(row.arrival.place).name}
+      }
+    </strong>
+    if not is_on_route { <span class="muted">" off route"</span> }
+    <ExitHours plan={plan} id={row.arrival.place}/>
+  </div>
+  if row.blocked_leg is some(id) { <BlockedLeg plan={plan} leg={plan.path(id)}/> }
+}
+
+view BlockedLeg(plan: Plan, leg: Path) {
+  <div class="blocked-leg" role="note" aria-label="Next leg">
+    <Icon name={icons.triangle_alert}/>
+    <div>
+      if leg.is_closed() {
+        <strong>"{plan.title(leg)} is closed"</strong>
+        <ul>
+          for i, closure in leg.closures.sorted_by(it => it.at) key i { <li>{closure.reason}</li> }
+        </ul>
+      } else {
+        <strong>"{plan.title(leg)} has no times yet"</strong>
+      }
+    </div>
+  </div>
 }
 
 view WayOff(plan: Plan, row: Row) {
