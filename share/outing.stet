@@ -19,20 +19,79 @@ pub data Way {
   blocked_legs: Map<Int, PathId>,
 }
 
+// Every outing does when it's saved, and waypoints never change places.
+spec fn Outing.runs_forward(self, plan: Plan) -> Bool {
+  plan.route().find(@first) is some(first)
+    and plan.route().find(@last) is some(last)
+    and first <= last
+}
+
+// After these steps the party wants the next leg, if it's further along its route than it has been
+// before. Otherwise it's partway round, or has arrived.
+spec fn Outing.wanted_leg(self, plan: Plan, steps: [Step]) -> PathId? {
+  opaque
+
+  route = plan.route()
+  (at, last) = (try route.find(end_of(@first, steps)), try route.find(@last))
+  if at >= last or steps.any(step => route[at..last + 1].has(step.from)) { return none }
+  plan.legs()[at]
+}
+
+// After these steps the party takes the leg that it wants, unless that's closed or untimed. Just
+// then, it's `blocked`.
+pub spec fn Outing.goes_on_or_is_warned(
+  self,
+  plan: Plan,
+  steps: [Step],
+  next: Step?,
+  blocked: PathId?,
+) -> Bool {
+  id = @wanted_leg(plan, steps) else return blocked is none
+  if plan.paths.get(id) is some(leg) and leg.closures.is_empty() and leg.times is not none {
+    blocked is none and next?.path == id
+  } else {
+    blocked == id
+  }
+}
+
 // It's none if either end has gone.
 pub fn Outing.way(self, plan: Plan) -> Way? {
   claim (result is not none) == (plan.route().has(@first) and plan.route().has(@last))
   claim if result is some(way) { is_walk(plan, @first, way.steps) }
+  claim if result is some(way) {
+    every done in 0..=way.steps.size {
+      @goes_on_or_is_warned(
+        plan,
+        way.steps[..done],
+        way.steps.get(done),
+        way.blocked_legs.get(done),
+      )
+    }
+  }
+
+  // So a party that can't get to its last waypoint is always told why.
+  claim if result is some(way) and end_of(@first, way.steps) != @last {
+    way.blocked_legs.has(way.steps.size) or not @runs_forward(plan)
+  }
 
   (route, legs) = (plan.route(), plan.legs())
   last = try route.find(@last)
   var at: Int = try route.find(@first), steps = List<Step>()
   var blocked_legs = Map<Int, PathId>()
+  prove every i in 0..=last { route.find(route[i]) == i }
   while at < last {
     invariant 0 <= at < route.size
       and is_walk(plan, @first, steps)
       and end_of(@first, steps) == route[at]
+      and route.find(route[at]) == at
+    invariant every step in steps { at > last or not route[at..last + 1].has(step.from) }
+    invariant at <= last or not @runs_forward(plan)
+    invariant every done, _ in blocked_legs { done < steps.size }
+    invariant every done, step in steps {
+      @goes_on_or_is_warned(plan, steps[..done], step, blocked_legs.get(done))
+    }
 
+    prove @wanted_leg(plan, steps) == legs[at]
     leg = plan.path(legs[at])
     if leg.times is some(times) and not leg.is_closed() {
       step = Step { path: legs[at], from: leg.from, to: leg.to, minutes: times.out }
@@ -43,11 +102,21 @@ pub fn Outing.way(self, plan: Plan) -> Way? {
       blocked_legs[steps.size] = legs[at]
       detour = way_round(plan, @pace, route[at], route[at + 1..last + 1]) else break
       proof walks_join(plan, @first, steps, detour.way.steps)
+      spec began = steps.size
       steps.extend(detour.way.steps)
+
+      // Partway round, the party is nowhere further along its route than where it began.
+      prove every done in began + 1..steps.size { @wanted_leg(plan, steps[..done]) is none } by {
+        stopping_short_is_quicker(plan, @pace, route[at], detour.way.steps, done - began)
+        prove steps[..done][began].from == route[at]
+        prove not route[at + 1..last + 1].has(end_of(@first, steps[..done]))
+      }
+
       at += detour.skipped + 1
     }
   }
 
+  prove @goes_on_or_is_warned(plan, steps, none, blocked_legs.get(steps.size))
   Way { steps, blocked_legs }
 }
 
@@ -93,6 +162,11 @@ fn way_round(plan: Plan, pace: Pace, from: WaypointId, ahead: [WaypointId]) -> D
     all_take_longer(plan, pace, from, ahead[..detour.skipped], detour.way.minutes)
   }
 
+  // It passes none of them on the way.
+  claim if result is some(detour) {
+    every step in detour.way.steps { not ahead.has(step.from) }
+  }
+
   var best = try way_to_any(plan, pace, from, ahead)
 
   // The search settles a tie either way, so this halves the waypoints that might be in one.
@@ -110,6 +184,10 @@ fn way_round(plan: Plan, pace: Pace, from: WaypointId, ahead: [WaypointId]) -> D
     }
   }
 
+  prove every i, step in best.way.steps { not ahead.has(step.from) } by {
+    stopping_short_is_quicker(plan, pace, from, best.way.steps, i)
+  }
+
   best
 }
 
@@ -118,6 +196,22 @@ fn way_to_any(plan: Plan, pace: Pace, from: WaypointId, ahead: [WaypointId]) -> 
 
   way = try retreats.towards(plan, Set.of(ahead), pace).get(from)
   Detour { way, skipped: ahead.find(way.end(from)) else panic("a way ends at one of its goals") }
+}
+
+proof fn stopping_short_is_quicker(
+  plan: Plan,
+  pace: Pace,
+  start: WaypointId,
+  way: [Step],
+  done: Int,
+) {
+  require is_walk(plan, start, way) and 0 <= done < way.size
+  claim is_walk(plan, start, way[..done]) and end_of(start, way[..done]) == way[done].from
+  claim paced_time(way[..done], pace) < paced_time(way, pace)
+
+  if done > 0 {
+    stopping_short_is_quicker(plan, pace, way[0].to, way[1..], done - 1)
+  }
 }
 
 proof fn walks_join(plan: Plan, start: WaypointId, before: [Step], after: [Step]) {

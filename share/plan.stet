@@ -121,7 +121,9 @@ spec fn Plan.is_walk_from_start(self, legs: [PathId]) -> Bool {
 pub fn Plan.legs(self) -> List<PathId> {
   claim @is_walk_from_start(result)
   claim every i in 0..result.size {
-    every j in 0..i { result[i] != result[j] }
+    every j in 0..i {
+      result[i] != result[j] and @reached(result, i) != @reached(result, j)
+    }
   }
 
   // They don't stop short: if a leg leaves the place where they end, they've been there before.
@@ -143,6 +145,10 @@ pub fn Plan.legs(self) -> List<PathId> {
       @paths.get(next) is some(leg) and leg.kind is :leg and leg.from == from and not legs.has(next)
     }
 
+    invariant every i in 0..legs.size {
+      @reached(legs, i) is some(passed) and not leaving.has(passed)
+    }
+
     invariant every _, path in @paths {
       if path.kind is :leg and not leaving.has(path.from) {
         any i in 0..legs.size { @reached(legs, i) == path.from }
@@ -161,6 +167,10 @@ pub fn Plan.route(self) -> List<WaypointId> {
   claim result.size == @legs().size + 1 and result[0] == @start
   claim every i, id in @legs() {
     @paths.get(id) is some(leg) and leg.from == result[i] and leg.to == result[i + 1]
+  }
+
+  claim every i in 0..result.size - 1 {
+    every j in 0..i { result[i] != result[j] }
   }
 
   // No waypoint that's on a leg is left out, and so none escapes the limit.

@@ -60,6 +60,13 @@ pub fn of(plan: Plan, is_approved: Bool, outing: Outing) -> Timetable {
     is_reached_safely(plan, result.rows[i - 1], result.rows[i])
   }
 
+  // The party never leaves the legs, or stops, without a warning, and no other row has one.
+  claim if outing.way(plan) is some(way) {
+    every i, row in result.rows {
+      outing.goes_on_or_is_warned(plan, way.steps[..i], way.steps.get(i), row.blocked_leg)
+    }
+  }
+
   claim every row in result.rows {
     is_real(plan, outing.pace, row.arrival, row.retreat)
       and is_quickest(plan, outing.pace, row.arrival, row.retreat)
