@@ -133,6 +133,8 @@ li.path:has(.closure) > .facts { flex-basis: 22rem }
 
 @media print {
   .shell > header, .traverse :is(button, [role=tablist]) { display: none }
+  /* On paper the columns go by their contents, so a long retreat would squeeze it. */
+  .blocked-leg { min-width: 14rem }
 }
 
 /* The list of traverses. A card's link covers the whole of it. */
