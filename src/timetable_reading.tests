@@ -98,24 +98,54 @@ fn read_timetable(tab: BrowserTab, plan: Plan, outing: Outing) {
   }
 }
 
-test "a timetable reads as the way that the party takes, and warns of what turns it aside" (
-  moves: [Move; 16],
-) {
-  set_time_limit(5m)
-  play(() => {
-    team = with_one_section()
-    for name in ["Col", "Peak", "Tarn"] {
-      make(team, Move { deed: :divide, pick: 1, other: 1 }, name)
-    }
+// Returns the timetable's places and warnings after the last move.
+fn read_after_each(moves: [Move]) -> List<Text> {
+  team = with_one_section()
+  for name in ["Col", "Peak", "Tarn"] {
+    make(team, Move { deed: :divide, pick: 1, other: 1 }, name)
+  }
 
-    // There's a leg before its first waypoint and one after its last, for a way round to use.
-    expect team.route_names() == ["Start", "Hut", "Tarn", "Peak", "Col", "End"]
-    outing = team.outing("Hut", "Col")
-    tab = team.open(team.ann, "outings&outing={Int(team.add_outing(outing))}")
-    for number, move in moves {
-      make(team, move, "New {number.zero_pad(2)}")
-      wait(2s)
-      read_timetable(tab, team.plan(), outing)
-    }
+  // There's a leg before its first waypoint and one after its last, for a way round to use.
+  expect team.route_names() == ["Start", "Hut", "Tarn", "Peak", "Col", "End"]
+  outing = team.outing("Hut", "Col")
+  tab = team.open(team.ann, "outings&outing={Int(team.add_outing(outing))}")
+  for number, move in moves {
+    make(team, move, "New {number.zero_pad(2)}")
+    wait(2s)
+    read_timetable(tab, team.plan(), outing)
+  }
+
+  tab.texts(css(".timetable td:first-child"))
+}
+
+test "a timetable reads as the way taken, and warns of what turns it aside" (moves: [Move; 16]) {
+  set_time_limit(5m)
+  play(() => { _ = read_after_each(moves) })
+}
+
+test "it tells which of two equally quick side paths is taken" {
+  play(() => {
+    deeds: List<Deed> = [:add_beside, :add_beside, :close_leg]
+    rows = read_after_each(deeds.map(deed => Move { deed, pick: 1, other: 0 }))
+    expect rows[1] is "05:10 Tarn by New 00" | "05:10 Tarn by New 01"
+  })
+}
+
+test "a way round that comes back past a closed leg doesn't warn of it again" {
+  play(() => {
+    // The second side path is from Hut to Col.
+    rows = read_after_each([
+      Move { deed: :add_beside, pick: 1, other: 0 },
+      Move { deed: :add_side_path, pick: 2, other: 3 },
+      Move { deed: :close_leg, pick: 1, other: 0 },
+      Move { deed: :close_leg, pick: 2, other: 0 },
+    ])
+
+    expect rows == [
+      "05:00 Hut Hut – Tarn is closed New 02",
+      "05:10 Tarn by New 00 Tarn – Peak is closed New 03",
+      "05:20 Hut by New 00",
+      "05:50 Col by New 01",
+    ]
   })
 }
