@@ -24,10 +24,10 @@ Proved for every plan, counting every exit as open:
 Proved for every outing, on every plan:
 - The party's way starts at its first waypoint, and keeps to open paths that have times. The timetable has a row for the start and for each step, timed at the party's pace with each path rounded up.
 - Every row but the first has the path that the party takes to it, which leads there from the row before, is open and has times.
-- Wherever the party is further along its route than before, short of its last waypoint, it takes the next leg, unless that's closed or untimed. Just those rows have a warning, which is of that leg. So a party that has to stop is warned there, given that its outing runs forward.
+- Wherever the party is further along its route than before, short of its last waypoint, it takes the next leg, or else that leg is closed or untimed and the row warns of it. No other row has a warning. So a party that has to stop is warned there, given that its outing runs forward.
 - A row's retreat leads along such paths to an exit, and doesn't end until that's open. Its duration is the walk at that pace, and the wait.
 - Nothing gets the party to an open exit sooner, by any way or after any wait, and a row is left without a retreat only if it has none.
-- A way round is the quickest to any of the waypoints that it may rejoin, and goes to the earliest on a tie. That the party takes one whenever it's warned and there is one, and may rejoin just the later waypoints up to its last, is only tested.
+- A way round is the quickest to any of the waypoints that it may rejoin, and goes to the earliest on a tie. That the party looks for one after each warning, and may rejoin just the later waypoints up to its last, is only tested.
 - It's good to go just when the plan is approved, the way gets to its last waypoint, and every row's retreat is within the limit. The verdict's words, and that the page and the list go by the saved approval, are only tested.
 - A party that sets out at its "Leave by" time finds the exit open. That it's the last such time on the right day is only tested, and so is a row's direction, apart from "Safe exit".
 
