@@ -1,7 +1,7 @@
 # Notes
 
 ## Open questions
-There are none.
+- Should a guide be able to take back the last reason on a path in someone else's section? The ticket lets them take back a reason "whichever section the path is in", but that one would reopen the path, which only its section's guide may do. For now it's refused, so the reason stays until the path has another or is reopened.
 
 ## Rules that must always hold
 Who may see and do what:
@@ -14,6 +14,8 @@ Who may see and do what:
 - Only a section's guide enters its waypoints, paths and times. The waypoints where sections start and end are set by the head guide, and the guides on either side may edit them too.
 - Any guide can close any path in any section, in their own name and with a reason.
 - Only a section's guide can reopen its paths, or remove one that's closed. Being head guide, or having closed it, isn't enough.
+- A guide takes back only a reason that they gave themselves. Being head guide, or the section's guide, makes no difference.
+- Taking one back leaves every other reason as it was, on that path and on all the others.
 - A path is never reopened by someone who hasn't been shown every reason for closing it.
 - Nobody but its section's guide can add a path with the same ends as a closed one, even by joining two legs.
 
@@ -48,6 +50,11 @@ Approval:
 - The limit binds at waypoints only, even after one is removed. Between them the time is an estimate, so a leg that's over the limit gets a caution, which the head guide is shown before approving.
 - Places off the route are given retreats too, but the limit is only enforced for them when they're on an outing's way.
 - A closure blocks both directions. Any guide can add further reasons, and each is a closure with its own time and entry in the history. Only an exact repeat of a reason that this guide already has on that path is refused. A reopening lifts them all.
+- A guide may take back their own reason, in any section. That removes the approval, and adds an entry to the history, where the closing's entry stays. If the reason has already gone, nothing changes.
+- "Take back" stands beside a person's own reason wherever reasons are listed with their authors, but isn't printed. It asks first, quoting the reason, and says so if the approval will go.
+- Taking back a path's last reason reopens it, so only its section's guide can, and only once they've been told that it will. If it becomes the last after they were asked, they have to choose it again. Anyone else is told who can reopen the path, and is offered "Add a reason", which is how a mistyped one is put right.
+- A reason that's given again is a new one, with a new time, so a screen that still shows the old one can't take it back.
+- Each half of a divided leg has its own reasons to take back. If a guide closed two legs in the same words at different times, the joined leg has both reasons, and each is taken back by itself.
 - Removing a waypoint joins its legs, and adds up their times. If either had none, or a sum is over 24 hours, the joined leg has to be timed again.
 - While a waypoint is an exit, only a head guide who can edit it anyway may change its name or altitude. Its guide is told that the head guide must unmark it first, and can still edit its note.
 - A waypoint can't be removed while it's an exit, while a side path joins it, or while the joined leg would have the same ends as another section's closed path.
