@@ -74,12 +74,22 @@ pub fn only_neighbours_edit_shared(was: Traverse?, now: Traverse?, user_id: Str)
 }
 
 // The guide is whoever had the section before the change, so one change can't take it and reopen.
-pub fn others_closures_stay(was: Traverse?, now: Traverse?, user_id: Str) -> Bool {
+pub fn others_paths_stay_closed(was: Traverse?, now: Traverse?, user_id: Str) -> Bool {
   (some(before), some(after)) = (was, now) else return true
   before.plan.paths.all((id, path) => {
     guides(before.plan, user_id, path.section)
       or path.closures.is_empty()
-      or (after.plan.paths.get(id) is some(kept) and path.closures.all(it => kept.closures.has(it)))
+      or (after.plan.paths.get(id) is some(kept) and not kept.closures.is_empty())
+  })
+}
+
+// Someone else's reason goes only along with all the rest, when the path is reopened or removed.
+// The rule above says who may do that.
+pub fn others_reasons_stay(was: Traverse?, now: Traverse?, user_id: Str) -> Bool {
+  (some(before), some(after)) = (was, now) else return true
+  before.plan.paths.all((id, path) => {
+    kept = after.plan.paths.get(id) else return true
+    kept.closures.is_empty() or path.closures.all(it => it.by == user_id or kept.closures.has(it))
   })
 }
 

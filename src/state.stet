@@ -114,11 +114,18 @@ pub State is saved_state.Stored {
     proved require kept_shared_stay
 
     closures_stay = traverses.all_changes(before.traverses, (_, was, now) => {
-      rules.others_closures_stay(was, now, user_id)
+      rules.others_paths_stay_closed(was, now, user_id)
     })
 
     kept_closures_stay = tx.keeps_rule("only a section's guide reopens its paths", closures_stay)
     proved require kept_closures_stay
+
+    reasons_stay = traverses.all_changes(before.traverses, (_, was, now) => {
+      rules.others_reasons_stay(was, now, user_id)
+    })
+
+    kept_reasons_stay = tx.keeps_rule("nobody takes back someone else's reason", reasons_stay)
+    proved require kept_reasons_stay
 
     no_way_round = traverses.all_changes(before.traverses, (_, was, now) => {
       rules.nothing_is_beside_others_closed(was, now, user_id)

@@ -150,7 +150,8 @@ test "only a section's guide reopens its paths" {
   expect broken_by_edit("head", closed, it => set_closures(edit it, ["bo", "head"])) == ""
   expect broken_by_edit(each("bo", "head"), closed, it => set_closures(edit it, []))
     .contains("reopens")
-  expect broken_by_edit("head", closed, it => set_closures(edit it, ["head"])).contains("reopens")
+  expect broken_by_edit("head", closed, it => set_closures(edit it, ["head"]))
+    .contains("someone else's reason")
 
   taken_and_reopened = broken_by_edit("head", closed, it => {
     it.plan.sections[0].guide_id = "head"
@@ -158,6 +159,20 @@ test "only a section's guide reopens its paths" {
   })
 
   expect taken_and_reopened.contains("reopens")
+}
+
+test "a guide takes back only their own reason, even in their own section" {
+  guides: List<Str> = ["ann", "bo", "head"]
+  var closed = sample()
+  set_closures(edit closed, guides)
+  (user_id, author) = (each("ann", "bo", "head"), each("ann", "bo", "head"))
+  broken =
+    broken_by_edit(user_id, closed, it => set_closures(edit it, guides.filter(by => by != author)))
+  if user_id == author {
+    expect broken == ""
+  } else {
+    expect broken.contains("someone else's reason")
+  }
 }
 
 // Adds a side path to a section, with the same ends as Ann's leg.
