@@ -3,7 +3,7 @@
 import calls
 import server/backend { Tx, User }
 import ../share/outing { AuthoredOuting, OutingId }
-import ../share/plan { Path, PathId, Place, Plan, Section, SectionId, Waypoint, WaypointId }
+import ../share/plan { Closure, Path, PathId, Place, Plan, Section, SectionId, Waypoint, WaypointId }
 import ./account
 import ./roles { Role }
 import ./state { State, Traverse }
@@ -49,6 +49,13 @@ pub fn own_path(db: State, tx: Tx, plan: Plan, id: PathId, deed: Str) -> Path {
   found = path(plan, id)
   check_own_section(db, tx, plan, found.section, deed)
   found
+}
+
+// Being head guide, or the section's guide, makes no difference here.
+pub fn check_own_reason(db: State, tx: Tx, closure: Closure) {
+  if closure.by != tx.user_id {
+    fail calls.forbidden("Only {account.name_of(db, closure.by)} can take back that reason.")
+  }
 }
 
 // Entering a closed path a second time would reopen it in all but name.

@@ -74,6 +74,8 @@ fn set_up_users(name: Str) -> Customer {
 // The test can't make up requests whose ids have to agree, so it starts from these.
 fn use_each_route(team: Company) {
   team.close(team.bo, "Hut", "Road")
+  team.close(team.bo, "Hut", "Road", "Ice")
+  team.take_back(team.bo, "Hut", "Road", 1)
   team.reopen(team.ann, "Hut", "Road")
   team.set_times(team.ann, "Hut", "Road", 50, 100)
   outing = team.add_outing(team.outing("Start", "End"))

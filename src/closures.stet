@@ -1,4 +1,4 @@
-// Any guide can close a path, and only its section's guide can reopen it.
+// Any guide can close a path or take back their reason, and only its section's guide can reopen it.
 import calls { Seen }
 import server/backend { Tx }
 import ../share/plan { Closure, Path, PathId, Reason }
@@ -35,6 +35,39 @@ export mutation close(edit db: State, edit tx: Tx, id: Text, path_id: PathId, re
   path.closures.push(Closure { by: tx.user_id, at: tx.now, reason })
   plan.paths[path_id] = path
   history.save_plan(edit db, tx, id, plan, :closing, summary)
+}
+
+// The reason is sent with its time, which tells it from the same words given later. `means_to_reopen`
+// says that the guide was told that it's the path's last.
+export mutation take_back(
+  edit db: State,
+  edit tx: Tx,
+  id: Text,
+  path_id: PathId,
+  closure: Closure,
+  means_to_reopen: Bool,
+) {
+  var plan = access.traverse(db, id).plan
+  var path = access.path(plan, path_id)
+  access.check_own_reason(db, tx, closure)
+  if not path.closures.has(closure) { return }
+
+  title = plan.title(path)
+  path.closures.retain(it => it != closure)
+  if not path.is_closed() {
+    deed = "reopen {title}, so you can't take back its last reason"
+    access.check_own_section(db, tx, plan, path.section, deed)
+
+    // Two guides who gave the same warning might each be counting on the other's to stay.
+    if not means_to_reopen {
+      fail calls.invalid("That's now the last reason, so taking it back would reopen {title}.")
+    }
+  }
+
+  topic: history.Topic = if path.is_closed() { :closing } else { :reopening }
+  plan.paths[path_id] = path
+  summary = "Took back a reason for closing {title}: {closure.reason}"
+  history.save_plan(edit db, tx, id, plan, topic, summary)
 }
 
 export mutation reopen(

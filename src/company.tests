@@ -4,7 +4,7 @@ import test_tabs { BrowserTab }
 import server/scenarios { Call, TestClient }
 import ../share/hours { Hours }
 import ../share/outing { Outing, OutingId }
-import ../share/plan { PathId, Place, Plan, Times, WaypointId }
+import ../share/plan { Closure, PathId, Place, Plan, Times, WaypointId }
 import ../share/sketch { clock_time, open_between }
 import ./account { signed_in }
 import ./approvals
@@ -157,6 +157,16 @@ pub fn Company.close(self, guide: TestClient, from: Str, to: Str, reason: Str = 
 pub fn Company.reopen(self, guide: TestClient, from: Str, to: Str) {
   id = @path(from, to)
   guide.send(Server.closures.reopen(@id, id, Seen.of(@plan().path(id).closures)))
+}
+
+pub fn Company.closures(self, from: Str, to: Str) -> List<Closure> {
+  @plan().path(@path(from, to)).closures
+}
+
+// Takes back the reason at this position in the path's list, from a screen that's up to date.
+pub fn Company.take_back(self, guide: TestClient, from: Str, to: Str, position: Int) {
+  listed = @closures(from, to)
+  guide.send(Server.closures.take_back(@id, @path(from, to), listed[position], listed.size == 1))
 }
 
 // Why the path is closed, which is empty if it's open.
