@@ -3,6 +3,9 @@
 
 pub type Person = head | ann | bo
 
+// A reason for a closure. Each change is made at a later tick than the one before.
+pub data Given { by: Person, why: Text, tick: Int }
+
 // Sections are numbered from 0. A leg's name is "".
 pub data Way {
   name: Text,
@@ -10,7 +13,7 @@ pub data Way {
   to: Text,
   section: Int,
   times: (Int, Int)?,
-  closed_by: List<(Person, Text)> = [],  // Who, and why.
+  closed_by: List<Given> = [],
 }
 
 pub data Part { guide: Person, end: Text }
@@ -31,7 +34,8 @@ pub data Trip { name: Text, author: Person, first: Text?, last: Text?, pace: Int
 pub data Model { name: Text, ground: Ground, trips: List<Trip>, is_approved: Bool, entries: Int }
 
 pub type Change =
-  | close(Way, Text)
+  | close(Way, Text, Int)  // Why, and at which tick.
+  | take_back(Way, Given)
   | reopen(Way)
   | time(Way, (Int, Int))
   | divide(Way, Text, (Int, Int), (Int, Int)?)
@@ -89,6 +93,7 @@ pub fn Model.after(self, by: Person, change: Change, is_stale: Bool) -> Model? {
 
 fn needs_fresh_screen(change: Change) -> Bool {
   match change {
+    :take_back(way, given) => way.closed_by == [given]
     :reopen(way) => not way.closed_by.is_empty()
     :remove_waypoint(_) | :remove_path(_) | :set_exit(_, _) | :add_section(_) => true
     :remove_section(_) | :approve | :remove_outing(_) => true
@@ -99,7 +104,8 @@ fn needs_fresh_screen(change: Change) -> Bool {
 // Someone who has the right to ask for this change, who is `preferred` if they do.
 pub fn Ground.who_may(self, change: Change, preferred: Person) -> Person {
   match change {
-    :close(_, _) | :add_outing(_) => preferred
+    :close(_, _, _) | :add_outing(_) => preferred
+    :take_back(_, given) => given.by
     :change_outing(trip, _) | :remove_outing(trip) => if preferred is :head {
       :head
     } else {
@@ -121,14 +127,14 @@ pub fn Ground.sort(edit self) {
   @ways.sort_by(way => (way.from[..], way.to[..], way.name[..]))
 }
 
-// Each is listed once, though a guide may have closed both halves of a joined leg for one reason.
-pub fn in_order(closed_by: [(Person, Text)]) -> List<(Person, Text)> {
-  var listed = List<(Person, Text)>()
+// A reason that's on both halves of a joined leg, from before they were divided, is listed once.
+fn each_once(closed_by: [Given]) -> List<Given> {
+  var listed = List<Given>()
   for one in closed_by {
     if not listed.has(one) { listed.push(one) }
   }
 
-  listed.sorted_by(it => (Int(it.0), it.1[..]))
+  listed
 }
 
 pub fn Ground.sections_at(self, at: Text) -> List<Int> {
@@ -158,9 +164,13 @@ fn Way.touches(self, at: Text) -> Bool { @from == at or @to == at }
 
 fn Ground.apply(edit self, by: Person, change: Change) -> Bool {
   match change {
-    :close(way, reason) if way.closed_by.has((by, reason)) => return false
-    :close(way, reason) =>
-      @replace(way, [Way { ..way, closed_by: in_order(way.closed_by + [(by, reason)]) }])
+    :close(way, why, _) if way.closed_by.any(it => it.by == by and it.why == why) => return false
+    :close(way, why, tick) =>
+      @replace(way, [Way { ..way, closed_by: way.closed_by + [Given { by, why, tick }] }])
+    :take_back(way, given) if way.closed_by == [given] and @parts[way.section].guide != by =>
+      return false
+    :take_back(way, given) =>
+      @replace(way, [Way { ..way, closed_by: way.closed_by.filter(it => it != given) }])
     :reopen(way) => @replace(way, [Way { ..way, closed_by: [] }])
     :time(way, times) => @replace(way, [Way { ..way, times }])
     :divide(way, name, before, after) => {
@@ -256,7 +266,7 @@ fn Ground.remove_waypoint(edit self, by: Person, at: Text) -> Bool {
     else => none
   }
 
-  closed_by = in_order(first.closed_by + second.closed_by)
+  closed_by = each_once(first.closed_by + second.closed_by)
   whole = Way { ..first, to: second.to, times, closed_by }
   @replace(first, [])
   @replace(second, [])

@@ -2,7 +2,7 @@
 // server has to accept just those that the model does, and end up with the same traverse.
 import calls { Edit, Seen }
 import random
-import server/scenarios { Reply, TestClient }
+import server/scenarios { Reply, TestClient, wait }
 import ../share/hours { Hours, since_midnight }
 import ../share/outing { Outing, OutingId }
 import ../share/plan { Closure, Path, PathId, Place, Plan, Section, Times, WaypointId }
@@ -12,7 +12,7 @@ import ./approvals
 import ./closures
 import ./company { Company, place, times, with_exits }
 import ./main { play }
-import ./model { Change, Ground, Model, Part, Person, Trip, Way, in_order }
+import ./model { Change, Given, Ground, Model, Part, Person, Trip, Way }
 import ./outings
 import ./paths { Details, SidePath }
 import ./sections { Assignment }
@@ -21,6 +21,7 @@ import ./waypoints
 
 type Deed =
   | close
+  | take_back
   | reopen
   | time
   | divide
@@ -81,7 +82,7 @@ fn make_moves(team: Company, moves: [Move]) -> List<(Deed, Bool)> {
   ids: List<Text> = [head_id, team.ann_id, team.bo_id]
   var model = as_model(before, ids)
   for number, move in moves {
-    change = choose_change(model, move, "New {number}")
+    change = choose_change(model, move, "New {number}", wait_for_next_tick())
     by = if move.manner is :as_is { move.by } else { model.ground.who_may(change, move.by) }
     expected = model.after(by, change, move.manner is :stale)
     who = [copy team.head, copy team.ann, copy team.bo][Int(by)]
@@ -111,11 +112,19 @@ fn make_moves(team: Company, moves: [Move]) -> List<(Deed, Bool)> {
   outcomes
 }
 
+// A tick is long enough for one move, so the model knows when each reason was given.
+const tick_ms = 10_000
+
+fn wait_for_next_tick() -> Int {
+  wait(Duration.from_ms(tick_ms - Clock.now().ms() % tick_ms))
+  Clock.now().ms() / tick_ms
+}
+
 fn choose<T: Copy + Owned>(options: [T], pick: u8) -> T { options[Int(pick) % options.size] }
 
 const reasons: List<Text> = ["Ice", "ice", "Bridge gone"]
 
-fn choose_change(model: Model, move: Move, fresh_name: Text) -> Change {
+fn choose_change(model: Model, move: Move, fresh_name: Text, tick: Int) -> Change {
   ground = model.ground
   if ground.parts.is_empty() {
     return :add_section(Part { guide: move.by, end: fresh_name })
@@ -144,7 +153,13 @@ fn choose_change(model: Model, move: Move, fresh_name: Text) -> Change {
     :close => :close(
       if other % 2 == 0 { way } else { choose(closed + tracks + [way], pick) },
       choose(reasons, other),
+      tick,
     )
+    :take_back => {
+      from = choose(closed + [way], other)
+      gone = Given { by: move.by, why: choose(reasons, other), tick: 0 }
+      :take_back(from, choose(from.closed_by + from.closed_by + [gone], pick))
+    }
     :reopen => :reopen(choose(closed + [way], other))
     :time => :time(choose(closed + [way], other), pace)
     :divide => :divide(
@@ -191,6 +206,10 @@ fn choose_change(model: Model, move: Move, fresh_name: Text) -> Change {
 // `ids` has each Person's id.
 fn person(ids: [Text], id: Text) -> Person { Person.all[ids.find(id) else never] }
 
+fn as_given(ids: [Text], closure: Closure) -> Given {
+  Given { by: person(ids, closure.by), why: closure.reason, tick: closure.at.ms() / tick_ms }
+}
+
 fn as_way(plan: Plan, ids: [Text], path: Path) -> Way {
   Way {
     name: path.name() else "",
@@ -198,7 +217,7 @@ fn as_way(plan: Plan, ids: [Text], path: Path) -> Way {
     to: plan.place(path.to).name,
     section: plan.sections.find_where(it => it.id == path.section) else never,
     times: path.times.map(it => (Int(it.out), Int(it.back))),
-    closed_by: in_order(path.closures.map(it => (person(ids, it.by), Text(it.reason)))),
+    closed_by: path.closures.map(it => as_given(ids, it)),
   }
 }
 
@@ -275,7 +294,13 @@ fn send(who: TestClient, sheet: Sheet, ids: [Text], change: Change, is_stale: Bo
   (id, plan) = (sheet.id, sheet.plan)
   settings = Settings { name: sheet.name, limit: plan.limit }
   match change {
-    :close(way, reason) => who.post_call(Server.closures.close(id, path_id(plan, ids, way), reason))
+    :close(way, why, _) => who.post_call(Server.closures.close(id, path_id(plan, ids, way), why))
+    :take_back(way, given) => {
+      path = path_id(plan, ids, way)
+      gone = Closure { by: ids[Int(given.by)], at: Moment.epoch(), reason: given.why }
+      closure = plan.path(path).closures.first_where(it => as_given(ids, it) == given) else gone
+      who.post_call(Server.closures.take_back(id, path, closure, not is_stale))
+    }
     :reopen(way) => {
       path = path_id(plan, ids, way)
       who.post_call(Server.closures.reopen(id, path, seen(is_stale, plan.path(path).closures, [])))
