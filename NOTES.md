@@ -52,7 +52,7 @@ Approval:
 - A closure blocks both directions. Any guide can add further reasons, and each is a closure with its own time and entry in the history. Only an exact repeat of a reason that this guide already has on that path is refused. A reopening lifts them all.
 - A guide may take back their own reason, in any section. That removes the approval, and adds an entry to the history, where the closing's entry stays. If the reason has already gone, nothing changes.
 - "Take back" stands beside a person's own reason wherever reasons are listed with their authors, but isn't printed. It asks first, quoting the reason, and says so if the approval will go.
-- Taking back a path's last reason reopens it, so only its section's guide can, and only once they've been told that it will. If it becomes the last after they were asked, they have to choose it again. Anyone else is told who can reopen the path, and is offered "Add a reason", which is how a mistyped one is put right.
+- Taking back a path's last reason reopens it, so only its section's guide can, and only once they've been told that it will. If it becomes the last while they're being asked, or stops being, they're told and have to press again. Anyone else is told who can reopen the path, and is offered "Add a reason", which is how a mistyped one is put right.
 - A reason that's given again is a new one, with a new time, so a screen that still shows the old one can't take it back.
 - Each half of a divided leg has its own reasons to take back. If a guide closed two legs in the same words at different times, the joined leg has both reasons, and each is taken back by itself.
 - Removing a waypoint joins its legs, and adds up their times. If either had none, or a sum is over 24 hours, the joined leg has to be timed again.

@@ -22,6 +22,7 @@ fieldset[name=code] { display: contents }
 .welcome hgroup svg { width: 3.5rem; height: 3.5rem; color: var(--primary-text) }
 
 .form-dialog { width: 32rem }
+.form-dialog p { overflow-wrap: anywhere }
 .field-pair { display: grid; grid-template-columns: 1fr 1fr; gap: 1rem; align-items: start }
 footer > .apart { margin-inline-end: auto }
 

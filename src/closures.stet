@@ -37,15 +37,15 @@ export mutation close(edit db: State, edit tx: Tx, id: Text, path_id: PathId, re
   history.save_plan(edit db, tx, id, plan, :closing, summary)
 }
 
-// The reason is sent with its time, which tells it from the same words given later. `means_to_reopen`
-// says that the guide was told that it's the path's last.
+// The reason is sent with its time, which tells it from the same words given later. `is_last` is
+// whether the guide was told that the path would reopen.
 export mutation take_back(
   edit db: State,
   edit tx: Tx,
   id: Text,
   path_id: PathId,
   closure: Closure,
-  means_to_reopen: Bool,
+  is_last: Seen<Bool>,
 ) {
   var plan = access.traverse(db, id).plan
   var path = access.path(plan, path_id)
@@ -59,9 +59,7 @@ export mutation take_back(
     access.check_own_section(db, tx, plan, path.section, deed)
 
     // Two guides who gave the same warning might each be counting on the other's to stay.
-    if not means_to_reopen {
-      fail calls.invalid("That's now the last reason, so taking it back would reopen {title}.")
-    }
+    is_last.check_unchanged(true, "That's now the last reason, so this would reopen {title}.")
   }
 
   topic: history.Topic = if path.is_closed() { :closing } else { :reopening }

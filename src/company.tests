@@ -166,7 +166,8 @@ pub fn Company.closures(self, from: Str, to: Str) -> List<Closure> {
 // Takes back the reason at this position in the path's list, from a screen that's up to date.
 pub fn Company.take_back(self, guide: TestClient, from: Str, to: Str, position: Int) {
   listed = @closures(from, to)
-  guide.send(Server.closures.take_back(@id, @path(from, to), listed[position], listed.size == 1))
+  is_last = Seen.of(listed.size == 1)
+  guide.send(Server.closures.take_back(@id, @path(from, to), listed[position], is_last))
 }
 
 // Why the path is closed, which is empty if it's open.

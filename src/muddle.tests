@@ -299,7 +299,7 @@ fn send(who: TestClient, sheet: Sheet, ids: [Text], change: Change, is_stale: Bo
       path = path_id(plan, ids, way)
       gone = Closure { by: ids[Int(given.by)], at: Moment.epoch(), reason: given.why }
       closure = plan.path(path).closures.first_where(it => as_given(ids, it) == given) else gone
-      who.post_call(Server.closures.take_back(id, path, closure, not is_stale))
+      who.post_call(Server.closures.take_back(id, path, closure, Seen.of(not is_stale)))
     }
     :reopen(way) => {
       path = path_id(plan, ids, way)

@@ -1,5 +1,6 @@
 // A guide takes back a reason for a closure. In the example, Notch couloir leads from The Notch to
 // Bivouac. It's in Bo's section, and so is the leg from The Notch to Eagle Col.
+import calls { Seen }
 import tasks
 import server/scenarios { anonymous, wait }
 import ./closures
@@ -9,6 +10,8 @@ import ./main { play }
 import ./waypoints
 
 with scenarios
+
+const not_last = Seen.of(false)
 
 fn newest_entries(team: Company, count: Int) -> List<Text> {
   lines = team.head.send(Server.history.list(team.id, none))
@@ -31,7 +34,7 @@ test "nobody takes back someone else's reason, even one in the same words as the
     }
 
     couloir = team.path("The Notch", "Bivouac")
-    taking_cys = Server.closures.take_back(team.id, couloir, given[1], false)
+    taking_cys = Server.closures.take_back(team.id, couloir, given[1], not_last)
     expect anonymous().post_call(taking_cys).status() == 401
     expect team.sheet() == before
 
@@ -52,7 +55,7 @@ test "each half of a divided leg has a reason of its own to take back" {
     team.close(team.ann, "The Notch", "Eagle Col", "Ice")
     (whole, given) = (team.path("The Notch", "Eagle Col"), team.closures("The Notch", "Eagle Col"))
     divide_at_pillar(team)
-    expect team.ann.send(Server.closures.take_back(team.id, whole, given[1], false)) fails e
+    expect team.ann.send(Server.closures.take_back(team.id, whole, given[1], not_last)) fails e
       and e.message.contains("has just been divided")
 
     team.take_back(team.ann, "The Notch", "Pillar", 1)
@@ -93,7 +96,7 @@ test "taking back a reason that has gone changes nothing, even if it has been gi
 
     team.approve()
     before = team.sheet()
-    team.ann.send(Server.closures.take_back(team.id, leg, ice, false))
+    team.ann.send(Server.closures.take_back(team.id, leg, ice, not_last))
     expect team.sheet() == before
   })
 }
@@ -126,7 +129,8 @@ test "three guides who each count on the others' reasons don't reopen a path bet
     (couloir, given) = (team.path("The Notch", "Bivouac"), team.closures("The Notch", "Bivouac"))
     statuses = simulate(only: [], () => {
       tasks.map_index(3, i => {
-        guides[i].post_call(Server.closures.take_back(team.id, couloir, given[i], false)).status()
+        guides[i].post_call(Server.closures.take_back(team.id, couloir, given[i], not_last))
+          .status()
       })
     })
 

@@ -1,4 +1,4 @@
-// Closing a path, with a look at what that would do, and reopening it.
+// Closing a path, with a look at what that would do, taking back a reason, and reopening it.
 import calls
 import icons { Icon }
 import locale
@@ -15,6 +15,9 @@ import ./survey { Survey, time_or_no_way }
 // The traverse and the path that this guide has chosen to close.
 var closing: (Text, PathId)? = none
 
+// The same for the reason that they've chosen to take back.
+var taking_back: (Text, PathId, Closure)? = none
+
 pub view ClosureNotes(sheet: Sheet, id: PathId) {
   live path = sheet.plan.path(id)
 
@@ -22,6 +25,16 @@ pub view ClosureNotes(sheet: Sheet, id: PathId) {
     <small class="closure">
       "Closed by {name_of(sheet, closure.by)}: {closure.reason} "
       <span class="muted">{locale.date_time(closure.at)}</span>
+      if closure.by == sheet.rights.user_id {
+        " "
+        <button
+          class="ghost small"
+          aria-label="Take back “{closure.reason}”: {sheet.plan.title(@path)}"
+          on.click={@taking_back = (sheet.id, id, closure)}
+        >
+          <Icon name={icons.undo_2}/>"Take back"
+        </button>
+      }
     </small>
   }
   if @path.is_closed() and not sheet.rights.sections.has(@path.section) {
@@ -61,14 +74,18 @@ pub view CloseDialog(sheet: Sheet) {
     if sheet.plan.paths.has(id) {
       <CloseForm sheet={sheet} id={id} on.close={@closing = none}/>
     } else {
-      <FormDialog title="The path hasn't been closed" on.close={@closing = none}>
-        <p>
-          "Its guide has just divided, joined or removed it. Find it again in the plan as it is now."
-        </p>
-        <footer><button class="primary" on.click={@closing = none}>"Look again"</button></footer>
-      </FormDialog>
+      <PathHasGone title="The path hasn't been closed" on.close={@closing = none}/>
     }
   }
+}
+
+view PathHasGone(title: Str, on.close) {
+  <FormDialog title={title} on.close={on.close()}>
+    <p>
+      "Its guide has just divided, joined or removed it. Find it again in the plan as it is now."
+    </p>
+    <footer><button class="primary" on.click={on.close()}>"Look again"</button></footer>
+  </FormDialog>
 }
 
 view CloseForm(sheet: Sheet, id: PathId, on.close) {
@@ -131,4 +148,56 @@ fn with_closed(take plan: Plan, id: PathId) -> Plan {
   }
 
   plan
+}
+
+// Draw this once on a traverse's screen too, so that the question outlasts its row.
+pub view TakeBackDialog(sheet: Sheet) {
+  if @taking_back is some((traverse_id, id, closure)) and traverse_id == sheet.id {
+    if sheet.plan.paths.has(id) {
+      <TakeBackForm sheet={sheet} id={id} closure={closure} on.close={@taking_back = none}/>
+    } else {
+      <PathHasGone title="The reason hasn't been taken back" on.close={@taking_back = none}/>
+    }
+  }
+}
+
+view TakeBackForm(sheet: Sheet, id: PathId, closure: Closure, on.close) {
+  live path = sheet.plan.path(id)
+  live title = sheet.plan.title(@path)
+  live is_last = @path.closures == [closure]
+  live decision = calls.deciding_on(@is_last)
+
+  if @is_last and not sheet.rights.sections.has(@path.section) {
+    <FormDialog title="The last reason has to stay" on.close={on.close()}>
+      <form on.submit={@closing = (sheet.id, id); on.close()}>
+        <p>
+          "Taking back “{closure.reason}” would reopen {@title}, and only "
+          "{guide_of(sheet, @path)} can do that. To correct it, add the right reason first."
+        </p>
+        <FormButtons submit="Add a reason" on.cancel={on.close()}/>
+      </form>
+    </FormDialog>
+  } else {
+    <FormDialog title="Take back your reason?" on.close={on.close()}>
+      <form
+        on.submit={
+          await Server.closures.take_back(sheet.id, id, closure, @decision.seen)
+          await on.close()
+        }
+      >
+        <p>"You closed {@title} for “{closure.reason}”."</p>
+        if @is_last {
+          <p class="alert warning">
+            "It's the last reason, so the path will reopen, and retreats will use it again."
+          </p>
+        }
+        if @path.closures.has(closure) {
+          <ApprovalWarning sheet={sheet}/>
+        } else {
+          <p>"That reason has already gone."</p>
+        }
+        <FormButtons submit="Take back" on.cancel={on.close()}/>
+      </form>
+    </FormDialog>
+  }
 }

@@ -4,7 +4,7 @@ import widgets/tabs
 import ../../share/words
 import ../../src/traverses { Sheet }
 import ./approval_banner { ApprovalBanner }
-import ./closure_forms { CloseDialog }
+import ./closure_forms { CloseDialog, TakeBackDialog }
 import ./history_tab { HistoryTab }
 import ./layout { Shell }
 import ./outings_tab { OutingsTab }
@@ -52,6 +52,7 @@ view TraverseScreen(
     </tabs.Panel>
   </main>
   <CloseDialog sheet={@sheet}/>
+  <TakeBackDialog sheet={@sheet}/>
 }
 
 view Heading(sheet: Sheet) {
