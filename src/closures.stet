@@ -89,7 +89,13 @@ export mutation reopen(
   var plan = access.traverse(db, id).plan
   var path = access.own_path(db, tx, plan, path_id, "reopen its paths")
   if not path.is_closed() { return }
-  seen.check_unchanged(path.closures, "It has been closed for another reason. Read that first.")
+  news = if path.closures.all(closure => seen.value.has(closure)) {
+    "One of its reasons has been taken back. Read the rest first."
+  } else {
+    "It has been closed for another reason. Read that first."
+  }
+
+  seen.check_unchanged(path.closures, news)
 
   summary = "Reopened {plan.title(path)}"
   path.closures.clear()

@@ -139,3 +139,16 @@ test "three guides who each count on the others' reasons don't reopen a path bet
     expect team.closures("The Notch", "Bivouac") == [given[last]]
   })
 }
+
+test "a reopening that's out of date says that a reason has gone, and not that there's another" {
+  play(() => {
+    (team, cy) = with_example()
+    for guide in [team.ann, cy] { team.close(guide, "The Notch", "Bivouac") }
+    seen = Seen.of(team.closures("The Notch", "Bivouac"))
+    team.take_back(cy, "The Notch", "Bivouac", 1)
+    late = Server.closures.reopen(team.id, team.path("The Notch", "Bivouac"), seen)
+    expect team.bo.send(late) fails e and e.message.contains("has been taken back")
+    team.reopen(team.bo, "The Notch", "Bivouac")
+    expect team.reasons("The Notch", "Bivouac") == []
+  })
+}

@@ -225,3 +225,16 @@ test "the button and its question fit a phone, and the button isn't printed" {
     expect tab.texts(css(".closure")).map(line => line.contains("Take back")) == [false, false]
   })
 }
+
+test "a section's guide who has just taken back a reason isn't stopped from reopening" {
+  play(() => {
+    (team, cy) = with_example()
+    for guide in [team.bo, cy] { team.close(guide, "The Notch", "Bivouac", "Ice") }
+    tab = team.open(team.bo, "sections")
+    for label in [button("Ice"), "Take back", "Reopen: Notch couloir", "Reopen"] {
+      tab.click(label)
+    }
+
+    expect team.reasons("The Notch", "Bivouac") == []
+  })
+}
