@@ -3,7 +3,9 @@
 import calls
 import server/backend { Tx, User }
 import ../share/outing { AuthoredOuting, OutingId }
-import ../share/plan { Closure, Path, PathId, Place, Plan, Section, SectionId, Waypoint, WaypointId }
+import ../share/plan {
+  Closure, Path, PathId, Place, Plan, Section, SectionId, Waypoint, WaypointId,
+}
 import ./account
 import ./roles { Role }
 import ./state { State, Traverse }

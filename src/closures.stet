@@ -47,6 +47,39 @@ export mutation take_back(
   closure: Closure,
   is_last: Seen<Bool>,
 ) {
+  // A guide can always take back their own reason, short of reopening a path, and never another's.
+  claim succeeds
+    == (closure.by == tx.user_id
+      and (old db).traverses.row(id) is some(traverse)
+      and traverse.plan.paths.get(path_id) is some(was)
+      and (not was.closures.has(closure)
+        or was.closures.any(it => it != closure)
+        or (traverse.plan.section(was.section)?.guide_id == tx.user_id and is_last.value)))
+
+  // Only that reason goes, and the rest keep their order.
+  claim if succeeds {
+    saved_path(old db, id, path_id) is some(was)
+      and saved_path(db, id, path_id) is some(now)
+      and now == Path { ..was, closures: was.closures.filter(it => it != closure) }
+  }
+
+  claim every other_id: Text, other_path: PathId {
+    (other_id == id and other_path == path_id)
+      or saved_path(db, other_id, other_path) == saved_path(old db, other_id, other_path)
+  }
+
+  // If it has already gone, the approval stays and the history gains nothing.
+  claim if saved_path(old db, id, path_id) is some(was) and not was.closures.has(closure) {
+    identical(db, old db)
+  }
+
+  // No party is sent along a path on which someone else has reported a danger.
+  claim if saved_path(old db, id, path_id) is some(was) {
+    every report in was.closures {
+      report.by == tx.user_id or saved_path(db, id, path_id)?.is_closed() == true
+    }
+  }
+
   var plan = access.traverse(db, id).plan
   var path = access.path(plan, path_id)
   access.check_own_reason(db, tx, closure)

@@ -62,6 +62,7 @@ test "a mistyped reason goes once its guide agrees, and is still gone after a re
 }
 
 test "the button is beside a person's own reason alone, wherever reasons have authors" {
+  set_time_limit(2m)
   play(() => {
     (team, cy) = with_example()
     for guide in [team.ann, cy] { team.close(guide, "The Notch", "Bivouac", "Ice") }

@@ -169,7 +169,12 @@ view TakeBackForm(sheet: Sheet, id: PathId, closure: Closure, on.close) {
 
   if @is_last and not sheet.rights.sections.has(@path.section) {
     <FormDialog title="The last reason has to stay" on.close={on.close()}>
-      <form on.submit={@closing = (sheet.id, id); on.close()}>
+      <form
+        on.submit={
+          @closing = (sheet.id, id)
+          on.close()
+        }
+      >
         <p>
           "Taking back “{closure.reason}” would reopen {@title}, and only "
           "{guide_of(sheet, @path)} can do that. To correct it, add the right reason first."
