@@ -1,6 +1,7 @@
 #!/usr/bin/env python3
 """Enters the largest traverse into the built server, closes every side path, and reads it back.
-Then it does the same with hours at every waypoint, and as many outings as there can be."""
+It gives every path one more reason, and takes those back.
+Then it reads it back with hours at every waypoint, and as many outings as there can be."""
 import time
 import uuid
 
@@ -30,6 +31,21 @@ def enter_route(traverse):
 def side_path(traverse, plan, start, to):
     side = {"name": f"Track {uuid.uuid4()}", "from": start, "to": to, "times": TIMES}
     return {"id": traverse, "section_id": plan["sections"][0]["id"], "side": side}
+
+
+def check_taking_back(traverse):
+    """This reopens each leg, and leaves each side path with the reason that it had."""
+    before = plan_of(traverse)
+    for id, _ in before["paths"]:
+        call("closures/close", id=traverse, path_id=id, reason="s" * 300)
+
+    started = time.monotonic()
+    for id, path in plan_of(traverse)["paths"]:
+        reasons = path["closures"]
+        call("closures/take_back", id=traverse, path_id=id, closure=reasons[-1], is_last=len(reasons) == 1)
+
+    print(f"taking back {MAX_PATHS} reasons took {time.monotonic() - started:.2f} s")
+    assert plan_of(traverse) == before
 
 
 def check_outings(traverse, legs):
@@ -92,6 +108,7 @@ def main():
     assert summary["obstacles"] == ["199 waypoints are too far from an exit."] and not summary["is_approved"]
     assert seconds < 2
 
+    check_taking_back(traverse)
     check_outings(traverse, legs)
 
 
