@@ -1,6 +1,6 @@
 # The Nearest Way Down
 
-A web app in which mountain guides plan a traverse together, a section each. From every waypoint it shows whether the quickest retreat is forward, back or down a side path, and it highlights the stretches that another guide's closure has put too far from safety. The head guide marks the exits, sets the limit and approves the plan, until the next change. An exit may have daily hours, and anyone can add an outing, which checks a party's start and pace against them, with a timetable to print.
+A web app in which mountain guides plan a traverse together, a section each. From every waypoint it shows whether the quickest retreat is forward, back or down a side path, and it highlights the stretches that another guide's closure has put too far from safety. A guide can take back a reason that they gave for a closure. The head guide marks the exits, sets the limit and approves the plan, until the next change. An exit may have daily hours, and anyone can add an outing, which checks a party's start and pace against them, with a timetable to print.
 
     ADMIN_EMAIL=you@example.com ADMIN_PASSWORD=a-password stet run --watch
 
@@ -34,6 +34,7 @@ Proved for every outing, on every plan:
 Proved for every mutation, and also checked as each change is saved:
 - Only a section's guide enters its waypoints, paths and times, apart from a section's first blank leg, and what a traverse starts with. Where sections meet, only a head guide or a guide on either side edits the waypoint.
 - Only a section's guide can reopen or remove its closed paths, or add a path with the same ends as one, unless the head guide deletes the whole traverse. Only the same ends count as entering a closed path again: the app can't tell that two stages through a new place cover the same ground.
+- Nobody removes someone else's reason from a path that stays closed.
 - No side path is given the same name as another with the same ends. Which spellings count as the same name is only tested.
 - When a closed leg is divided or joined, every new leg has all of its closures.
 - Nobody makes up a closure in another's name. It's only tested that a real one isn't copied to some other path.
@@ -48,7 +49,9 @@ Proved for every mutation, and also checked as each change is saved:
 Proved of one mutation each, so a new way to do the same thing would need its own claim:
 - Approving succeeds only for the revision that the head guide sent, and leaves that plan as it is. A head guide who sends the current revision of a ready plan isn't refused.
 - Any guide can close any path, or add a reason to it, unless they already have that exact reason there. Its earlier reasons stay.
-- A section's guide can reopen a closed path just when the closures that they sent are all that it has.
+- With "Reopen", a section's guide can reopen a closed path just when the closures that they sent are all that it has.
+- A guide can take back a reason just when it's their own, on any path that's still there. If it's the path's last, they also have to be its section's guide, and say that they know it's the last.
+- Taking one back removes just that reason. The path's other reasons keep their authors, times and order, and every other path stays as it was. If the reason has already gone, nothing changes, not even the approval or the history.
 
 † These rest on a rule that's checked as each change is saved, and tested, but not proved: a route is one unbroken line, with each waypoint in its section.
 
@@ -65,7 +68,7 @@ Only tested:
 - That data from before there were hours or outings still opens, in test/earlier_data.py.
 - A timetable's words for its paths and warnings, with every reason, oldest first. src/timetable_reading.tests reads them from the page as a party would, on generated plans.
 - Signing in, and keeping email addresses from guides.
-- How the page shows all of this, including its preview of a closure.
+- How the page shows all of this, including its preview of a closure, and what it asks before a reason is taken back.
 
 ## Where things are
 - share/ has the plan, and all that's worked out from one, for both the server and the page. Start at plan.stet and retreats.stet. blame.stet says whose closure has put a waypoint too far, and readiness.stet what stops an approval. For an outing, start at timetable.stet.
@@ -74,6 +77,7 @@ Only tested:
 
 The page uses Stet's look, tables, tabs, dialogs, menus and toasts. It leaves these parts:
 - extra/zoomable would shrink a long profile until its names couldn't be read, so the drawing scrolls sideways instead.
+- `dialog.confirm` isn't used for taking back a reason, since its question vanishes if someone else's change moves the reason's row. That has a dialog of its own.
 - extra/sortable doesn't suit waypoints, since reordering them would void their legs' times.
 - widgets/combobox isn't needed for a company's few guides, and a plain select keeps waypoints in walking order.
 
