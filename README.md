@@ -9,31 +9,33 @@ Open http://127.0.0.1:8081 and sign in with those, as the head guide. Load the e
 `stet prove` checks the proofs, and `stet test --scripts` runs the tests, which need Node 22.15 or later, Chromium and Python 3. NOTES.md has the rules, and what was decided where SPEC.md is silent.
 
 ## What's proved, and what's tested
-Proved for every plan, counting every exit as open:
+The limit is only enforced at waypoints. Partway along a path, safety may be further away, even on an approved plan or an outing that's good to go. Only outings go by the exits' hours, so everything else, including an approval, counts every exit as open.
+
+Proved for every plan:
 - Each retreat leads to an exit along open paths, and its time adds up theirs for the direction walked.
 - No way off is quicker, and a waypoint is left without a retreat only if it has none. Here and below, a path with no times yet doesn't count as a way.
 - The route lists the waypoints along its legs in walking order, and leaves none out.†
 - Forward, back or side path is the way that the retreat sets out: to the route's next waypoint, to the one before, or along a side path.† Just the exits say "Safe exit", and just the waypoints that are cut off say "No way off".
 - The stretches hold just those waypoints of the route that are over the limit or cut off. Each stretch's waypoints are neighbours.
 - A stretch is put down to distance just when it would be too far with every path open. Otherwise, each path that it names is closed and on a way within the limit from one of its waypoints, and reopening them all would bring each waypoint within the limit.
-- A stretch is put down to its own guide just when they've closed every such way themselves, and lifting their own closures would be enough. It then names nobody else's. Otherwise it's put down to another guide, and names a closure of theirs.
-- A guide's alerts are drawn only from others' closures that are in the way of their own waypoints, and leave out a waypoint whose trouble is all their own doing. One is never missed if others alone block a way within the limit. Turning those into the list's sentences is only tested.
-- For each other guide whose closures alone block a way within the limit from a waypoint that's too far, its stretch and its guide's alert name all the closed paths on one such way. Where two sections meet, that holds for both guides.
+- A stretch is put down to its own guide just when their closures block every way within the limit, and lifting just those would be enough. It then names nobody else's. Otherwise it's put down to another guide, and names a closure of theirs. A path that both have closed counts as the other's, and so does every closed path where two guides' sections meet.
+- The search for a guide's alerts finds each of their waypoints that's too far because others alone block a way within the limit. It names only others' closures that are in the way, and leaves out a waypoint whose trouble is all the guide's own doing. That its findings all reach the guide's list is only tested.
+- If another guide alone blocks a way within the limit from a waypoint that's too far, its stretch and any alert for it name all the closed paths on one such way. That holds for each such guide, however many there are.
 - A plan is ready just when it has a section, an exit, all its times, each waypoint of the route within the limit, and an open way from start to end. Which obstacles it lists otherwise, and in what order, is only tested.
 
 Proved for every outing, on every plan:
 - The party's way starts at its first waypoint, and keeps to open paths that have times. The timetable has a row for the start and for each step, timed at the party's pace with each path rounded up.
 - Every row but the first has the path that the party takes to it, which leads there from the row before, is open and has times.
-- Wherever the party is further along its route than before, short of its last waypoint, it takes the next leg, or else that leg is closed or untimed and the row warns of it. No other row has a warning. So a party that has to stop is warned there, given that its outing runs forward.
+- A party whose outing runs forward keeps to the legs, unless the next is closed or untimed. The row where it then turns aside or stops has a warning, and no other row does.
 - A row's retreat leads along such paths to an exit, and doesn't end until that's open. Its duration is the walk at that pace, and the wait.
 - Nothing gets the party to an open exit sooner, by any way or after any wait, and a row is left without a retreat only if it has none.
-- A way round is the quickest to any of the waypoints that it may rejoin, and goes to the earliest on a tie. That the party looks for one after each warning, and may rejoin just the later waypoints up to its last, is only tested.
+- The search for a way round finds the quickest way to any of the waypoints that it's given, and to the earliest on a tie. That it's given the rest of the party's route, and that the party takes the way that it finds, is only tested.
 - It's good to go just when the plan is approved, the way gets to its last waypoint, and every row's retreat is within the limit. The verdict's words, and that the page and the list go by the saved approval, are only tested.
 - A party that sets out at its "Leave by" time finds the exit open. That it's the last such time on the right day is only tested, and so is a row's direction, apart from "Safe exit".
 
-Proved for every mutation, and also checked as each change is saved:
-- Only a section's guide enters its waypoints, paths and times, apart from a section's first blank leg, and what a traverse starts with. Where sections meet, only a head guide or a guide on either side edits the waypoint.
-- Only a section's guide can reopen or remove its closed paths, or add a path with the same ends as one, unless the head guide deletes the whole traverse. Only the same ends count as entering a closed path again: the app can't tell that two stages through a new place cover the same ground.
+Proved for every change that anyone can make, and also checked as each is saved:
+- Only a section's guide enters its waypoints, paths and times, apart from the blank leg that a section starts with, and the loaded example. Where sections meet, only a head guide or a guide on either side edits the waypoint.
+- Only a section's guide can reopen or remove its closed paths, or add a path with the same ends as one, unless the head guide deletes the whole traverse. But a head guide can hand any section to themselves. Only the same ends count as entering a closed path again: the app can't tell that two stages through a new place cover the same ground.
 - Nobody removes someone else's reason from a path that stays closed.
 - No side path is given the same name as another with the same ends. Which spellings count as the same name is only tested.
 - When a closed leg is divided or joined, every new leg has all of its closures.
@@ -46,11 +48,11 @@ Proved for every mutation, and also checked as each change is saved:
 - A change to an outing leaves the plan, its revision and its approval as they were, and a change to the plan leaves the outings.
 - Every change to a traverse has an entry in its author's name, which stays as it is until the traverse is deleted. What the entry says is only tested.
 
-Proved of one mutation each, so a new way to do the same thing would need its own claim:
+Proved of approving, closing, reopening and taking back, as the server does them now. A new way to do one of those would need its own proof:
 - Approving succeeds only for the revision that the head guide sent, and leaves that plan as it is. A head guide who sends the current revision of a ready plan isn't refused.
 - Any guide can close any path, or add a reason to it, unless they already have that exact reason there. Its earlier reasons stay.
-- With "Reopen", a section's guide can reopen a closed path just when the closures that they sent are all that it has.
-- A guide can take back a reason just when it's their own, on any path that's still there. If it's the path's last, they also have to be its section's guide, and say that they know it's the last.
+- With "Reopen", a section's guide can reopen a closed path just when the reasons that their screen sent are the ones that it has now.
+- A guide can take back a reason just when it's their own, on any path that's still there. The path's last reason is an exception: only its section's guide can take that back, and only if their screen showed it as the last.
 - Taking one back removes just that reason. The path's other reasons keep their authors, times and order, and every other path stays as it was. If the reason has already gone, nothing changes, not even the approval or the history.
 
 † These rest on a rule that's checked as each change is saved, and tested, but not proved: a route is one unbroken line, with each waypoint in its section.
@@ -58,7 +60,7 @@ Proved of one mutation each, so a new way to do the same thing would need its ow
 The proofs take the store's word for saving rows, and say nothing of a call that panics. The rules about changes don't cover rows that an earlier release saved, so an old approval may stand on a route with no open way.
 
 Only tested:
-- That the other valid changes are accepted, and do just what was asked. Generated mixes of changes are compared with a plain model, in src/model.tests.
+- That the other valid changes are accepted, and that each change does just what was asked. So it isn't proved that a guide's own closed path stays closed when they change its times, or reopen another. Generated mixes of changes are compared with a plain model, in src/model.tests.
 - That neighbours with the same cause share one stretch, and which blocked ways a stretch names beyond those above.
 - The times of a waypoint's other choices, and the estimates between waypoints.
 - Refusing any other decision from a screen that's out of date, and that the page sends what was on its screen.
@@ -67,7 +69,8 @@ Only tested:
 - That a traverse has at most 20 outings, that each runs forward along the route when it's saved, and that none stops a change to the plan.
 - That data from before there were hours or outings still opens, in test/earlier_data.py.
 - A timetable's words for its paths and warnings, with every reason, oldest first. src/timetable_reading.tests reads them from the page as a party would, on generated plans.
-- Signing in, and keeping email addresses from guides.
+- Signing in, keeping visitors out, and keeping email addresses from guides.
+- That only a head guide invites people, disables them or makes them a head guide. The proofs take each person's role as given.
 - How the page shows all of this, including its preview of a closure, and what it asks before a reason is taken back.
 
 ## Where things are
