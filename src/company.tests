@@ -180,6 +180,10 @@ pub fn Company.edit_waypoint(self, guide: TestClient, name: Str, edited: Place) 
   _ = guide.send(Server.waypoints.update(@id, id, Edit.of(@plan().place(id), edited)))
 }
 
+pub fn Company.rename_waypoint(self, guide: TestClient, name: Str, new_name: Str) {
+  @edit_waypoint(guide, name, Place { ..@plan().place(@waypoint(name)), name: new_name })
+}
+
 pub fn Company.remove_waypoint(self, guide: TestClient, name: Str) {
   id = @waypoint(name)
   guide.send(Server.waypoints.remove(@id, id, Seen.of(@plan().place(id))))
@@ -229,6 +233,11 @@ pub fn Company.remove_outing(self, guide: TestClient, id: OutingId) {
 
 pub fn Company.open(self, guide: TestClient, tab: Str = "retreats") -> BrowserTab {
   guide.open_tab("/traverses/{@id}?tab={tab}")
+}
+
+// Ann adds the outing, and opens it.
+pub fn Company.open_outing(self, outing: Outing) -> BrowserTab {
+  @open(@ann, "outings&outing={Int(@add_outing(outing))}")
 }
 
 pub fn Company.sheet(self) -> Sheet { @head.send(Server.traverses.get(@id)) }

@@ -11,11 +11,6 @@ import ./waypoints
 
 with scenarios, test_tabs
 
-// Ann adds the outing, and opens it.
-fn open_outing(team: Company, outing: Outing) -> BrowserTab {
-  team.open(team.ann, "outings&outing={Int(team.add_outing(outing))}")
-}
-
 fn rows(tab: BrowserTab) -> List<Text> { tab.texts(css(".timetable tbody tr")) }
 
 // What each row says apart from its retreat, with any warning.
@@ -48,7 +43,7 @@ const one_too_far = "1 place is too far from an open exit."
 test "a party that starts at 05:00 is good to go" {
   play(() => {
     (team, _) = with_example()
-    tab = open_outing(team, team.outing())
+    tab = team.open_outing(team.outing())
     expect verdict(tab) == "Good to go" and team.is_approved()
     expect rows(tab) == [
       "05:00 Oberried Safe exit",
@@ -70,7 +65,7 @@ test "a party that starts at 05:00 is good to go" {
 test "a minute too late for the last cable car is too far, until its hours are changed and approved" {
   play(() => {
     (team, _) = with_example()
-    tab = open_outing(team, team.outing(start: "09:00"))
+    tab = team.open_outing(team.outing(start: "09:00"))
     expect rows(tab)[4] == "14:40 Wind Gap Back Falken Hut → {to_cable_car} Leave by 14:40 1 h 50"
     expect verdict(tab) == "Good to go"
 
@@ -95,15 +90,15 @@ test "a minute too late for the last cable car is too far, until its hours are c
 test "waiting for the first cable car counts in a retreat's time" {
   play(() => {
     (team, _) = with_example()
-    at_limit = open_outing(team, team.outing("Falken Hut", "Eagle Col", start: "06:00"))
+    at_limit = team.open_outing(team.outing("Falken Hut", "Eagle Col", start: "06:00"))
     expect rows(at_limit)[0]
       == "06:00 Falken Hut Side path {to_cable_car} Includes 1 h 35 of waiting Leave by 15:35 2 h 30"
     expect verdict(at_limit) == "Good to go"
 
-    over = open_outing(team, team.outing("Falken Hut", "Eagle Col", start: "05:59"))
+    over = team.open_outing(team.outing("Falken Hut", "Eagle Col", start: "05:59"))
     expect rows(over)[0].ends_with("2 h 31 too far") and verdict(over) == one_too_far
 
-    early = open_outing(team, team.outing("Falken Hut", "Eagle Col"))
+    early = team.open_outing(team.outing("Falken Hut", "Eagle Col"))
     expect rows(early)[..2] == [
       "05:00 Falken Hut Back {to_oberried} 2 h 55 too far",
       "06:20 Wind Gap Back Falken Hut → {to_cable_car} Includes 20 min of waiting Leave by 14:40 2 h 10",
@@ -114,7 +109,7 @@ test "waiting for the first cable car counts in a retreat's time" {
 test "a slower party arrives later, and takes longer to retreat" {
   play(() => {
     (team, _) = with_example()
-    tab = open_outing(team, team.outing(pace: 110))
+    tab = team.open_outing(team.outing(pace: 110))
     arrivals = tab.texts(css(".arrival"))
     expect [arrivals[1], arrivals[5], arrivals[11]] == ["06:45", "13:05", "19:32"]
     expect rows(tab)[3].ends_with("Falken Hut Side path {to_cable_car} Leave by 15:29 1 h 01")
@@ -127,7 +122,7 @@ test "a slower party arrives later, and takes longer to retreat" {
 test "a party goes round a closed leg, and stops if that way is closed too" {
   play(() => {
     (team, cy) = with_example()
-    tab = open_outing(team, team.outing())
+    tab = team.open_outing(team.outing())
     team.close(cy, "The Notch", "Eagle Col")
     team.approve()
     expect becomes_true(2s, () => rows(tab).size == 14 and verdict(tab) == "Good to go")
@@ -152,7 +147,7 @@ test "a row names the side path that leads to it, of several between the same pl
     (team, cy) = with_ledge()
     team.close(cy, "The Notch", "Eagle Col")
     add_beside(team, "South ramp", 90, 90)
-    tab = open_outing(team, team.outing())
+    tab = team.open_outing(team.outing())
     expect places(tab)[7..9] == ["14:30 Eagle Col by North ledge", "15:15 Grey Tower"]
 
     plan = team.plan()
@@ -165,7 +160,7 @@ test "a row names the side path that leads to it, of several between the same pl
 test "the row before a closed leg warns of it, on paper too, until it's reopened" {
   play(() => {
     (team, cy) = with_ledge()
-    tab = open_outing(team, team.outing())
+    tab = team.open_outing(team.outing())
     along_legs = places(tab)
     expect along_legs[6..8] == ["13:20 The Notch", "14:15 Eagle Col"]
     expect along_legs.map(row => Text(row[6..])) == team.route_names()
@@ -193,7 +188,7 @@ test "a party that turns back at an untimed leg is warned there, and a closure c
     (team, cy) = with_ledge()
     leg = team.path("The Notch", "Eagle Col")
     team.bo.send(Server.waypoints.add(team.id, leg, place("Pillar"), times(20, 25), none))
-    tab = open_outing(team, team.outing())
+    tab = team.open_outing(team.outing())
     expect places(tab)[6..10] == [
       "13:20 The Notch",
       "13:40 Pillar Pillar – Eagle Col has no times yet",
@@ -213,9 +208,9 @@ test "an outing that starts at a closed leg warns of it, and one that ends there
   play(() => {
     (team, cy) = with_ledge()
     team.close(cy, "The Notch", "Eagle Col")
-    ending = places(open_outing(team, team.outing(last: "The Notch")))
+    ending = places(team.open_outing(team.outing(last: "The Notch")))
     expect ending.map(row => Text(row[6..])) == team.route_names()[..7]
-    expect places(open_outing(team, team.outing("The Notch", "Eagle Col")))
+    expect places(team.open_outing(team.outing("The Notch", "Eagle Col")))
       == ["05:00 The Notch {notch_closed} Rockfall", "06:10 Eagle Col by North ledge"]
   })
 }
@@ -227,7 +222,7 @@ test "a warning has the oldest reason first, even on a leg that was joined" {
     wait(1h)
     team.close(cy, "Falken Hut", "Wind Gap", "Ice")
     team.remove_waypoint(team.bo, "Wind Gap")
-    expect places(open_outing(team, team.outing())).last()
+    expect places(team.open_outing(team.outing())).last()
       == "09:20 Falken Hut Falken Hut – Silberhorn is closed Cornice Ice"
   })
 }
@@ -237,7 +232,7 @@ test "a long warning fits a phone and a sheet, and is set apart from its row's r
     (team, cy) = with_example()
     add_beside(team, "W".repeat(60), 70, 80)
     for guide in [cy, team.ann] { team.close(guide, "The Notch", "Eagle Col", "W".repeat(300)) }
-    tab = open_outing(team, team.outing("The Notch", "Eagle Col"))
+    tab = team.open_outing(team.outing("The Notch", "Eagle Col"))
     for (width, is_printing) in [(360, false), (768, false), (769, false), (720, true)] {
       tab.resize(width, 1_000)
       tab.set_printing(is_printing)
@@ -260,7 +255,7 @@ test "a party that walks through the night waits for the next day's opening" {
     (team, _) = with_example()
     team.set_hours(team.head, "Valbella", open_between("03:00", "20:00"))
     team.approve()
-    tab = open_outing(team, team.outing("Eagle Col", start: "22:00"))
+    tab = team.open_outing(team.outing("Eagle Col", start: "22:00"))
     valbella = "Valbella (open 03:00 to 20:00)"
     expect rows(tab)[2..] == [
       "23:55 Chamois Saddle Forward Stone Chapel → {valbella} Includes 1 h 05 of waiting Leave by 18:00 +1 day 3 h 05 too far",
@@ -275,7 +270,7 @@ test "a party that walks through the night waits for the next day's opening" {
 test "an outing whose last waypoint is removed has no timetable until it's given another" {
   play(() => {
     (team, _) = with_example()
-    tab = open_outing(team, team.outing(last: "Wind Gap"))
+    tab = team.open_outing(team.outing(last: "Wind Gap"))
     team.remove_waypoint(team.bo, "Wind Gap")
     expect becomes_true(2s, () => verdict(tab) == "Its first or last waypoint has been removed.")
     expect tab.count(css(".timetable")) == 0
@@ -292,7 +287,7 @@ test "an outing whose last waypoint is removed has no timetable until it's given
 test "a place with no way off is too far" {
   play(() => {
     team = with_paths()
-    tab = open_outing(team, team.outing("Start", "Col"))
+    tab = team.open_outing(team.outing("Start", "Col"))
     expect rows(tab) == ["05:00 Start No way off too far", "06:00 Col No way off too far"]
   })
 }
@@ -311,7 +306,7 @@ test "a long timetable fits a phone, and prints whole with its verdict" {
       from = name
     }
 
-    tab = open_outing(team, Outing { ..team.outing("Start", "End"), name: "W".repeat(60) })
+    tab = team.open_outing(Outing { ..team.outing("Start", "End"), name: "W".repeat(60) })
     tab.resize(360, 740)
     expect not tab.overflows_horizontally(css("html"))
       and not tab.overflows_horizontally(css(".timetable"))
