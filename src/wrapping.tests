@@ -1,9 +1,15 @@
 // Any text that the app accepts wraps, whole, on paper and on a phone.
+import calls { Edit }
 import test_tabs { BrowserTab, css }
 import server/scenarios
+import ../share/outing { Outing }
 import ../share/plan { Place }
-import ./company { place, with_example }
+import ../share/sketch { open_between }
+import ./account
+import ./company { Company, place, with_example, with_exits }
 import ./main { play }
+import ./sections { Assignment }
+import ./traverses { Settings }
 
 with scenarios, test_tabs
 
@@ -44,5 +50,101 @@ test "a long link or name leaves every column on the paper, and fits a phone" {
       phone.click(view_name)
       expect not phone.overflows_horizontally(css("html"))
     }
+  })
+}
+
+table Filler | text: Str {
+  wide       | "W"
+  widest     | "‱"
+  link       | "https://example.com/a?b=c%20d"
+  words      | "Col du Lac "
+  no_breaks  | "Col\u{a0}du\u{2060}Lac"
+  hebrew     | "צאלים"
+}
+
+// The number keeps names apart.
+fn Filler.to_length(self, length: Int, number: Int = 0) -> Text {
+  var typed = "{number}"
+  for letter in @text.repeat(length).chars {
+    if typed.char_count() < length { typed.push_char(letter) }
+  }
+
+  typed
+}
+
+// Everything that anyone can type is as long as it may be. Ann's closures end an approval, cut the
+// route, and put one of Bo's waypoints too far, so that each kind of warning shows.
+fn with_longest_texts(filler: Filler) -> Company {
+  team = with_exits()
+  team.add_track(filler.to_length(60), "Hut", :known(team.waypoint("Road")), 30)
+  team.set_hours(team.head, "Road", open_between("08:30", "16:30"))
+  _ = team.add_outing(Outing { ..team.outing("Start", "End"), name: filler.to_length(60) })
+  team.approve()
+  for (from, to) in [("Peak", "End"), ("Hut", "Road")] {
+    team.close(team.ann, from, to, filler.to_length(300))
+  }
+
+  plan = team.plan()
+  for id, waypoint in plan.waypoints {
+    name = filler.to_length(60, Int(id))
+    guide = if plan.is_guide_at(team.ann_id, id) { team.ann } else { team.bo }
+    team.set_exit(team.head, waypoint.place.name, false)
+    team.edit_waypoint(guide, waypoint.place.name, Place {
+      ..place(name),
+      note: filler.to_length(300),
+    })
+
+    team.set_exit(team.head, name, plan.exits.has(id))
+  }
+
+  for section in plan.sections {
+    was = Assignment { name: section.name, guide_id: section.guide_id }
+    renaming = Edit.of(was, Assignment { ..was, name: filler.to_length(60) })
+    _ = team.head.send(Server.sections.update(team.id, section.id, renaming))
+  }
+
+  for number, guide in [team.head, team.ann, team.bo] {
+    was = guide.send(Server.account.me()).name
+    _ = guide.send(Server.account.rename(Edit.of(was, filler.to_length(100, number))))
+  }
+
+  settings = Settings { name: "Ridge", limit: 120 }
+  _ = team.head.send(Server.traverses.update(team.id, Edit.of(settings, Settings {
+    ..settings,
+    name: filler.to_length(60),
+  })))
+
+  team
+}
+
+// The drawing may scroll sideways by itself.
+fn expect_nothing_spills(tab: BrowserTab) {
+  expect not tab.overflows_horizontally(css("html"))
+  expect not tab.overflows_horizontally(css("main :is(h1, h2, p, li, section, article), dialog"))
+}
+
+test "with every text at its longest, each screen fits a phone and each table fits the paper" {
+  set_time_limit(5m)
+  play(() => {
+    team = with_longest_texts(Filler.all[each(0..Filler.all.size)])
+    tab = team.open(team.head, "retreats&outing=0&waypoint={Int(team.plan().route()[2])}")
+    for width in [phone_width, 800] {
+      tab.resize(width, 1_000)
+      for view_name in ["Retreats", "Sections", "Outings", "History"] {
+        tab.click(view_name)
+        expect_nothing_spills(tab)
+      }
+    }
+
+    for view_name in ["Retreats", "Outings"] {
+      tab.click(view_name)
+      expect_four_columns_on_paper(tab)
+      expect_nothing_spills(tab)
+      tab.set_printing(false)
+    }
+
+    list = team.bo.open_tab("/")
+    list.resize(phone_width, 740)
+    expect_nothing_spills(list)
   })
 }
