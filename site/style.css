@@ -9,6 +9,11 @@
   --danger: light-dark(#c1272d, #ff7b72);
 }
 
+/* A name, a note or a reason may be one long word. Unlike break-word, this also stops it from
+   widening its column. */
+body { overflow-wrap: anywhere }
+.own-name { max-width: 20vw; white-space: normal }
+
 .sign-in { width: 100%; max-width: 24rem; margin-inline: auto }
 .signed-out { visibility: hidden }
 .sign-in-again { width: 26rem; border: 0; background: none; box-shadow: none }
@@ -22,20 +27,19 @@ fieldset[name=code] { display: contents }
 .welcome hgroup svg { width: 3.5rem; height: 3.5rem; color: var(--primary-text) }
 
 .form-dialog { width: 32rem }
-.form-dialog p { overflow-wrap: anywhere }
 .field-pair { display: grid; grid-template-columns: 1fr 1fr; gap: 1rem; align-items: start }
 footer > .apart { margin-inline-end: auto }
 
 :is(.section, .waypoint-panel) > header h2 { font-size: 1.1rem }
 :is(.section, .waypoint-panel) > header p { margin: 0; color: var(--muted-foreground) }
 .section.own { border-color: var(--primary) }
-.add-section { align-self: start; justify-self: start }
+.add-section { align-self: start; justify-self: start; white-space: normal; text-align: start }
 
 /* A section: its route down one side, and its side paths on the other. */
 .section-parts { display: grid; grid-template-columns: minmax(0, 6fr) minmax(0, 5fr); gap: 1.5rem 3rem; margin-top: 1rem }
 .section-parts :is(ol, ul) { list-style: none; margin: 0; padding: 0 }
 li:is(.waypoint, .path) { display: flex; flex-wrap: wrap; align-items: center; gap: 0 0.5rem; min-height: 2.4rem; margin: 0 }
-.facts { display: flex; flex: 1 1 11rem; flex-wrap: wrap; align-items: center; gap: 0 0.6rem; min-width: 0; overflow-wrap: anywhere }
+.facts { display: flex; flex: 1 1 11rem; flex-wrap: wrap; align-items: center; gap: 0 0.6rem; min-width: 0 }
 .facts > small { flex-basis: 100% }
 li.path:has(.closure) > .facts { flex-basis: 22rem }
 .buttons { margin-inline-start: auto; display: flex; flex-wrap: wrap; gap: 0.1rem }
@@ -92,7 +96,7 @@ li.path:has(.closure) > .facts { flex-basis: 22rem }
 .approval { --tone: var(--doubtful); display: flex; flex-wrap: wrap; align-items: center; gap: 0.5rem 0.75rem; padding: 0.6rem 1rem; border: 1px solid color-mix(in srgb, var(--tone) 35%, var(--background)); border-radius: var(--radius); background: var(--card) }
 .approval.approved { --tone: var(--safe) }
 .approval > svg { width: 1.4rem; height: 1.4rem; color: var(--tone) }
-.approval > div { flex: 1 1 14rem; min-width: 0; overflow-wrap: anywhere }
+.approval > div { flex: 1 1 14rem; min-width: 0 }
 .approval p { max-width: none; margin: 0 }
 .approval strong { color: var(--tone) }
 .approval .lapse { color: var(--muted-foreground); font-size: 0.875rem }
@@ -100,13 +104,12 @@ li.path:has(.closure) > .facts { flex-basis: 22rem }
 .history { margin: 0; padding: 0; list-style: none }
 .history li { display: flex; align-items: center; gap: 0.9rem; margin: 0; padding-block: 0.6rem; border-bottom: 1px solid var(--border) }
 .history li > svg { flex: none; width: 1.2rem; height: 1.2rem; color: var(--muted-foreground) }
-.history li > div { flex: 1; min-width: 0; overflow-wrap: anywhere }
+.history li > div { flex: 1; min-width: 0 }
 .history p { margin: 0 }
 .history .topic-closing > svg { color: var(--danger) }
 .history :is(.topic-reopening, .topic-approval) > svg { color: var(--safe) }
 
 /* Outings. */
-.outings { overflow-wrap: anywhere }
 .outings > .list > li { flex-wrap: wrap }
 .outings > .list > li > div { flex: 1 1 16rem }
 .outings hgroup :is(h2, p) { margin: 0 }
@@ -134,13 +137,14 @@ li.path:has(.closure) > .facts { flex-basis: 22rem }
 
 @media print {
   .shell > header, .traverse :is(button, [role=tablist]) { display: none }
-  /* On paper the columns go by their contents, so a long retreat would squeeze it. */
+  /* On paper the columns go by their contents, so a long retreat or note would squeeze these. */
+  .retreat-table td.wrap { min-width: 10rem; max-width: 18rem }
   .blocked-leg { min-width: 14rem }
 }
 
 /* The list of traverses. A card's link covers the whole of it. */
 .traverses { display: grid; grid-template-columns: repeat(auto-fill, minmax(min(100%, 24rem), 1fr)); gap: 1.25rem; margin: 0; padding: 0; list-style: none }
-.traverses > li { position: relative; display: grid; gap: 0.4rem; align-content: start; margin: 0; overflow-wrap: anywhere }
+.traverses > li { position: relative; display: grid; gap: 0.4rem; align-content: start; margin: 0 }
 .traverses > li:hover { border-color: var(--primary-text) }
 .traverses :is(header, h2, p) { margin: 0 }
 .traverses .alert { margin-top: 0.3rem }

@@ -23,6 +23,9 @@ fn expect_four_columns_on_paper(tab: BrowserTab) {
   columns = tab.bounding_boxes(css(".retreat-table th"))
   expect columns.count(it => it.x + it.width <= F64(a4_width)) == 4
   expect not tab.overflows_horizontally(css("html, .retreat-table, .retreat-table td"))
+
+  // Neither the places nor the ways off are squeezed to a few letters a line.
+  expect columns[0].width >= 150.0 and columns[2].width >= 150.0
 }
 
 test "a long link or name leaves every column on the paper, and fits a phone" {

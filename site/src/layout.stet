@@ -51,7 +51,7 @@ pub view Shell(children: view()) in Layout {
       </nav>
       <div class="row">
         <Avatar name={@me.name} class="wide-only"/>
-        <span class="wide-only">{@me.name}</span>
+        <span class="wide-only own-name">{@me.name}</span>
         <button class="ghost small" on.click={Server.sign_out("/")}>"Sign out"</button>
       </div>
     </header>
