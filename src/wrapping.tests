@@ -44,7 +44,7 @@ test "a long link or name leaves every column on the paper, and fits a phone" {
 
     timetable = team.open_outing(team.outing())
     expect_four_columns_on_paper(timetable)
-    expect timetable.has_text(css("td"), name)
+    expect timetable.has_text(css("td"), name) and timetable.is_visible(link)
 
     phone = team.open(cy, "retreats&outing=0&waypoint={Int(team.waypoint("Silberhorn"))}")
     phone.resize(phone_width, 740)
