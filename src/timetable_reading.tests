@@ -98,6 +98,28 @@ fn read_timetable(tab: BrowserTab, plan: Plan, outing: Outing) {
   }
 }
 
+// The Sections tab shows every path, with its closures. Whatever it has as closed has to be on the
+// party's sheet, in the same order. Each reason is numbered, so the oldest sorts first.
+fn read_closed_paths(tab: BrowserTab, sections_tab: BrowserTab, plan: Plan) {
+  var expected = List<Text>(), unmatched = plan.legs() + plan.side_paths()
+  for row in sections_tab.texts(css("li.path.closed")) {
+    at = unmatched.find_where(id => plan.path(id).closures.any(it => row.contains(": {it.reason}")))
+      else never
+    path = plan.path(unmatched.remove(at))
+    (from, to) = (plan.place(path.from).name, plan.place(path.to).name)
+    title = if path.name() is some(name) {
+      "{name} (side path, {from} to {to})"
+    } else {
+      "{from} – {to}"
+    }
+
+    expected.push("{title} {path.closures.map(it => Text(it.reason)).sorted().join(" ")}")
+  }
+
+  expect tab.texts(css(".closed-paths > ul > li")) == expected
+  expect expected.size == plan.paths.count((_, path) => path.is_closed())
+}
+
 // Returns the timetable's places and warnings after the last move.
 fn read_after_each(moves: [Move]) -> List<Text> {
   team = with_one_section()
@@ -108,11 +130,12 @@ fn read_after_each(moves: [Move]) -> List<Text> {
   // There's a leg before its first waypoint and one after its last, for a way round to use.
   expect team.route_names() == ["Start", "Hut", "Tarn", "Peak", "Col", "End"]
   outing = team.outing("Hut", "Col")
-  tab = team.open(team.ann, "outings&outing={Int(team.add_outing(outing))}")
+  (tab, sections_tab) = (team.open_outing(outing), team.open(team.bo, "sections"))
   for number, move in moves {
     make(team, move, "New {number.zero_pad(2)}")
     wait(2s)
     read_timetable(tab, team.plan(), outing)
+    read_closed_paths(tab, sections_tab, team.plan())
   }
 
   tab.texts(css(".timetable td:first-child"))
