@@ -34,6 +34,10 @@ Outings:
 - Wherever a closed or untimed leg turns a party aside or stops it, its timetable says so.
 - Adding, changing or deleting an outing leaves the approval, and an outing never stops a change to the plan.
 
+The sheet that a party carries:
+- A printed timetable or retreat table shows every retreat whole and in walking order, whatever guides have typed.
+- It names every closed path, with every reason.
+
 Approval:
 - Any change to a time or a closure removes the approval. So does any other change to the plan, and undoing the change doesn't bring it back.
 - The head guide never approves a plan that has changed since they saw it.
@@ -64,6 +68,8 @@ Approval:
 - A stretch names the closures on up to three blocked ways within the limit from each of its waypoints: the quickest, and then the quickest that avoid the closures named so far. If other guides' closures alone block such a way, it always names at least one of those.
 - For each other guide whose closures alone block a way within the limit, the stretch and the alert also name the closed paths on the quickest such way. Where two sections meet, all this holds for each of the two guides.
 - A path that two other guides have both closed is blocked by neither alone, so it may go unnamed behind three quicker ways.
+- A timetable and the Retreats tab list all of the plan's closed paths above the table, under "Closed paths", in the Sections tab's order. Each has a leg's title, or reads as "Eagle gully (side path, Eagle Col to Moos Dam)", and then has every reason, oldest first, without authors. With nothing closed there's no list, though the Retreats tab's figures still count 0.
+- Long text wraps, whole, on paper and on a phone. Only the drawing shortens names, or scrolls sideways.
 - The list of traverses alerts a guide to the closures by others that are in the way of their own waypoints.
 - If two ways off are equally quick, one is shown, and the waypoint's panel lists the time by each path.
 - The open way from start to end may use any legs and side paths, skip waypoints, and take any time. A path with no times counts as open. If there's no such way, the page and the list say so, after any other obstacles.

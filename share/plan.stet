@@ -202,6 +202,17 @@ pub fn Plan.side_paths(self) -> List<PathId> {
   @paths.keys().filter(id => @path(id).kind is not :leg).sorted()
 }
 
+// Section by section, each one's legs and then its side paths.
+pub fn Plan.closed_paths(self) -> List<PathId> {
+  // A party is told of every danger that has been reported, and isn't kept off an open path.
+  claim if @is_well_formed() {
+    every id, path in @paths { result.has(id) == (path.closures.size > 0) }
+  }
+
+  closed = (@legs() + @side_paths()).filter(id => @path(id).is_closed())
+  @sections.flat_map(section => closed.filter(id => @path(id).section == section.id))
+}
+
 // The leg that arrives at a waypoint, and the one that leaves it.
 pub fn Plan.legs_around(self, waypoint: WaypointId) -> (PathId?, PathId?) {
   claim if result.0 is some(id) { @paths.get(id)?.kind is some(:leg) }

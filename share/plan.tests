@@ -1,4 +1,4 @@
-import ./sketch { line, side_path }
+import ./sketch { close, line, side_path }
 
 fn ridge() -> Plan { line([(10, 10); 4], exits: [0, 4]) }
 
@@ -10,6 +10,13 @@ test "the route is in walking order, however its legs are stored, and leaves out
   plan.paths[id] = leg
   expect plan.is_well_formed()
   expect plan.route().map(it => Int(it)) == [0, 1, 2, 3, 4] and plan.off_route() == [WaypointId(9)]
+}
+
+test "closed paths go section by section, with the legs first" {
+  var plan = ridge()
+  for from in [3, 1, 0] { _ = side_path(edit plan, from, 9, out: 5, back: 5) }
+  for number in [6, 5, 4, 3, 2, 1] { close(edit plan, PathId(number), "ann") }
+  expect plan.closed_paths().map(it => Int(it)) == [1, 5, 6, 2, 3, 4]
 }
 
 test "a route with a gap or a fork isn't well formed" {

@@ -83,6 +83,13 @@ li.path:has(.closure) > .facts { flex-basis: 22rem }
 .closure { color: var(--danger) }
 .closure .muted { white-space: nowrap }
 
+.closed-paths { padding: 0.6rem 1rem; border: 2px solid var(--danger); border-radius: var(--radius) }
+.closed-paths h2 { margin: 0; color: var(--danger); font-size: 1rem; break-after: avoid }
+.closed-paths > ul { margin: 0; padding: 0; list-style: none }
+.closed-paths > ul > li { margin: 0.4rem 0 0; break-inside: avoid }
+.reasons { margin: 0; padding-inline-start: 1.1rem; list-style: disc }
+.reasons li { margin: 0 }
+
 .consequences h3 { margin: 0 0 0.25rem; font-size: 0.875rem }
 .consequences ul { max-height: 12rem; margin: 0; padding: 0; overflow: auto; list-style: none }
 .consequences li { display: flex; flex-wrap: wrap; gap: 0 0.4rem; margin: 0; padding-block: 0.3rem; border-top: 1px solid var(--border) }
@@ -122,8 +129,6 @@ li.path:has(.closure) > .facts { flex-basis: 22rem }
 .blocked-leg { display: grid; grid-template-columns: auto minmax(0, 1fr); gap: 0.1rem 0.5rem; margin-block: 0.4rem; padding: 0.4rem 0.6rem; border: 2px solid var(--danger); border-radius: var(--radius); background: color-mix(in srgb, var(--danger) 9%, var(--background)); font-weight: 400 }
 .blocked-leg::before { content: attr(aria-label); grid-column: 1 / -1; font-size: 0.75rem }
 .blocked-leg :is(svg, strong) { color: var(--danger) }
-.blocked-leg ul { margin: 0; padding-inline-start: 1.1rem }
-.blocked-leg li { margin: 0 }
 
 /* A retreat that was beside the warning, or came after it, would read as the way round. So it stays
    level with its place, and where the rows are cards, the warning goes last. */

@@ -5,6 +5,7 @@ import extra/data_table
 import ../../share/directions { Direction }
 import ../../share/plan { WaypointId }
 import ../../share/words
+import ./closed_paths { ClosedPaths }
 import ./exit_hours { ExitHours }
 import ./survey { Survey }
 
@@ -53,6 +54,7 @@ pub view RetreatTable(survey: Survey) {
   ]
   live table = data_table.table(rows(survey), it => "{it.number}", @columns, is_paged: false)
 
+  <ClosedPaths plan={survey.plan}/>
   <data_table.Table table={@table} label="Retreats" class="retreat-table">
     view cell(it, field) {
       match field {

@@ -7,6 +7,7 @@ import ../../share/plan { Path, Plan, WaypointId }
 import ../../share/timed_retreats
 import ../../share/timetable { Row }
 import ../../share/words
+import ./closed_paths { ClosedPaths, Reasons }
 import ./exit_hours { ExitHours }
 import ./retreat_table { DirectionLabel }
 
@@ -41,6 +42,7 @@ pub view TimetableTable(plan: Plan, rows: List<Row>) {
   live lines = List.filled_by(rows.size, position => Line { position })
   live table = data_table.table(@lines, it => "{it.position}", @columns, is_paged: false)
 
+  <ClosedPaths plan={plan}/>
   <data_table.Table table={@table} label="Timetable" class="retreat-table timetable">
     view cell(it, field) {
       row = rows.get(it.position) else return
@@ -77,9 +79,7 @@ view BlockedLeg(plan: Plan, leg: Path) {
     <div>
       if leg.is_closed() {
         <strong>"{plan.title(leg)} is closed"</strong>
-        <ul>
-          for i, closure in leg.closures.sorted_by(it => it.at) key i { <li>{closure.reason}</li> }
-        </ul>
+        <Reasons path={leg}/>
       } else {
         <strong>"{plan.title(leg)} has no times yet"</strong>
       }
