@@ -1,7 +1,7 @@
 // A page that knows it's out of date always says so, also on paper.
 import test_tabs { BrowserTab, css }
-import server/scenarios { becomes_true, wait }
-import ./company { with_example }
+import server/scenarios { becomes_true, kill, start, wait }
+import ./company { with_example, with_exits }
 import ./main { play }
 
 with scenarios, test_tabs
@@ -31,5 +31,62 @@ test "an outing that has lost its connection says so on paper too, until it has 
     expect becomes_true(1m, () => not warns(tab))
     expect tab.is_visible("The plan isn't approved.")
     expect tab.has_text(css(".closed-paths"), "Notch couloir")
+  })
+}
+
+// Where the guide is when the page falls behind.
+type Whereabouts = on_the_traverse | in_a_form | at_a_question | on_the_list
+
+fn go_to(tab: BrowserTab, whereabouts: Whereabouts) {
+  match whereabouts {
+    :on_the_traverse => {}
+    :in_a_form => tab.click("Name and limit")
+    :at_a_question => tab.click("Approve the plan")
+    :on_the_list => tab.click("Traverses")
+  }
+}
+
+fn come_back(tab: BrowserTab, whereabouts: Whereabouts) {
+  match whereabouts {
+    :on_the_traverse => {}
+    :in_a_form | :at_a_question => tab.click("Cancel")
+    :on_the_list => tab.back()
+  }
+}
+
+test "however the page falls behind, and whatever is dismissed, every tab says so" {
+  set_time_limit(5m)
+  (whereabouts, is_server_down) =
+    (Whereabouts.all[each(0..Whereabouts.all.size)], each(false, true))
+  play(() => {
+    team = with_exits()
+    tab = team.open(team.head)
+    go_to(tab, whereabouts)
+    if is_server_down { kill() } else { tab.set_network(:offline) }
+    wait(45s)
+
+    // Nothing behind a dialog can be pressed.
+    dismiss =
+      css(if tab.is_visible(css("dialog")) { "dialog button" } else { "button" }, text: "Dismiss")
+    if tab.is_visible(dismiss) { tab.click(dismiss) }
+    expect tab.is_visible(warning)
+
+    come_back(tab, whereabouts)
+    for view_name in ["Sections", "Outings", "History", "Retreats"] {
+      tab.click(view_name)
+      for is_printing in [true, false] {
+        tab.set_printing(is_printing)
+        expect warns(tab)
+      }
+
+      wait(10s)
+      if tab.is_visible("Dismiss") { tab.click("Dismiss") }
+    }
+
+    // The warning goes only once the page has the news.
+    if is_server_down { start([]) }
+    team.approve()
+    if not is_server_down { tab.set_network(:ok) }
+    expect becomes_true(1m, () => not warns(tab)) and tab.is_visible("Approved")
   })
 }
