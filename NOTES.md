@@ -37,6 +37,7 @@ Outings:
 The sheet that a party carries:
 - A printed timetable or retreat table shows every retreat whole and in walking order, whatever guides have typed.
 - It names every closed path, with every reason.
+- A page that knows it's out of date always says so, also on paper.
 
 Approval:
 - Any change to a time or a closure removes the approval. So does any other change to the plan, and undoing the change doesn't bring it back.
@@ -69,6 +70,7 @@ Approval:
 - For each other guide whose closures alone block a way within the limit, the stretch and the alert also name the closed paths on the quickest such way. Where two sections meet, all this holds for each of the two guides.
 - A path that two other guides have both closed is blocked by neither alone, so it may go unnamed behind three quicker ways.
 - A timetable and the Retreats tab list all of the plan's closed paths above the table, under "Closed paths", in the Sections tab's order. Each has a leg's title, or reads as "Eagle gully (side path, Eagle Col to Moos Dam)", and then has every reason, oldest first, without authors. With nothing closed there's no list, though the Retreats tab's figures still count 0.
+- While a page knows that it's behind, it says "This may be out of date": beside a traverse's approval on every tab, and under the heading of the other screens. That can't be dismissed, and goes once the page has caught up. Verdicts read as they did. The notice about the connection can be dismissed, except while a dialog is open.
 - Long text wraps, whole, on paper and on a phone. Only the drawing shortens names, or scrolls sideways.
 - The list of traverses alerts a guide to the closures by others that are in the way of their own waypoints.
 - If two ways off are equally quick, one is shown, and the waypoint's panel lists the time by each path.

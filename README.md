@@ -6,6 +6,8 @@ A web app in which mountain guides plan a traverse together, a section each. Fro
 
 Open http://127.0.0.1:8081 and sign in with those, as the head guide. Load the example, and invite guides on the People screen. `stet run` prints the invitations that it would mail. Head guides can demote or disable each other.
 
+A page that has fallen behind the server says "This may be out of date", in print too. But a lost connection can take a while to be noticed, about 40 seconds if it dies with no sign, so reload before you print a sheet to carry.
+
 `stet prove` checks the proofs, and `stet test --scripts` runs the tests, which need Node 22.15 or later, Chromium and Python 3. NOTES.md has the rules, and what was decided where SPEC.md is silent.
 
 ## What's proved, and what's tested
@@ -81,6 +83,7 @@ Only tested:
 The page uses Stet's look, tables, tabs, dialogs, menus and toasts. It leaves these parts:
 - extra/zoomable would shrink a long profile until its names couldn't be read, so the drawing scrolls sideways instead.
 - `dialog.confirm` isn't used for taking back a reason, since its question vanishes if someone else's change moves the reason's row. That has a dialog of its own.
+- Stet's own notice that the page is behind is drawn by site/src/out_of_date.stet instead, since dismissing it would leave the page unable to tell.
 - extra/sortable doesn't suit waypoints, since reordering them would void their legs' times.
 - widgets/combobox isn't needed for a company's few guides, and a plain select keeps waypoints in walking order.
 

@@ -108,6 +108,15 @@ li.path:has(.closure) > .facts { flex-basis: 22rem }
 .approval strong { color: var(--tone) }
 .approval .lapse { color: var(--muted-foreground); font-size: 0.875rem }
 
+/* The border sets it apart on paper too. */
+strong.out-of-date { display: flex; align-items: center; gap: 0.5rem; width: fit-content; padding: 0.25rem 0.6rem; border: 2px solid; border-radius: var(--radius); color: var(--danger) }
+.behind-notices { position: fixed; z-index: 10; inset: auto 1rem 5rem; width: fit-content; margin-inline: auto }
+.behind-notices button { margin-inline-start: 0.75rem }
+
+/* If the page falls behind while a dialog is open, Stet draws the notice itself until that closes.
+   Its Dismiss would take the warning away too (see out_of_date.stet). */
+.behind dialog #notices [role=status] button { display: none }
+
 .history { margin: 0; padding: 0; list-style: none }
 .history li { display: flex; align-items: center; gap: 0.9rem; margin: 0; padding-block: 0.6rem; border-bottom: 1px solid var(--border) }
 .history li > svg { flex: none; width: 1.2rem; height: 1.2rem; color: var(--muted-foreground) }
@@ -141,7 +150,9 @@ li.path:has(.closure) > .facts { flex-basis: 22rem }
 }
 
 @media print {
-  .shell > header, .traverse :is(button, [role=tablist]) { display: none }
+  .shell > header, .behind-notices button, .traverse :is(button, [role=tablist]) { display: none }
+  /* With display: none, Stet would take the notice back. */
+  .behind-notices { clip-path: inset(50%) }
   /* On paper the columns go by their contents, so a long retreat or note would squeeze these. */
   .retreat-table td.wrap { min-width: 10rem; max-width: 18rem }
   .blocked-leg { min-width: 14rem }

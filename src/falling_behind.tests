@@ -1,4 +1,5 @@
 // A page that knows it's out of date always says so, also on paper.
+import test_server { every_time }
 import test_tabs { BrowserTab, css }
 import server/scenarios { becomes_true, kill, start, wait }
 import ./company { with_example, with_exits }
@@ -29,13 +30,13 @@ test "an outing that has lost its connection says so on paper too, until it has 
 
     tab.set_network(:ok)
     expect becomes_true(1m, () => not warns(tab))
-    expect tab.is_visible("The plan isn't approved.")
+    expect tab.has_text(css(".verdict"), "The plan isn't approved.")
     expect tab.has_text(css(".closed-paths"), "Notch couloir")
   })
 }
 
 // Where the guide is when the page falls behind.
-type Whereabouts = on_the_traverse | in_a_form | at_a_question | on_the_list
+type Whereabouts = on_the_traverse | in_a_form | at_a_question | on_the_list | printing
 
 fn go_to(tab: BrowserTab, whereabouts: Whereabouts) {
   match whereabouts {
@@ -43,6 +44,7 @@ fn go_to(tab: BrowserTab, whereabouts: Whereabouts) {
     :in_a_form => tab.click("Name and limit")
     :at_a_question => tab.click("Approve the plan")
     :on_the_list => tab.click("Traverses")
+    :printing => tab.set_printing(true)
   }
 }
 
@@ -51,6 +53,7 @@ fn come_back(tab: BrowserTab, whereabouts: Whereabouts) {
     :on_the_traverse => {}
     :in_a_form | :at_a_question => tab.click("Cancel")
     :on_the_list => tab.back()
+    :printing => tab.set_printing(false)
   }
 }
 
@@ -88,5 +91,17 @@ test "however the page falls behind, and whatever is dismissed, every tab says s
     team.approve()
     if not is_server_down { tab.set_network(:ok) }
     expect becomes_true(1m, () => not warns(tab)) and tab.is_visible("Approved")
+  })
+}
+
+test "a page that can't be sent changes, but can still ask for them, isn't behind" {
+  play(() => {
+    team = with_exits()
+    tab = team.open(team.ann, "sections")
+    tab.set_network(:lost_request(every_time), only: "/_calls/live")
+    tab.reload()
+    team.approve()
+    wait(1m)
+    expect tab.is_visible("Approved") and not warns(tab)
   })
 }

@@ -2,6 +2,7 @@
 import editing { Draft }
 import widgets/toasts
 import ./layout { Field, Shell }
+import ./out_of_date { OutOfDateWarning }
 import ../../src/account
 
 view AccountScreen() at "/account" in Shell {
@@ -10,6 +11,7 @@ view AccountScreen() at "/account" in Shell {
   <title>"Your account"</title>
   <main class="flow narrow">
     <h1>"Your account"</h1>
+    <OutOfDateWarning/>
     <NameForm name={@me.name}/>
     <PasswordForm/>
   </main>

@@ -11,6 +11,7 @@ import ../../share/words
 import ../../src/approvals
 import ../../src/traverses { Sheet }
 import ./names { name_of }
+import ./out_of_date { OutOfDateWarning }
 
 pub view ApprovalBanner(sheet: Sheet) {
   live obstacles = readiness.obstacles(sheet.plan)
@@ -37,6 +38,7 @@ pub view ApprovalBanner(sheet: Sheet) {
         // An earlier release may have approved a route that's cut.
         for i, obstacle in @obstacles key i { <p class="over">{obstacle.sentence()}</p> }
       </div>
+      <OutOfDateWarning/>
       if sheet.rights.is_head_guide {
         <button class="ghost" on.click={await Server.approvals.withdraw(sheet.id)}>
           "Withdraw approval"
@@ -54,6 +56,7 @@ pub view ApprovalBanner(sheet: Sheet) {
           <p class="lapse">"The approval ended with this, by {lapse.author}: “{lapse.summary}”"</p>
         }
       </div>
+      <OutOfDateWarning/>
       if sheet.rights.is_head_guide {
         <button class="primary" disabled={not @obstacles.is_empty()} on.click={await approve()}>
           "Approve the plan"

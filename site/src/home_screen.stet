@@ -3,6 +3,7 @@ import icons { Icon }
 import router
 import ../../src/example
 import ./layout { Shell }
+import ./out_of_date { OutOfDateWarning }
 import ./verdict_label { VerdictLabel }
 import ./traverse_forms { NewTraverseForm }
 import ../../src/account
@@ -23,6 +24,7 @@ view HomeScreen() at "/" in Shell {
         </button>
       }
     </header>
+    <OutOfDateWarning/>
     if @summaries.is_empty() {
       <NoTraverses is_head_guide={@me.is_head_guide}/>
     }

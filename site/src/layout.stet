@@ -6,6 +6,7 @@ import widgets/dialog
 import widgets/toasts
 import ../../src/account
 import ../../src/traverses { Sheet }
+import ./out_of_date { WithOutOfDateNotice }
 import ./sign_in { SignInAgain }
 
 // Goes around every screen.
@@ -13,9 +14,11 @@ pub view Layout(children: view()) {
   <title>"The Nearest Way Down"</title>
   if Server.session_ended { <SignInAgain/> }
 
-  // An invisible screen keeps its typing and its scroll position.
-  <div class.signed-out={Server.session_ended}>children()</div>
-  <dialog.ConfirmDialog/>
+  <WithOutOfDateNotice>
+    // An invisible screen keeps its typing and its scroll position.
+    <div class.signed-out={Server.session_ended}>children()</div>
+    <dialog.ConfirmDialog/>
+  </WithOutOfDateNotice>
   <toasts.ToastList/>
 
   // The last title wins, and the screen's may be private.

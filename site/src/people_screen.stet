@@ -7,6 +7,7 @@ import widgets/toasts
 import ../../src/people { Person }
 import ../../src/roles { Role }
 import ./layout { Field, FormButtons, FormDialog, Shell }
+import ./out_of_date { OutOfDateWarning }
 
 table role_title(role: Role) -> Str {
   :guide      => "Guide"
@@ -35,6 +36,7 @@ view PeopleScreen() at "/people" in Shell {
         <Icon name={icons.user_plus}/>"Invite someone"
       </button>
     </header>
+    <OutOfDateWarning/>
     <data_table.DataTable table={@table} label="People">
       view cell(person, field) {
         match field {
