@@ -8,9 +8,8 @@ import urllib.error
 import urllib.request
 import uuid
 
-browser = urllib.request.build_opener(
-    urllib.request.ProxyHandler({}), urllib.request.HTTPCookieProcessor(http.cookiejar.CookieJar())
-)
+cookies = http.cookiejar.CookieJar()
+browser = urllib.request.build_opener(urllib.request.ProxyHandler({}), urllib.request.HTTPCookieProcessor(cookies))
 
 
 def call(export, **arguments):
