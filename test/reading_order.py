@@ -1,7 +1,9 @@
 #!/usr/bin/env python3
 """Gives the example names that are written from right to left, and measures where Chromium draws them.
 The page's text is in the right order either way, so a scene couldn't tell."""
+import itertools
 import json
+import re
 
 from chromium import open_tab
 from serving import call, run
@@ -63,6 +65,10 @@ def example_with_outing():
     return traverse
 
 
+def delete(traverse):
+    call("traverses/delete", id=traverse, seen=call("traverses/get", id=traverse)["entries"])
+
+
 def check_last_leg(tab, chapel, valley):
     traverse = example_with_outing()
     rename(traverse, "Stone Chapel", chapel)
@@ -75,12 +81,77 @@ def check_last_leg(tab, chapel, valley):
     close(traverse, chapel, valley, "Ice")
     tab.visit(f"/traverses/{traverse}?tab=outings&outing=0", ".blocked-leg")
     check_left_to_right(tab, "strong", chapel, "–", valley)
+    delete(traverse)
+
+
+# Ways to spell a name, and whether it's then read from the right. A letter that tells names apart fills each hole.
+SPELLINGS = [
+    ("מצפה {}", True),
+    ("הר {} 2", True),
+    ("2 הר {}!", True),
+    ("جبل {} ٣", True),
+    ("נחל\u2029{}ון", True),
+    ("Col {}ון", False),
+    ("\u200fWind\u200f {} Gap\u200f", False),
+]
+
+
+def rename_everything(traverse, spelling):
+    """Returns the new names of the head guide, the waypoints and the side paths."""
+    names = [spelling.format(letter) for letter in "אבגדהוזחטיכלמנסעפצקר"]
+    unused = iter(names)
+    call("account/rename", change={"was": call("account/me")["name"], "now": next(unused)})
+    plan = plan_of(traverse)
+    for _, waypoint in plan["waypoints"]:
+        rename(traverse, waypoint["place"]["name"], next(unused))
+    for id, path in plan["paths"]:
+        if path["kind"] != "leg":
+            was = {"name": path["kind"]["side_path"], "times": path["times"]}
+            call("paths/update", id=traverse, path_id=id, change={"was": was, "now": was | {"name": next(unused)}})
+    return names
+
+
+def is_left_of(points, others):
+    """Points on different lines may be either way round."""
+    return all(x < other_x or abs(y - other_y) > 6 for (x, y), (other_x, other_y) in itertools.product(points, others))
+
+
+def check_every_line(tab, names, is_read_from_right):
+    """Taking each name as one piece, the pieces run from left to right, and a name runs its own way."""
+    any_name = "|".join(re.escape(re.sub(r"[\s\u200f]", "", name)) for name in names)
+    lines = drawn(tab, ":is(main, dialog) :is(h2, p, td, small, strong, span, .closed-paths li)")
+    assert any(re.search(any_name, text) for text, _ in lines)
+    for text, points in lines:
+        pieces = [points[it.start() : it.end()] for it in re.finditer(f"{any_name}|.", text)]
+        assert all(is_left_of(*pair) for pair in zip(pieces, pieces[1:])), f"out of order: {text}"
+        for first, *_, last in (piece for piece in pieces if len(piece) > 1):
+            left, right = (last, first) if is_read_from_right else (first, last)
+            assert is_left_of([left], [right]), f"a name runs the wrong way: {text}"
+
+
+def check_every_screen(tab, spelling, is_read_from_right):
+    """The closures end the approval, make two stretches, and cut the route."""
+    traverse = example_with_outing()
+    names = rename_everything(traverse, spelling)
+    call("approvals/approve", id=traverse, seen=call("traverses/get", id=traverse)["revision"])
+    for start, end in [(7, 8), (7, 14), (11, 12)]:
+        close(traverse, names[start], names[end], "Ice")
+
+    tab.visit("/", ".card")
+    check_every_line(tab, names, is_read_from_right)
+    chosen = find_waypoint(traverse, names[7])[0]
+    for view in [f"retreats&waypoint={chosen}", "outings", "outings&outing=0", "sections"]:
+        tab.visit(f"/traverses/{traverse}?tab={view}", "td, .list li, .section")
+        check_every_line(tab, names, is_read_from_right)
+    delete(traverse)
 
 
 def main():
     with open_tab() as tab:
         check_last_leg(tab, "צאלים", "ערד")
         check_last_leg(tab, "البتراء", "العقبة")
+        for spelling, is_read_from_right in SPELLINGS:
+            check_every_screen(tab, spelling, is_read_from_right)
 
 
 run(main)
