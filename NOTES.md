@@ -71,6 +71,7 @@ Approval:
 - A path that two other guides have both closed is blocked by neither alone, so it may go unnamed behind three quicker ways.
 - A timetable and the Retreats tab list all of the plan's closed paths above the table, under "Closed paths", in the Sections tab's order. Each has a leg's title, or reads as "Eagle gully (side path, Eagle Col to Moos Dam)", and then has every reason, oldest first, without authors. With nothing closed there's no list, though the Retreats tab's figures still count 0.
 - While a page knows that it's behind, it says "This may be out of date": beside a traverse's approval on every tab, and under the heading of the other screens. That can't be dismissed, and goes once the page has caught up. Verdicts read as they did. The notice about the connection can be dismissed, except while a dialog is open.
+- A way off, a leg's title, a stretch and the lines that sum up a traverse or an outing run from left to right, in walking order. Each name reads in the direction of its first letter, whatever unseen characters it has, and moves nothing around it. The history's entries aren't held to this.
 - Long text wraps, whole, on paper and on a phone. Only the drawing shortens names, or scrolls sideways.
 - The list of traverses alerts a guide to the closures by others that are in the way of their own waypoints.
 - If two ways off are equally quick, one is shown, and the waypoint's panel lists the time by each path.

@@ -3,6 +3,7 @@ import ./hours { Hours, minutes_per_day, since_midnight }
 import ./outing { Outing }
 import ./plan { PathId, Plan, Times, WaypointId }
 import ./retreats { Step }
+import ./typed
 
 pub fn duration(minutes: Int) -> Text {
   (hours, rest) = (minutes / 60, minutes % 60)
@@ -35,10 +36,10 @@ expect altitude(2_840) == "2,840 m"
 
 // Such as "Oberried to Valbella · 3 sections · 13 h 10 of walking".
 pub fn outline(plan: Plan) -> Text {
-  (start, finish) = (plan.place(plan.start), plan.place(plan.finish()))
-  if plan.sections.is_empty() { return "From {start.name}" }
+  (start, finish) = (plan.label(plan.start), plan.label(plan.finish()))
+  if plan.sections.is_empty() { return "From {start}" }
 
-  var line = "{start.name} to {finish.name} · {plan.sections.size.with_noun("section", "sections")}"
+  var line = "{start} to {finish} · {plan.sections.size.with_noun("section", "sections")}"
   legs = plan.legs()
   minutes = legs.filter_map(id => plan.path(id).times?.out)
   if minutes.size == legs.size {
@@ -50,15 +51,16 @@ pub fn outline(plan: Plan) -> Text {
 
 // Such as "Oberried to Valbella, at 05:00 and 100%".
 pub fn trip(plan: Plan, outing: Outing) -> Text {
-  ends =
-    [outing.first, outing.last].map(id => Text(plan.waypoints.get(id)?.place.name else "(removed)"))
+  ends = [outing.first, outing.last].map(
+    id => typed.name(plan.waypoints.get(id)?.place.name else "(removed)")
+  )
   "{ends.join(" to ")}, at {clock(since_midnight(outing.start))} and {outing.pace}%"
 }
 
 // Such as "Cable car by Supply track". Two paths may have the same ends, so a side path is named.
 pub fn stage(plan: Plan, path: PathId, to: WaypointId) -> Text {
-  name = plan.place(to).name
-  if plan.path(path).kind is :side_path(track) { "{name} by {track}" } else { "{name}" }
+  name = plan.label(to)
+  if plan.path(path).kind is :side_path(track) { "{name} by {typed.name(track)}" } else { name }
 }
 
 pub fn way(plan: Plan, steps: [Step]) -> Text {
@@ -67,6 +69,6 @@ pub fn way(plan: Plan, steps: [Step]) -> Text {
 
 // Names a run of waypoints, as in "Wind Gap to Eagle Col".
 pub fn span(plan: Plan, ids: [WaypointId]) -> Text {
-  (first, last) = (plan.place(ids[0]).name, plan.place(ids[ids.size - 1]).name)
-  if ids.size == 1 { "{first}" } else { "{first} to {last}" }
+  (first, last) = (plan.label(ids[0]), plan.label(ids[ids.size - 1]))
+  if ids.size == 1 { first } else { "{first} to {last}" }
 }

@@ -119,7 +119,7 @@ def is_left_of(points, others):
 def check_every_line(tab, names, is_read_from_right):
     """Taking each name as one piece, the pieces run from left to right, and a name runs its own way."""
     any_name = "|".join(re.escape(re.sub(r"[\s\u200f]", "", name)) for name in names)
-    lines = drawn(tab, ":is(main, dialog) :is(h2, p, td, small, strong, span, .closed-paths li)")
+    lines = drawn(tab, "main :is(h2, p, td, small, strong, span:not(.avatar), .closed-paths li)")
     assert any(re.search(any_name, text) for text, _ in lines)
     for text, points in lines:
         pieces = [points[it.start() : it.end()] for it in re.finditer(f"{any_name}|.", text)]

@@ -7,6 +7,7 @@ import ../../share/directions
 import ../../share/plan { Plan }
 import ../../share/readiness
 import ../../share/retreats
+import ../../share/typed
 import ../../share/words
 import ../../src/approvals
 import ../../src/traverses { Sheet }
@@ -19,7 +20,7 @@ pub view ApprovalBanner(sheet: Sheet) {
 
   fn approve() {
     if await dialog.confirm(
-      "Approve {sheet.name}?",
+      "Approve {typed.name(sheet.name)}?",
       detail: briefing(sheet.plan),
       accept: "Approve",
     ) {
@@ -53,7 +54,9 @@ pub view ApprovalBanner(sheet: Sheet) {
           for i, obstacle in @obstacles key i { " {obstacle.sentence()}" }
         </p>
         if sheet.lapse is some(lapse) {
-          <p class="lapse">"The approval ended with this, by {lapse.author}: “{lapse.summary}”"</p>
+          <p class="lapse">
+            "The approval ended with this, by {typed.name(lapse.author)}: “{lapse.summary}”"
+          </p>
         }
       </div>
       <OutOfDateWarning/>

@@ -23,7 +23,7 @@ pub view ClosureNotes(sheet: Sheet, id: PathId) {
 
   for i, closure in @path.closures key i {
     <small class="closure">
-      "Closed by {name_of(sheet, closure.by)}: {closure.reason} "
+      "Closed by {name_of(sheet, closure.by)}: "<bdi>{closure.reason}</bdi>" "
       <span class="muted">{locale.date_time(closure.at)}</span>
       if closure.by == sheet.rights.user_id {
         " "
@@ -135,7 +135,7 @@ view Consequences(plan: Plan, id: PathId) {
 
 view Consequence(before: Survey, after: Survey, id: WaypointId) {
   <li>
-    <span>{after.plan.place(id).name}</span>
+    <span>{after.plan.label(id)}</span>
     <span class="muted">"{time_or_no_way(before.minutes(id))} →"</span>
     <strong class.over={after.is_too_far(id)}>{time_or_no_way(after.minutes(id))}</strong>
     <ExitHours plan={after.plan} id={after.exit(id)}/>

@@ -16,7 +16,7 @@ pub view ExitHours(plan: Plan, id: WaypointId?) {
 pub view HoursForm(sheet: Sheet, id: WaypointId, on.close) {
   var draft = Draft.of(sheet.plan.hours.get(id))
 
-  <FormDialog title="Hours for {sheet.plan.place(id).name}" on.close={on.close()}>
+  <FormDialog title="Hours for {sheet.plan.label(id)}" on.close={on.close()}>
     <form
       edits={edit @draft}
       key={id}

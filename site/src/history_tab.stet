@@ -1,6 +1,7 @@
 // Who changed what, newest first.
 import icons { Icon }
 import locale
+import ../../share/typed
 import ../../src/history { Line, Topic }
 import ../../src/traverses { Sheet }
 
@@ -28,7 +29,7 @@ view HistoryLine(line: Line) {
     <TopicIcon topic={line.topic}/>
     <div>
       <p>{line.summary}</p>
-      <small class="muted">"{line.author} · {locale.date_time(line.at)}"</small>
+      <small class="muted">"{typed.name(line.author)} · {locale.date_time(line.at)}"</small>
     </div>
     if line.ended_approval { <span class="badge warning">"Ended the approval"</span> }
   </li>

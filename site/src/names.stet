@@ -1,8 +1,12 @@
 // Turns the ids in a sheet into words.
 import ../../share/plan { Path }
+import ../../share/typed
 import ../../src/traverses { Sheet }
 
-pub fn name_of(sheet: Sheet, user_id: Str) -> Text {
+pub fn name_of(sheet: Sheet, user_id: Str) -> Text { typed.name(saved_name_of(sheet, user_id)) }
+
+// For taking its initials, or shortening it.
+pub fn saved_name_of(sheet: Sheet, user_id: Str) -> Text {
   sheet.names.get(user_id) else "A former guide"
 }
 

@@ -36,7 +36,9 @@ view Dismissible(notice: Notice) {
     <p class="alert warning">
       {notice.text}
       for offer in notice.choices if offer.choice is not :dismiss key offer.label {
-        <notices.Button notice={notice} choice={offer.choice} class="link">{offer.label}</notices.Button>
+        <notices.Button notice={notice} choice={offer.choice} class="link">
+          {offer.label}
+        </notices.Button>
       }
       <button class="link" on.click={@is_dismissed = true}>"Dismiss"</button>
     </p>

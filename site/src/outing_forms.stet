@@ -5,6 +5,7 @@ import widgets/dialog
 import ../../share/outing { Outing, OutingId }
 import ../../share/pace { as_entered }
 import ../../share/plan { WaypointId }
+import ../../share/typed
 import ../../src/outings
 import ../../src/traverses { Sheet }
 import ./layout { Field, FormButtons, FormDialog }
@@ -37,12 +38,16 @@ pub view OutingEditor(sheet: Sheet, id: OutingId, outing: Outing, on.close) {
   var draft = Draft.of(outing)
 
   fn delete() {
-    if await dialog.confirm("Delete {outing.name}?", accept: "Delete", is_destructive: true) {
+    if await dialog.confirm(
+      "Delete {typed.name(outing.name)}?",
+      accept: "Delete",
+      is_destructive: true,
+    ) {
       await Server.outings.remove(sheet.id, id, @decision.seen)
     }
   }
 
-  <FormDialog title="Edit {outing.name}" on.close={on.close()}>
+  <FormDialog title="Edit {typed.name(outing.name)}" on.close={on.close()}>
     <form
       edits={edit @draft}
       key={id}

@@ -2,6 +2,7 @@
 import icons { Icon }
 import ../../share/outing { AuthoredOuting, OutingId, max_outings }
 import ../../share/timetable { Timetable }
+import ../../share/typed
 import ../../share/words
 import ../../src/traverses { Sheet }
 import ./names { name_of }
@@ -67,7 +68,9 @@ fn outline(sheet: Sheet, authored: AuthoredOuting) -> Text {
 view OutingRow(sheet: Sheet, id: OutingId, authored: AuthoredOuting) {
   <li>
     <div>
-      <a href="/traverses/{sheet.id}?tab=outings&outing={Int(id)}">{authored.outing.name}</a>
+      <a href="/traverses/{sheet.id}?tab=outings&outing={Int(id)}">
+        {typed.name(authored.outing.name)}
+      </a>
       <small>{outline(sheet, authored)}</small>
     </div>
     <VerdictLabel verdict={timetable_of(sheet, authored).verdict()}/>
@@ -81,7 +84,7 @@ view OutingDetail(sheet: Sheet, id: OutingId, authored: AuthoredOuting, on.close
 
   <header class="row">
     <hgroup>
-      <h2>{authored.outing.name}</h2>
+      <h2>{typed.name(authored.outing.name)}</h2>
       <p>"{outline(sheet, authored)} · Retreat limit {words.duration(sheet.plan.limit)}"</p>
     </hgroup>
     <div class="row end">

@@ -4,6 +4,7 @@ import editing { Draft }
 import icons { Icon }
 import widgets/dialog
 import ../../share/plan { Name, PathId, Place, Section, Times, WaypointId }
+import ../../share/typed
 import ../../src/paths { Destination, Details, SidePath }
 import ../../src/traverses { Sheet }
 import ./closure_forms { ClosureButtons }
@@ -48,8 +49,8 @@ pub view PathButtons(sheet: Sheet, id: PathId) {
 
 view PathEditor(sheet: Sheet, id: PathId, on.close) {
   live path = sheet.plan.path(id)
-  live from = sheet.plan.place(@path.from).name
-  live to = sheet.plan.place(@path.to).name
+  live from = sheet.plan.label(@path.from)
+  live to = sheet.plan.label(@path.to)
   live decision = calls.deciding_on(@path)
   var draft = Draft.of(Details { name: @path.name(), times: @path.times })
 
@@ -116,7 +117,7 @@ pub view NewSidePathForm(sheet: Sheet, section: Section, on.close) {
     await on.close()
   }
 
-  <FormDialog title="New side path in {section.name}" on.close={on.close()}>
+  <FormDialog title="New side path in {typed.name(section.name)}" on.close={on.close()}>
     <form on.submit={await save(form)}>
       <Field label="Path name" name="name" required autofocus autocomplete="off"/>
       <div class="field-pair">
@@ -146,6 +147,6 @@ pub view NewSidePathForm(sheet: Sheet, section: Section, on.close) {
 
 pub view WaypointOptions(sheet: Sheet, ids: [WaypointId]) {
   for id in ids key id {
-    <option value="{Int(id)}">{sheet.plan.place(id).name}</option>
+    <option value="{Int(id)}">{sheet.plan.label(id)}</option>
   }
 }

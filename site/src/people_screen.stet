@@ -4,6 +4,7 @@ import icons { Icon }
 import extra/data_table
 import widgets/menus
 import widgets/toasts
+import ../../share/typed
 import ../../src/people { Person }
 import ../../src/roles { Role }
 import ./layout { Field, FormButtons, FormDialog, Shell }
@@ -40,6 +41,7 @@ view PeopleScreen() at "/people" in Shell {
     <data_table.DataTable table={@table} label="People">
       view cell(person, field) {
         match field {
+          "name" => "{typed.name(person.name)}"
           "role" => <Standing person={person}/>
           "actions" => if person.may_change { <PersonMenu person={person}/> }
           else => "{@table.cell_text(person, field)}"

@@ -1,5 +1,6 @@
 // A waypoint or a path, as a row of a section.
 import ../../share/plan { PathId, WaypointId }
+import ../../share/typed
 import ../../share/words
 import ../../src/traverses { Sheet }
 import ./closure_forms { ClosureNotes }
@@ -13,7 +14,7 @@ pub view WaypointRow(sheet: Sheet, id: WaypointId) {
 
   <li class="waypoint" class.exit={@is_exit}>
     <div class="facts">
-      <strong>{@place.name}</strong>
+      <strong>{sheet.plan.label(id)}</strong>
       <span class="muted">{words.altitude(@place.altitude)}</span>
       if @is_exit { <span class="badge success">"Safe exit"</span> }
       <ExitHours plan={sheet.plan} id={id}/>
@@ -29,10 +30,8 @@ pub view PathRow(sheet: Sheet, id: PathId) {
   <li class="path" class.closed={@path.is_closed()}>
     <div class="facts">
       if @path.kind is :side_path(name) {
-        <strong>{name}</strong>
-        <span class="muted">
-          "{sheet.plan.place(@path.from).name} to {sheet.plan.place(@path.to).name}"
-        </span>
+        <strong>{typed.name(name)}</strong>
+        <span class="muted">"{sheet.plan.label(@path.from)} to {sheet.plan.label(@path.to)}"</span>
       }
       if @path.times is some(times) {
         <span class="times">

@@ -3,9 +3,10 @@
 import ../../share/directions { Direction }
 import ../../share/plan { PathId, Section, WaypointId }
 import ../../share/stretches { Stretch }
+import ../../share/typed
 import ../../share/words
 import ../../src/traverses { Sheet }
-import ./names { name_of }
+import ./names { saved_name_of }
 import ./profile_layout { Layout, lines_of, shortened }
 import ./survey { Survey, time_or_no_way }
 
@@ -81,8 +82,10 @@ view Band(sheet: Sheet, layout: Layout, section: Section) {
 
   <g class="band" class.own={sheet.rights.sections.has(section.id)}>
     <path d="M{@left + 3} {band_height}v-6h{@width - 6}v6"/>
-    <text class="name" x="{@left + 3}" y="16">{shortened(section.name, @letters)}</text>
-    <text x="{@left + 3}" y="31">{shortened(name_of(sheet, section.guide_id), @letters)}</text>
+    <text class="name" x="{@left + 3}" y="16">{typed.name(shortened(section.name, @letters))}</text>
+    <text x="{@left + 3}" y="31">
+      {typed.name(shortened(saved_name_of(sheet, section.guide_id), @letters))}
+    </text>
   </g>
 }
 
@@ -143,7 +146,7 @@ view Marker(survey: Survey, layout: Layout, id: WaypointId, is_chosen: Bool, on.
     <circle class="disc" r="13"/>
     <path d={glyph(@direction)}/>
     for i, line in @lines key i {
-      <text y="{@label_y + 13 * i}" class.hours={line == @hours}>{line}</text>
+      <text y="{@label_y + 13 * i}" class.hours={line == @hours}>{typed.name(line)}</text>
     }
   </g>
 }

@@ -30,7 +30,7 @@ fn rows(survey: Survey) -> List<Row> {
 fn row(survey: Survey, id: WaypointId, is_on_route: Bool) -> Row {
   Row {
     number: Int(id),
-    name: survey.plan.place(id).name,
+    name: survey.plan.label(id),
     note: survey.plan.place(id).note,
     is_on_route,
     direction: survey.direction(id),

@@ -2,6 +2,7 @@
 import calls
 import editing { Draft }
 import ../../share/plan { Section }
+import ../../share/typed
 import ../../src/sections { Assignment, Guide }
 import ../../src/traverses { Sheet }
 import ./layout { ApprovalWarning, Field, FormButtons, FormDialog }
@@ -11,7 +12,7 @@ pub view NewSectionForm(sheet: Sheet, on.close) {
   live from = sheet.plan.finish()
   live decision = calls.deciding_on(@from)
 
-  <FormDialog title="New section from {sheet.plan.place(@from).name}" on.close={on.close()}>
+  <FormDialog title="New section from {sheet.plan.label(@from)}" on.close={on.close()}>
     <form
       on.submit={
         await Server.sections.add(sheet.id, @decision.seen, form)
@@ -42,7 +43,7 @@ pub view SectionEditor(sheet: Sheet, section: Section, on.close) {
   live decision = calls.deciding_on(section)
   var draft = Draft.of(Assignment { name: section.name, guide_id: section.guide_id })
 
-  <FormDialog title="Edit {section.name}" on.close={on.close()}>
+  <FormDialog title="Edit {typed.name(section.name)}" on.close={on.close()}>
     <form
       edits={edit @draft}
       key={section.id}

@@ -2,8 +2,9 @@
 import avatar { Avatar }
 import icons { Icon }
 import ../../share/plan { Section }
+import ../../share/typed
 import ../../src/traverses { Sheet }
-import ./names { name_of }
+import ./names { saved_name_of }
 import ./path_forms { NewSidePathForm }
 import ./plan_rows { PathRow, WaypointRow }
 import ./section_forms { NewSectionForm, SectionEditor }
@@ -23,7 +24,7 @@ pub view SectionsTab(sheet: Sheet) {
     }
     if sheet.rights.is_head_guide {
       <button class="add-section" on.click={@is_adding = true}>
-        <Icon name={icons.plus}/>"Add a section from {sheet.plan.place(sheet.plan.finish()).name}"
+        <Icon name={icons.plus}/>"Add a section from {sheet.plan.label(sheet.plan.finish())}"
       </button>
     }
   </div>
@@ -33,14 +34,14 @@ pub view SectionsTab(sheet: Sheet) {
 }
 
 view SectionCard(sheet: Sheet, section: Section) {
-  live guide = name_of(sheet, section.guide_id)
+  live guide = saved_name_of(sheet, section.guide_id)
   live is_own = sheet.rights.sections.has(section.id)
   var is_editing = false
 
   <section class="card section" class.own={@is_own} aria-label={section.name}>
     <header class="row">
       <Avatar name={@guide}/>
-      <hgroup><h2>{section.name}</h2><p>{@guide}</p></hgroup>
+      <hgroup><h2>{typed.name(section.name)}</h2><p>{typed.name(@guide)}</p></hgroup>
       if @is_own { <span class="badge primary">"Your section"</span> }
       if sheet.rights.is_head_guide {
         <button

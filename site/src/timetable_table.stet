@@ -64,7 +64,7 @@ view Arrival(plan: Plan, row: Row, is_on_route: Bool) {
       if row.path is some(path) {
         {words.stage(plan, path, row.arrival.place)}
       } else {
-        {plan.place(row.arrival.place).name}
+        {plan.label(row.arrival.place)}
       }
     </strong>
     if not is_on_route { <span class="muted">" off route"</span> }

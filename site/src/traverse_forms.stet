@@ -4,6 +4,7 @@ import editing { Draft }
 import router
 import widgets/dialog
 import ./layout { ApprovalWarning, Field, FormButtons, FormDialog }
+import ../../share/typed
 import ../../src/traverses { Settings, Sheet }
 
 pub view NewTraverseForm(on.close) {
@@ -32,7 +33,7 @@ pub view SettingsForm(sheet: Sheet, on.close) {
   fn delete() {
     detail = "Every guide's work on it goes too, and so does its history. This can't be undone."
     if await dialog.confirm(
-      "Delete {sheet.name}?",
+      "Delete {typed.name(sheet.name)}?",
       detail: detail,
       accept: "Delete",
       is_destructive: true,

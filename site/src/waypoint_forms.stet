@@ -67,7 +67,7 @@ view WaypointEditor(sheet: Sheet, id: WaypointId, on.close) {
   live decision = calls.deciding_on(@place)
   var draft = Draft.of(@place)
 
-  <FormDialog title="Edit {@place.name}" on.close={on.close()}>
+  <FormDialog title="Edit {sheet.plan.label(id)}" on.close={on.close()}>
     <form
       edits={edit @draft}
       key={id}
@@ -99,8 +99,8 @@ view WaypointEditor(sheet: Sheet, id: WaypointId, on.close) {
 
 pub view NewWaypointForm(sheet: Sheet, leg_id: PathId, on.close) {
   live leg = sheet.plan.path(leg_id)
-  live from = sheet.plan.place(@leg.from).name
-  live to = sheet.plan.place(@leg.to).name
+  live from = sheet.plan.label(@leg.from)
+  live to = sheet.plan.label(@leg.to)
 
   <FormDialog title="New waypoint between {@from} and {@to}" on.close={on.close()}>
     <form

@@ -20,7 +20,7 @@ pub view WaypointPanel(sheet: Sheet, survey: Survey, id: WaypointId, on.close) {
   <section class="card waypoint-panel" aria-label={@place.name}>
     <header id="chosen-waypoint" class="row">
       <hgroup>
-        <h2>{@place.name}</h2>
+        <h2>{sheet.plan.label(id)}</h2>
         <p>
           {words.altitude(@place.altitude)} if not @place.note.is_blank() { " · {@place.note}" }
         </p>
