@@ -63,6 +63,7 @@ table Filler | text: Str {
   words      | "Col du Lac "
   no_breaks  | "Col\u{a0}du\u{2060}Lac"
   hebrew     | "צאלים"
+  one_letter | "\u{1100}"  // A browser takes any run of these for a single letter.
 }
 
 // The number keeps names apart.
