@@ -1,4 +1,26 @@
 // Showing what someone has typed, so that it disturbs nothing around it.
+import unicode
+
+// No real letter or emoji is made of more characters than this.
+const longest_letter = 10
+
+// A note or a reason, ready to show. No style can break a line inside a letter, and some characters
+// join up into one letter without end. So this puts zero-width spaces in any that's too long.
+pub fn breakable(text: Str) -> Text {
+  var shown = ""
+  for letter in unicode.graphemes(text) {
+    var count = 0
+    for piece in letter.chars {
+      if count > 0 and count % longest_letter == 0 { shown.add("\u{200b}") }
+      shown.push_char(piece)
+      count += 1
+    }
+  }
+
+  shown
+}
+
+expect breakable("Côl 👩🏽‍❤️‍💋‍👨🏿 한국") == "Côl 👩🏽‍❤️‍💋‍👨🏿 한국"
 
 // A name, ready to go in a line of text. It reads in the direction of its first letter, and keeps
 // its place. Otherwise a browser would swap two Hebrew names that have only an arrow between them.
@@ -8,6 +30,8 @@ pub fn name(text: Str) -> Text {
     if overrides_direction(letter) or is_direction_mark(letter) { continue }
     shown.push_char(if ends_paragraph(letter) { ' ' } else { letter })
   }
+
+  shown = breakable(shown)
 
   // Unicode's isolates do what <bdi> does, and work in a dialog's question or the drawing too.
   if shown.chars.any(is_right_to_left) { "\u{2068}{shown}\u{2069}" } else { shown }

@@ -55,7 +55,7 @@ pub view ApprovalBanner(sheet: Sheet) {
         </p>
         if sheet.lapse is some(lapse) {
           <p class="lapse">
-            "The approval ended with this, by {typed.name(lapse.author)}: “{lapse.summary}”"
+            "The approval ended with this, by {typed.name(lapse.author)}: “{typed.breakable(lapse.summary)}”"
           </p>
         }
       </div>

@@ -1,5 +1,6 @@
 // Every closed path, since a party in trouble may take any way that it can see.
 import ../../share/plan { Path, Plan }
+import ../../share/typed
 import ../../share/words
 
 pub view ClosedPaths(plan: Plan) {
@@ -26,6 +27,6 @@ view ClosedPath(plan: Plan, path: Path) {
 // The oldest comes first.
 pub view Reasons(path: Path) {
   <ul class="reasons">
-    for i, closure in path.closures.sorted_by(it => it.at) key i { <li>{closure.reason}</li> }
+    for i, closure in path.closures.sorted_by(it => it.at) key i { <li>{typed.breakable(closure.reason)}</li> }
   </ul>
 }

@@ -4,6 +4,7 @@ import icons { Icon }
 import locale
 import widgets/dialog
 import ../../share/plan { Closure, PathId, Plan, WaypointId }
+import ../../share/typed
 import ../../share/words
 import ../../src/closures
 import ../../src/traverses { Sheet }
@@ -23,7 +24,7 @@ pub view ClosureNotes(sheet: Sheet, id: PathId) {
 
   for i, closure in @path.closures key i {
     <small class="closure">
-      "Closed by {name_of(sheet, closure.by)}: "<bdi>{closure.reason}</bdi>" "
+      "Closed by {name_of(sheet, closure.by)}: "<bdi>{typed.breakable(closure.reason)}</bdi>" "
       <span class="muted">{locale.date_time(closure.at)}</span>
       if closure.by == sheet.rights.user_id {
         " "
@@ -49,7 +50,7 @@ pub view ClosureButtons(sheet: Sheet, id: PathId) {
   live decision = calls.deciding_on(@path.closures)
 
   fn reopen() {
-    reasons = @path.closures.map(closure => "{name_of(sheet, closure.by)}: “{closure.reason}”")
+    reasons = @path.closures.map(closure => "{name_of(sheet, closure.by)}: “{typed.breakable(closure.reason)}”")
     var detail = "Retreats will use it again. It was closed by {reasons.join(", and by ")}"
     if sheet.approval is not none { detail.add(" This will remove the head guide's approval.") }
     if await dialog.confirm("Reopen {@title}?", detail: detail, accept: "Reopen") {
@@ -176,7 +177,7 @@ view TakeBackForm(sheet: Sheet, id: PathId, closure: Closure, on.close) {
         }
       >
         <p>
-          "Taking back “{closure.reason}” would reopen {@title}, and only "
+          "Taking back “{typed.breakable(closure.reason)}” would reopen {@title}, and only "
           "{guide_of(sheet, @path)} can do that. To correct it, add the right reason first."
         </p>
         <FormButtons submit="Add a reason" on.cancel={on.close()}/>
@@ -190,7 +191,7 @@ view TakeBackForm(sheet: Sheet, id: PathId, closure: Closure, on.close) {
           await on.close()
         }
       >
-        <p>"You closed {@title} for “{closure.reason}”."</p>
+        <p>"You closed {@title} for “{typed.breakable(closure.reason)}”."</p>
         if @is_last {
           <p class="alert warning">
             "It's the last reason, so the path will reopen, and retreats will use it again."

@@ -28,7 +28,7 @@ view HistoryLine(line: Line) {
   <li class="topic-{line.topic.name}">
     <TopicIcon topic={line.topic}/>
     <div>
-      <p>{line.summary}</p>
+      <p>{typed.breakable(line.summary)}</p>
       <small class="muted">"{typed.name(line.author)} · {locale.date_time(line.at)}"</small>
     </div>
     if line.ended_approval { <span class="badge warning">"Ended the approval"</span> }

@@ -4,6 +4,7 @@ import icons { Icon }
 import extra/data_table
 import ../../share/directions { Direction }
 import ../../share/plan { WaypointId }
+import ../../share/typed
 import ../../share/words
 import ./closed_paths { ClosedPaths }
 import ./exit_hours { ExitHours }
@@ -73,7 +74,7 @@ pub view RetreatTable(survey: Survey) {
 view Origin(row: Row) {
   <strong>{row.name}</strong>
   if not row.is_on_route { <small class="muted">" off route"</small> }
-  if not row.note.is_blank() { <small class="muted">{row.note}</small> }
+  if not row.note.is_blank() { <small class="muted">{typed.breakable(row.note)}</small> }
 }
 
 view Time(row: Row) {

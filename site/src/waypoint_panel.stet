@@ -4,6 +4,7 @@ import icons { Icon }
 import ../../share/directions { Choice }
 import ../../share/plan { WaypointId }
 import ../../share/retreats { Step }
+import ../../share/typed
 import ../../share/words
 import ../../src/traverses { Sheet }
 import ./closure_forms { ClosureButtons, ClosureNotes }
@@ -22,7 +23,7 @@ pub view WaypointPanel(sheet: Sheet, survey: Survey, id: WaypointId, on.close) {
       <hgroup>
         <h2>{sheet.plan.label(id)}</h2>
         <p>
-          {words.altitude(@place.altitude)} if not @place.note.is_blank() { " · {@place.note}" }
+          {words.altitude(@place.altitude)} if not @place.note.is_blank() { " · {typed.breakable(@place.note)}" }
         </p>
       </hgroup>
       <div class="row end">
