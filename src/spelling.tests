@@ -2,7 +2,7 @@
 import calls { Edit, Seen }
 import server/scenarios { Reply }
 import ./account
-import ./company { Company, place, times, with_paths }
+import ./company { Company, place, times, with_example, with_paths }
 import ./main { play }
 import ./paths { Details, SidePath }
 import ./people
@@ -104,5 +104,32 @@ test "a name that reads differently is accepted" with scenarios {
     team = with_names_taken()
     naming = Naming.all[each(0..Naming.all.size)]
     expect give_name(team, naming, each("ColNoir", "Côl Noir")).status() == 200
+  })
+}
+
+test "Cy can't pass for Ann, or go without a name" with scenarios {
+  play(() => {
+    (_, cy) = with_example()
+    for name in ["Ann\u{2800}", "\u{202e}nnA\u{202c}", "\u{3164}", "\u{2800}"] {
+      expect cy.post_call(Server.account.rename(Edit.of("cy", name))).status() == 400
+    }
+
+    expect cy.send(Server.account.rename(Edit.of("cy", "דנה"))) == "דנה"
+  })
+}
+
+test "a blank doesn't make a place or a path different, but a look-alike letter does"
+    with scenarios {
+  play(() => {
+    (team, _) = with_example()
+    expect team.rename_waypoint(team.bo, "Wind Gap", "Silberhorn\u{2800}") fails e
+      and e.message.contains("already")
+
+    (from, to) = (team.waypoint("Falken Hut"), team.waypoint("Cable car"))
+    twin = SidePath { name: "Supply track\u{2800}", from, to: :known(to), times: times(55, 95) }
+    expect team.bo.send(Server.paths.add(team.id, team.plan().sections[1].id, twin)) fails e
+      and e.message.contains("already")
+
+    team.rename_waypoint(team.bo, "Wind Gap", "Silberh\u{43e}rn")
   })
 }
