@@ -43,7 +43,7 @@ expect name("The Notch – Eagle Col") == "The Notch – Eagle Col"
 expect name("ערד\u{2069}\u{202e}") == "\u{2068}ערד\u{2069}" and name("\u{202e}nnA") == "nnA"
 
 // Unicode's embeddings, overrides and isolates, and the characters that end them.
-fn overrides_direction(letter: Char) -> Bool {
+pub fn overrides_direction(letter: Char) -> Bool {
   letter is '\u{202a}'..='\u{202e}' | '\u{2066}'..='\u{2069}'
 }
 

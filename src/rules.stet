@@ -130,6 +130,20 @@ pub fn side_paths_can_be_told_apart(was: Traverse?, now: Traverse?) -> Bool {
   })
 }
 
+// A name that was saved earlier stops no change.
+pub fn new_names_are_legible(was: Traverse?, now: Traverse?) -> Bool {
+  after = now else return true
+  are_places_legible = after.plan.waypoints.all((id, waypoint) => {
+    (was is some(before) and before.plan.waypoints.get(id)?.place.name == waypoint.place.name)
+      or spelling.is_legible(waypoint.place.name)
+  })
+
+  are_places_legible and after.plan.paths.all((id, path) => {
+    :side_path(name) = path.kind else return true
+    (was is some(before) and before.plan.paths.get(id)?.kind == path.kind) or spelling.is_legible(name)
+  })
+}
+
 // Dividing or joining legs never reopens any ground, even if the section's own guide does it. The
 // legs that take a closed one's place have all of its closures.
 pub fn new_legs_stay_closed(was: Traverse?, now: Traverse?) -> Bool {

@@ -7,14 +7,21 @@ import ./main { play }
 import ./paths { Details, SidePath }
 import ./people
 import ./sections { Assignment }
+import ./traverses
 import ./waypoints
 
-table Gap  | text: Str {
-  space    | " "
-  two      | "  "
-  tab      | "\t"
-  line     | "\n"
-  no_break | "\u{a0}"
+table Gap     | text: Str {
+  space       | " "
+  two         | "  "
+  tab         | "\t"
+  line        | "\n"
+  no_break    | "\u{a0}"
+  braille     | "\u{2800}"
+  hangul      | "\u{3164}"
+  half_hangul | "\u{ffa0}"
+  no_syllable | "\u{115f}\u{1160}"
+  no_note     | "\u{1d159}"
+  hieroglyphs | "\u{13441}\u{13442}"
 }
 
 table Unseen  | text: Str {
@@ -22,6 +29,9 @@ table Unseen  | text: Str {
   zero_width  | "\u{200b}"
   soft_hyphen | "\u{ad}"
   direction   | "\u{200e}"
+  control     | "\u{7f}"
+  annotation  | "\u{fff9}"
+  object      | "\u{fffc}"
 }
 
 // A way to type or paste "Col Noir".
@@ -99,11 +109,29 @@ test "a name that's taken is refused, however it's typed" (typing: Typing) with 
   })
 }
 
+test "wherever a name is given, it has to show something, and can't override the direction"
+    with scenarios {
+  set_time_limit(2m)
+  blanks = Gap.all.map(it => Text(it.text)) + Unseen.all.map(it => Text(it.text))
+  overrides = "\u{202a}\u{202b}\u{202c}\u{202d}\u{202e}\u{2066}\u{2067}\u{2068}\u{2069}"
+  var names = blanks.map(blank => "{blank}\u{34f} {blank}")
+  for letter in overrides.chars { names.push("Col {letter}rioN") }
+
+  play(() => {
+    team = with_paths()
+    for name in names {
+      for naming in Naming.all { expect give_name(team, naming, name).status() == 400 }
+      expect team.head.post_call(Server.traverses.create("Other", 60, place(name))).status() == 400
+    }
+  })
+}
+
 test "a name that reads differently is accepted" with scenarios {
   play(() => {
     team = with_names_taken()
     naming = Naming.all[each(0..Naming.all.size)]
-    expect give_name(team, naming, each("ColNoir", "Côl Noir")).status() == 200
+    name = each("ColNoir", "Côl Noir", "דנה\u{200f} کوه\u{200c}ها")
+    expect give_name(team, naming, name).status() == 200
   })
 }
 

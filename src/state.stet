@@ -75,6 +75,16 @@ pub State is saved_state.Stored {
 
     tx.guard_rule("nobody is given a name that someone else has", names_differ)
 
+    are_legible = traverses.all_changes(
+      before.traverses,
+      (_, was, now) => rules.new_names_are_legible(was, now),
+    )
+      and names.all_changes(
+        before.names,
+        (_, was, now) => was == now or spelling.is_legible(now else return true),
+      )
+    tx.guard_rule("a new name for a person, a place or a side path is legible", are_legible)
+
     stays = traverses.all_changes(
       before.traverses,
       (_, was, now) => rules.head_guides_part_stays(was, now),

@@ -55,6 +55,19 @@ test "nobody is given a name that someone else has" {
   expect broken.contains("someone else has")
 }
 
+test "a new name for a person, a place or a side path is legible" {
+  name: Text = each("\u{3164}", "\u{202e}nnA")
+  expect broken_by("ann", db => db.names.put("ann", name)).contains("legible")
+  expect broken_by_edit("head", it => {
+    it.plan.waypoints[it.plan.start] = Waypoint { place: place(name), section: none }
+  }).contains("legible")
+
+  expect broken_by_edit("ann", it => {
+    side = Path { ..it.plan.path(it.plan.legs()[0]), kind: :side_path(name) }
+    drafting.add_path(edit it.plan, side)
+  }).contains("legible")
+}
+
 test "only a head guide starts or deletes a traverse" {
   expect broken_by("head", db => db.traverses.remove("ridge")) == ""
   expect broken_by("ann", db => db.traverses.remove("ridge")).contains("starts or deletes")
