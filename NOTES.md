@@ -78,7 +78,9 @@ Approval:
 - The open way from start to end may use any legs and side paths, skip waypoints, and take any time. A path with no times counts as open. If there's no such way, the page and the list say so, after any other obstacles.
 - An approval that an earlier release saved for a route with no open way stays until the plan next changes. The page and the list show that obstacle beside it.
 - Renaming a traverse, or saving a form unchanged, leaves the approval in place.
-- No two waypoints of a traverse have the same name, and nobody can take another person's. Case, the kind or number of spaces, and invisible characters don't make a name different, but a look-alike letter from another alphabet does.
+- No two waypoints of a traverse have the same name, and nobody can take another person's. Case, the kind or number of spaces, and invisible characters don't make a name different, but a look-alike letter from another alphabet does. A blank character, such as U+2800 or U+3164, counts as a space.
+- A new name for a person, a place or a side path is refused if it shows nothing, or has a character that overrides the direction of writing: U+202A to U+202E, or U+2066 to U+2069. The plain direction marks are accepted, but have no effect.
+- A name that's already saved stays, and stops no other change to its owner or its twin. It's shown without any override.
 - A head guide who is added by ADMIN_EMAIL starts as "Head guide", or "Head guide 2" and so on if that's taken.
 - A traverse has up to 200 waypoints and 300 paths. Times and the limit are whole minutes, up to 24 hours.
 - An invitation can't be withdrawn from someone who has a section. A guide whose account is disabled keeps theirs until it's handed over.

@@ -8,6 +8,8 @@ Open http://127.0.0.1:8081 and sign in with those, as the head guide. Load the e
 
 A page that has fallen behind the server says "This may be out of date", in print too. But a lost connection can take a while to be noticed, about 40 seconds if it dies with no sign, so reload before you print a sheet to carry.
 
+Names that differ only by case, spaces, or blank or invisible characters count as the same. Look-alike letters are allowed, so "Silberhorn" with a Cyrillic о can still pass for the real one, and the same goes for a guide or a side path.
+
 `stet prove` checks the proofs, and `stet test --scripts` runs the tests, which need Node 22.15 or later, Chromium and Python 3. NOTES.md has the rules, and what was decided where SPEC.md is silent.
 
 ## What's proved, and what's tested

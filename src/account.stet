@@ -22,7 +22,7 @@ export query me(user: User, db: State) -> Me {
 export mutation rename(edit db: State, edit tx: Tx, change: Edit<UserName>) -> UserName {
   was = db.names.get(tx.user_id) else fail calls.not_found()
   name = change.over(was)
-  check_name_is_free(db, name, tx.user_id)
+  check_name(db, name, tx.user_id)
   db.names.put(tx.user_id, name)
   name
 }
@@ -36,7 +36,10 @@ pub fn is_name_free(db: State, name: Str, user_id: Str) -> Bool {
   true
 }
 
-pub fn check_name_is_free(db: State, name: Str, user_id: Str) {
+// Anyone may keep their name, even one that an earlier release saved and this would refuse.
+pub fn check_name(db: State, name: Str, user_id: Str) {
+  if db.names.get(user_id) == name { return }
+  spelling.check_legible(name)
   if not is_name_free(db, name, user_id) {
     fail calls.invalid("Someone else is already called {name}.")
   }
@@ -57,6 +60,7 @@ export mutation join(
 
   if not anyone_may_join { fail calls.forbidden("You need an invitation to join.") }
   account_mail.check_can_send()
+  spelling.check_legible(name)
   backend.sign_up_with_code(edit session, email, password, code, database, (draft, user) => {
     if not is_name_free(draft.state, name, user.id) {
       fail error.conflict("Someone else already has that name.")

@@ -14,7 +14,8 @@ pub fn new_id(edit plan: Plan) -> Int {
 
 // A retreat is given by its waypoints' names, so two that are alike could send a party the wrong
 // way.
-pub fn check_name_is_free(plan: Plan, name: Str, except: WaypointId? = none) {
+pub fn check_new_name(plan: Plan, name: Str, except: WaypointId? = none) {
+  spelling.check_legible(name)
   key = spelling.key(name)
   if plan.waypoints.any((id, other) => id != except and spelling.key(other.place.name) == key) {
     fail calls.invalid("This traverse already has a waypoint called {name}.")
@@ -23,19 +24,20 @@ pub fn check_name_is_free(plan: Plan, name: Str, except: WaypointId? = none) {
 
 // Both guides at a shared waypoint may know the same track. If each entered it, closing one entry
 // would leave the other open.
-pub fn check_path_name_is_free(
+pub fn check_new_path_name(
   plan: Plan,
   name: Str,
   from: WaypointId,
   to: WaypointId,
   except: PathId? = none,
 ) {
-  claim succeeds == every id, other in plan.paths {
+  claim succeeds == (spelling.is_legible(name) and every id, other in plan.paths {
     if other.kind is :side_path(taken) and other.touches(from) and other.touches(to) {
       id == except or spelling.key(taken) != spelling.key(name)
     }
-  }
+  })
 
+  spelling.check_legible(name)
   for id, other in plan.paths {
     :side_path(taken) = other.kind else continue
     if id != except
@@ -51,7 +53,7 @@ pub fn check_path_name_is_free(
 }
 
 pub fn add_waypoint(edit plan: Plan, place: Place, section: SectionId?) -> WaypointId {
-  check_name_is_free(plan, place.name)
+  check_new_name(plan, place.name)
   if plan.waypoints.size >= max_waypoints {
     fail calls.invalid("A traverse can have up to {max_waypoints} waypoints.")
   }

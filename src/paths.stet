@@ -30,7 +30,7 @@ export mutation add(edit db: State, edit tx: Tx, id: Text, section_id: SectionId
 
   SidePath { name, from, times, .. } = side
   access.check_reopens_nothing(db, tx, plan, from, to, "add a path beside one that's closed there")
-  drafting.check_path_name_is_free(plan, name, from, to)
+  drafting.check_new_path_name(plan, name, from, to)
   drafting.add_path(edit plan, Path {
     section: section_id,
     from,
@@ -62,7 +62,7 @@ export mutation update(
   if was.kind is not :leg {
     name = details.name else fail calls.invalid("Give the path a name.")
     if name != was.name() {
-      drafting.check_path_name_is_free(plan, name, was.from, was.to, except: path_id)
+      drafting.check_new_path_name(plan, name, was.from, was.to, except: path_id)
     }
 
     path.kind = :side_path(name)

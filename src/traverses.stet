@@ -6,6 +6,7 @@ import ../share/plan { Minutes, Name, Place, Plan }
 import ../share/words
 import ./access { Rights }
 import ./history
+import ./spelling
 import ./state { Approval, State, Traverse }
 
 // All that a traverse's screen shows.
@@ -40,6 +41,7 @@ export mutation create(
   start: Place,
 ) -> Text {
   access.check_head_guide(tx, "start a traverse")
+  spelling.check_legible(start.name)
   traverse = Traverse { name, plan: Plan(start, limit) }
   history.begin(edit db, edit tx, traverse, "Started the traverse at {start.name}")
 }

@@ -43,7 +43,9 @@ export mutation update(
   var waypoint = access.waypoint_to_edit(tx, plan, waypoint_id)
   place = change.over(waypoint.place)
   access.check_exit_stays(tx, plan, waypoint_id, place)
-  drafting.check_name_is_free(plan, place.name, except: waypoint_id)
+  if place.name != waypoint.place.name {
+    drafting.check_new_name(plan, place.name, except: waypoint_id)
+  }
 
   summary = describe_change(waypoint.place, place)
   waypoint.place = place

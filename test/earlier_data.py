@@ -1,10 +1,7 @@
 #!/usr/bin/env python3
 """Starts the built server on data from the last release that had no hours or outings.
 There, the head guide had loaded the example and approved it."""
-import os
-import tarfile
-
-from serving import call, run
+from serving import call, restore, run
 
 
 def main():
@@ -24,10 +21,5 @@ def main():
     ]
 
 
-os.mkdir("data", 0o700)
-with tarfile.open(os.path.join(os.path.dirname(__file__), "before_outings.tar.gz")) as archive:
-    for member in archive:
-        with open(os.path.join("data", member.name), "wb") as saved:
-            saved.write(archive.extractfile(member).read())
-
+restore("before_outings.tar.gz")
 run(main)

@@ -3,6 +3,7 @@ import http.cookiejar
 import json
 import os
 import subprocess
+import tarfile
 import time
 import urllib.error
 import urllib.request
@@ -38,6 +39,15 @@ def wait_for_server():
         except OSError:
             time.sleep(0.1)
     raise SystemExit("the server didn't start")
+
+
+def restore(archive_name):
+    """Unpacks data that an earlier release saved, for the server to start on."""
+    os.mkdir("data", 0o700)
+    with tarfile.open(os.path.join(os.path.dirname(__file__), archive_name)) as archive:
+        for member in archive:
+            with open(os.path.join("data", member.name), "wb") as saved:
+                saved.write(archive.extractfile(member).read())
 
 
 def run(script):
