@@ -1,4 +1,5 @@
 // What an outing's page shows, on the example. The figures were worked out by hand.
+import calls { Edit }
 import test_tabs { BrowserTab, css }
 import server/scenarios { TestClient, becomes_true, wait }
 import ../share/outing { Outing }
@@ -6,7 +7,7 @@ import ../share/sketch { open_between }
 import ./closures
 import ./company { Company, place, times, with_example, with_one_section, with_paths }
 import ./main { play }
-import ./paths { SidePath }
+import ./paths { Details, SidePath }
 import ./waypoints
 
 with scenarios, test_tabs
@@ -154,6 +155,25 @@ test "a row names the side path that leads to it, of several between the same pl
     ledge = plan.side_paths().first_where(id => plan.path(id).name() == "North ledge") else never
     team.ann.send(Server.closures.close(team.id, ledge, "Ice"))
     expect becomes_true(2s, () => places(tab)[7] == "14:50 Eagle Col by South ramp")
+  })
+}
+
+test "a side path beside a leg says that it's a side path, whatever it's called" {
+  play(() => {
+    (team, cy) = with_example()
+    add_beside(team, "The Notch – Eagle Col", 70, 80)
+    team.close(cy, "The Notch", "Eagle Col", "Rockfall")
+    tab = team.open_outing(team.outing())
+    expect places(tab)[6..8] == [
+      "13:20 The Notch {notch_closed} Rockfall",
+      "14:30 Eagle Col by side path The Notch – Eagle Col",
+    ]
+
+    was = Details { name: "The Notch – Eagle Col", times: times(70, 80) }
+    renaming = Edit.of(was, Details { ..was, name: "North ledge" })
+    _ = team.bo.send(Server.paths.update(team.id, team.plan().side_paths()[4], renaming))
+    expect becomes_true(2s, () => places(tab)[7] == "14:30 Eagle Col by side path North ledge")
+    expect rows(tab)[3] == "09:20 Falken Hut Side path {to_cable_car} Leave by 15:35 55 min"
   })
 }
 
