@@ -48,14 +48,20 @@ fn make(team: Company, move: Move, name: Str) {
   }
 }
 
-// The paths from `at` that a row could mean. With no path named, a party keeps to the route.
+// The paths from `at` that a row could mean. With no path named, a party keeps to the route. Any
+// name might be taken for the leg's, unless the row says that it's a side path's.
 fn meanings(plan: Plan, at: WaypointId, row: Str) -> List<PathId> {
   words = row[6..].replace(" off route", "")
   (place_name, path_name) = words.cut_text(" by ")
   plan.paths.keys().filter(id => {
     path = plan.path(id)
     next = if path.from == at { path.to } else { path.from }
-    path.touches(at) and plan.place(next).name == place_name and path.name() == path_name
+    fits = match path.kind {
+      :leg => path_name?.starts_with("side path ") != true
+      :side_path(name) => path_name == name or path_name == "side path {name}"
+    }
+
+    path.touches(at) and plan.place(next).name == place_name and fits
   })
 }
 
@@ -150,7 +156,7 @@ test "it tells which of two equally quick side paths is taken" {
   play(() => {
     deeds: List<Deed> = [:add_beside, :add_beside, :close_leg]
     rows = read_after_each(deeds.map(deed => Move { deed, pick: 1, other: 0 }))
-    expect rows[1] is "05:10 Tarn by New 00" | "05:10 Tarn by New 01"
+    expect rows[1] is "05:10 Tarn by side path New 00" | "05:10 Tarn by side path New 01"
   })
 }
 
@@ -166,8 +172,8 @@ test "a way round that comes back past a closed leg doesn't warn of it again" {
 
     expect rows == [
       "05:00 Hut Hut – Tarn is closed New 02",
-      "05:10 Tarn by New 00 Tarn – Peak is closed New 03",
-      "05:20 Hut by New 00",
+      "05:10 Tarn by side path New 00 Tarn – Peak is closed New 03",
+      "05:20 Hut by side path New 00",
       "05:50 Col by New 01",
     ]
   })
