@@ -95,7 +95,8 @@ Hours and outings:
 - A party follows the legs without stopping. Where the next is closed or untimed, it takes the quickest open way to whichever later waypoint, up to its last, it can reach soonest, and the earlier one on a tie. That way may turn back, or pass beyond its last waypoint. If there's none, it stops.
 - If two ways round to the same waypoint are equally quick, the party takes either. Its timetable shows which, even if they pass the same places, and the verdict is about that way alone.
 - The timetable has a row for each place on that way, including the first, and another each time that the party comes back to one. It always follows the current plan.
-- A row that the party reaches by a side path names it, as in "14:30 Eagle Col by North ledge". The first row names no path, and nor does one that it reaches by a leg, in either direction.
+- A row that the party reaches by a side path names it, as in "17:55 Eagle Col by Eagle gully". The first row names no path, and nor does one that it reaches by a leg, in either direction.
+- If a side path has the same two ends as a leg, open or closed, then a row, a way off and a waypoint's panel say so, as in "Eagle Col by side path North ledge".
 - The row where a way round begins, or where the party has to stop, warns that the next leg "is closed", with every reason, oldest first, or else that it "has no times yet". No other row has a warning, even if a way round passes a closed leg. The warning stands out, apart from that row's retreat, on a phone and in print too.
 - A row's retreat is whichever gets the party soonest to an exit while it's open. It may pass through a shut exit, or wait for one to open, even tomorrow. Waiting counts in its duration, and is shown. If staying at a shut exit is quickest, the direction is "Wait". If two are equally quick, either is shown.
 - A retreat that walks to an exit with hours shows "Leave by": the closing time on the day that it gets in, less the walk. Times after midnight read "01:00 +1 day", and then "+2 days".

@@ -58,9 +58,14 @@ pub fn trip(plan: Plan, outing: Outing) -> Text {
 }
 
 // Such as "Cable car by Supply track". Two paths may have the same ends, so a side path is named.
-pub fn stage(plan: Plan, path: PathId, to: WaypointId) -> Text {
-  name = plan.label(to)
-  if plan.path(path).kind is :side_path(track) { "{name} by {typed.name(track)}" } else { name }
+// Beside a leg it says "by side path", since its name could be taken for the leg's.
+pub fn stage(plan: Plan, id: PathId, to: WaypointId) -> Text {
+  path = plan.path(id)
+  if path.kind is :leg { return plan.label(to) }
+
+  is_beside_leg =
+    plan.paths.any((_, it) => it.kind is :leg and it.touches(path.from) and it.touches(path.to))
+  "{plan.label(to)} by {if is_beside_leg { "side path " } else { "" }}{plan.title(path)}"
 }
 
 pub fn way(plan: Plan, steps: [Step]) -> Text {

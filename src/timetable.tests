@@ -149,12 +149,12 @@ test "a row names the side path that leads to it, of several between the same pl
     team.close(cy, "The Notch", "Eagle Col")
     add_beside(team, "South ramp", 90, 90)
     tab = team.open_outing(team.outing())
-    expect places(tab)[7..9] == ["14:30 Eagle Col by North ledge", "15:15 Grey Tower"]
+    expect places(tab)[7..9] == ["14:30 Eagle Col by side path North ledge", "15:15 Grey Tower"]
 
     plan = team.plan()
     ledge = plan.side_paths().first_where(id => plan.path(id).name() == "North ledge") else never
     team.ann.send(Server.closures.close(team.id, ledge, "Ice"))
-    expect becomes_true(2s, () => places(tab)[7] == "14:50 Eagle Col by South ramp")
+    expect becomes_true(2s, () => places(tab)[7] == "14:50 Eagle Col by side path South ramp")
   })
 }
 
@@ -191,7 +191,7 @@ test "the row before a closed leg warns of it, on paper too, until it's reopened
     round = places(tab)
     expect round.size == 12 and round[..6] == along_legs[..6]
     expect round[6..8]
-      == ["13:20 The Notch {notch_closed} Rockfall", "14:30 Eagle Col by North ledge"]
+      == ["13:20 The Notch {notch_closed} Rockfall", "14:30 Eagle Col by side path North ledge"]
     tab.set_printing(true)
     expect places(tab) == round
     tab.set_printing(false)
@@ -231,7 +231,7 @@ test "an outing that starts at a closed leg warns of it, and one that ends there
     ending = places(team.open_outing(team.outing(last: "The Notch")))
     expect ending.map(row => Text(row[6..])) == team.route_names()[..7]
     expect places(team.open_outing(team.outing("The Notch", "Eagle Col")))
-      == ["05:00 The Notch {notch_closed} Rockfall", "06:10 Eagle Col by North ledge"]
+      == ["05:00 The Notch {notch_closed} Rockfall", "06:10 Eagle Col by side path North ledge"]
   })
 }
 
