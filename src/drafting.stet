@@ -31,11 +31,12 @@ pub fn check_new_path_name(
   to: WaypointId,
   except: PathId? = none,
 ) {
-  claim succeeds == (spelling.is_legible(name) and every id, other in plan.paths {
-    if other.kind is :side_path(taken) and other.touches(from) and other.touches(to) {
-      id == except or spelling.key(taken) != spelling.key(name)
-    }
-  })
+  claim succeeds
+    == (spelling.is_legible(name) and every id, other in plan.paths {
+      if other.kind is :side_path(taken) and other.touches(from) and other.touches(to) {
+        id == except or spelling.key(taken) != spelling.key(name)
+      }
+    })
 
   spelling.check_legible(name)
   for id, other in plan.paths {

@@ -140,7 +140,8 @@ pub fn new_names_are_legible(was: Traverse?, now: Traverse?) -> Bool {
 
   are_places_legible and after.plan.paths.all((id, path) => {
     :side_path(name) = path.kind else return true
-    (was is some(before) and before.plan.paths.get(id)?.kind == path.kind) or spelling.is_legible(name)
+    (was is some(before) and before.plan.paths.get(id)?.kind == path.kind)
+      or spelling.is_legible(name)
   })
 }
 

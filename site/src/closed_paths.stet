@@ -27,6 +27,8 @@ view ClosedPath(plan: Plan, path: Path) {
 // The oldest comes first.
 pub view Reasons(path: Path) {
   <ul class="reasons">
-    for i, closure in path.closures.sorted_by(it => it.at) key i { <li>{typed.breakable(closure.reason)}</li> }
+    for i, closure in path.closures.sorted_by(it => it.at) key i {
+      <li>{typed.breakable(closure.reason)}</li>
+    }
   </ul>
 }

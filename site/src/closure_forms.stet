@@ -50,7 +50,9 @@ pub view ClosureButtons(sheet: Sheet, id: PathId) {
   live decision = calls.deciding_on(@path.closures)
 
   fn reopen() {
-    reasons = @path.closures.map(closure => "{name_of(sheet, closure.by)}: “{typed.breakable(closure.reason)}”")
+    reasons = @path.closures.map(
+      closure => "{name_of(sheet, closure.by)}: “{typed.breakable(closure.reason)}”"
+    )
     var detail = "Retreats will use it again. It was closed by {reasons.join(", and by ")}"
     if sheet.approval is not none { detail.add(" This will remove the head guide's approval.") }
     if await dialog.confirm("Reopen {@title}?", detail: detail, accept: "Reopen") {

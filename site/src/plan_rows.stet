@@ -18,7 +18,9 @@ pub view WaypointRow(sheet: Sheet, id: WaypointId) {
       <span class="muted">{words.altitude(@place.altitude)}</span>
       if @is_exit { <span class="badge success">"Safe exit"</span> }
       <ExitHours plan={sheet.plan} id={id}/>
-      if not @place.note.is_blank() { <small class="muted">{typed.breakable(@place.note)}</small> }
+      if not @place.note.is_blank() {
+        <small class="muted">{typed.breakable(@place.note)}</small>
+      }
     </div>
     <WaypointButtons sheet={sheet} id={id}/>
   </li>

@@ -23,7 +23,9 @@ pub view WaypointPanel(sheet: Sheet, survey: Survey, id: WaypointId, on.close) {
       <hgroup>
         <h2>{sheet.plan.label(id)}</h2>
         <p>
-          {words.altitude(@place.altitude)} if not @place.note.is_blank() { " · {typed.breakable(@place.note)}" }
+          {words.altitude(@place.altitude)} if not @place.note.is_blank() {
+            " · {typed.breakable(@place.note)}"
+          }
         </p>
       </hgroup>
       <div class="row end">
