@@ -200,7 +200,9 @@ pub fn Plan.off_route(self) -> List<WaypointId> {
 
 // In the order that they were entered.
 pub fn Plan.side_paths(self) -> List<PathId> {
-  @paths.keys().filter(id => @path(id).kind is not :leg).sorted()
+  claim every id, path in @paths { result.has(id) == (path.kind is not :leg) }
+
+  @paths.keys().filter(id => @paths.get(id)?.kind is some(:side_path(_))).sorted()
 }
 
 // Section by section, each one's legs and then its side paths.
@@ -210,8 +212,18 @@ pub fn Plan.closed_paths(self) -> List<PathId> {
     every id, path in @paths { result.has(id) == (path.closures.size > 0) }
   }
 
-  closed = (@legs() + @side_paths()).filter(id => @path(id).is_closed())
-  @sections.flat_map(section => closed.filter(id => @path(id).section == section.id))
+  closed = (@legs() + @side_paths()).filter(id => @paths.get(id)?.is_closed() == true)
+  var listed = List<PathId>()
+  for done, section in @sections {
+    invariant every id in listed { closed.has(id) }
+    invariant every id in closed {
+      listed.has(id) or every i in 0..done { @paths.get(id)?.section != @sections[i].id }
+    }
+
+    listed.append(closed.filter(id => @paths.get(id)?.section == section.id))
+  }
+
+  listed
 }
 
 // The leg that arrives at a waypoint, and the one that leaves it.
@@ -278,6 +290,10 @@ pub fn Plan.title(self, path: Path) -> Text {
 pub fn Plan.is_well_formed(self) -> Bool {
   claim if result {
     every id, path in @paths { path.kind is not :leg or @legs().has(id) }
+  }
+
+  claim if result {
+    every _, path in @paths { @section(path.section) is not none }
   }
 
   // As many different legs are walked as there are in all, so every one is.
