@@ -153,6 +153,7 @@ strong.out-of-date { display: flex; align-items: center; gap: 0.5rem; width: fit
   .shell > header, .behind-notices button, .traverse :is(button, [role=tablist]) { display: none }
   /* With display: none, Stet would take the notice back. */
   .behind-notices { clip-path: inset(50%) }
+  .retreat-table tr { break-inside: avoid }
   /* On paper the columns go by their contents, so a long retreat or note would squeeze these. */
   .retreat-table td.wrap { min-width: 10rem; max-width: 18rem }
   .blocked-leg { min-width: 14rem }
