@@ -25,6 +25,7 @@ Proved for every plan:
 - A stretch is put down to its own guide just when their closures block every way within the limit, and lifting just those would be enough. It then names nobody else's. Otherwise it's put down to another guide, and names a closure of theirs. A path that both have closed counts as the other's, and so does every closed path where two guides' sections meet.
 - The search for a guide's alerts finds each of their waypoints that's too far because others alone block a way within the limit. It names only others' closures that are in the way, and leaves out a waypoint whose trouble is all the guide's own doing. That its findings all reach the guide's list is only tested.
 - If another guide alone blocks a way within the limit from a waypoint that's too far, its stretch and any alert for it name all the closed paths on one such way. That holds for each such guide, however many there are.
+- The list under "Closed paths" has each of the plan's closed paths, and none of its open ones.† Its order, its words and reasons, and that it's printed, are only tested.
 - A plan is ready just when it has a section, an exit, all its times, each waypoint of the route within the limit, and an open way from start to end. Which obstacles it lists otherwise, and in what order, is only tested.
 
 Proved for every outing, on every plan:
@@ -69,16 +70,20 @@ Only tested:
 - The times of a waypoint's other choices, and the estimates between waypoints.
 - Refusing any other decision from a screen that's out of date, and that the page sends what was on its screen.
 - That no two waypoints or people are given the same name. For people, it's also checked as each change is saved.
+- That a new name for a person, a place or a side path shows something, and doesn't override the direction of writing. That's also checked as each change is saved.
 - That only an exit has hours, which is also checked as each change is saved.
 - That a traverse has at most 20 outings, that each runs forward along the route when it's saved, and that none stops a change to the plan.
 - That data from before there were hours or outings still opens, in test/earlier_data.py.
+- That saved names which would now be refused stay, and stop no other change, in test/earlier_names.py.
 - A timetable's words for its paths and warnings, with every reason, oldest first. src/timetable_reading.tests reads them from the page as a party would, on generated plans.
+- That the longest text wraps on a phone and on A4, in src/wrapping.tests, and that Hebrew and Arabic names keep their places, in test/reading_order.py. Both are measured in Chromium alone.
+- That a page which has fallen behind says so until it has caught up, in src/falling_behind.tests.
 - Signing in, keeping visitors out, and keeping email addresses from guides.
 - That only a head guide invites people, disables them or makes them a head guide. The proofs take each person's role as given.
 - How the page shows all of this, including its preview of a closure, and what it asks before a reason is taken back.
 
 ## Where things are
-- share/ has the plan, and all that's worked out from one, for both the server and the page. Start at plan.stet and retreats.stet. blame.stet says whose closure has put a waypoint too far, and readiness.stet what stops an approval. For an outing, start at timetable.stet.
+- share/ has the plan, and all that's worked out from one, for both the server and the page. Start at plan.stet and retreats.stet. blame.stet says whose closure has put a waypoint too far, and readiness.stet what stops an approval. For an outing, start at timetable.stet. typed.stet makes what guides have typed safe to show.
 - src/ is the server. state.stet has the saved data and its rules, and access.stet says who may do what. No table is private, since every guide may see all of them.
 - site/ is the page, which starts in site/src/app.stet.
 
