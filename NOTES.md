@@ -1,7 +1,7 @@
 # Notes
 
 ## Open questions
-- Should a guide be able to take back the last reason on a path in someone else's section? The ticket lets them take back a reason "whichever section the path is in", but that one would reopen the path, which only its section's guide may do. For now it's refused, so the reason stays until the path has another or is reopened.
+None.
 
 ## Rules that must always hold
 Who may see and do what:
