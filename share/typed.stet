@@ -50,8 +50,8 @@ pub fn overrides_direction(letter: Char) -> Bool {
 // These can't be seen, but can change the order of a name's words.
 fn is_direction_mark(letter: Char) -> Bool { letter is '\u{200e}' | '\u{200f}' | '\u{61c}' }
 
-// A paragraph's end would end the isolate too.
-fn ends_paragraph(letter: Char) -> Bool {
+// A paragraph's end would end the isolate too, so it's shown as a space.
+pub fn ends_paragraph(letter: Char) -> Bool {
   letter is '\n' | '\r' | '\u{1c}'..='\u{1e}' | '\u{85}' | '\u{2028}' | '\u{2029}'
 }
 

@@ -22,6 +22,7 @@ pub fn key(name: Str) -> Text {
 // music's null notehead.
 fn is_blank(letter: Char) -> Bool {
   letter.is_space()
+    or typed.ends_paragraph(letter)
     or letter is '\u{2800}' | '\u{115f}' | '\u{1160}' | '\u{3164}' | '\u{ffa0}' | '\u{13441}'
       | '\u{13442}' | '\u{1d159}'
 }

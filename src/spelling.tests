@@ -1,6 +1,7 @@
 // Wherever a name has to be unique, two that read the same on a screen are the same name.
 import calls { Edit, Seen }
 import server/scenarios { Reply }
+import ../share/typed
 import ./account
 import ./company { Company, place, times, with_example, with_paths }
 import ./main { play }
@@ -124,6 +125,13 @@ test "wherever a name is given, it has to show something, and can't override the
       expect team.head.post_call(Server.traverses.create("Other", 60, place(name))).status() == 400
     }
   })
+}
+
+test "a name counts as the one that the page shows for it, whatever character it has" {
+  for code in 0..0x3200 {
+    name = "Col{Char(code)}Noir"
+    expect key(typed.name(name)) == key(name)
+  }
 }
 
 test "a name that reads differently is accepted" with scenarios {
