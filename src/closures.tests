@@ -3,7 +3,9 @@ import test_tabs { css }
 import server/scenarios
 import ../share/retreats
 import ../share/words
-import ./company { place, times, with_blank_sections, with_dam, with_exits, with_paths }
+import ./company {
+  place, times, with_blank_sections, with_dam, with_exits, with_paths, with_plain_example,
+}
 import ./main { play }
 import ./paths { SidePath }
 import ./sections { Assignment }
@@ -173,6 +175,19 @@ test "a guide sees what a closure would do, makes it, and the section's guide re
     anns.click("Reopen: Hut track")
     anns.click("Reopen")
     expect team.reasons("Hut", "Road").is_empty()
+  })
+}
+
+test "the dialog says if no retreat gets longer, and if only another guide could reopen the path"
+    with test_tabs {
+  play(() => {
+    (team, _) = with_plain_example()
+    (anns, bos) = (team.open(team.ann, "sections"), team.open(team.bo, "sections"))
+    for tab in [anns, bos] { tab.click("Close: Black Tarn – Falken Hut") }
+    harmless = "No waypoint's retreat gets longer."
+    expect anns.texts(css("dialog p")) == [harmless]
+    expect bos.texts(css("dialog p"))
+      == [harmless, "It's in ann's section, so only they will be able to reopen it."]
   })
 }
 

@@ -93,9 +93,8 @@ pub fn with_dam() -> Company {
   team
 }
 
-// The example, whose sections are Ann's, Bo's and Cy's. Cable car is open from 08:30 to 16:30, and
-// the plan is approved. This returns Cy too.
-pub fn with_example() -> (Company, TestClient) {
+// The example as it's loaded, with its sections handed to Ann, Bo and Cy. This returns Cy too.
+pub fn with_plain_example() -> (Company, TestClient) {
   (head, (ann, ann_id), (bo, bo_id), (cy, cy_id)) =
     (signed_in("head"), invited("ann"), invited("bo"), invited("cy"))
   team = Company { head, ann, bo, ann_id, bo_id, id: head.send(Server.example.load()) }
@@ -105,7 +104,13 @@ pub fn with_example() -> (Company, TestClient) {
     _ = head.send(Server.sections.update(team.id, section.id, handover))
   }
 
-  team.set_hours(head, "Cable car", open_between("08:30", "16:30"))
+  (team, cy)
+}
+
+// The same, but Cable car is open from 08:30 to 16:30, and the plan is approved.
+pub fn with_example() -> (Company, TestClient) {
+  (team, cy) = with_plain_example()
+  team.set_hours(team.head, "Cable car", open_between("08:30", "16:30"))
   team.approve()
   (team, cy)
 }

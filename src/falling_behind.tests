@@ -2,7 +2,7 @@
 import test_server { every_time }
 import test_tabs { BrowserTab, css }
 import server/scenarios { becomes_true, kill, start, wait }
-import ./company { with_example, with_exits }
+import ./company { with_example, with_exits, with_plain_example }
 import ./main { play }
 
 with scenarios, test_tabs
@@ -91,6 +91,17 @@ test "however the page falls behind, and whatever is dismissed, every tab says s
     team.approve()
     if not is_server_down { tab.set_network(:ok) }
     expect becomes_true(1m, () => not warns(tab)) and tab.is_visible("Approved")
+  })
+}
+
+test "the list, the People screen and the Account screen say so until the server is back" {
+  play(() => {
+    tab = with_plain_example().0.head.open_tab(each("/", "/people", "/account"))
+    expect not tab.is_visible(warning)
+    kill()
+    expect becomes_true(1m, () => tab.is_visible(warning))
+    start([])
+    expect becomes_true(1m, () => not tab.is_visible(warning))
   })
 }
 

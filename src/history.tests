@@ -2,7 +2,7 @@ import calls { Edit }
 import test_tabs { css }
 import server/scenarios
 import ../share/plan { Place }
-import ./company { Company, place, times, with_blank_sections, with_exits }
+import ./company { Company, place, times, with_blank_sections, with_exits, with_plain_example }
 import ./main { play }
 import ./example
 import ./paths { Details }
@@ -45,6 +45,22 @@ test "earlier changes start where the newest end, and are of this traverse alone
     expect tab.texts(css(".history p"))
       == ["Added the section West, for ann", "Started the traverse at Start"]
     expect not tab.is_visible("Earlier changes")
+  })
+}
+
+test "the history shows 50 entries at a time, and comes back to the newest" with test_tabs {
+  play(() => {
+    (team, _) = with_plain_example()
+    for limit in 151..=200 { team.set_limit(team.head, limit) }
+    (tab, entries) = (team.open(team.head, "history"), css(".history p"))
+    newest = tab.texts(entries)
+    expect newest.size == 50 and newest[0] == "Set the retreat limit to 3 h 20, from 3 h 19"
+    expect not tab.is_visible("Newest changes")
+
+    tab.click("Earlier changes")
+    expect tab.count(entries) == 4 and tab.texts(entries).last() == "Loaded the example"
+    tab.click("Newest changes")
+    expect tab.texts(entries) == newest
   })
 }
 

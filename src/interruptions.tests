@@ -5,9 +5,11 @@ import test_tabs { css }
 import server/scenarios { TestClient }
 import ../share/outing { OutingId }
 import ../share/plan { Place }
-import ./company { Company, place, times, with_exits }
+import ./account { sign_in_by_form }
+import ./company { Company, place, times, with_exits, with_plain_example }
 import ./main { play }
 import ./paths { SidePath }
+import ./people
 import ./sections { Assignment }
 import ./waypoints
 
@@ -83,6 +85,28 @@ test "so do the forms for hours and outings" with test_tabs {
     tab.type(field, "12:34")
     rework_west(team)
     expect tab.count(css("dialog form")) == 1 and tab.value(field) == "12:34"
+  })
+}
+
+test "a reason that's being typed outlasts the end of a session, and is saved once" with test_tabs {
+  play(() => {
+    (team, _) = with_plain_example()
+    tab = team.open(team.bo, "sections")
+    tab.click("Close: Notch couloir")
+    tab.type("Why is it unusable?", "Ice")
+    for is_disabled in [true, false] {
+      team.head.send(Server.people.set_disabled(team.bo_id, is_disabled))
+    }
+
+    // The page may find out by itself first, or only as it sends the form.
+    scenarios.wait(each(0s, 1m))
+    if not tab.is_visible("Your session has ended.") { tab.click("Close the path") }
+    expect tab.is_visible("Your session has ended.")
+
+    sign_in_by_form(tab, "bo", "a-password")
+    expect tab.value("Why is it unusable?") == "Ice"
+    tab.click("Close the path")
+    expect team.reasons("The Notch", "Bivouac") == ["Ice"]
   })
 }
 

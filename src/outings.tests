@@ -1,7 +1,7 @@
 import tasks
 import test_tabs { css }
 import server/scenarios { becomes_true, kill, start }
-import ./company { status_if_altered, with_example }
+import ./company { status_if_altered, with_example, with_plain_example }
 import ./main { play }
 import ./outings
 import ./approvals
@@ -141,5 +141,19 @@ test "a guide adds, changes and deletes an outing, which others see but can't ed
     tab.click("Delete")
     expect tab.is_visible("No outings yet") and team.is_approved()
     expect becomes_true(2s, () => bos.is_visible("No outings yet"))
+  })
+}
+
+test "an outing's end reads as removed, in the list and in its form" with test_tabs {
+  play(() => {
+    (team, _) = with_plain_example()
+    _ = team.add_outing(team.outing(last: "Wind Gap"))
+    team.remove_waypoint(team.bo, "Wind Gap")
+    tab = team.open(team.ann, "outings")
+    expect tab.texts(css(".outings li small")) == ["Oberried to (removed), at 05:00 and 100% · ann"]
+
+    tab.click("Party")
+    tab.click("Edit outing")
+    expect tab.texts(css("option[value='{tab.value("Last waypoint")}']")) == ["(removed)"]
   })
 }

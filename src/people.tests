@@ -1,6 +1,7 @@
-import test_tabs { open_tab }
+import test_tabs { BrowserTab, css, open_tab }
 import server/scenarios { TestClient, anonymous, checkpoint }
 import ./account { mailed_code, signed_in }
+import ./company { with_plain_example }
 import ./main { play }
 import ./people
 import ./reset
@@ -38,6 +39,44 @@ test "a head guide invites another, demotes them, and disables them" with scenar
     office.click("Manage ann")
     office.click("Disable account")
     expect ann.send(Server.people.list()) fails e and e.kind is :signed_out
+  })
+}
+
+// The badges beside a person's role, or none if they have no row.
+fn badges(office: BrowserTab, name: Str) -> List<Text>? {
+  row = "tr:has([aria-label='Manage {name}'])"
+  if office.count(css(row)) == 0 { none } else { office.texts(css("{row} .badge")) }
+}
+
+test "a withdrawn invitation leaves no row, and its link sets no password"
+    with scenarios, test_tabs {
+  play(() => {
+    ((team, _), since) = (with_plain_example(), checkpoint())
+    team.head.send(Server.people.invite("di", "di@example.com", :guide))
+    (code, office) = (mailed_code("di", since), team.head.open_tab("/people"))
+    expect badges(office, "di") is some(["Invited"])
+
+    office.click("Manage di")
+    office.click("Withdraw invitation")
+    expect badges(office, "di") is none
+    expect anonymous().send(Server.reset.set_password(code, "a-password")) fails _
+    expect anonymous().send(Server.account.sign_in("di@example.com", "a-password")) fails _
+  })
+}
+
+test "a disabled guide can't sign in, and has the same password once they're enabled"
+    with scenarios, test_tabs {
+  play(() => {
+    office = with_plain_example().0.head.open_tab("/people")
+    office.click("Manage cy")
+    office.click("Disable account")
+    expect badges(office, "cy") is some(["Disabled"])
+    expect anonymous().send(Server.account.sign_in("cy@example.com", "a-password")) fails _
+
+    office.click("Manage cy")
+    office.click("Enable account")
+    expect badges(office, "cy") is some([])
+    expect signed_in("cy").send(Server.account.me()).name == "cy"
   })
 }
 

@@ -3,7 +3,7 @@ import test_tabs { css }
 import server/scenarios { becomes_true }
 import ../share/outing { Outing }
 import ../share/sketch { open_between }
-import ./company { with_blank_sections, with_exits }
+import ./company { with_blank_sections, with_exits, with_plain_example }
 import ./main { play }
 
 with scenarios
@@ -76,6 +76,27 @@ test "closures that cut off a waypoint aren't called blameless, though it was al
     expect tab.texts(css("article.stretch h2")) == ["Peak: no way off"]
     expect tab.texts(css("article.stretch p"))
       == ["Too far from safety even with every path open. Guided by bo."]
+  })
+}
+
+test "a stretch that's partly cut off says so, and so do the table and the panel" with test_tabs {
+  play(() => {
+    (team, _) = with_plain_example()
+    team.close(team.ann, "Wind Gap", "Silberhorn")
+    team.close(team.ann, "Silberhorn", "The Notch")
+    team.close(team.ann, "The Notch", "Bivouac")
+    tab = team.open(team.ann)
+    expect tab.texts(css("article.stretch h2"))
+      == ["Silberhorn to The Notch: no way off from part of it"]
+    expect tab.texts(css("article.stretch li strong"))
+      == ["Silberhorn – The Notch", "Notch couloir"]
+    cells = tab.texts(css(".retreat-table td"))
+    expect cells[20..24] == ["Silberhorn Exposed to lightning.", "No way off", "", ""]
+    expect cells[24..28]
+      == ["The Notch", "Forward", "Eagle Col → Moos Dam by Eagle gully", "2 h 45 too far"]
+
+    tab.press_in("Silberhorn: No way off", "enter")
+    expect tab.texts(css(".itinerary p")) == ["No open path with times leads from here to an exit."]
   })
 }
 
