@@ -20,7 +20,6 @@ body { overflow-wrap: anywhere }
 .sign-in-again[open] { display: grid; gap: 1rem }
 .sign-in-again > .row { order: -1 }
 .sign-in-again::backdrop { background: var(--background) }
-fieldset[name=code] { display: contents }
 
 .welcome { display: grid; gap: 2rem; align-content: center; min-height: 100dvh; padding: 1rem }
 .welcome hgroup { display: grid; gap: 0.5rem; justify-items: center; text-align: center }

@@ -1,10 +1,7 @@
-// Joining, signing in, and a user's own account.
+// Signing in, and a user's own account.
 import calls { Edit }
-import error
 import server/backend { Password, Session, Tx, User }
-import ../share/joining { anyone_may_join }
 import ./access
-import ./account_mail
 import ./spelling
 import ./state { database, State }
 
@@ -45,12 +42,10 @@ pub fn check_name(db: State, name: Str, user_id: Str) {
   }
 }
 
-// The page calls this twice: the first call mails a code, and the second brings it. Without that, a
-// stranger could take someone's address, and be given their records by staff who go by it. The
-// function that's passed last runs in the transaction that adds the user. It can refuse them or
-// save rows.
+// Nobody joins by themselves, since anyone who is in can close a path. `people.invite` is the way
+// in. The page never calls this, and it's here only to tell a caller so.
 export mutation join(
-  edit session: Session,
+  edit _session: Session,
   name: UserName,
   email: Text,
   password: Password,
@@ -58,16 +53,8 @@ export mutation join(
 ) by anyone {
   safe to repeat
 
-  if not anyone_may_join { fail calls.forbidden("You need an invitation to join.") }
-  account_mail.check_can_send()
-  spelling.check_legible(name)
-  backend.sign_up_with_code(edit session, email, password, code, database, (draft, user) => {
-    if not is_name_free(draft.state, name, user.id) {
-      fail error.conflict("Someone else already has that name.")
-    }
-
-    draft.state.names.insert(user.id, name)
-  })
+  _ = (name, email, password, code)  // A caller sends these by name, so the names have to stay.
+  fail calls.forbidden("You need an invitation to join.")
 }
 
 export mutation sign_in(edit session: Session, email: Text, password: Password) by anyone {

@@ -1,31 +1,18 @@
-// Scenes get their users from `joined` and `signed_in`, and from people.tests.
+// Scenes get the head guide from `signed_in`, and everyone else from `invited` in people.tests.
+//
+// `Server.FILE.NAME(…)` makes the call that the page would. A client's `send` sends it and returns
+// the result, or fails as it would on the page. `post_call` returns the whole reply.
 import test_tabs { BrowserTab, css, open_tab }
-import server/scenarios {
-  Checkpoint, Reply, TestClient, anonymous, as_user, becomes_true, checkpoint, last_as_reply,
-}
+import server/scenarios { Checkpoint, TestClient, anonymous, as_user, becomes_true, last_as_reply }
 import ./main { play }
 import ./people { invited }
 
-// `Server.FILE.NAME(…)` makes the call that the page would. A client's `send` sends it and returns
-// the result, or fails as it would on the page. `post_call` returns the whole reply.
-pub fn joined(name: Str) -> TestClient {
-  if not anyone_may_join { return invited(name).0 }
-  since = checkpoint()
-  _ = post_join(name, none)
-  as_user(name).with_login(post_join(name, mailed_code(name, since)))
-}
-
-fn post_join(name: Str, code: Text?) -> Reply {
-  anonymous().post_call(Server.account.join(name, "{name}@example.com", "a-password", code))
-}
-
-// Returns the code in the newest mail to them, which starts with that or with a link that ends in
-// it.
+// Returns the code that ends the link in the newest mail to them.
 pub fn mailed_code(name: Str, since: Checkpoint) -> Text {
   to_them: Text = "MAIL {name.lower_ascii()}@example.com"
   expect becomes_true(20s, () => not since.outgoing_calls(to_them).is_empty())
   line = copy last_as_reply(since.outgoing_calls(to_them)).body.lines()[0]
-  Text(line.cut('#').1 else line)
+  Text(line.cut('#').1 else panic("the mail should start with a link"))
 }
 
 // The settings in `play` add a head guide, who is `signed_in("head")`.
@@ -42,7 +29,7 @@ pub fn sign_in_by_form(tab: BrowserTab, name: Str, password: Str) {
 
 test "signing in takes the right password, which its owner can change" with scenarios, test_tabs {
   play(() => {
-    (_, tab) = (joined("ann"), open_tab("/"))
+    (_, tab) = (invited("ann"), open_tab("/"))
     sign_in_by_form(tab, "ann", "a-wrong-one")
     expect tab.is_visible("Those details don't match an account.")
     sign_in_by_form(tab, "ann", "a-password")
@@ -54,17 +41,6 @@ test "signing in takes the right password, which its owner can change" with scen
   })
 }
 
-test "nobody joins without the code that was mailed to their address" with scenarios {
-  play(() => {
-    since = checkpoint()
-    _ = post_join("ann", none)
-    code = if anyone_may_join { mailed_code("ann", since) } else { "" }
-    refusal = if anyone_may_join { "That code is wrong" } else { "You need an invitation" }
-    expect post_join("bo", code).contains(refusal)
-    expect anonymous().send(Server.account.sign_in("bo@example.com", "a-password")) fails _
-  })
-}
-
 test "a visitor is told to ask for an invitation, and can't join without one"
     with scenarios, test_tabs {
   play(() => {
@@ -72,15 +48,20 @@ test "a visitor is told to ask for an invitation, and can't join without one"
     expect tab.is_visible("New here? Ask your head guide for an invitation.")
     expect tab.texts(css("button")) == ["Sign in"]
 
-    joining = Server.account.join("Ed", "ed@example.com", "a-password", none)
-    expect anonymous().post_call(joining).status() == 403
-    expect anonymous().send(joining) fails e and e.message == "You need an invitation to join."
+    for code in [none, some(Text(""))] {
+      joining = Server.account.join("Ed", "ed@example.com", "a-password", code)
+      expect ["name", "email", "password"].all(field => joining.body.contains("\"{field}\":"))
+      expect anonymous().post_call(joining).status() == 403
+      expect anonymous().send(joining) fails e and e.message == "You need an invitation to join."
+    }
+
+    expect anonymous().send(Server.account.sign_in("ed@example.com", "a-password")) fails _
   })
 }
 
 test "a guide changes their name, but can't take someone else's" with scenarios, test_tabs {
   play(() => {
-    (ann, _) = (joined("ann"), joined("bo"))
+    ((ann, _), _) = (invited("ann"), invited("bo"))
     tab = ann.open_tab("/account")
     tab.type("Your name, as other guides see it", "BO")
     tab.click("Save name")
@@ -93,7 +74,7 @@ test "a guide changes their name, but can't take someone else's" with scenarios,
 
 test "a second space doesn't make a name someone's own" with scenarios {
   play(() => {
-    (ann, bo) = (joined("ann"), joined("bo"))
+    ((ann, _), (bo, _)) = (invited("ann"), invited("bo"))
     _ = ann.send(Server.account.rename(Edit.of("ann", "Ann Berg")))
     expect bo.send(Server.account.rename(Edit.of("bo", "Ann  Berg"))) fails e
       and e.message.contains("already called")

@@ -39,7 +39,6 @@ pub fn add(edit router: backend.Router) {
   traverses.add_routes(edit router)
   waypoints.add_routes(edit router)
   backend.add_sign_out(edit router, database)
-  router.background(() => account_mail.send_codes(database))
   router.background(() => account_mail.send_links(database))
 }
 

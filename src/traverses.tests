@@ -1,10 +1,11 @@
 import test_tabs { css }
 import server/scenarios { anonymous, becomes_true, kill, start }
-import ./account { joined, signed_in }
+import ./account { signed_in }
 import ./company { with_exits }
 import ./example
 import ./main { play }
 import ./overview
+import ./people { invited }
 
 const trailhead = Place { name: "Trailhead", altitude: 1_000 }
 
@@ -22,7 +23,7 @@ test "a traverse is started once, even if that's sent again after a restart" wit
 
 test "a guide can't start a traverse, and a visitor can't see one" with scenarios, test_tabs {
   play(() => {
-    ann = joined("ann")
+    (ann, _) = invited("ann")
     tab = ann.open_tab("/")
     expect tab.is_visible("No traverses yet") and not tab.is_visible("New traverse")
     expect ann.send(Server.traverses.create("Ridge", 120, trailhead)) fails e
