@@ -4,12 +4,11 @@ import server/scenarios
 import ../share/retreats
 import ../share/words
 import ./company {
-  place, times, with_blank_sections, with_dam, with_exits, with_paths, with_plain_example,
+  times, with_blank_sections, with_dam, with_exits, with_paths, with_plain_example,
 }
 import ./main { play }
 import ./paths { SidePath }
 import ./sections { Assignment }
-import ./waypoints
 
 with scenarios
 
@@ -72,9 +71,8 @@ test "three guides close a path at once, and every reason is kept" {
 test "a closure that races the division of its leg is on both halves, or its guide is told" {
   play(() => {
     team = with_paths()
-    leg = team.path("Col", "Hut")
-    closing = Server.closures.close(team.id, leg, "Ice")
-    dividing = Server.waypoints.add(team.id, leg, place("Tarn"), times(9, 9), times(9, 9))
+    closing = Server.closures.close(team.id, team.path("Col", "Hut"), "Ice")
+    dividing = team.dividing("Col", "Hut", at: "Tarn")
     statuses = simulate(only: [], () => {
       tasks.map_index(2, i => {
         if i == 0 {
@@ -94,8 +92,7 @@ test "dividing or joining legs never opens any closed ground" {
   play(() => {
     team = with_paths()
     team.close(team.bo, "Col", "Hut")
-    leg = team.path("Col", "Hut")
-    team.ann.send(Server.waypoints.add(team.id, leg, place("Tarn"), times(9, 9), times(9, 9)))
+    team.divide(team.ann, "Col", "Hut", at: "Tarn")
     expect team.reasons("Col", "Tarn") == ["Rockfall"]
       and team.reasons("Tarn", "Hut") == ["Rockfall"]
     team.remove_waypoint(team.ann, "Col")
@@ -281,8 +278,7 @@ test "a guide is told if the leg that they're closing is divided meanwhile" with
     tab = team.open(team.bo, "sections")
     tab.click("Close: Col – Hut")
     tab.type("Why is it unusable?", "Ice")
-    leg = team.path("Col", "Hut")
-    team.ann.send(Server.waypoints.add(team.id, leg, place("Tarn"), times(9, 9), times(9, 9)))
+    team.divide(team.ann, "Col", "Hut", at: "Tarn")
     scenarios.wait(2s)
     expect tab.has_text(css("body"), "hasn't been closed")
     tab.click("Look again")

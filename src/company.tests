@@ -1,5 +1,7 @@
-// The people and the traverse that most scenes start from.
-import calls { Edit, Seen }
+// The people and the traverse that most scenes start from, and the moves that they make. A move
+// such as `divide` sends its call. One such as `dividing` only builds it, for a scene that sends it
+// late or in a race, or reads its reply.
+import calls { Edit, ExportCall, Seen }
 import test_tabs { BrowserTab }
 import server/scenarios { Call, TestClient }
 import ../share/hours { Hours }
@@ -50,9 +52,8 @@ pub fn with_blank_sections(prefix: Str = "") -> Company {
 //                                 Road
 pub fn with_paths(prefix: Str = "") -> Company {
   team = with_blank_sections(prefix)
-  (west, east) = (team.path("Start", "Hut"), team.path("Hut", "End"))
-  team.ann.send(Server.waypoints.add(team.id, west, place("Col"), times(60, 40), times(70, 50)))
-  team.bo.send(Server.waypoints.add(team.id, east, place("Peak"), times(80, 100), times(90, 150)))
+  team.divide(team.ann, "Start", "Hut", at: "Col", times(60, 40), times(70, 50))
+  team.divide(team.bo, "Hut", "End", at: "Peak", times(80, 100), times(90, 150))
   track = SidePath {
     name: "Hut track",
     from: team.waypoint("Hut"),
@@ -79,8 +80,7 @@ pub fn with_one_section() -> Company {
   id = head.send(Server.traverses.create("Ridge", 60, place("Start", 1_000)))
   team = Company { head, ann, bo, ann_id, bo_id, id }
   team.add_section("West", ann_id, place("End", 1_200))
-  leg = team.path("Start", "End")
-  team.ann.send(Server.waypoints.add(id, leg, place("Hut"), times(30, 30), times(30, 30)))
+  team.divide(team.ann, "Start", "End", at: "Hut", times(30, 30), times(30, 30))
   for name in ["Start", "End"] { team.set_exit(team.head, name, true) }
   team
 }
@@ -145,6 +145,9 @@ pub fn Company.is_approved(self) -> Bool { @sheet().approval is not none }
 
 pub fn times(out: Int, back: Int) -> Times { Times { out, back } }
 
+// For a path whose times don't matter to the scene.
+const any_times = times(9, 9)
+
 pub fn Company.set_times(self, guide: TestClient, from: Str, to: Str, out: Int, back: Int) {
   id = @path(from, to)
   path = @plan().path(id)
@@ -178,6 +181,30 @@ pub fn Company.take_back(self, guide: TestClient, from: Str, to: Str, position: 
 // Why the path is closed, which is empty if it's open.
 pub fn Company.reasons(self, from: Str, to: Str) -> List<Text> {
   @plan().path(@path(from, to)).closures.map(closure => Text(closure.reason))
+}
+
+// Puts a new waypoint called `at` on a leg. `before` and `after` are the two halves' times.
+pub fn Company.dividing(
+  self,
+  from: Str,
+  to: Str,
+  at: Str,
+  before: Times = any_times,
+  after: Times? = any_times,
+) -> ExportCall<()> {
+  Server.waypoints.add(@id, @leg(from, to), place(at), before, after)
+}
+
+pub fn Company.divide(
+  self,
+  guide: TestClient,
+  from: Str,
+  to: Str,
+  at: Str,
+  before: Times = any_times,
+  after: Times? = any_times,
+) {
+  guide.send(@dividing(from, to, at, before, after))
 }
 
 pub fn Company.edit_waypoint(self, guide: TestClient, name: Str, edited: Place) {
@@ -265,6 +292,14 @@ pub fn Company.path(self, from: Str, to: Str) -> PathId {
   ends = (@waypoint(from), @waypoint(to))
   plan.paths.keys().first_where(id => (plan.path(id).from, plan.path(id).to) == ends)
     else panic("no path from {from} to {to}")
+}
+
+// Unlike `path`, this never finds a side path that has the same ends.
+fn Company.leg(self, from: Str, to: Str) -> PathId {
+  plan = @plan()
+  ends = (@waypoint(from), @waypoint(to))
+  plan.legs().first_where(id => (plan.path(id).from, plan.path(id).to) == ends)
+    else panic("no leg from {from} to {to}")
 }
 
 // Sends a call with pieces of its body replaced, for values that its types wouldn't allow.

@@ -21,8 +21,7 @@ fn rework_west(team: Company) {
   renaming = Edit.of(place("Col"), place("Gap"))
   _ = team.ann.send(Server.waypoints.update(team.id, team.waypoint("Col"), renaming))
   for (from, to) in [("Start", "Gap"), ("Gap", "Hut")] {
-    leg = team.path(from, to)
-    team.ann.send(Server.waypoints.add(team.id, leg, place("Tarn"), times(9, 9), times(9, 9)))
+    team.divide(team.ann, from, to, at: "Tarn")
     scenarios.wait(2s)
     team.remove_waypoint(team.ann, "Tarn")
     scenarios.wait(2s)

@@ -60,9 +60,7 @@ fn give_name(team: Company, naming: Naming, name: Text) -> Reply {
   match naming {
     :account => team.bo.post_call(Server.account.rename(Edit.of("bo", name)))
     :invitation => team.head.post_call(Server.people.invite(name, "cy@example.com", :guide))
-    :waypoint => team.bo.post_call(
-      Server.waypoints.add(id, team.path("Hut", "Peak"), place(name), times(9, 9), none)
-    )
+    :waypoint => team.bo.post_call(team.dividing("Hut", "Peak", at: name, after: none))
     :renamed_waypoint => team.bo.post_call(
       Server.waypoints.update(id, team.waypoint("Peak"), Edit.of(place("Peak"), place(name)))
     )

@@ -4,10 +4,9 @@ import calls { Seen }
 import tasks
 import server/scenarios { anonymous, wait }
 import ./closures
-import ./company { Company, place, times, with_example }
+import ./company { Company, with_example }
 import ./history
 import ./main { play }
-import ./waypoints
 
 with scenarios
 
@@ -16,11 +15,6 @@ const not_last = Seen.of(false)
 fn newest_entries(team: Company, count: Int) -> List<Text> {
   lines = team.head.send(Server.history.list(team.id, none))
   lines[..count].map(line => "{line.author}: {line.summary}")
-}
-
-fn divide_at_pillar(team: Company) {
-  leg = team.path("The Notch", "Eagle Col")
-  team.bo.send(Server.waypoints.add(team.id, leg, place("Pillar"), times(20, 25), times(35, 45)))
 }
 
 test "nobody takes back someone else's reason, even one in the same words as theirs" {
@@ -54,7 +48,7 @@ test "each half of a divided leg has a reason of its own to take back" {
     team.close(cy, "The Notch", "Eagle Col", "Rockfall")
     team.close(team.ann, "The Notch", "Eagle Col", "Ice")
     (whole, given) = (team.path("The Notch", "Eagle Col"), team.closures("The Notch", "Eagle Col"))
-    divide_at_pillar(team)
+    team.divide(team.bo, "The Notch", "Eagle Col", at: "Pillar")
     expect team.ann.send(Server.closures.take_back(team.id, whole, given[1], not_last)) fails e
       and e.message.contains("has just been divided")
 
@@ -67,7 +61,7 @@ test "each half of a divided leg has a reason of its own to take back" {
 test "a joined leg that has the same words twice loses just the reason that's chosen" {
   play(() => {
     (team, _) = with_example()
-    divide_at_pillar(team)
+    team.divide(team.bo, "The Notch", "Eagle Col", at: "Pillar")
     team.close(team.ann, "The Notch", "Pillar", "Ice")
     wait(1h)
     team.close(team.ann, "Pillar", "Eagle Col", "Ice")

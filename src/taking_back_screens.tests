@@ -2,9 +2,8 @@
 // It's in Bo's section, and so is the leg from The Notch to Eagle Col.
 import test_tabs { BrowserTab, css }
 import server/scenarios { becomes_true, kill, start, wait }
-import ./company { place, times, with_example }
+import ./company { with_example }
 import ./main { play }
-import ./waypoints
 
 with scenarios, test_tabs
 
@@ -199,8 +198,7 @@ test "a guide is told if the leg is divided while they're being asked" {
     for guide in [team.ann, cy] { team.close(guide, "The Notch", "Eagle Col", "Ice") }
     tab = team.open(team.ann, "sections")
     tab.click(button("Ice", "The Notch – Eagle Col"))
-    leg = team.path("The Notch", "Eagle Col")
-    team.bo.send(Server.waypoints.add(team.id, leg, place("Pillar"), times(20, 25), times(35, 45)))
+    team.divide(team.bo, "The Notch", "Eagle Col", at: "Pillar")
     wait(2s)
     expect is_asked(tab, "The reason hasn't been taken back")
     tab.click("Look again")

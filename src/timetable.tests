@@ -8,7 +8,6 @@ import ./closures
 import ./company { Company, place, times, with_example, with_one_section, with_paths }
 import ./main { play }
 import ./paths { Details, SidePath }
-import ./waypoints
 
 with scenarios, test_tabs
 
@@ -206,8 +205,7 @@ test "the row before a closed leg warns of it, on paper too, until it's reopened
 test "a party that turns back at an untimed leg is warned there, and a closure comes first" {
   play(() => {
     (team, cy) = with_ledge()
-    leg = team.path("The Notch", "Eagle Col")
-    team.bo.send(Server.waypoints.add(team.id, leg, place("Pillar"), times(20, 25), none))
+    team.divide(team.bo, "The Notch", "Eagle Col", at: "Pillar", times(20, 25), none)
     tab = team.open_outing(team.outing())
     expect places(tab)[6..10] == [
       "13:20 The Notch",
@@ -319,9 +317,7 @@ test "a long timetable fits a phone, and prints whole with its verdict" {
     var from: Text = "Hut"
     for number in 0..197 {
       name = "{number}".pad_end(60, 'W')
-      team.ann.send(
-        Server.waypoints.add(team.id, team.path(from, "End"), place(name), times(9, 9), times(9, 9))
-      )
+      team.divide(team.ann, from, "End", at: name, times(9, 9), times(9, 9))
       team.set_exit(team.head, name, number % 2 == 0)
       from = name
     }

@@ -7,7 +7,6 @@ import ../share/plan { Path, PathId, Plan, WaypointId }
 import ./closures
 import ./company { Company, place, times, with_one_section }
 import ./main { play }
-import ./waypoints
 
 with scenarios, test_tabs
 
@@ -22,6 +21,7 @@ fn choose<T: Copy + Owned>(options: [T], pick: u8) -> T { options[Int(pick) % op
 fn make(team: Company, move: Move, name: Str) {
   plan = team.plan()
   (leg, everywhere) = (choose(plan.legs(), move.pick), plan.waypoints.keys())
+  (leg_start, leg_end) = (plan.place(plan.path(leg).from).name, plan.place(plan.path(leg).to).name)
   (from, to) = (choose(everywhere, move.pick), choose(everywhere, move.other))
   minutes = choose([10, 30], move.other)
   removable = plan.route().filter(id => {
@@ -35,14 +35,11 @@ fn make(team: Company, move: Move, name: Str) {
       team.ann.send(Server.closures.close(team.id, choose(plan.side_paths(), move.pick), name))
     :divide => {
       onward = if move.other % 2 == 0 { none } else { some(times(10, 10)) }
-      team.ann.send(Server.waypoints.add(team.id, leg, place(name), times(10, 10), onward))
+      team.divide(team.ann, leg_start, leg_end, at: name, times(10, 10), onward)
     }
     :join if removable.size > 0 =>
       team.remove_waypoint(team.ann, plan.place(choose(removable, move.pick)).name)
-    :add_beside => {
-      ends = plan.path(leg)
-      team.add_track(name, plan.place(ends.from).name, :known(ends.to), minutes)
-    }
+    :add_beside => team.add_track(name, leg_start, :known(plan.path(leg).to), minutes)
     :add_side_path if from != to => team.add_track(name, plan.place(from).name, :known(to), minutes)
     else => team.add_track(name, plan.place(from).name, :new(place(name)), minutes)
   }

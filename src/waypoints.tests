@@ -19,8 +19,8 @@ test "a waypoint divides a leg, and removing it adds up the times in each direct
 test "a joined leg has no times if a half had none, or if together they're over a day" {
   play(() => {
     team = with_blank_sections()
-    (leg, rest) = (team.path("Start", "Hut"), each(none, some(times(1_400, 5))))
-    team.ann.send(Server.waypoints.add(team.id, leg, place("Col"), times(60, 40), rest))
+    rest = each(none, some(times(1_400, 5)))
+    team.divide(team.ann, "Start", "Hut", at: "Col", times(60, 40), rest)
     team.remove_waypoint(team.ann, "Col")
     expect team.times("Start", "Hut") is none
   })
@@ -29,11 +29,9 @@ test "a joined leg has no times if a half had none, or if together they're over 
 test "a leg that has been divided can't be divided again from a screen that's behind" {
   play(() => {
     team = with_blank_sections()
-    leg = team.path("Start", "Hut")
-    team.ann.send(Server.waypoints.add(team.id, leg, place("Col"), times(60, 40), none))
-    expect team.ann.send(
-      Server.waypoints.add(team.id, leg, place("Tarn"), times(9, 9), none)
-    ) fails e and e.message.contains("has just been divided")
+    late = team.dividing("Start", "Hut", at: "Tarn", after: none)
+    team.divide(team.ann, "Start", "Hut", at: "Col", after: none)
+    expect team.ann.send(late) fails e and e.message.contains("has just been divided")
   })
 }
 
@@ -41,9 +39,8 @@ test "only a section's guide changes its waypoints, but the ones between section
   play(() => {
     team = with_paths()
     for other in [copy team.bo, copy team.head] {
-      adding =
-        Server.waypoints.add(team.id, team.path("Start", "Col"), place("Tarn"), times(9, 9), none)
-      expect other.send(adding) fails e and e.message.starts_with("West is ann's section.")
+      expect team.divide(other, "Start", "Col", at: "Tarn", after: none) fails e
+        and e.message.starts_with("West is ann's section.")
       expect team.remove_waypoint(other, "Col") fails e and e.message.contains("section's guide")
       renaming = Edit.of(place("Col"), place("Gap"))
       expect other.send(Server.waypoints.update(team.id, team.waypoint("Col"), renaming)) fails e
@@ -172,8 +169,7 @@ test "a waypoint's form stays open while the leg that leaves it is divided" with
     tab = team.open(team.head, "sections")
     tab.click("Edit Start")
     tab.type("Note", "The gate is locked at six.")
-    leg = team.path("Start", "Col")
-    team.ann.send(Server.waypoints.add(team.id, leg, place("Tarn"), times(9, 9), times(9, 9)))
+    team.divide(team.ann, "Start", "Col", at: "Tarn")
     scenarios.wait(2s)
     expect tab.is_visible("Save")
     tab.click("Save")
