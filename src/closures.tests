@@ -8,7 +8,7 @@ import ./company {
 }
 import ./main { play }
 import ./paths { SidePath }
-import ./sections { Assignment }
+import ./sections
 
 with scenarios
 
@@ -33,12 +33,7 @@ test "the right to reopen goes with the section when that's handed over" {
   play(() => {
     team = with_paths()
     team.close(team.ann, "Hut", "Road")
-    (anns, bos) = (team.ann_id, team.bo_id)
-    handover = calls.Edit.of(
-      Assignment { name: "West", guide_id: anns },
-      Assignment { name: "West", guide_id: bos },
-    )
-    _ = team.head.send(Server.sections.update(team.id, team.plan().sections[0].id, handover))
+    team.edit_section("West", guide_id: team.bo_id)
     expect team.reopen(team.ann, "Hut", "Road") fails e and e.message.contains("bo's section")
     team.reopen(team.bo, "Hut", "Road")
   })
@@ -253,9 +248,7 @@ test "a reason that comes with the answer to the guide's own save stops a reopen
     with test_tabs {
   play(() => {
     team = with_dam()
-    anns = Assignment { name: "West", guide_id: team.ann_id }
-    handover = calls.Edit.of(anns, Assignment { ..anns, guide_id: team.sheet().rights.user_id })
-    _ = team.head.send(Server.sections.update(team.id, team.plan().sections[0].id, handover))
+    team.edit_section("West", guide_id: team.sheet().rights.user_id)
     team.close(team.bo, "Hut", "Moos Dam", "Snow")
     team.approve()
 

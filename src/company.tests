@@ -6,7 +6,7 @@ import test_tabs { BrowserTab }
 import server/scenarios { Call, TestClient }
 import ../share/hours { Hours }
 import ../share/outing { Outing, OutingId }
-import ../share/plan { Closure, PathId, Place, Plan, Times, WaypointId }
+import ../share/plan { Closure, PathId, Place, Plan, Section, Times, WaypointId }
 import ../share/sketch { clock_time, open_between }
 import ./account { signed_in }
 import ./approvals
@@ -99,9 +99,7 @@ pub fn with_plain_example() -> (Company, TestClient) {
     (signed_in("head"), invited("ann"), invited("bo"), invited("cy"))
   team = Company { head, ann, bo, ann_id, bo_id, id: head.send(Server.example.load()) }
   for i, section in team.plan().sections {
-    was = Assignment { name: section.name, guide_id: section.guide_id }
-    handover = Edit.of(was, Assignment { ..was, guide_id: [ann_id, bo_id, cy_id][i] })
-    _ = head.send(Server.sections.update(team.id, section.id, handover))
+    team.edit_section(section.name, guide_id: [ann_id, bo_id, cy_id][i])
   }
 
   (team, cy)
@@ -234,6 +232,24 @@ pub fn Company.add_section(self, name: Str, guide_id: Str, end: Place) {
   )
 }
 
+// Gives a section a new name, a new guide, or both.
+pub fn Company.editing_section(
+  self,
+  section: Str,
+  name: Str? = none,
+  guide_id: Str? = none,
+) -> ExportCall<Assignment> {
+  saved = @section(section)
+  was = Assignment { name: saved.name, guide_id: saved.guide_id }
+  now = Assignment { name: name else was.name, guide_id: guide_id else was.guide_id }
+  Server.sections.update(@id, saved.id, Edit.of(was, now))
+}
+
+// The head guide does it.
+pub fn Company.edit_section(self, section: Str, name: Str? = none, guide_id: Str? = none) {
+  _ = @head.send(@editing_section(section, name, guide_id))
+}
+
 pub fn Company.outing(
   self,
   first: Str = "Oberried",
@@ -280,6 +296,10 @@ pub fn Company.last_entry(self) -> Text { @head.send(Server.history.list(@id, no
 pub fn Company.route_names(self) -> List<Text> {
   plan = @plan()
   plan.route().map(id => Text(plan.place(id).name))
+}
+
+pub fn Company.section(self, name: Str) -> Section {
+  @plan().sections.first_where(section => section.name == name) else panic("no {name}")
 }
 
 pub fn Company.waypoint(self, name: Str) -> WaypointId {

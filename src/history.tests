@@ -6,7 +6,6 @@ import ./company { Company, place, times, with_blank_sections, with_exits, with_
 import ./main { play }
 import ./example
 import ./paths { Details }
-import ./sections { Assignment }
 import ./traverses { Settings }
 import ./waypoints
 
@@ -67,13 +66,8 @@ test "the history shows 50 entries at a time, and comes back to the newest" with
 test "a section that's renamed as it's handed over has both in the history" {
   play(() => {
     team = with_blank_sections()
-    change = Edit.of(
-      Assignment { name: "West", guide_id: team.ann_id },
-      Assignment { name: "North", guide_id: team.bo_id },
-    )
-    _ = team.head.send(Server.sections.update(team.id, team.plan().sections[0].id, change))
-    expect team.head.send(Server.history.list(team.id, none))[0].summary
-      == "Renamed the section West to North. Handed North from ann to bo"
+    team.edit_section("West", name: "North", guide_id: team.bo_id)
+    expect team.last_entry() == "Renamed the section West to North. Handed North from ann to bo"
   })
 }
 
@@ -94,15 +88,12 @@ fn save_form(team: Company, form: Form, is_renamed: Bool, is_altered: Bool) -> (
       ("Ridge to New", "45 min")
     }
     :section => {
-      was = Assignment { name: "West", guide_id: team.ann_id }
-      now = Assignment {
+      team.edit_section(
+        "West",
         name: if is_renamed { "New" } else { "West" },
         guide_id: if is_altered { team.bo_id } else { team.ann_id },
-      }
-
-      _ = team.head.send(
-        Server.sections.update(team.id, team.plan().sections[0].id, Edit.of(was, now))
       )
+
       ("West to New", "from ann to bo")
     }
     :path => {

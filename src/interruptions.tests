@@ -10,7 +10,6 @@ import ./company { Company, place, times, with_exits, with_plain_example }
 import ./main { play }
 import ./paths { SidePath }
 import ./people
-import ./sections { Assignment }
 import ./waypoints
 
 with scenarios
@@ -144,11 +143,7 @@ fn change_subject(team: Company, decision: Decision) {
     }
     :remove_outing => team.change_outing(team.head, OutingId(0), team.outing("Start", "Hut"))
     :add_section => team.add_section("Coast", team.bo_id, place("Sea"))
-    :remove_section => {
-      was = Assignment { name: "Far", guide_id: team.bo_id }
-      handover = Edit.of(was, Assignment { ..was, guide_id: team.ann_id })
-      _ = team.head.send(Server.sections.update(team.id, team.plan().sections[2].id, handover))
-    }
+    :remove_section => team.edit_section("Far", guide_id: team.ann_id)
   }
 }
 

@@ -22,11 +22,11 @@ test "a guide can't add, take or remove a section" {
   play(() => {
     team = with_blank_sections()
     east = team.plan().sections[1]
-    (bos, anns) = (assigned("East", team.bo_id), assigned("East", team.ann_id))
+    anns = assigned("East", team.ann_id)
     expect team.ann.send(
       Server.sections.add(team.id, Seen.of(east.end), anns, place("Far"))
     ) fails e and e.kind is :forbidden
-    expect team.ann.send(Server.sections.update(team.id, east.id, Edit.of(bos, anns))) fails e
+    expect team.ann.send(team.editing_section("East", guide_id: team.ann_id)) fails e
       and e.kind is :forbidden
     expect team.bo.send(Server.sections.remove(team.id, Seen.of(east))) fails e
       and e.kind is :forbidden
@@ -64,8 +64,7 @@ test "an invitation isn't withdrawn from someone who has a section" {
     expect team.head.send(Server.people.withdraw(cy.id)) fails e
       and e.message.contains("Hand their")
 
-    handover = Edit.of(assigned("Far", cy.id), assigned("Far", team.ann_id))
-    _ = team.head.send(Server.sections.update(team.id, team.plan().sections[2].id, handover))
+    team.edit_section("Far", guide_id: team.ann_id)
     team.head.send(Server.people.withdraw(cy.id))
   })
 }

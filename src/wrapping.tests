@@ -8,7 +8,6 @@ import ../share/sketch { open_between }
 import ./account
 import ./company { Company, place, with_example, with_exits }
 import ./main { play }
-import ./sections { Assignment }
 import ./traverses { Settings }
 
 with scenarios, test_tabs
@@ -101,11 +100,7 @@ fn with_longest_texts(filler: Filler) -> Company {
     team.set_exit(team.head, name, plan.exits.has(id))
   }
 
-  for section in plan.sections {
-    was = Assignment { name: section.name, guide_id: section.guide_id }
-    renaming = Edit.of(was, Assignment { ..was, name: filler.to_length(60) })
-    _ = team.head.send(Server.sections.update(team.id, section.id, renaming))
-  }
+  for section in plan.sections { team.edit_section(section.name, name: filler.to_length(60)) }
 
   for number, guide in [team.head, team.ann, team.bo] {
     was = guide.send(Server.account.me()).name
