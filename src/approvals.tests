@@ -2,7 +2,7 @@ import tasks
 import test_tabs { css }
 import server/scenarios { becomes_true, kill, wait, start }
 import ./closures
-import ./company { place, with_blank_sections, with_exits, with_one_section, with_paths }
+import ./company { place, times, with_blank_sections, with_exits, with_one_section, with_paths }
 import ./main { play }
 import ./traverses
 
@@ -74,10 +74,10 @@ test "a way round a closed leg will do, however long it is, while it's open" wit
   play(() => {
     team = with_one_section()
     team.close(team.bo, "Hut", "End")
-    team.add_track("Low track", "Hut", :new(place("Tarn")), 20)
+    team.add_side_path(team.ann, "Low track", "Hut", :new(place("Tarn")), times(20, 20))
     expect team.approve() fails e and e.message.ends_with(no_open_way)
 
-    team.add_track("Shore path", "End", :known(team.waypoint("Tarn")), 90)
+    team.add_side_path(team.ann, "Shore path", "End", team.known("Tarn"), times(90, 90))
     tab = team.open(team.head, "sections")
     tab.click("Approve the plan")
     expect tab.has_text(css("dialog"), "Still closed: Hut – End.")

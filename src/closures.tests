@@ -3,11 +3,8 @@ import test_tabs { css }
 import server/scenarios
 import ../share/retreats
 import ../share/words
-import ./company {
-  times, with_blank_sections, with_dam, with_exits, with_paths, with_plain_example,
-}
+import ./company { with_blank_sections, with_dam, with_exits, with_paths, with_plain_example }
 import ./main { play }
-import ./paths { SidePath }
 import ./sections
 
 with scenarios
@@ -101,9 +98,7 @@ test "a guide can't get round another section's closure by entering the path aga
   play(() => {
     team = with_paths()
     team.close(team.ann, "Hut", "Road")
-    (from, to) = (team.waypoint("Hut"), team.waypoint("Road"))
-    again = SidePath { name: "Same track", from, to: :known(to), times: times(60, 110) }
-    expect team.bo.send(Server.paths.add(team.id, team.plan().sections[1].id, again)) fails e
+    expect team.add_side_path(team.bo, "Same track", "Hut", team.known("Road")) fails e
       and e.message.contains("beside one that's closed")
   })
 }
@@ -111,9 +106,7 @@ test "a guide can't get round another section's closure by entering the path aga
 test "nor by joining two legs into one with the same ends" {
   play(() => {
     team = with_paths()
-    (from, to) = (team.waypoint("Hut"), team.waypoint("Start"))
-    direct = SidePath { name: "Direct", from, to: :known(to), times: times(60, 110) }
-    team.bo.send(Server.paths.add(team.id, team.plan().sections[1].id, direct))
+    team.add_side_path(team.bo, "Direct", "Hut", team.known("Start"))
     team.close(team.bo, "Hut", "Start")
     expect team.remove_waypoint(team.ann, "Col") fails e
       and e.message.contains("the joined leg would run beside")
@@ -125,13 +118,11 @@ test "nor by joining two legs into one with the same ends" {
 test "a track from a shared waypoint isn't entered twice, so one closure closes it" {
   play(() => {
     team = with_exits()
-    (from, to) = (team.waypoint("Hut"), team.waypoint("Road"))
-    again = SidePath { name: "Hut track", from, to: :known(to), times: times(60, 110) }
-    reply = team.bo.post_call(Server.paths.add(team.id, team.plan().sections[1].id, again))
+    reply = team.bo.post_call(team.adding_side_path("East", "Hut track", "Hut", team.known("Road")))
     team.close(team.ann, "Hut", "Road", "Bridge down")
 
-    plan = team.plan()
-    way = retreats.find(plan)[from].steps.map(step => words.stage(plan, step.path, step.to))
+    (plan, hut) = (team.plan(), team.waypoint("Hut"))
+    way = retreats.find(plan)[hut].steps.map(step => words.stage(plan, step.path, step.to))
     expect way == ["Col", "Start"]
     expect reply.contains("Hut track already joins Hut and Road")
   })

@@ -54,14 +54,7 @@ pub fn with_paths(prefix: Str = "") -> Company {
   team = with_blank_sections(prefix)
   team.divide(team.ann, "Start", "Hut", at: "Col", times(60, 40), times(70, 50))
   team.divide(team.bo, "Hut", "End", at: "Peak", times(80, 100), times(90, 150))
-  track = SidePath {
-    name: "Hut track",
-    from: team.waypoint("Hut"),
-    to: :new(place("Road", 900)),
-    times: times(60, 110),
-  }
-
-  team.ann.send(Server.paths.add(team.id, team.plan().sections[0].id, track))
+  team.add_side_path(team.ann, "Hut track", "Hut", :new(place("Road", 900)), times(60, 110))
   team
 }
 
@@ -88,7 +81,7 @@ pub fn with_one_section() -> Company {
 // The same, with Dam track from Hut to a third exit, Moos Dam.
 pub fn with_dam() -> Company {
   team = with_one_section()
-  team.add_track("Dam track", "Hut", :new(place("Moos Dam", 1_200)), 20)
+  team.add_side_path(team.ann, "Dam track", "Hut", :new(place("Moos Dam", 1_200)), times(20, 20))
   team.set_exit(team.head, "Moos Dam", true)
   team
 }
@@ -111,12 +104,6 @@ pub fn with_example() -> (Company, TestClient) {
   team.set_hours(team.head, "Cable car", open_between("08:30", "16:30"))
   team.approve()
   (team, cy)
-}
-
-// Ann adds a side path that takes as long either way.
-pub fn Company.add_track(self, name: Str, from: Str, to: Destination, minutes: Int) {
-  track = SidePath { name, from: @waypoint(from), to, times: times(minutes, minutes) }
-  @ann.send(Server.paths.add(@id, @plan().sections[0].id, track))
 }
 
 pub fn Company.set_exit(self, guide: TestClient, name: Str, is_exit: Bool) {
@@ -217,6 +204,35 @@ pub fn Company.rename_waypoint(self, guide: TestClient, name: Str, new_name: Str
 pub fn Company.remove_waypoint(self, guide: TestClient, name: Str) {
   id = @waypoint(name)
   guide.send(Server.waypoints.remove(@id, id, Seen.of(@plan().place(id))))
+}
+
+// A side path's far end, if that's a waypoint already.
+pub fn Company.known(self, name: Str) -> Destination { :known(@waypoint(name)) }
+
+pub fn Company.adding_side_path(
+  self,
+  section: Str,
+  name: Str,
+  from: Str,
+  to: Destination,
+  both_ways: Times = any_times,
+) -> ExportCall<()> {
+  side = SidePath { name, from: @waypoint(from), to, times: both_ways }
+  Server.paths.add(@id, @section(section).id, side)
+}
+
+// The guide adds it to the first of their own sections.
+pub fn Company.add_side_path(
+  self,
+  guide: TestClient,
+  name: Str,
+  from: Str,
+  to: Destination,
+  both_ways: Times = any_times,
+) {
+  sheet = guide.send(Server.traverses.get(@id))
+  own = sheet.plan.section(sheet.rights.sections[0]) else never
+  guide.send(@adding_side_path(own.name, name, from, to, both_ways))
 }
 
 pub fn Company.remove_path(self, guide: TestClient, from: Str, to: Str) {

@@ -6,9 +6,8 @@ import server/scenarios { TestClient }
 import ../share/outing { OutingId }
 import ../share/plan { Place }
 import ./account { sign_in_by_form }
-import ./company { Company, place, times, with_exits, with_plain_example }
+import ./company { Company, place, with_exits, with_plain_example }
 import ./main { play }
-import ./paths { SidePath }
 import ./people
 import ./waypoints
 
@@ -26,14 +25,7 @@ fn rework_west(team: Company) {
     scenarios.wait(2s)
   }
 
-  side = SidePath {
-    name: "Gully",
-    from: team.waypoint("Gap"),
-    to: :new(place("Farm")),
-    times: times(9, 9),
-  }
-
-  team.ann.send(Server.paths.add(team.id, team.plan().sections[0].id, side))
+  team.add_side_path(team.ann, "Gully", "Gap", :new(place("Farm")))
   team.close(team.ann, "Hut", "Road")
   scenarios.wait(2s)
   team.remove_path(team.ann, "Gap", "Farm")

@@ -1,7 +1,7 @@
 import test_tabs { css }
 import server/scenarios { becomes_true }
 import ../share/outing { Outing }
-import ./company { place, with_blank_sections, with_example, with_exits, with_one_section }
+import ./company { place, times, with_blank_sections, with_example, with_exits, with_one_section }
 import ./main { play }
 import ./outings
 import ./people { invited }
@@ -78,8 +78,8 @@ test "one guide's closures don't hide another's, in the stretch or in the alert"
     team.set_times(team.ann, "Start", "Hut", 100, 100)
     team.set_times(team.ann, "Hut", "End", 100, 100)
     for number in 1..=4 {
-      exit = "Exit {number}"
-      team.add_track("T{number}", "Hut", :new(place(exit)), 10 * number)
+      (exit, minutes) = ("Exit {number}", 10 * number)
+      team.add_side_path(team.ann, "T{number}", "Hut", :new(place(exit)), times(minutes, minutes))
       team.set_exit(team.head, exit, true)
       team.close(if number < 4 { team.bo } else { cy }, "Hut", exit)
     }

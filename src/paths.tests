@@ -1,31 +1,22 @@
 import test_tabs { css }
 import server/scenarios
-import ./company { Company, times, with_paths }
+import ./company { times, with_paths }
 import ./main { play }
 
 with scenarios
 
-fn link(team: Company, from: Str, to: Str) -> SidePath {
-  SidePath {
-    name: "Link",
-    from: team.waypoint(from),
-    to: :known(team.waypoint(to)),
-    times: times(5, 9),
-  }
-}
-
 test "a side path starts in its guide's section, and may end anywhere else" {
   play(() => {
     team = with_paths()
-    east = team.plan().sections[1].id
-    expect team.ann.send(Server.paths.add(team.id, east, link(team, "Peak", "Road"))) fails e
+    road = team.known("Road")
+    expect team.ann.send(team.adding_side_path("East", "Link", "Peak", road)) fails e
       and e.kind is :forbidden
-    expect team.bo.send(Server.paths.add(team.id, east, link(team, "Col", "Road"))) fails e
+    expect team.add_side_path(team.bo, "Link", "Col", road) fails e
       and e.message.contains("has to start at one of this section's")
-    expect team.bo.send(Server.paths.add(team.id, east, link(team, "Peak", "Peak"))) fails e
+    expect team.add_side_path(team.bo, "Link", "Peak", team.known("Peak")) fails e
       and e.message.contains("somewhere else")
 
-    team.bo.send(Server.paths.add(team.id, east, link(team, "Peak", "Road")))
+    team.add_side_path(team.bo, "Link", "Peak", road, times(5, 9))
     expect team.times("Peak", "Road") == times(5, 9)
   })
 }
@@ -33,8 +24,7 @@ test "a side path starts in its guide's section, and may end anywhere else" {
 test "a long track keeps its name from one stage to the next" {
   play(() => {
     team = with_paths()
-    onward = SidePath { ..link(team, "Road", "Start"), name: "Hut track" }
-    team.ann.send(Server.paths.add(team.id, team.plan().sections[0].id, onward))
+    team.add_side_path(team.ann, "Hut track", "Road", team.known("Start"), times(5, 9))
     expect team.times("Road", "Start") == times(5, 9)
   })
 }

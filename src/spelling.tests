@@ -5,7 +5,7 @@ import ../share/typed
 import ./account
 import ./company { Company, place, times, with_example, with_paths }
 import ./main { play }
-import ./paths { Details, SidePath }
+import ./paths { Details }
 import ./people
 import ./sections { Assignment }
 import ./traverses
@@ -56,7 +56,7 @@ type Naming =
   | renamed_path
 
 fn give_name(team: Company, naming: Naming, name: Text) -> Reply {
-  (id, plan, hut) = (team.id, team.plan(), team.waypoint("Hut"))
+  (id, plan) = (team.id, team.plan())
   match naming {
     :account => team.bo.post_call(Server.account.rename(Edit.of("bo", name)))
     :invitation => team.head.post_call(Server.people.invite(name, "cy@example.com", :guide))
@@ -64,15 +64,13 @@ fn give_name(team: Company, naming: Naming, name: Text) -> Reply {
     :renamed_waypoint => team.bo.post_call(
       Server.waypoints.update(id, team.waypoint("Peak"), Edit.of(place("Peak"), place(name)))
     )
-    :new_place => {
-      side = SidePath { name: "Gully", from: hut, to: :new(place(name)), times: times(9, 9) }
-      team.bo.post_call(Server.paths.add(id, plan.sections[1].id, side))
-    }
+    :new_place =>
+      team.bo.post_call(team.adding_side_path("East", "Gully", "Hut", :new(place(name))))
     :section_end => {
       assignment = Assignment { name: "Far", guide_id: team.bo_id }
       team.head.post_call(Server.sections.add(id, Seen.of(plan.finish()), assignment, place(name)))
     }
-    :side_path => add_track(team, name)
+    :side_path => team.bo.post_call(team.adding_side_path("East", name, "Hut", team.known("Road")))
     :renamed_path => {
       was = Details { name: "Hut track", times: times(60, 110) }
       renaming = Edit.of(was, Details { ..was, name })
@@ -81,19 +79,12 @@ fn give_name(team: Company, naming: Naming, name: Text) -> Reply {
   }
 }
 
-fn add_track(team: Company, name: Text) -> Reply {
-  (from, to) = (team.waypoint("Hut"), team.waypoint("Road"))
-  side = SidePath { name, from, to: :known(to), times: times(9, 9) }
-  team.bo.post_call(Server.paths.add(team.id, team.plan().sections[1].id, side))
-}
-
 // There's a guide, a waypoint and a second track from Hut to Road, all called Col Noir.
 fn with_names_taken() -> Company {
   team = with_paths()
   _ = team.ann.send(Server.account.rename(Edit.of("ann", "Col Noir")))
-  renaming = Edit.of(place("Col"), place("Col Noir"))
-  _ = team.ann.send(Server.waypoints.update(team.id, team.waypoint("Col"), renaming))
-  expect add_track(team, "Col Noir").status() == 200
+  team.rename_waypoint(team.ann, "Col", "Col Noir")
+  team.add_side_path(team.bo, "Col Noir", "Hut", team.known("Road"))
   team
 }
 
@@ -159,9 +150,8 @@ test "a blank doesn't make a place or a path different, but a look-alike letter 
     expect team.rename_waypoint(team.bo, "Wind Gap", "Silberhorn\u{2800}") fails e
       and e.message.contains("already")
 
-    (from, to) = (team.waypoint("Falken Hut"), team.waypoint("Cable car"))
-    twin = SidePath { name: "Supply track\u{2800}", from, to: :known(to), times: times(55, 95) }
-    expect team.bo.send(Server.paths.add(team.id, team.plan().sections[1].id, twin)) fails e
+    cable_car = team.known("Cable car")
+    expect team.add_side_path(team.bo, "Supply track\u{2800}", "Falken Hut", cable_car) fails e
       and e.message.contains("already")
 
     team.rename_waypoint(team.bo, "Wind Gap", "Silberh\u{43e}rn")

@@ -7,7 +7,7 @@ import ../share/sketch { open_between }
 import ./closures
 import ./company { Company, place, times, with_example, with_one_section, with_paths }
 import ./main { play }
-import ./paths { Details, SidePath }
+import ./paths { Details }
 
 with scenarios, test_tabs
 
@@ -22,16 +22,10 @@ fn too_far(tab: BrowserTab) -> List<Text> {
   tab.texts(css(".timetable tr:has(.over) td:first-child"))
 }
 
-// Bo adds a side path beside the leg from The Notch to Eagle Col.
-fn add_beside(team: Company, name: Str, out: Int, back: Int) {
-  (from, to) = (team.waypoint("The Notch"), team.waypoint("Eagle Col"))
-  side = SidePath { name, from, to: :known(to), times: times(out, back) }
-  team.bo.send(Server.paths.add(team.id, team.plan().sections[1].id, side))
-}
-
+// North ledge runs beside the leg from The Notch to Eagle Col.
 fn with_ledge() -> (Company, TestClient) {
   (team, cy) = with_example()
-  add_beside(team, "North ledge", 70, 80)
+  team.add_side_path(team.bo, "North ledge", "The Notch", team.known("Eagle Col"), times(70, 80))
   (team, cy)
 }
 
@@ -146,7 +140,7 @@ test "a row names the side path that leads to it, of several between the same pl
   play(() => {
     (team, cy) = with_ledge()
     team.close(cy, "The Notch", "Eagle Col")
-    add_beside(team, "South ramp", 90, 90)
+    team.add_side_path(team.bo, "South ramp", "The Notch", team.known("Eagle Col"), times(90, 90))
     tab = team.open_outing(team.outing())
     expect places(tab)[7..9] == ["14:30 Eagle Col by side path North ledge", "15:15 Grey Tower"]
 
@@ -160,7 +154,8 @@ test "a row names the side path that leads to it, of several between the same pl
 test "a side path beside a leg says that it's a side path, whatever it's called" {
   play(() => {
     (team, cy) = with_example()
-    add_beside(team, "The Notch – Eagle Col", 70, 80)
+    title = "The Notch – Eagle Col"
+    team.add_side_path(team.bo, title, "The Notch", team.known("Eagle Col"), times(70, 80))
     team.close(cy, "The Notch", "Eagle Col", "Rockfall")
     tab = team.open_outing(team.outing())
     expect places(tab)[6..8] == [
@@ -168,7 +163,7 @@ test "a side path beside a leg says that it's a side path, whatever it's called"
       "14:30 Eagle Col by side path The Notch – Eagle Col",
     ]
 
-    was = Details { name: "The Notch – Eagle Col", times: times(70, 80) }
+    was = Details { name: title, times: times(70, 80) }
     renaming = Edit.of(was, Details { ..was, name: "North ledge" })
     _ = team.bo.send(Server.paths.update(team.id, team.plan().side_paths()[4], renaming))
     expect becomes_true(2s, () => places(tab)[7] == "14:30 Eagle Col by side path North ledge")
@@ -248,7 +243,7 @@ test "a warning has the oldest reason first, even on a leg that was joined" {
 test "a long warning fits a phone and a sheet, and is set apart from its row's retreat" {
   play(() => {
     (team, cy) = with_example()
-    add_beside(team, "W".repeat(60), 70, 80)
+    team.add_side_path(team.bo, "W".repeat(60), "The Notch", team.known("Eagle Col"), times(70, 80))
     for guide in [cy, team.ann] { team.close(guide, "The Notch", "Eagle Col", "W".repeat(300)) }
     tab = team.open_outing(team.outing("The Notch", "Eagle Col"))
     for (width, is_printing) in [(360, false), (768, false), (769, false), (720, true)] {

@@ -20,10 +20,11 @@ fn choose<T: Copy + Owned>(options: [T], pick: u8) -> T { options[Int(pick) % op
 // There are few different times, so that ways often tie. `name` serves for a reason too.
 fn make(team: Company, move: Move, name: Str) {
   plan = team.plan()
-  (leg, everywhere) = (choose(plan.legs(), move.pick), plan.waypoints.keys())
+  (leg, everywhere) =
+    (choose(plan.legs(), move.pick), plan.waypoints.values().map(it => it.place.name))
   (leg_start, leg_end) = (plan.place(plan.path(leg).from).name, plan.place(plan.path(leg).to).name)
   (from, to) = (choose(everywhere, move.pick), choose(everywhere, move.other))
-  minutes = choose([10, 30], move.other)
+  both_ways = choose([times(10, 10), times(30, 30)], move.other)
   removable = plan.route().filter(id => {
     not ["Start", "Hut", "Col", "End"].has(plan.place(id).name)
       and not plan.side_paths().any(side => plan.path(side).touches(id))
@@ -39,9 +40,10 @@ fn make(team: Company, move: Move, name: Str) {
     }
     :join if removable.size > 0 =>
       team.remove_waypoint(team.ann, plan.place(choose(removable, move.pick)).name)
-    :add_beside => team.add_track(name, leg_start, :known(plan.path(leg).to), minutes)
-    :add_side_path if from != to => team.add_track(name, plan.place(from).name, :known(to), minutes)
-    else => team.add_track(name, plan.place(from).name, :new(place(name)), minutes)
+    :add_beside => team.add_side_path(team.ann, name, leg_start, team.known(leg_end), both_ways)
+    :add_side_path if from != to =>
+      team.add_side_path(team.ann, name, from, team.known(to), both_ways)
+    else => team.add_side_path(team.ann, name, from, :new(place(name)), both_ways)
   }
 }
 

@@ -6,7 +6,7 @@ import ../share/outing { Outing }
 import ../share/plan { Place }
 import ../share/sketch { open_between }
 import ./account
-import ./company { Company, place, with_example, with_exits }
+import ./company { Company, place, times, with_example, with_exits }
 import ./main { play }
 import ./traverses { Settings }
 
@@ -79,7 +79,7 @@ fn Filler.to_length(self, length: Int, number: Int = 0) -> Text {
 // route, and put one of Bo's waypoints too far, so that each kind of warning shows.
 fn with_longest_texts(filler: Filler) -> Company {
   team = with_exits()
-  team.add_track(filler.to_length(60), "Hut", :known(team.waypoint("Road")), 30)
+  team.add_side_path(team.ann, filler.to_length(60), "Hut", team.known("Road"), times(30, 30))
   team.set_hours(team.head, "Road", open_between("08:30", "16:30"))
   _ = team.add_outing(Outing { ..team.outing("Start", "End"), name: filler.to_length(60) })
   team.approve()
