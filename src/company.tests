@@ -29,6 +29,13 @@ pub data Company {
   id: Text,  // The traverse's.
 }
 
+// In pixels. A4's is without its margins.
+pub const a4_width = 718
+pub const phone_width = 360
+
+// Lets a generated number choose among however many options there are by then.
+pub fn choose<T: Copy + Owned>(options: [T], pick: u8) -> T { options[Int(pick) % options.size] }
+
 pub fn place(name: Str, altitude: Int = 2_000) -> Place { Place { name, altitude } }
 
 // Ann has West, from Start to Hut, and Bo has East, from Hut to End. Neither has entered anything.
@@ -295,13 +302,24 @@ pub fn Company.remove_outing(self, guide: TestClient, id: OutingId) {
   guide.send(Server.outings.remove(@id, id, Seen.of(@sheet().outings[id].outing)))
 }
 
-pub fn Company.open(self, guide: TestClient, tab: Str = "retreats") -> BrowserTab {
-  guide.open_tab("/traverses/{@id}?tab={tab}")
+// `waypoint` is the one whose panel is open on the Retreats tab, and `outing` is the one that's
+// open on the Outings tab.
+pub fn Company.open(
+  self,
+  guide: TestClient,
+  tab: Str = "retreats",
+  waypoint: WaypointId? = none,
+  outing: OutingId? = none,
+) -> BrowserTab {
+  var address = "/traverses/{@id}?tab={tab}"
+  if waypoint is some(id) { address.add("&waypoint={Int(id)}") }
+  if outing is some(id) { address.add("&outing={Int(id)}") }
+  guide.open_tab(address)
 }
 
 // Ann adds the outing, and opens it.
 pub fn Company.open_outing(self, outing: Outing) -> BrowserTab {
-  @open(@ann, "outings&outing={Int(@add_outing(outing))}")
+  @open(@ann, "outings", outing: @add_outing(outing))
 }
 
 pub fn Company.sheet(self) -> Sheet { @head.send(Server.traverses.get(@id)) }

@@ -60,17 +60,17 @@ test "every form keeps what's typed while another guide reworks their section" w
 
 test "so do the forms for hours and outings" with test_tabs {
   set_time_limit(2m)
-  (query, button, field) = each(
+  (view_name, button, field) = each(
     ("sections", "Hours for Start", "Opens"),
     ("sections", "Hours for Road", "Opens"),
     ("outings", "New outing", "Start time"),
-    ("outings&outing=0", "Edit outing", "Start time"),
+    ("outings", "Edit outing", "Start time"),
   )
 
   play(() => {
     team = with_exits()
-    _ = team.add_outing(team.outing("Start", "End"))
-    tab = team.open(team.head, query)
+    id = team.add_outing(team.outing("Start", "End"))
+    tab = team.open(team.head, view_name, outing: if button == "Edit outing" { id } else { none })
     tab.click(button)
     tab.type(field, "12:34")
     rework_west(team)

@@ -10,7 +10,7 @@ import ../share/sketch { clock_time, open_between }
 import ../share/words
 import ./approvals
 import ./closures
-import ./company { Company, place, times, with_exits }
+import ./company { Company, choose, place, times, with_exits }
 import ./main { play }
 import ./model { Change, Given, Ground, Model, Part, Person, Trip, Way }
 import ./outings
@@ -120,8 +120,6 @@ fn wait_for_next_tick() -> Int {
   Clock.now().ms() / tick_ms
 }
 
-fn choose<T: Copy + Owned>(options: [T], pick: u8) -> T { options[Int(pick) % options.size] }
-
 const reasons: List<Text> = ["Ice", "ice", "Bridge gone"]
 
 fn choose_change(model: Model, move: Move, fresh_name: Text, tick: Int) -> Change {
@@ -133,10 +131,10 @@ fn choose_change(model: Model, move: Move, fresh_name: Text, tick: Int) -> Chang
   Move { pick, other, .. } = move
   (way, at) = (choose(ground.ways, pick), choose(ground.places.keys().sorted(), other))
   (section, guide) = (Int(other) % ground.parts.size, choose(Person.all, pick))
-  pace = (Int(pick) % 60 + 1, Int(other) % 60 + 1)
+  both_ways = (Int(pick) % 60 + 1, Int(other) % 60 + 1)
   name = if pick % 7 == 6 { way.from.upper_ascii() } else { copy fresh_name }
   side_section = if other % 5 == 4 { section } else { way.section }
-  side = Way { name: fresh_name, from: way.from, to: at, section: side_section, times: pace }
+  side = Way { name: fresh_name, from: way.from, to: at, section: side_section, times: both_ways }
   trip = Trip {
     name: fresh_name,
     author: move.by,
@@ -161,12 +159,12 @@ fn choose_change(model: Model, move: Move, fresh_name: Text, tick: Int) -> Chang
       :take_back(from, choose(from.closed_by + from.closed_by + [gone], pick))
     }
     :reopen => :reopen(choose(closed + [way], other))
-    :time => :time(choose(closed + [way], other), pace)
+    :time => :time(choose(closed + [way], other), both_ways)
     :divide => :divide(
       choose(closed + [way], other),
       name,
-      pace,
-      if other % 5 == 4 { none } else { some((pace.1, pace.0)) },
+      both_ways,
+      if other % 5 == 4 { none } else { some((both_ways.1, both_ways.0)) },
     )
     :rename_waypoint => :rename_waypoint(at, name)
     :remove_waypoint => :remove_waypoint(at)
@@ -174,7 +172,7 @@ fn choose_change(model: Model, move: Move, fresh_name: Text, tick: Int) -> Chang
       (twin, track) = (choose(closed + [way], other), choose(tracks + [side], other))
       :add_side_path(match pick % 6 {
         0 | 2 => side
-        4 => Way { ..track, times: pace, closed_by: [] }
+        4 => Way { ..track, times: both_ways, closed_by: [] }
         else => Way { ..side, from: twin.to, to: twin.from }
       })
     }
@@ -283,7 +281,7 @@ fn waypoint_id(plan: Plan, name: Text) -> WaypointId {
   plan.waypoints.keys().first_where(id => plan.place(id).name == name) else never
 }
 
-fn as_times(pace: (Int, Int)) -> Times { times(pace.0, pace.1) }
+fn as_times(both_ways: (Int, Int)) -> Times { times(both_ways.0, both_ways.1) }
 
 // What the sender saw, which on a stale screen isn't what's there.
 fn seen<T: Copy>(is_stale: Bool, current: T, outdated: T) -> Seen<T> {
@@ -305,12 +303,12 @@ fn send(who: TestClient, sheet: Sheet, ids: [Text], change: Change, is_stale: Bo
       path = path_id(plan, ids, way)
       who.post_call(Server.closures.reopen(id, path, seen(is_stale, plan.path(path).closures, [])))
     }
-    :time(way, pace) => {
+    :time(way, both_ways) => {
       path = path_id(plan, ids, way)
       was = Details { name: plan.path(path).name(), times: plan.path(path).times }
       who.post_call(Server.paths.update(id, path, Edit.of(was, Details {
         ..was,
-        times: as_times(pace),
+        times: as_times(both_ways),
       })))
     }
     :divide(way, name, before, after) => {

@@ -3,7 +3,7 @@ import test_tabs { css }
 import server/scenarios { becomes_true }
 import ../share/outing { Outing }
 import ../share/sketch { open_between }
-import ./company { with_blank_sections, with_exits, with_plain_example }
+import ./company { phone_width, with_blank_sections, with_exits, with_plain_example }
 import ./main { play }
 
 with scenarios
@@ -203,7 +203,7 @@ test "no tab is wider than a phone" with test_tabs {
     team.set_hours(team.head, "Road", open_between("08:30", "16:30"))
     _ = team.add_outing(Outing { ..team.outing("Start", "End"), name: "W".repeat(60) })
     tab = team.open(team.head)
-    tab.resize(360, 740)
+    tab.resize(phone_width, 740)
     tab.press_in("Peak: Back", "enter")
     for view_name in ["Retreats", "Sections", "Outings", "History"] {
       tab.click(view_name)

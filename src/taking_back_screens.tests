@@ -2,7 +2,8 @@
 // It's in Bo's section, and so is the leg from The Notch to Eagle Col.
 import test_tabs { BrowserTab, css }
 import server/scenarios { becomes_true, kill, start, wait }
-import ./company { with_example }
+import ../share/plan { WaypointId }
+import ./company { phone_width, with_example }
 import ./main { play }
 
 with scenarios, test_tabs
@@ -65,11 +66,14 @@ test "the button is beside a person's own reason alone, wherever reasons have au
   play(() => {
     (team, cy) = with_example()
     for guide in [team.ann, cy] { team.close(guide, "The Notch", "Bivouac", "Ice") }
-    panel = "retreats&waypoint={Int(team.waypoint("The Notch"))}"
-    lists = [("sections", ".section"), ("retreats", ".stretch"), (panel[..], ".waypoint-panel")]
-    for (query, list) in lists {
+    lists: List<(Str, WaypointId?, Str)> = [
+      ("sections", none, ".section"),
+      ("retreats", none, ".stretch"),
+      ("retreats", team.waypoint("The Notch"), ".waypoint-panel"),
+    ]
+    for (view_name, chosen, list) in lists {
       for (guide, offered) in [(team.ann, true), (team.bo, false), (team.head, false)] {
-        tab = team.open(guide, query)
+        tab = team.open(guide, view_name, waypoint: chosen)
         lines = tab.texts(css("{list} .closure"))
         expect lines.map(line => line.ends_with("Take back")) == [offered, false]
         expect lines[0].starts_with("Closed by ann: Ice")
@@ -87,7 +91,7 @@ test "the approval goes, and a timetable has the reasons that are left, with a n
     }
 
     team.approve()
-    outing = team.open(team.ann, "outings&outing={Int(team.add_outing(team.outing()))}")
+    outing = team.open_outing(team.outing())
     arrivals = outing.texts(css(".arrival"))
     expect outing.texts(css(".verdict")) == ["Good to go"]
 
@@ -212,9 +216,9 @@ test "the button and its question fit a phone, and the button isn't printed" {
     long = "W".repeat(300)
     for reason in [long[..], "Ice"] { team.close(team.ann, "The Notch", "Bivouac", reason) }
     tab = team.open(team.ann, each("sections", "retreats"))
-    tab.resize(360, 740)
+    tab.resize(phone_width, 740)
     expect not tab.overflows_horizontally(css("html"))
-    expect tab.bounding_boxes(css(".closure button")).map(it => it.x + it.width <= 360.0)
+    expect tab.bounding_boxes(css(".closure button")).map(it => it.x + it.width <= F64(phone_width))
       == [true, true]
     tab.click(button(long))
     expect is_asked(tab, long) and not tab.overflows_horizontally(css("dialog"))

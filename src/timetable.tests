@@ -5,7 +5,9 @@ import server/scenarios { TestClient, becomes_true, wait }
 import ../share/outing { Outing }
 import ../share/sketch { open_between }
 import ./closures
-import ./company { Company, place, times, with_example, with_one_section, with_paths }
+import ./company {
+  Company, a4_width, phone_width, place, times, with_example, with_one_section, with_paths,
+}
 import ./main { play }
 import ./paths { Details }
 
@@ -246,7 +248,12 @@ test "a long warning fits a phone and a sheet, and is set apart from its row's r
     team.add_side_path(team.bo, "W".repeat(60), "The Notch", team.known("Eagle Col"), times(70, 80))
     for guide in [cy, team.ann] { team.close(guide, "The Notch", "Eagle Col", "W".repeat(300)) }
     tab = team.open_outing(team.outing("The Notch", "Eagle Col"))
-    for (width, is_printing) in [(360, false), (768, false), (769, false), (720, true)] {
+    for (width, is_printing) in [
+      (phone_width, false),
+      (768, false),
+      (769, false),
+      (a4_width, true),
+    ] {
       tab.resize(width, 1_000)
       tab.set_printing(is_printing)
       expect tab.texts(css(".blocked-leg li")) == ["W".repeat(300), "W".repeat(300)]
@@ -318,10 +325,10 @@ test "a long timetable fits a phone, and prints whole with its verdict" {
     }
 
     tab = team.open_outing(Outing { ..team.outing("Start", "End"), name: "W".repeat(60) })
-    tab.resize(360, 740)
+    tab.resize(phone_width, 740)
     expect not tab.overflows_horizontally(css("html"))
       and not tab.overflows_horizontally(css(".timetable"))
-    tab.resize(720, 1_000)
+    tab.resize(a4_width, 1_000)
     tab.set_printing(true)
     expect rows(tab).size == 200 and verdict(tab) == "The plan isn't approved."
     expect rows(tab).last() == "11:12 +1 day End Safe exit"

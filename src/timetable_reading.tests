@@ -5,7 +5,7 @@ import server/scenarios { wait }
 import ../share/outing { Outing }
 import ../share/plan { Path, PathId, Plan, WaypointId }
 import ./closures
-import ./company { Company, place, times, with_one_section }
+import ./company { Company, choose, place, times, with_one_section }
 import ./main { play }
 
 with scenarios, test_tabs
@@ -14,8 +14,6 @@ type Deed = close_leg | close_side_path | divide | join | add_beside | add_side_
 
 // `pick` and `other` choose among the paths or waypoints that there are by then.
 data Move { deed: Deed, pick: u8, other: u8 }
-
-fn choose<T: Copy + Owned>(options: [T], pick: u8) -> T { options[Int(pick) % options.size] }
 
 // There are few different times, so that ways often tie. `name` serves for a reason too.
 fn make(team: Company, move: Move, name: Str) {

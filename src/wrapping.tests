@@ -2,19 +2,15 @@
 import calls { Edit }
 import test_tabs { BrowserTab, css }
 import server/scenarios
-import ../share/outing { Outing }
+import ../share/outing { Outing, OutingId }
 import ../share/plan { Place }
 import ../share/sketch { open_between }
 import ./account
-import ./company { Company, place, times, with_example, with_exits }
+import ./company { Company, a4_width, phone_width, place, times, with_example, with_exits }
 import ./main { play }
 import ./traverses { Settings }
 
 with scenarios, test_tabs
-
-// In pixels. A4's is without its margins.
-const a4_width = 718
-const phone_width = 360
 
 fn expect_four_columns_on_paper(tab: BrowserTab) {
   tab.resize(a4_width, 1_000)
@@ -45,7 +41,7 @@ test "a long link or name leaves every column on the paper, and fits a phone" {
     expect_four_columns_on_paper(timetable)
     expect timetable.has_text(css("td"), name) and timetable.is_visible(link)
 
-    phone = team.open(cy, "retreats&outing=0&waypoint={Int(team.waypoint("Silberhorn"))}")
+    phone = team.open(cy, waypoint: team.waypoint("Silberhorn"), outing: OutingId(0))
     phone.resize(phone_width, 740)
     expect phone.has_text(css(".waypoint-panel"), link)
     for view_name in ["Retreats", "Sections", "Outings", "History"] {
@@ -126,7 +122,7 @@ test "with every text at its longest, each screen fits a phone and each table fi
   set_time_limit(5m)
   play(() => {
     team = with_longest_texts(Filler.all[each(0..Filler.all.size)])
-    tab = team.open(team.head, "retreats&outing=0&waypoint={Int(team.plan().route()[2])}")
+    tab = team.open(team.head, waypoint: team.plan().route()[2], outing: OutingId(0))
     for width in [phone_width, 800] {
       tab.resize(width, 1_000)
       for view_name in ["Retreats", "Sections", "Outings", "History"] {

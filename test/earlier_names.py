@@ -1,7 +1,7 @@
 #!/usr/bin/env python3
 """Starts the built server on data from the last release that accepted blank and overridden names.
 There, the head guide had given such names to themselves, three waypoints and two side paths of the example."""
-from serving import call, refusal, restore, run
+from serving import call, plan_of, refusal, restore, run
 
 WAYPOINTS = {"Silberhorn", "Silberhorn\u2800", "\u3164", "\u2069\u202eChapel"}
 SIDE_PATHS = {"Supply track", "Supply track\u2800", "\u2800"}
@@ -13,7 +13,7 @@ def main():
     assert "direction" in refusal("account/rename", change={"was": name, "now": "\u202eoB"})
 
     traverse = call("overview/list")[0]["id"]
-    plan = call("traverses/get", id=traverse)["plan"]
+    plan = plan_of(traverse)
     for id, waypoint in plan["waypoints"]:
         was = waypoint["place"]
         call("waypoints/update", id=traverse, waypoint_id=id, change={"was": was, "now": was | {"note": "Cairn."}})

@@ -5,7 +5,7 @@ Then it reads it back with hours at every waypoint, and as many outings as there
 import time
 import uuid
 
-from serving import call, refusal, run
+from serving import call, plan_of, refusal, run
 
 MAX_WAYPOINTS, MAX_PATHS, MAX_OUTINGS = 200, 300, 20
 TIMES = {"out": 1, "back": 1}
@@ -13,10 +13,6 @@ TIMES = {"out": 1, "back": 1}
 
 def place(name):
     return {"name": name, "altitude": 2000, "note": "n" * 300}
-
-
-def plan_of(traverse):
-    return call("traverses/get", id=traverse)["plan"]
 
 
 def enter_route(traverse):

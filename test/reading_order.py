@@ -6,7 +6,7 @@ import json
 import re
 
 from chromium import open_tab
-from serving import call, run
+from serving import call, plan_of, run
 
 # Each character that's drawn in the elements that match, with the middle of its box.
 LETTERS = """selector => [...document.querySelectorAll(selector)].map(element => {
@@ -36,10 +36,6 @@ def check_left_to_right(tab, selector, *words):
     for points in found:
         xs = [points[phrase.index(word)][0] for word in words]
         assert xs == sorted(xs), f"{words} are drawn at {xs}"
-
-
-def plan_of(traverse):
-    return call("traverses/get", id=traverse)["plan"]
 
 
 def find_waypoint(traverse, name):

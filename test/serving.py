@@ -32,6 +32,10 @@ def refusal(export, **arguments):
         return json.load(error)["message"]
 
 
+def plan_of(traverse):
+    return call("traverses/get", id=traverse)["plan"]
+
+
 def wait_for_server():
     for _ in range(300):
         try:
