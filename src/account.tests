@@ -71,12 +71,3 @@ test "a guide changes their name, but can't take someone else's" with scenarios,
     expect ann.send(Server.account.me()).name == "Ann Berg"
   })
 }
-
-test "a second space doesn't make a name someone's own" with scenarios {
-  play(() => {
-    ((ann, _), (bo, _)) = (invited("ann"), invited("bo"))
-    _ = ann.send(Server.account.rename(Edit.of("ann", "Ann Berg")))
-    expect bo.send(Server.account.rename(Edit.of("bo", "Ann  Berg"))) fails e
-      and e.message.contains("already called")
-  })
-}

@@ -1,9 +1,7 @@
 // What the Retreats tab shows. The figures are worked out from the drawing in company.tests.
 import test_tabs { css }
 import server/scenarios { becomes_true }
-import ../share/outing { Outing }
-import ../share/sketch { open_between }
-import ./company { phone_width, with_blank_sections, with_exits, with_plain_example }
+import ./company { with_blank_sections, with_exits, with_plain_example }
 import ./main { play }
 
 with scenarios
@@ -193,22 +191,6 @@ test "a plan with no exits says what it's waiting for" with test_tabs {
     expect tab.is_visible("There's no way off until the head guide has marked a safe exit.")
     expect tab.texts(css(".retreat-table tbody tr"))
       == ["Start No way off", "Hut No way off", "End No way off"]
-  })
-}
-
-test "no tab is wider than a phone" with test_tabs {
-  play(() => {
-    team = with_exits()
-    team.close(team.ann, "Peak", "End", "Unbroken".repeat(30))
-    team.set_hours(team.head, "Road", open_between("08:30", "16:30"))
-    _ = team.add_outing(Outing { ..team.outing("Start", "End"), name: "W".repeat(60) })
-    tab = team.open(team.head)
-    tab.resize(phone_width, 740)
-    tab.press_in("Peak: Back", "enter")
-    for view_name in ["Retreats", "Sections", "Outings", "History"] {
-      tab.click(view_name)
-      expect not tab.overflows_horizontally(css("html"))
-    }
   })
 }
 

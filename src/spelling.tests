@@ -93,8 +93,11 @@ test "a name that's taken is refused, however it's typed" (typing: Typing) with 
   play(() => {
     team = with_names_taken()
     for naming in Naming.all {
-      reply = give_name(team, naming, typing.text())
-      expect reply.status() == 400 and reply.contains("already")
+      // A second space is the likeliest slip, so it isn't left to chance.
+      for name in [typing.text(), "Col  Noir"] {
+        reply = give_name(team, naming, name)
+        expect reply.status() == 400 and reply.contains("already")
+      }
     }
   })
 }

@@ -143,3 +143,20 @@ test "with every text at its longest, each screen fits a phone and each table fi
     expect_nothing_spills(list)
   })
 }
+
+// The tests above have an outing open, so only this one measures the list of outings.
+test "no tab is wider than a phone" {
+  play(() => {
+    team = with_exits()
+    team.close(team.ann, "Peak", "End", "Unbroken".repeat(30))
+    team.set_hours(team.head, "Road", open_between("08:30", "16:30"))
+    _ = team.add_outing(Outing { ..team.outing("Start", "End"), name: "W".repeat(60) })
+    tab = team.open(team.head)
+    tab.resize(phone_width, 740)
+    tab.press_in("Peak: Back", "enter")
+    for view_name in ["Retreats", "Sections", "Outings", "History"] {
+      tab.click(view_name)
+      expect not tab.overflows_horizontally(css("html"))
+    }
+  })
+}
