@@ -69,6 +69,27 @@ test "nor do they where two sections meet" {
   expect outline(plan) == [([2], :another_guide, [4, 5, 6, 9])]
 }
 
+test "each step of naming culprits finds some that the others miss, and they come in that order" {
+  var plan = line([(500, 500), (500, 500)], exits: [0, 2, 9])
+  tracks: List<(Int, List<Str>)> = [
+    (70, ["ann", "ed"]),  // 2: the third step's, since it counts as Ed's.
+    (60, ["di"]),         // 3: the third step's.
+    (55, ["bo", "di"]),   // 4: neither's alone, and not the quickest of the others'.
+    (50, ["bo", "cy"]),   // 5: the second step's.
+    (4, ["ann"]),         // 6: only the fourth quickest.
+    (3, ["ann"]),         // 7 to 9: the first step's.
+    (2, ["ann"]),
+    (1, ["ann"]),
+  ]
+
+  for (minutes, closers) in tracks {
+    track = side_path(edit plan, 1, 9, minutes, 200)
+    for by in closers { close(edit plan, track, by) }
+  }
+
+  expect outline(plan) == [([1], :another_guide, [9, 8, 7, 5, 2, 3])]
+}
+
 test "two closures on one way are both named, though reopening either isn't enough" {
   var plan = line([(500, 500), (500, 500)], exits: [0, 2, 9])
   for (from, to) in [(1, 8), (8, 9)] {
