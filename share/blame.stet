@@ -2,7 +2,7 @@
 import ./plan { Path, PathId, Plan, WaypointId }
 import ./retreats { Retreats, Step, is_way_off, walking_time }
 
-part proofs/blame
+part blame/meaning, blame/closers, blame/trials, proofs/blame
 
 pub type Cause =
   | another_guide  // A closure by someone other than the waypoint's own guide.
@@ -12,185 +12,6 @@ pub type Cause =
 pub data Blame { cause: Cause, culprits: List<PathId> }
 
 pub type Blames = Map<WaypointId, Blame>
-
-// ## What blame means
-
-// The step could be walked if its path were open.
-spec fn is_timed(plan: Plan, step: Step) -> Bool {
-  plan.paths.get(step.path) is some(path)
-    and path.times is some(times)
-    and ((step.from == path.from and step.to == path.to and step.minutes == times.out)
-      or (step.from == path.to and step.to == path.from and step.minutes == times.back))
-}
-
-spec fn leads_off(plan: Plan, start: WaypointId, steps: [Step]) -> Bool {
-  first = steps.first() else return plan.exits.has(start)
-  first.from == start and is_timed(plan, first) and leads_off(plan, first.to, steps[1..])
-}
-
-// A way to an exit that's within the limit, whether or not it's open.
-spec fn is_short_way(plan: Plan, start: WaypointId, way: [Step]) -> Bool {
-  leads_off(plan, start, way) and walking_time(way) <= plan.limit
-}
-
-spec fn is_closed(plan: Plan, id: PathId) -> Bool {
-  plan.paths.get(id) is some(path) and path.closures.size > 0
-}
-
-spec fn is_closed_only_by(plan: Plan, guide_id: Str, id: PathId) -> Bool {
-  plan.paths.get(id) is some(path)
-    and path.closures.size > 0
-    and every closure in path.closures { closure.by == guide_id }
-}
-
-// A waypoint between two sections has two guides, so either one's closure is another's to the
-// other.
-spec fn is_own_closure(plan: Plan, at: WaypointId, id: PathId) -> Bool {
-  is_closed(plan, id)
-    and every section in plan.sections_at(at) { is_closed_only_by(plan, section.guide_id, id) }
-}
-
-// It's closed, and on a way from this waypoint that's within the limit.
-spec fn is_in_the_way(plan: Plan, at: WaypointId, id: PathId) -> Bool {
-  is_closed(plan, id) and any way: List<Step> {
-    is_short_way(plan, at, way) and any step in way { step.path == id }
-  }
-}
-
-// Reopening these paths would bring the waypoint within the limit.
-spec fn would_mend(plan: Plan, at: WaypointId, paths: [PathId]) -> Bool {
-  any way: List<Step> {
-    is_short_way(plan, at, way)
-      and every step in way { not is_closed(plan, step.path) or paths.has(step.path) }
-  }
-}
-
-// Others' closures make no difference: its own guide has closed every way that's short enough, and
-// lifting just their own closures would bring it within the limit.
-spec fn is_own_doing(plan: Plan, at: WaypointId) -> Bool {
-  (every way: List<Step> {
-    if is_short_way(plan, at, way) {
-      any step in way { is_own_closure(plan, at, step.path) }
-    }
-  })
-    and any way: List<Step> {
-      is_short_way(plan, at, way) and every step in way {
-        not is_closed(plan, step.path) or is_own_closure(plan, at, step.path)
-      }
-    }
-}
-
-pub spec fn explains(plan: Plan, at: WaypointId, cause: Cause, culprits: [PathId]) -> Bool {
-  match cause {
-    :distance => every way: List<Step> { not is_short_way(plan, at, way) }
-    :own_guide => would_mend(plan, at, culprits) and is_own_doing(plan, at)
-    :another_guide => would_mend(plan, at, culprits)
-      and not is_own_doing(plan, at)
-      and any id in culprits {
-        is_in_the_way(plan, at, id) and not is_own_closure(plan, at, id)
-      }
-  }
-}
-
-// A waypoint's own guide is never given the blame for another's closure.
-pub spec fn is_culprit(plan: Plan, at: WaypointId, cause: Cause, id: PathId) -> Bool {
-  is_in_the_way(plan, at, id) and (cause is not :own_guide or is_own_closure(plan, at, id))
-}
-
-spec fn has_closed_every_way(plan: Plan, at: WaypointId, guide_id: Str) -> Bool {
-  every way: List<Step> {
-    if is_short_way(plan, at, way) {
-      any step in way { is_closed_only_by(plan, guide_id, step.path) }
-    }
-  }
-}
-
-// This is `is_own_doing` for just one guide, which differs where two sections meet.
-spec fn is_doing_of(plan: Plan, at: WaypointId, guide_id: Str) -> Bool {
-  has_closed_every_way(plan, at, guide_id) and any way: List<Step> {
-    is_short_way(plan, at, way) and every step in way {
-      not is_closed(plan, step.path) or is_closed_only_by(plan, guide_id, step.path)
-    }
-  }
-}
-
-// Some culprit is another's, unless this guide has themselves closed every way that's short enough.
-spec fn names_others(plan: Plan, at: WaypointId, guide_id: Str, culprits: [PathId]) -> Bool {
-  has_closed_every_way(plan, at, guide_id)
-    or any id in culprits { not is_closed_only_by(plan, guide_id, id) }
-}
-
-// `closer` has closed it, and nobody else has, unless that's `also`.
-spec fn is_closed_by(plan: Plan, closer: Str, also: Str, id: PathId) -> Bool {
-  plan.paths.get(id) is some(path)
-    and (any closure in path.closures { closure.by == closer })
-    and every closure in path.closures { closure.by == closer or closure.by == also }
-}
-
-// A way that's short enough has no closed paths but those.
-spec fn is_blocked_by(plan: Plan, at: WaypointId, closer: Str, also: Str) -> Bool {
-  any way: List<Step> {
-    is_short_way(plan, at, way) and every step in way {
-      not is_closed(plan, step.path) or is_closed_by(plan, closer, also, step.path)
-    }
-  }
-}
-
-// The culprits have all the closed paths on one such way.
-spec fn names_a_way(
-  plan: Plan,
-  at: WaypointId,
-  closer: Str,
-  also: Str,
-  culprits: [PathId],
-) -> Bool {
-  any way: List<Step> {
-    is_short_way(plan, at, way) and every step in way {
-      not is_closed(plan, step.path)
-        or (is_closed_by(plan, closer, also, step.path) and culprits.has(step.path))
-    }
-  }
-}
-
-// If this other guide's closures alone block a way, one such way is named. That's still so if a
-// path that the waypoint's own guide has closed too is counted as the other's.
-spec fn names_guide(
-  plan: Plan,
-  at: WaypointId,
-  guide_id: Str,
-  other: Str,
-  culprits: [PathId],
-) -> Bool {
-  (not is_blocked_by(plan, at, other, other) or names_a_way(plan, at, other, other, culprits))
-    and (not is_blocked_by(plan, at, other, guide_id)
-      or names_a_way(plan, at, other, guide_id, culprits))
-}
-
-pub spec fn hides_nobody(plan: Plan, at: WaypointId, guide_id: Str, culprits: [PathId]) -> Bool {
-  every other: Text {
-    other == guide_id or names_guide(plan, at, guide_id, other, culprits)
-  }
-}
-
-spec fn has_no_short_retreat(plan: Plan, at: WaypointId) -> Bool {
-  every way: List<Step> {
-    not (is_way_off(plan, at, way) and walking_time(way) <= plan.limit)
-  }
-}
-
-spec fn Blame.is_right(self, plan: Plan, at: WaypointId) -> Bool {
-  explains(plan, at, @cause, @culprits)
-    and every id in @culprits { is_culprit(plan, at, @cause, id) }
-    and every section in plan.sections_at(at) {
-      names_others(plan, at, section.guide_id, @culprits)
-    }
-}
-
-spec fn Blame.is_complete(self, plan: Plan, at: WaypointId) -> Bool {
-  every section in plan.sections_at(at) { hides_nobody(plan, at, section.guide_id, @culprits) }
-}
-
-// ## Finding it
 
 pub fn find(plan: Plan, too_far: [WaypointId]) -> Blames {
   proved require every at in too_far { has_no_short_retreat(plan, at) }
@@ -260,72 +81,6 @@ pub fn find_for_guide(plan: Plan, too_far: [WaypointId], guide_id: Str) -> Blame
 
   blames
 }
-
-fn closed_only_by(plan: Plan, guide_id: Str) -> List<PathId> {
-  claim every id: PathId { result.has(id) == is_closed_only_by(plan, guide_id, id) }
-
-  plan.paths.keys().filter(id => {
-    closures = plan.path(id).closures
-    not closures.is_empty() and closures.all(closure => closure.by == guide_id)
-  })
-}
-
-// Everyone who has closed a path.
-fn all_closers(plan: Plan) -> Set<Text> {
-  claim has_every_closer(plan, result)
-
-  var closers = Set<Text>()
-  for _, path in plan.paths {
-    for closure in path.closures { closers.add(closure.by) }
-  }
-
-  closers
-}
-
-// The closed paths that aren't `closer`'s alone, or theirs together with `also`.
-fn closed_by_the_rest(plan: Plan, closer: Str, also: Str) -> List<PathId> {
-  claim every id: PathId {
-    result.has(id) == (is_closed(plan, id) and not is_closed_by(plan, closer, also, id))
-  }
-
-  var rest = List<PathId>()
-  for id, path in plan.paths {
-    invariant every one: PathId {
-      rest.has(one)
-        == (is_closed(plan, one)
-          and not is_closed_by(plan, closer, also, one)
-          and not _rest.has(one))
-    }
-
-    is_theirs = path.closures.any(it => it.by == closer)
-      and path.closures.all(it => it.by == closer or it.by == also)
-    if path.is_closed() and not is_theirs { rest.push(id) }
-  }
-
-  rest
-}
-
-fn own_closures(plan: Plan, at: WaypointId) -> List<PathId> {
-  claim every id: PathId { result.has(id) == is_own_closure(plan, at, id) }
-
-  sections = plan.sections_at(at)
-  plan.paths.keys().filter(id => {
-    closures = plan.path(id).closures
-    not closures.is_empty()
-      and sections.all(section => closures.all(closure => closure.by == section.guide_id))
-  })
-}
-
-fn closed_apart_from(plan: Plan, paths: [PathId]) -> List<PathId> {
-  claim every id: PathId {
-    result.has(id) == (is_closed(plan, id) and not paths.has(id))
-  }
-
-  plan.paths.keys().filter(id => plan.path(id).is_closed() and not paths.has(id))
-}
-
-// What the retreats would be if only these paths were closed. Neighbours ask for the same ones.
-type Trials = Map<List<PathId>, Retreats>
 
 // Each way costs a search. With no bound, a large plan with every side path closed takes seconds.
 const ways_to_blame = 3
@@ -541,82 +296,4 @@ fn on_way_blocked_by(
   }
 
   in_the_way(plan, at, closed_by_the_rest(plan, closer, also), edit trials)
-}
-
-// The closed paths on the quickest way that avoids `still_closed`, if that's within the limit.
-fn in_the_way(
-  plan: Plan,
-  at: WaypointId,
-  still_closed: List<PathId>,
-  edit trials: Trials,
-) -> List<PathId> {
-  proved require are_right(plan, trials) and has_no_short_retreat(plan, at)
-  claim are_right(plan, trials)
-  claim every id in result { is_in_the_way(plan, at, id) and not still_closed.has(id) }
-  claim if result.is_empty() {
-    every way: List<Step> {
-      not (is_short_way(plan, at, way) and avoids(plan, way, still_closed))
-    }
-  } else {
-    would_mend(plan, at, result)
-  }
-
-  if not trials.has(still_closed) { trials[still_closed] = trial(plan, still_closed) }
-  way = trials.get(still_closed)?.get(at) else return []
-  if way.minutes > plan.limit { return [] }
-  prove is_short_way(plan, at, way.steps) and avoids(plan, way.steps, still_closed)
-  proof open_ways_are_ways_off(plan, at, way.steps)
-  closed_along(plan, way.steps)
-}
-
-fn closed_along(plan: Plan, way: [Step]) -> List<PathId> {
-  claim every step in way { not is_closed(plan, step.path) or result.has(step.path) }
-  claim every id in result {
-    is_closed(plan, id) and any step in way { step.path == id }
-  }
-
-  var closed = List<PathId>()
-  for step in way {
-    if plan.path(step.path).is_closed() { closed.push(step.path) }
-  }
-
-  closed
-}
-
-fn trial(plan: Plan, still_closed: [PathId]) -> Retreats {
-  claim is_trial(plan, still_closed, result)
-
-  opened = closed_only(copy plan, still_closed)
-  prove every start: WaypointId {
-    every way: List<Step> {
-      is_way_off(opened, start, way)
-        == (leads_off(plan, start, way) and avoids(plan, way, still_closed))
-    }
-  } by {
-    ways_off_once_opened(plan, still_closed, opened, start, way)
-  }
-
-  retreats.find(opened)
-}
-
-fn closed_only(take plan: Plan, still_closed: [PathId]) -> Plan {
-  claim is_opened(old plan, still_closed, result)
-
-  ids = plan.paths.keys()
-  for done, id in ids {
-    invariant identical(plan.exits, (old plan).exits)
-    invariant every other: PathId {
-      plan.paths.get(other)
-        == (old plan).paths.get(other)
-          .map(path => if still_closed.has(other) or not ids[..done].has(other) {
-            path
-          } else {
-            Path { ..path, closures: [] }
-          })
-    }
-
-    if edit plan.paths.get(id) is some(path) and not still_closed.has(id) { path.closures.clear() }
-  }
-
-  plan
 }
