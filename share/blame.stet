@@ -16,7 +16,7 @@ pub type Blames = Map<WaypointId, Blame>
 pub fn find(plan: Plan, too_far: [WaypointId]) -> Blames {
   proved require every at in too_far { has_no_short_retreat(plan, at) }
   claim every at: WaypointId { result.has(at) == too_far.has(at) }
-  claim every at, blame in result { blame.is_right(plan, at) and blame.is_complete(plan, at) }
+  claim every at, blame in result { blame.is_justified(plan, at) and blame.leaves_out_no_guide(plan, at) }
 
   closers = all_closers(plan)
   var blames = Blames(), trials = Trials()
@@ -40,7 +40,7 @@ pub fn find_for_guide(plan: Plan, too_far: [WaypointId], guide_id: Str) -> Blame
       and plan.is_guide_at(guide_id, at)
       and not is_doing_of(plan, at, guide_id)
       and blame.culprits.size > 0
-      and hides_nobody(plan, at, guide_id, blame.culprits)
+      and accounts_for_all_others(plan, at, guide_id, blame.culprits)
       and every id in blame.culprits {
         is_in_the_way(plan, at, id) and not is_closed_only_by(plan, guide_id, id)
       }
@@ -57,12 +57,12 @@ pub fn find_for_guide(plan: Plan, too_far: [WaypointId], guide_id: Str) -> Blame
   found = find(plan, too_far.filter(at => plan.is_guide_at(guide_id, at)))
   var blames = Blames(), trials = Trials()
   for at, blame in found {
-    invariant are_right(plan, trials)
+    invariant are_trials_of(plan, trials)
     invariant every place, one in blames {
       found.has(place)
         and not is_doing_of(plan, place, guide_id)
         and one.culprits.size > 0
-        and hides_nobody(plan, place, guide_id, one.culprits)
+        and accounts_for_all_others(plan, place, guide_id, one.culprits)
         and every id in one.culprits {
           is_in_the_way(plan, place, id) and not is_closed_only_by(plan, guide_id, id)
         }
@@ -72,10 +72,10 @@ pub fn find_for_guide(plan: Plan, too_far: [WaypointId], guide_id: Str) -> Blame
       _rest.has(place) or blames.has(place) or has_closed_every_way(plan, place, guide_id)
     }
 
-    prove plan.is_guide_at(guide_id, at) and names_others(plan, at, guide_id, blame.culprits)
+    prove plan.is_guide_at(guide_id, at) and goes_beyond_own_closures(plan, at, guide_id, blame.culprits)
     if are_whole_reason(plan, at, own, edit trials) { continue }
     culprits = blame.culprits.filter(id => not own.has(id))
-    proof still_hides_nobody(plan, at, guide_id, blame.culprits, culprits)
+    proof still_accounts_for_all(plan, at, guide_id, blame.culprits, culprits)
     if not culprits.is_empty() { blames[at] = Blame { cause: :another_guide, culprits } }
   }
 
@@ -87,8 +87,8 @@ const ways_to_blame = 3
 
 // Each culprit is on a way within the limit, and is never merely nearby.
 fn blame_at(plan: Plan, at: WaypointId, edit trials: Trials) -> Blame {
-  proved require are_right(plan, trials) and has_no_short_retreat(plan, at)
-  claim are_right(plan, trials) and result.is_right(plan, at)
+  proved require are_trials_of(plan, trials) and has_no_short_retreat(plan, at)
+  claim are_trials_of(plan, trials) and result.is_justified(plan, at)
 
   own = own_closures(plan, at)
   if are_whole_reason(plan, at, own, edit trials) {
@@ -102,9 +102,9 @@ fn blame_at(plan: Plan, at: WaypointId, edit trials: Trials) -> Blame {
 
   sections = plan.sections_at(at)
   for done, section in sections {
-    invariant are_right(plan, trials) and would_mend(plan, at, culprits) and culprits.size > 0
+    invariant are_trials_of(plan, trials) and would_mend(plan, at, culprits) and culprits.size > 0
     invariant every id in culprits { is_in_the_way(plan, at, id) }
-    invariant every i in 0..done { names_others(plan, at, sections[i].guide_id, culprits) }
+    invariant every i in 0..done { goes_beyond_own_closures(plan, at, sections[i].guide_id, culprits) }
 
     name_others(plan, at, section.guide_id, edit culprits, edit trials)
   }
@@ -130,8 +130,8 @@ fn blame_at(plan: Plan, at: WaypointId, edit trials: Trials) -> Blame {
 
 // Whether these closed paths block every way that's short enough, and reopening just them would do.
 fn are_whole_reason(plan: Plan, at: WaypointId, paths: List<PathId>, edit trials: Trials) -> Bool {
-  proved require are_right(plan, trials) and has_no_short_retreat(plan, at)
-  claim are_right(plan, trials)
+  proved require are_trials_of(plan, trials) and has_no_short_retreat(plan, at)
+  claim are_trials_of(plan, trials)
   claim result
     == (would_mend(plan, at, paths) and every way: List<Step> {
       not (is_short_way(plan, at, way) and avoids(plan, way, paths))
@@ -149,8 +149,8 @@ fn on_blocked_ways(
   still_closed: List<PathId>,
   edit trials: Trials,
 ) -> List<PathId> {
-  proved require are_right(plan, trials) and has_no_short_retreat(plan, at)
-  claim are_right(plan, trials)
+  proved require are_trials_of(plan, trials) and has_no_short_retreat(plan, at)
+  claim are_trials_of(plan, trials)
   claim every id in result { is_in_the_way(plan, at, id) and not still_closed.has(id) }
   claim if result.is_empty() {
     every way: List<Step> {
@@ -164,7 +164,7 @@ fn on_blocked_ways(
   if closed.is_empty() { return closed }
   var avoided = still_closed + closed
   for _ in 1..ways_to_blame {
-    invariant are_right(plan, trials) and closed.size > 0 and would_mend(plan, at, closed)
+    invariant are_trials_of(plan, trials) and closed.size > 0 and would_mend(plan, at, closed)
     invariant every id in closed { is_in_the_way(plan, at, id) and not still_closed.has(id) }
     invariant every id in still_closed { avoided.has(id) }
 
@@ -184,8 +184,8 @@ fn name_others(
   edit culprits: List<PathId>,
   edit trials: Trials,
 ) {
-  proved require are_right(plan, trials) and has_no_short_retreat(plan, at)
-  claim are_right(plan, trials) and names_others(plan, at, guide_id, culprits)
+  proved require are_trials_of(plan, trials) and has_no_short_retreat(plan, at)
+  claim are_trials_of(plan, trials) and goes_beyond_own_closures(plan, at, guide_id, culprits)
   claim every id in old culprits { culprits.has(id) }
   claim every id in culprits { (old culprits).has(id) or is_in_the_way(plan, at, id) }
 
@@ -206,29 +206,29 @@ fn with_each_guide(
   closers: Set<Text>,
   edit trials: Trials,
 ) -> Blame {
-  proved require are_right(plan, trials) and has_no_short_retreat(plan, at)
-  proved require blame.is_right(plan, at) and has_every_closer(plan, closers)
-  claim are_right(plan, trials) and result.is_right(plan, at) and result.is_complete(plan, at)
+  proved require are_trials_of(plan, trials) and has_no_short_retreat(plan, at)
+  proved require blame.is_justified(plan, at) and has_every_closer(plan, closers)
+  claim are_trials_of(plan, trials) and result.is_justified(plan, at) and result.leaves_out_no_guide(plan, at)
 
   if blame.cause is not :another_guide {
-    proof nobody_to_hide(plan, at, blame)
+    proof no_other_guide_blocks(plan, at, blame)
     return blame
   }
 
   var culprits = copy blame.culprits
   sections = plan.sections_at(at)
   for done, section in sections {
-    invariant are_right(plan, trials) and only_adds(plan, at, blame.culprits, culprits)
-    invariant every i in 0..done { hides_nobody(plan, at, sections[i].guide_id, culprits) }
+    invariant are_trials_of(plan, trials) and only_adds(plan, at, blame.culprits, culprits)
+    invariant every i in 0..done { accounts_for_all_others(plan, at, sections[i].guide_id, culprits) }
 
     spec earlier = culprits
     name_each_other(plan, at, section.guide_id, closers, edit culprits, edit trials)
-    prove every i in 0..done { hides_nobody(plan, at, sections[i].guide_id, culprits) } by {
-      still_hides_nobody(plan, at, sections[i].guide_id, earlier, culprits)
+    prove every i in 0..done { accounts_for_all_others(plan, at, sections[i].guide_id, culprits) } by {
+      still_accounts_for_all(plan, at, sections[i].guide_id, earlier, culprits)
     }
   }
 
-  proof is_still_right(plan, at, blame, Blame { cause: :another_guide, culprits })
+  proof is_still_justified(plan, at, blame, Blame { cause: :another_guide, culprits })
   Blame { cause: :another_guide, culprits }
 }
 
@@ -240,22 +240,22 @@ fn name_each_other(
   edit culprits: List<PathId>,
   edit trials: Trials,
 ) {
-  proved require are_right(plan, trials) and has_no_short_retreat(plan, at)
+  proved require are_trials_of(plan, trials) and has_no_short_retreat(plan, at)
   proved require has_every_closer(plan, closers)
-  claim are_right(plan, trials) and only_adds(plan, at, old culprits, culprits)
-  claim hides_nobody(plan, at, guide_id, culprits)
+  claim are_trials_of(plan, trials) and only_adds(plan, at, old culprits, culprits)
+  claim accounts_for_all_others(plan, at, guide_id, culprits)
 
   for other in closers {
-    invariant are_right(plan, trials) and only_adds(plan, at, old culprits, culprits)
+    invariant are_trials_of(plan, trials) and only_adds(plan, at, old culprits, culprits)
     invariant every one in closers {
-      _rest.has(one) or one == guide_id or names_guide(plan, at, guide_id, one, culprits)
+      _rest.has(one) or one == guide_id or accounts_for(plan, at, guide_id, one, culprits)
     }
 
     if other == guide_id { continue }
     theirs = on_way_of(plan, at, guide_id, other, edit trials)
     more = culprits + theirs.filter(id => not culprits.has(id))
-    proof still_names_guides(plan, at, guide_id, culprits, more)
-    proof still_names_guides(plan, at, guide_id, theirs, more)
+    proof still_accounts_for_each(plan, at, guide_id, culprits, more)
+    proof still_accounts_for_each(plan, at, guide_id, theirs, more)
     culprits = more
   }
 
@@ -271,29 +271,30 @@ fn on_way_of(
   other: Str,
   edit trials: Trials,
 ) -> List<PathId> {
-  proved require are_right(plan, trials) and has_no_short_retreat(plan, at)
-  claim are_right(plan, trials) and names_guide(plan, at, guide_id, other, result)
+  proved require are_trials_of(plan, trials) and has_no_short_retreat(plan, at)
+  claim are_trials_of(plan, trials) and accounts_for(plan, at, guide_id, other, result)
   claim every id in result { is_in_the_way(plan, at, id) }
 
-  alone = on_way_blocked_by(plan, at, other, other, edit trials)
-  if alone.is_empty() { on_way_blocked_by(plan, at, other, guide_id, edit trials) } else { alone }
+  alone = on_way_blocked_by(plan, at, other, along_with: none, edit trials)
+  if not alone.is_empty() { return alone }
+  on_way_blocked_by(plan, at, other, along_with: guide_id, edit trials)
 }
 
 fn on_way_blocked_by(
   plan: Plan,
   at: WaypointId,
   closer: Str,
-  also: Str,
+  along_with: Str?,
   edit trials: Trials,
 ) -> List<PathId> {
-  proved require are_right(plan, trials) and has_no_short_retreat(plan, at)
-  claim are_right(plan, trials)
+  proved require are_trials_of(plan, trials) and has_no_short_retreat(plan, at)
+  claim are_trials_of(plan, trials)
   claim every id in result { is_in_the_way(plan, at, id) }
   claim if result.is_empty() {
-    not is_blocked_by(plan, at, closer, also)
+    not blocks_a_way(plan, at, closer, along_with)
   } else {
-    names_a_way(plan, at, closer, also, result)
+    would_clear_a_way(plan, at, result, closer, along_with)
   }
 
-  in_the_way(plan, at, closed_by_the_rest(plan, closer, also), edit trials)
+  in_the_way(plan, at, closed_by_the_rest(plan, closer, along_with), edit trials)
 }

@@ -42,7 +42,7 @@ pub fn find(plan: Plan, found: Retreats) -> List<Stretch> {
   claim every stretch in result {
     every id in stretch.waypoints {
       every section in plan.sections_at(id) {
-        blame.hides_nobody(plan, id, section.guide_id, stretch.culprits)
+        blame.accounts_for_all_others(plan, id, section.guide_id, stretch.culprits)
       }
     }
   }
@@ -61,12 +61,12 @@ pub fn find(plan: Plan, found: Retreats) -> List<Stretch> {
   prove every stretch in stretches {
     every id in stretch.waypoints {
       every section in plan.sections_at(id) {
-        blame.hides_nobody(plan, id, section.guide_id, stretch.culprits)
+        blame.accounts_for_all_others(plan, id, section.guide_id, stretch.culprits)
       }
     }
   } by {
     if blames.get(id) is some(one) {
-      blame.still_hides_nobody(plan, id, section.guide_id, one.culprits, stretch.culprits)
+      blame.still_accounts_for_all(plan, id, section.guide_id, one.culprits, stretch.culprits)
     }
   }
 
@@ -78,17 +78,21 @@ pub fn find_for_guide(plan: Plan, found: Retreats, guide_id: Str) -> List<Stretc
   proved require retreats.are_quickest(plan, found)
 
   claim every stretch in result {
-    every id in stretch.waypoints { blame.hides_nobody(plan, id, guide_id, stretch.culprits) }
+    every id in stretch.waypoints {
+      blame.accounts_for_all_others(plan, id, guide_id, stretch.culprits)
+    }
   }
 
   route = plan.route()
   blames = blame.find_for_guide(plan, route.filter(id => is_too_far(plan, found, id)), guide_id)
   stretches = gather(route, blames)
   prove every stretch in stretches {
-    every id in stretch.waypoints { blame.hides_nobody(plan, id, guide_id, stretch.culprits) }
+    every id in stretch.waypoints {
+      blame.accounts_for_all_others(plan, id, guide_id, stretch.culprits)
+    }
   } by {
     if blames.get(id) is some(one) {
-      blame.still_hides_nobody(plan, id, guide_id, one.culprits, stretch.culprits)
+      blame.still_accounts_for_all(plan, id, guide_id, one.culprits, stretch.culprits)
     }
   }
 

@@ -22,10 +22,10 @@ fn all_closers(plan: Plan) -> Set<Text> {
   closers
 }
 
-// The closed paths that aren't `closer`'s alone, or theirs together with `also`.
-fn closed_by_the_rest(plan: Plan, closer: Str, also: Str) -> List<PathId> {
+// The closed paths that aren't `closer`'s alone, or theirs together with `along_with`.
+fn closed_by_the_rest(plan: Plan, closer: Str, along_with: Str?) -> List<PathId> {
   claim every id: PathId {
-    result.has(id) == (is_closed(plan, id) and not is_closed_by(plan, closer, also, id))
+    result.has(id) == (is_closed(plan, id) and not is_closed_by(plan, id, closer, along_with))
   }
 
   var rest = List<PathId>()
@@ -33,12 +33,12 @@ fn closed_by_the_rest(plan: Plan, closer: Str, also: Str) -> List<PathId> {
     invariant every one: PathId {
       rest.has(one)
         == (is_closed(plan, one)
-          and not is_closed_by(plan, closer, also, one)
+          and not is_closed_by(plan, one, closer, along_with)
           and not _rest.has(one))
     }
 
     is_theirs = path.closures.any(it => it.by == closer)
-      and path.closures.all(it => it.by == closer or it.by == also)
+      and path.closures.all(it => it.by == closer or it.by == along_with)
     if path.is_closed() and not is_theirs { rest.push(id) }
   }
 

@@ -1,6 +1,8 @@
 // What it means for blame to be right. None of this runs, and the search is proved against it.
 part of blame
 
+// ## Ways and closures
+
 // The step could be walked if its path were open.
 spec fn is_timed(plan: Plan, step: Step) -> Bool {
   plan.paths.get(step.path) is some(path)
@@ -17,6 +19,13 @@ spec fn leads_off(plan: Plan, start: WaypointId, steps: [Step]) -> Bool {
 // A way to an exit that's within the limit, whether or not it's open.
 spec fn is_short_way(plan: Plan, start: WaypointId, way: [Step]) -> Bool {
   leads_off(plan, start, way) and walking_time(way) <= plan.limit
+}
+
+// It's too far from safety, as the plan stands.
+spec fn has_no_short_retreat(plan: Plan, at: WaypointId) -> Bool {
+  every way: List<Step> {
+    not (is_way_off(plan, at, way) and walking_time(way) <= plan.limit)
+  }
 }
 
 spec fn is_closed(plan: Plan, id: PathId) -> Bool {
@@ -50,6 +59,8 @@ spec fn would_mend(plan: Plan, at: WaypointId, paths: [PathId]) -> Bool {
       and every step in way { not is_closed(plan, step.path) or paths.has(step.path) }
   }
 }
+
+// ## The cause, and which paths may be named
 
 // Others' closures make no difference: its own guide has closed every way that's short enough, and
 // lifting just their own closures would bring it within the limit.
@@ -100,78 +111,80 @@ spec fn is_doing_of(plan: Plan, at: WaypointId, guide_id: Str) -> Bool {
   }
 }
 
+// ## Which paths have to be named
+
 // Some culprit is another's, unless this guide has themselves closed every way that's short enough.
-spec fn names_others(plan: Plan, at: WaypointId, guide_id: Str, culprits: [PathId]) -> Bool {
+spec fn goes_beyond_own_closures(plan: Plan, at: WaypointId, guide_id: Str, culprits: [PathId]) -> Bool {
   has_closed_every_way(plan, at, guide_id)
     or any id in culprits { not is_closed_only_by(plan, guide_id, id) }
 }
 
-// `closer` has closed it, and nobody else has, unless that's `also`.
-spec fn is_closed_by(plan: Plan, closer: Str, also: Str, id: PathId) -> Bool {
+// `closer` has closed it, and nobody else has, apart from any guide that it's `along_with`.
+spec fn is_closed_by(plan: Plan, id: PathId, closer: Str, along_with: Str?) -> Bool {
   plan.paths.get(id) is some(path)
     and (any closure in path.closures { closure.by == closer })
-    and every closure in path.closures { closure.by == closer or closure.by == also }
+    and every closure in path.closures { closure.by == closer or closure.by == along_with }
 }
 
 // A way that's short enough has no closed paths but those.
-spec fn is_blocked_by(plan: Plan, at: WaypointId, closer: Str, also: Str) -> Bool {
+spec fn blocks_a_way(plan: Plan, at: WaypointId, closer: Str, along_with: Str?) -> Bool {
   any way: List<Step> {
     is_short_way(plan, at, way) and every step in way {
-      not is_closed(plan, step.path) or is_closed_by(plan, closer, also, step.path)
+      not is_closed(plan, step.path) or is_closed_by(plan, step.path, closer, along_with)
     }
   }
 }
 
 // The culprits have all the closed paths on one such way.
-spec fn names_a_way(
+spec fn would_clear_a_way(
   plan: Plan,
   at: WaypointId,
-  closer: Str,
-  also: Str,
   culprits: [PathId],
+  closer: Str,
+  along_with: Str?,
 ) -> Bool {
   any way: List<Step> {
     is_short_way(plan, at, way) and every step in way {
       not is_closed(plan, step.path)
-        or (is_closed_by(plan, closer, also, step.path) and culprits.has(step.path))
+        or (is_closed_by(plan, step.path, closer, along_with) and culprits.has(step.path))
     }
   }
 }
 
 // If this other guide's closures alone block a way, one such way is named. That's still so if a
 // path that the waypoint's own guide has closed too is counted as the other's.
-spec fn names_guide(
+spec fn accounts_for(
   plan: Plan,
   at: WaypointId,
   guide_id: Str,
   other: Str,
   culprits: [PathId],
 ) -> Bool {
-  (not is_blocked_by(plan, at, other, other) or names_a_way(plan, at, other, other, culprits))
-    and (not is_blocked_by(plan, at, other, guide_id)
-      or names_a_way(plan, at, other, guide_id, culprits))
+  (not blocks_a_way(plan, at, other, along_with: none)
+    or would_clear_a_way(plan, at, culprits, other, along_with: none))
+    and (not blocks_a_way(plan, at, other, along_with: guide_id)
+      or would_clear_a_way(plan, at, culprits, other, along_with: guide_id))
 }
 
-pub spec fn hides_nobody(plan: Plan, at: WaypointId, guide_id: Str, culprits: [PathId]) -> Bool {
+pub spec fn accounts_for_all_others(plan: Plan, at: WaypointId, guide_id: Str, culprits: [PathId]) -> Bool {
   every other: Text {
-    other == guide_id or names_guide(plan, at, guide_id, other, culprits)
+    other == guide_id or accounts_for(plan, at, guide_id, other, culprits)
   }
 }
 
-spec fn has_no_short_retreat(plan: Plan, at: WaypointId) -> Bool {
-  every way: List<Step> {
-    not (is_way_off(plan, at, way) and walking_time(way) <= plan.limit)
-  }
-}
+// ## A waypoint's blame as a whole
 
-spec fn Blame.is_right(self, plan: Plan, at: WaypointId) -> Bool {
+// Its cause is true, each culprit is in the way, and a guide's own closures aren't all that they're
+// shown if others block a way too.
+spec fn Blame.is_justified(self, plan: Plan, at: WaypointId) -> Bool {
   explains(plan, at, @cause, @culprits)
     and every id in @culprits { is_culprit(plan, at, @cause, id) }
     and every section in plan.sections_at(at) {
-      names_others(plan, at, section.guide_id, @culprits)
+      goes_beyond_own_closures(plan, at, section.guide_id, @culprits)
     }
 }
 
-spec fn Blame.is_complete(self, plan: Plan, at: WaypointId) -> Bool {
-  every section in plan.sections_at(at) { hides_nobody(plan, at, section.guide_id, @culprits) }
+// Where two sections meet, each of their guides is told of all the others.
+spec fn Blame.leaves_out_no_guide(self, plan: Plan, at: WaypointId) -> Bool {
+  every section in plan.sections_at(at) { accounts_for_all_others(plan, at, section.guide_id, @culprits) }
 }

@@ -11,8 +11,8 @@ fn in_the_way(
   still_closed: List<PathId>,
   edit trials: Trials,
 ) -> List<PathId> {
-  proved require are_right(plan, trials) and has_no_short_retreat(plan, at)
-  claim are_right(plan, trials)
+  proved require are_trials_of(plan, trials) and has_no_short_retreat(plan, at)
+  claim are_trials_of(plan, trials)
   claim every id in result { is_in_the_way(plan, at, id) and not still_closed.has(id) }
   claim if result.is_empty() {
     every way: List<Step> {
@@ -47,7 +47,7 @@ fn closed_along(plan: Plan, way: [Step]) -> List<PathId> {
 fn trial(plan: Plan, still_closed: [PathId]) -> Retreats {
   claim is_trial(plan, still_closed, result)
 
-  opened = closed_only(copy plan, still_closed)
+  opened = reopen_all_but(copy plan, still_closed)
   prove every start: WaypointId {
     every way: List<Step> {
       is_way_off(opened, start, way)
@@ -60,7 +60,7 @@ fn trial(plan: Plan, still_closed: [PathId]) -> Retreats {
   retreats.find(opened)
 }
 
-fn closed_only(take plan: Plan, still_closed: [PathId]) -> Plan {
+fn reopen_all_but(take plan: Plan, still_closed: [PathId]) -> Plan {
   claim is_opened(old plan, still_closed, result)
 
   ids = plan.paths.keys()

@@ -23,7 +23,7 @@ spec fn is_trial(plan: Plan, still_closed: [PathId], found: Retreats) -> Bool {
     }
 }
 
-spec fn are_right(plan: Plan, trials: Trials) -> Bool {
+spec fn are_trials_of(plan: Plan, trials: Trials) -> Bool {
   every still_closed, found in trials { is_trial(plan, still_closed, found) }
 }
 
@@ -75,7 +75,7 @@ proof fn own_closures_block(plan: Plan, at: WaypointId, culprits: [PathId], way:
   require has_no_short_retreat(plan, at) and is_short_way(plan, at, way)
   require culprits.size > 0 and every id in culprits { is_own_closure(plan, at, id) }
   require every section in plan.sections_at(at) {
-    names_others(plan, at, section.guide_id, culprits)
+    goes_beyond_own_closures(plan, at, section.guide_id, culprits)
   }
 
   claim any step in way { is_own_closure(plan, at, step.path) }
@@ -106,16 +106,16 @@ spec fn only_adds(plan: Plan, at: WaypointId, named: [PathId], more: [PathId]) -
     and every id in more { named.has(id) or is_in_the_way(plan, at, id) }
 }
 
-proof fn is_still_right(plan: Plan, at: WaypointId, blame: Blame, more: Blame) {
+proof fn is_still_justified(plan: Plan, at: WaypointId, blame: Blame, more: Blame) {
   require blame.cause is :another_guide and more.cause is :another_guide
-  require blame.is_right(plan, at) and only_adds(plan, at, blame.culprits, more.culprits)
-  claim more.is_right(plan, at)
+  require blame.is_justified(plan, at) and only_adds(plan, at, blame.culprits, more.culprits)
+  claim more.is_justified(plan, at)
 
   more_culprits_explain_too(plan, at, blame.cause, blame.culprits, more.culprits)
 }
 
 // It does no harm to add culprits, or to leave out the guide's own.
-proof fn still_names_guides(
+proof fn still_accounts_for_each(
   plan: Plan,
   at: WaypointId,
   guide_id: Str,
@@ -124,32 +124,32 @@ proof fn still_names_guides(
 ) {
   require every id in named { kept.has(id) or is_closed_only_by(plan, guide_id, id) }
   claim every other: Text {
-    if other != guide_id and names_guide(plan, at, guide_id, other, named) {
-      names_guide(plan, at, guide_id, other, kept)
+    if other != guide_id and accounts_for(plan, at, guide_id, other, named) {
+      accounts_for(plan, at, guide_id, other, kept)
     }
   }
 }
 
-pub proof fn still_hides_nobody(
+pub proof fn still_accounts_for_all(
   plan: Plan,
   at: WaypointId,
   guide_id: Str,
   named: [PathId],
   kept: [PathId],
 ) {
-  require hides_nobody(plan, at, guide_id, named)
+  require accounts_for_all_others(plan, at, guide_id, named)
   require every id in named { kept.has(id) or is_closed_only_by(plan, guide_id, id) }
-  claim hides_nobody(plan, at, guide_id, kept)
+  claim accounts_for_all_others(plan, at, guide_id, kept)
 
-  still_names_guides(plan, at, guide_id, named, kept)
+  still_accounts_for_each(plan, at, guide_id, named, kept)
 }
 
 // Each way that's short enough has a closed path, so it takes a closer to block one.
 proof fn only_closers_block(plan: Plan, at: WaypointId, closers: Set<Text>) {
   require has_no_short_retreat(plan, at) and has_every_closer(plan, closers)
   claim every other: Text {
-    every also: Text {
-      closers.has(other) or not is_blocked_by(plan, at, other, also)
+    every along_with: Text? {
+      closers.has(other) or not blocks_a_way(plan, at, other, along_with)
     }
   }
 
@@ -163,7 +163,7 @@ proof fn only_closers_block(plan: Plan, at: WaypointId, closers: Set<Text>) {
 }
 
 // If another guide isn't to blame, then no other guide's closures alone block a way.
-proof fn nobody_to_hide(plan: Plan, at: WaypointId, blame: Blame) {
+proof fn no_other_guide_blocks(plan: Plan, at: WaypointId, blame: Blame) {
   require blame.cause is not :another_guide and explains(plan, at, blame.cause, blame.culprits)
-  claim blame.is_complete(plan, at)
+  claim blame.leaves_out_no_guide(plan, at)
 }
