@@ -1,4 +1,12 @@
-// Why a waypoint is too far from safety, and which closures are to blame.
+// Why a waypoint is too far from safety, and which closures are to blame. blame/meaning.stet says
+// what a right answer is, and this file finds one.
+//
+// The culprits are the closed paths on ways that would be within the limit. There can be very many
+// such ways, so `blame_at` picks some in three steps, each of which adds to the end of the list:
+// 1. The quickest few. Reopening those is enough, but they may all be the waypoint's own guide's.
+// 2. If they are, the quickest way that avoids that guide's closures, whoever else has closed it.
+// 3. A way for each other guide whose closures alone block one, since theirs may be the easiest to
+//    clear. That can't replace step 2, as it passes over a way that two others block between them.
 import ./plan { Path, PathId, Plan, WaypointId }
 import ./retreats { Retreats, Step, is_way_off, walking_time }
 
@@ -20,10 +28,7 @@ pub fn find(plan: Plan, too_far: [WaypointId]) -> Blames {
 
   closers = all_closers(plan)
   var blames = Blames(), trials = Trials()
-  for at in too_far {
-    blame = blame_at(plan, at, edit trials)
-    blames[at] = with_each_guide(plan, at, blame, closers, edit trials)
-  }
+  for at in too_far { blames[at] = blame_at(plan, at, closers, edit trials) }
 
   blames
 }
@@ -82,49 +87,35 @@ pub fn find_for_guide(plan: Plan, too_far: [WaypointId], guide_id: Str) -> Blame
   blames
 }
 
-// Each way costs a search. With no bound, a large plan with every side path closed takes seconds.
-const ways_to_blame = 3
+// ## One waypoint
 
 // Each culprit is on a way within the limit, and is never merely nearby.
-fn blame_at(plan: Plan, at: WaypointId, edit trials: Trials) -> Blame {
+fn blame_at(plan: Plan, at: WaypointId, closers: Set<Text>, edit trials: Trials) -> Blame {
   proved require are_trials_of(plan, trials) and has_no_short_retreat(plan, at)
-  claim are_trials_of(plan, trials) and result.is_justified(plan, at)
+  proved require has_every_closer(plan, closers)
+  claim are_trials_of(plan, trials)
+  claim result.is_justified(plan, at) and result.leaves_out_no_guide(plan, at)
 
   own = own_closures(plan, at)
   if are_whole_reason(plan, at, own, edit trials) {
-    culprits = on_blocked_ways(plan, at, closed_apart_from(plan, own), edit trials)
+    culprits = on_quickest_ways(plan, at, closed_apart_from(plan, own), edit trials)
+    proof no_other_guide_blocks(plan, at, Blame { cause: :own_guide, culprits })
     return Blame { cause: :own_guide, culprits }
   }
 
   prove not is_own_doing(plan, at)
-  var culprits = on_blocked_ways(plan, at, [], edit trials)
-  if culprits.is_empty() { return Blame { cause: :distance, culprits } }
-
-  sections = plan.sections_at(at)
-  for done, section in sections {
-    invariant are_trials_of(plan, trials) and would_mend(plan, at, culprits) and culprits.size > 0
-    invariant every id in culprits { is_in_the_way(plan, at, id) }
-    invariant every i in 0..done { goes_beyond_own_closures(plan, at, sections[i].guide_id, culprits) }
-
-    name_others(plan, at, section.guide_id, edit culprits, edit trials)
+  var culprits = on_quickest_ways(plan, at, [], edit trials)
+  if culprits.is_empty() {
+    proof no_other_guide_blocks(plan, at, Blame { cause: :distance, culprits })
+    return Blame { cause: :distance, culprits }
   }
 
-  prove if every id in culprits { is_own_closure(plan, at, id) } {
-    every way: List<Step> {
-      if is_short_way(plan, at, way) {
-        any step in way { is_own_closure(plan, at, step.path) }
-      }
-    }
-  } by {
-    prove every way: List<Step> {
-      if is_short_way(plan, at, way) {
-        any step in way { is_own_closure(plan, at, step.path) }
-      }
-    } by {
-      own_closures_block(plan, at, culprits, way)
-    }
-  }
+  look_past_own_closures(plan, at, edit culprits, edit trials)
+  proof another_is_to_blame(plan, at, culprits)
 
+  spec so_far = Blame { cause: :another_guide, culprits }
+  add_way_for_each_guide(plan, at, closers, edit culprits, edit trials)
+  proof is_still_justified(plan, at, so_far, Blame { cause: :another_guide, culprits })
   Blame { cause: :another_guide, culprits }
 }
 
@@ -141,9 +132,14 @@ fn are_whole_reason(plan: Plan, at: WaypointId, paths: List<PathId>, edit trials
     and not in_the_way(plan, at, closed_apart_from(plan, paths), edit trials).is_empty()
 }
 
+// ## Step 1: the quickest ways
+
+// Each way costs a search. With no bound, a large plan with every side path closed takes seconds.
+const ways_to_blame = 3
+
 // The closed paths on the quickest way that avoids `still_closed`, and then on the next ways round
 // those.
-fn on_blocked_ways(
+fn on_quickest_ways(
   plan: Plan,
   at: WaypointId,
   still_closed: List<PathId>,
@@ -176,63 +172,73 @@ fn on_blocked_ways(
   closed
 }
 
-// However many ways a guide has closed, they don't hide one that another guide has.
-fn name_others(
+// ## Step 2: a way past the guide's own closures
+
+// However many ways a waypoint's guide has closed, they don't hide one that others have.
+fn look_past_own_closures(
   plan: Plan,
   at: WaypointId,
-  guide_id: Str,
   edit culprits: List<PathId>,
   edit trials: Trials,
 ) {
   proved require are_trials_of(plan, trials) and has_no_short_retreat(plan, at)
-  claim are_trials_of(plan, trials) and goes_beyond_own_closures(plan, at, guide_id, culprits)
-  claim every id in old culprits { culprits.has(id) }
-  claim every id in culprits { (old culprits).has(id) or is_in_the_way(plan, at, id) }
-
-  own = closed_only_by(plan, guide_id)
-  if culprits.any(id => not own.has(id)) { return }
-  others = in_the_way(plan, at, own, edit trials)
-  if others.is_empty() { return }
-  culprits.extend(others)
-  prove culprits.has(others[0]) and not is_closed_only_by(plan, guide_id, others[0])
-}
-
-// Adds a way for each other guide whose closures alone block one. Theirs may be the easiest to
-// clear, however many quicker ways someone else has closed.
-fn with_each_guide(
-  plan: Plan,
-  at: WaypointId,
-  blame: Blame,
-  closers: Set<Text>,
-  edit trials: Trials,
-) -> Blame {
-  proved require are_trials_of(plan, trials) and has_no_short_retreat(plan, at)
-  proved require blame.is_justified(plan, at) and has_every_closer(plan, closers)
-  claim are_trials_of(plan, trials) and result.is_justified(plan, at) and result.leaves_out_no_guide(plan, at)
-
-  if blame.cause is not :another_guide {
-    proof no_other_guide_blocks(plan, at, blame)
-    return blame
+  claim are_trials_of(plan, trials) and only_adds(plan, at, old culprits, culprits)
+  claim every section in plan.sections_at(at) {
+    goes_beyond_own_closures(plan, at, section.guide_id, culprits)
   }
 
-  var culprits = copy blame.culprits
   sections = plan.sections_at(at)
   for done, section in sections {
-    invariant are_trials_of(plan, trials) and only_adds(plan, at, blame.culprits, culprits)
-    invariant every i in 0..done { accounts_for_all_others(plan, at, sections[i].guide_id, culprits) }
+    invariant are_trials_of(plan, trials) and only_adds(plan, at, old culprits, culprits)
+    invariant every i in 0..done {
+      goes_beyond_own_closures(plan, at, sections[i].guide_id, culprits)
+    }
+
+    own = closed_only_by(plan, section.guide_id)
+    if culprits.any(id => not own.has(id)) { continue }
+    others = in_the_way(plan, at, own, edit trials)
+    if others.is_empty() { continue }
+    culprits.extend(others)
+    prove culprits.has(others[0]) and not is_closed_only_by(plan, section.guide_id, others[0])
+  }
+}
+
+// ## Step 3: a way for each other guide
+
+// Where two sections meet, each of their guides is one of the others to their neighbour.
+fn add_way_for_each_guide(
+  plan: Plan,
+  at: WaypointId,
+  closers: Set<Text>,
+  edit culprits: List<PathId>,
+  edit trials: Trials,
+) {
+  proved require are_trials_of(plan, trials) and has_no_short_retreat(plan, at)
+  proved require has_every_closer(plan, closers)
+  claim are_trials_of(plan, trials) and only_adds(plan, at, old culprits, culprits)
+  claim every section in plan.sections_at(at) {
+    accounts_for_all_others(plan, at, section.guide_id, culprits)
+  }
+
+  sections = plan.sections_at(at)
+  for done, section in sections {
+    invariant are_trials_of(plan, trials) and only_adds(plan, at, old culprits, culprits)
+    invariant every i in 0..done {
+      accounts_for_all_others(plan, at, sections[i].guide_id, culprits)
+    }
 
     spec earlier = culprits
-    name_each_other(plan, at, section.guide_id, closers, edit culprits, edit trials)
-    prove every i in 0..done { accounts_for_all_others(plan, at, sections[i].guide_id, culprits) } by {
+    add_ways_of_others(plan, at, section.guide_id, closers, edit culprits, edit trials)
+    prove every i in 0..done {
+      accounts_for_all_others(plan, at, sections[i].guide_id, culprits)
+    } by {
       still_accounts_for_all(plan, at, sections[i].guide_id, earlier, culprits)
     }
   }
-
-  proof is_still_justified(plan, at, blame, Blame { cause: :another_guide, culprits })
-  Blame { cause: :another_guide, culprits }
 }
 
-fn name_each_other(
+// This is for one of the waypoint's own guides.
+fn add_ways_of_others(
   plan: Plan,
   at: WaypointId,
   guide_id: Str,

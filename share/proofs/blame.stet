@@ -92,6 +92,28 @@ proof fn own_closures_block(plan: Plan, at: WaypointId, culprits: [PathId], way:
   }
 }
 
+// If all the culprits were its own guide's, then that guide would have closed every way.
+proof fn another_is_to_blame(plan: Plan, at: WaypointId, culprits: List<PathId>) {
+  require has_no_short_retreat(plan, at) and not is_own_doing(plan, at)
+  require would_mend(plan, at, culprits) and culprits.size > 0
+  require every id in culprits { is_in_the_way(plan, at, id) }
+  require every section in plan.sections_at(at) {
+    goes_beyond_own_closures(plan, at, section.guide_id, culprits)
+  }
+
+  claim Blame { cause: :another_guide, culprits }.is_justified(plan, at)
+
+  if every id in culprits { is_own_closure(plan, at, id) } {
+    prove every way: List<Step> {
+      if is_short_way(plan, at, way) {
+        any step in way { is_own_closure(plan, at, step.path) }
+      }
+    } by {
+      own_closures_block(plan, at, culprits, way)
+    }
+  }
+}
+
 // ## Naming each other guide
 
 spec fn has_every_closer(plan: Plan, closers: Set<Text>) -> Bool {
