@@ -24,7 +24,9 @@ pub type Blames = Map<WaypointId, Blame>
 pub fn find(plan: Plan, too_far: [WaypointId]) -> Blames {
   proved require every at in too_far { has_no_short_retreat(plan, at) }
   claim every at: WaypointId { result.has(at) == too_far.has(at) }
-  claim every at, blame in result { blame.is_justified(plan, at) and blame.leaves_out_no_guide(plan, at) }
+  claim every at, blame in result {
+    blame.is_justified(plan, at) and blame.leaves_out_no_guide(plan, at)
+  }
 
   closers = all_closers(plan)
   var blames = Blames(), trials = Trials()
@@ -77,7 +79,8 @@ pub fn find_for_guide(plan: Plan, too_far: [WaypointId], guide_id: Str) -> Blame
       _rest.has(place) or blames.has(place) or has_closed_every_way(plan, place, guide_id)
     }
 
-    prove plan.is_guide_at(guide_id, at) and goes_beyond_own_closures(plan, at, guide_id, blame.culprits)
+    prove plan.is_guide_at(guide_id, at)
+      and goes_beyond_own_closures(plan, at, guide_id, blame.culprits)
     if are_whole_reason(plan, at, own, edit trials) { continue }
     culprits = blame.culprits.filter(id => not own.has(id))
     proof still_accounts_for_all(plan, at, guide_id, blame.culprits, culprits)

@@ -114,7 +114,12 @@ spec fn is_doing_of(plan: Plan, at: WaypointId, guide_id: Str) -> Bool {
 // ## Which paths have to be named
 
 // Some culprit is another's, unless this guide has themselves closed every way that's short enough.
-spec fn goes_beyond_own_closures(plan: Plan, at: WaypointId, guide_id: Str, culprits: [PathId]) -> Bool {
+spec fn goes_beyond_own_closures(
+  plan: Plan,
+  at: WaypointId,
+  guide_id: Str,
+  culprits: [PathId],
+) -> Bool {
   has_closed_every_way(plan, at, guide_id)
     or any id in culprits { not is_closed_only_by(plan, guide_id, id) }
 }
@@ -161,12 +166,17 @@ spec fn accounts_for(
   culprits: [PathId],
 ) -> Bool {
   (not blocks_a_way(plan, at, other, along_with: none)
-    or would_clear_a_way(plan, at, culprits, other, along_with: none))
+      or would_clear_a_way(plan, at, culprits, other, along_with: none))
     and (not blocks_a_way(plan, at, other, along_with: guide_id)
       or would_clear_a_way(plan, at, culprits, other, along_with: guide_id))
 }
 
-pub spec fn accounts_for_all_others(plan: Plan, at: WaypointId, guide_id: Str, culprits: [PathId]) -> Bool {
+pub spec fn accounts_for_all_others(
+  plan: Plan,
+  at: WaypointId,
+  guide_id: Str,
+  culprits: [PathId],
+) -> Bool {
   every other: Text {
     other == guide_id or accounts_for(plan, at, guide_id, other, culprits)
   }
@@ -186,5 +196,7 @@ spec fn Blame.is_justified(self, plan: Plan, at: WaypointId) -> Bool {
 
 // Where two sections meet, each of their guides is told of all the others.
 spec fn Blame.leaves_out_no_guide(self, plan: Plan, at: WaypointId) -> Bool {
-  every section in plan.sections_at(at) { accounts_for_all_others(plan, at, section.guide_id, @culprits) }
+  every section in plan.sections_at(at) {
+    accounts_for_all_others(plan, at, section.guide_id, @culprits)
+  }
 }
