@@ -9,7 +9,7 @@ import ../../share/words
 import ../../src/closures
 import ../../src/traverses { Sheet }
 import ./exit_hours { ExitHours }
-import ./layout { ApprovalWarning, FormButtons, FormDialog }
+import ./form_parts { ApprovalWarning, FormButtons, FormDialog }
 import ./names { guide_of, name_of }
 import ./survey { Survey, time_or_no_way }
 

@@ -4,7 +4,7 @@ import ../../share/plan { Plan, WaypointId }
 import ../../share/words
 import ../../src/approvals
 import ../../src/traverses { Sheet }
-import ./layout { ApprovalWarning, Field, FormButtons, FormDialog }
+import ./form_parts { ApprovalWarning, Field, FormButtons, FormDialog }
 
 // Draws nothing unless the place has hours.
 pub view ExitHours(plan: Plan, id: WaypointId?) {

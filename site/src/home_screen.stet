@@ -2,9 +2,9 @@
 import icons { Icon }
 import router
 import ../../src/example
+import ./labels { VerdictLabel }
 import ./layout { Shell }
 import ./out_of_date { OutOfDateWarning }
-import ./verdict_label { VerdictLabel }
 import ./traverse_forms { NewTraverseForm }
 import ../../src/account
 import ../../src/overview { Dot, Summary }

@@ -1,4 +1,4 @@
-// What the screens share.
+// What goes around the screens.
 import avatar { Avatar }
 import icons { Icon }
 import router
@@ -6,7 +6,6 @@ import widgets/dialog
 import widgets/toasts
 import ../../share/typed
 import ../../src/account
-import ../../src/traverses { Sheet }
 import ./out_of_date { WithOutOfDateNotice }
 import ./sign_in { SignInAgain }
 
@@ -61,31 +60,4 @@ pub view Shell(children: view()) in Layout {
     </header>
     children()
   </div>
-}
-
-// An input and its label. If what's typed is refused, Stet puts the reason after the label, inside
-// the div.
-pub view Field(label: Str, ...input) {<div><label>{label} <input .../></label></div>}
-
-// A dialog around one form. A stray click outside doesn't close it.
-pub view FormDialog(title: Str, on.close, children: view()) {
-  <dialog.AlertDialog class="form-dialog" aria-label={title} on.close={on.close()}>
-    <h2>{title}</h2>
-    children()
-  </dialog.AlertDialog>
-}
-
-// `children` is for a button that stands apart from the rest, such as Remove.
-pub view FormButtons(submit: Str, on.cancel, children: view() = view() {}) {
-  <footer>
-    <span class="apart">children()</span>
-    <button type="button" on.click={on.cancel()}>"Cancel"</button>
-    <button class="primary">{submit}</button>
-  </footer>
-}
-
-pub view ApprovalWarning(sheet: Sheet) {
-  if sheet.approval is not none {
-    <p class="alert warning">"This will remove the head guide's approval."</p>
-  }
 }

@@ -8,8 +8,7 @@ import ../../share/plan { WaypointId }
 import ../../share/typed
 import ../../src/outings
 import ../../src/traverses { Sheet }
-import ./layout { Field, FormButtons, FormDialog }
-import ./path_forms { WaypointOptions }
+import ./form_parts { Field, FormButtons, FormDialog, WaypointOptions }
 
 pub view NewOutingForm(sheet: Sheet, on.add: OutingId, on.close) {
   var draft = Draft<Outing>.blank().preset((edit new) => {

@@ -5,10 +5,10 @@ import ../../share/timetable { Timetable }
 import ../../share/typed
 import ../../share/words
 import ../../src/traverses { Sheet }
+import ./labels { VerdictLabel }
 import ./names { name_of }
 import ./outing_forms { NewOutingForm, OutingEditor }
 import ./timetable_table { TimetableTable }
-import ./verdict_label { VerdictLabel }
 
 pub view OutingsTab(sheet: Sheet, edit outing: Int?) {
   var is_adding = false

@@ -8,7 +8,7 @@ import ../../share/typed
 import ../../src/paths { Destination, Details, SidePath }
 import ../../src/traverses { Sheet }
 import ./closure_forms { ClosureButtons }
-import ./layout { ApprovalWarning, Field, FormButtons, FormDialog }
+import ./form_parts { ApprovalWarning, Field, FormButtons, FormDialog, WaypointOptions }
 import ./waypoint_forms { NewWaypointForm }
 
 // Offers what this person may do to a path.
@@ -143,10 +143,4 @@ pub view NewSidePathForm(sheet: Sheet, section: Section, on.close) {
       <FormButtons submit="Add side path" on.cancel={on.close()}/>
     </form>
   </FormDialog>
-}
-
-pub view WaypointOptions(sheet: Sheet, ids: [WaypointId]) {
-  for id in ids key id {
-    <option value="{Int(id)}">{sheet.plan.label(id)}</option>
-  }
 }

@@ -7,7 +7,8 @@ import widgets/toasts
 import ../../share/typed
 import ../../src/people { Person }
 import ../../src/roles { Role }
-import ./layout { Field, FormButtons, FormDialog, Shell }
+import ./form_parts { Field, FormButtons, FormDialog }
+import ./layout { Shell }
 import ./out_of_date { OutOfDateWarning }
 
 table role_title(role: Role) -> Str {

@@ -1,6 +1,5 @@
 // Every waypoint's retreat, as a table to print and carry.
 import fields
-import icons { Icon }
 import extra/data_table
 import ../../share/directions { Direction }
 import ../../share/plan { WaypointId }
@@ -8,6 +7,7 @@ import ../../share/typed
 import ../../share/words
 import ./closed_paths { ClosedPaths }
 import ./exit_hours { ExitHours }
+import ./labels { DirectionLabel, RetreatTime }
 import ./survey { Survey }
 
 data Row {
@@ -65,7 +65,10 @@ pub view RetreatTable(survey: Survey) {
           "{it.way}"
           <ExitHours plan={survey.plan} id={survey.exit(WaypointId(it.number))}/>
         }
-        else => <Time row={it}/>
+        // With no way off, the "Go" column has said all there is to say.
+        else => if it.minutes is not none {
+          <RetreatTime minutes={it.minutes} is_too_far={it.is_too_far}/>
+        }
       }
     }
   </data_table.Table>
@@ -75,26 +78,4 @@ view Origin(row: Row) {
   <strong>{row.name}</strong>
   if not row.is_on_route { <small class="muted">" off route"</small> }
   if not row.note.is_blank() { <small class="muted">{typed.breakable(row.note)}</small> }
-}
-
-view Time(row: Row) {
-  if row.minutes is some(time) and row.is_too_far {
-    <strong class="over">{words.duration(time)}<small>" too far"</small></strong>
-  } else if row.minutes is some(time) and time > 0 {
-    {words.duration(time)}
-  }
-}
-
-pub view DirectionLabel(direction: Direction) {
-  <span class="direction way-{direction.name}">
-    match direction {
-      :forward => <Icon name={icons.arrow_right}/>
-      :back => <Icon name={icons.arrow_left}/>
-      :side_path => <Icon name={icons.arrow_down}/>
-      :at_exit => <Icon name={icons.check}/>
-      :wait => <Icon name={icons.hourglass}/>
-      :no_way => <Icon name={icons.x}/>
-    }
-    {direction.label}
-  </span>
 }

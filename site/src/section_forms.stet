@@ -5,7 +5,7 @@ import ../../share/plan { Section }
 import ../../share/typed
 import ../../src/sections { Assignment, Guide }
 import ../../src/traverses { Sheet }
-import ./layout { ApprovalWarning, Field, FormButtons, FormDialog }
+import ./form_parts { ApprovalWarning, Field, FormButtons, FormDialog }
 
 pub view NewSectionForm(sheet: Sheet, on.close) {
   live guides = Server.sections.guides()

@@ -1,7 +1,7 @@
 // Signing in, which loads the page afresh, at the same address.
 import icons { Icon }
 import ../../src/account
-import ./layout { Field }
+import ./form_parts { Field }
 
 // What a visitor sees, at any address.
 pub view Welcome() {

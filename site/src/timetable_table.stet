@@ -2,14 +2,13 @@
 import fields
 import icons { Icon }
 import extra/data_table
-import ../../share/directions { Direction }
-import ../../share/plan { Path, Plan, WaypointId }
+import ../../share/plan { Path, Plan }
 import ../../share/timed_retreats
 import ../../share/timetable { Row }
 import ../../share/words
 import ./closed_paths { ClosedPaths, Reasons }
 import ./exit_hours { ExitHours }
-import ./retreat_table { DirectionLabel }
+import ./labels { DirectionLabel, RetreatTime }
 
 // A party may come to a place twice, so a line is known by its position.
 data Line { position: Int }
@@ -50,7 +49,7 @@ pub view TimetableTable(plan: Plan, rows: List<Row>) {
         "place" => <Arrival plan={plan} row={row} is_on_route={@route.has(row.arrival.place)}/>
         "direction" => <DirectionLabel direction={timed_retreats.direction(plan, row.retreat)}/>
         "way" => <WayOff plan={plan} row={row}/>
-        else => <Time plan={plan} row={row}/>
+        else => <RetreatTime minutes={row.retreat?.minutes} is_too_far={row.is_too_far(plan)}/>
       }
     }
   </data_table.Table>
@@ -96,17 +95,5 @@ view WayOff(plan: Plan, row: Row) {
     if retreat.leave_by(plan, row.arrival) is some(minute) {
       <div class="leave-by">"Leave by {words.clock(minute)}"</div>
     }
-  }
-}
-
-view Time(plan: Plan, row: Row) {
-  if row.retreat is some(retreat) {
-    if row.is_too_far(plan) {
-      <strong class="over">{words.duration(retreat.minutes)}<small>" too far"</small></strong>
-    } else if retreat.minutes > 0 {
-      {words.duration(retreat.minutes)}
-    }
-  } else {
-    <strong class="over"><small>"too far"</small></strong>
   }
 }

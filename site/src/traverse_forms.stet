@@ -3,9 +3,9 @@ import calls
 import editing { Draft }
 import router
 import widgets/dialog
-import ./layout { ApprovalWarning, Field, FormButtons, FormDialog }
 import ../../share/typed
 import ../../src/traverses { Settings, Sheet }
+import ./form_parts { ApprovalWarning, Field, FormButtons, FormDialog }
 
 pub view NewTraverseForm(on.close) {
   <FormDialog title="New traverse" on.close={on.close()}>

@@ -9,7 +9,7 @@ import ../../src/approvals
 import ../../src/traverses { Sheet }
 import ../../src/waypoints
 import ./exit_hours { HoursForm }
-import ./layout { ApprovalWarning, Field, FormButtons, FormDialog }
+import ./form_parts { ApprovalWarning, Field, FormButtons, FormDialog }
 
 // Offers what this person may do to a waypoint.
 pub view WaypointButtons(sheet: Sheet, id: WaypointId) {

@@ -9,7 +9,7 @@ import ../../share/words
 import ../../src/traverses { Sheet }
 import ./closure_forms { ClosureButtons, ClosureNotes }
 import ./exit_hours { ExitHours }
-import ./retreat_table { DirectionLabel }
+import ./labels { DirectionLabel }
 import ./survey { Survey }
 import ./waypoint_forms { WaypointButtons }
 
