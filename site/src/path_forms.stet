@@ -7,7 +7,7 @@ import ../../share/plan { Name, PathId, Place, Section, Times, WaypointId }
 import ../../share/typed
 import ../../src/paths { Destination, Details, SidePath }
 import ../../src/traverses { Sheet }
-import ./closure_forms { ClosureButtons }
+import ./closure_controls { ClosureButtons }
 import ./form_parts { ApprovalWarning, Field, FormButtons, FormDialog, WaypointOptions }
 import ./waypoint_forms { NewWaypointForm }
 

@@ -3,7 +3,7 @@ import ../../share/plan { PathId, WaypointId }
 import ../../share/typed
 import ../../share/words
 import ../../src/traverses { Sheet }
-import ./closure_forms { ClosureNotes }
+import ./closure_controls { ClosureNotes }
 import ./exit_hours { ExitHours }
 import ./path_forms { PathButtons }
 import ./waypoint_forms { WaypointButtons }

@@ -5,7 +5,7 @@ import ../../share/typed
 import ../../share/words
 import ../../src/traverses { Sheet }
 import ./approval_banner { ApprovalBanner }
-import ./closure_forms { CloseDialog, TakeBackDialog }
+import ./closure_dialogs { ClosureDialogs }
 import ./history_tab { HistoryTab }
 import ./layout { Shell }
 import ./outings_tab { OutingsTab }
@@ -52,8 +52,7 @@ view TraverseScreen(
       }
     </tabs.Panel>
   </main>
-  <CloseDialog sheet={@sheet}/>
-  <TakeBackDialog sheet={@sheet}/>
+  <ClosureDialogs sheet={@sheet}/>
 }
 
 view Heading(sheet: Sheet) {

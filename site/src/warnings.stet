@@ -6,7 +6,7 @@ import ../../share/plan { PathId }
 import ../../share/stretches { Stretch }
 import ../../share/words
 import ../../src/traverses { Sheet }
-import ./closure_forms { ClosureButtons, ClosureNotes }
+import ./closure_controls { ClosureButtons, ClosureNotes }
 import ./names { name_of }
 import ./survey { Survey }
 

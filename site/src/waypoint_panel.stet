@@ -7,7 +7,7 @@ import ../../share/retreats { Step }
 import ../../share/typed
 import ../../share/words
 import ../../src/traverses { Sheet }
-import ./closure_forms { ClosureButtons, ClosureNotes }
+import ./closure_controls { ClosureButtons, ClosureNotes }
 import ./exit_hours { ExitHours }
 import ./labels { DirectionLabel }
 import ./survey { Survey }
