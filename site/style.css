@@ -32,11 +32,11 @@ footer > .apart { margin-inline-end: auto }
 :is(.section, .waypoint-panel) > header h2 { font-size: 1.1rem }
 :is(.section, .waypoint-panel) > header p { margin: 0; color: var(--muted-foreground) }
 .section.own { border-color: var(--primary) }
-.add-section { align-self: start; justify-self: start; white-space: normal; text-align: start }
+.add-button { align-self: start; justify-self: start; white-space: normal; text-align: start }
 
-/* A section: its route down one side, and its side paths on the other. */
-.section-parts { display: grid; grid-template-columns: minmax(0, 6fr) minmax(0, 5fr); gap: 1.5rem 3rem; margin-top: 1rem }
-.section-parts :is(ol, ul) { list-style: none; margin: 0; padding: 0 }
+/* A section's route beside its side paths, or a waypoint's retreat beside its other choices. */
+.side-by-side { display: grid; grid-template-columns: minmax(0, 6fr) minmax(0, 5fr); gap: 1.5rem 3rem; margin-top: 1rem }
+.side-by-side :is(ol, ul) { list-style: none; margin: 0; padding: 0 }
 li:is(.waypoint, .path) { display: flex; flex-wrap: wrap; align-items: center; gap: 0 0.5rem; min-height: 2.4rem; margin: 0 }
 .facts { display: flex; flex: 1 1 11rem; flex-wrap: wrap; align-items: center; gap: 0 0.6rem; min-width: 0 }
 .facts > small { flex-basis: 100% }
@@ -53,14 +53,16 @@ li.path:has(.closure) > .facts { flex-basis: 22rem }
 .timeline > .waypoint::after { content: ""; position: absolute; inset-inline-start: 0; width: 1rem; height: 1rem; border: 3px solid var(--primary); border-radius: 50%; background: var(--card) }
 .timeline > .exit::after { border-color: var(--safe); background: var(--safe) }
 
-.side-paths { display: grid; gap: 0.4rem; align-content: start }
-.side-paths h3 { margin: 0; color: var(--muted-foreground); font-size: 0.875rem }
+/* Ruled rows under a small heading. */
+.titled-list { display: grid; gap: 0.4rem; align-content: start }
+.titled-list h3 { margin: 0; color: var(--muted-foreground); font-size: 0.875rem }
+.titled-list li { padding-block: 0.4rem; border-top: 1px solid var(--border) }
+
 .side-paths ul + h3 { margin-top: 1rem }
-.side-paths li { padding-block: 0.4rem; border-top: 1px solid var(--border) }
 .side-paths .times { flex-basis: 100% }
 
 @media (max-width: 56rem) {
-  .section-parts { grid-template-columns: minmax(0, 1fr) }
+  .side-by-side { grid-template-columns: minmax(0, 1fr) }
 }
 
 /* Retreats. */

@@ -39,7 +39,7 @@ pub view OutingsTab(sheet: Sheet, edit outing: Int?) {
         <p class="muted">"A traverse can have up to {max_outings} outings."</p>
       } else {
         <button
-          class="add-section"
+          class="add-button"
           disabled={sheet.plan.sections.is_empty()}
           on.click={@is_adding = true}
         >

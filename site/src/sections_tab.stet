@@ -23,7 +23,7 @@ pub view SectionsTab(sheet: Sheet) {
       </div>
     }
     if sheet.rights.is_head_guide {
-      <button class="add-section" on.click={@is_adding = true}>
+      <button class="add-button" on.click={@is_adding = true}>
         <Icon name={icons.plus}/>"Add a section from {sheet.plan.label(sheet.plan.finish())}"
       </button>
     }
@@ -53,7 +53,7 @@ view SectionCard(sheet: Sheet, section: Section) {
         </button>
       }
     </header>
-    <div class="section-parts">
+    <div class="side-by-side">
       <Timeline sheet={sheet} section={section}/>
       <SidePaths sheet={sheet} section={section}/>
     </div>
@@ -81,7 +81,7 @@ view SidePaths(sheet: Sheet, section: Section) {
   live places = sheet.plan.off_route().filter(id => sheet.plan.sections_at(id).has(section))
   var is_adding = false
 
-  <div class="side-paths">
+  <div class="titled-list side-paths">
     <header class="row">
       <h3>"Side paths"</h3>
       if sheet.rights.sections.has(section.id) {

@@ -10,7 +10,7 @@ import ./closure_controls { ClosureButtons, ClosureNotes }
 import ./names { name_of }
 import ./survey { Survey }
 
-table verdict(cause: Cause) -> Str {
+table explanation(cause: Cause) -> Str {
   :another_guide => "Another guide's closure has put safety too far away"
   :own_guide     => "Its own guide's closure has put safety too far away"
   :distance      => "Too far from safety even with every path open"
@@ -28,7 +28,7 @@ view StretchWarning(sheet: Sheet, survey: Survey, stretch: Stretch) {
     <Icon name={icons.triangle_alert}/>
     <div>
       <h2>"{words.span(sheet.plan, stretch.waypoints)}: {how_far(survey, stretch)}"</h2>
-      <p>"{verdict(stretch.cause)}. Guided by {guides_of(sheet, stretch)}."</p>
+      <p>"{explanation(stretch.cause)}. Guided by {guides_of(sheet, stretch)}."</p>
       <ul>
         for id in stretch.culprits key id { <Culprit sheet={sheet} id={id}/> }
       </ul>

@@ -33,6 +33,6 @@ fn is_true(sentence: Str, plan: Plan, at: WaypointId) -> Bool {
 test "what's said of a stretch is true of each of its waypoints" (links: [Link; 10], exit: Spot) {
   plan = tangle(links, [exit])
   for stretch in Survey(plan).stretches {
-    for at in stretch.waypoints { expect is_true(verdict(stretch.cause), plan, at) }
+    for at in stretch.waypoints { expect is_true(explanation(stretch.cause), plan, at) }
   }
 }

@@ -35,9 +35,9 @@ pub view WaypointPanel(sheet: Sheet, survey: Survey, id: WaypointId, on.close) {
         </button>
       </div>
     </header>
-    <div class="section-parts">
+    <div class="side-by-side">
       <Itinerary survey={survey} id={id}/>
-      <div class="side-paths choices">
+      <div class="titled-list choices">
         <h3>"Every path from here"</h3>
         <ul>
           for choice in directions.choices(sheet.plan, id) {
@@ -50,7 +50,7 @@ pub view WaypointPanel(sheet: Sheet, survey: Survey, id: WaypointId, on.close) {
 }
 
 view Itinerary(survey: Survey, id: WaypointId) {
-  <div class="side-paths itinerary">
+  <div class="titled-list itinerary">
     <h3>"The nearest way down"</h3>
     match survey.retreats.get(id) {
       none => <p class="over">"No open path with times leads from here to an exit."</p>
