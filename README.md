@@ -83,7 +83,7 @@ Only tested:
 - How the page shows all of this, including its preview of a closure, and what it asks before a reason is taken back.
 
 ## Where things are
-- share/ has the plan, and all that's worked out from one, for both the server and the page. Start at plan.stet and retreats.stet. blame.stet says whose closure has put a waypoint too far, and readiness.stet what stops an approval. For an outing, start at timetable.stet. typed.stet makes what guides have typed safe to show.
+- share/ has the plan, and all that's worked out from one, for both the server and the page. Start at plan.stet and retreats.stet. blame.stet says whose closure has put a waypoint too far, and readiness.stet what stops an approval. For an outing, start at timetable.stet. shown.stet makes what guides have typed safe to show.
 - src/ is the server. state.stet has the saved data and its rules, and access.stet says who may do what. No table is private, since every guide may see all of them.
 - site/ is the page, which starts in site/src/app.stet.
 

@@ -1,7 +1,7 @@
 // The plan of one traverse, which is all that the head guide's approval covers. Every guide may see
 // the whole of it, so the server and the page both use these types.
 import ./hours { Hours }
-import ./typed
+import ./shown
 
 // A form shows the message that follows each `where`.
 pub type Name = Text
@@ -276,12 +276,13 @@ pub fn Plan.is_guide_at(self, guide_id: Str, id: WaypointId) -> Bool {
 }
 
 // A waypoint's name, as it's shown.
-pub fn Plan.label(self, id: WaypointId) -> Text { typed.name(@place(id).name) }
+pub fn Plan.label(self, id: WaypointId) -> Text { shown.name(@place(id).name) }
 
+// A path's name, as it's shown.
 pub fn Plan.title(self, path: Path) -> Text {
   match path.kind {
     :leg => "{@label(path.from)} – {@label(path.to)}"
-    :side_path(name) => typed.name(name)
+    :side_path(name) => shown.name(name)
   }
 }
 

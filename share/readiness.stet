@@ -3,7 +3,7 @@ import ./crossing
 import ./plan { Name, Plan, WaypointId }
 import ./retreats { Step, is_way_off, walking_time }
 import ./stretches
-import ./typed
+import ./shown
 
 pub type Obstacle =
   | no_sections
@@ -74,6 +74,6 @@ pub fn Obstacle.sentence(self) -> Text {
     :untimed(paths) => "{paths.with_noun("path has", "paths have")} no times yet."
     :no_exits => "No exit has been marked."
     :too_far(count) => "{count.with_noun("waypoint is", "waypoints are")} too far from an exit."
-    :cut(start, end) => "There's no open way from {typed.name(start)} to {typed.name(end)}."
+    :cut(start, end) => "There's no open way from {shown.name(start)} to {shown.name(end)}."
   }
 }

@@ -5,7 +5,7 @@ import ./plan { Name, PathId, Plan }
 import ./retreats { Step, end_of, is_walk, paced_time }
 import ./pace { at_pace }
 import ./timed_retreats { Arrival, TimedRetreat, is_quickest, is_real, is_safe_after }
-import ./typed
+import ./shown
 
 pub data Row {
   arrival: Arrival,
@@ -145,6 +145,6 @@ fn Problem.sentence(self) -> Text {
     :end_removed => "Its first or last waypoint has been removed."
     :not_approved => "The plan isn't approved."
     :too_far(places) => "{places.with_noun("place is", "places are")} too far from an open exit."
-    :no_way_on(from) => "There's no open way on from {typed.name(from)}."
+    :no_way_on(from) => "There's no open way on from {shown.name(from)}."
   }
 }

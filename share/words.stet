@@ -1,9 +1,10 @@
-// How times and heights are written, on the page and in the history.
+// How times, heights and ways are written, on the page and in the history. The names in them are as
+// they're shown.
 import ./hours { Hours, minutes_per_day, since_midnight }
 import ./outing { Outing }
 import ./plan { PathId, Plan, Times, WaypointId }
 import ./retreats { Step }
-import ./typed
+import ./shown
 
 pub fn duration(minutes: Int) -> Text {
   (hours, rest) = (minutes / 60, minutes % 60)
@@ -52,7 +53,7 @@ pub fn outline(plan: Plan) -> Text {
 // Such as "Oberried to Valbella, at 05:00 and 100%".
 pub fn trip(plan: Plan, outing: Outing) -> Text {
   ends = [outing.first, outing.last].map(
-    id => typed.name(plan.waypoints.get(id)?.place.name else "(removed)")
+    id => shown.name(plan.waypoints.get(id)?.place.name else "(removed)")
   )
   "{ends.join(" to ")}, at {clock(since_midnight(outing.start))} and {outing.pace}%"
 }

@@ -37,7 +37,7 @@ pub fn check_own_section(db: State, tx: Tx, plan: Plan, id: SectionId, deed: Str
   Section { name, guide_id, .. } = section(plan, id)
   if guide_id != tx.user_id {
     fail calls.forbidden(
-      "{name} is {account.name_of(db, guide_id)}'s section. Only they can {deed}."
+      "{name} is {account.saved_name_of(db, guide_id)}'s section. Only they can {deed}."
     )
   }
 }
@@ -56,7 +56,7 @@ pub fn own_path(db: State, tx: Tx, plan: Plan, id: PathId, deed: Str) -> Path {
 // Being head guide, or the section's guide, makes no difference here.
 pub fn check_own_reason(db: State, tx: Tx, closure: Closure) {
   if closure.by != tx.user_id {
-    fail calls.forbidden("Only {account.name_of(db, closure.by)} can take back that reason.")
+    fail calls.forbidden("Only {account.saved_name_of(db, closure.by)} can take back that reason.")
   }
 }
 
@@ -121,7 +121,7 @@ fn may_change_outing(user_id: Str, rank: Int, authored: AuthoredOuting) -> Bool 
 pub fn outing_to_change(db: State, tx: Tx, saved: Traverse, id: OutingId) -> AuthoredOuting {
   found = saved.outings.get(id) else fail calls.not_found("That outing has been deleted.")
   if not may_change_outing(tx.user_id, tx.role, found) {
-    author = account.name_of(db, found.author_id)
+    author = account.saved_name_of(db, found.author_id)
     fail calls.forbidden("Only {author} or a head guide can change or delete {found.outing.name}.")
   }
 

@@ -7,12 +7,16 @@ import ./state { database, State }
 
 pub type UserName = state.UserName
 
-pub fn name_of(db: State, user_id: Str) -> Text { db.names.get(user_id) else "" }
+pub fn saved_name_of(db: State, user_id: Str) -> Text { db.names.get(user_id) else "" }
 
 pub data Me { id: Text, name: Text, is_head_guide: Bool }
 
 export query me(user: User, db: State) -> Me {
-  Me { id: user.id, name: name_of(db, user.id), is_head_guide: access.is_head_guide(user.role) }
+  Me {
+    id: user.id,
+    name: saved_name_of(db, user.id),
+    is_head_guide: access.is_head_guide(user.role),
+  }
 }
 
 // Closures and the history show who made them by name, so nobody may take another's.

@@ -14,7 +14,7 @@ pub fn new_id(edit plan: Plan) -> Int {
 
 // A retreat is given by its waypoints' names, so two that are alike could send a party the wrong
 // way.
-pub fn check_new_name(plan: Plan, name: Str, except: WaypointId? = none) {
+pub fn check_new_waypoint_name(plan: Plan, name: Str, except: WaypointId? = none) {
   spelling.check_legible(name)
   key = spelling.key(name)
   if plan.waypoints.any((id, other) => id != except and spelling.key(other.place.name) == key) {
@@ -54,7 +54,7 @@ pub fn check_new_path_name(
 }
 
 pub fn add_waypoint(edit plan: Plan, place: Place, section: SectionId?) -> WaypointId {
-  check_new_name(plan, place.name)
+  check_new_waypoint_name(plan, place.name)
   if plan.waypoints.size >= max_waypoints {
     fail calls.invalid("A traverse can have up to {max_waypoints} waypoints.")
   }

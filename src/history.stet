@@ -7,7 +7,7 @@ import ./state { Entry, State, Traverse }
 
 pub type Topic = state.Topic
 
-// An entry, as it's shown.
+// An entry, as the page is sent it. `author` is their name as it's saved.
 pub data Line {
   key number: Int,
   author: Text,
@@ -17,9 +17,9 @@ pub data Line {
   ended_approval: Bool,
 }
 
-fn shown(db: State, number: Int, entry: Entry) -> Line {
+fn line_of(db: State, number: Int, entry: Entry) -> Line {
   Entry { by, at, topic, summary, ended_approval } = entry
-  Line { number, author: account.name_of(db, by), at, topic, summary, ended_approval }
+  Line { number, author: account.saved_name_of(db, by), at, topic, summary, ended_approval }
 }
 
 const page_size = 50
@@ -28,14 +28,14 @@ const page_size = 50
 export query list(_user: User, db: State, id: Text, before: Int?) -> List<Line> {
   _ = access.traverse(db, id)
   earlier = db.history.all().under(id).before((id, before else Int.max_value()))
-  earlier.reversed().limit(page_size).map(row => shown(db, row.key().1, row.value()))
+  earlier.reversed().limit(page_size).map(row => line_of(db, row.key().1, row.value()))
 }
 
 // The change that last took a traverse's approval away.
 pub fn last_lapse(db: State, id: Str) -> Line? {
   for row in db.history.all().under(id).reversed() {
     entry = row.value()
-    if entry.ended_approval { return shown(db, row.key().1, entry) }
+    if entry.ended_approval { return line_of(db, row.key().1, entry) }
   }
 
   none

@@ -6,7 +6,7 @@ import ../share/readiness
 import ../share/retreats
 import ../share/stretches { Stretch }
 import ../share/timetable { Verdict }
-import ../share/typed
+import ../share/shown
 import ../share/words
 import ./access
 import ./state { State, Traverse }
@@ -16,6 +16,7 @@ pub data Dot { altitude: Int, is_too_far: Bool }
 
 pub data OwnOuting { key id: OutingId, name: Text, verdict: Verdict }
 
+// Every name in here is as it's shown, so the page draws it as it is.
 pub data Summary {
   key id: Text,
   name: Text,
@@ -38,7 +39,7 @@ fn summary(id: Str, traverse: Traverse, user_id: Str) -> Summary {
   found = retreats.find(plan)
   Summary {
     id,
-    name: typed.name(traverse.name),
+    name: shown.name(traverse.name),
     outline: words.outline(plan),
     is_approved: traverse.approval is not none,
     obstacles: readiness.obstacles(plan).map(obstacle => obstacle.sentence()),
@@ -46,7 +47,7 @@ fn summary(id: Str, traverse: Traverse, user_id: Str) -> Summary {
       altitude: plan.place(waypoint).altitude,
       is_too_far: plan.exits.size > 0 and stretches.is_too_far(plan, found, waypoint),
     }),
-    own_sections: plan.sections.filter(it => it.guide_id == user_id).map(it => typed.name(it.name)),
+    own_sections: plan.sections.filter(it => it.guide_id == user_id).map(it => shown.name(it.name)),
     alerts: stretches.find_for_guide(plan, found, user_id).map(stretch => alert(plan, stretch)),
     own_outings: own_outings(traverse, user_id),
   }
@@ -59,7 +60,7 @@ fn own_outings(traverse: Traverse, user_id: Str) -> List<OwnOuting> {
     .map(id => {
       outing = traverse.outings[id].outing
       checked = timetable.of(traverse.plan, traverse.approval is not none, outing)
-      OwnOuting { id, name: typed.name(outing.name), verdict: checked.verdict() }
+      OwnOuting { id, name: shown.name(outing.name), verdict: checked.verdict() }
     })
 }
 

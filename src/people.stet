@@ -55,7 +55,7 @@ pub Person is fields.Fields
 export query list(staff: Staff) -> List<Person> {
   database.members().list().items.map(member => Person {
     id: member.id,
-    name: account.name_of(database.state(), member.id),
+    name: account.saved_name_of(database.state(), member.id),
     email: member.name,
     role: roles.with_rank(member.role),
     is_invited: member.invited,

@@ -13,7 +13,7 @@ pub data Assignment { name: Name, guide_id: Text }
 
 export query guides(_user: User) -> List<Guide> {
   everyone = database.members().list().items.map(member => {
-    name = account.name_of(database.state(), member.id)
+    name = account.saved_name_of(database.state(), member.id)
     Guide { id: member.id, name, is_disabled: member.disabled }
   })
 
@@ -42,7 +42,7 @@ export mutation add(
   Assignment { name, guide_id } = assignment
   check_can_guide(tx, guide_id)
   drafting.add_section(edit plan, name, guide_id, end)
-  summary = "Added the section {name}, for {account.name_of(db, guide_id)}"
+  summary = "Added the section {name}, for {account.saved_name_of(db, guide_id)}"
   history.save_plan(edit db, tx, id, plan, :planning, summary)
 }
 
@@ -62,7 +62,8 @@ export mutation update(
   if name != was.name { sentences.push("Renamed the section {was.name} to {name}") }
   if guide_id != was.guide_id {
     check_can_guide(tx, guide_id)
-    (old_guide, new_guide) = (account.name_of(db, was.guide_id), account.name_of(db, guide_id))
+    (old_guide, new_guide) =
+      (account.saved_name_of(db, was.guide_id), account.saved_name_of(db, guide_id))
     sentences.push("Handed {name} from {old_guide} to {new_guide}")
   }
 

@@ -1,7 +1,7 @@
-// Whether two names would be taken for each other.
+// What a new name is checked for: whether it would be taken for another, and whether it's legible.
 import calls
 import unicode
-import ../share/typed
+import ../share/shown
 
 // Names that read the same on a screen have the same key. A browser draws any run of spaces as one,
 // and pasted text can bring characters that it doesn't draw at all.
@@ -22,7 +22,7 @@ pub fn key(name: Str) -> Text {
 // music's null notehead.
 fn is_blank(letter: Char) -> Bool {
   letter.is_space()
-    or typed.ends_paragraph(letter)
+    or shown.ends_paragraph(letter)
     or letter is '\u{2800}' | '\u{115f}' | '\u{1160}' | '\u{3164}' | '\u{ffa0}' | '\u{13441}'
       | '\u{13442}' | '\u{1d159}'
 }
@@ -36,7 +36,7 @@ fn is_undrawn(letter: Char) -> Bool {
 
 // A name that overrides the direction of writing could be drawn as another, whatever its key.
 pub fn is_legible(name: Str) -> Bool {
-  not key(name).is_empty() and not name.chars.any(typed.overrides_direction)
+  not key(name).is_empty() and not name.chars.any(shown.overrides_direction)
 }
 
 pub fn check_legible(name: Str) {

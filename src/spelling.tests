@@ -1,7 +1,7 @@
 // Wherever a name has to be unique, two that read the same on a screen are the same name.
 import calls { Edit, Seen }
 import server/scenarios { Reply }
-import ../share/typed
+import ../share/shown
 import ./account
 import ./company { Company, place, times, with_example, with_paths }
 import ./main { play }
@@ -122,7 +122,7 @@ test "wherever a name is given, it has to show something, and can't override the
 test "a name counts as the one that the page shows for it, whatever character it has" {
   for code in 0..0x3200 {
     name = "Col{Char(code)}Noir"
-    expect key(typed.name(name)) == key(name)
+    expect key(shown.name(name)) == key(name)
   }
 }
 

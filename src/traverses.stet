@@ -9,7 +9,8 @@ import ./history
 import ./spelling
 import ./state { Approval, State, Traverse }
 
-// All that a traverse's screen shows.
+// All that a traverse's screen needs. Its names are as they're saved, since forms edit them, so the
+// page has to pass each through `shown.name`.
 pub data Sheet {
   id: Text,
   name: Name,

@@ -44,7 +44,7 @@ export mutation update(
   place = change.over(waypoint.place)
   access.check_exit_stays(tx, plan, waypoint_id, place)
   if place.name != waypoint.place.name {
-    drafting.check_new_name(plan, place.name, except: waypoint_id)
+    drafting.check_new_waypoint_name(plan, place.name, except: waypoint_id)
   }
 
   summary = describe_change(waypoint.place, place)

@@ -7,11 +7,11 @@ import ../../share/directions
 import ../../share/plan { Plan }
 import ../../share/readiness
 import ../../share/retreats
-import ../../share/typed
+import ../../share/shown
 import ../../share/words
 import ../../src/approvals
 import ../../src/traverses { Sheet }
-import ./names { name_of }
+import ./names { shown_name_of }
 import ./out_of_date { OutOfDateWarning }
 
 pub view ApprovalBanner(sheet: Sheet) {
@@ -20,7 +20,7 @@ pub view ApprovalBanner(sheet: Sheet) {
 
   fn approve() {
     if await dialog.confirm(
-      "Approve {typed.name(sheet.name)}?",
+      "Approve {shown.name(sheet.name)}?",
       detail: briefing(sheet.plan),
       accept: "Approve",
     ) {
@@ -34,7 +34,7 @@ pub view ApprovalBanner(sheet: Sheet) {
       <div>
         <p>
           <strong>"Approved"</strong>
-          " by {name_of(sheet, approval.by)} on {locale.date_time(approval.at)}."
+          " by {shown_name_of(sheet, approval.by)} on {locale.date_time(approval.at)}."
         </p>
         // An earlier release may have approved a route that's cut.
         for i, obstacle in @obstacles key i { <p class="over">{obstacle.sentence()}</p> }
@@ -55,7 +55,7 @@ pub view ApprovalBanner(sheet: Sheet) {
         </p>
         if sheet.lapse is some(lapse) {
           <p class="lapse">
-            "The approval ended with this, by {typed.name(lapse.author)}: “{typed.breakable(lapse.summary)}”"
+            "The approval ended with this, by {shown.name(lapse.author)}: “{shown.breakable(lapse.summary)}”"
           </p>
         }
       </div>

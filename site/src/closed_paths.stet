@@ -1,6 +1,6 @@
 // Every closed path, since a party in trouble may take any way that it can see.
 import ../../share/plan { Path, Plan }
-import ../../share/typed
+import ../../share/shown
 import ../../share/words
 
 pub view ClosedPaths(plan: Plan) {
@@ -28,7 +28,7 @@ view ClosedPath(plan: Plan, path: Path) {
 pub view Reasons(path: Path) {
   <ul class="reasons">
     for i, closure in path.closures.sorted_by(it => it.at) key i {
-      <li>{typed.breakable(closure.reason)}</li>
+      <li>{shown.breakable(closure.reason)}</li>
     }
   </ul>
 }

@@ -4,18 +4,19 @@ import icons { Icon }
 import locale
 import widgets/dialog
 import ../../share/plan { PathId }
-import ../../share/typed
+import ../../share/shown
 import ../../src/closures
 import ../../src/traverses { Sheet }
 import ./closure_dialogs { ask_to_close, ask_to_take_back }
-import ./names { guide_of, name_of }
+import ./names { shown_guide_of, shown_name_of }
 
 pub view ClosureNotes(sheet: Sheet, id: PathId) {
   live path = sheet.plan.path(id)
 
   for i, closure in @path.closures key i {
     <small class="closure">
-      "Closed by {name_of(sheet, closure.by)}: "<bdi>{typed.breakable(closure.reason)}</bdi>" "
+      "Closed by {shown_name_of(sheet, closure.by)}: "
+      <bdi>{shown.breakable(closure.reason)}</bdi>" "
       <span class="muted">{locale.date_time(closure.at)}</span>
       if closure.by == sheet.rights.user_id {
         " "
@@ -30,7 +31,7 @@ pub view ClosureNotes(sheet: Sheet, id: PathId) {
     </small>
   }
   if @path.is_closed() and not sheet.rights.sections.has(@path.section) {
-    <small class="muted">"Only {guide_of(sheet, @path)} can reopen it."</small>
+    <small class="muted">"Only {shown_guide_of(sheet, @path)} can reopen it."</small>
   }
 }
 
@@ -42,7 +43,7 @@ pub view ClosureButtons(sheet: Sheet, id: PathId) {
 
   fn reopen() {
     reasons = @path.closures.map(
-      closure => "{name_of(sheet, closure.by)}: “{typed.breakable(closure.reason)}”"
+      closure => "{shown_name_of(sheet, closure.by)}: “{shown.breakable(closure.reason)}”"
     )
     var detail = "Retreats will use it again. It was closed by {reasons.join(", and by ")}"
     if sheet.approval is not none { detail.add(" This will remove the head guide's approval.") }

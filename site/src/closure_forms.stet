@@ -1,12 +1,12 @@
 // The forms for closing a path and for taking back a reason, which closure_dialogs.stet opens.
 import calls
 import ../../share/plan { Closure, PathId }
-import ../../share/typed
+import ../../share/shown
 import ../../src/closures
 import ../../src/traverses { Sheet }
 import ./closure_preview { Consequences }
 import ./form_parts { ApprovalWarning, FormButtons, FormDialog }
-import ./names { guide_of }
+import ./names { shown_guide_of }
 
 pub view CloseForm(sheet: Sheet, id: PathId, on.close) {
   live path = sheet.plan.path(id)
@@ -25,7 +25,9 @@ pub view CloseForm(sheet: Sheet, id: PathId, on.close) {
       </label>
       if not @path.is_closed() { <Consequences plan={sheet.plan} id={id}/> }
       if not sheet.rights.sections.has(@path.section) {
-        <p>"It's in {guide_of(sheet, @path)}'s section, so only they will be able to reopen it."</p>
+        <p>
+          "It's in {shown_guide_of(sheet, @path)}'s section, so only they will be able to reopen it."
+        </p>
       }
       <ApprovalWarning sheet={sheet}/>
       <FormButtons submit="Close the path" on.cancel={on.close()}/>
@@ -48,8 +50,8 @@ pub view TakeBackForm(sheet: Sheet, id: PathId, closure: Closure, on.add_reason,
         }
       >
         <p>
-          "Taking back “{typed.breakable(closure.reason)}” would reopen {@title}, and only "
-          "{guide_of(sheet, @path)} can do that. To correct it, add the right reason first."
+          "Taking back “{shown.breakable(closure.reason)}” would reopen {@title}, and only "
+          "{shown_guide_of(sheet, @path)} can do that. To correct it, add the right reason first."
         </p>
         <FormButtons submit="Add a reason" on.cancel={on.close()}/>
       </form>
@@ -62,7 +64,7 @@ pub view TakeBackForm(sheet: Sheet, id: PathId, closure: Closure, on.add_reason,
           await on.close()
         }
       >
-        <p>"You closed {@title} for “{typed.breakable(closure.reason)}”."</p>
+        <p>"You closed {@title} for “{shown.breakable(closure.reason)}”."</p>
         if @is_last {
           <p class="alert warning">
             "It's the last reason, so the path will reopen, and retreats will use it again."

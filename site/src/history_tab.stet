@@ -1,7 +1,7 @@
 // Who changed what, newest first.
 import icons { Icon }
 import locale
-import ../../share/typed
+import ../../share/shown
 import ../../src/history { Line, Topic }
 import ../../src/traverses { Sheet }
 
@@ -28,8 +28,8 @@ view HistoryLine(line: Line) {
   <li class="topic-{line.topic.name}">
     <TopicIcon topic={line.topic}/>
     <div>
-      <p>{typed.breakable(line.summary)}</p>
-      <small class="muted">"{typed.name(line.author)} · {locale.date_time(line.at)}"</small>
+      <p>{shown.breakable(line.summary)}</p>
+      <small class="muted">"{shown.name(line.author)} · {locale.date_time(line.at)}"</small>
     </div>
     if line.ended_approval { <span class="badge warning">"Ended the approval"</span> }
   </li>

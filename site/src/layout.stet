@@ -4,7 +4,7 @@ import icons { Icon }
 import router
 import widgets/dialog
 import widgets/toasts
-import ../../share/typed
+import ../../share/shown
 import ../../src/account
 import ./out_of_date { WithOutOfDateNotice }
 import ./sign_in { SignInAgain }
@@ -54,7 +54,7 @@ pub view Shell(children: view()) in Layout {
       </nav>
       <div class="row">
         <Avatar name={@me.name} class="wide-only"/>
-        <span class="wide-only own-name">{typed.name(@me.name)}</span>
+        <span class="wide-only own-name">{shown.name(@me.name)}</span>
         <button class="ghost small" on.click={Server.sign_out("/")}>"Sign out"</button>
       </div>
     </header>

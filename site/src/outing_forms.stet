@@ -5,7 +5,7 @@ import widgets/dialog
 import ../../share/outing { Outing, OutingId }
 import ../../share/pace { as_entered }
 import ../../share/plan { WaypointId }
-import ../../share/typed
+import ../../share/shown
 import ../../src/outings
 import ../../src/traverses { Sheet }
 import ./form_parts { Field, FormButtons, FormDialog, WaypointOptions }
@@ -38,7 +38,7 @@ pub view OutingEditor(sheet: Sheet, id: OutingId, outing: Outing, on.close) {
 
   fn delete() {
     if await dialog.confirm(
-      "Delete {typed.name(outing.name)}?",
+      "Delete {shown.name(outing.name)}?",
       accept: "Delete",
       is_destructive: true,
     ) {
@@ -46,7 +46,7 @@ pub view OutingEditor(sheet: Sheet, id: OutingId, outing: Outing, on.close) {
     }
   }
 
-  <FormDialog title="Edit {typed.name(outing.name)}" on.close={on.close()}>
+  <FormDialog title="Edit {shown.name(outing.name)}" on.close={on.close()}>
     <form
       edits={edit @draft}
       key={id}

@@ -2,11 +2,11 @@
 import icons { Icon }
 import ../../share/outing { AuthoredOuting, OutingId, max_outings }
 import ../../share/timetable { Timetable }
-import ../../share/typed
+import ../../share/shown
 import ../../share/words
 import ../../src/traverses { Sheet }
 import ./labels { VerdictLabel }
-import ./names { name_of }
+import ./names { shown_name_of }
 import ./outing_forms { NewOutingForm, OutingEditor }
 import ./timetable_table { TimetableTable }
 
@@ -62,14 +62,14 @@ fn timetable_of(sheet: Sheet, authored: AuthoredOuting) -> Timetable {
 }
 
 fn outline(sheet: Sheet, authored: AuthoredOuting) -> Text {
-  "{words.trip(sheet.plan, authored.outing)} · {name_of(sheet, authored.author_id)}"
+  "{words.trip(sheet.plan, authored.outing)} · {shown_name_of(sheet, authored.author_id)}"
 }
 
 view OutingRow(sheet: Sheet, id: OutingId, authored: AuthoredOuting) {
   <li>
     <div>
       <a href="/traverses/{sheet.id}?tab=outings&outing={Int(id)}">
-        {typed.name(authored.outing.name)}
+        {shown.name(authored.outing.name)}
       </a>
       <small>{outline(sheet, authored)}</small>
     </div>
@@ -84,7 +84,7 @@ view OutingDetail(sheet: Sheet, id: OutingId, authored: AuthoredOuting, on.close
 
   <header class="row">
     <hgroup>
-      <h2>{typed.name(authored.outing.name)}</h2>
+      <h2>{shown.name(authored.outing.name)}</h2>
       <p>"{outline(sheet, authored)} · Retreat limit {words.duration(sheet.plan.limit)}"</p>
     </hgroup>
     <div class="row end">

@@ -4,7 +4,7 @@ import editing { Draft }
 import icons { Icon }
 import widgets/dialog
 import ../../share/plan { Name, PathId, Place, Section, Times, WaypointId }
-import ../../share/typed
+import ../../share/shown
 import ../../src/paths { Destination, Details, SidePath }
 import ../../src/traverses { Sheet }
 import ./closure_controls { ClosureButtons }
@@ -117,7 +117,7 @@ pub view NewSidePathForm(sheet: Sheet, section: Section, on.close) {
     await on.close()
   }
 
-  <FormDialog title="New side path in {typed.name(section.name)}" on.close={on.close()}>
+  <FormDialog title="New side path in {shown.name(section.name)}" on.close={on.close()}>
     <form on.submit={await save(form)}>
       <Field label="Path name" name="name" required autofocus autocomplete="off"/>
       <div class="field-pair">

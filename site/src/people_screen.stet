@@ -4,7 +4,7 @@ import icons { Icon }
 import extra/data_table
 import widgets/menus
 import widgets/toasts
-import ../../share/typed
+import ../../share/shown
 import ../../src/people { Person }
 import ../../src/roles { Role }
 import ./form_parts { Field, FormButtons, FormDialog }
@@ -42,7 +42,7 @@ view PeopleScreen() at "/people" in Shell {
     <data_table.DataTable table={@table} label="People">
       view cell(person, field) {
         match field {
-          "name" => "{typed.name(person.name)}"
+          "name" => "{shown.name(person.name)}"
           "role" => <Standing person={person}/>
           "actions" => if person.may_change { <PersonMenu person={person}/> }
           else => "{@table.cell_text(person, field)}"

@@ -1,6 +1,6 @@
 // A waypoint or a path, as a row of a section.
 import ../../share/plan { PathId, WaypointId }
-import ../../share/typed
+import ../../share/shown
 import ../../share/words
 import ../../src/traverses { Sheet }
 import ./closure_controls { ClosureNotes }
@@ -19,7 +19,7 @@ pub view WaypointRow(sheet: Sheet, id: WaypointId) {
       if @is_exit { <span class="badge success">"Safe exit"</span> }
       <ExitHours plan={sheet.plan} id={id}/>
       if not @place.note.is_blank() {
-        <small class="muted">{typed.breakable(@place.note)}</small>
+        <small class="muted">{shown.breakable(@place.note)}</small>
       }
     </div>
     <WaypointButtons sheet={sheet} id={id}/>
@@ -32,7 +32,7 @@ pub view PathRow(sheet: Sheet, id: PathId) {
   <li class="path" class.closed={@path.is_closed()}>
     <div class="facts">
       if @path.kind is :side_path(name) {
-        <strong>{typed.name(name)}</strong>
+        <strong>{shown.name(name)}</strong>
         <span class="muted">"{sheet.plan.label(@path.from)} to {sheet.plan.label(@path.to)}"</span>
       }
       if @path.times is some(times) {

@@ -3,7 +3,7 @@
 import ../../share/directions { Direction }
 import ../../share/plan { PathId, Section, WaypointId }
 import ../../share/stretches { Stretch }
-import ../../share/typed
+import ../../share/shown
 import ../../share/words
 import ../../src/traverses { Sheet }
 import ./names { saved_name_of }
@@ -82,9 +82,9 @@ view Band(sheet: Sheet, layout: Layout, section: Section) {
 
   <g class="band" class.own={sheet.rights.sections.has(section.id)}>
     <path d="M{@left + 3} {band_height}v-6h{@width - 6}v6"/>
-    <text class="name" x="{@left + 3}" y="16">{typed.name(shortened(section.name, @letters))}</text>
+    <text class="name" x="{@left + 3}" y="16">{shown.name(shortened(section.name, @letters))}</text>
     <text x="{@left + 3}" y="31">
-      {typed.name(shortened(saved_name_of(sheet, section.guide_id), @letters))}
+      {shown.name(shortened(saved_name_of(sheet, section.guide_id), @letters))}
     </text>
   </g>
 }
@@ -146,7 +146,7 @@ view Marker(survey: Survey, layout: Layout, id: WaypointId, is_chosen: Bool, on.
     <circle class="disc" r="13"/>
     <path d={glyph(@direction)}/>
     for i, line in @lines key i {
-      <text y="{@label_y + 13 * i}" class.hours={line == @hours}>{typed.name(line)}</text>
+      <text y="{@label_y + 13 * i}" class.hours={line == @hours}>{shown.name(line)}</text>
     }
   </g>
 }

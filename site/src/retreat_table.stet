@@ -3,7 +3,7 @@ import fields
 import extra/data_table
 import ../../share/directions { Direction }
 import ../../share/plan { WaypointId }
-import ../../share/typed
+import ../../share/shown
 import ../../share/words
 import ./closed_paths { ClosedPaths }
 import ./exit_hours { ExitHours }
@@ -77,5 +77,5 @@ pub view RetreatTable(survey: Survey) {
 view Origin(row: Row) {
   <strong>{row.name}</strong>
   if not row.is_on_route { <small class="muted">" off route"</small> }
-  if not row.note.is_blank() { <small class="muted">{typed.breakable(row.note)}</small> }
+  if not row.note.is_blank() { <small class="muted">{shown.breakable(row.note)}</small> }
 }

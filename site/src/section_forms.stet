@@ -2,7 +2,7 @@
 import calls
 import editing { Draft }
 import ../../share/plan { Section }
-import ../../share/typed
+import ../../share/shown
 import ../../src/sections { Assignment, Guide }
 import ../../src/traverses { Sheet }
 import ./form_parts { ApprovalWarning, Field, FormButtons, FormDialog }
@@ -43,7 +43,7 @@ pub view SectionEditor(sheet: Sheet, section: Section, on.close) {
   live decision = calls.deciding_on(section)
   var draft = Draft.of(Assignment { name: section.name, guide_id: section.guide_id })
 
-  <FormDialog title="Edit {typed.name(section.name)}" on.close={on.close()}>
+  <FormDialog title="Edit {shown.name(section.name)}" on.close={on.close()}>
     <form
       edits={edit @draft}
       key={section.id}

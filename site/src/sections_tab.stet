@@ -2,7 +2,7 @@
 import avatar { Avatar }
 import icons { Icon }
 import ../../share/plan { Section }
-import ../../share/typed
+import ../../share/shown
 import ../../src/traverses { Sheet }
 import ./names { saved_name_of }
 import ./path_forms { NewSidePathForm }
@@ -41,7 +41,7 @@ view SectionCard(sheet: Sheet, section: Section) {
   <section class="card section" class.own={@is_own} aria-label={section.name}>
     <header class="row">
       <Avatar name={@guide}/>
-      <hgroup><h2>{typed.name(section.name)}</h2><p>{typed.name(@guide)}</p></hgroup>
+      <hgroup><h2>{shown.name(section.name)}</h2><p>{shown.name(@guide)}</p></hgroup>
       if @is_own { <span class="badge primary">"Your section"</span> }
       if sheet.rights.is_head_guide {
         <button

@@ -3,7 +3,7 @@ import calls
 import editing { Draft }
 import router
 import widgets/dialog
-import ../../share/typed
+import ../../share/shown
 import ../../src/traverses { Settings, Sheet }
 import ./form_parts { ApprovalWarning, Field, FormButtons, FormDialog }
 
@@ -33,7 +33,7 @@ pub view SettingsForm(sheet: Sheet, on.close) {
   fn delete() {
     detail = "Every guide's work on it goes too, and so does its history. This can't be undone."
     if await dialog.confirm(
-      "Delete {typed.name(sheet.name)}?",
+      "Delete {shown.name(sheet.name)}?",
       detail: detail,
       accept: "Delete",
       is_destructive: true,

@@ -1,7 +1,7 @@
 // One traverse.
 import icons { Icon }
 import widgets/tabs
-import ../../share/typed
+import ../../share/shown
 import ../../share/words
 import ../../src/traverses { Sheet }
 import ./approval_banner { ApprovalBanner }
@@ -60,7 +60,7 @@ view Heading(sheet: Sheet) {
 
   <header>
     <hgroup>
-      <h1>{typed.name(sheet.name)}</h1>
+      <h1>{shown.name(sheet.name)}</h1>
       <p>{words.outline(sheet.plan)}</p>
     </hgroup>
     <button class="ghost wide-only" on.click={Window.print()}>

@@ -7,7 +7,7 @@ import ../../share/stretches { Stretch }
 import ../../share/words
 import ../../src/traverses { Sheet }
 import ./closure_controls { ClosureButtons, ClosureNotes }
-import ./names { name_of }
+import ./names { shown_name_of }
 import ./survey { Survey }
 
 table explanation(cause: Cause) -> Str {
@@ -55,7 +55,7 @@ fn guides_of(sheet: Sheet, stretch: Stretch) -> Text {
   sections = stretch.waypoints.flat_map(id => sheet.plan.sections_at(id))
   var guides = List<Text>()
   for section in sections {
-    name = name_of(sheet, section.guide_id)
+    name = shown_name_of(sheet, section.guide_id)
     if not guides.has(name) { guides.push(name) }
   }
 

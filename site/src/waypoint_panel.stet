@@ -4,7 +4,7 @@ import icons { Icon }
 import ../../share/directions { Choice }
 import ../../share/plan { WaypointId }
 import ../../share/retreats { Step }
-import ../../share/typed
+import ../../share/shown
 import ../../share/words
 import ../../src/traverses { Sheet }
 import ./closure_controls { ClosureButtons, ClosureNotes }
@@ -24,7 +24,7 @@ pub view WaypointPanel(sheet: Sheet, survey: Survey, id: WaypointId, on.close) {
         <h2>{sheet.plan.label(id)}</h2>
         <p>
           {words.altitude(@place.altitude)} if not @place.note.is_blank() {
-            " · {typed.breakable(@place.note)}"
+            " · {shown.breakable(@place.note)}"
           }
         </p>
       </hgroup>

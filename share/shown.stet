@@ -1,4 +1,5 @@
-// Showing what someone has typed, so that it disturbs nothing around it.
+// Turns text as it's saved into text as it's shown, so that it disturbs nothing around it. That may
+// add or drop unseen characters, so compare, shorten and edit the saved text, and show it last.
 import unicode
 
 // No real letter or emoji is made of more characters than this.
