@@ -50,11 +50,10 @@ People:
 
 Names:
 - No two waypoints of a traverse have the same name, and nobody can take another person's. Case, the kind or number of spaces, and invisible characters don't make a name different. A blank character, such as U+2800 or U+3164, counts as a space.
-- A new name for a person, a place or a side path is refused if it shows nothing, or has a character that overrides the direction of writing: U+202A to U+202E, or U+2066 to U+2069. A name that's already saved stays, and stops no other change to its owner or its twin.
+- A new name for a person, a place or a side path is refused if it shows nothing, or has a character that overrides the direction of writing: U+202A to U+202E, or U+2066 to U+2069. The plain direction marks are accepted. A name that's already saved stays, and stops no other change to its owner or its twin.
 - A name is shown without any override or direction mark. It reads in the direction of its first letter, and moves nothing around it. So a way off, a leg's title, a stretch and the lines that sum up a traverse or an outing run from left to right, in walking order. The history's entries aren't held to this.
 
 Planning:
-- A traverse has up to 200 waypoints and 300 paths. Times and the limit are whole minutes, up to 24 hours.
 - A section runs from the end of the one before it. Sections are added at the end of the route, and only the last can be removed, while it's blank.
 - A side path starts in its own section, and may end at any waypoint or at a new place off the route. Every path can be walked both ways.
 - Removing a waypoint joins its legs, and adds up their times. If either had none, or a sum is over 24 hours, the joined leg has to be timed again.
@@ -69,13 +68,11 @@ Closing a path, and taking back a reason:
 - A reason is known by its path, author, words and time, and taking back one that has gone changes nothing. So an old screen can't take back the same words given again, each half of a divided leg has its own reasons, and a joined leg may have the same words twice, each to be taken back by itself.
 
 Retreats and blame:
-- Between waypoints the time to an exit is an estimate, so a leg that's over the limit there only gets a caution, which the head guide is shown before approving.
 - Places off the route are given retreats too, but the limit is only enforced for them when they're on an outing's way.
 - If two ways off are equally quick, one is shown, and the waypoint's panel lists the time by each path.
 - A waypoint that's too far is put down to distance if it would be so with every path open. It's put down to its own guide if their closures are enough to put it too far, and lifting just those would mend it. Otherwise it's put down to another guide, and only then does the list of traverses alert its guide, naming the closures by others that are in its way.
 - A closure is "another guide's" if anyone but the waypoint's own guide made it, and a path that both have closed counts as the other's. Where two sections meet, each of the two guides is taken in turn, so every closure is another's to one of them.
-- From each of its waypoints, a stretch names the closures on up to three blocked ways within the limit: the quickest, and then the quickest that avoid those named so far. If other guides' closures alone block such a way, it always names at least one of those. The stretch and the alert also name the closed paths on the quickest such way that each other guide blocks alone.
-- A path that two other guides have both closed is blocked by neither alone, so it may go unnamed behind three quicker ways.
+- From each of its waypoints, a stretch names the closures on up to three blocked ways within the limit: the quickest, and then the quickest that avoid those named so far. If other guides' closures alone block such a way, it always names at least one of those. The stretch and the alert also name the closed paths on the quickest such way that each other guide blocks alone. A path that two other guides have both closed is blocked by neither alone.
 
 Approval:
 - The open way from start to end may use any legs and side paths, skip waypoints, and take any time. A path with no times counts as open. If there's no such way, the page and the list say so, after any other obstacles.
@@ -88,7 +85,7 @@ Hours:
 - Hours are shown beside their exit, and beside each retreat that ends there. When any exit has hours, the Retreats tab says that it counts them all as open.
 
 Outings:
-- A traverse has up to 20 outings. Each has a name, a first waypoint on the route, a later last one, a start time, and a pace from 50% to 300% of the entered times. Each path's time is scaled and rounded up to a minute, but the limit isn't scaled.
+- An outing has a name, a first waypoint on the route, a later last one, a start time, and a pace from 50% to 300% of the entered times. Each path's time is scaled and rounded up to a minute, but the limit isn't scaled.
 - Two outings may have the same name. Saving one unchanged adds nothing to the history.
 - A change to an outing doesn't stop an approval that the head guide is about to give. It does stop them from deleting the traverse unseen.
 - A party follows the legs without stopping. Where the next is closed or untimed, it takes the quickest open way to whichever later waypoint, up to its last, it can reach soonest, and the earlier one on a tie. That way may turn back, or pass beyond its last waypoint. If there's none, it stops. If two ways round are equally quick, it takes either, and the timetable and the verdict are about that way alone.
